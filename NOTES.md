@@ -1,0 +1,15 @@
+# Notes
+
+## Open questions about the spec
+- **What does a booster do to a level?** The spec names repeaters, pumps and regulators. Here each one either adds a fixed amount or sets a fixed level, and its working range is about the level that it receives.
+- **Can an endpoint get too much?** The spec says both "the level each endpoint needs" and "within its range". Here a need is a range, which may be open at either end.
+- **Where does a booster sit?** Here it sits at a node, one at most, and feeds every link that leaves the node.
+
+## Rules that must always hold
+1. Every endpoint gets a level within its range.
+2. Every booster receives a level within its working range, and stands at a permitted site.
+3. If I work the levels out from the source, I get exactly the ones reported, and the reported cost is what the boosters add up to.
+4. No cheaper placement from the catalog meets the same needs.
+5. If I'm told that a branch can't be served, then no placement serves it.
+
+## Other rules
