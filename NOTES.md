@@ -13,3 +13,4 @@
 5. If I'm told that a branch can't be served, then no placement serves it.
 
 ## Other rules
+- Names are compared exactly, byte for byte.

@@ -1,0 +1,99 @@
+// What the user describes: a tree of nodes, and the boosters that can go in it.
+
+// The levels from `low` to `high`, including both.
+pub data Range { low: Int, high: Int } where low <= high
+
+pub fn Range.between(low: Int, high: Int) -> Range {
+  require low <= high
+
+  Range { low, high }
+}
+
+pub fn Range.at_least(low: Int) -> Range { Range { low, high: Int.max_value() } }
+
+pub fn Range.at_most(high: Int) -> Range { Range { low: Int.min_value(), high } }
+
+pub fn Range.has(self, level: Int) -> Bool { @low <= level <= @high }
+
+pub type Cost = Int where it >= 0
+
+// An amplifier or a pump adds to the level that it receives. A repeater or a regulator sets a level
+// of its own.
+pub type Effect = adds(Int) | sets(Int)
+
+// One model in the catalog. It works only if the level that it receives is in `input`.
+pub data Booster { name: Text, cost: Cost, input: Range, effect: Effect }
+
+// `parent` is a position in the network's nodes, and `loss` is lost on the link from there. The
+// source has no link, and both are 0 for it.
+pub data Node { name: Text, parent: Size, loss: Int, needs: Range?, is_site: Bool }
+
+// The source comes first in `nodes`, and the others follow in the order that they were added.
+pub type Network {
+  pub readonly source_level: Int,
+  pub readonly nodes: List<Node>,
+  positions: Map<Text, Size>,
+}
+  claim @nodes.size > 0
+  // There are no cycles, and every node is fed from the source.
+  claim every at in 1..@nodes.size { @nodes[at].parent < at }
+  claim every name, at in @positions { at < @nodes.size and @nodes[at].name == name }
+  claim every node in @nodes { @positions.has(node.name) }
+
+pub type BadNode = duplicate_name(Text) | unknown_parent(Text)
+
+BadNode is Shown {
+  fn text(self) -> Text {
+    match self {
+      :duplicate_name(name) => "there is already a node called {name}"
+      :unknown_parent(name) => "there is no node called {name} yet"
+    }
+  }
+}
+
+// Starts a network that has only its source.
+pub fn Network.new(source: Str, level: Int, is_site: Bool = false) -> Network {
+  claim result.source_level == level
+  claim result.nodes == [Node { name: source, parent: 0, loss: 0, needs: none, is_site }]
+
+  var positions = Map<Text, Size>()
+  positions[source] = 0
+  node = Node { name: source, parent: 0, loss: 0, needs: none, is_site }
+  Network { source_level: level, nodes: [node], positions }
+}
+
+// Adds a node, and the link that feeds it from an earlier one. It's an endpoint if it has `needs`,
+// and a booster may go there if it `is_site`.
+pub fn Network.add(
+  edit self,
+  name: Str,
+  from: Str,
+  loss: Int,
+  needs: Range? = none,
+  is_site: Bool = false,
+) fails BadNode {
+  claim succeeds == ((old self).find(name) is none and (old self).find(from) is not none)
+  claim if succeeds {
+    (old self).find(from) is some(parent)
+      and @nodes == old @nodes + [Node { name, parent, loss, needs, is_site }]
+  }
+
+  claim if fails { identical(self, old self) }
+  claim @source_level == old @source_level
+
+  if @positions.has(name) { fail :duplicate_name(name) }
+  parent = @find(from) else fail :unknown_parent(from)
+  @positions[name] = @nodes.size
+  @nodes.push(Node { name, parent, loss, needs, is_site })
+}
+
+// Returns the position of the node that has this name.
+pub fn Network.find(self, name: Str) -> Size? {
+  claim if result is some(at) {
+    at < @nodes.size and @nodes[at].name == name
+  } else {
+    every node in @nodes { node.name != name }
+  }
+
+  @positions.get(name)
+}
