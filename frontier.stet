@@ -1,0 +1,213 @@
+// The undominated combinations of cost and input for one branch: for each level that it could
+// receive, the least that it costs to serve the branch.
+//
+// More isn't always better, since an endpoint or a booster can get too much. So one way to serve a
+// branch only beats a dearer one at the levels where both work, and a frontier may have gaps.
+
+import ./network { Range }
+
+// From this level up to the next step, the branch costs this much, or can't be served if it's none.
+data Step { from: Int, cost: Int? }
+
+// The levels below the first step can't be served.
+pub type Frontier { steps: List<Step> }
+  claim is_rising(@steps)
+
+spec fn is_rising(steps: [Step]) -> Bool {
+  every j in 0..steps.size {
+    every i in 0..j { steps[i].from < steps[j].from }
+  }
+}
+
+spec fn all_below(steps: [Step], level: Int) -> Bool {
+  every step in steps { step.from < level }
+}
+
+spec fn cost_in(steps: [Step], level: Int) -> Int? {
+  last = steps.last() else return none
+  if last.from <= level { last.cost } else { cost_in(steps[..steps.size - 1], level) }
+}
+
+pub spec fn Frontier.cost(self, level: Int) -> Int? { cost_in(@steps, level) }
+
+pub spec fn total_of(a: Int?, b: Int?) -> Int? {
+  if a is some(x) and b is some(y) { x + y } else { none }
+}
+
+pub spec fn least_of(a: Int?, b: Int?) -> Int? {
+  if a is some(x) and b is some(y) { min(x, y) } else { a else b }
+}
+
+// Has one cost at all of these levels, and serves no others.
+pub fn Frontier.flat(levels: Range, cost: Int?) -> Frontier {
+  claim every level: Int {
+    result.cost(level) == if levels.has(level) { cost } else { none }
+  }
+
+  var steps = List<Step>()
+  step_to(edit steps, levels.low, cost)
+  step_to(edit steps, levels.high + 1, none)
+  Frontier { steps }
+}
+
+pub fn Frontier.serves_nothing(self) -> Bool {
+  claim if result {
+    every level: Int { @cost(level) is none }
+  }
+
+  @steps.is_empty()
+}
+
+pub fn Frontier.cost_at(self, level: Int) -> Int? {
+  claim result == @cost(level)
+
+  for at, step in reverse @steps {
+    invariant cost_in(@steps[..at], level) == @cost(level)
+
+    if step.from <= level { return step.cost }
+  }
+
+  none
+}
+
+// The frontier as seen from the other side of a link or a booster, which accepts `levels`, adds
+// `change` to them and costs `price`.
+pub fn Frontier.through(self, levels: Range, change: Int, price: Int) -> Frontier {
+  claim every level: Int {
+    result.cost(level)
+      == if levels.has(level) { total_of(@cost(level + change), price) } else { none }
+  }
+
+  low = levels.low + change
+  high = levels.high + change
+  var at: Size = 0
+  while at < @steps.size and @steps[at].from <= low {
+    invariant at <= @steps.size and all_below(@steps[..at], low + 1)
+
+    at += 1
+  }
+
+  var steps = List<Step>()
+  step_to(edit steps, levels.low, if at > 0 { total(@steps[at - 1].cost, price) } else { none })
+  while at < @steps.size and @steps[at].from <= high {
+    invariant at <= @steps.size and is_rising(steps) and all_below(steps, levels.high + 1)
+    invariant at == @steps.size
+      or (low < @steps[at].from and all_below(steps, @steps[at].from - change))
+    invariant every level: Int {
+      cost_in(steps, level)
+        == if level >= levels.low {
+          total_of(cost_in(@steps[..at], level + change), price)
+        } else {
+          none
+        }
+    }
+
+    step_to(edit steps, @steps[at].from - change, total(@steps[at].cost, price))
+    at += 1
+  }
+
+  prove every level in levels.low..=levels.high {
+    @cost(level + change) == cost_in(@steps[..at], level + change)
+  } by {
+    cut_at(@steps, at, level + change)
+  }
+
+  step_to(edit steps, levels.high + 1, none)
+  Frontier { steps }
+}
+
+// Serves both branches from one level.
+pub fn Frontier.with_branch(self, other: Frontier) -> Frontier {
+  claim every level: Int {
+    result.cost(level) == total_of(@cost(level), other.cost(level))
+  }
+
+  Frontier { steps: merge(@steps, other.steps, :total) }
+}
+
+// Takes the cheaper of two ways to serve one branch, and drops what it dominates.
+pub fn Frontier.or_cheaper(self, other: Frontier) -> Frontier {
+  claim every level: Int {
+    result.cost(level) == least_of(@cost(level), other.cost(level))
+  }
+
+  Frontier { steps: merge(@steps, other.steps, :least) }
+}
+
+type Merge = total | least
+
+spec fn merged(a: Int?, b: Int?, how: Merge) -> Int? {
+  match how {
+    :total => total_of(a, b)
+    :least => least_of(a, b)
+  }
+}
+
+fn merge(a: [Step], b: [Step], how: Merge) -> List<Step> {
+  proved require is_rising(a) and is_rising(b)
+  claim is_rising(result)
+  claim every level: Int {
+    cost_in(result, level) == merged(cost_in(a, level), cost_in(b, level), how)
+  }
+
+  var steps = List<Step>(), i: Size = 0, j: Size = 0
+  var a_cost: Int? = none, b_cost: Int? = none
+  while i < a.size or j < b.size {
+    invariant i <= a.size and j <= b.size and is_rising(steps)
+    invariant a_cost == last_cost(a[..i]) and b_cost == last_cost(b[..j])
+    invariant i == a.size or (all_below(steps, a[i].from) and all_below(b[..j], a[i].from))
+    invariant j == b.size or (all_below(steps, b[j].from) and all_below(a[..i], b[j].from))
+    invariant every level: Int {
+      cost_in(steps, level) == merged(cost_in(a[..i], level), cost_in(b[..j], level), how)
+    }
+
+    from = if j == b.size or (i < a.size and a[i].from < b[j].from) { a[i].from } else { b[j].from }
+    if i < a.size and a[i].from == from {
+      a_cost = a[i].cost
+      i += 1
+    }
+
+    if j < b.size and b[j].from == from {
+      b_cost = b[j].cost
+      j += 1
+    }
+
+    cost = match how {
+      :total => total(a_cost, b_cost)
+      :least => least(a_cost, b_cost)
+    }
+
+    step_to(edit steps, from, cost)
+  }
+
+  steps
+}
+
+// Sets the cost from this level up. A step that would change nothing is left out, which is what
+// keeps a frontier small.
+fn step_to(edit steps: List<Step>, from: Int, cost: Int?) {
+  proved require is_rising(steps) and all_below(steps, from)
+  claim is_rising(steps) and all_below(steps, from + 1)
+  claim every level: Int {
+    cost_in(steps, level) == if level >= from { cost } else { cost_in(old steps, level) }
+  }
+
+  current = if steps.last() is some(last) { last.cost } else { none }
+  if cost != current { steps.push(Step { from, cost }) }
+}
+
+spec fn last_cost(steps: [Step]) -> Int? {
+  if steps.last() is some(last) { last.cost } else { none }
+}
+
+// The steps above a level make no difference to its cost.
+proof fn cut_at(steps: [Step], at: Int, level: Int) {
+  require 0 <= at <= steps.size, every i in at..steps.size { level < steps[i].from }
+  claim cost_in(steps, level) == cost_in(steps[..at], level)
+}
+
+pub fn total(a: Int?, b: Int?) -> Int? { (try a) + (try b) }
+
+fn least(a: Int?, b: Int?) -> Int? {
+  if a is some(x) and b is some(y) { min(x, y) } else { a else b }
+}
