@@ -15,6 +15,13 @@ pub fn Range.at_most(high: Int) -> Range { Range { low: Int.min_value(), high } 
 
 pub fn Range.has(self, level: Int) -> Bool { @low <= level <= @high }
 
+// Returns the levels that are in both ranges, if there are any.
+pub fn Range.overlap(self, other: Range) -> Range? {
+  low = max(@low, other.low)
+  high = min(@high, other.high)
+  if low <= high { Range { low, high } } else { none }
+}
+
 pub type Cost = Int where it >= 0
 
 // An amplifier or a pump adds to the level that it receives. A repeater or a regulator sets a level

@@ -1,0 +1,126 @@
+// Works down from the source, to bound the levels that any placement could bring to each node.
+//
+// A frontier only has to cover those levels. Without the bounds, one on a long line would have a
+// step for every booster that an impossibly strong input could save.
+
+import ./network { Booster, Network, Range }
+import ./rules { boosted, has_modest_levels, is_modest, is_within }
+
+// Levels stay this close to 0, so that the sums and differences of a few of them fit in an Int.
+const max_level = 1_000_000_000_000_000_000
+
+// The levels before and after a node's booster. Not every level inside them need be possible.
+pub data Reach { arriving: Range, leaving: Range }
+
+// Some placement might bring this node a level that's too far from 0 to work with.
+pub data LevelTooLarge { node: Text }
+
+LevelTooLarge is Shown {
+  fn text(self) -> Text {
+    "the level at {@node} could be further from 0 than {max_level}"
+  }
+}
+
+// No allowed placement takes any level outside these bounds.
+pub spec fn is_reach(network: Network, catalog: [Booster], reaches: [Reach]) -> Bool {
+  reaches.size == network.nodes.size
+    and every at in 0..reaches.size { is_reach_at(network, catalog, reaches, at) }
+}
+
+pub spec fn is_reach_at(network: Network, catalog: [Booster], reaches: [Reach], at: Int) -> Bool {
+  reach = reaches.get(at) else return false
+  node = network.nodes.get(at) else return false
+  is_fed = if at == 0 {
+    reach.arriving.low == network.source_level and reach.arriving.high == network.source_level
+  } else {
+    node.parent < at
+      and reach.arriving.low == reaches[node.parent].leaving.low - node.loss
+      and reach.arriving.high == reaches[node.parent].leaving.high - node.loss
+  }
+
+  is_fed and covers(reach, node.is_site, catalog)
+}
+
+pub spec fn covers(reach: Reach, is_site: Bool, catalog: [Booster]) -> Bool {
+  -max_level <= reach.leaving.low <= reach.arriving.low
+    and reach.arriving.high <= reach.leaving.high <= max_level
+    and (not is_site or every booster in catalog { covers_booster(reach, booster) })
+}
+
+pub spec fn covers_booster(reach: Reach, booster: Booster) -> Bool {
+  low = max(reach.arriving.low, booster.input.low)
+  high = min(reach.arriving.high, booster.input.high)
+  low > high
+    or (is_within(boosted(booster, low), reach.leaving)
+      and is_within(boosted(booster, high), reach.leaving))
+}
+
+// How far from 0 the range goes.
+spec fn extent(range: Range) -> Int { max(-range.low, range.high) }
+
+pub fn reaches_of(network: Network, catalog: [Booster]) -> List<Reach> fails LevelTooLarge {
+  claim if succeeds { is_reach(network, catalog, result) }
+  claim if has_modest_levels(network, catalog) { succeeds }
+
+  var reaches = List<Reach>()
+  for at, node in network.nodes {
+    invariant reaches.size == at
+    invariant every done in 0..at { is_reach_at(network, catalog, reaches, done) }
+    invariant if has_modest_levels(network, catalog) {
+      every reach in reaches { extent(reach.leaving) <= at * 2_000_000_000 }
+    }
+
+    arriving = if at == 0 {
+      bounded(network.source_level, network.source_level)
+    } else {
+      sent = reaches[node.parent].leaving
+      bounded(i128(sent.low) - node.loss, i128(sent.high) - node.loss)
+    }
+
+    reach = reach_from(arriving else fail LevelTooLarge { node: node.name }, node.is_site, catalog)
+    reaches.push(reach else fail LevelTooLarge { node: node.name })
+  }
+
+  reaches
+}
+
+// Returns none if a booster could put out a level that's too large.
+fn reach_from(arriving: Range, is_site: Bool, catalog: [Booster]) -> Reach? {
+  proved require -max_level <= arriving.low and arriving.high <= max_level
+  claim if result is some(reach) {
+    reach.arriving == arriving and covers(reach, is_site, catalog)
+  }
+
+  spec can_grow = extent(arriving) <= max_level / 2
+    and every booster in catalog { is_modest(boosted(booster, 0)) }
+  claim if can_grow {
+    result is some(reach) and extent(reach.leaving) <= extent(arriving) + 1_000_000_000
+  }
+
+  var reach = Reach { arriving, leaving: arriving }
+  if not is_site { return reach }
+  for at, booster in catalog {
+    invariant reach.arriving == arriving and covers(reach, true, catalog[..at])
+    invariant if can_grow { extent(reach.leaving) <= extent(arriving) + 1_000_000_000 }
+
+    input = arriving.overlap(booster.input) else continue
+    output = try match booster.effect {
+      :adds(gain) => bounded(i128(input.low) + gain, i128(input.high) + gain)
+      :sets(level) => bounded(level, level)
+    }
+
+    reach.leaving = Range {
+      low: min(reach.leaving.low, output.low),
+      high: max(reach.leaving.high, output.high),
+    }
+  }
+
+  reach
+}
+
+fn bounded(low: i128, high: i128) -> Range? {
+  require low <= high
+
+  if low < -max_level or high > max_level { return none }
+  Range { low: Int(low), high: Int(high) }
+}
