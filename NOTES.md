@@ -14,3 +14,5 @@
 
 ## Other rules
 - Names are compared exactly, byte for byte.
+- Among placements that cost the same, a site is left empty if it can be, given the choices above it. Otherwise it gets the first booster in the catalog that does as well.
+- If several branches can't be served, only one is reported. Nodes are examined from the last that was added to the first.

@@ -38,6 +38,12 @@ pub spec fn least_of(a: Int?, b: Int?) -> Int? {
   if a is some(x) and b is some(y) { min(x, y) } else { a else b }
 }
 
+pub fn Frontier.empty() -> Frontier {
+  claim every level: Int { result.cost(level) is none }
+
+  Frontier { steps: [] }
+}
+
 // Has one cost at all of these levels, and serves no others.
 pub fn Frontier.flat(levels: Range, cost: Int?) -> Frontier {
   claim every level: Int {

@@ -2,7 +2,7 @@ type Small = Int where -8 <= it <= 8
 data Offer { low: Small, high: Small, cost: Small }
 
 fn frontier_of(offers: [Offer]) -> Frontier {
-  var frontier = Frontier.flat(Range.between(0, 0), none)
+  var frontier = Frontier.empty()
   for offer in offers {
     if offer.low <= offer.high {
       frontier =

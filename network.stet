@@ -31,6 +31,13 @@ pub type Effect = adds(Int) | sets(Int)
 // One model in the catalog. It works only if the level that it receives is in `input`.
 pub data Booster { name: Text, cost: Cost, input: Range, effect: Effect }
 
+pub fn Booster.output(self, level: Int) -> Int {
+  match @effect {
+    :adds(gain) => level + gain
+    :sets(output) => output
+  }
+}
+
 // `parent` is a position in the network's nodes, and `loss` is lost on the link from there. The
 // source has no link, and both are 0 for it.
 pub data Node { name: Text, parent: Size, loss: Int, needs: Range?, is_site: Bool }

@@ -1,0 +1,114 @@
+fn pump(cost: Cost, gain: Int, input: Range = Range.at_least(0)) -> Booster {
+  Booster { name: "pump", cost, input, effect: :adds(gain) }
+}
+
+fn regulator(cost: Cost, level: Int, input: Range = Range.at_least(0)) -> Booster {
+  Booster { name: "regulator", cost, input, effect: :sets(level) }
+}
+
+fn placed(plan: Plan) -> List<(Text, Size)> {
+  plan.readings.filter_map(reading => (reading.name, try reading.booster))
+}
+
+// A site that receives 10 and feeds two more, each with an endpoint 5 below it.
+fn fork(east: Range, west: Range) -> Network {
+  var network = Network("source", level: 20)
+  network.add("hub", from: "source", loss: 10, is_site: true)
+  network.add("east", from: "hub", loss: 0, is_site: true)
+  network.add("west", from: "hub", loss: 0, is_site: true)
+  network.add("east end", from: "east", loss: 5, needs: east)
+  network.add("west end", from: "west", loss: 5, needs: west)
+  network
+}
+
+test "a source alone needs nothing" {
+  expect place(Network("source", level: 7), []) == Plan {
+    cost: 0,
+    readings: [Reading { name: "source", arriving: 7, booster: none, leaving: 7 }],
+  }
+}
+
+test "one booster before a fork serves both branches" {
+  plan = place(fork(Range.at_least(15), Range.at_least(15)), [pump(3, 10)])
+  expect plan.cost == 3 and placed(plan) == [("hub", 0)]
+  expect plan.readings.map(reading => (reading.arriving, reading.leaving))
+    == [(20, 20), (10, 20), (20, 20), (20, 20), (15, 15), (15, 15)]
+}
+
+test "a booster moves past the fork if it would overload the other branch" {
+  plan = place(fork(Range.at_least(15), Range.at_most(14)), [pump(3, 10)])
+  expect placed(plan) == [("east", 0)]
+}
+
+test "two small boosters are used when they cost less than a large one" {
+  network = fork(Range.at_least(25), Range.at_least(15))
+  expect placed(place(network, [pump(7, 20), pump(3, 10)])) == [("hub", 1), ("east", 1)]
+  expect placed(place(network, [pump(5, 20), pump(3, 10)])) == [("hub", 0)]
+}
+
+test "a regulator brings a level down" {
+  plan = place(fork(Range.at_most(0), Range.at_least(5)), [pump(1, 10), regulator(4, 3)])
+  expect plan.cost == 4 and placed(plan) == [("east", 1)]
+}
+
+test "a booster is only used within its working range" {
+  catalog = [
+    pump(1, 10, Range.at_least(11)),
+    pump(2, 10, Range.at_most(9)),
+    pump(9, 10, Range.between(10, 10)),
+  ]
+  expect placed(place(fork(Range.at_least(15), Range.at_least(15)), catalog)) == [("hub", 2)]
+}
+
+test "a tie leaves the site nearer the source empty, and then takes the first in the catalog" {
+  plan = place(fork(Range.at_least(15), Range.at_least(0)), [pump(0, 11), pump(0, 10)])
+  expect placed(plan) == [("east", 0)]
+}
+
+test "an endpoint's own booster only helps what's below it" {
+  var network = Network("source", level: 10)
+  network.add("farm", from: "source", loss: 5, needs: Range.between(5, 5), is_site: true)
+  network.add("barn", from: "farm", loss: 5, needs: Range.at_least(10))
+  expect placed(place(network, [pump(1, 10)])) == [("farm", 0)]
+
+  network.add("mill", from: "source", loss: 5, needs: Range.at_least(6), is_site: true)
+  expect place(network, [pump(1, 10)]) fails Unserved {
+    branch: "mill",
+    reach: Range { low: 5, high: 5 },
+  }
+}
+
+test "an endpoint that's out of reach is named" {
+  _ = place(fork(Range.at_least(26), Range.at_least(0)), [pump(1, 10)]) catch problem {
+    expect "{problem}"
+      == "the branch at east end can't be served with the level that can reach it (5 to 25)"
+    return
+  }
+
+  expect false
+}
+
+test "needs that conflict are blamed on the node where they meet" {
+  var network = Network("source", level: 10, is_site: true)
+  network.add("hub", from: "source", loss: 0)
+  network.add("high", from: "hub", loss: 0, needs: Range.at_least(20))
+  network.add("low", from: "hub", loss: 0, needs: Range.at_most(10))
+  expect place(network, [pump(1, 10)]) fails Unserved { branch: "hub", .. }
+}
+
+test "costs may add up to the largest Int, and no further" {
+  third = Int.max_value() / 3
+  network = fork(Range.at_least(25), Range.at_least(25))
+  expect place(network, [pump(third, 10)]).cost == third * 3
+  expect place(network, [pump(third + 1, 10)]) fails CostTooLarge {}
+}
+
+test "levels may swing from one limit to the other" {
+  limit = 1_000_000_000_000_000_000
+  var network = Network("source", level: -limit, is_site: true)
+  network.add("end", from: "source", loss: 0, needs: Range.at_least(limit))
+  expect place(network, [pump(1, 2 * limit, Range.at_most(0))]).readings[1].arriving == limit
+  expect place(network, [pump(1, 2 * limit + 1, Range.at_most(0))]) fails LevelTooLarge {
+    node: "source",
+  }
+}
