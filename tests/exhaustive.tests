@@ -1,0 +1,173 @@
+// Compares the package with trying every placement, on networks that are small enough for that.
+// The search is written from SPEC.md, and calls none of the package's code.
+
+import boosters { Booster, Network, Plan, Range, Unserved }
+import random
+
+// What a placement does, worked out from the source.
+data Outcome { cost: Int, arriving: List<Int>, leaving: List<Int>, starved: List<Size> }
+
+fn is_within(level: Int, range: Range) -> Bool { range.low <= level and level <= range.high }
+
+// Returns none if a booster receives a level that it doesn't work at.
+fn outcome_of(network: Network, catalog: [Booster], placement: [Size?]) -> Outcome? {
+  var outcome = Outcome { cost: 0, arriving: [], leaving: [], starved: [] }
+  for at, node in network.nodes {
+    var level = if at == 0 {
+      network.source_level
+    } else {
+      outcome.leaving[node.parent] - node.loss
+    }
+
+    outcome.arriving.push(level)
+    if node.needs is some(needs) and not is_within(level, needs) { outcome.starved.push(at) }
+    if placement[at] is some(choice) {
+      if not node.is_site or not is_within(level, catalog[choice].input) { return none }
+      outcome.cost += catalog[choice].cost
+      match catalog[choice].effect {
+        :adds(gain) => level += gain
+        :sets(output) => level = output
+      }
+    }
+
+    outcome.leaving.push(level)
+  }
+
+  outcome
+}
+
+fn all_outcomes(network: Network, catalog: [Booster]) -> List<Outcome> {
+  var placements: List<List<Size?>> = [[]]
+  for node in network.nodes {
+    var choices: List<Size?> = [none]
+    if node.is_site {
+      for choice in 0..catalog.size { choices.push(choice) }
+    }
+
+    placements = placements.flat_map(start => choices.map(choice => start + [choice]))
+  }
+
+  placements.filter_map(placement => outcome_of(network, catalog, placement))
+}
+
+fn is_in_branch(network: Network, node: Size, top: Size) -> Bool {
+  node == top or (node > 0 and is_in_branch(network, network.nodes[node].parent, top))
+}
+
+type Verdict = unserved | free | boosted
+
+fn compare(network: Network, catalog: [Booster]) -> Verdict {
+  outcomes = all_outcomes(network, catalog)
+  plan = boosters.place(network, catalog) catch Unserved(problem) {
+    top = network.nodes.find_where(node => node.name == problem.branch) else panic("no such branch")
+    for outcome in outcomes {
+      expect outcome.starved.any(node => is_in_branch(network, node, top))
+      expect is_within(outcome.arriving[top], problem.reach)
+    }
+
+    return :unserved
+  }
+
+  cheapest =
+    outcomes.filter(outcome => outcome.starved.is_empty()).map(outcome => outcome.cost).min()
+  expect cheapest == plan.cost
+  check_plan(network, catalog, plan)
+  if plan.readings.any(reading => reading.booster is not none) { :boosted } else { :free }
+}
+
+fn check_plan(network: Network, catalog: [Booster], plan: Plan) {
+  placement = plan.readings.map(reading => reading.booster)
+  expect plan.readings.map(reading => reading.name) == network.nodes.map(node => node.name)
+  expect outcome_of(network, catalog, placement) == Outcome {
+    cost: plan.cost,
+    arriving: plan.readings.map(reading => reading.arriving),
+    leaving: plan.readings.map(reading => reading.leaving),
+    starved: [],
+  }
+
+  // No booster could just be taken away, even a free one.
+  for at, choice in placement {
+    if choice is none { continue }
+    var fewer = copy placement
+    fewer[at] = none
+    if outcome_of(network, catalog, fewer) is some(outcome) {
+      expect not outcome.starved.is_empty()
+    }
+  }
+}
+
+fn random_range(edit rng: random.Rng) -> Range {
+  low = rng.below(12) - 4
+  match rng.below(5) {
+    0 | 1 => Range.at_least(low)
+    2 => Range.at_most(low + 6)
+    else => Range.between(low, low + rng.below(12))
+  }
+}
+
+fn random_network(edit rng: random.Rng) -> Network {
+  var network = Network("0", level: rng.below(14), is_site: rng.below(2) == 0)
+  for at in 1..=1 + rng.below(6) {
+    parent = if rng.below(2) == 0 { at - 1 } else { rng.below(at) }
+    needs: Range? = if rng.below(2) == 0 { random_range(edit rng) } else { none }
+    network.add(
+      "{at}",
+      from: "{parent}",
+      loss: rng.below(8) - 1,
+      needs: needs,
+      is_site: rng.below(4) > 0,
+    )
+  }
+
+  network
+}
+
+fn random_catalog(edit rng: random.Rng) -> List<Booster> {
+  var catalog = List<Booster>()
+  for at in 0..rng.below(4) {
+    amount = rng.below(16) - 4
+    catalog.push(Booster {
+      name: "{at}",
+      cost: rng.below(6),
+      input: random_range(edit rng),
+      effect: if rng.below(3) == 0 { :sets(amount) } else { :adds(amount) },
+    })
+  }
+
+  catalog
+}
+
+test "random networks get the answer that trying every placement does" {
+  var rng = random.new(1), counts = Map<Verdict, Int>()
+  for _ in 0..10_000 {
+    network = random_network(edit rng)
+    counts.increment(compare(network, random_catalog(edit rng)))
+  }
+
+  // The comparison would show little if nearly all of the networks had the same kind of answer.
+  for verdict in Verdict.all { expect counts[verdict] >= 400 }
+}
+
+test "so does a network from any seed" (seed: u32) {
+  var rng = random.new(seed)
+  network = random_network(edit rng)
+  _ = compare(network, random_catalog(edit rng))
+}
+
+// The generator favors the ends of an Int's range, which the seeded networks never get near.
+test "extreme numbers give an answer or a refusal, and never a panic" (
+  level: Int,
+  links: [(Int, Range?); 3],
+  catalog: [Booster; 2],
+) {
+  var network = Network("0", level: level, is_site: true)
+  for at, (loss, needs) in links {
+    network.add("{at + 1}", from: "{at / 2}", loss: loss, needs: needs, is_site: true)
+  }
+
+  _ = boosters.place(network, catalog) catch problem {
+    if problem is not Unserved(_) { return }
+  }
+
+  _ = compare(network, catalog)
+}
