@@ -43,3 +43,57 @@ pub spec fn has_modest_levels(network: Network, catalog: [Booster]) -> Bool {
 }
 
 pub spec fn is_modest(number: Int) -> Bool { -1_000_000_000 <= number <= 1_000_000_000 }
+
+pub spec fn choice_at(placement: [Size?], at: Int) -> Size? {
+  if 0 <= at < placement.size { placement[at] } else { none }
+}
+
+// The level that arrives at a node, worked out from the source.
+pub spec fn level_at(network: Network, catalog: [Booster], placement: [Size?], at: Int) -> Int {
+  decreases max(at, 0)
+
+  if not 0 < at < network.nodes.size { return network.source_level }
+  node = network.nodes[at]
+  upstream = level_at(network, catalog, placement, node.parent)
+  passed_on(catalog, choice_at(placement, node.parent), upstream) - node.loss
+}
+
+pub spec fn cost_of(catalog: [Booster], placement: [Size?]) -> Int {
+  placement.sum(choice => price_of(catalog, choice))
+}
+
+// Every booster is allowed where it stands, whatever the endpoints get.
+pub spec fn is_legal(network: Network, catalog: [Booster], placement: [Size?]) -> Bool {
+  placement.size == network.nodes.size and every at, node in network.nodes {
+    is_allowed(node, catalog, placement[at], level_at(network, catalog, placement, at))
+  }
+}
+
+// Every booster is allowed where it stands, and every endpoint gets what it needs.
+pub spec fn is_valid(network: Network, catalog: [Booster], placement: [Size?]) -> Bool {
+  is_legal(network, catalog, placement) and every at, node in network.nodes {
+    is_satisfied(node, level_at(network, catalog, placement, at))
+  }
+}
+
+// The node is `top`, or is fed through it.
+pub spec fn is_in_branch(network: Network, at: Int, top: Int) -> Bool {
+  decreases max(at, 0)
+
+  at == top
+    or (0 < at < network.nodes.size and is_in_branch(network, network.nodes[at].parent, top))
+}
+
+// Like is_valid, but only the endpoints in one branch count.
+pub spec fn serves_branch(
+  network: Network,
+  catalog: [Booster],
+  placement: [Size?],
+  top: Int,
+) -> Bool {
+  is_legal(network, catalog, placement) and every at, node in network.nodes {
+    if is_in_branch(network, at, top) {
+      is_satisfied(node, level_at(network, catalog, placement, at))
+    }
+  }
+}

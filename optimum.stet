@@ -1,0 +1,277 @@
+// The recurrence that the solver works out, for one level at a time, and the proof that it gives
+// the lowest cost of any placement. A cost is none where nothing works. None of this is ever run.
+
+import ./frontier { least_of, total_of }
+import ./network { Booster, Network }
+import ./rules {
+  boosted, choice_at, cost_of, is_allowed, is_in_branch, is_legal, is_satisfied, is_valid,
+  is_within, level_at, passed_on, price_of, serves_branch,
+}
+
+// The cost of a node and everything below it, when this level arrives there.
+pub spec fn branch_cost(network: Network, catalog: [Booster], at: Int, level: Int) -> Int? {
+  decreases (max(network.nodes.size - at, 0), 2, 0)
+
+  node = network.nodes.get(at) else return none
+  if not is_satisfied(node, level) { return none }
+  site_cost(network, catalog, at, level, if node.is_site { catalog.size } else { 0 })
+}
+
+// The same, whatever the node needs, if it can have any of the catalog's first `count` boosters.
+pub spec fn site_cost(
+  network: Network,
+  catalog: [Booster],
+  at: Int,
+  level: Int,
+  count: Int,
+) -> Int? {
+  decreases (max(network.nodes.size - at, 0), 1, max(count, 0))
+
+  if not 0 <= at < network.nodes.size { return none }
+  if not 0 < count <= catalog.size { return children_cost(network, catalog, at, level, at + 1) }
+  least_of(
+    site_cost(network, catalog, at, level, count - 1),
+    booster_cost(network, catalog, at, level, catalog[count - 1]),
+  )
+}
+
+// The same, with this booster at the node.
+pub spec fn booster_cost(
+  network: Network,
+  catalog: [Booster],
+  at: Int,
+  level: Int,
+  booster: Booster,
+) -> Int? {
+  decreases (max(network.nodes.size - at, 0), 0, 0)
+
+  if not (0 <= at < network.nodes.size and is_within(level, booster.input)) { return none }
+  total_of(children_cost(network, catalog, at, boosted(booster, level), at + 1), booster.cost)
+}
+
+// The cost of the node's children from position `first` on, when this level leaves it.
+pub spec fn children_cost(
+  network: Network,
+  catalog: [Booster],
+  at: Int,
+  level: Int,
+  first: Int,
+) -> Int? {
+  decreases (max(network.nodes.size - first, 0), 3, 0)
+
+  node = network.nodes.get(first) else return 0
+  later = children_cost(network, catalog, at, level, first + 1)
+  if node.parent != at { return later }
+  total_of(later, branch_cost(network, catalog, first, level - node.loss))
+}
+
+// The cost of a node and everything below it, once this choice is made there.
+pub spec fn choice_cost(
+  network: Network,
+  catalog: [Booster],
+  at: Int,
+  level: Int,
+  choice: Size?,
+) -> Int? {
+  total_of(
+    children_cost(network, catalog, at, passed_on(catalog, choice, level), at + 1),
+    price_of(catalog, choice),
+  )
+}
+
+// At every node, the placement makes a choice that the recurrence's cost came from.
+pub spec fn follows_optimum(network: Network, catalog: [Booster], placement: [Size?]) -> Bool {
+  every at in 0..network.nodes.size {
+    level = level_at(network, catalog, placement, at)
+    choice_cost(network, catalog, at, level, choice_at(placement, at))
+      == branch_cost(network, catalog, at, level)
+  }
+}
+
+// No valid placement costs less than the recurrence says, and one that follows it costs just that.
+pub proof fn optimum_is_lowest(network: Network, catalog: [Booster], placement: [Size?]) {
+  require is_valid(network, catalog, placement)
+  claim branch_cost(network, catalog, 0, network.source_level) is some(lowest)
+    and lowest <= cost_of(catalog, placement)
+    and (not follows_optimum(network, catalog, placement) or lowest == cost_of(catalog, placement))
+
+  cut_is_lowest(network, catalog, placement, 1)
+  no_choice_is_cheaper(network, catalog, 0, network.source_level, placement[0])
+  prove cut_cost(network, catalog, placement, 0, 1) == 0
+  prove cost_of(catalog, placement)
+    == price_of(catalog, placement[0]) + cost_of(catalog, placement[1..])
+}
+
+// The cost of the branches that start at position `first` or later, and hang from one of the first
+// `count` nodes, at the levels that the placement gives them.
+spec fn cut_cost(
+  network: Network,
+  catalog: [Booster],
+  placement: [Size?],
+  count: Int,
+  first: Int,
+) -> Int? {
+  decreases max(count, 0)
+
+  if count <= 0 { return 0 }
+  at = count - 1
+  leaving = passed_on(catalog, choice_at(placement, at), level_at(network, catalog, placement, at))
+  total_of(
+    cut_cost(network, catalog, placement, at, first),
+    children_cost(network, catalog, at, leaving, first),
+  )
+}
+
+// Cut the list of nodes before `at`. The nodes after the cut make up whole branches, and the
+// placement spends at least their cost on them. This moves the cut back one node at a time.
+proof fn cut_is_lowest(network: Network, catalog: [Booster], placement: [Size?], at: Int) {
+  require is_valid(network, catalog, placement), 0 < at <= network.nodes.size
+  decreases network.nodes.size - at
+  claim cut_cost(network, catalog, placement, at, at) is some(lowest)
+    and lowest <= cost_of(catalog, placement[at..])
+    and (not follows_optimum(network, catalog, placement)
+      or lowest == cost_of(catalog, placement[at..]))
+
+  if at == network.nodes.size {
+    last_cut_is_free(network, catalog, placement, at)
+  } else {
+    cut_is_lowest(network, catalog, placement, at + 1)
+    cut_gains_a_branch(network, catalog, placement, at, at)
+    no_choice_is_cheaper(
+      network,
+      catalog,
+      at,
+      level_at(network, catalog, placement, at),
+      placement[at],
+    )
+    prove cost_of(catalog, placement[at..])
+      == price_of(catalog, placement[at]) + cost_of(catalog, placement[at + 1..])
+  }
+}
+
+proof fn last_cut_is_free(network: Network, catalog: [Booster], placement: [Size?], count: Int) {
+  claim cut_cost(network, catalog, placement, count, network.nodes.size) == 0
+}
+
+proof fn cut_gains_a_branch(
+  network: Network,
+  catalog: [Booster],
+  placement: [Size?],
+  count: Int,
+  first: Int,
+) {
+  require 0 < first < network.nodes.size, 0 <= count
+  decreases count
+
+  spec later = cut_cost(network, catalog, placement, count, first + 1)
+  spec branch = branch_cost(network, catalog, first, level_at(network, catalog, placement, first))
+  claim cut_cost(network, catalog, placement, count, first)
+    == if network.nodes[first].parent < count { total_of(later, branch) } else { later }
+
+  if count > 0 {
+    cut_gains_a_branch(network, catalog, placement, count - 1, first)
+  }
+}
+
+proof fn no_choice_is_cheaper(
+  network: Network,
+  catalog: [Booster],
+  at: Int,
+  level: Int,
+  choice: Size?,
+) {
+  require 0 <= at < network.nodes.size
+  require is_satisfied(network.nodes[at], level),
+    is_allowed(network.nodes[at], catalog, choice, level)
+  claim if choice_cost(network, catalog, at, level, choice) is some(cost) {
+    branch_cost(network, catalog, at, level) is some(lowest) and lowest <= cost
+  }
+
+  site_cost_is_lowest(
+    network,
+    catalog,
+    at,
+    level,
+    choice,
+    if network.nodes[at].is_site { catalog.size } else { 0 },
+  )
+}
+
+proof fn site_cost_is_lowest(
+  network: Network,
+  catalog: [Booster],
+  at: Int,
+  level: Int,
+  choice: Size?,
+  count: Int,
+) {
+  require 0 <= at < network.nodes.size, 0 <= count <= catalog.size
+  require if choice is some(chosen) { chosen < count and is_within(level, catalog[chosen].input) }
+  decreases count
+  claim if choice_cost(network, catalog, at, level, choice) is some(cost) {
+    site_cost(network, catalog, at, level, count) is some(lowest) and lowest <= cost
+  }
+
+  if count > 0 and not (choice is some(chosen) and chosen == count - 1) {
+    site_cost_is_lowest(network, catalog, at, level, choice, count - 1)
+  }
+}
+
+// If a placement serves a branch, the recurrence has a cost for each node in it.
+pub proof fn served_branch_has_a_cost(
+  network: Network,
+  catalog: [Booster],
+  placement: [Size?],
+  top: Int,
+  at: Int,
+) {
+  require 0 <= at < network.nodes.size
+  require serves_branch(network, catalog, placement, top), is_in_branch(network, at, top)
+  decreases (network.nodes.size - at, 0)
+
+  spec level = level_at(network, catalog, placement, at)
+  claim branch_cost(network, catalog, at, level) is not none
+
+  served_children_have_a_cost(network, catalog, placement, top, at, at + 1)
+  no_choice_is_cheaper(network, catalog, at, level, placement[at])
+}
+
+proof fn served_children_have_a_cost(
+  network: Network,
+  catalog: [Booster],
+  placement: [Size?],
+  top: Int,
+  at: Int,
+  first: Int,
+) {
+  require 0 <= at < first <= network.nodes.size
+  require serves_branch(network, catalog, placement, top), is_in_branch(network, at, top)
+  decreases (network.nodes.size - first, 1)
+
+  spec leaving =
+    passed_on(catalog, choice_at(placement, at), level_at(network, catalog, placement, at))
+  claim children_cost(network, catalog, at, leaving, first) is not none
+
+  if first < network.nodes.size {
+    served_children_have_a_cost(network, catalog, placement, top, at, first + 1)
+    if network.nodes[first].parent == at {
+      served_branch_has_a_cost(network, catalog, placement, top, first)
+    }
+  }
+}
+
+// If a node's children can be served together, then each of them can.
+pub proof fn child_has_a_cost(
+  network: Network,
+  catalog: [Booster],
+  child: Int,
+  level: Int,
+  first: Int,
+) {
+  require 0 <= first <= child < network.nodes.size
+  require children_cost(network, catalog, network.nodes[child].parent, level, first) is not none
+  decreases child - first
+  claim branch_cost(network, catalog, child, level - network.nodes[child].loss) is not none
+
+  if first < child { child_has_a_cost(network, catalog, child, level, first + 1) }
+}
