@@ -4,8 +4,10 @@
 pub module
 
 import ./network
+import ./optimum { optimum_is_lowest }
 import ./reach
-import ./solver
+import ./rules { cost_of, has_modest_levels, is_valid }
+import ./solver { bears_out, is_exact, placement_of }
 
 pub type Network = network.Network
 pub type Node = network.Node
@@ -31,10 +33,49 @@ CostTooLarge is Shown {
 // Returns a cheapest placement that gives every endpoint a level within its range.
 pub fn place(network: Network, catalog: [Booster]) -> Plan
     fails Unserved | LevelTooLarge | CostTooLarge {
+  // Every endpoint and every booster gets a level within its range, and boosters are only at sites.
+  claim if succeeds { is_valid(network, catalog, placement_of(result.readings)) }
+
+  // Working down from the source gives exactly the reported levels, and the cost adds up.
+  claim if succeeds { is_exact(network, catalog, result.readings) }
+  claim if succeeds {
+    result.cost == cost_of(catalog, placement_of(result.readings))
+  }
+
+  // No cheaper placement meets the same needs.
+  claim if succeeds {
+    every rival: List<Size?> {
+      if is_valid(network, catalog, rival) { result.cost <= cost_of(catalog, rival) }
+    }
+  }
+
+  // A branch is only reported if no placement serves it, even one that ignores all other endpoints.
+  claim if fails Unserved(unserved) {
+    every placement: List<Size?> { bears_out(network, catalog, placement, unserved) }
+  }
+
+  // Nobody with ordinary numbers is turned away while there's a placement that would work.
+  claim if has_modest_levels(network, catalog)
+      and every booster in catalog { booster.cost <= 10_000_000_000 } {
+    every placement: List<Size?> {
+      if is_valid(network, catalog, placement) { succeeds }
+    }
+  }
+
+  claim terminates
+
   // No total is higher than this, so none of the sums that follow can overflow.
   sites = network.nodes.count(node => node.is_site)
   if catalog.any(booster => booster.cost.checked_mul(sites) is none) { fail CostTooLarge {} }
 
   reaches = reach.reaches_of(network, catalog)
-  solver.trace_down(network, catalog, solver.carry_up(network, catalog, reaches))
+  plan = solver.trace_down(network, catalog, reaches, solver.carry_up(network, catalog, reaches))
+  proof optimum_is_lowest(network, catalog, placement_of(plan.readings))
+  prove every rival: List<Size?> {
+    if is_valid(network, catalog, rival) { plan.cost <= cost_of(catalog, rival) }
+  } by {
+    optimum_is_lowest(network, catalog, rival)
+  }
+
+  plan
 }

@@ -12,12 +12,15 @@ data Step { from: Int, cost: Int? }
 // The levels below the first step can't be served.
 pub type Frontier { steps: List<Step> }
   claim is_rising(@steps)
+  claim starts_served(@steps)
 
 spec fn is_rising(steps: [Step]) -> Bool {
   every j in 0..steps.size {
     every i in 0..j { steps[i].from < steps[j].from }
   }
 }
+
+spec fn starts_served(steps: [Step]) -> Bool { steps.size == 0 or steps[0].cost is not none }
 
 spec fn all_below(steps: [Step], level: Int) -> Bool {
   every step in steps { step.from < level }
@@ -57,8 +60,11 @@ pub fn Frontier.flat(levels: Range, cost: Int?) -> Frontier {
 }
 
 pub fn Frontier.serves_nothing(self) -> Bool {
-  claim if result {
-    every level: Int { @cost(level) is none }
+  claim result == every level: Int { @cost(level) is none }
+
+  proof if @steps.size > 0 {
+    cut_at(@steps, 1, @steps[0].from)
+    prove @cost(@steps[0].from) is not none
   }
 
   @steps.is_empty()
@@ -96,7 +102,10 @@ pub fn Frontier.through(self, levels: Range, change: Int, price: Int) -> Frontie
   var steps = List<Step>()
   step_to(edit steps, levels.low, if at > 0 { total(@steps[at - 1].cost, price) } else { none })
   while at < @steps.size and @steps[at].from <= high {
-    invariant at <= @steps.size and is_rising(steps) and all_below(steps, levels.high + 1)
+    invariant at <= @steps.size
+      and is_rising(steps)
+      and starts_served(steps)
+      and all_below(steps, levels.high + 1)
     invariant at == @steps.size
       or (low < @steps[at].from and all_below(steps, @steps[at].from - change))
     invariant every level: Int {
@@ -151,7 +160,7 @@ spec fn merged(a: Int?, b: Int?, how: Merge) -> Int? {
 
 fn merge(a: [Step], b: [Step], how: Merge) -> List<Step> {
   proved require is_rising(a) and is_rising(b)
-  claim is_rising(result)
+  claim is_rising(result) and starts_served(result)
   claim every level: Int {
     cost_in(result, level) == merged(cost_in(a, level), cost_in(b, level), how)
   }
@@ -159,7 +168,7 @@ fn merge(a: [Step], b: [Step], how: Merge) -> List<Step> {
   var steps = List<Step>(), i: Size = 0, j: Size = 0
   var a_cost: Int? = none, b_cost: Int? = none
   while i < a.size or j < b.size {
-    invariant i <= a.size and j <= b.size and is_rising(steps)
+    invariant i <= a.size and j <= b.size and is_rising(steps) and starts_served(steps)
     invariant a_cost == last_cost(a[..i]) and b_cost == last_cost(b[..j])
     invariant i == a.size or (all_below(steps, a[i].from) and all_below(b[..j], a[i].from))
     invariant j == b.size or (all_below(steps, b[j].from) and all_below(a[..i], b[j].from))
@@ -192,8 +201,8 @@ fn merge(a: [Step], b: [Step], how: Merge) -> List<Step> {
 // Sets the cost from this level up. A step that would change nothing is left out, which is what
 // keeps a frontier small.
 fn step_to(edit steps: List<Step>, from: Int, cost: Int?) {
-  proved require is_rising(steps) and all_below(steps, from)
-  claim is_rising(steps) and all_below(steps, from + 1)
+  proved require is_rising(steps) and starts_served(steps) and all_below(steps, from)
+  claim is_rising(steps) and starts_served(steps) and all_below(steps, from + 1)
   claim every level: Int {
     cost_in(steps, level) == if level >= from { cost } else { cost_in(old steps, level) }
   }

@@ -52,7 +52,8 @@ pub type Network {
   // There are no cycles, and every node is fed from the source.
   claim every at in 1..@nodes.size { @nodes[at].parent < at }
   claim every name, at in @positions { at < @nodes.size and @nodes[at].name == name }
-  claim every node in @nodes { @positions.has(node.name) }
+  // No two nodes have the same name.
+  claim every at, node in @nodes { @positions.get(node.name) == at }
 
 pub type BadNode = duplicate_name(Text) | unknown_parent(Text)
 
@@ -103,10 +104,9 @@ pub fn Network.add(
 
 // Returns the position of the node that has this name.
 pub fn Network.find(self, name: Str) -> Size? {
-  claim if result is some(at) {
-    at < @nodes.size and @nodes[at].name == name
-  } else {
-    every node in @nodes { node.name != name }
+  claim if result is some(at) { at < @nodes.size and @nodes[at].name == name }
+  claim every at, node in @nodes {
+    if node.name == name { result == at }
   }
 
   @positions.get(name)

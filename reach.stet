@@ -4,7 +4,7 @@
 // step for every booster that an impossibly strong input could save.
 
 import ./network { Booster, Network, Range }
-import ./rules { boosted, has_modest_levels, is_modest, is_within }
+import ./rules { boosted, has_modest_levels, is_legal, is_modest, is_within, level_at, passed_on }
 
 // Levels stay this close to 0, so that the sums and differences of a few of them fit in an Int.
 const max_level = 1_000_000_000_000_000_000
@@ -123,4 +123,25 @@ fn bounded(low: i128, high: i128) -> Range? {
 
   if low < -max_level or high > max_level { return none }
   Range { low: Int(low), high: Int(high) }
+}
+
+pub proof fn level_is_in_reach(
+  network: Network,
+  catalog: [Booster],
+  reaches: [Reach],
+  placement: [Size?],
+  at: Int,
+) {
+  require is_reach(network, catalog, reaches), is_legal(network, catalog, placement)
+  require 0 <= at < network.nodes.size
+  decreases at
+
+  spec level = level_at(network, catalog, placement, at)
+  claim is_within(level, reaches[at].arriving)
+  claim is_within(passed_on(catalog, placement[at], level), reaches[at].leaving)
+
+  prove is_reach_at(network, catalog, reaches, at)
+  if at > 0 {
+    level_is_in_reach(network, catalog, reaches, placement, network.nodes[at].parent)
+  }
 }
