@@ -70,7 +70,11 @@ pub fn place(network: Network, catalog: [Booster]) -> Plan
 
   reaches = reach.reaches_of(network, catalog)
   plan = solver.trace_down(network, catalog, reaches, solver.carry_up(network, catalog, reaches))
+
+  // The plan costs just what the recurrence says.
   proof optimum_is_lowest(network, catalog, placement_of(plan.readings))
+
+  // The same lemma gives the lower bound, for each rival in turn.
   prove every rival: List<Size?> {
     if is_valid(network, catalog, rival) { plan.cost <= cost_of(catalog, rival) }
   } by {

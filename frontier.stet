@@ -62,10 +62,7 @@ pub fn Frontier.flat(levels: Range, cost: Int?) -> Frontier {
 pub fn Frontier.serves_nothing(self) -> Bool {
   claim result == every level: Int { @cost(level) is none }
 
-  proof if @steps.size > 0 {
-    cut_at(@steps, 1, @steps[0].from)
-    prove @cost(@steps[0].from) is not none
-  }
+  proof if @steps.size > 0 { cut_at(@steps, 1, @steps[0].from) }
 
   @steps.is_empty()
 }
@@ -73,9 +70,7 @@ pub fn Frontier.serves_nothing(self) -> Bool {
 pub fn Frontier.cost_at(self, level: Int) -> Int? {
   claim result == @cost(level)
 
-  for at, step in reverse @steps {
-    invariant cost_in(@steps[..at], level) == @cost(level)
-
+  for step in reverse @steps {
     if step.from <= level { return step.cost }
   }
 

@@ -97,9 +97,6 @@ pub proof fn optimum_is_lowest(network: Network, catalog: [Booster], placement: 
 
   cut_is_lowest(network, catalog, placement, 1)
   no_choice_is_cheaper(network, catalog, 0, network.source_level, placement[0])
-  prove cut_cost(network, catalog, placement, 0, 1) == 0
-  prove cost_of(catalog, placement)
-    == price_of(catalog, placement[0]) + cost_of(catalog, placement[1..])
 }
 
 // The cost of the branches that start at position `first` or later, and hang from one of the first
@@ -144,8 +141,6 @@ proof fn cut_is_lowest(network: Network, catalog: [Booster], placement: [Size?],
       level_at(network, catalog, placement, at),
       placement[at],
     )
-    prove cost_of(catalog, placement[at..])
-      == price_of(catalog, placement[at]) + cost_of(catalog, placement[at + 1..])
   }
 }
 

@@ -106,7 +106,6 @@ pub fn carry_up(network: Network, catalog: [Booster], reaches: [Reach]) -> List<
 
   // A node comes after its parent, so this meets all of its children before it.
   for at, node in reverse network.nodes {
-    invariant below.size == reaches.size
     invariant every other in 0..below.size {
       has_children(
         network,
@@ -120,7 +119,6 @@ pub fn carry_up(network: Network, catalog: [Booster], reaches: [Reach]) -> List<
 
     invariant at > 0 or branch_cost(network, catalog, 0, network.source_level) is not none
 
-    prove is_reach_at(network, catalog, reaches, at)
     branch = branch_frontier(network, catalog, at, reaches[at], below[at])
     if branch.serves_nothing() {
       prove every placement: List<Size?> {
@@ -130,7 +128,6 @@ pub fn carry_up(network: Network, catalog: [Booster], reaches: [Reach]) -> List<
         }
       } by {
         level_is_in_reach(network, catalog, reaches, placement, at)
-        prove branch.cost(level_at(network, catalog, placement, at)) is none
         if serves_branch(network, catalog, placement, at) {
           served_branch_has_a_cost(network, catalog, placement, at, at)
         }
@@ -142,14 +139,6 @@ pub fn carry_up(network: Network, catalog: [Booster], reaches: [Reach]) -> List<
     if at > 0 {
       linked = branch.through(reaches[node.parent].leaving, -node.loss, 0)
       below[node.parent] = below[node.parent].with_branch(linked)
-      prove has_children(
-        network,
-        catalog,
-        node.parent,
-        at,
-        reaches[node.parent].leaving,
-        below[node.parent],
-      )
     }
   }
 
@@ -189,7 +178,6 @@ fn branch_frontier(
         }
     }
 
-    prove covers_booster(reach, booster)
     input = accepted.overlap(booster.input) else continue
     boosted = match booster.effect {
       :adds(gain) => below.through(input, gain, booster.cost)
@@ -261,7 +249,6 @@ pub fn trace_down(
       readings[node.parent].leaving - node.loss
     }
 
-    prove is_reach_at(network, catalog, reaches, at)
     booster = choose(network, catalog, at, arriving, reaches[at], below[at])
     var leaving = arriving
     if booster is some(chosen) {
@@ -287,10 +274,7 @@ proof fn traced_level(network: Network, catalog: [Booster], readings: [Reading],
   decreases at
   claim readings[at].arriving == level_at(network, catalog, placement_of(readings), at)
 
-  prove is_traced(network, catalog, readings, at)
-
   if at > 0 {
-    prove is_traced(network, catalog, readings, network.nodes[at].parent)
     traced_level(network, catalog, readings, network.nodes[at].parent)
   }
 }
@@ -317,8 +301,6 @@ fn choose(
   for count, booster in catalog {
     invariant best == site_cost(network, catalog, at, level, count)
     invariant best == choice_cost(network, catalog, at, level, choice)
-    invariant is_allowed(network.nodes[at], catalog, choice, level)
-    invariant is_within(passed_on(catalog, choice, level), reach.leaving)
 
     prove covers_booster(reach, booster)
     if not booster.input.has(level) { continue }
