@@ -3,11 +3,13 @@
 
 pub module
 
+import ./downward { trace_down }
 import ./network
 import ./optimum { optimum_is_lowest }
-import ./reach
+import ./plan { bears_out, is_exact, placement_of }
+import ./reach { reaches_of }
 import ./rules { cost_of, has_modest_levels, is_valid }
-import ./solver { bears_out, is_exact, placement_of }
+import ./upward { carry_up }
 
 pub type Network = network.Network
 pub type Node = network.Node
@@ -16,9 +18,9 @@ pub type Range = network.Range
 pub type Booster = network.Booster
 pub type Effect = network.Effect
 pub type Cost = network.Cost
-pub type Plan = solver.Plan
-pub type Reading = solver.Reading
-pub type Unserved = solver.Unserved
+pub type Plan = plan.Plan
+pub type Reading = plan.Reading
+pub type Unserved = plan.Unserved
 pub type LevelTooLarge = reach.LevelTooLarge
 
 // Putting the dearest booster at every site would cost more than an Int can hold.
@@ -68,8 +70,9 @@ pub fn place(network: Network, catalog: [Booster]) -> Plan
   sites = network.nodes.count(node => node.is_site)
   if catalog.any(booster => booster.cost.checked_mul(sites) is none) { fail CostTooLarge {} }
 
-  reaches = reach.reaches_of(network, catalog)
-  plan = solver.trace_down(network, catalog, reaches, solver.carry_up(network, catalog, reaches))
+  reaches = reaches_of(network, catalog)
+  frontiers = carry_up(network, catalog, reaches)
+  plan = trace_down(network, catalog, reaches, frontiers)
 
   // The plan costs just what the recurrence says.
   proof optimum_is_lowest(network, catalog, placement_of(plan.readings))

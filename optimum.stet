@@ -1,4 +1,4 @@
-// The recurrence that the solver works out, for one level at a time, and the proof that it gives
+// The recurrence that upward.stet works out, for one level at a time, and the proof that it gives
 // the lowest cost of any placement. A cost is none where nothing works. None of this is ever run.
 
 import ./frontier { least_of, total_of }

@@ -1,0 +1,122 @@
+// Goes down from the source, and makes the choices that the frontiers' costs came from.
+
+import ./frontier { Frontier, total }
+import ./network { Booster, Network }
+import ./optimum { branch_cost, child_has_a_cost, choice_cost, follows_optimum, site_cost }
+import ./plan { Plan, Reading, is_exact, placement_of }
+import ./reach { Reach, covers, covers_booster }
+import ./rules { cost_of, is_allowed, is_valid, is_within, level_at, passed_on }
+import ./upward { has_children, is_solved }
+
+pub fn trace_down(
+  network: Network,
+  catalog: [Booster],
+  reaches: [Reach],
+  below: [Frontier],
+) -> Plan {
+  proved require is_solved(network, catalog, reaches, below)
+  claim is_valid(network, catalog, placement_of(result.readings))
+  claim follows_optimum(network, catalog, placement_of(result.readings))
+  claim is_exact(network, catalog, result.readings)
+  claim result.cost == cost_of(catalog, placement_of(result.readings))
+
+  var readings = List<Reading>(), cost = 0
+  for at, node in network.nodes {
+    invariant readings.size == at and cost == cost_of(catalog, placement_of(readings))
+    invariant every done in 0..at { is_traced(network, catalog, readings, done) }
+    invariant every done in 0..at { is_within(readings[done].leaving, reaches[done].leaving) }
+
+    arriving = if at == 0 {
+      network.source_level
+    } else {
+      prove is_traced(network, catalog, readings, node.parent)
+      proof child_has_a_cost(network, catalog, at, readings[node.parent].leaving, node.parent + 1)
+      readings[node.parent].leaving - node.loss
+    }
+
+    booster = choose(network, catalog, at, arriving, reaches[at], below[at])
+    var leaving = arriving
+    if booster is some(chosen) {
+      leaving = catalog[chosen].output(arriving)
+      cost += catalog[chosen].cost
+    }
+
+    readings.push(Reading { name: node.name, arriving, booster, leaving })
+  }
+
+  prove every at in 0..readings.size {
+    readings[at].arriving == level_at(network, catalog, placement_of(readings), at)
+  } by {
+    traced_level(network, catalog, readings, at)
+  }
+
+  Plan { cost, readings }
+}
+
+// Returns the best booster for a node that receives this level, or none if it's best left empty. On
+// a tie it stays empty, or else gets the first booster in the catalog.
+fn choose(
+  network: Network,
+  catalog: [Booster],
+  at: Size,
+  level: Int,
+  reach: Reach,
+  below: Frontier,
+) -> Size? {
+  proved require at < network.nodes.size and covers(reach, network.nodes[at].is_site, catalog)
+  proved require has_children(network, catalog, at, at + 1, reach.leaving, below)
+  proved require is_within(level, reach.arriving)
+    and branch_cost(network, catalog, at, level) is not none
+  claim is_best_choice(network, catalog, at, level, result)
+  claim is_within(passed_on(catalog, result, level), reach.leaving)
+
+  if not network.nodes[at].is_site { return none }
+  var choice: Size? = none, best = below.cost_at(level)
+  for count, booster in catalog {
+    invariant best == site_cost(network, catalog, at, level, count)
+    invariant best == choice_cost(network, catalog, at, level, choice)
+
+    prove covers_booster(reach, booster)
+    if not booster.input.has(level) { continue }
+    cost = total(below.cost_at(booster.output(level)), booster.cost) else continue
+    if best is some(lowest) and lowest <= cost { continue }
+    (choice, best) = (count, cost)
+  }
+
+  choice
+}
+
+// The reading at this position follows from its parent's, and makes a best choice for its level.
+spec fn is_traced(network: Network, catalog: [Booster], readings: [Reading], at: Int) -> Bool {
+  reading = readings.get(at) else return false
+  node = network.nodes.get(at) else return false
+  arriving = if at == 0 { network.source_level } else { readings[node.parent].leaving - node.loss }
+  reading.name == node.name
+    and reading.arriving == arriving
+    and reading.leaving == passed_on(catalog, reading.booster, reading.arriving)
+    and is_best_choice(network, catalog, at, reading.arriving, reading.booster)
+}
+
+spec fn is_best_choice(
+  network: Network,
+  catalog: [Booster],
+  at: Int,
+  level: Int,
+  choice: Size?,
+) -> Bool {
+  node = network.nodes.get(at) else return false
+  is_allowed(node, catalog, choice, level)
+    and branch_cost(network, catalog, at, level) is not none
+    and choice_cost(network, catalog, at, level, choice) == branch_cost(network, catalog, at, level)
+}
+
+proof fn traced_level(network: Network, catalog: [Booster], readings: [Reading], at: Int) {
+  require every done in 0..readings.size { is_traced(network, catalog, readings, done) }
+  require 0 <= at < readings.size
+  decreases at
+  claim readings[at].arriving == level_at(network, catalog, placement_of(readings), at)
+
+  if at > 0 {
+    traced_level(network, catalog, readings, network.nodes[at].parent)
+  }
+}

@@ -1,0 +1,53 @@
+// The two answers that a caller can get, and what each of them promises.
+
+import ./network { Booster, Network, Range }
+import ./rules { is_legal, is_within, level_at, passed_on, serves_branch }
+
+// What happens at one node. `booster` is a position in the catalog, and `leaving` is the level
+// after it, which is the same as `arriving` if there's none.
+pub data Reading { name: Text, arriving: Int, booster: Size?, leaving: Int }
+
+// Has a reading for each of the network's nodes, in the same order.
+pub data Plan { cost: Int, readings: List<Reading> }
+
+// No placement serves every endpoint at or below the node called `branch`. Whatever is placed above
+// that node, the level that arrives there is within `reach`.
+pub data Unserved { branch: Text, reach: Range }
+
+Unserved is Shown {
+  fn text(self) -> Text {
+    levels = if @reach.low == @reach.high {
+      "{@reach.low}"
+    } else {
+      "{@reach.low} to {@reach.high}"
+    }
+
+    "the branch at {@branch} can't be served with the level that can reach it ({levels})"
+  }
+}
+
+pub spec fn placement_of(readings: [Reading]) -> [Size?] {
+  readings.map(reading => reading.booster)
+}
+
+// Each reading has its node's name, and the levels that come from working down from the source.
+pub spec fn is_exact(network: Network, catalog: [Booster], readings: [Reading]) -> Bool {
+  readings.size == network.nodes.size and every at, reading in readings {
+    reading.name == network.nodes[at].name
+      and reading.arriving == level_at(network, catalog, placement_of(readings), at)
+      and reading.leaving == passed_on(catalog, reading.booster, reading.arriving)
+  }
+}
+
+// What an Unserved says is true of this placement.
+pub spec fn bears_out(
+  network: Network,
+  catalog: [Booster],
+  placement: [Size?],
+  unserved: Unserved,
+) -> Bool {
+  top = network.find(unserved.branch) else return false
+  not serves_branch(network, catalog, placement, top)
+    and (not is_legal(network, catalog, placement)
+      or is_within(level_at(network, catalog, placement, top), unserved.reach))
+}

@@ -1,0 +1,145 @@
+// Carries the frontiers up from the leaves to the source.
+
+import ./frontier { Frontier, total }
+import ./network { Booster, Network, Range }
+import ./optimum { booster_cost, branch_cost, children_cost, served_branch_has_a_cost, site_cost }
+import ./plan { Unserved, bears_out }
+import ./reach { Reach, covers, is_reach, level_is_in_reach }
+import ./rules { is_legal, is_within, level_at, serves_branch }
+
+// At these levels, the frontier has the cost of the node's children from position `first` on.
+pub spec fn has_children(
+  network: Network,
+  catalog: [Booster],
+  at: Int,
+  first: Int,
+  levels: Range,
+  frontier: Frontier,
+) -> Bool {
+  every level: Int {
+    if is_within(level, levels) {
+      frontier.cost(level) == children_cost(network, catalog, at, level, first)
+    }
+  }
+}
+
+// The frontiers are complete, and the whole network can be served.
+pub spec fn is_solved(
+  network: Network,
+  catalog: [Booster],
+  reaches: [Reach],
+  below: [Frontier],
+) -> Bool {
+  is_reach(network, catalog, reaches)
+    and below.size == reaches.size
+    and branch_cost(network, catalog, 0, network.source_level) is not none
+    and every at in 0..below.size {
+      has_children(network, catalog, at, at + 1, reaches[at].leaving, below[at])
+    }
+}
+
+// Returns a frontier for each node: the cost of everything below it, by the level that leaves it.
+pub fn carry_up(network: Network, catalog: [Booster], reaches: [Reach]) -> List<Frontier>
+    fails Unserved {
+  proved require is_reach(network, catalog, reaches)
+  claim if succeeds { is_solved(network, catalog, reaches, result) }
+  claim if fails unserved {
+    every placement: List<Size?> { bears_out(network, catalog, placement, unserved) }
+  }
+
+  var below = reaches.map(reach => Frontier.flat(reach.leaving, 0))
+
+  // A node comes after its parent, so this meets all of its children before it.
+  for at, node in reverse network.nodes {
+    invariant every other in 0..below.size {
+      has_children(
+        network,
+        catalog,
+        other,
+        max(at, other + 1),
+        reaches[other].leaving,
+        below[other],
+      )
+    }
+
+    invariant at > 0 or branch_cost(network, catalog, 0, network.source_level) is not none
+
+    branch = branch_frontier(network, catalog, at, reaches[at], below[at])
+    if branch.serves_nothing() {
+      prove every placement: List<Size?> {
+        if is_legal(network, catalog, placement) {
+          is_within(level_at(network, catalog, placement, at), reaches[at].arriving)
+            and not serves_branch(network, catalog, placement, at)
+        }
+      } by {
+        level_is_in_reach(network, catalog, reaches, placement, at)
+        if serves_branch(network, catalog, placement, at) {
+          served_branch_has_a_cost(network, catalog, placement, at, at)
+        }
+      }
+
+      fail Unserved { branch: node.name, reach: reaches[at].arriving }
+    }
+
+    if at > 0 {
+      linked = branch.through(reaches[node.parent].leaving, -node.loss, 0)
+      below[node.parent] = below[node.parent].with_branch(linked)
+    }
+  }
+
+  below
+}
+
+// The cost of a node and everything below it, by the level that arrives there.
+fn branch_frontier(
+  network: Network,
+  catalog: [Booster],
+  at: Size,
+  reach: Reach,
+  below: Frontier,
+) -> Frontier {
+  proved require at < network.nodes.size and covers(reach, network.nodes[at].is_site, catalog)
+  proved require has_children(network, catalog, at, at + 1, reach.leaving, below)
+  claim every level: Int {
+    result.cost(level)
+      == if is_within(level, reach.arriving) {
+        branch_cost(network, catalog, at, level)
+      } else {
+        none
+      }
+  }
+
+  node = network.nodes[at]
+  accepted = reach.arriving.overlap(node.needs else reach.arriving) else return Frontier.empty()
+  var best = below.through(accepted, 0, 0)
+  if not node.is_site { return best }
+  for count, booster in catalog {
+    invariant every level: Int {
+      best.cost(level)
+        == if is_within(level, accepted) {
+          site_cost(network, catalog, at, level, count)
+        } else {
+          none
+        }
+    }
+
+    input = accepted.overlap(booster.input) else continue
+    boosted = match booster.effect {
+      :adds(gain) => below.through(input, gain, booster.cost)
+      :sets(level) => Frontier.flat(input, total(below.cost_at(level), booster.cost))
+    }
+
+    prove every level: Int {
+      boosted.cost(level)
+        == if is_within(level, accepted) {
+          booster_cost(network, catalog, at, level, booster)
+        } else {
+          none
+        }
+    }
+
+    best = best.or_cheaper(boosted)
+  }
+
+  best
+}
