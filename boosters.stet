@@ -8,7 +8,7 @@ import ./network
 import ./optimum { optimum_is_lowest }
 import ./plan { bears_out, is_exact, placement_of }
 import ./reach { reaches_of }
-import ./rules { cost_of, has_modest_levels, is_valid }
+import ./rules { cost_of, has_modest_costs, has_modest_levels, is_valid }
 import ./upward { carry_up }
 
 pub type Network = network.Network
@@ -57,8 +57,9 @@ pub fn place(network: Network, catalog: [Booster]) -> Plan
   }
 
   // Nobody with ordinary numbers is turned away while there's a placement that would work.
-  claim if has_modest_levels(network, catalog)
-      and every booster in catalog { booster.cost <= 10_000_000_000 } {
+  spec is_ordinary = has_modest_levels(network, catalog) and has_modest_costs(catalog)
+  claim if is_ordinary { succeeds or fails Unserved(_) }
+  claim if is_ordinary {
     every placement: List<Size?> {
       if is_valid(network, catalog, placement) { succeeds }
     }

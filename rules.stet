@@ -42,6 +42,10 @@ pub spec fn has_modest_levels(network: Network, catalog: [Booster]) -> Bool {
     and (every booster in catalog { is_modest(boosted(booster, 0)) })
 }
 
+pub spec fn has_modest_costs(catalog: [Booster]) -> Bool {
+  every booster in catalog { booster.cost <= 10_000_000_000 }
+}
+
 pub spec fn is_modest(number: Int) -> Bool { -1_000_000_000 <= number <= 1_000_000_000 }
 
 pub spec fn choice_at(placement: [Size?], at: Int) -> Size? {

@@ -154,6 +154,38 @@ test "so does a network from any seed" (seed: u32) {
   _ = compare(network, random_catalog(edit rng))
 }
 
+// Multiplies a range's ends, and leaves an open end open.
+fn scaled(range: Range, factor: Int) -> Range {
+  Range.between(
+    if range.low == Int.min_value() { range.low } else { range.low * factor },
+    if range.high == Int.max_value() { range.high } else { range.high * factor },
+  )
+}
+
+// A seeded network has at most 7 sites, with costs up to 5 and levels within 100 of 0.
+test "so does one whose levels and costs are scaled up to the limits" (seed: u32) {
+  factor = 10_000_000_000_000_000
+  var rng = random.new(seed)
+  small = random_network(edit rng)
+  var network = Network("0", level: small.source_level * factor, is_site: small.nodes[0].is_site)
+  for node in small.nodes[1..] {
+    needs = node.needs.map(range => scaled(range, factor))
+    network.add(node.name, "{node.parent}", node.loss * factor, needs, node.is_site)
+  }
+
+  catalog = random_catalog(edit rng).map(booster => Booster {
+    name: booster.name,
+    cost: booster.cost * (Int.max_value() / 35),
+    input: scaled(booster.input, factor),
+    effect: match booster.effect {
+      :adds(n) => :adds(n * factor)
+      :sets(n) => :sets(n * factor)
+    },
+  })
+
+  _ = compare(network, catalog)
+}
+
 // The generator favors the ends of an Int's range, which the seeded networks never get near.
 test "extreme numbers give an answer or a refusal, and never a panic" (
   level: Int,
