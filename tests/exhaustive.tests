@@ -5,13 +5,19 @@ import boosters { Booster, Network, Plan, Range, Unserved }
 import random
 
 // What a placement does, worked out from the source.
-data Outcome { cost: Int, arriving: List<Int>, leaving: List<Int>, starved: List<Size> }
+data Outcome {
+  placement: List<Size?>,
+  cost: Int,
+  arriving: List<Int>,
+  leaving: List<Int>,
+  starved: List<Size>,
+}
 
 fn is_within(level: Int, range: Range) -> Bool { range.low <= level and level <= range.high }
 
 // Returns none if a booster receives a level that it doesn't work at.
 fn outcome_of(network: Network, catalog: [Booster], placement: [Size?]) -> Outcome? {
-  var outcome = Outcome { cost: 0, arriving: [], leaving: [], starved: [] }
+  var outcome = Outcome { placement, cost: 0, arriving: [], leaving: [], starved: [] }
   for at, node in network.nodes {
     var level = if at == 0 {
       network.source_level
@@ -54,7 +60,8 @@ fn is_in_branch(network: Network, node: Size, top: Size) -> Bool {
   node == top or (node > 0 and is_in_branch(network, network.nodes[node].parent, top))
 }
 
-type Verdict = unserved | free | boosted
+// A plan with boosters is `tied` if another placement costs the same.
+type Verdict = unserved | free | boosted | tied
 
 fn compare(network: Network, catalog: [Booster]) -> Verdict {
   outcomes = all_outcomes(network, catalog)
@@ -68,17 +75,29 @@ fn compare(network: Network, catalog: [Booster]) -> Verdict {
     return :unserved
   }
 
-  cheapest =
-    outcomes.filter(outcome => outcome.starved.is_empty()).map(outcome => outcome.cost).min()
-  expect cheapest == plan.cost
+  valid = outcomes.filter(outcome => outcome.starved.is_empty())
+  expect valid.map(outcome => outcome.cost).min() == plan.cost
   check_plan(network, catalog, plan)
-  if plan.readings.any(reading => reading.booster is not none) { :boosted } else { :free }
+
+  cheapest = valid.filter(outcome => outcome.cost == plan.cost)
+  placement = plan.readings.map(reading => reading.booster)
+  expect cheapest.map(outcome => ranks_of(outcome.placement)).min() == ranks_of(placement)
+
+  if placement.all(choice => choice is none) { return :free }
+  if cheapest.size > 1 { :tied } else { :boosted }
+}
+
+// A tie goes to an empty site and then to the earlier model, and a site has its say before those
+// below it. So the plan is the one whose ranks come first in dictionary order.
+fn ranks_of(placement: [Size?]) -> List<Int> {
+  placement.map(choice => if choice is some(model) { model + 1 } else { 0 })
 }
 
 fn check_plan(network: Network, catalog: [Booster], plan: Plan) {
   placement = plan.readings.map(reading => reading.booster)
   expect plan.readings.map(reading => reading.name) == network.nodes.map(node => node.name)
   expect outcome_of(network, catalog, placement) == Outcome {
+    placement,
     cost: plan.cost,
     arriving: plan.readings.map(reading => reading.arriving),
     leaving: plan.readings.map(reading => reading.leaving),
@@ -139,7 +158,7 @@ fn random_catalog(edit rng: random.Rng) -> List<Booster> {
 
 test "random networks get the answer that trying every placement does" {
   var rng = random.new(1), counts = Map<Verdict, Int>()
-  for _ in 0..10_000 {
+  for _ in 0..20_000 {
     network = random_network(edit rng)
     counts.increment(compare(network, random_catalog(edit rng)))
   }
