@@ -4,6 +4,7 @@
 - **What does a booster do to a level?** The spec names repeaters, pumps and regulators. Here each one either adds a fixed amount or sets a fixed level, and its working range is about the level that it receives.
 - **Can an endpoint get too much?** The spec says both "the level each endpoint needs" and "within its range". Here a need is a range, which may be open at either end.
 - **Where does a booster sit?** Here it sits at a node, one at most, and feeds every link that leaves the node.
+- **Does the branch that's reported have to be the smallest?** The spec asks for "a branch that can't be served". Here it's the last one that no level within its bounds could serve, which may be well above the endpoint at fault (README.md has an example). Always finding the smallest would take the exact set of levels that can reach each node, and that can double at every site.
 
 ## Rules that must always hold
 1. Every endpoint gets a level within its range.
@@ -15,4 +16,3 @@
 ## Other rules
 - Names are compared exactly, byte for byte.
 - Among placements that cost the same, a site is left empty if it can be, given the choices above it. Otherwise it gets the first booster in the catalog that does as well.
-- If several branches can't be served, only one is reported. Nodes are examined from the last that was added to the first.

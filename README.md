@@ -56,9 +56,13 @@ A negative cost, or a range whose ends are the wrong way round, is the caller's 
 
 | It fails with | When |
 |-|-|
-| `Unserved { branch, reach }` | No placement serves every endpoint at or below the node called `branch`. `reach` bounds the level that can arrive there, though not every level in it need be possible. The branch may be a single endpoint, or a fork whose sides conflict. |
+| `Unserved { branch, reach }` | No placement serves every endpoint at or below the node called `branch`. `reach` is that node's bounds. It's the last node added whose branch can't be served by any level within its bounds. |
 | `LevelTooLarge { node }` | The bounds on a node's level go beyond ±10^18. |
 | `CostTooLarge {}` | The dearest booster at every site would cost more than an Int holds. |
+
+A node's *bounds* are worked out from the source down. They run from the lowest to the highest level that could arrive, if the parent might receive any level within its own bounds and have any booster that works at that level, or none. They take no notice of what endpoints need, and not every level within them need be possible.
+
+So the branch that's named isn't always the smallest one that can't be served, and it may start at any node. Say that a source at 70 is a site, the only model adds 20, and an endpoint behind a loss of 15 needs 60 to 65. The endpoint gets 55 or 75, but its bounds of 55 to 75 include levels that would do, so it's the source that's named.
 
 ## How it works, and how fast
 It bounds the levels that can reach each node (reach.stet). Then it carries each branch's undominated combinations of cost and input up from the leaves (frontier.stet, upward.stet), and traces the choices back down (downward.stet).

@@ -96,6 +96,23 @@ test "needs that conflict are blamed on the node where they meet" {
   expect place(network, [pump(1, 10)]) fails Unserved { branch: "hub", .. }
 }
 
+test "an endpoint whose range falls between the possible levels is blamed on a node above it" {
+  // The endpoint gets 55 or 75, and its bounds don't show that there's nothing in between.
+  var network = Network("source", level: 70, is_site: true)
+  network.add("end", from: "source", loss: 15, needs: Range.between(60, 65))
+  expect place(network, [pump(1, 20)]) fails Unserved {
+    branch: "source",
+    reach: Range { low: 70, high: 70 },
+  }
+}
+
+test "of two endpoints that are out of reach, the one that was added last is named" {
+  expect place(fork(Range.at_least(26), Range.at_most(4)), [pump(1, 10)]) fails Unserved {
+    branch: "west end",
+    reach: Range { low: 5, high: 25 },
+  }
+}
+
 test "costs may add up to the largest Int, and no further" {
   third = Int.max_value() / 3
   network = fork(Range.at_least(25), Range.at_least(25))

@@ -15,6 +15,13 @@ data Outcome {
 
 fn is_within(level: Int, range: Range) -> Bool { range.low <= level and level <= range.high }
 
+fn output_of(booster: Booster, level: Int) -> Int {
+  match booster.effect {
+    :adds(gain) => level + gain
+    :sets(output) => output
+  }
+}
+
 // Returns none if a booster receives a level that it doesn't work at.
 fn outcome_of(network: Network, catalog: [Booster], placement: [Size?]) -> Outcome? {
   var outcome = Outcome { placement, cost: 0, arriving: [], leaving: [], starved: [] }
@@ -30,10 +37,7 @@ fn outcome_of(network: Network, catalog: [Booster], placement: [Size?]) -> Outco
     if placement[at] is some(choice) {
       if not node.is_site or not is_within(level, catalog[choice].input) { return none }
       outcome.cost += catalog[choice].cost
-      match catalog[choice].effect {
-        :adds(gain) => level += gain
-        :sets(output) => level = output
-      }
+      level = output_of(catalog[choice], level)
     }
 
     outcome.leaving.push(level)
@@ -115,6 +119,61 @@ fn check_plan(network: Network, catalog: [Booster], plan: Plan) {
   }
 }
 
+// The levels that might arrive at each node: whatever could leave its parent, with the gaps filled
+// in. This tries them one at a time, so it's only for small numbers.
+fn bounds_of(network: Network, catalog: [Booster]) -> List<Range> {
+  var bounds: List<Range> = [Range.between(network.source_level, network.source_level)]
+  for node in network.nodes[1..] {
+    var levels = List<Int>()
+    for level in bounds[node.parent].low..=bounds[node.parent].high {
+      levels.push(level - node.loss)
+      for booster in catalog {
+        if network.nodes[node.parent].is_site and is_within(level, booster.input) {
+          levels.push(output_of(booster, level) - node.loss)
+        }
+      }
+    }
+
+    levels.sort()
+    bounds.push(Range.between(levels[0], levels[levels.size - 1]))
+  }
+
+  bounds
+}
+
+// Cuts the branch off, feeds it this level, and tries every placement in it.
+fn can_serve(network: Network, catalog: [Booster], top: Size, level: Int) -> Bool {
+  var branch = Network("feed", level: level)
+  for at, node in network.nodes {
+    if at == top {
+      branch.add(node.name, "feed", 0, node.needs, node.is_site)
+    } else if is_in_branch(network, at, top) {
+      branch.add(node.name, network.nodes[node.parent].name, node.loss, node.needs, node.is_site)
+    }
+  }
+
+  all_outcomes(branch, catalog).any(outcome => outcome.starved.is_empty())
+}
+
+// The last node whose branch can't be served by any level within its bounds.
+fn expected_refusal(network: Network, catalog: [Booster]) -> Unserved? {
+  for top, reach in reverse bounds_of(network, catalog) {
+    var is_served = false
+    for level in reach.low..=reach.high {
+      is_served = is_served or can_serve(network, catalog, top, level)
+    }
+
+    if not is_served { return Unserved { branch: network.nodes[top].name, reach } }
+  }
+
+  none
+}
+
+fn refusal_of(network: Network, catalog: [Booster]) -> Unserved? {
+  _ = boosters.place(network, catalog) catch Unserved(problem) { return problem }
+  none
+}
+
 fn random_range(edit rng: random.Rng) -> Range {
   low = rng.below(12) - 4
   match rng.below(5) {
@@ -170,7 +229,26 @@ test "random networks get the answer that trying every placement does" {
 test "so does a network from any seed" (seed: u32) {
   var rng = random.new(seed)
   network = random_network(edit rng)
-  _ = compare(network, random_catalog(edit rng))
+  catalog = random_catalog(edit rng)
+  _ = compare(network, catalog)
+  expect refusal_of(network, catalog) == expected_refusal(network, catalog)
+}
+
+test "a refusal names the last branch that no level within its bounds could serve" {
+  var rng = random.new(2), inner = 0
+  for _ in 0..10_000 {
+    network = random_network(edit rng)
+    catalog = random_catalog(edit rng)
+    expected = expected_refusal(network, catalog)
+    expect refusal_of(network, catalog) == expected
+
+    problem = expected else continue
+    top = network.find(problem.branch) else panic("no such branch")
+    if network.nodes[top].needs is none { inner += 1 }
+  }
+
+  // The hard cases are those that name a node with no needs of its own.
+  expect inner >= 100
 }
 
 // Multiplies a range's ends, and leaves an open end open.
@@ -192,7 +270,8 @@ test "so does one whose levels and costs are scaled up to the limits" (seed: u32
     network.add(node.name, "{node.parent}", node.loss * factor, needs, node.is_site)
   }
 
-  catalog = random_catalog(edit rng).map(booster => Booster {
+  small_catalog = random_catalog(edit rng)
+  catalog = small_catalog.map(booster => Booster {
     name: booster.name,
     cost: booster.cost * (Int.max_value() / 35),
     input: scaled(booster.input, factor),
@@ -203,6 +282,8 @@ test "so does one whose levels and costs are scaled up to the limits" (seed: u32
   })
 
   _ = compare(network, catalog)
+  expect refusal_of(network, catalog) == expected_refusal(small, small_catalog)
+    .map(problem => { Unserved { ..problem, reach: scaled(problem.reach, factor) } })
 }
 
 // The generator favors the ends of an Int's range, which the seeded networks never get near.
