@@ -3,6 +3,7 @@
 
 pub module
 
+import ./bounds { costs_fit, is_first_too_large, levels_fit }
 import ./downward { trace_down }
 import ./network
 import ./optimum { optimum_is_lowest }
@@ -56,10 +57,17 @@ pub fn place(network: Network, catalog: [Booster]) -> Plan
     every placement: List<Size?> { bears_out(network, catalog, placement, unserved) }
   }
 
-  // Nobody with ordinary numbers is turned away while there's a placement that would work.
-  spec is_ordinary = has_modest_levels(network, catalog) and has_modest_costs(catalog)
-  claim if is_ordinary { succeeds or fails Unserved(_) }
-  claim if is_ordinary {
+  // Numbers are refused as too large just when they're past the limits, and costs come first.
+  spec fits = costs_fit(network, catalog) and levels_fit(network, catalog, network.nodes.size)
+  claim (succeeds or fails Unserved(_)) == fits
+  claim (fails CostTooLarge(_)) == not costs_fit(network, catalog)
+  claim if fails LevelTooLarge(problem) { is_first_too_large(network, catalog, problem.node) }
+
+  // Ordinary numbers are within the limits.
+  claim if has_modest_levels(network, catalog) and has_modest_costs(catalog) { fits }
+
+  // Nobody within the limits is turned away while there's a placement that would work.
+  claim if fits {
     every placement: List<Size?> {
       if is_valid(network, catalog, placement) { succeeds }
     }

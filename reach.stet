@@ -3,6 +3,9 @@
 // A frontier only has to cover those levels. Without the bounds, one on a long line would have a
 // step for every booster that an impossibly strong input could save.
 
+import ./bounds {
+  Bounds, bounds_after, bounds_at, is_first_too_large, is_in_limits, is_same, levels_fit, widened,
+}
 import ./network { Booster, Network, Range }
 import ./rules { boosted, has_modest_levels, is_legal, is_modest, is_within, level_at, passed_on }
 
@@ -12,7 +15,7 @@ const max_level = 1_000_000_000_000_000_000
 // The levels before and after a node's booster. Not every level inside them need be possible.
 pub data Reach { arriving: Range, leaving: Range }
 
-// Some placement might bring this node a level that's too far from 0 to work with.
+// This is the first node whose bounds, before or after a booster, go too far from 0 to work with.
 pub data LevelTooLarge { node: Text }
 
 LevelTooLarge is Shown {
@@ -55,15 +58,29 @@ pub spec fn covers_booster(reach: Reach, booster: Booster) -> Bool {
       and is_within(boosted(booster, high), reach.leaving))
 }
 
+// These are just the bounds that bounds.stet defines, and no wider.
+pub spec fn are_bounds(network: Network, catalog: [Booster], reaches: [Reach]) -> Bool {
+  every at, reach in reaches {
+    is_same(reach.arriving, bounds_at(network, catalog, at))
+      and is_same(reach.leaving, bounds_after(network, catalog, at))
+  }
+}
+
 // How far from 0 the range goes.
 spec fn extent(range: Range) -> Int { max(-range.low, range.high) }
 
 pub fn reaches_of(network: Network, catalog: [Booster]) -> List<Reach> fails LevelTooLarge {
-  claim if succeeds { is_reach(network, catalog, result) }
+  claim if succeeds {
+    is_reach(network, catalog, result) and are_bounds(network, catalog, result)
+  }
+
+  claim succeeds == levels_fit(network, catalog, network.nodes.size)
+  claim if fails problem { is_first_too_large(network, catalog, problem.node) }
   claim if has_modest_levels(network, catalog) { succeeds }
 
   var reaches = List<Reach>()
   for at, node in network.nodes {
+    invariant are_bounds(network, catalog, reaches) and levels_fit(network, catalog, at)
     invariant if has_modest_levels(network, catalog) {
       every reach in reaches { extent(reach.leaving) <= at * 2_000_000_000 }
     }
@@ -89,6 +106,10 @@ fn reach_from(arriving: Range, is_site: Bool, catalog: [Booster]) -> Reach? {
     reach.arriving == arriving and covers(reach, is_site, catalog)
   }
 
+  spec before = Bounds { low: arriving.low, high: arriving.high }
+  spec after = if is_site { widened(before, catalog) } else { before }
+  claim if result is some(reach) { is_same(reach.leaving, after) } else { not is_in_limits(after) }
+
   spec can_grow = extent(arriving) <= max_level / 2
     and every booster in catalog { is_modest(boosted(booster, 0)) }
   claim if can_grow {
@@ -97,7 +118,9 @@ fn reach_from(arriving: Range, is_site: Bool, catalog: [Booster]) -> Reach? {
 
   var reach = Reach { arriving, leaving: arriving }
   if not is_site { return reach }
-  for booster in catalog {
+  for count, booster in catalog {
+    invariant is_same(reach.leaving, widened(before, catalog[..count]))
+
     input = arriving.overlap(booster.input) else continue
     output = try match booster.effect {
       :adds(gain) => bounded(i128(input.low) + gain, i128(input.high) + gain)
