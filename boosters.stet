@@ -74,6 +74,7 @@ pub fn place(network: Network, catalog: [Booster]) -> Plan
   }
 
   claim terminates
+  claim never panics
 
   // No total is higher than this, so none of the sums that follow can overflow.
   sites = network.nodes.count(node => node.is_site)

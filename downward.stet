@@ -1,11 +1,13 @@
 // Goes down from the source, and makes the choices that the frontiers' costs came from.
 
+import ./bounds { costs_fit }
+import ./budget { budget_fits, budget_of, children_cost_fits }
 import ./frontier { Frontier, total }
 import ./network { Booster, Network }
 import ./optimum { branch_cost, child_has_a_cost, choice_cost, follows_optimum, site_cost }
 import ./plan { Plan, Reading, is_exact, placement_of }
 import ./reach { Reach, covers, covers_booster }
-import ./rules { cost_of, is_allowed, is_valid, is_within, level_at, passed_on }
+import ./rules { boosted, cost_of, is_allowed, is_valid, is_within, level_at, passed_on }
 import ./upward { has_children, is_solved }
 
 pub fn trace_down(
@@ -14,7 +16,8 @@ pub fn trace_down(
   reaches: [Reach],
   below: [Frontier],
 ) -> Plan {
-  proved require is_solved(network, catalog, reaches, below)
+  proved require is_solved(network, catalog, reaches, below) and costs_fit(network, catalog)
+  claim never panics
   claim is_valid(network, catalog, placement_of(result.readings))
   claim follows_optimum(network, catalog, placement_of(result.readings))
   claim is_exact(network, catalog, result.readings)
@@ -23,6 +26,7 @@ pub fn trace_down(
   var readings = List<Reading>(), cost = 0
   for at, node in network.nodes {
     invariant readings.size == at and cost == cost_of(catalog, placement_of(readings))
+    invariant 0 <= cost <= budget_of(catalog, network.nodes[..at])
     invariant every done in 0..at { is_traced(network, catalog, readings, done) }
     invariant every done in 0..at { is_within(readings[done].leaving, reaches[done].leaving) }
 
@@ -38,6 +42,7 @@ pub fn trace_down(
     var leaving = arriving
     if booster is some(chosen) {
       leaving = catalog[chosen].output(arriving)
+      proof budget_fits(network, catalog, at + 1)
       cost += catalog[chosen].cost
     }
 
@@ -67,6 +72,8 @@ fn choose(
   proved require has_children(network, catalog, at, at + 1, reach.leaving, below)
   proved require is_within(level, reach.arriving)
     and branch_cost(network, catalog, at, level) is not none
+  proved require costs_fit(network, catalog)
+  claim never panics
   claim is_best_choice(network, catalog, at, level, result)
   claim is_within(passed_on(catalog, result, level), reach.leaving)
 
@@ -78,6 +85,7 @@ fn choose(
 
     prove covers_booster(reach, booster)
     if not booster.input.has(level) { continue }
+    proof children_cost_fits(network, catalog, at, boosted(booster, level), at + 1)
     cost = total(below.cost_at(booster.output(level)), booster.cost) else continue
     if best is some(lowest) and lowest <= cost { continue }
     (choice, best) = (count, cost)

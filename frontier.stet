@@ -41,6 +41,9 @@ pub spec fn least_of(a: Int?, b: Int?) -> Int? {
   if a is some(x) and b is some(y) { min(x, y) } else { a else b }
 }
 
+// An Int can hold this. A spec function's numbers have no limit.
+pub spec fn fits(number: Int?) -> Bool { Int.min_value() <= (number else 0) <= Int.max_value() }
+
 pub fn Frontier.empty() -> Frontier {
   claim every level: Int { result.cost(level) is none }
 
@@ -49,6 +52,8 @@ pub fn Frontier.empty() -> Frontier {
 
 // Has one cost at all of these levels, and serves no others.
 pub fn Frontier.flat(levels: Range, cost: Int?) -> Frontier {
+  proved require fits(levels.high + 1)
+  claim never panics
   claim every level: Int {
     result.cost(level) == if levels.has(level) { cost } else { none }
   }
@@ -80,6 +85,12 @@ pub fn Frontier.cost_at(self, level: Int) -> Int? {
 // The frontier as seen from the other side of a link or a booster, which accepts `levels`, adds
 // `change` to them and costs `price`.
 pub fn Frontier.through(self, levels: Range, change: Int, price: Int) -> Frontier {
+  proved require fits(levels.low + change) and fits(levels.high + change) and fits(levels.high + 1)
+  proved require every level in levels.low..=levels.high {
+    fits(total_of(@cost(level + change), price))
+  }
+
+  claim never panics
   claim every level: Int {
     result.cost(level)
       == if levels.has(level) { total_of(@cost(level + change), price) } else { none }
@@ -93,6 +104,8 @@ pub fn Frontier.through(self, levels: Range, change: Int, price: Int) -> Frontie
 
     at += 1
   }
+
+  proof cut_at(@steps, at, low)
 
   var steps = List<Step>()
   step_to(edit steps, levels.low, if at > 0 { total(@steps[at - 1].cost, price) } else { none })
@@ -112,6 +125,8 @@ pub fn Frontier.through(self, levels: Range, change: Int, price: Int) -> Frontie
         }
     }
 
+    proof cut_at(@steps, at + 1, @steps[at].from)
+    prove fits(total_of(@cost((@steps[at].from - change) + change), price))
     step_to(edit steps, @steps[at].from - change, total(@steps[at].cost, price))
     at += 1
   }
@@ -128,6 +143,8 @@ pub fn Frontier.through(self, levels: Range, change: Int, price: Int) -> Frontie
 
 // Serves both branches from one level.
 pub fn Frontier.with_branch(self, other: Frontier) -> Frontier {
+  proved require every level: Int { fits(total_of(@cost(level), other.cost(level))) }
+  claim never panics
   claim every level: Int {
     result.cost(level) == total_of(@cost(level), other.cost(level))
   }
@@ -137,6 +154,7 @@ pub fn Frontier.with_branch(self, other: Frontier) -> Frontier {
 
 // Takes the cheaper of two ways to serve one branch, and drops what it dominates.
 pub fn Frontier.or_cheaper(self, other: Frontier) -> Frontier {
+  claim never panics
   claim every level: Int {
     result.cost(level) == least_of(@cost(level), other.cost(level))
   }
@@ -155,6 +173,9 @@ spec fn merged(a: Int?, b: Int?, how: Merge) -> Int? {
 
 fn merge(a: [Step], b: [Step], how: Merge) -> List<Step> {
   proved require is_rising(a) and is_rising(b)
+  proved require how == :least
+    or every level: Int { fits(total_of(cost_in(a, level), cost_in(b, level))) }
+  claim never panics
   claim is_rising(result) and starts_served(result)
   claim every level: Int {
     cost_in(result, level) == merged(cost_in(a, level), cost_in(b, level), how)
@@ -182,6 +203,8 @@ fn merge(a: [Step], b: [Step], how: Merge) -> List<Step> {
       j += 1
     }
 
+    proof cut_at(a, i, from)
+    proof cut_at(b, j, from)
     cost = match how {
       :total => total(a_cost, b_cost)
       :least => least(a_cost, b_cost)

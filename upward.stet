@@ -1,6 +1,8 @@
 // Carries the frontiers up from the leaves to the source.
 
-import ./frontier { Frontier, total }
+import ./bounds { costs_fit }
+import ./budget { children_cost_fits }
+import ./frontier { Frontier, fits, total, total_of }
 import ./network { Booster, Network, Range }
 import ./optimum { booster_cost, branch_cost, children_cost, served_branch_has_a_cost, site_cost }
 import ./plan { Unserved, bears_out }
@@ -41,7 +43,8 @@ pub spec fn is_solved(
 // Returns a frontier for each node: the cost of everything below it, by the level that leaves it.
 pub fn carry_up(network: Network, catalog: [Booster], reaches: [Reach]) -> List<Frontier>
     fails Unserved {
-  proved require is_reach(network, catalog, reaches)
+  proved require is_reach(network, catalog, reaches) and costs_fit(network, catalog)
+  claim never panics
   claim if succeeds { is_solved(network, catalog, reaches, result) }
   claim if fails unserved {
     every placement: List<Size?> { bears_out(network, catalog, placement, unserved) }
@@ -83,6 +86,12 @@ pub fn carry_up(network: Network, catalog: [Booster], reaches: [Reach]) -> List<
 
     if at > 0 {
       linked = branch.through(reaches[node.parent].leaving, -node.loss, 0)
+      prove every level: Int {
+        fits(total_of(below[node.parent].cost(level), linked.cost(level)))
+      } by {
+        children_cost_fits(network, catalog, node.parent, level, at)
+      }
+
       below[node.parent] = below[node.parent].with_branch(linked)
     }
   }
@@ -100,6 +109,8 @@ fn branch_frontier(
 ) -> Frontier {
   proved require at < network.nodes.size and covers(reach, network.nodes[at].is_site, catalog)
   proved require has_children(network, catalog, at, at + 1, reach.leaving, below)
+  proved require costs_fit(network, catalog)
+  claim never panics
   claim every level: Int {
     result.cost(level)
       == if is_within(level, reach.arriving) {
@@ -124,6 +135,12 @@ fn branch_frontier(
     }
 
     input = accepted.overlap(booster.input) else continue
+    prove every level: Int {
+      if is_within(level, reach.leaving) { fits(total_of(below.cost(level), booster.cost)) }
+    } by {
+      children_cost_fits(network, catalog, at, level, at + 1)
+    }
+
     boosted = match booster.effect {
       :adds(gain) => below.through(input, gain, booster.cost)
       :sets(level) => Frontier.flat(input, total(below.cost_at(level), booster.cost))
