@@ -7,7 +7,7 @@ import ./bounds { costs_fit, is_first_too_large, levels_fit }
 import ./downward { trace_down }
 import ./network
 import ./optimum { optimum_is_lowest }
-import ./plan { bears_out, is_exact, placement_of }
+import ./plan { bears_out, is_exact, names_the_last, placement_of }
 import ./reach { reaches_of }
 import ./rules { cost_of, has_modest_costs, has_modest_levels, is_valid }
 import ./upward { carry_up }
@@ -56,6 +56,9 @@ pub fn place(network: Network, catalog: [Booster]) -> Plan
   claim if fails Unserved(unserved) {
     every placement: List<Size?> { bears_out(network, catalog, placement, unserved) }
   }
+
+  // It's the last branch that no level within its bounds could serve, and `reach` is those bounds.
+  claim if fails Unserved(unserved) { names_the_last(network, catalog, unserved) }
 
   // Numbers are refused as too large just when they're past the limits, and costs come first.
   spec fits = costs_fit(network, catalog) and levels_fit(network, catalog, network.nodes.size)

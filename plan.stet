@@ -1,7 +1,8 @@
 // The two answers that a caller can get, and what each of them promises.
 
+import ./bounds { bounds_at, is_same }
 import ./network { Booster, Network, Range }
-import ./rules { is_legal, is_within, level_at, passed_on, serves_branch }
+import ./rules { can_serve, is_legal, is_within, level_at, passed_on, serves_branch }
 
 // What happens at one node. `booster` is a position in the catalog, and `leaving` is the level
 // after it, which is the same as `arriving` if there's none.
@@ -11,7 +12,8 @@ pub data Reading { name: Text, arriving: Int, booster: Size?, leaving: Int }
 pub data Plan { cost: Int, readings: List<Reading> }
 
 // No placement serves every endpoint at or below the node called `branch`. Whatever is placed above
-// that node, the level that arrives there is within `reach`.
+// that node, the level that arrives there is within `reach`. It's the last node that no level
+// within its bounds could serve, so a smaller branch may be at fault if its bounds hide a gap.
 pub data Unserved { branch: Text, reach: Range }
 
 Unserved is Shown {
@@ -50,4 +52,18 @@ pub spec fn bears_out(
   not serves_branch(network, catalog, placement, top)
     and (not is_legal(network, catalog, placement)
       or is_within(level_at(network, catalog, placement, top), unserved.reach))
+}
+
+// Some level within the node's bounds would let its branch be served.
+pub spec fn is_servable(network: Network, catalog: [Booster], top: Int) -> Bool {
+  bounds = bounds_at(network, catalog, top)
+  any level in bounds.low..=bounds.high { can_serve(network, catalog, top, level) }
+}
+
+// The Unserved names the last node that isn't servable, and gives exactly that node's bounds.
+pub spec fn names_the_last(network: Network, catalog: [Booster], unserved: Unserved) -> Bool {
+  top = network.find(unserved.branch) else return false
+  is_same(unserved.reach, bounds_at(network, catalog, top))
+    and not is_servable(network, catalog, top)
+    and every later in top + 1..network.nodes.size { is_servable(network, catalog, later) }
 }

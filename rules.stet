@@ -101,3 +101,25 @@ pub spec fn serves_branch(
     }
   }
 }
+
+// Cut off from the rest and fed this level, the branch has a placement that serves its endpoints.
+pub spec fn can_serve(network: Network, catalog: [Booster], top: Int, level: Int) -> Bool {
+  decreases (max(network.nodes.size - top, 0), 1)
+
+  node = network.nodes.get(top) else return false
+  can_boost = node.is_site and any booster in catalog {
+    is_within(level, booster.input) and can_feed(network, catalog, top, boosted(booster, level))
+  }
+
+  is_satisfied(node, level) and (can_feed(network, catalog, top, level) or can_boost)
+}
+
+// If this level leaves the node, each of its children's branches can be served.
+pub spec fn can_feed(network: Network, catalog: [Booster], at: Int, level: Int) -> Bool {
+  decreases (max(network.nodes.size - at, 0), 0)
+
+  every child in max(at + 1, 0)..network.nodes.size {
+    node = network.nodes[child]
+    node.parent != at or can_serve(network, catalog, child, level - node.loss)
+  }
+}

@@ -5,9 +5,10 @@ import ./budget { children_cost_fits }
 import ./frontier { Frontier, fits, total, total_of }
 import ./network { Booster, Network, Range }
 import ./optimum { booster_cost, branch_cost, children_cost, served_branch_has_a_cost, site_cost }
-import ./plan { Unserved, bears_out }
-import ./reach { Reach, covers, is_reach, level_is_in_reach }
-import ./rules { is_legal, is_within, level_at, serves_branch }
+import ./plan { Unserved, bears_out, is_servable, names_the_last }
+import ./reach { Reach, are_bounds, covers, is_reach, level_is_in_reach }
+import ./rules { can_serve, is_legal, is_within, level_at, serves_branch }
+import ./servable { servable_has_a_cost }
 
 // At these levels, the frontier has the cost of the node's children from position `first` on.
 pub spec fn has_children(
@@ -43,9 +44,11 @@ pub spec fn is_solved(
 // Returns a frontier for each node: the cost of everything below it, by the level that leaves it.
 pub fn carry_up(network: Network, catalog: [Booster], reaches: [Reach]) -> List<Frontier>
     fails Unserved {
-  proved require is_reach(network, catalog, reaches) and costs_fit(network, catalog)
+  proved require is_reach(network, catalog, reaches) and are_bounds(network, catalog, reaches)
+  proved require costs_fit(network, catalog)
   claim never panics
   claim if succeeds { is_solved(network, catalog, reaches, result) }
+  claim if fails unserved { names_the_last(network, catalog, unserved) }
   claim if fails unserved {
     every placement: List<Size?> { bears_out(network, catalog, placement, unserved) }
   }
@@ -66,8 +69,16 @@ pub fn carry_up(network: Network, catalog: [Booster], reaches: [Reach]) -> List<
     }
 
     invariant at > 0 or branch_cost(network, catalog, 0, network.source_level) is not none
+    invariant every later in at..below.size { is_servable(network, catalog, later) }
 
     branch = branch_frontier(network, catalog, at, reaches[at], below[at])
+    prove every level: Int {
+      (branch.cost(level) is not none)
+        == (is_within(level, reaches[at].arriving) and can_serve(network, catalog, at, level))
+    } by {
+      servable_has_a_cost(network, catalog, at, level)
+    }
+
     if branch.serves_nothing() {
       prove every placement: List<Size?> {
         if is_legal(network, catalog, placement) {
