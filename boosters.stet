@@ -9,7 +9,8 @@ import ./network
 import ./optimum { optimum_is_lowest }
 import ./plan { bears_out, is_exact, names_the_last, placement_of }
 import ./reach { reaches_of }
-import ./rules { cost_of, has_modest_costs, has_modest_levels, is_valid }
+import ./rules { cost_of, has_modest_costs, has_modest_levels, is_valid, wins_ties }
+import ./ties { booster_is_needed, first_choices_win }
 import ./upward { carry_up }
 
 pub type Network = network.Network
@@ -49,6 +50,24 @@ pub fn place(network: Network, catalog: [Booster]) -> Plan
   claim if succeeds {
     every rival: List<Size?> {
       if is_valid(network, catalog, rival) { result.cost <= cost_of(catalog, rival) }
+    }
+  }
+
+  // Of those that cost the same, it prefers an empty site, and then the earlier model.
+  claim if succeeds {
+    every rival: List<Size?> {
+      if is_valid(network, catalog, rival) and cost_of(catalog, rival) == result.cost {
+        wins_ties(network, catalog, placement_of(result.readings), rival)
+      }
+    }
+  }
+
+  // Nobody is sent out to fit a booster that could just be left out, even if it's free.
+  claim if succeeds {
+    every at, reading in result.readings {
+      if reading.booster is not none {
+        not is_valid(network, catalog, placement_of(result.readings).with_item_at(at, none))
+      }
     }
   }
 
@@ -95,6 +114,22 @@ pub fn place(network: Network, catalog: [Booster]) -> Plan
     if is_valid(network, catalog, rival) { plan.cost <= cost_of(catalog, rival) }
   } by {
     optimum_is_lowest(network, catalog, rival)
+  }
+
+  prove every rival: List<Size?> {
+    if is_valid(network, catalog, rival) and cost_of(catalog, rival) == plan.cost {
+      wins_ties(network, catalog, placement_of(plan.readings), rival)
+    }
+  } by {
+    first_choices_win(network, catalog, placement_of(plan.readings), rival)
+  }
+
+  prove every at, reading in plan.readings {
+    if reading.booster is not none {
+      not is_valid(network, catalog, placement_of(plan.readings).with_item_at(at, none))
+    }
+  } by {
+    booster_is_needed(network, catalog, placement_of(plan.readings), at)
   }
 
   plan

@@ -4,10 +4,13 @@ import ./bounds { costs_fit }
 import ./budget { budget_fits, budget_of, children_cost_fits }
 import ./frontier { Frontier, total }
 import ./network { Booster, Network }
-import ./optimum { branch_cost, child_has_a_cost, choice_cost, follows_optimum, site_cost }
+import ./optimum {
+  branch_cost, child_has_a_cost, choice_cost, follows_optimum, is_first_choice, makes_first_choices,
+  site_cost,
+}
 import ./plan { Plan, Reading, is_exact, placement_of }
 import ./reach { Reach, covers, covers_booster }
-import ./rules { boosted, cost_of, is_allowed, is_valid, is_within, level_at, passed_on }
+import ./rules { boosted, cost_of, is_allowed, is_valid, is_within, level_at, passed_on, rank_of }
 import ./upward { has_children, is_solved }
 
 pub fn trace_down(
@@ -19,7 +22,8 @@ pub fn trace_down(
   proved require is_solved(network, catalog, reaches, below) and costs_fit(network, catalog)
   claim never panics
   claim is_valid(network, catalog, placement_of(result.readings))
-  claim follows_optimum(network, catalog, placement_of(result.readings))
+  claim follows_optimum(network, catalog, placement_of(result.readings), 0)
+  claim makes_first_choices(network, catalog, placement_of(result.readings))
   claim is_exact(network, catalog, result.readings)
   claim result.cost == cost_of(catalog, placement_of(result.readings))
 
@@ -82,6 +86,14 @@ fn choose(
   for count, booster in catalog {
     invariant best == site_cost(network, catalog, at, level, count)
     invariant best == choice_cost(network, catalog, at, level, choice)
+    invariant is_first_choice(network, catalog, at, level, choice)
+    invariant every other: Size? {
+      if rank_of(other) <= count
+          and is_allowed(network.nodes[at], catalog, other, level)
+          and choice_cost(network, catalog, at, level, other) is some(cost) {
+        best is some(lowest) and lowest <= cost
+      }
+    }
 
     prove covers_booster(reach, booster)
     if not booster.input.has(level) { continue }
@@ -116,6 +128,7 @@ spec fn is_best_choice(
   is_allowed(node, catalog, choice, level)
     and branch_cost(network, catalog, at, level) is not none
     and choice_cost(network, catalog, at, level, choice) == branch_cost(network, catalog, at, level)
+    and is_first_choice(network, catalog, at, level, choice)
 }
 
 proof fn traced_level(network: Network, catalog: [Booster], readings: [Reading], at: Int) {

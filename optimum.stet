@@ -5,7 +5,7 @@ import ./frontier { least_of, total_of }
 import ./network { Booster, Network }
 import ./rules {
   boosted, choice_at, cost_of, is_allowed, is_in_branch, is_legal, is_satisfied, is_valid,
-  is_within, level_at, passed_on, price_of, serves_branch,
+  is_within, level_at, passed_on, price_of, rank_of, serves_branch,
 }
 
 // The cost of a node and everything below it, when this level arrives there.
@@ -79,21 +79,50 @@ pub spec fn choice_cost(
   )
 }
 
-// At every node, the placement makes a choice that the recurrence's cost came from.
-pub spec fn follows_optimum(network: Network, catalog: [Booster], placement: [Size?]) -> Bool {
-  every at in 0..network.nodes.size {
+// At every node from `first` on, the placement makes a choice that the recurrence's cost came from.
+pub spec fn follows_optimum(
+  network: Network,
+  catalog: [Booster],
+  placement: [Size?],
+  first: Int,
+) -> Bool {
+  every at in first..network.nodes.size {
     level = level_at(network, catalog, placement, at)
     choice_cost(network, catalog, at, level, choice_at(placement, at))
       == branch_cost(network, catalog, at, level)
   }
 }
 
-// No valid placement costs less than the recurrence says, and one that follows it costs just that.
+// No other choice that costs as little comes before this one.
+pub spec fn is_first_choice(
+  network: Network,
+  catalog: [Booster],
+  at: Int,
+  level: Int,
+  choice: Size?,
+) -> Bool {
+  node = network.nodes.get(at) else return false
+  every other: Size? {
+    if is_allowed(node, catalog, other, level) and rank_of(other) < rank_of(choice) {
+      choice_cost(network, catalog, at, level, other)
+        != choice_cost(network, catalog, at, level, choice)
+    }
+  }
+}
+
+pub spec fn makes_first_choices(network: Network, catalog: [Booster], placement: [Size?]) -> Bool {
+  every at in 0..network.nodes.size {
+    level = level_at(network, catalog, placement, at)
+    is_first_choice(network, catalog, at, level, choice_at(placement, at))
+  }
+}
+
+// No valid placement costs less than the recurrence says, and just those that follow it cost that.
 pub proof fn optimum_is_lowest(network: Network, catalog: [Booster], placement: [Size?]) {
   require is_valid(network, catalog, placement)
   claim branch_cost(network, catalog, 0, network.source_level) is some(lowest)
     and lowest <= cost_of(catalog, placement)
-    and (not follows_optimum(network, catalog, placement) or lowest == cost_of(catalog, placement))
+    and follows_optimum(network, catalog, placement, 0) == (lowest == cost_of(catalog, placement))
 
   cut_is_lowest(network, catalog, placement, 1)
   no_choice_is_cheaper(network, catalog, 0, network.source_level, placement[0])
@@ -126,8 +155,8 @@ proof fn cut_is_lowest(network: Network, catalog: [Booster], placement: [Size?],
   decreases network.nodes.size - at
   claim cut_cost(network, catalog, placement, at, at) is some(lowest)
     and lowest <= cost_of(catalog, placement[at..])
-    and (not follows_optimum(network, catalog, placement)
-      or lowest == cost_of(catalog, placement[at..]))
+    and follows_optimum(network, catalog, placement, at)
+      == (lowest == cost_of(catalog, placement[at..]))
 
   if at == network.nodes.size {
     last_cut_is_free(network, catalog, placement, at)

@@ -80,6 +80,25 @@ pub spec fn is_valid(network: Network, catalog: [Booster], placement: [Size?]) -
   }
 }
 
+// An empty site comes before any booster, and the boosters are in the catalog's order.
+pub spec fn rank_of(choice: Size?) -> Int {
+  if choice is some(at) { at + 1 } else { 0 }
+}
+
+// Wherever the two placements bring a node the same level, the rival's choice doesn't come first.
+pub spec fn wins_ties(
+  network: Network,
+  catalog: [Booster],
+  placement: [Size?],
+  rival: [Size?],
+) -> Bool {
+  every at in 0..network.nodes.size {
+    if level_at(network, catalog, placement, at) == level_at(network, catalog, rival, at) {
+      rank_of(choice_at(placement, at)) <= rank_of(choice_at(rival, at))
+    }
+  }
+}
+
 // The node is `top`, or is fed through it.
 pub spec fn is_in_branch(network: Network, at: Int, top: Int) -> Bool {
   decreases max(at, 0)
