@@ -129,3 +129,23 @@ test "levels may swing from one limit to the other" {
     node: "source",
   }
 }
+
+test "each refusal says what went wrong" {
+  expect "{Unserved { branch: "mill", reach: Range.between(5, 5) }}"
+    == "the branch at mill can't be served with the level that can reach it (5)"
+  expect "{LevelTooLarge { node: "mill" }}"
+    == "the level at mill could be further from 0 than 1000000000000000000"
+  expect "{CostTooLarge {}}"
+    == "the dearest booster at every site would cost more than 9223372036854775807"
+}
+
+test "the example in README.md gets the plan that it shows" {
+  var network = Network("antenna", level: 70)
+  network.add("loft", from: "antenna", loss: 8, is_site: true)
+  network.add("kitchen", from: "loft", loss: 6, needs: Range.between(60, 80))
+  network.add("garage", from: "loft", loss: 15, needs: Range.at_least(60))
+
+  plan = place(network, [pump(12, 10, Range.between(50, 75)), pump(30, 20, Range.between(50, 75))])
+  expect plan.cost == 30 and placed(plan) == [("loft", 1)]
+  expect plan.readings.map(reading => reading.arriving) == [70, 62, 76, 67]
+}

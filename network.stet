@@ -5,18 +5,31 @@ pub data Range { low: Int, high: Int } where low <= high
 
 pub fn Range.between(low: Int, high: Int) -> Range {
   require low <= high
+  claim result.low == low and result.high == high
 
   Range { low, high }
 }
 
-pub fn Range.at_least(low: Int) -> Range { Range { low, high: Int.max_value() } }
+pub fn Range.at_least(low: Int) -> Range {
+  claim every level: Int { result.has(level) == (level >= low) }
 
-pub fn Range.at_most(high: Int) -> Range { Range { low: Int.min_value(), high } }
+  Range { low, high: Int.max_value() }
+}
+
+pub fn Range.at_most(high: Int) -> Range {
+  claim every level: Int { result.has(level) == (level <= high) }
+
+  Range { low: Int.min_value(), high }
+}
 
 pub fn Range.has(self, level: Int) -> Bool { @low <= level <= @high }
 
 // Returns the levels that are in both ranges, if there are any.
 pub fn Range.overlap(self, other: Range) -> Range? {
+  claim every level: Int {
+    (result is some(both) and both.has(level)) == (@has(level) and other.has(level))
+  }
+
   low = max(@low, other.low)
   high = min(@high, other.high)
   if low <= high { Range { low, high } } else { none }
@@ -31,6 +44,7 @@ pub type Effect = adds(Int) | sets(Int)
 // One model in the catalog. It works only if the level that it receives is in `input`.
 pub data Booster { name: Text, cost: Cost, input: Range, effect: Effect }
 
+// Panics if the level that comes out wouldn't fit in an Int.
 pub fn Booster.output(self, level: Int) -> Int {
   match @effect {
     :adds(gain) => level + gain
@@ -93,6 +107,7 @@ pub fn Network.add(
       and @nodes == old @nodes + [Node { name, parent, loss, needs, is_site }]
   }
 
+  claim (fails :duplicate_name(_)) == ((old self).find(name) is not none)
   claim if fails { identical(self, old self) }
   claim @source_level == old @source_level
 

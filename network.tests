@@ -1,3 +1,21 @@
+import sim
+import tasks
+
+fn panics(f: concurrent fn()) -> Bool {
+  tasks.isolated(() => f()) catch _ { return true }
+  false
+}
+
+test "a backward range or a negative cost panics where it's made" {
+  number = each(-1, 0)
+  if number < 0 { sim.allow_panics(3) }
+  expect panics(() => { _ = Range.between(0, number) }) == (number < 0)
+  expect panics(() => { _ = Range { low: 0, high: number } }) == (number < 0)
+  expect panics(() => {
+    _ = Booster { name: "pump", cost: number, input: Range.at_least(0), effect: :adds(1) }
+  }) == (number < 0)
+}
+
 test "a range includes both of its ends" {
   expect [2, 3, 5, 6].map(level => Range.between(3, 5).has(level)) == [false, true, true, false]
   expect Range.at_least(3).has(Int.max_value()) and not Range.at_least(3).has(2)
@@ -20,4 +38,19 @@ test "a node that would spoil the tree is refused" {
   expect network.add("farm", from: "hill", loss: 1) fails :unknown_parent("hill")
   expect network.add("farm", from: "farm", loss: 1) fails :unknown_parent("farm")
   expect network.nodes.size == 1
+}
+
+test "names that differ in case, spacing or encoding are different names" {
+  var network = Network("café", level: 50)
+  for name in ["Café", "café ", "cafe\u{301}", ""] {
+    expect network.find(name) is none
+    network.add(name, from: "café", loss: 1)
+  }
+
+  expect network.nodes.size == 5
+}
+
+test "a refused node's message has the name that's at fault" {
+  expect "{BadNode.duplicate_name("well")}" == "there is already a node called well"
+  expect "{BadNode.unknown_parent("hill")}" == "there is no node called hill yet"
 }
