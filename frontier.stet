@@ -12,7 +12,7 @@ data Step { from: Int, cost: Int? }
 // The levels below the first step can't be served.
 pub type Frontier { steps: List<Step> }
   claim is_rising(@steps)
-  claim starts_served(@steps)
+  claim is_lean(@steps)
 
 spec fn is_rising(steps: [Step]) -> Bool {
   every j in 0..steps.size {
@@ -20,7 +20,11 @@ spec fn is_rising(steps: [Step]) -> Bool {
   }
 }
 
-spec fn starts_served(steps: [Step]) -> Bool { steps.size == 0 or steps[0].cost is not none }
+// Each step changes the cost. The answers would be the same without this, but not the speed.
+spec fn is_lean(steps: [Step]) -> Bool {
+  (steps.size == 0 or steps[0].cost is not none)
+    and every at in 1..steps.size { steps[at].cost != steps[at - 1].cost }
+}
 
 spec fn all_below(steps: [Step], level: Int) -> Bool {
   every step in steps { step.from < level }
@@ -112,7 +116,7 @@ pub fn Frontier.through(self, levels: Range, change: Int, price: Int) -> Frontie
   while at < @steps.size and @steps[at].from <= high {
     invariant at <= @steps.size
       and is_rising(steps)
-      and starts_served(steps)
+      and is_lean(steps)
       and all_below(steps, levels.high + 1)
     invariant at == @steps.size
       or (low < @steps[at].from and all_below(steps, @steps[at].from - change))
@@ -176,7 +180,7 @@ fn merge(a: [Step], b: [Step], how: Merge) -> List<Step> {
   proved require how == :least
     or every level: Int { fits(total_of(cost_in(a, level), cost_in(b, level))) }
   claim never panics
-  claim is_rising(result) and starts_served(result)
+  claim is_rising(result) and is_lean(result)
   claim every level: Int {
     cost_in(result, level) == merged(cost_in(a, level), cost_in(b, level), how)
   }
@@ -184,7 +188,7 @@ fn merge(a: [Step], b: [Step], how: Merge) -> List<Step> {
   var steps = List<Step>(), i: Size = 0, j: Size = 0
   var a_cost: Int? = none, b_cost: Int? = none
   while i < a.size or j < b.size {
-    invariant i <= a.size and j <= b.size and is_rising(steps) and starts_served(steps)
+    invariant i <= a.size and j <= b.size and is_rising(steps) and is_lean(steps)
     invariant a_cost == last_cost(a[..i]) and b_cost == last_cost(b[..j])
     invariant i == a.size or (all_below(steps, a[i].from) and all_below(b[..j], a[i].from))
     invariant j == b.size or (all_below(steps, b[j].from) and all_below(a[..i], b[j].from))
@@ -219,8 +223,8 @@ fn merge(a: [Step], b: [Step], how: Merge) -> List<Step> {
 // Sets the cost from this level up. A step that would change nothing is left out, which is what
 // keeps a frontier small.
 fn step_to(edit steps: List<Step>, from: Int, cost: Int?) {
-  proved require is_rising(steps) and starts_served(steps) and all_below(steps, from)
-  claim is_rising(steps) and starts_served(steps) and all_below(steps, from + 1)
+  proved require is_rising(steps) and is_lean(steps) and all_below(steps, from)
+  claim is_rising(steps) and is_lean(steps) and all_below(steps, from + 1)
   claim every level: Int {
     cost_in(steps, level) == if level >= from { cost } else { cost_in(old steps, level) }
   }
