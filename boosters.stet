@@ -116,6 +116,7 @@ pub fn place(network: Network, catalog: [Booster]) -> Plan
     optimum_is_lowest(network, catalog, rival)
   }
 
+  // The plan makes the first of the best choices at each node, which is what settles a tie.
   prove every rival: List<Size?> {
     if is_valid(network, catalog, rival) and cost_of(catalog, rival) == plan.cost {
       wins_ties(network, catalog, placement_of(plan.readings), rival)
@@ -124,6 +125,7 @@ pub fn place(network: Network, catalog: [Booster]) -> Plan
     first_choices_win(network, catalog, placement_of(plan.readings), rival)
   }
 
+  // Leaving a booster out costs no more, and an empty site would have won that tie.
   prove every at, reading in plan.readings {
     if reading.booster is not none {
       not is_valid(network, catalog, placement_of(plan.readings).with_item_at(at, none))

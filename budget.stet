@@ -104,6 +104,9 @@ proof fn site_is_in_budget(network: Network, catalog: [Booster], at: Int, level:
     children_are_in_budget(network, catalog, at, level, at + 1)
   } else {
     site_is_in_budget(network, catalog, at, level, count - 1)
+
+    // The last of these models costs no more than the site's budget, and leaves the children
+    // theirs.
     children_are_in_budget(network, catalog, at, boosted(catalog[count - 1], level), at + 1)
   }
 }
@@ -124,16 +127,10 @@ proof fn cut_has_budget(network: Network, catalog: [Booster], at: Int) {
   decreases network.nodes.size - at
   claim cut_budget(network, catalog, at, at) == budget_of(catalog, network.nodes[at..])
 
-  if at == network.nodes.size {
-    last_cut_is_empty(network, catalog, at)
-  } else {
+  if at < network.nodes.size {
     cut_has_budget(network, catalog, at + 1)
     cut_gains_a_budget(network, catalog, at, at)
   }
-}
-
-proof fn last_cut_is_empty(network: Network, catalog: [Booster], count: Int) {
-  claim cut_budget(network, catalog, count, network.nodes.size) == 0
 }
 
 proof fn cut_gains_a_budget(network: Network, catalog: [Booster], count: Int, first: Int) {

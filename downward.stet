@@ -86,6 +86,8 @@ fn choose(
   for count, booster in catalog {
     invariant best == site_cost(network, catalog, at, level, count)
     invariant best == choice_cost(network, catalog, at, level, choice)
+
+    // Only a cheaper booster replaces the choice, so a tie stays with the earlier one.
     invariant is_first_choice(network, catalog, at, level, choice)
     invariant every other: Size? {
       if rank_of(other) <= count

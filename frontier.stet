@@ -130,15 +130,12 @@ pub fn Frontier.through(self, levels: Range, change: Int, price: Int) -> Frontie
     }
 
     proof cut_at(@steps, at + 1, @steps[at].from)
-    prove fits(total_of(@cost((@steps[at].from - change) + change), price))
     step_to(edit steps, @steps[at].from - change, total(@steps[at].cost, price))
     at += 1
   }
 
   prove every level in levels.low..=levels.high {
     @cost(level + change) == cost_in(@steps[..at], level + change)
-  } by {
-    cut_at(@steps, at, level + change)
   }
 
   step_to(edit steps, levels.high + 1, none)
@@ -188,7 +185,6 @@ fn merge(a: [Step], b: [Step], how: Merge) -> List<Step> {
   var steps = List<Step>(), i: Size = 0, j: Size = 0
   var a_cost: Int? = none, b_cost: Int? = none
   while i < a.size or j < b.size {
-    invariant i <= a.size and j <= b.size and is_rising(steps) and is_lean(steps)
     invariant a_cost == last_cost(a[..i]) and b_cost == last_cost(b[..j])
     invariant i == a.size or (all_below(steps, a[i].from) and all_below(b[..j], a[i].from))
     invariant j == b.size or (all_below(steps, b[j].from) and all_below(a[..i], b[j].from))

@@ -19,6 +19,8 @@ pub proof fn servable_has_a_cost(network: Network, catalog: [Booster], at: Int, 
     if network.nodes[at].is_site { catalog.size } else { 0 },
   )
   feedable_has_a_cost(network, catalog, at, level)
+
+  // The same goes for the level that each booster would put out.
   prove every booster in catalog {
     can_feed(network, catalog, at, boosted(booster, level))
       == (children_cost(network, catalog, at, boosted(booster, level), at + 1) is not none)

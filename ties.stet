@@ -17,6 +17,7 @@ pub proof fn first_choices_win(
   require is_valid(network, catalog, rival), cost_of(catalog, rival) <= cost_of(catalog, placement)
   claim wins_ties(network, catalog, placement, rival)
 
+  // The placement costs what the recurrence says, so the rival does too, and has to follow it.
   optimum_is_lowest(network, catalog, placement)
   optimum_is_lowest(network, catalog, rival)
 }
@@ -30,27 +31,5 @@ pub proof fn booster_is_needed(network: Network, catalog: [Booster], placement: 
   spec fewer = placement.with_item_at(at, none)
   claim not is_valid(network, catalog, fewer)
 
-  if is_valid(network, catalog, fewer) {
-    first_choices_win(network, catalog, placement, fewer)
-    level_follows_earlier_choices(network, catalog, placement, fewer, at)
-  }
-}
-
-proof fn level_follows_earlier_choices(
-  network: Network,
-  catalog: [Booster],
-  placement: [Size?],
-  rival: [Size?],
-  at: Int,
-) {
-  require 0 <= at < network.nodes.size,
-    placement.size == network.nodes.size,
-    rival.size == placement.size
-  require every earlier in 0..at { placement[earlier] == rival[earlier] }
-  decreases at
-  claim level_at(network, catalog, placement, at) == level_at(network, catalog, rival, at)
-
-  if at > 0 {
-    level_follows_earlier_choices(network, catalog, placement, rival, network.nodes[at].parent)
-  }
+  if is_valid(network, catalog, fewer) { first_choices_win(network, catalog, placement, fewer) }
 }
