@@ -12,6 +12,7 @@
 3. If I work the levels out from the source, I get exactly the ones reported, and the reported cost is what the boosters add up to.
 4. No cheaper placement from the catalog meets the same needs.
 5. If I'm told that a branch can't be served, then no placement serves it.
+6. If a placement works and my numbers are within the limits in README.md, I get a plan. Whatever my numbers are, I get a plan or a refusal, and never a panic.
 
 ## Other rules
 - Names are compared exactly, byte for byte.

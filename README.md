@@ -57,8 +57,10 @@ A negative cost, or a range whose ends are the wrong way round, is the caller's 
 | It fails with | When |
 |-|-|
 | `Unserved { branch, reach }` | No placement serves every endpoint at or below the node called `branch`. `reach` is that node's bounds. It's the last node added whose branch can't be served by any level within its bounds. |
-| `LevelTooLarge { node }` | The bounds on a node's level go beyond ±10^18. |
+| `LevelTooLarge { node }` | A node's bounds go beyond ±10^18, or a booster there could take a level within them beyond that. `node` is the first such node that was added. |
 | `CostTooLarge {}` | The dearest booster at every site would cost more than an Int holds. |
+
+Costs are checked first, then levels, and then the branches. The two limits apply even if the cheapest plan would stay well inside them.
 
 A node's *bounds* are worked out from the source down. They run from the lowest to the highest level that could arrive, if the parent might receive any level within its own bounds and have any booster that works at that level, or none. They take no notice of what endpoints need, and not every level within them need be possible.
 
@@ -70,20 +72,32 @@ It bounds the levels that can reach each node (reach.stet). Then it carries each
 Time grows with the nodes, the models and the combinations that a node keeps, and memory with the nodes and the combinations. There's at most one combination for each level that can reach a node. With eight models and levels in whole decibels, a million nodes took 1 to 5 seconds and under 1 GB. The general problem includes subset sum, so very fine units with wide working ranges can take far longer. Use the coarsest unit that will do.
 
 ## What's proved
-These hold for every network and catalog. They're the claims on `place` in boosters.stet, and rules.stet and plan.stet define their terms.
+These hold for every network and catalog. They're the claims on `place` in boosters.stet, and rules.stet, bounds.stet and plan.stet define their terms.
 - In a plan, every endpoint and every booster receives a level within its range, and boosters are only at permitted sites.
 - Working down from the source gives exactly the reported levels, and the cost is the total of the boosters placed.
 - No cheaper placement from the catalog meets the same needs.
+- Ties are settled by the rule in NOTES.md, and a plan has no booster that could simply be left out, even a free one.
 - If a branch is reported, no placement serves it, even one that ignores every endpoint outside it. No placement whose boosters all work brings it a level outside `reach`.
-- Ordinary numbers are never refused as too large, so with those it doesn't fail if there's a placement that works. That covers up to 100 million nodes, costs up to 10 billion, and a source level, losses and effects within ±1 billion.
-- `place` always ends.
+- That branch is the last that no level within its bounds could serve, and `reach` is exactly those bounds.
+- `CostTooLarge` and `LevelTooLarge` come exactly when the table above says, in that order, and the node that's named is the first past the limit.
+- Within those limits, you get a plan whenever there's a placement that works. Up to 100 million nodes, costs up to 10 billion, and a source level, losses and effects within ±1 billion are always within them.
+- `place` always ends and never panics, so no sum overflows and no index is out of range.
 
-It's also proved that a network is always a tree with distinct names, and that `add` adds just the node that you gave, or else changes nothing.
+It's also proved that:
+- A network is always a tree with distinct names. `add` adds just the node that you gave, or else changes nothing, and it only refuses a name that's taken or a parent that's unknown.
+- `Range.between`, `Range.at_least` and `Range.at_most` hold just the levels that they say.
+- A frontier keeps no step that leaves its cost the same.
+
+### Where the proofs stop
+- They suppose that memory doesn't run out, and say nothing of how long `place` takes.
+- The claims about refusals go by the bounds, which can be wider than the levels that are really possible. So a smaller branch than the one named may be unservable too, and `LevelTooLarge` may come although no placement could bring about such a level.
+- Only `place` is proved not to panic. If you call `Booster.output` yourself, it panics when the result wouldn't fit in an Int.
+
+## What's checked at run time
+A negative cost, or a range whose ends are the wrong way round, panics where it's made, so `place` never sees one.
 
 ## What's only tested
-- That no sum overflows. Each is proved or checked at run time, so an overflow would be a panic and never a wrong plan. The tests go right up to the limits above.
-- Which of several equally cheap plans you get, and that it has no booster that could simply be removed.
-- Which branch is named when several can't be served, and the wording of the messages.
-- Speed, by test/large.stet.
+- The wording of the messages, and the name that a `BadNode` carries.
+- That networks of a million nodes get solved, by test/large.stet. It prints its times and sets no limit on them. Memory was measured by hand.
 
-tests/exhaustive.tests also compares the answers with trying every placement, on over 10,000 small networks.
+The tests also check the proved rules a second way, in case a definition is wrong. tests/exhaustive.tests compares the plans, the ties and the branch that's named with trying every placement, on over 10,000 small networks. tests/limits.tests tries both sides of each limit.
