@@ -31,6 +31,8 @@ spec fn all_below(steps: [Step], level: Int) -> Bool {
 }
 
 spec fn cost_in(steps: [Step], level: Int) -> Int? {
+  claim fits(result)
+
   last = steps.last() else return none
   if last.from <= level { last.cost } else { cost_in(steps[..steps.size - 1], level) }
 }

@@ -6,7 +6,7 @@ import ./frontier { Frontier, fits, total, total_of }
 import ./network { Booster, Network, Range }
 import ./optimum { booster_cost, branch_cost, children_cost, served_branch_has_a_cost, site_cost }
 import ./plan { Unserved, bears_out, is_servable, names_the_last }
-import ./reach { Reach, are_bounds, covers, is_reach, level_is_in_reach }
+import ./reach { Reach, are_bounds, covers, is_reach, is_reach_at, level_is_in_reach }
 import ./rules { can_serve, is_legal, is_within, level_at, serves_branch }
 import ./servable { servable_has_a_cost }
 
@@ -96,6 +96,9 @@ pub fn carry_up(network: Network, catalog: [Booster], reaches: [Reach]) -> List<
     }
 
     if at > 0 {
+      // A link takes the parent's bounds to this node's, which are well within an Int.
+      prove is_reach_at(network, catalog, reaches, at)
+      prove is_reach_at(network, catalog, reaches, node.parent)
       linked = branch.through(reaches[node.parent].leaving, -node.loss, 0)
       prove every level: Int {
         fits(total_of(below[node.parent].cost(level), linked.cost(level)))
