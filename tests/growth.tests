@@ -1,6 +1,7 @@
 // Checks that the memory and the work that `place` needs stay in proportion to the network.
 
 import boosters { Booster, Network, Range }
+import random
 import tasks
 
 // Returns the plan's cost, or fails with a StopReport if `place` goes over the limits.
@@ -16,4 +17,73 @@ test "a long line whose ranges have no upper end is solved in a few megabytes" {
 
   pump = Booster { name: "pump", cost: 1, input: Range.at_least(0), effect: :adds(10) }
   expect cost_within(tasks.Limits { memory: 8 << 20 }, network, [pump]) == 2_000
+}
+
+// Levels are counted in `unit`s to the decibel. A range starts at 10 dB, and may be open.
+data Style { unit: Int, is_open: Bool }
+
+fn Style.range_to(self, decibels: Int) -> Range {
+  if @is_open { Range.at_least(10 * @unit) } else { Range.between(10 * @unit, decibels * @unit) }
+}
+
+// Two amplifiers, and sometimes a repeater.
+fn random_catalog(edit rng: random.Rng, style: Style) -> List<Booster> {
+  var catalog = List<Booster>()
+  for model in 0..2 + rng.below(2) {
+    amount = (15 + 15 * model + rng.below(5)) * style.unit
+    catalog.push(Booster {
+      name: "{model}",
+      cost: 100 + 40 * model + rng.below(20),
+      input: style.range_to(60),
+      effect: if model < 2 { :adds(amount) } else { :sets(amount) },
+    })
+  }
+
+  catalog
+}
+
+// A site, and then an endpoint that needs a booster there if `from` sends out too little.
+fn add_tap(edit network: Network, edit rng: random.Rng, from: Str, style: Style) {
+  name = "tap {network.nodes.size}"
+  network.add(name, from, rng.below(12 * style.unit), is_site: true)
+  network.add("{name} end", name, 30 * style.unit + rng.below(10 * style.unit), style.range_to(70))
+}
+
+// A main that loses a few decibels on each link, and has a site at every node or every other one.
+fn random_line(edit rng: random.Rng, size: Size, style: Style) -> Network {
+  var network = Network("0", level: 50 * style.unit, is_site: true)
+  spacing = 1 + rng.below(2)
+  for at in 1..size {
+    needs: Range? = if rng.below(2) == 0 { style.range_to(70) } else { none }
+    network.add("{at}", "{at - 1}", rng.below(8 * style.unit), needs, is_site: at % spacing == 0)
+  }
+
+  network
+}
+
+// A main that loses next to nothing, with a tap at each node and a few sites of its own.
+fn random_street(edit rng: random.Rng, size: Size, style: Style) -> Network {
+  var network = Network("0", level: 50 * style.unit, is_site: true)
+  spacing = 20 + rng.below(size)
+  for at in 1..size / 3 {
+    network.add("{at}", "{at - 1}", rng.below(2), is_site: at % spacing == 0)
+    add_tap(edit network, edit rng, "{at}", style)
+  }
+
+  network
+}
+
+// In each of these, a node's frontier grows with the part of the network that's below it.
+test "a deep network takes under a kilobyte for each node" (seed: u32) {
+  var rng = random.new(seed)
+  is_line = each(true, false)
+  style = Style { unit: if is_line { 1 } else { 10_000 }, is_open: each(true, false) }
+  network = if is_line {
+    random_line(edit rng, 1_000, style)
+  } else {
+    random_street(edit rng, 3_000, style)
+  }
+
+  limits = tasks.Limits { memory: 1_000 * network.nodes.size }
+  expect cost_within(limits, network, random_catalog(edit rng, style)) > 0
 }
