@@ -103,8 +103,8 @@ pub fn place(network: Network, catalog: [Booster]) -> Plan
   if catalog.any(booster => booster.cost.checked_mul(sites) is none) { fail CostTooLarge {} }
 
   reaches = reaches_of(network, catalog)
-  frontiers = carry_up(network, catalog, reaches)
-  plan = trace_down(network, catalog, reaches, frontiers)
+  choices = carry_up(network, catalog, reaches)
+  plan = trace_down(network, catalog, proof_only(reaches), choices)
 
   // The plan costs just what the recurrence says.
   proof optimum_is_lowest(network, catalog, placement_of(plan.readings))

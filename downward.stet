@@ -1,25 +1,25 @@
 // Goes down from the source, and makes the choices that the frontiers' costs came from.
 
 import ./bounds { costs_fit }
-import ./budget { budget_fits, budget_of, children_cost_fits }
-import ./frontier { Frontier, total }
+import ./budget { budget_fits, budget_of }
+import ./choices { Choices }
 import ./network { Booster, Network }
 import ./optimum {
   branch_cost, child_has_a_cost, choice_cost, follows_optimum, is_first_choice, makes_first_choices,
-  site_cost,
+  site_choice_is_first,
 }
 import ./plan { Plan, Reading, is_exact, placement_of }
-import ./reach { Reach, covers, covers_booster }
-import ./rules { boosted, cost_of, is_allowed, is_valid, is_within, level_at, passed_on, rank_of }
-import ./upward { has_children, is_solved }
+import ./reach { Reach, is_reach_at }
+import ./rules { cost_of, is_allowed, is_valid, is_within, level_at, passed_on }
+import ./upward { has_choices, is_solved }
 
 pub fn trace_down(
   network: Network,
   catalog: [Booster],
-  reaches: [Reach],
-  below: [Frontier],
+  reaches: ProofOnly<List<Reach>>,
+  choices: [Choices],
 ) -> Plan {
-  proved require is_solved(network, catalog, reaches, below) and costs_fit(network, catalog)
+  proved require is_solved(network, catalog, reaches, choices) and costs_fit(network, catalog)
   claim never panics
   claim is_valid(network, catalog, placement_of(result.readings))
   claim follows_optimum(network, catalog, placement_of(result.readings), 0)
@@ -42,7 +42,21 @@ pub fn trace_down(
       readings[node.parent].leaving - node.loss
     }
 
-    booster = choose(network, catalog, at, arriving, reaches[at], below[at])
+    booster = choices[at].choice_at(arriving)
+    prove is_reach_at(network, catalog, reaches, at)
+    prove has_choices(network, catalog, at, reaches[at].arriving, choices[at])
+    prove is_within(arriving, reaches[at].arriving)
+    prove is_best_choice(network, catalog, at, arriving, booster) by {
+      site_choice_is_first(
+        network,
+        catalog,
+        at,
+        arriving,
+        if node.is_site { catalog.size } else { 0 },
+      )
+    }
+
+    prove is_within(passed_on(catalog, booster, arriving), reaches[at].leaving)
     var leaving = arriving
     if booster is some(chosen) {
       leaving = catalog[chosen].output(arriving)
@@ -60,52 +74,6 @@ pub fn trace_down(
   }
 
   Plan { cost, readings }
-}
-
-// Returns the best booster for a node that receives this level, or none if it's best left empty. On
-// a tie it stays empty, or else gets the first booster in the catalog.
-fn choose(
-  network: Network,
-  catalog: [Booster],
-  at: Size,
-  level: Int,
-  reach: Reach,
-  below: Frontier,
-) -> Size? {
-  proved require at < network.nodes.size and covers(reach, network.nodes[at].is_site, catalog)
-  proved require has_children(network, catalog, at, at + 1, reach.leaving, below)
-  proved require is_within(level, reach.arriving)
-    and branch_cost(network, catalog, at, level) is not none
-  proved require costs_fit(network, catalog)
-  claim never panics
-  claim is_best_choice(network, catalog, at, level, result)
-  claim is_within(passed_on(catalog, result, level), reach.leaving)
-
-  if not network.nodes[at].is_site { return none }
-  var choice: Size? = none, best = below.cost_at(level)
-  for count, booster in catalog {
-    invariant best == site_cost(network, catalog, at, level, count)
-    invariant best == choice_cost(network, catalog, at, level, choice)
-
-    // Only a cheaper booster replaces the choice, so a tie stays with the earlier one.
-    invariant is_first_choice(network, catalog, at, level, choice)
-    invariant every other: Size? {
-      if rank_of(other) <= count
-          and is_allowed(network.nodes[at], catalog, other, level)
-          and choice_cost(network, catalog, at, level, other) is some(cost) {
-        best is some(lowest) and lowest <= cost
-      }
-    }
-
-    prove covers_booster(reach, booster)
-    if not booster.input.has(level) { continue }
-    proof children_cost_fits(network, catalog, at, boosted(booster, level), at + 1)
-    cost = total(below.cost_at(booster.output(level)), booster.cost) else continue
-    if best is some(lowest) and lowest <= cost { continue }
-    (choice, best) = (count, cost)
-  }
-
-  choice
 }
 
 // The reading at this position follows from its parent's, and makes a best choice for its level.

@@ -47,6 +47,13 @@ pub spec fn least_of(a: Int?, b: Int?) -> Int? {
   if a is some(x) and b is some(y) { min(x, y) } else { a else b }
 }
 
+// The first can be served, and the second can't or costs more.
+pub spec fn is_cheaper(a: Int?, b: Int?) -> Bool { least_of(a, b) != b }
+
+pub spec fn is_in_any(level: Int, ranges: [Range]) -> Bool {
+  any range in ranges { range.low <= level <= range.high }
+}
+
 // An Int can hold this. A spec function's numbers have no limit.
 pub spec fn fits(number: Int?) -> Bool { Int.min_value() <= (number else 0) <= Int.max_value() }
 
@@ -165,18 +172,53 @@ pub fn Frontier.or_cheaper(self, other: Frontier) -> Frontier {
   Frontier { steps: merge(@steps, other.steps, :least) }
 }
 
-type Merge = total | least
+// Returns the levels where this way to serve a branch costs less than the other, or only it works.
+pub fn Frontier.undercuts(self, other: Frontier) -> List<Range> {
+  claim never panics
+  claim every level: Int {
+    is_in_any(level, result) == is_cheaper(@cost(level), other.cost(level))
+  }
+
+  served_ranges(merge(@steps, other.steps, :undercut))
+}
+
+fn served_ranges(steps: [Step]) -> List<Range> {
+  proved require is_rising(steps)
+  claim never panics
+  claim every level: Int {
+    is_in_any(level, result) == (cost_in(steps, level) is not none)
+  }
+
+  var ranges = List<Range>()
+  for at, step in steps {
+    invariant every level: Int {
+      is_in_any(level, ranges)
+        == (cost_in(steps[..at], level) is not none
+          and (at == steps.size or level < steps[at].from))
+    }
+
+    if step.cost is none { continue }
+    high = if steps.get(at + 1) is some(next) { next.from - 1 } else { Int.max_value() }
+    ranges.push(Range { low: step.from, high })
+  }
+
+  ranges
+}
+
+// `undercut` only marks the levels where the first is cheaper, by giving them a cost of 0.
+type Merge = total | least | undercut
 
 spec fn merged(a: Int?, b: Int?, how: Merge) -> Int? {
   match how {
     :total => total_of(a, b)
     :least => least_of(a, b)
+    :undercut => if is_cheaper(a, b) { 0 } else { none }
   }
 }
 
 fn merge(a: [Step], b: [Step], how: Merge) -> List<Step> {
   proved require is_rising(a) and is_rising(b)
-  proved require how == :least
+  proved require how != :total
     or every level: Int { fits(total_of(cost_in(a, level), cost_in(b, level))) }
   claim never panics
   claim is_rising(result) and is_lean(result)
@@ -210,6 +252,7 @@ fn merge(a: [Step], b: [Step], how: Merge) -> List<Step> {
     cost = match how {
       :total => total(a_cost, b_cost)
       :least => least(a_cost, b_cost)
+      :undercut => if least(a_cost, b_cost) != b_cost { some(0) } else { none }
     }
 
     step_to(edit steps, from, cost)

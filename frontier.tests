@@ -55,3 +55,15 @@ test "a booster moves, trims and prices a frontier" (offers: List<Offer>, gain: 
     expect before.cost_at(level) == expected.map(cost => cost + 100)
   }
 }
+
+test "one frontier undercuts another where it's cheaper or alone, and not on a tie" (
+  left: List<Offer>,
+  right: List<Offer>,
+) {
+  ranges = frontier_of(left).undercuts(frontier_of(right))
+  for level in -10..=10 {
+    expected =
+      cheapest(left, level) is some(a) and a < (cheapest(right, level) else Int.max_value())
+    expect ranges.any(range => range.has(level)) == expected
+  }
+}

@@ -1,7 +1,7 @@
 // The recurrence that upward.stet works out, for one level at a time, and the proof that it gives
 // the lowest cost of any placement. A cost is none where nothing works. None of this is ever run.
 
-import ./frontier { least_of, total_of }
+import ./frontier { is_cheaper, least_of, total_of }
 import ./network { Booster, Network }
 import ./rules {
   boosted, choice_at, cost_of, is_allowed, is_in_branch, is_legal, is_satisfied, is_valid,
@@ -79,6 +79,25 @@ pub spec fn choice_cost(
   )
 }
 
+// The choice that site_cost comes from. Only a cheaper booster replaces an earlier choice.
+pub spec fn site_choice(
+  network: Network,
+  catalog: [Booster],
+  at: Int,
+  level: Int,
+  count: Int,
+) -> Size? {
+  decreases max(count, 0)
+
+  if not 0 < count <= catalog.size { return none }
+  cost = booster_cost(network, catalog, at, level, catalog[count - 1])
+  if is_cheaper(cost, site_cost(network, catalog, at, level, count - 1)) {
+    Size.of(count - 1)
+  } else {
+    site_choice(network, catalog, at, level, count - 1)
+  }
+}
+
 // At every node from `first` on, the placement makes a choice that the recurrence's cost came from.
 pub spec fn follows_optimum(
   network: Network,
@@ -114,6 +133,38 @@ pub spec fn makes_first_choices(network: Network, catalog: [Booster], placement:
   every at in 0..network.nodes.size {
     level = level_at(network, catalog, placement, at)
     is_first_choice(network, catalog, at, level, choice_at(placement, at))
+  }
+}
+
+// Of the choices that cost what the recurrence says, site_choice is the first.
+pub proof fn site_choice_is_first(
+  network: Network,
+  catalog: [Booster],
+  at: Int,
+  level: Int,
+  count: Size,
+) {
+  require 0 <= at < network.nodes.size, count <= catalog.size
+  require count == 0 or network.nodes[at].is_site
+  decreases count
+
+  spec choice = site_choice(network, catalog, at, level, count)
+  claim is_allowed(network.nodes[at], catalog, choice, level)
+  claim choice_cost(network, catalog, at, level, choice)
+    == site_cost(network, catalog, at, level, count)
+  claim is_first_choice(network, catalog, at, level, choice)
+
+  if count > 0 {
+    site_choice_is_first(network, catalog, at, level, count - 1)
+    prove every other: Size? {
+      if rank_of(other) < count
+          and is_allowed(network.nodes[at], catalog, other, level)
+          and choice_cost(network, catalog, at, level, other) is some(cost) {
+        site_cost(network, catalog, at, level, count - 1) is some(lowest) and lowest <= cost
+      }
+    } by {
+      site_cost_is_lowest(network, catalog, at, level, other, count - 1)
+    }
   }
 }
 

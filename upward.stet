@@ -2,16 +2,19 @@
 
 import ./bounds { costs_fit }
 import ./budget { children_cost_fits }
+import ./choices { Choices }
 import ./frontier { Frontier, fits, total, total_of }
 import ./network { Booster, Network, Range }
-import ./optimum { booster_cost, branch_cost, children_cost, served_branch_has_a_cost, site_cost }
+import ./optimum {
+  booster_cost, branch_cost, children_cost, served_branch_has_a_cost, site_choice, site_cost,
+}
 import ./plan { Unserved, bears_out, is_servable, names_the_last }
 import ./reach { Reach, are_bounds, covers, is_reach, is_reach_at, level_is_in_reach }
-import ./rules { can_serve, is_legal, is_within, level_at, serves_branch }
+import ./rules { can_serve, is_legal, is_satisfied, is_within, level_at, serves_branch }
 import ./servable { servable_has_a_cost }
 
 // At these levels, the frontier has the cost of the node's children from position `first` on.
-pub spec fn has_children(
+spec fn has_children(
   network: Network,
   catalog: [Booster],
   at: Int,
@@ -26,23 +29,40 @@ pub spec fn has_children(
   }
 }
 
-// The frontiers are complete, and the whole network can be served.
+// At these levels, the choices are the ones that the node's costs come from.
+pub spec fn has_choices(
+  network: Network,
+  catalog: [Booster],
+  at: Int,
+  levels: Range,
+  choices: Choices,
+) -> Bool {
+  node = network.nodes.get(at) else return false
+  every level: Int {
+    if is_within(level, levels) and is_satisfied(node, level) {
+      choices.choice(level)
+        == site_choice(network, catalog, at, level, if node.is_site { catalog.size } else { 0 })
+    }
+  }
+}
+
+// Every node has its choices, and the whole network can be served.
 pub spec fn is_solved(
   network: Network,
   catalog: [Booster],
   reaches: [Reach],
-  below: [Frontier],
+  choices: [Choices],
 ) -> Bool {
   is_reach(network, catalog, reaches)
-    and below.size == reaches.size
+    and choices.size == reaches.size
     and branch_cost(network, catalog, 0, network.source_level) is not none
-    and every at in 0..below.size {
-      has_children(network, catalog, at, at + 1, reaches[at].leaving, below[at])
+    and every at in 0..choices.size {
+      has_choices(network, catalog, at, reaches[at].arriving, choices[at])
     }
 }
 
-// Returns a frontier for each node: the cost of everything below it, by the level that leaves it.
-pub fn carry_up(network: Network, catalog: [Booster], reaches: [Reach]) -> List<Frontier>
+// Returns each node's best choice of booster, by the level that arrives there.
+pub fn carry_up(network: Network, catalog: [Booster], reaches: [Reach]) -> List<Choices>
     fails Unserved {
   proved require is_reach(network, catalog, reaches) and are_bounds(network, catalog, reaches)
   proved require costs_fit(network, catalog)
@@ -53,25 +73,27 @@ pub fn carry_up(network: Network, catalog: [Booster], reaches: [Reach]) -> List<
     every placement: List<Size?> { bears_out(network, catalog, placement, unserved) }
   }
 
+  // For each node still to come, the cost of its children so far, by the level that leaves it.
   var below = reaches.map(reach => Frontier.flat(reach.leaving, 0))
+  var choices = reaches.map(_ => Choices.empty())
 
   // A node comes after its parent, so this meets all of its children before it.
   for at, node in reverse network.nodes {
-    invariant every other in 0..below.size {
-      has_children(
-        network,
-        catalog,
-        other,
-        max(at, other + 1),
-        reaches[other].leaving,
-        below[other],
-      )
+    invariant below.size == at and choices.size == reaches.size
+    invariant every other in 0..at {
+      has_children(network, catalog, other, at, reaches[other].leaving, below[other])
+    }
+
+    invariant every later in at..reaches.size {
+      has_choices(network, catalog, later, reaches[later].arriving, choices[later])
     }
 
     invariant at > 0 or branch_cost(network, catalog, 0, network.source_level) is not none
-    invariant every later in at..below.size { is_servable(network, catalog, later) }
+    invariant every later in at..reaches.size { is_servable(network, catalog, later) }
 
-    branch = branch_frontier(network, catalog, at, reaches[at], below[at])
+    children = below.pop() else panic("there's a frontier for each node still to come")
+    (branch, chosen) = solve_node(network, catalog, at, reaches[at], children)
+    choices[at] = chosen
     prove every level: Int {
       (branch.cost(level) is not none)
         == (is_within(level, reaches[at].arriving) and can_serve(network, catalog, at, level))
@@ -110,23 +132,24 @@ pub fn carry_up(network: Network, catalog: [Booster], reaches: [Reach]) -> List<
     }
   }
 
-  below
+  choices
 }
 
-// The cost of a node and everything below it, by the level that arrives there.
-fn branch_frontier(
+// Returns the cost of a node and everything below it, and the booster that it takes to get that
+// cost, by the level that arrives there.
+fn solve_node(
   network: Network,
   catalog: [Booster],
   at: Size,
   reach: Reach,
   below: Frontier,
-) -> Frontier {
+) -> (Frontier, Choices) {
   proved require at < network.nodes.size and covers(reach, network.nodes[at].is_site, catalog)
   proved require has_children(network, catalog, at, at + 1, reach.leaving, below)
   proved require costs_fit(network, catalog)
   claim never panics
   claim every level: Int {
-    result.cost(level)
+    result.0.cost(level)
       == if is_within(level, reach.arriving) {
         branch_cost(network, catalog, at, level)
       } else {
@@ -134,10 +157,15 @@ fn branch_frontier(
       }
   }
 
+  claim has_choices(network, catalog, at, reach.arriving, result.1)
+
   node = network.nodes[at]
-  accepted = reach.arriving.overlap(node.needs else reach.arriving) else return Frontier.empty()
+  var choices = Choices.empty()
+  accepted =
+    reach.arriving.overlap(node.needs else reach.arriving) else return (Frontier.empty(), choices)
+
   var best = below.through(accepted, 0, 0)
-  if not node.is_site { return best }
+  if not node.is_site { return (best, choices) }
   for count, booster in catalog {
     invariant every level: Int {
       best.cost(level)
@@ -146,6 +174,12 @@ fn branch_frontier(
         } else {
           none
         }
+    }
+
+    invariant every level: Int {
+      if is_within(level, accepted) {
+        choices.choice(level) == site_choice(network, catalog, at, level, count)
+      }
     }
 
     input = accepted.overlap(booster.input) else continue
@@ -169,8 +203,12 @@ fn branch_frontier(
         }
     }
 
+    // Only a cheaper booster replaces the choice, so a tie stays with the earlier one.
+    wins = boosted.undercuts(best)
+    if wins.is_empty() { continue }
+    choices.prefer(count, wins)
     best = best.or_cheaper(boosted)
   }
 
-  best
+  (best, choices)
 }
