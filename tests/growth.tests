@@ -87,3 +87,15 @@ test "a deep network takes under a kilobyte for each node" (seed: u32) {
   limits = tasks.Limits { memory: 1_000 * network.nodes.size }
   expect cost_within(limits, network, random_catalog(edit rng, style)) > 0
 }
+
+test "a hub with thousands of arms is solved in a moment" {
+  // Each arm needs its pump below a different level, so each adds a step to the hub's frontier.
+  var network = Network("hub", level: 0, is_site: true)
+  for arm in 1..=10_000 {
+    network.add("site {arm}", from: "hub", loss: arm, is_site: true)
+    network.add("end {arm}", from: "site {arm}", loss: 0, needs: Range.at_least(0))
+  }
+
+  pump = Booster { name: "pump", cost: 1, input: Range.at_most(0), effect: :adds(10_000) }
+  expect cost_within(tasks.Limits { cpu: :total(200ms) }, network, [pump]) == 1
+}
