@@ -99,3 +99,24 @@ test "a hub with thousands of arms is solved in a moment" {
   pump = Booster { name: "pump", cost: 1, input: Range.at_most(0), effect: :adds(10_000) }
   expect cost_within(tasks.Limits { cpu: :total(200ms) }, network, [pump]) == 1
 }
+
+// A few hubs in a row share the taps, so a hub has from a thousand to all of them.
+fn random_hubs(edit rng: random.Rng, taps: Size, style: Style) -> Network {
+  var network = Network("0", level: 50 * style.unit, is_site: true)
+  hubs = 1 + rng.below(4)
+  for at in 1..hubs {
+    network.add("{at}", "{at - 1}", rng.below(2), is_site: rng.below(2) == 0)
+  }
+
+  for _ in 0..taps { add_tap(edit network, edit rng, "{rng.below(hubs)}", style) }
+  network
+}
+
+// A test counts CPU time in steps, so this doesn't depend on the machine.
+test "a wide network takes a few microseconds for each node" (seed: u32) {
+  var rng = random.new(seed)
+  style = Style { unit: 10_000, is_open: rng.below(2) == 0 }
+  network = random_hubs(edit rng, 5_000, style)
+  limits = tasks.Limits { cpu: :total(5us * network.nodes.size) }
+  expect cost_within(limits, network, random_catalog(edit rng, style)) > 0
+}
