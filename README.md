@@ -67,7 +67,7 @@ A node's *bounds* are worked out from the source down. They run from the lowest 
 So the branch that's named isn't always the smallest one that can't be served, and it may start at any node. Say that a source at 70 is a site, the only model adds 20, and an endpoint behind a loss of 15 needs 60 to 65. The endpoint gets 55 or 75, but its bounds of 55 to 75 include levels that would do, so it's the source that's named.
 
 ## How it works, and how fast
-It bounds the levels that can reach each node (reach.stet). Then it carries each branch's undominated combinations of cost and input up from the leaves (frontier.stet, upward.stet). It keeps just each site's best choice for each level (choices.stet), and follows those back down (downward.stet).
+It bounds the levels that can reach each node (reach.stet). Then it carries each branch's undominated combinations of cost and input up from the leaves (frontier.stet, tally.stet, upward.stet). It keeps just each site's best choice for each level (choices.stet), and follows those back down (downward.stet).
 
 Time grows with the nodes, the models and the combinations that a node has, and memory with the nodes and the levels at which a site's best choice changes. There's at most one combination for each level that can reach a node. With eight models and levels in whole decibels, a million nodes took 1 to 5 seconds and under 1 GB. The general problem includes subset sum, so very fine units with wide working ranges can take far longer. Use the coarsest unit that will do.
 

@@ -26,7 +26,7 @@ pub spec fn budget_at(catalog: [Booster], node: Node) -> Int {
 }
 
 // The budget for the branches of the node's children, from position `first` on.
-spec fn budget_below(network: Network, catalog: [Booster], at: Int, first: Int) -> Int {
+pub spec fn budget_below(network: Network, catalog: [Booster], at: Int, first: Int) -> Int {
   decreases max(network.nodes.size - first, 0)
   claim result >= 0
 
@@ -64,6 +64,29 @@ pub proof fn children_cost_fits(
   children_are_in_budget(network, catalog, at, level, first)
   cut_has_budget(network, catalog, first)
   cut_includes(network, catalog, first, first, at)
+  budget_fits(network, catalog, at)
+}
+
+// A child's branch costs no more than it adds to its parent's budget, and an Int holds that budget.
+pub proof fn child_is_in_budget(network: Network, catalog: [Booster], at: Int, level: Int) {
+  require costs_fit(network, catalog), 0 < at < network.nodes.size
+
+  spec parent = network.nodes[at].parent
+  spec cost = branch_cost(network, catalog, at, level) else 0
+  claim cost >= 0
+  claim budget_below(network, catalog, parent, at + 1) + cost
+    <= budget_below(network, catalog, parent, at)
+    <= Int.max_value()
+
+  site_is_in_budget(
+    network,
+    catalog,
+    at,
+    level,
+    if network.nodes[at].is_site { catalog.size } else { 0 },
+  )
+  cut_has_budget(network, catalog, at)
+  cut_includes(network, catalog, at, at, parent)
   budget_fits(network, catalog, at)
 }
 

@@ -77,6 +77,9 @@ pub fn Frontier.flat(levels: Range, cost: Int?) -> Frontier {
   Frontier { steps }
 }
 
+// How many steps it has.
+pub fn Frontier.size(self) -> Size { @steps.size }
+
 pub fn Frontier.serves_nothing(self) -> Bool {
   claim result == every level: Int { @cost(level) is none }
 

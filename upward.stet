@@ -1,7 +1,7 @@
 // Carries the frontiers up from the leaves to the source.
 
 import ./bounds { costs_fit }
-import ./budget { children_cost_fits }
+import ./budget { budget_below, child_is_in_budget, children_cost_fits }
 import ./choices { Choices }
 import ./frontier { Frontier, fits, total, total_of }
 import ./network { Booster, Network, Range }
@@ -12,20 +12,21 @@ import ./plan { Unserved, bears_out, is_servable, names_the_last }
 import ./reach { Reach, are_bounds, covers, is_reach, is_reach_at, level_is_in_reach }
 import ./rules { can_serve, is_legal, is_satisfied, is_within, level_at, serves_branch }
 import ./servable { servable_has_a_cost }
+import ./tally { Tally, weight_of }
 
-// At these levels, the frontier has the cost of the node's children from position `first` on.
+// At these levels, the tally has the cost of the node's children from position `first` on.
 spec fn has_children(
   network: Network,
   catalog: [Booster],
   at: Int,
   first: Int,
   levels: Range,
-  frontier: Frontier,
+  tally: Tally,
 ) -> Bool {
   every level: Int {
-    if is_within(level, levels) {
-      frontier.cost(level) == children_cost(network, catalog, at, level, first)
-    }
+    tally.weight(level) <= budget_below(network, catalog, at, first)
+      and (not is_within(level, levels)
+        or tally.cost(level) == children_cost(network, catalog, at, level, first))
   }
 }
 
@@ -74,7 +75,7 @@ pub fn carry_up(network: Network, catalog: [Booster], reaches: [Reach]) -> List<
   }
 
   // For each node still to come, the cost of its children so far, by the level that leaves it.
-  var below = reaches.map(reach => Frontier.flat(reach.leaving, 0))
+  var below = reaches.map(_ => Tally.empty())
   var choices = reaches.map(_ => Choices.empty())
 
   // A node comes after its parent, so this meets all of its children before it.
@@ -91,8 +92,9 @@ pub fn carry_up(network: Network, catalog: [Booster], reaches: [Reach]) -> List<
     invariant at > 0 or branch_cost(network, catalog, 0, network.source_level) is not none
     invariant every later in at..reaches.size { is_servable(network, catalog, later) }
 
-    children = below.pop() else panic("there's a frontier for each node still to come")
-    (branch, chosen) = solve_node(network, catalog, at, reaches[at], children)
+    children = below.pop() else panic("there's a tally for each node still to come")
+    (branch, chosen) =
+      solve_node(network, catalog, at, reaches[at], children.total(reaches[at].leaving))
     choices[at] = chosen
     prove every level: Int {
       (branch.cost(level) is not none)
@@ -123,12 +125,14 @@ pub fn carry_up(network: Network, catalog: [Booster], reaches: [Reach]) -> List<
       prove is_reach_at(network, catalog, reaches, node.parent)
       linked = branch.through(reaches[node.parent].leaving, -node.loss, 0)
       prove every level: Int {
-        fits(total_of(below[node.parent].cost(level), linked.cost(level)))
+        below[node.parent].weight(level) + weight_of(linked.cost(level))
+          <= budget_below(network, catalog, node.parent, at)
+          <= Int.max_value()
       } by {
-        children_cost_fits(network, catalog, node.parent, level, at)
+        child_is_in_budget(network, catalog, at, level - node.loss)
       }
 
-      below[node.parent] = below[node.parent].with_branch(linked)
+      below[node.parent].add(linked)
     }
   }
 
@@ -145,7 +149,12 @@ fn solve_node(
   below: Frontier,
 ) -> (Frontier, Choices) {
   proved require at < network.nodes.size and covers(reach, network.nodes[at].is_site, catalog)
-  proved require has_children(network, catalog, at, at + 1, reach.leaving, below)
+  proved require every level: Int {
+    if is_within(level, reach.leaving) {
+      below.cost(level) == children_cost(network, catalog, at, level, at + 1)
+    }
+  }
+
   proved require costs_fit(network, catalog)
   claim never panics
   claim every level: Int {
