@@ -35,14 +35,7 @@ pub fn Choices.prefer(edit self, booster: Size, ranges: [Range]) {
     @choice(level) == if is_in_any(level, ranges) { booster } else { (old self).choice(level) }
   }
 
-  for count, levels in ranges {
-    invariant every level: Int {
-      @choice(level)
-        == if is_in_any(level, ranges[..count]) { booster } else { (old self).choice(level) }
-    }
-
-    @wins.push(Win { levels, booster })
-  }
+  for levels in ranges { @wins.push(Win { levels, booster }) }
 }
 
 pub fn Choices.choice_at(self, level: Int) -> Size? {

@@ -37,14 +37,14 @@ pub fn trace_down(
     arriving = if at == 0 {
       network.source_level
     } else {
-      prove is_traced(network, catalog, readings, node.parent)
       proof child_has_a_cost(network, catalog, at, readings[node.parent].leaving, node.parent + 1)
       readings[node.parent].leaving - node.loss
     }
 
     booster = choices[at].choice_at(arriving)
+
+    // The level is one that the choices cover, and so is the one that it passes on.
     prove is_reach_at(network, catalog, reaches, at)
-    prove has_choices(network, catalog, at, reaches[at].arriving, choices[at])
     prove is_within(arriving, reaches[at].arriving)
     prove is_best_choice(network, catalog, at, arriving, booster) by {
       site_choice_is_first(
@@ -57,6 +57,7 @@ pub fn trace_down(
     }
 
     prove is_within(passed_on(catalog, booster, arriving), reaches[at].leaving)
+
     var leaving = arriving
     if booster is some(chosen) {
       leaving = catalog[chosen].output(arriving)

@@ -185,6 +185,7 @@ fn solve_node(
         }
     }
 
+    // The choices keep in step with the costs.
     invariant every level: Int {
       if is_within(level, accepted) {
         choices.choice(level) == site_choice(network, catalog, at, level, count)
