@@ -84,7 +84,7 @@ These hold for every network and catalog. They're the claims on `place` in boost
 - `place` always ends and never panics, so no sum overflows and no index is out of range.
 
 It's also proved that:
-- A network is always a tree with distinct names. `add` adds just the node that you gave, or else changes nothing, and it only refuses a name that's taken or a parent that's unknown.
+- A network is always a tree with distinct names. `add` adds just the node that you gave, or else changes nothing, and it only refuses a name that's taken or a parent that's unknown. The `BadNode` carries that name.
 - `Range.between`, `Range.at_least` and `Range.at_most` hold just the levels that they say.
 - A frontier keeps no step that leaves its cost the same.
 
@@ -97,7 +97,7 @@ It's also proved that:
 A negative cost, or a range whose ends are the wrong way round, panics where it's made, so `place` never sees one.
 
 ## What's only tested
-- The wording of the messages, and the name that a `BadNode` carries.
+- The wording of the messages.
 - That networks of a million nodes get solved, by test/large.stet. It prints its times and sets no limit on them. Memory was measured by hand.
 
 The tests also check the proved rules a second way, in case a definition is wrong. tests/exhaustive.tests compares the plans, the ties and the branch that's named with trying every placement, on over 10,000 small networks. tests/limits.tests tries both sides of each limit.

@@ -108,6 +108,8 @@ pub fn Network.add(
   }
 
   claim (fails :duplicate_name(_)) == ((old self).find(name) is not none)
+  claim if fails :duplicate_name(taken) { taken == name }
+  claim if fails :unknown_parent(unknown) { unknown == from }
   claim if fails { identical(self, old self) }
   claim @source_level == old @source_level
 
