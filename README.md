@@ -98,6 +98,7 @@ A negative cost, or a range whose ends are the wrong way round, panics where it'
 
 ## What's only tested
 - The wording of the messages.
+- That the example above proves, builds and prints what it shows in a program of its own, by test/importer.sh.
 - That networks of a million nodes get solved, by test/large.stet. It prints its times and sets no limit on them. Memory was measured by hand.
 
 The tests also check the proved rules a second way, in case a definition is wrong. tests/exhaustive.tests compares the plans, the ties and the branch that's named with trying every placement, on over 10,000 small networks. tests/limits.tests tries both sides of each limit.
