@@ -79,5 +79,5 @@ fn main() {
 
   solve("fine, deep tree", tree(100_000, 20, 3, 10_000), 10_000)
   solve("fine line with one endpoint", tree(10_000, 1, 10_000, 10_000), 10_000)
-  solve("fine star", star(20_000, 10_000), 10_000)
+  solve("fine star", star(500_000, 10_000), 10_000)
 }
