@@ -69,7 +69,11 @@ So the branch that's named isn't always the smallest one that can't be served, a
 ## How it works, and how fast
 It bounds the levels that can reach each node (reach.stet). Then it carries each branch's undominated combinations of cost and input up from the leaves (frontier.stet, tally.stet, upward.stet). It keeps just each site's best choice for each level (choices.stet), and follows those back down (downward.stet).
 
-Time grows with the nodes, the models and the combinations that a node has, and memory with the nodes and the levels at which a site's best choice changes. There's at most one combination for each level that can reach a node. With eight models and levels in whole decibels, a million nodes took 1 to 5 seconds and under 1 GB. The general problem includes subset sum, so very fine units with wide working ranges can take far longer. Use the coarsest unit that will do.
+Time grows with the nodes, the models and the combinations that a node has, and memory with the nodes and the levels at which a site's best choice changes. A node has at most one combination for each level within its bounds. With eight models that work over 50 dB, and levels in whole decibels, a million nodes took up to 6 seconds and under 400 MB.
+
+Two things put more levels within the bounds, and can make it far slower:
+- **Working ranges with no upper end.** If amplifiers accept any high level, each site along a line adds to the bounds, and time grows with the square of the line's length. A line of 16,000 sites took 38 seconds with `Range.at_least`, and under 0.1 with `Range.between`. Give each model the highest input that it really takes.
+- **Very fine units.** The general problem includes subset sum, so a few dozen sites can be slow if their ranges hold many millions of levels. A long main with a tap at each node can take quadratic time too. Use the coarsest unit that will do.
 
 ## What's proved
 These hold for every network and catalog. They're the claims on `place` in boosters.stet, and rules.stet, bounds.stet and plan.stet define their terms.
@@ -99,6 +103,7 @@ A negative cost, or a range whose ends are the wrong way round, panics where it'
 ## What's only tested
 - The wording of the messages.
 - That the example above proves, builds and prints what it shows in a program of its own, by test/importer.sh.
-- That networks of a million nodes get solved, by test/large.stet. It prints its times and sets no limit on them. Memory was measured by hand.
+- That networks of a million nodes get solved, by test/large.stet. It prints its times and sets no limit on them, and its memory was measured by hand.
+- That long lines and mains take under a kilobyte for each node, and that hubs take a few microseconds for each, by tests/growth.tests. It draws networks of those shapes, and neither limit holds for every network.
 
 The tests also check the proved rules a second way, in case a definition is wrong. tests/exhaustive.tests compares the plans, the ties and the branch that's named with trying every placement, on over 10,000 small networks. tests/limits.tests tries both sides of each limit.
