@@ -69,7 +69,7 @@ So the branch that's named isn't always the smallest one that can't be served, a
 ## How it works, and how fast
 It bounds the levels that can reach each node (reach.stet). Then it carries each branch's undominated combinations of cost and input up from the leaves (frontier.stet, tally.stet, upward.stet). It keeps just each site's best choice for each level (choices.stet), and follows those back down (downward.stet).
 
-Time grows with the nodes, the models and the combinations that a node has, and memory with the nodes and the levels at which a site's best choice changes. A node has at most one combination for each level within its bounds. With eight models that work over 50 dB, and levels in whole decibels, a million nodes took up to 6 seconds and under 400 MB.
+Time grows with the nodes, the models and the combinations that a node has. Memory grows with the nodes and the models, since a site keeps the ranges of levels at which each model beats those before it. A node has at most one combination for each level within its bounds. With eight models that work over 50 dB, and levels in whole decibels, a million nodes took up to 6 seconds and under 400 MB.
 
 Two things put more levels within the bounds, and can make it far slower:
 - **Working ranges with no upper end.** If amplifiers accept any high level, each site along a line adds to the bounds, and time grows with the square of the line's length. A line of 16,000 sites took 38 seconds with `Range.at_least`, and under 0.1 with `Range.between`. Give each model the highest input that it really takes.
