@@ -81,7 +81,7 @@ test "an endpoint's own booster only helps what's below it" {
 test "an endpoint that's out of reach is named" {
   _ = place(fork(Range.at_least(26), Range.at_least(0)), [pump(1, 10)]) catch problem {
     expect "{problem}"
-      == "the branch at east end can't be served with the level that can reach it (5 to 25)"
+      == "the branch at east end can't be served with any level that can reach it (5 to 25, perhaps with gaps)"
     return
   }
 

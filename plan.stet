@@ -19,12 +19,12 @@ pub data Unserved { branch: Text, reach: Range }
 Unserved is Shown {
   fn text(self) -> Text {
     levels = if @reach.low == @reach.high {
-      "{@reach.low}"
+      "the level that can reach it ({@reach.low})"
     } else {
-      "{@reach.low} to {@reach.high}"
+      "any level that can reach it ({@reach.low} to {@reach.high}, perhaps with gaps)"
     }
 
-    "the branch at {@branch} can't be served with the level that can reach it ({levels})"
+    "the branch at {@branch} can't be served with {levels}"
   }
 }
 
