@@ -10,7 +10,7 @@ import ./network { Booster, Network, Range }
 import ./rules { boosted, has_modest_levels, is_legal, is_modest, is_within, level_at, passed_on }
 
 // Levels stay this close to 0, so that the sums and differences of a few of them fit in an Int.
-const max_level = 1_000_000_000_000_000_000
+pub const max_level = 1_000_000_000_000_000_000
 
 // The levels before and after a node's booster. Not every level inside them need be possible.
 pub data Reach { arriving: Range, leaving: Range }

@@ -1,0 +1,64 @@
+import random
+import ./network { Network }
+import ./reach { reaches_of }
+
+fn Supply.holds(self, level: Int) -> Bool { @meets(Levels.of(Range.between(level, level))) }
+
+test "a booster adds nothing if its working range is in a gap" {
+  catalog = [
+    Booster { name: "pump", cost: 1, input: Range.between(0, 100), effect: :adds(20) },
+    Booster { name: "repeater", cost: 1, input: Range.between(60, 65), effect: :sets(105) },
+  ]
+
+  var network = Network("head", level: 70, is_site: true)
+  network.add("loft", from: "head", loss: 15, is_site: true)
+  reaches = reaches_of(network, catalog)
+
+  var head = Supply.of(70)
+  head.boost(catalog, reaches[0])
+  var loft = head.after_link(15)
+  loft.boost(catalog, reaches[1])
+  expect range_of(0, 200).filter(level => head.holds(level)) == [70, 90]
+  expect range_of(0, 200).filter(level => loft.holds(level)) == [55, 75, 95]
+}
+
+fn range_of(low: Int, high: Int) -> List<Int> { List.filled_by(high - low + 1, at => low + at) }
+
+// Levels leave the working ranges as the line climbs, and come back into them as it falls again.
+test "a line over a hill has the levels that following each one gives" (seed: u32) {
+  var rng = random.new(seed), catalog = List<Booster>()
+  for model in 0..3 {
+    low = rng.below(10)
+    amount = 3 * rng.below(8)
+    catalog.push(Booster {
+      name: "{model}",
+      cost: 1,
+      input: Range.between(low, low + rng.below(12)),
+      effect: if model < 2 { :adds(amount) } else { :sets(amount) },
+    })
+  }
+
+  var network = Network("0", level: 9, is_site: true)
+  for at in 1..40 {
+    network.add("{at}", "{at - 1}", rng.below(3) * if at < 20 { 3 } else { -3 }, is_site: true)
+  }
+
+  var supply = Supply.of(9), expected = Set.of([9])
+  for at, reach in reaches_of(network, catalog) {
+    loss = network.nodes[at].loss
+    supply = supply.after_link(loss)
+    supply.boost(catalog, reach)
+
+    arriving = expected.map(level => level - loss)
+    expected = Set.of(arriving)
+    for booster in catalog {
+      for level in arriving {
+        if booster.input.has(level) { expected.add(booster.output(level)) }
+      }
+    }
+
+    for level in reach.leaving.low - 1..=reach.leaving.high + 1 {
+      expect supply.holds(level) == expected.has(level)
+    }
+  }
+}
