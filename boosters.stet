@@ -5,6 +5,7 @@ pub module
 
 import ./bounds { costs_fit, is_first_too_large, levels_fit }
 import ./downward { trace_down }
+import ./fault { find_fault }
 import ./network
 import ./optimum { optimum_is_lowest }
 import ./plan { bears_out, is_exact, names_the_last, placement_of }
@@ -76,7 +77,7 @@ pub fn place(network: Network, catalog: [Booster]) -> Plan
     every placement: List<Size?> { bears_out(network, catalog, placement, unserved) }
   }
 
-  // It's the last branch that no level within its bounds could serve, and `reach` is those bounds.
+  // Some placement serves the branch at each later node, and `reach` is the named node's bounds.
   claim if fails Unserved(unserved) { names_the_last(network, catalog, unserved) }
 
   // Numbers are refused as too large just when they're past the limits, and costs come first.
@@ -103,7 +104,7 @@ pub fn place(network: Network, catalog: [Booster]) -> Plan
   if catalog.any(booster => booster.cost.checked_mul(sites) is none) { fail CostTooLarge {} }
 
   reaches = reaches_of(network, catalog)
-  choices = carry_up(network, catalog, reaches)
+  choices = carry_up(network, catalog, reaches) else fail find_fault(network, catalog, reaches)
   plan = trace_down(network, catalog, proof_only(reaches), choices)
 
   // The plan costs just what the recurrence says.

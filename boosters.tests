@@ -96,14 +96,72 @@ test "needs that conflict are blamed on the node where they meet" {
   expect place(network, [pump(1, 10)]) fails Unserved { branch: "hub", .. }
 }
 
-test "an endpoint whose range falls between the possible levels is blamed on a node above it" {
-  // The endpoint gets 55 or 75, and its bounds don't show that there's nothing in between.
-  var network = Network("source", level: 70, is_site: true)
-  network.add("end", from: "source", loss: 15, needs: Range.between(60, 65))
-  expect place(network, [pump(1, 20)]) fails Unserved {
-    branch: "source",
-    reach: Range { low: 70, high: 70 },
+// The source supplies 70 and is a site, and each of these endpoints is behind a loss of 15.
+fn hub(endpoints: [(Text, Range)]) -> Network {
+  var network = Network("head", level: 70, is_site: true)
+  for (name, needs) in endpoints { network.add(name, from: "head", loss: 15, needs: needs) }
+  network
+}
+
+const plus_20 = pump(10, 20, Range.between(0, 100))
+
+fn unserved(branch: Str, low: Int, high: Int) -> Unserved {
+  Unserved { branch, reach: Range.between(low, high) }
+}
+
+fn refusal_of(network: Network, catalog: [Booster]) -> Unserved? {
+  _ = place(network, catalog) catch Unserved(problem) { return problem }
+  none
+}
+
+test "an endpoint whose range falls between the possible levels is named" {
+  problem = refusal_of(hub([("tap", Range.between(60, 65))]), [plus_20]) else panic("it's served")
+  expect problem == unserved("tap", 55, 75)
+  expect "{problem}"
+    == "the branch at tap can't be served with any level that can reach it (55 to 75, perhaps with gaps)"
+}
+
+test "an endpoint whose range just takes in a possible level is served" {
+  plan = place(hub([("tap", Range.between(60, 75))]), [plus_20])
+  expect plan.cost == 10 and placed(plan) == [("head", 0)] and plan.readings[1].arriving == 75
+}
+
+test "one bad endpoint among a thousand is named" {
+  var endpoints = List<(Text, Range)>()
+  for at in 1..=1_000 {
+    endpoints.push(("{at}", if at == 500 { Range.between(60, 65) } else { Range.between(50, 80) }))
   }
+
+  expect refusal_of(hub(endpoints), [plus_20]) == unserved("500", 55, 75)
+}
+
+test "a fork is named if one side needs the booster above it and the other can't have it" {
+  var network = hub([])
+  network.add("fork", from: "head", loss: 5)
+  network.add("east", from: "fork", loss: 10, needs: Range.between(50, 65))
+  network.add("west", from: "fork", loss: 10, needs: Range.between(60, 80))
+  network.add("office", from: "head", loss: 5, needs: Range.between(60, 90))
+  expect refusal_of(network, [plus_20]) == unserved("fork", 65, 85)
+}
+
+test "the source is named if that's where the needs that conflict meet" {
+  network = hub([("east", Range.between(50, 60)), ("west", Range.between(70, 80))])
+  problem = refusal_of(network, [plus_20]) else panic("it's served")
+  expect problem == unserved("head", 70, 70)
+  expect "{problem}" == "the branch at head can't be served with the level that can reach it (70)"
+}
+
+test "an endpoint in a gap is named before an earlier one that's out of reach" {
+  network = hub([("far", Range.between(90, 95)), ("tap", Range.between(60, 65))])
+  expect refusal_of(network, [plus_20]) == unserved("tap", 55, 75)
+}
+
+test "a model that only works in a gap serves nothing" {
+  var network = hub([])
+  network.add("loft", from: "head", loss: 15, is_site: true)
+  network.add("tap", from: "loft", loss: 5, needs: Range.between(95, 105))
+  catalog = [plus_20, regulator(5, 105, Range.between(60, 65))]
+  expect refusal_of(network, catalog) == unserved("tap", 50, 100)
 }
 
 test "of two endpoints that are out of reach, the one that was added last is named" {

@@ -2,7 +2,7 @@
 
 import ./bounds { bounds_at, is_same }
 import ./network { Booster, Network, Range }
-import ./rules { can_serve, is_legal, is_within, level_at, passed_on, serves_branch }
+import ./rules { is_legal, is_within, level_at, passed_on, serves_branch }
 
 // What happens at one node. `booster` is a position in the catalog, and `leaving` is the level
 // after it, which is the same as `arriving` if there's none.
@@ -12,8 +12,8 @@ pub data Reading { name: Text, arriving: Int, booster: Size?, leaving: Int }
 pub data Plan { cost: Int, readings: List<Reading> }
 
 // No placement serves every endpoint at or below the node called `branch`. Whatever is placed above
-// that node, the level that arrives there is within `reach`. It's the last node that no level
-// within its bounds could serve, so a smaller branch may be at fault if its bounds hide a gap.
+// that node, the level that arrives there is within `reach`. Not every level in `reach` need be
+// possible. Each smaller branch inside this one can be served, taken alone.
 pub data Unserved { branch: Text, reach: Range }
 
 Unserved is Shown {
@@ -54,10 +54,9 @@ pub spec fn bears_out(
       or is_within(level_at(network, catalog, placement, top), unserved.reach))
 }
 
-// Some level within the node's bounds would let its branch be served.
+// Some placement serves the node's branch.
 pub spec fn is_servable(network: Network, catalog: [Booster], top: Int) -> Bool {
-  bounds = bounds_at(network, catalog, top)
-  any level in bounds.low..=bounds.high { can_serve(network, catalog, top, level) }
+  any placement: List<Size?> { serves_branch(network, catalog, placement, top) }
 }
 
 // The Unserved names the last node that isn't servable, and gives exactly that node's bounds.

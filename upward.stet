@@ -8,10 +8,9 @@ import ./network { Booster, Network, Range }
 import ./optimum {
   booster_cost, branch_cost, children_cost, served_branch_has_a_cost, site_choice, site_cost,
 }
-import ./plan { Unserved, bears_out, is_servable, names_the_last }
-import ./reach { Reach, are_bounds, covers, is_reach, is_reach_at, level_is_in_reach }
-import ./rules { can_serve, is_legal, is_satisfied, is_within, level_at, serves_branch }
-import ./servable { servable_has_a_cost }
+import ./plan { is_servable }
+import ./reach { Reach, covers, is_reach, is_reach_at, level_is_in_reach }
+import ./rules { is_satisfied, is_within, serves_branch }
 import ./tally { Tally, weight_of }
 
 // At these levels, the tally has the cost of the node's children from position `first` on.
@@ -62,16 +61,16 @@ pub spec fn is_solved(
     }
 }
 
-// Returns each node's best choice of booster, by the level that arrives there.
-pub fn carry_up(network: Network, catalog: [Booster], reaches: [Reach]) -> List<Choices>
-    fails Unserved {
-  proved require is_reach(network, catalog, reaches) and are_bounds(network, catalog, reaches)
+// Returns each node's best choice of booster, by the level that arrives there, or none if no
+// placement serves the whole network.
+pub fn carry_up(network: Network, catalog: [Booster], reaches: [Reach]) -> List<Choices>? {
+  proved require is_reach(network, catalog, reaches)
   proved require costs_fit(network, catalog)
   claim never panics
-  claim if succeeds { is_solved(network, catalog, reaches, result) }
-  claim if fails unserved { names_the_last(network, catalog, unserved) }
-  claim if fails unserved {
-    every placement: List<Size?> { bears_out(network, catalog, placement, unserved) }
+  claim if result is some(choices) {
+    is_solved(network, catalog, reaches, choices)
+  } else {
+    not is_servable(network, catalog, 0)
   }
 
   // For each node still to come, the cost of its children so far, by the level that leaves it.
@@ -90,33 +89,20 @@ pub fn carry_up(network: Network, catalog: [Booster], reaches: [Reach]) -> List<
     }
 
     invariant at > 0 or branch_cost(network, catalog, 0, network.source_level) is not none
-    invariant every later in at..reaches.size { is_servable(network, catalog, later) }
 
     children = below.pop() else panic("there's a tally for each node still to come")
     (branch, chosen) =
       solve_node(network, catalog, at, reaches[at], children.total(reaches[at].leaving))
     choices[at] = chosen
-    prove every level: Int {
-      (branch.cost(level) is not none)
-        == (is_within(level, reaches[at].arriving) and can_serve(network, catalog, at, level))
-    } by {
-      servable_has_a_cost(network, catalog, at, level)
-    }
-
     if branch.serves_nothing() {
-      prove every placement: List<Size?> {
-        if is_legal(network, catalog, placement) {
-          is_within(level_at(network, catalog, placement, at), reaches[at].arriving)
-            and not serves_branch(network, catalog, placement, at)
-        }
-      } by {
-        level_is_in_reach(network, catalog, reaches, placement, at)
-        if serves_branch(network, catalog, placement, at) {
-          served_branch_has_a_cost(network, catalog, placement, at, at)
+      prove every placement: List<Size?> { not serves_branch(network, catalog, placement, 0) } by {
+        if serves_branch(network, catalog, placement, 0) {
+          level_is_in_reach(network, catalog, reaches, placement, at)
+          served_branch_has_a_cost(network, catalog, placement, 0, at)
         }
       }
 
-      fail Unserved { branch: node.name, reach: reaches[at].arriving }
+      return none
     }
 
     if at > 0 {

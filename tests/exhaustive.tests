@@ -76,6 +76,12 @@ fn compare(network: Network, catalog: [Booster]) -> Verdict {
       expect is_within(outcome.arriving[top], problem.reach)
     }
 
+    for later in top + 1..network.nodes.size {
+      expect outcomes.any(
+        outcome => not outcome.starved.any(node => is_in_branch(network, node, later))
+      )
+    }
+
     return :unserved
   }
 
@@ -141,29 +147,13 @@ fn bounds_of(network: Network, catalog: [Booster]) -> List<Range> {
   bounds
 }
 
-// Cuts the branch off, feeds it this level, and tries every placement in it.
-fn can_serve(network: Network, catalog: [Booster], top: Size, level: Int) -> Bool {
-  var branch = Network("feed", level: level)
-  for at, node in network.nodes {
-    if at == top {
-      branch.add(node.name, "feed", 0, node.needs, node.is_site)
-    } else if is_in_branch(network, at, top) {
-      branch.add(node.name, network.nodes[node.parent].name, node.loss, node.needs, node.is_site)
-    }
-  }
-
-  all_outcomes(branch, catalog).any(outcome => outcome.starved.is_empty())
-}
-
-// The last node whose branch can't be served by any level within its bounds.
+// The last node whose branch has a starved endpoint under every placement.
 fn expected_refusal(network: Network, catalog: [Booster]) -> Unserved? {
+  outcomes = all_outcomes(network, catalog)
   for top, reach in reverse bounds_of(network, catalog) {
-    var is_served = false
-    for level in reach.low..=reach.high {
-      is_served = is_served or can_serve(network, catalog, top, level)
+    if outcomes.all(outcome => outcome.starved.any(node => is_in_branch(network, node, top))) {
+      return Unserved { branch: network.nodes[top].name, reach }
     }
-
-    if not is_served { return Unserved { branch: network.nodes[top].name, reach } }
   }
 
   none
@@ -234,9 +224,9 @@ test "so does a network from any seed" (seed: u32) {
   expect refusal_of(network, catalog) == expected_refusal(network, catalog)
 }
 
-test "a refusal names the last branch that no level within its bounds could serve" {
-  var rng = random.new(2), inner = 0
-  for _ in 0..10_000 {
+test "a refusal names the last branch that no placement serves" {
+  var rng = random.new(2), inner = 0, in_gap = 0
+  for _ in 0..30_000 {
     network = random_network(edit rng)
     catalog = random_catalog(edit rng)
     expected = expected_refusal(network, catalog)
@@ -245,10 +235,13 @@ test "a refusal names the last branch that no level within its bounds could serv
     problem = expected else continue
     top = network.find(problem.branch) else panic("no such branch")
     if network.nodes[top].needs is none { inner += 1 }
+    is_leaf = network.nodes[1..].all(node => node.parent != top)
+    if is_leaf and network.nodes[top].needs?.overlap(problem.reach) is not none { in_gap += 1 }
   }
 
-  // The hard cases are those that name a node with no needs of its own.
-  expect inner >= 100
+  // The hard cases are those that name a node with no needs of its own, or a leaf whose bounds
+  // include a level that would do.
+  expect inner >= 100 and in_gap >= 100
 }
 
 // Multiplies a range's ends, and leaves an open end open.
