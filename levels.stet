@@ -57,13 +57,15 @@ pub fn Levels.through(self, window: Range, change: Int) -> Levels {
   }
 
   moved = Range { low: window.low + change, high: window.high + change }
-  var ranges = List<Range>()
-  for at in @count_below(moved.low)..@ranges.size {
-    kept = @ranges[at].overlap(moved) else break
-    ranges.push(Range { low: kept.low - change, high: kept.high - change })
+  first = @count_below(moved.low)
+  var end = first
+  while end < @ranges.size and @ranges[end].low <= moved.high { end += 1 }
+  Levels {
+    ranges: @ranges[first..end].map(range => Range {
+      low: max(range.low, moved.low) - change,
+      high: min(range.high, moved.high) - change,
+    }),
   }
-
-  Levels { ranges }
 }
 
 pub fn Levels.union(self, other: Levels) -> Levels {
@@ -73,6 +75,7 @@ pub fn Levels.union(self, other: Levels) -> Levels {
   a = @ranges
   b = other.ranges
   var ranges = List<Range>(), i: Size = 0, j: Size = 0
+  ranges.reserve(max(a.size, b.size))
   while i < a.size or j < b.size {
     if j == b.size or (i < a.size and a[i].low < b[j].low) {
       include(edit ranges, a[i])
@@ -106,6 +109,9 @@ fn Levels.count_below(self, level: Int) -> Size {
   claim result <= @ranges.size
   claim every at, range in @ranges { (at < result) == (range.high < level) }
 
+  // Most of a supply's parts are far to one side of the level that's looked for.
+  if @ranges.is_empty() or level <= @ranges[0].high { return 0 }
+  if @ranges[@ranges.size - 1].high < level { return @ranges.size }
   @ranges.partition_point(range => range.high < level)
 }
 
