@@ -3,7 +3,7 @@
 import ./network { Booster, Network }
 import ./plan { Unserved, bears_out, is_servable, names_the_last }
 import ./reach { Reach, are_bounds, is_reach }
-import ./serving { serving_levels }
+import ./serving { serving_of }
 import ./supply { Supply }
 
 // Names the last node added whose branch no placement serves.
@@ -14,12 +14,13 @@ pub fn find_fault(network: Network, catalog: [Booster], reaches: [Reach]) -> Uns
   claim names_the_last(network, catalog, result)
   claim every placement: List<Size?> { bears_out(network, catalog, placement, result) }
 
-  serving = serving_levels(network, catalog, reaches)
+  serving = serving_of(network, catalog, reaches)
   last_child = last_children(network)
 
-  // The levels that can leave each node that can't be served, until its last child has had them.
+  // The levels that can leave each node that isn't known to be servable, until its last child has
+  // had them.
   var leaving: List<Supply?> = reaches.map(_ => none)
-  var fault: Size = 0
+  var fault = serving.hopeless
   for at, node in network.nodes {
     var supply = if at == 0 {
       Supply.of(network.source_level)
@@ -30,8 +31,8 @@ pub fn find_fault(network: Network, catalog: [Booster], reaches: [Reach]) -> Uns
     }
 
     if last_child[node.parent] == at { leaving[node.parent] = none }
-    if supply.meets(serving[at]) { continue }
-    fault = at
+    if supply.meets(serving.levels[at]) { continue }
+    fault = max(fault, at)
     if last_child[at] is none { continue }
     if node.is_site { supply.boost(catalog, reaches[at]) }
     leaving[at] = supply

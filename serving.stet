@@ -1,27 +1,35 @@
 // Works up from the leaves, to find the levels at which each branch could be served. It's like
-// upward.stet without the costs, but it keeps every branch's answer, and doesn't stop at a bad one.
+// upward.stet without the costs, but it keeps each branch's answer.
 
 import ./levels { Levels }
 import ./network { Booster, Network, Range }
 import ./reach { Reach, covers, is_reach, is_reach_at }
 import ./rules { boosted, can_feed, can_serve, is_satisfied, is_within }
 
-// These are just the levels within the node's bounds at which its branch can be served.
+// `hopeless` is the last node whose branch no level within its bounds could serve, or else the
+// source. From there on, each node has all the levels within its bounds that serve its branch. No
+// earlier node can be the last at fault, so those may have only some of theirs.
+pub data Serving { levels: List<Levels>, hopeless: Size }
+
+// An earlier node's levels only save work on the way down, which isn't worth more ranges than this.
+const max_optional_size = 100
+
+// These levels are within the node's bounds and serve its branch. If `is_whole`, no others do.
 pub spec fn is_serving(
   network: Network,
   catalog: [Booster],
   at: Int,
   reach: Reach,
   levels: Levels,
+  is_whole: Bool,
 ) -> Bool {
   every level: Int {
-    levels.has(level)
-      == (is_within(level, reach.arriving) and can_serve(network, catalog, at, level))
+    serves = is_within(level, reach.arriving) and can_serve(network, catalog, at, level)
+    if levels.has(level) { serves } else { not (is_whole and serves) }
   }
 }
 
-// These are just the levels that can leave the node and serve its children from position `first`
-// on.
+// The same for the levels that leave the node, and its children from position `first` on.
 spec fn is_feeding(
   network: Network,
   catalog: [Booster],
@@ -29,33 +37,53 @@ spec fn is_feeding(
   first: Int,
   reach: Reach,
   levels: Levels,
+  is_whole: Bool,
 ) -> Bool {
   every level: Int {
-    levels.has(level)
-      == (is_within(level, reach.leaving) and every child in max(first, 0)..network.nodes.size {
-        node = network.nodes[child]
-        node.parent != at or can_serve(network, catalog, child, level - node.loss)
-      })
+    feeds = is_within(level, reach.leaving) and can_feed_from(network, catalog, at, first, level)
+    if levels.has(level) { feeds } else { not (is_whole and feeds) }
   }
 }
 
-pub fn serving_levels(network: Network, catalog: [Booster], reaches: [Reach]) -> List<Levels> {
+spec fn can_feed_from(
+  network: Network,
+  catalog: [Booster],
+  at: Int,
+  first: Int,
+  level: Int,
+) -> Bool {
+  every child in max(first, 0)..network.nodes.size {
+    node = network.nodes[child]
+    node.parent != at or can_serve(network, catalog, child, level - node.loss)
+  }
+}
+
+pub fn serving_of(network: Network, catalog: [Booster], reaches: [Reach]) -> Serving {
   proved require is_reach(network, catalog, reaches)
   claim never panics
-  claim result.size == reaches.size
-  claim every at, levels in result { is_serving(network, catalog, at, reaches[at], levels) }
-
-  // Until a node's turn comes, it has the levels that could leave it and serve its children so far.
-  var serving = reaches.map(reach => Levels.of(reach.leaving))
-  for at, node in reverse network.nodes {
-    serving[at] = serve_node(network, catalog, at, reaches[at], serving[at])
-    if at > 0 {
-      linked = serving[at].through(reaches[node.parent].leaving, -node.loss)
-      serving[node.parent] = serving[node.parent].intersection(linked)
-    }
+  claim result.levels.size == reaches.size and result.hopeless < reaches.size
+  claim result.hopeless == 0 or result.levels[result.hopeless].size() == 0
+  claim every at, levels in result.levels {
+    is_serving(network, catalog, at, reaches[at], levels, at >= result.hopeless)
   }
 
-  serving
+  // Until a node's turn comes, it has the levels that could leave it and serve its children so far.
+  var levels = reaches.map(reach => Levels.of(reach.leaving))
+  var hopeless: Size = 0
+  for at, node in reverse network.nodes {
+    var served =
+      serve_node(network, catalog, at, reaches[at], levels[at], proof_only(hopeless == 0))
+    if hopeless == 0 and served.size() == 0 { hopeless = at }
+    if at < hopeless and served.size() > max_optional_size { served = Levels.empty() }
+    if at > 0 {
+      linked = served.through(reaches[node.parent].leaving, -node.loss)
+      levels[node.parent] = levels[node.parent].intersection(linked)
+    }
+
+    levels[at] = served
+  }
+
+  Serving { levels, hopeless }
 }
 
 // Given the levels that may leave a node, returns those that may arrive there.
@@ -65,11 +93,12 @@ fn serve_node(
   at: Size,
   reach: Reach,
   feeding: Levels,
+  is_whole: ProofOnly<Bool>,
 ) -> Levels {
   proved require at < network.nodes.size and covers(reach, network.nodes[at].is_site, catalog)
-  proved require is_feeding(network, catalog, at, at + 1, reach, feeding)
+  proved require is_feeding(network, catalog, at, at + 1, reach, feeding, is_whole)
   claim never panics
-  claim is_serving(network, catalog, at, reach, result)
+  claim is_serving(network, catalog, at, reach, result, is_whole)
 
   node = network.nodes[at]
   accepted = reach.arriving.overlap(node.needs else reach.arriving) else return Levels.empty()

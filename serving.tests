@@ -18,6 +18,8 @@ test "a branch is served at the levels that suit it as they are, or after a boos
   network.add("far", from: "head", loss: 15, needs: Range.at_least(90))
 
   // A branch that nothing serves doesn't stop the others from being worked out.
-  expect serving_levels(network, catalog, reaches_of(network, catalog))
+  serving = serving_of(network, catalog, reaches_of(network, catalog))
+  expect serving.hopeless == 3
+  expect serving.levels
     == [Levels.empty(), levels_of([(70, 73), (75, 90)]), levels_of([(60, 77)]), Levels.empty()]
 }

@@ -1,6 +1,6 @@
 // Checks that the memory and the work that `place` needs stay in proportion to the network.
 
-import boosters { Booster, Network, Range }
+import boosters { Booster, Network, Range, Unserved }
 import random
 import tasks
 
@@ -119,4 +119,58 @@ test "a wide network takes a few microseconds for each node" (seed: u32) {
   network = random_hubs(edit rng, 5_000, style)
   limits = tasks.Limits { cpu: :total(5us * network.nodes.size) }
   expect cost_within(limits, network, random_catalog(edit rng, style)) > 0
+}
+
+// Returns the branch that's named, or fails with a StopReport if `place` goes over the limits.
+fn branch_within(limits: tasks.Limits, network: Network, catalog: [Booster]) -> Text {
+  tasks.isolated(limits: limits, () => {
+    _ = boosters.place(network, catalog) catch Unserved(problem) { return problem.branch }
+    panic("the network is served")
+  })
+}
+
+// Every loss and gain is even, so no two levels that can arrive are next to each other.
+const even_pumps: List<Booster> = [
+  Booster { name: "small", cost: 1, input: Range.between(10, 60), effect: :adds(14) },
+  Booster { name: "large", cost: 2, input: Range.between(10, 60), effect: :adds(20) },
+  Booster { name: "valve", cost: 1, input: Range.between(10, 60), effect: :adds(-16) },
+]
+
+// A line of sites that ends at "end", which needs a level in a gap. Its first half loses an even
+// amount of `slopes.0` times up to 10 on each link, and its second half `slopes.1` times that.
+fn gapped_line(edit rng: random.Rng, size: Size, slopes: (Int, Int), needs: Range?) -> Network {
+  var network = Network("0", level: 50, is_site: true)
+  for at in 1..size {
+    slope = if at < size / 2 { slopes.0 } else { slopes.1 }
+    network.add("{at}", "{at - 1}", slope * 2 * rng.below(6), needs, is_site: true)
+  }
+
+  network.add("end", from: "{size - 1}", loss: 0, needs: Range.between(41, 41))
+  network
+}
+
+// With no boosters the level drifts further at each link, so a node has thousands of possible ones.
+test "a line whose levels have gaps is refused in time and memory that are in proportion" (
+  seed: u32,
+) {
+  var rng = random.new(seed)
+  network = gapped_line(edit rng, 3_000, (each(1, -1), each(1, -1)), Range.between(10, 70))
+  limits = tasks.Limits {
+    cpu: :total(80us * network.nodes.size),
+    memory: 1_000 * network.nodes.size,
+  }
+
+  expect branch_within(limits, network, even_pumps) == "end"
+}
+
+// Thousands of separate levels would serve the end from the top of the hill.
+test "a line over a hill doesn't hold up the refusal of a tap that was added later" {
+  var rng = random.new(1), network = gapped_line(edit rng, 10_000, (1, -1), none)
+  network.add("tap", from: "0", loss: 0, needs: Range.at_least(1_000))
+  limits = tasks.Limits {
+    cpu: :total(80us * network.nodes.size),
+    memory: 1_000 * network.nodes.size,
+  }
+
+  expect branch_within(limits, network, even_pumps) == "tap"
 }
