@@ -15,7 +15,7 @@ pub fn find_fault(network: Network, catalog: [Booster], reaches: [Reach]) -> Uns
   claim every placement: List<Size?> { bears_out(network, catalog, placement, result) }
 
   serving = serving_of(network, catalog, reaches)
-  last_child = last_children(network)
+  last_child = last_children(network, serving.hopeless)
 
   // The levels that can leave each node that isn't known to be servable, until its last child has
   // had them.
@@ -25,7 +25,7 @@ pub fn find_fault(network: Network, catalog: [Booster], reaches: [Reach]) -> Uns
     var supply = if at == 0 {
       Supply.of(network.source_level)
     } else {
-      // If the parent's branch can be served, then so can this one.
+      // If none were kept, then this branch doesn't matter, or is inside one that can be served.
       sent = leaving[node.parent] else continue
       sent.after_link(node.loss)
     }
@@ -41,13 +41,21 @@ pub fn find_fault(network: Network, catalog: [Booster], reaches: [Reach]) -> Uns
   Unserved { branch: network.nodes[fault].name, reach: reaches[fault].arriving }
 }
 
-fn last_children(network: Network) -> List<Size?> {
+// For each node, the last of its children whose branch has a node that comes after `hopeless`. The
+// other branches can't change the answer, so they don't need their levels.
+fn last_children(network: Network, hopeless: Size) -> List<Size?> {
   claim result.size == network.nodes.size
   claim every at in 1..network.nodes.size {
-    result[network.nodes[at].parent] is some(last) and at <= last
+    if at > hopeless or result[at] is not none {
+      result[network.nodes[at].parent] is some(last) and at <= last
+    }
   }
 
   var last_child: List<Size?> = network.nodes.map(_ => none)
-  for at in 1..network.nodes.size { last_child[network.nodes[at].parent] = at }
+  for at, node in reverse network.nodes {
+    matters = at > hopeless or last_child[at] is not none
+    if at > 0 and matters and last_child[node.parent] is none { last_child[node.parent] = at }
+  }
+
   last_child
 }

@@ -174,3 +174,18 @@ test "a line over a hill doesn't hold up the refusal of a tap that was added lat
 
   expect branch_within(limits, network, even_pumps) == "tap"
 }
+
+// Trillions of different levels can reach the end of this line.
+test "an endpoint that's added last and is out of reach is refused at once, even in very fine units" {
+  var rng = random.new(1), network = Network("0", level: 0, is_site: true)
+  for at in 1..200 { network.add("{at}", "{at - 1}", 0, is_site: true) }
+  network.add("end", from: "199", loss: 0, needs: Range.at_most(-1))
+  catalog = List.filled_by(8, model => Booster {
+    name: "{model}",
+    cost: 1,
+    input: Range.at_least(0),
+    effect: :adds(rng.below(1 << 40)),
+  })
+
+  expect branch_within(tasks.Limits { cpu: :total(10ms) }, network, catalog) == "end"
+}
