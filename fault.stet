@@ -1,10 +1,24 @@
 // Finds the branch that a refusal names. This only runs once it's known that there's no plan.
 
+import ./arrivals {
+  arrival_is_in_reach, arrival_serves, can_arrive, can_leave, child_is_servable, is_listable,
+  served_level_arrives,
+}
+import ./levels { Levels }
 import ./network { Booster, Network }
 import ./plan { Unserved, bears_out, is_servable, names_the_last }
-import ./reach { Reach, are_bounds, is_reach }
-import ./serving { serving_of }
+import ./reach { Reach, are_bounds, is_reach, is_reach_at, level_is_in_reach }
+import ./rules { is_legal, is_within, level_at }
+import ./serving { is_serving, serving_of }
 import ./supply { Supply }
+
+spec fn is_arriving(network: Network, catalog: [Booster], at: Int, supply: Supply) -> Bool {
+  every level: Int { supply.has(level) == can_arrive(network, catalog, at, level) }
+}
+
+spec fn is_leaving(network: Network, catalog: [Booster], at: Int, supply: Supply) -> Bool {
+  every level: Int { supply.has(level) == can_leave(network, catalog, at, level) }
+}
 
 // Names the last node added whose branch no placement serves.
 pub fn find_fault(network: Network, catalog: [Booster], reaches: [Reach]) -> Unserved {
@@ -14,31 +28,163 @@ pub fn find_fault(network: Network, catalog: [Booster], reaches: [Reach]) -> Uns
   claim names_the_last(network, catalog, result)
   claim every placement: List<Size?> { bears_out(network, catalog, placement, result) }
 
+  fault = last_unservable(network, catalog, reaches)
+  prove network.find(network.nodes[fault].name) == fault
+  prove every placement: List<Size?> {
+    if is_legal(network, catalog, placement) {
+      is_within(level_at(network, catalog, placement, fault), reaches[fault].arriving)
+    }
+  } by {
+    level_is_in_reach(network, catalog, reaches, placement, fault)
+  }
+
+  Unserved { branch: network.nodes[fault].name, reach: reaches[fault].arriving }
+}
+
+// Goes down from the source, and asks whether a level that serves each branch can really arrive.
+fn last_unservable(network: Network, catalog: [Booster], reaches: [Reach]) -> Size {
+  proved require is_reach(network, catalog, reaches) and not is_servable(network, catalog, 0)
+  claim never panics
+  claim result < network.nodes.size and not is_servable(network, catalog, result)
+  claim every later in result + 1..network.nodes.size { is_servable(network, catalog, later) }
+
   serving = serving_of(network, catalog, reaches)
   last_child = last_children(network, serving.hopeless)
+  var fault = serving.hopeless
+  prove not is_servable(network, catalog, fault) by {
+    if is_servable(network, catalog, fault) {
+      served_level_arrives(network, catalog, reaches, fault)
+    }
+  }
 
   // The levels that can leave each node that isn't known to be servable, until its last child has
   // had them.
   var leaving: List<Supply?> = reaches.map(_ => none)
-  var fault = serving.hopeless
   for at, node in network.nodes {
+    invariant leaving.size == reaches.size and serving.hopeless <= fault < reaches.size
+    invariant not is_servable(network, catalog, fault)
+    invariant every later in fault + 1..at { is_servable(network, catalog, later) }
+    invariant every other, kept in leaving {
+      if kept is some(supply) { is_leaving(network, catalog, other, supply) }
+    }
+
+    invariant every done in 0..at {
+      if last_child[done] is some(last) and last >= at and leaving[done] is none {
+        is_servable(network, catalog, done)
+      }
+    }
+
     var supply = if at == 0 {
       Supply.of(network.source_level)
     } else {
       // If none were kept, then this branch doesn't matter, or is inside one that can be served.
+      proof if is_servable(network, catalog, node.parent) {
+        child_is_servable(network, catalog, at)
+      }
+
       sent = leaving[node.parent] else continue
-      sent.after_link(node.loss)
+      arriving_at(network, catalog, proof_only(reaches), at, sent)
     }
 
-    if last_child[node.parent] == at { leaving[node.parent] = none }
+    prove is_arriving(network, catalog, at, supply)
+    if at > 0 and last_child[node.parent] == at { leaving[node.parent] = none }
+    proof meeting_serves(
+      network,
+      catalog,
+      reaches,
+      at,
+      supply,
+      serving.levels[at],
+      at >= serving.hopeless,
+    )
     if supply.meets(serving.levels[at]) { continue }
     fault = max(fault, at)
-    if last_child[at] is none { continue }
-    if node.is_site { supply.boost(catalog, reaches[at]) }
-    leaving[at] = supply
+    if last_child[at] is not none {
+      leaving[at] = leaving_from(network, catalog, reaches, at, supply)
+    }
   }
 
-  Unserved { branch: network.nodes[fault].name, reach: reaches[fault].arriving }
+  fault
+}
+
+proof fn meeting_serves(
+  network: Network,
+  catalog: [Booster],
+  reaches: [Reach],
+  at: Int,
+  supply: Supply,
+  levels: Levels,
+  is_whole: Bool,
+) {
+  require is_listable(catalog)
+  require is_reach(network, catalog, reaches), 0 <= at < reaches.size
+  require is_arriving(network, catalog, at, supply),
+    is_serving(network, catalog, at, reaches[at], levels, is_whole)
+  claim if any level: Int { supply.has(level) and levels.has(level) } {
+    is_servable(network, catalog, at)
+  } else {
+    not (is_whole and is_servable(network, catalog, at))
+  }
+
+  if is_servable(network, catalog, at) { served_level_arrives(network, catalog, reaches, at) }
+  prove every level: Int {
+    if supply.has(level) and levels.has(level) { is_servable(network, catalog, at) }
+  } by {
+    arrival_serves(network, catalog, at, level)
+  }
+}
+
+fn arriving_at(
+  network: Network,
+  catalog: [Booster],
+  reaches: ProofOnly<List<Reach>>,
+  at: Size,
+  sent: Supply,
+) -> Supply {
+  proved require is_reach(network, catalog, reaches) and 0 < at < reaches.size
+  proved require is_leaving(network, catalog, network.nodes[at].parent, sent)
+  claim never panics
+  claim is_arriving(network, catalog, at, result)
+
+  loss = network.nodes[at].loss
+  prove is_reach_at(network, catalog, reaches, at)
+    and is_reach_at(network, catalog, reaches, network.nodes[at].parent)
+  prove every level: Int {
+    if sent.has(level) { is_within(level - loss, reaches[at].arriving) }
+  } by {
+    arrival_is_in_reach(network, catalog, reaches, at, level - loss)
+  }
+
+  prove every level: Int {
+    if can_arrive(network, catalog, at, level) { is_within(level, reaches[at].arriving) }
+  } by {
+    arrival_is_in_reach(network, catalog, reaches, at, level)
+  }
+
+  sent.after_link(loss)
+}
+
+fn leaving_from(
+  network: Network,
+  catalog: [Booster],
+  reaches: [Reach],
+  at: Size,
+  take supply: Supply,
+) -> Supply {
+  proved require is_reach(network, catalog, reaches) and at < reaches.size
+  proved require is_arriving(network, catalog, at, supply)
+  claim never panics
+  claim is_leaving(network, catalog, at, result)
+
+  prove is_reach_at(network, catalog, reaches, at)
+  prove every level: Int {
+    if supply.has(level) { is_within(level, reaches[at].arriving) }
+  } by {
+    arrival_is_in_reach(network, catalog, reaches, at, level)
+  }
+
+  if network.nodes[at].is_site { supply.boost(catalog, reaches[at]) }
+  supply
 }
 
 // For each node, the last of its children whose branch has a node that comes after `hopeless`. The
@@ -53,6 +199,17 @@ fn last_children(network: Network, hopeless: Size) -> List<Size?> {
 
   var last_child: List<Size?> = network.nodes.map(_ => none)
   for at, node in reverse network.nodes {
+    invariant last_child.size == network.nodes.size
+    invariant every child in last_child {
+      if child is some(last) { last >= at }
+    }
+
+    invariant every done in max(at, 1)..network.nodes.size {
+      if done > hopeless or last_child[done] is not none {
+        last_child[network.nodes[done].parent] is some(last) and done <= last
+      }
+    }
+
     matters = at > hopeless or last_child[at] is not none
     if at > 0 and matters and last_child[node.parent] is none { last_child[node.parent] = at }
   }

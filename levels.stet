@@ -38,7 +38,9 @@ pub fn Levels.size(self) -> Size { @ranges.size }
 pub fn Levels.has_any_in(self, range: Range) -> Bool {
   claim result == any level in range.low..=range.high { @has(level) }
 
-  @ranges.get(@count_below(range.low)) is some(next) and next.low <= range.high
+  next = @ranges.get(@count_below(range.low)) else return false
+  prove if next.low <= range.high { @has(max(next.low, range.low)) }
+  next.low <= range.high
 }
 
 // It's quick even if this set is large, so long as the other is small.
@@ -77,6 +79,13 @@ pub fn Levels.union(self, other: Levels) -> Levels {
   var ranges = List<Range>(), i: Size = 0, j: Size = 0
   ranges.reserve(max(a.size, b.size))
   while i < a.size or j < b.size {
+    invariant i <= a.size and j <= b.size and is_spaced(ranges)
+    invariant i == a.size or starts_by(ranges, a[i].low)
+    invariant j == b.size or starts_by(ranges, b[j].low)
+    invariant every level: Int {
+      is_in_any(level, ranges) == (is_in_any(level, a[..i]) or is_in_any(level, b[..j]))
+    }
+
     if j == b.size or (i < a.size and a[i].low < b[j].low) {
       include(edit ranges, a[i])
       i += 1
@@ -97,6 +106,15 @@ pub fn Levels.intersection(self, other: Levels) -> Levels {
   b = other.ranges
   var ranges = List<Range>(), i: Size = 0, j: Size = 0
   while i < a.size and j < b.size {
+    invariant i <= a.size and j <= b.size and is_spaced(ranges)
+    invariant i == a.size
+      or j == b.size
+      or every range in ranges { range.high + 1 < max(a[i].low, b[j].low) }
+    invariant every level: Int {
+      (@has(level) and other.has(level))
+        == (is_in_any(level, ranges) or (is_in_any(level, a[i..]) and is_in_any(level, b[j..])))
+    }
+
     if a[i].overlap(b[j]) is some(both) { ranges.push(both) }
     if a[i].high < b[j].high { i += 1 } else { j += 1 }
   }

@@ -7,7 +7,7 @@
 
 import ./levels { Levels }
 import ./network { Booster, Range }
-import ./reach { Reach, covers, max_level }
+import ./reach { Reach, covers, covers_booster, max_level }
 import ./rules { boosted, is_within }
 
 // `plain` is the level with no boosters, and the parts hold what the boosters above can add to it.
@@ -73,16 +73,39 @@ pub fn Supply.boost(edit self, catalog: [Booster], reach: Reach) {
   }
 
   var outputs = Levels.empty()
-  for booster in catalog {
-    input = reach.arriving.overlap(booster.input) else continue
-    output = Range { low: booster.output(input.low), high: booster.output(input.high) }
-    match booster.effect {
-      :adds(gain) => outputs = outputs.union(@through(output, -gain))
-      :sets(_) => if @meets(Levels.of(input)) { outputs = outputs.union(Levels.of(output)) }
+  for count, booster in catalog {
+    invariant every level: Int {
+      outputs.has(level) == any model in catalog[..count] { @can_give(model, level) }
     }
+
+    invariant every level: Int {
+      if outputs.has(level) { is_within(level, reach.leaving) }
+    }
+
+    outputs = outputs.union(@outputs_of(booster, reach))
   }
 
   @add(outputs)
+}
+
+fn Supply.outputs_of(self, booster: Booster, reach: Reach) -> Levels {
+  proved require covers(reach, false, []) and covers_booster(reach, booster)
+  proved require every level: Int {
+    if @has(level) { is_within(level, reach.arriving) }
+  }
+
+  claim never panics
+  claim every level: Int { result.has(level) == @can_give(booster, level) }
+  claim every level: Int {
+    if result.has(level) { is_within(level, reach.leaving) }
+  }
+
+  input = reach.arriving.overlap(booster.input) else return Levels.empty()
+  output = Range { low: booster.output(input.low), high: booster.output(input.high) }
+  match booster.effect {
+    :adds(gain) => @through(output, -gain)
+    :sets(_) => if @meets(Levels.of(input)) { Levels.of(output) } else { Levels.empty() }
+  }
 }
 
 // The levels in `window` that are in this supply once `change` is added to them.

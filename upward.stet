@@ -1,5 +1,6 @@
 // Carries the frontiers up from the leaves to the source.
 
+import ./arrivals { source_feeds_all }
 import ./bounds { costs_fit }
 import ./budget { budget_below, child_is_in_budget, children_cost_fits }
 import ./choices { Choices }
@@ -97,6 +98,7 @@ pub fn carry_up(network: Network, catalog: [Booster], reaches: [Reach]) -> List<
     if branch.serves_nothing() {
       prove every placement: List<Size?> { not serves_branch(network, catalog, placement, 0) } by {
         if serves_branch(network, catalog, placement, 0) {
+          source_feeds_all(network, at)
           level_is_in_reach(network, catalog, reaches, placement, at)
           served_branch_has_a_cost(network, catalog, placement, 0, at)
         }
