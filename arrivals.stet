@@ -11,6 +11,7 @@ import ./rules {
 }
 import ./servable { servable_has_a_cost }
 
+// Some choice of boosters above the node brings it this level, whatever the endpoints need.
 pub spec fn can_arrive(network: Network, catalog: [Booster], at: Int, level: Int) -> Bool {
   decreases (max(at, 0), 0)
 
@@ -18,6 +19,7 @@ pub spec fn can_arrive(network: Network, catalog: [Booster], at: Int, level: Int
   can_leave(network, catalog, network.nodes[at].parent, level + network.nodes[at].loss)
 }
 
+// The same for the level that leaves it, with or without a booster there.
 pub spec fn can_leave(network: Network, catalog: [Booster], at: Int, output: Int) -> Bool {
   decreases (max(at, 0), 1)
 
@@ -46,7 +48,7 @@ spec fn level_after(network: Network, catalog: [Booster], placement: [Size?], at
 }
 
 // Whatever a placement brings to a node can arrive there.
-pub proof fn level_can_arrive(
+proof fn level_can_arrive(
   network: Network,
   catalog: [Booster],
   reaches: [Reach],
@@ -60,12 +62,9 @@ pub proof fn level_can_arrive(
   claim can_arrive(network, catalog, at, level_at(network, catalog, placement, at))
   claim can_leave(network, catalog, at, level_after(network, catalog, placement, at))
 
-  level_is_in_reach(network, catalog, reaches, placement, at)
   if at > 0 {
     level_can_arrive(network, catalog, reaches, placement, network.nodes[at].parent)
   }
-
-  prove can_arrive(network, catalog, at, level_at(network, catalog, placement, at))
 }
 
 // Whatever can arrive is brought by some placement.
@@ -143,8 +142,6 @@ proof fn choice_has_a_placement(
     }
   } by {
     choice_is_added(network, catalog, placement, at, choice)
-    prove level_after(network, catalog, placement.with_item_at(at, choice), at)
-      == passed_on(catalog, choice, level)
   }
 }
 
@@ -164,20 +161,6 @@ proof fn choice_is_added(
   claim every other in 0..=at {
     level_at(network, catalog, next, other) == level_at(network, catalog, placement, other)
   }
-
-  prove every other in 0..=at {
-    level_at(network, catalog, next, other) == level_at(network, catalog, placement, other)
-  } by {
-    same_level(network, catalog, placement, next, other)
-  }
-}
-
-proof fn same_level(network: Network, catalog: [Booster], a: [Size?], b: [Size?], at: Int) {
-  require 0 <= at < a.size, a.size == b.size, every other in 0..at { a[other] == b[other] }
-  decreases at
-  claim level_at(network, catalog, a, at) == level_at(network, catalog, b, at)
-
-  if 0 < at < network.nodes.size { same_level(network, catalog, a, b, network.nodes[at].parent) }
 }
 
 // Before `at`, the branch's nodes get what they need, and pass on a level that serves their
@@ -213,9 +196,8 @@ proof fn course_is_finished(
   claim is_servable(network, catalog, top)
 
   spec level = level_at(network, catalog, placement, at)
-  if at == network.nodes.size {
-    prove serves_branch(network, catalog, placement, top)
-  } else if not is_in_branch(network, at, top) {
+  if at == network.nodes.size { return }
+  if not is_in_branch(network, at, top) {
     course_is_finished(network, catalog, placement, top, at + 1)
   } else {
     prove can_serve(network, catalog, at, level)
@@ -254,6 +236,7 @@ proof fn booster_stays_on_course(
 
   claim is_servable(network, catalog, top)
 
+  // The nodes before this one keep their levels, so they're still on course.
   choice_is_added(network, catalog, placement, at, choice)
   course_is_finished(network, catalog, placement.with_item_at(at, choice), top, at + 1)
 }
@@ -266,11 +249,6 @@ pub proof fn source_feeds_all(network: Network, at: Int) {
   if at > 0 { source_feeds_all(network, network.nodes[at].parent) }
 }
 
-proof fn branch_comes_later(network: Network, at: Int, top: Int) {
-  require is_in_branch(network, at, top)
-  claim top <= at
-}
-
 // If a level that serves the branch can arrive, then some placement serves it.
 pub proof fn arrival_serves(network: Network, catalog: [Booster], top: Int, level: Int) {
   require is_listable(catalog)
@@ -280,9 +258,7 @@ pub proof fn arrival_serves(network: Network, catalog: [Booster], top: Int, leve
   claim is_servable(network, catalog, top)
 
   arrival_has_a_placement(network, catalog, top, level)
-  prove every at in 0..top { not is_in_branch(network, at, top) } by {
-    if is_in_branch(network, at, top) { branch_comes_later(network, at, top) }
-  }
+  prove every at in 0..top { not is_in_branch(network, at, top) }
 
   prove every placement: List<Size?> {
     if stops_before(network, catalog, placement, top)
@@ -333,24 +309,6 @@ pub proof fn child_is_servable(network: Network, catalog: [Booster], child: Int)
   spec parent = network.nodes[child].parent
   prove every at in 0..network.nodes.size {
     if is_in_branch(network, at, child) { is_in_branch(network, at, parent) }
-  } by {
-    branch_is_in_parents(network, at, child)
-  }
-
-  prove every placement: List<Size?> {
-    if serves_branch(network, catalog, placement, parent) {
-      serves_branch(network, catalog, placement, child)
-    }
-  }
-}
-
-proof fn branch_is_in_parents(network: Network, at: Int, child: Int) {
-  require 0 < child < network.nodes.size, is_in_branch(network, at, child)
-  decreases max(at, 0)
-  claim is_in_branch(network, at, network.nodes[child].parent)
-
-  if at != child {
-    branch_is_in_parents(network, network.nodes[at].parent, child)
   }
 }
 

@@ -29,7 +29,6 @@ pub fn find_fault(network: Network, catalog: [Booster], reaches: [Reach]) -> Uns
   claim every placement: List<Size?> { bears_out(network, catalog, placement, result) }
 
   fault = last_unservable(network, catalog, reaches)
-  prove network.find(network.nodes[fault].name) == fault
   prove every placement: List<Size?> {
     if is_legal(network, catalog, placement) {
       is_within(level_at(network, catalog, placement, fault), reaches[fault].arriving)
@@ -62,6 +61,8 @@ fn last_unservable(network: Network, catalog: [Booster], reaches: [Reach]) -> Si
   var leaving: List<Supply?> = reaches.map(_ => none)
   for at, node in network.nodes {
     invariant leaving.size == reaches.size and serving.hopeless <= fault < reaches.size
+
+    // So far, `fault` is the last node whose branch no placement serves.
     invariant not is_servable(network, catalog, fault)
     invariant every later in fault + 1..at { is_servable(network, catalog, later) }
     invariant every other, kept in leaving {
@@ -86,7 +87,6 @@ fn last_unservable(network: Network, catalog: [Booster], reaches: [Reach]) -> Si
       arriving_at(network, catalog, proof_only(reaches), at, sent)
     }
 
-    prove is_arriving(network, catalog, at, supply)
     if at > 0 and last_child[node.parent] == at { leaving[node.parent] = none }
     proof meeting_serves(
       network,
@@ -107,6 +107,7 @@ fn last_unservable(network: Network, catalog: [Booster], reaches: [Reach]) -> Si
   fault
 }
 
+// A branch can be served if the supply meets its levels, and if those are whole, only then.
 proof fn meeting_serves(
   network: Network,
   catalog: [Booster],
@@ -134,6 +135,7 @@ proof fn meeting_serves(
   }
 }
 
+// Takes the levels that leave a node's parent along the link.
 fn arriving_at(
   network: Network,
   catalog: [Booster],
@@ -147,14 +149,13 @@ fn arriving_at(
   claim is_arriving(network, catalog, at, result)
 
   loss = network.nodes[at].loss
-  prove is_reach_at(network, catalog, reaches, at)
-    and is_reach_at(network, catalog, reaches, network.nodes[at].parent)
   prove every level: Int {
     if sent.has(level) { is_within(level - loss, reaches[at].arriving) }
   } by {
     arrival_is_in_reach(network, catalog, reaches, at, level - loss)
   }
 
+  // Nothing that can arrive is too large for a supply to hold.
   prove every level: Int {
     if can_arrive(network, catalog, at, level) { is_within(level, reaches[at].arriving) }
   } by {
@@ -164,6 +165,7 @@ fn arriving_at(
   sent.after_link(loss)
 }
 
+// Takes the levels that arrive at a node through any booster that it could have.
 fn leaving_from(
   network: Network,
   catalog: [Booster],
@@ -176,7 +178,6 @@ fn leaving_from(
   claim never panics
   claim is_leaving(network, catalog, at, result)
 
-  prove is_reach_at(network, catalog, reaches, at)
   prove every level: Int {
     if supply.has(level) { is_within(level, reaches[at].arriving) }
   } by {
@@ -199,7 +200,6 @@ fn last_children(network: Network, hopeless: Size) -> List<Size?> {
 
   var last_child: List<Size?> = network.nodes.map(_ => none)
   for at, node in reverse network.nodes {
-    invariant last_child.size == network.nodes.size
     invariant every child in last_child {
       if child is some(last) { last >= at }
     }

@@ -79,9 +79,6 @@ pub fn Levels.union(self, other: Levels) -> Levels {
   var ranges = List<Range>(), i: Size = 0, j: Size = 0
   ranges.reserve(max(a.size, b.size))
   while i < a.size or j < b.size {
-    invariant i <= a.size and j <= b.size and is_spaced(ranges)
-    invariant i == a.size or starts_by(ranges, a[i].low)
-    invariant j == b.size or starts_by(ranges, b[j].low)
     invariant every level: Int {
       is_in_any(level, ranges) == (is_in_any(level, a[..i]) or is_in_any(level, b[..j]))
     }
@@ -106,7 +103,6 @@ pub fn Levels.intersection(self, other: Levels) -> Levels {
   b = other.ranges
   var ranges = List<Range>(), i: Size = 0, j: Size = 0
   while i < a.size and j < b.size {
-    invariant i <= a.size and j <= b.size and is_spaced(ranges)
     invariant i == a.size
       or j == b.size
       or every range in ranges { range.high + 1 < max(a[i].low, b[j].low) }

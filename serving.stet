@@ -71,7 +71,6 @@ pub fn serving_of(network: Network, catalog: [Booster], reaches: [Reach]) -> Ser
   var levels = reaches.map(reach => Levels.of(reach.leaving))
   var hopeless: Size = 0
   for at, node in reverse network.nodes {
-    invariant levels.size == reaches.size
     invariant hopeless == 0 or (at <= hopeless < levels.size and levels[hopeless].size() == 0)
     invariant every other in 0..at {
       is_feeding(network, catalog, other, at, reaches[other], levels[other], hopeless == 0)
@@ -81,25 +80,14 @@ pub fn serving_of(network: Network, catalog: [Booster], reaches: [Reach]) -> Ser
       is_serving(network, catalog, later, reaches[later], levels[later], later >= hopeless)
     }
 
-    prove is_reach_at(network, catalog, reaches, at)
     var served =
       serve_node(network, catalog, at, reaches[at], levels[at], proof_only(hopeless == 0))
     if hopeless == 0 and served.size() == 0 { hopeless = at }
     if at < hopeless and served.size() > max_optional_size { served = Levels.empty() }
     prove is_serving(network, catalog, at, reaches[at], served, at >= hopeless)
     if at > 0 {
-      prove is_reach_at(network, catalog, reaches, node.parent)
       linked = served.through(reaches[node.parent].leaving, -node.loss)
       levels[node.parent] = levels[node.parent].intersection(linked)
-      prove is_feeding(
-        network,
-        catalog,
-        node.parent,
-        at,
-        reaches[node.parent],
-        levels[node.parent],
-        hopeless == 0,
-      )
     }
 
     levels[at] = served
@@ -144,14 +132,6 @@ fn serve_node(
       :adds(gain) => levels = levels.union(feeding.through(input, gain))
       :sets(level) => if feeding.has_any_in(Range.between(level, level)) {
         levels = levels.union(Levels.of(input))
-      }
-    }
-  }
-
-  prove every model in catalog {
-    every level: Int {
-      if accepted.has(level) and is_within(level, model.input) {
-        is_within(boosted(model, level), reach.leaving)
       }
     }
   }

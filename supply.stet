@@ -78,10 +78,6 @@ pub fn Supply.boost(edit self, catalog: [Booster], reach: Reach) {
       outputs.has(level) == any model in catalog[..count] { @can_give(model, level) }
     }
 
-    invariant every level: Int {
-      if outputs.has(level) { is_within(level, reach.leaving) }
-    }
-
     outputs = outputs.union(@outputs_of(booster, reach))
   }
 
