@@ -2,7 +2,7 @@
 // are stated in these terms. None of this is ever run, and it shares nothing with reach.stet.
 
 import ./network { Booster, Network, Range }
-import ./rules { boosted, is_within }
+import ./rules { boosted, is_within, tolerance_of }
 
 // Like a Range, but its ends may be too large for an Int.
 pub spec data Bounds { low: Int, high: Int }
@@ -16,12 +16,12 @@ pub spec fn bounds_at(network: Network, catalog: [Booster], at: Int) -> Bounds {
   decreases (max(at, 0), 0)
 
   if not 0 < at < network.nodes.size {
-    return Bounds { low: network.source_level, high: network.source_level }
+    return Bounds { low: network.source_level, high: network.highest_source_level }
   }
 
   node = network.nodes[at]
   sent = bounds_after(network, catalog, node.parent)
-  Bounds { low: sent.low - node.loss, high: sent.high - node.loss }
+  Bounds { low: sent.low - node.highest_loss, high: sent.high - node.loss }
 }
 
 // The bounds on the level that leaves it, which include those on the level that arrives.
@@ -36,12 +36,16 @@ pub spec fn bounds_after(network: Network, catalog: [Booster], at: Int) -> Bound
   }
 }
 
-// Takes in all that the boosters could make of these levels, and goes no further.
+// Takes in all that the boosters could make of these levels, and goes no further. A model counts
+// at each single level that it works at, even if not all that could arrive would suit it.
 pub spec fn widened(levels: Bounds, catalog: [Booster]) -> Bounds {
   claim result.low <= levels.low and levels.high <= result.high
   claim every booster in catalog {
     every level in levels.low..=levels.high {
-      if is_within(level, booster.input) { result.low <= boosted(booster, level) <= result.high }
+      if is_within(level, booster.input) {
+        result.low <= boosted(booster, level)
+          and boosted(booster, level) + tolerance_of(booster) <= result.high
+      }
     }
   }
 
@@ -56,13 +60,14 @@ pub spec fn widened(levels: Bounds, catalog: [Booster]) -> Bounds {
   if low > high { return others }
   Bounds {
     low: min(others.low, boosted(booster, low)),
-    high: max(others.high, boosted(booster, high)),
+    high: max(others.high, boosted(booster, high) + tolerance_of(booster)),
   }
 }
 
 spec fn can_give(booster: Booster, levels: Bounds, output: Int) -> Bool {
   any level in levels.low..=levels.high {
-    is_within(level, booster.input) and boosted(booster, level) == output
+    is_within(level, booster.input)
+      and 0 <= output - boosted(booster, level) <= tolerance_of(booster)
   }
 }
 

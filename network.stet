@@ -41,10 +41,23 @@ pub type Cost = Int where it >= 0
 // of its own.
 pub type Effect = adds(Int) | sets(Int)
 
-// One model in the catalog. It works only if the level that it receives is in `input`.
-pub data Booster { name: Text, cost: Cost, input: Range, effect: Effect }
+// One model in the catalog. It works only if the level that it receives is in `input`. If it has
+// `up_to`, what it adds or sets may be anything from the effect's number up to that one.
+pub data Booster { name: Text, cost: Cost, input: Range, effect: Effect, up_to: Int? = none }
+  where (up_to else Int.max_value()) >= effect.amount()
 
-// Panics if the level that comes out wouldn't fit in an Int.
+fn Effect.amount(self) -> Int {
+  match self {
+    :adds(amount) | :sets(amount) => amount
+  }
+}
+
+// The least and the most that the model adds or sets.
+pub fn Booster.amounts(self) -> Range {
+  Range { low: @effect.amount(), high: @up_to else @effect.amount() }
+}
+
+// The lowest level that can come out. Panics if that wouldn't fit in an Int.
 pub fn Booster.output(self, level: Int) -> Int {
   match @effect {
     :adds(gain) => level + gain
@@ -52,16 +65,26 @@ pub fn Booster.output(self, level: Int) -> Int {
   }
 }
 
-// `parent` is a position in the network's nodes, and `loss` is lost on the link from there. The
-// source has no link, and both are 0 for it.
-pub data Node { name: Text, parent: Size, loss: Int, needs: Range?, is_site: Bool }
+// `parent` is a position in the network's nodes. The link from there loses at least `loss`, and at
+// most `highest_loss`. The source has no link, and all three are 0 for it.
+pub data Node {
+  name: Text,
+  parent: Size,
+  loss: Int,
+  highest_loss: Int,
+  needs: Range?,
+  is_site: Bool,
+} where loss <= highest_loss
 
-// The source comes first in `nodes`, and the others follow in the order that they were added.
+// The source comes first in `nodes`, and the others follow in the order that they were added. It
+// supplies at least `source_level`, and at most `highest_source_level`.
 pub type Network {
   pub readonly source_level: Int,
+  pub readonly highest_source_level: Int,
   pub readonly nodes: List<Node>,
   positions: Map<Text, Size>,
 }
+  claim @source_level <= @highest_source_level
   claim @nodes.size > 0
   // There are no cycles, and every node is fed from the source.
   claim every at in 1..@nodes.size { @nodes[at].parent < at }
@@ -82,13 +105,23 @@ BadNode is Shown {
 
 // Starts a network that has only its source.
 pub fn Network.new(source: Str, level: Int, is_site: Bool = false) -> Network {
-  claim result.source_level == level
-  claim result.nodes == [Node { name: source, parent: 0, loss: 0, needs: none, is_site }]
+  claim result.source_level == level and result.highest_source_level == level
+  claim result.nodes
+    == [Node { name: source, parent: 0, loss: 0, highest_loss: 0, needs: none, is_site }]
+
+  Network.varying(source, Range.between(level, level), is_site)
+}
+
+// The same, for a source that may supply any level in a range.
+pub fn Network.varying(source: Str, level: Range, is_site: Bool = false) -> Network {
+  claim result.source_level == level.low and result.highest_source_level == level.high
+  claim result.nodes
+    == [Node { name: source, parent: 0, loss: 0, highest_loss: 0, needs: none, is_site }]
 
   var positions = Map<Text, Size>()
   positions[source] = 0
-  node = Node { name: source, parent: 0, loss: 0, needs: none, is_site }
-  Network { source_level: level, nodes: [node], positions }
+  node = Node { name: source, parent: 0, loss: 0, highest_loss: 0, needs: none, is_site }
+  Network { source_level: level.low, highest_source_level: level.high, nodes: [node], positions }
 }
 
 // Adds a node, and the link that feeds it from an earlier one. It's an endpoint if it has `needs`,
@@ -104,19 +137,45 @@ pub fn Network.add(
   claim succeeds == ((old self).find(name) is none and (old self).find(from) is not none)
   claim if succeeds {
     (old self).find(from) is some(parent)
-      and @nodes == old @nodes + [Node { name, parent, loss, needs, is_site }]
+      and @nodes == old @nodes + [Node { name, parent, loss, highest_loss: loss, needs, is_site }]
   }
 
   claim (fails :duplicate_name(_)) == ((old self).find(name) is not none)
   claim if fails :duplicate_name(taken) { taken == name }
   claim if fails :unknown_parent(unknown) { unknown == from }
   claim if fails { identical(self, old self) }
-  claim @source_level == old @source_level
+  claim @source_level == old @source_level and @highest_source_level == old @highest_source_level
+
+  @add_varying(name, from, Range.between(loss, loss), needs, is_site)
+}
+
+// The same, for a link that may lose any amount in a range.
+pub fn Network.add_varying(
+  edit self,
+  name: Str,
+  from: Str,
+  loss: Range,
+  needs: Range? = none,
+  is_site: Bool = false,
+) fails BadNode {
+  claim succeeds == ((old self).find(name) is none and (old self).find(from) is not none)
+  claim if succeeds {
+    (old self).find(from) is some(parent)
+      and @nodes
+        == old @nodes
+          + [Node { name, parent, loss: loss.low, highest_loss: loss.high, needs, is_site }]
+  }
+
+  claim (fails :duplicate_name(_)) == ((old self).find(name) is not none)
+  claim if fails :duplicate_name(taken) { taken == name }
+  claim if fails :unknown_parent(unknown) { unknown == from }
+  claim if fails { identical(self, old self) }
+  claim @source_level == old @source_level and @highest_source_level == old @highest_source_level
 
   if @positions.has(name) { fail :duplicate_name(name) }
   parent = @find(from) else fail :unknown_parent(from)
   @positions[name] = @nodes.size
-  @nodes.push(Node { name, parent, loss, needs, is_site })
+  @nodes.push(Node { name, parent, loss: loss.low, highest_loss: loss.high, needs, is_site })
 }
 
 // Returns the position of the node that has this name.

@@ -54,3 +54,23 @@ test "a refused node's message has the name that's at fault" {
   expect "{BadNode.duplicate_name("well")}" == "there is already a node called well"
   expect "{BadNode.unknown_parent("hill")}" == "there is no node called hill yet"
 }
+
+test "a model whose amounts are the wrong way round panics where it's made" {
+  up_to = each(-3, -2)
+  effect = each(Effect.adds(-2), Effect.sets(-2))
+  if up_to < -2 { sim.allow_panics(1) }
+  expect panics(() => {
+    _ = Booster { name: "pump", cost: 1, input: Range.at_least(0), effect, up_to }
+  }) == (up_to < -2)
+}
+
+test "a single number is a range of one" {
+  var single = Network("well", level: 50), ranged = Network.varying("well", Range.between(50, 50))
+  single.add("farm", from: "well", loss: -5)
+  ranged.add_varying("farm", from: "well", loss: Range.between(-5, -5))
+  expect single == ranged
+
+  pump = Booster { name: "pump", cost: 1, input: Range.at_least(0), effect: :adds(7) }
+  expect pump.amounts() == Range.between(7, 7)
+  expect Booster { ..pump, up_to: 9 }.amounts() == Range.between(7, 9)
+}

@@ -7,7 +7,10 @@ import ./bounds {
   Bounds, bounds_after, bounds_at, is_first_too_large, is_in_limits, is_same, levels_fit, widened,
 }
 import ./network { Booster, Network, Range }
-import ./rules { boosted, has_modest_levels, is_legal, is_modest, is_within, level_at, passed_on }
+import ./rules {
+  boosted, has_modest_amounts, has_modest_levels, is_legal, is_within, level_at, passed_on,
+  tolerance_of,
+}
 
 // Levels stay this close to 0, so that the sums and differences of a few of them fit in an Int.
 pub const max_level = 1_000_000_000_000_000_000
@@ -34,10 +37,11 @@ pub spec fn is_reach_at(network: Network, catalog: [Booster], reaches: [Reach], 
   reach = reaches.get(at) else return false
   node = network.nodes.get(at) else return false
   is_fed = if at == 0 {
-    reach.arriving.low == network.source_level and reach.arriving.high == network.source_level
+    reach.arriving.low == network.source_level
+      and reach.arriving.high == network.highest_source_level
   } else {
     node.parent < at
-      and reach.arriving.low == reaches[node.parent].leaving.low - node.loss
+      and reach.arriving.low == reaches[node.parent].leaving.low - node.highest_loss
       and reach.arriving.high == reaches[node.parent].leaving.high - node.loss
   }
 
@@ -55,7 +59,7 @@ pub spec fn covers_booster(reach: Reach, booster: Booster) -> Bool {
   high = min(reach.arriving.high, booster.input.high)
   low > high
     or (is_within(boosted(booster, low), reach.leaving)
-      and is_within(boosted(booster, high), reach.leaving))
+      and is_within(boosted(booster, high) + tolerance_of(booster), reach.leaving))
 }
 
 // These are just the bounds that bounds.stet defines, and no wider.
@@ -86,10 +90,10 @@ pub fn reaches_of(network: Network, catalog: [Booster]) -> List<Reach> fails Lev
     }
 
     arriving = if at == 0 {
-      bounded(network.source_level, network.source_level)
+      bounded(network.source_level, network.highest_source_level)
     } else {
       sent = reaches[node.parent].leaving
-      bounded(i128(sent.low) - node.loss, i128(sent.high) - node.loss)
+      bounded(i128(sent.low) - node.highest_loss, i128(sent.high) - node.loss)
     }
 
     reach = reach_from(arriving else fail LevelTooLarge { node: node.name }, node.is_site, catalog)
@@ -111,7 +115,7 @@ fn reach_from(arriving: Range, is_site: Bool, catalog: [Booster]) -> Reach? {
   claim if result is some(reach) { is_same(reach.leaving, after) } else { not is_in_limits(after) }
 
   spec can_grow = extent(arriving) <= max_level / 2
-    and every booster in catalog { is_modest(boosted(booster, 0)) }
+    and every booster in catalog { has_modest_amounts(booster) }
   claim if can_grow {
     result is some(reach) and extent(reach.leaving) <= extent(arriving) + 1_000_000_000
   }
@@ -122,9 +126,10 @@ fn reach_from(arriving: Range, is_site: Bool, catalog: [Booster]) -> Reach? {
     invariant is_same(reach.leaving, widened(before, catalog[..count]))
 
     input = arriving.overlap(booster.input) else continue
+    amounts = booster.amounts()
     output = try match booster.effect {
-      :adds(gain) => bounded(i128(input.low) + gain, i128(input.high) + gain)
-      :sets(level) => bounded(level, level)
+      :adds(_) => bounded(i128(input.low) + amounts.low, i128(input.high) + amounts.high)
+      :sets(_) => bounded(amounts.low, amounts.high)
     }
 
     reach.leaving = Range {

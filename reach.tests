@@ -33,3 +33,31 @@ test "a booster's output is held to the limit too" {
     node: "well",
   }
 }
+
+test "bounds take in the whole of every range" {
+  var network = Network.varying("well", level: Range.between(55, 65), is_site: true)
+  network.add_varying("hill", from: "well", loss: Range.between(-5, 10), is_site: true)
+  loose = [
+    Booster { ..catalog[0], up_to: 33 },
+    Booster { ..catalog[1], effect: :sets(-2), up_to: 3 },
+  ]
+
+  // The pump can't stand at the well, but it counts at the levels up to 60.
+  expect reaches_of(network, loose) == [
+    Reach { arriving: Range.between(55, 65), leaving: Range.between(55, 93) },
+    Reach { arriving: Range.between(45, 98), leaving: Range.between(-2, 98) },
+  ]
+}
+
+test "a range with an open end is past the limit" {
+  open = each(Range.at_least(5), Range.at_most(5))
+  expect reaches_of(Network.varying("well", level: open), []) fails LevelTooLarge { node: "well" }
+
+  var network = Network("well", level: 50, is_site: true)
+  effect = each(Effect.adds(open.low), Effect.sets(open.low))
+  loose = Booster { ..catalog[0], effect, up_to: open.high }
+  expect reaches_of(network, [loose]) fails LevelTooLarge { node: "well" }
+
+  network.add_varying("tap", from: "well", loss: open)
+  expect reaches_of(network, catalog) fails LevelTooLarge { node: "tap" }
+}

@@ -7,6 +7,15 @@ import ./network { Booster, Network, Node, Range }
 
 pub spec fn is_within(level: Int, range: Range) -> Bool { range.low <= level <= range.high }
 
+// How much more than its effect's number a model may add or set.
+pub spec fn tolerance_of(booster: Booster) -> Int {
+  claim result >= 0
+
+  highest = booster.up_to else return 0
+  highest - boosted(booster, 0)
+}
+
+// The lowest level that a model can make of this one.
 pub spec fn boosted(booster: Booster, level: Int) -> Int {
   match booster.effect {
     :adds(gain) => level + gain
@@ -38,8 +47,13 @@ pub spec fn is_satisfied(node: Node, level: Int) -> Bool {
 pub spec fn has_modest_levels(network: Network, catalog: [Booster]) -> Bool {
   network.nodes.size <= 100_000_000
     and is_modest(network.source_level)
-    and (every node in network.nodes { is_modest(node.loss) })
-    and (every booster in catalog { is_modest(boosted(booster, 0)) })
+    and is_modest(network.highest_source_level)
+    and (every node in network.nodes { is_modest(node.loss) and is_modest(node.highest_loss) })
+    and (every booster in catalog { has_modest_amounts(booster) })
+}
+
+pub spec fn has_modest_amounts(booster: Booster) -> Bool {
+  is_modest(boosted(booster, 0)) and is_modest(boosted(booster, 0) + tolerance_of(booster))
 }
 
 pub spec fn has_modest_costs(catalog: [Booster]) -> Bool {
