@@ -35,6 +35,19 @@ pub fn Range.overlap(self, other: Range) -> Range? {
   if low <= high { Range { low, high } } else { none }
 }
 
+// The lowest levels of the spans that have this spread and lie within the range, if any do.
+internal fn Range.lows_for(self, spread: Int) -> Range? {
+  require spread >= 0
+  claim if result is some(lows) {
+    lows.low == @low and lows.high == @high - spread
+  } else {
+    @high - spread < @low
+  }
+
+  if i128(@high) - spread < @low { return none }
+  Range { low: @low, high: @high - spread }
+}
+
 pub type Cost = Int where it >= 0
 
 // An amplifier or a pump adds to the level that it receives. A repeater or a regulator sets a level

@@ -15,6 +15,9 @@ import ./rules {
 // Levels stay this close to 0, so that the sums and differences of a few of them fit in an Int.
 pub const max_level = 1_000_000_000_000_000_000
 
+// How far the highest level that can be at some point is above the lowest, under one placement.
+pub type Spread = Int where 0 <= it <= 2 * max_level
+
 // The levels before and after a node's booster. Not every level inside them need be possible.
 pub data Reach { arriving: Range, leaving: Range }
 

@@ -7,6 +7,11 @@ import ./network { Booster, Network, Node, Range }
 
 pub spec fn is_within(level: Int, range: Range) -> Bool { range.low <= level <= range.high }
 
+// Every level from `level` up to `level + spread` is in the range.
+pub spec fn is_span_within(level: Int, spread: Int, range: Range) -> Bool {
+  range.low <= level and level + spread <= range.high
+}
+
 // How much more than its effect's number a model may add or set.
 pub spec fn tolerance_of(booster: Booster) -> Int {
   claim result >= 0
