@@ -1,35 +1,39 @@
 // The recurrence that fault.stet works out, and the proof that some placement serves a branch just
-// when a level that serves it can arrive there. None of this is ever run.
+// when a span that serves it can arrive there. None of this is ever run.
 
-import ./network { Booster, Network }
+import ./network { Booster, Network, Node }
 import ./optimum { served_branch_has_a_cost }
 import ./plan { is_servable }
-import ./reach { Reach, is_reach, is_reach_at, level_is_in_reach }
+import ./reach { Reach, is_reach, level_is_in_reach }
 import ./rules {
-  boosted, can_feed, can_serve, choice_at, is_allowed, is_in_branch, is_legal, is_satisfied,
-  is_within, level_at, passed_on, serves_branch,
+  Span, after_booster, can_feed, can_serve, is_allowed, is_in_branch, is_legal, is_satisfied,
+  lies_in, passed_on, serves_branch, source_span, span_after, span_at,
 }
 import ./servable { servable_has_a_cost }
 
-// Some choice of boosters above the node brings it this level, whatever the endpoints need.
-pub spec fn can_arrive(network: Network, catalog: [Booster], at: Int, level: Int) -> Bool {
-  decreases (max(at, 0), 0)
-
-  if not 0 < at < network.nodes.size { return level == network.source_level }
-  can_leave(network, catalog, network.nodes[at].parent, level + network.nodes[at].loss)
+pub spec fn before_link(node: Node, span: Span) -> Span {
+  Span { low: span.low + node.highest_loss, spread: span.spread - (node.highest_loss - node.loss) }
 }
 
-// The same for the level that leaves it, with or without a booster there.
-pub spec fn can_leave(network: Network, catalog: [Booster], at: Int, output: Int) -> Bool {
+// Some choice of boosters above the node brings it this span, whatever the endpoints need.
+pub spec fn can_arrive(network: Network, catalog: [Booster], at: Int, span: Span) -> Bool {
+  decreases (max(at, 0), 0)
+
+  if not 0 < at < network.nodes.size { return span == source_span(network) }
+  can_leave(network, catalog, network.nodes[at].parent, before_link(network.nodes[at], span))
+}
+
+// The same for the span that leaves it, with or without a booster there.
+pub spec fn can_leave(network: Network, catalog: [Booster], at: Int, output: Span) -> Bool {
   decreases (max(at, 0), 1)
 
   node = network.nodes.get(at) else return false
   can_arrive(network, catalog, at, output)
     or (node.is_site and any booster in catalog {
-      any level: Int {
-        can_arrive(network, catalog, at, level)
-          and is_within(level, booster.input)
-          and boosted(booster, level) == output
+      any span: Span {
+        can_arrive(network, catalog, at, span)
+          and lies_in(span, booster.input)
+          and after_booster(booster, span) == output
       }
     })
 }
@@ -41,10 +45,6 @@ pub spec fn is_listable(catalog: [Booster]) -> Bool { catalog.size <= Size.max_i
 spec fn stops_before(network: Network, catalog: [Booster], placement: [Size?], at: Int) -> Bool {
   is_legal(network, catalog, placement)
     and every later in max(at, 0)..placement.size { placement[later] is none }
-}
-
-spec fn level_after(network: Network, catalog: [Booster], placement: [Size?], at: Int) -> Int {
-  passed_on(catalog, choice_at(placement, at), level_at(network, catalog, placement, at))
 }
 
 // Whatever a placement brings to a node can arrive there.
@@ -59,8 +59,8 @@ proof fn level_can_arrive(
     is_legal(network, catalog, placement),
     0 <= at < network.nodes.size
   decreases at
-  claim can_arrive(network, catalog, at, level_at(network, catalog, placement, at))
-  claim can_leave(network, catalog, at, level_after(network, catalog, placement, at))
+  claim can_arrive(network, catalog, at, span_at(network, catalog, placement, at))
+  claim can_leave(network, catalog, at, span_after(network, catalog, placement, at))
 
   if at > 0 {
     level_can_arrive(network, catalog, reaches, placement, network.nodes[at].parent)
@@ -68,39 +68,39 @@ proof fn level_can_arrive(
 }
 
 // Whatever can arrive is brought by some placement.
-proof fn arrival_has_a_placement(network: Network, catalog: [Booster], at: Int, level: Int) {
+proof fn arrival_has_a_placement(network: Network, catalog: [Booster], at: Int, span: Span) {
   require is_listable(catalog)
-  require 0 <= at < network.nodes.size, can_arrive(network, catalog, at, level)
+  require 0 <= at < network.nodes.size, can_arrive(network, catalog, at, span)
   decreases (at, 0)
   claim any placement: List<Size?> {
     stops_before(network, catalog, placement, at)
-      and level_at(network, catalog, placement, at) == level
+      and span_at(network, catalog, placement, at) == span
   }
 
   if at == 0 {
     spec empty: [Size?] = network.nodes.map(_ => none)
-    prove stops_before(network, catalog, empty, 0) and level_at(network, catalog, empty, 0) == level
+    prove stops_before(network, catalog, empty, 0) and span_at(network, catalog, empty, 0) == span
   } else {
     spec node = network.nodes[at]
-    output_has_a_placement(network, catalog, node.parent, level + node.loss)
+    output_has_a_placement(network, catalog, node.parent, before_link(node, span))
     prove every placement: List<Size?> {
       if stops_before(network, catalog, placement, node.parent + 1)
-          and level_after(network, catalog, placement, node.parent) == level + node.loss {
+          and span_after(network, catalog, placement, node.parent) == before_link(node, span) {
         stops_before(network, catalog, placement, at)
-          and level_at(network, catalog, placement, at) == level
+          and span_at(network, catalog, placement, at) == span
       }
     }
   }
 }
 
-spec fn is_put_out(network: Network, catalog: [Booster], at: Int, output: Int) -> Bool {
+spec fn is_put_out(network: Network, catalog: [Booster], at: Int, output: Span) -> Bool {
   any placement: List<Size?> {
     stops_before(network, catalog, placement, at + 1)
-      and level_after(network, catalog, placement, at) == output
+      and span_after(network, catalog, placement, at) == output
   }
 }
 
-proof fn output_has_a_placement(network: Network, catalog: [Booster], at: Int, output: Int) {
+proof fn output_has_a_placement(network: Network, catalog: [Booster], at: Int, output: Span) {
   require is_listable(catalog)
   require 0 <= at < network.nodes.size, can_leave(network, catalog, at, output)
   decreases (at, 2)
@@ -110,13 +110,13 @@ proof fn output_has_a_placement(network: Network, catalog: [Booster], at: Int, o
     choice_has_a_placement(network, catalog, at, output, none)
   } else {
     prove every model, booster in catalog {
-      every level: Int {
-        if can_arrive(network, catalog, at, level) and is_within(level, booster.input) {
-          is_put_out(network, catalog, at, boosted(booster, level))
+      every span: Span {
+        if can_arrive(network, catalog, at, span) and lies_in(span, booster.input) {
+          is_put_out(network, catalog, at, after_booster(booster, span))
         }
       }
     } by {
-      choice_has_a_placement(network, catalog, at, level, Size.of(model))
+      choice_has_a_placement(network, catalog, at, span, Size.of(model))
     }
   }
 }
@@ -125,20 +125,20 @@ proof fn choice_has_a_placement(
   network: Network,
   catalog: [Booster],
   at: Int,
-  level: Int,
+  span: Span,
   choice: Size?,
 ) {
   require is_listable(catalog)
-  require 0 <= at < network.nodes.size, can_arrive(network, catalog, at, level)
-  require is_allowed(network.nodes[at], catalog, choice, level)
+  require 0 <= at < network.nodes.size, can_arrive(network, catalog, at, span)
+  require is_allowed(network.nodes[at], catalog, choice, span)
   decreases (at, 1)
-  claim is_put_out(network, catalog, at, passed_on(catalog, choice, level))
+  claim is_put_out(network, catalog, at, passed_on(catalog, choice, span))
 
-  arrival_has_a_placement(network, catalog, at, level)
+  arrival_has_a_placement(network, catalog, at, span)
   prove every placement: List<Size?> {
     if stops_before(network, catalog, placement, at)
-        and level_at(network, catalog, placement, at) == level {
-      is_put_out(network, catalog, at, passed_on(catalog, choice, level))
+        and span_at(network, catalog, placement, at) == span {
+      is_put_out(network, catalog, at, passed_on(catalog, choice, span))
     }
   } by {
     choice_is_added(network, catalog, placement, at, choice)
@@ -154,16 +154,16 @@ proof fn choice_is_added(
   choice: Size?,
 ) {
   require 0 <= at < network.nodes.size, stops_before(network, catalog, placement, at)
-  require is_allowed(network.nodes[at], catalog, choice, level_at(network, catalog, placement, at))
+  require is_allowed(network.nodes[at], catalog, choice, span_at(network, catalog, placement, at))
 
   spec next = placement.with_item_at(at, choice)
   claim stops_before(network, catalog, next, at + 1)
   claim every other in 0..=at {
-    level_at(network, catalog, next, other) == level_at(network, catalog, placement, other)
+    span_at(network, catalog, next, other) == span_at(network, catalog, placement, other)
   }
 }
 
-// Before `at`, the branch's nodes get what they need, and pass on a level that serves their
+// Before `at`, the branch's nodes get what they need, and pass on a span that serves their
 // children.
 spec fn is_on_course(
   network: Network,
@@ -173,11 +173,11 @@ spec fn is_on_course(
   at: Int,
 ) -> Bool {
   stops_before(network, catalog, placement, at)
-    and can_serve(network, catalog, top, level_at(network, catalog, placement, top))
+    and can_serve(network, catalog, top, span_at(network, catalog, placement, top))
     and every done in 0..min(at, network.nodes.size) {
       if is_in_branch(network, done, top) {
-        is_satisfied(network.nodes[done], level_at(network, catalog, placement, done))
-          and can_feed(network, catalog, done, level_after(network, catalog, placement, done))
+        is_satisfied(network.nodes[done], span_at(network, catalog, placement, done))
+          and can_feed(network, catalog, done, span_after(network, catalog, placement, done))
       }
     }
 }
@@ -195,18 +195,18 @@ proof fn course_is_finished(
   decreases (network.nodes.size - at, 1)
   claim is_servable(network, catalog, top)
 
-  spec level = level_at(network, catalog, placement, at)
+  spec span = span_at(network, catalog, placement, at)
   if at == network.nodes.size { return }
   if not is_in_branch(network, at, top) {
     course_is_finished(network, catalog, placement, top, at + 1)
   } else {
-    prove can_serve(network, catalog, at, level)
-    if can_feed(network, catalog, at, level) {
+    prove can_serve(network, catalog, at, span)
+    if can_feed(network, catalog, at, span) {
       course_is_finished(network, catalog, placement, top, at + 1)
     } else {
       prove every model, booster in catalog {
-        if is_within(level, booster.input)
-            and can_feed(network, catalog, at, boosted(booster, level)) {
+        if lies_in(span, booster.input)
+            and can_feed(network, catalog, at, after_booster(booster, span)) {
           is_servable(network, catalog, top)
         }
       } by {
@@ -227,11 +227,11 @@ proof fn booster_stays_on_course(
   require is_listable(catalog)
   require 0 <= top <= at < network.nodes.size, is_on_course(network, catalog, placement, top, at)
 
-  spec level = level_at(network, catalog, placement, at)
+  spec span = span_at(network, catalog, placement, at)
 
-  require is_satisfied(network.nodes[at], level),
-    is_allowed(network.nodes[at], catalog, choice, level)
-  require can_feed(network, catalog, at, passed_on(catalog, choice, level))
+  require is_satisfied(network.nodes[at], span),
+    is_allowed(network.nodes[at], catalog, choice, span)
+  require can_feed(network, catalog, at, passed_on(catalog, choice, span))
   decreases (network.nodes.size - at, 0)
 
   claim is_servable(network, catalog, top)
@@ -249,20 +249,20 @@ pub proof fn source_feeds_all(network: Network, at: Int) {
   if at > 0 { source_feeds_all(network, network.nodes[at].parent) }
 }
 
-// If a level that serves the branch can arrive, then some placement serves it.
-pub proof fn arrival_serves(network: Network, catalog: [Booster], top: Int, level: Int) {
+// If a span that serves the branch can arrive, then some placement serves it.
+pub proof fn arrival_serves(network: Network, catalog: [Booster], top: Int, span: Span) {
   require is_listable(catalog)
   require 0 <= top < network.nodes.size,
-    can_arrive(network, catalog, top, level),
-    can_serve(network, catalog, top, level)
+    can_arrive(network, catalog, top, span),
+    can_serve(network, catalog, top, span)
   claim is_servable(network, catalog, top)
 
-  arrival_has_a_placement(network, catalog, top, level)
+  arrival_has_a_placement(network, catalog, top, span)
   prove every at in 0..top { not is_in_branch(network, at, top) }
 
   prove every placement: List<Size?> {
     if stops_before(network, catalog, placement, top)
-        and level_at(network, catalog, placement, top) == level {
+        and span_at(network, catalog, placement, top) == span {
       is_servable(network, catalog, top)
     }
   } by {
@@ -270,7 +270,7 @@ pub proof fn arrival_serves(network: Network, catalog: [Booster], top: Int, leve
   }
 }
 
-// A placement that serves the branch brings it a level that serves it.
+// A placement that serves the branch brings it a span that serves it.
 pub proof fn served_level_arrives(
   network: Network,
   catalog: [Booster],
@@ -280,24 +280,24 @@ pub proof fn served_level_arrives(
   require is_reach(network, catalog, reaches),
     0 <= top < network.nodes.size,
     is_servable(network, catalog, top)
-  claim any level: Int {
-    is_within(level, reaches[top].arriving)
-      and can_arrive(network, catalog, top, level)
-      and can_serve(network, catalog, top, level)
+  claim any span: Span {
+    lies_in(span, reaches[top].arriving)
+      and can_arrive(network, catalog, top, span)
+      and can_serve(network, catalog, top, span)
   }
 
   prove every placement: List<Size?> {
     if serves_branch(network, catalog, placement, top) {
-      level = level_at(network, catalog, placement, top)
-      is_within(level, reaches[top].arriving)
-        and can_arrive(network, catalog, top, level)
-        and can_serve(network, catalog, top, level)
+      span = span_at(network, catalog, placement, top)
+      lies_in(span, reaches[top].arriving)
+        and can_arrive(network, catalog, top, span)
+        and can_serve(network, catalog, top, span)
     }
   } by {
     level_is_in_reach(network, catalog, reaches, placement, top)
     level_can_arrive(network, catalog, reaches, placement, top)
     served_branch_has_a_cost(network, catalog, placement, top, top)
-    servable_has_a_cost(network, catalog, top, level_at(network, catalog, placement, top))
+    servable_has_a_cost(network, catalog, top, span_at(network, catalog, placement, top))
   }
 }
 
@@ -317,18 +317,18 @@ pub proof fn arrival_is_in_reach(
   catalog: [Booster],
   reaches: [Reach],
   at: Int,
-  level: Int,
+  span: Span,
 ) {
   require is_listable(catalog)
   require is_reach(network, catalog, reaches),
     0 <= at < network.nodes.size,
-    can_arrive(network, catalog, at, level)
-  claim is_within(level, reaches[at].arriving)
+    can_arrive(network, catalog, at, span)
+  claim lies_in(span, reaches[at].arriving)
 
-  arrival_has_a_placement(network, catalog, at, level)
+  arrival_has_a_placement(network, catalog, at, span)
   prove every placement: List<Size?> {
     if is_legal(network, catalog, placement) {
-      is_within(level_at(network, catalog, placement, at), reaches[at].arriving)
+      lies_in(span_at(network, catalog, placement, at), reaches[at].arriving)
     }
   } by {
     level_is_in_reach(network, catalog, reaches, placement, at)

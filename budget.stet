@@ -4,8 +4,8 @@
 
 import ./bounds { costs_fit }
 import ./network { Booster, Network, Node }
-import ./optimum { booster_cost, branch_cost, children_cost, site_cost }
-import ./rules { boosted }
+import ./optimum { branch_cost, children_cost, site_cost }
+import ./rules { Span, after_booster, after_link }
 
 pub spec fn dearest(catalog: [Booster]) -> Int {
   claim every booster in catalog { booster.cost <= result }
@@ -53,26 +53,26 @@ pub proof fn children_cost_fits(
   network: Network,
   catalog: [Booster],
   at: Int,
-  level: Int,
+  span: Span,
   first: Int,
 ) {
   require costs_fit(network, catalog), 0 <= at < first <= network.nodes.size
-  claim if children_cost(network, catalog, at, level, first) is some(cost) {
+  claim if children_cost(network, catalog, at, span, first) is some(cost) {
     0 <= cost and cost + budget_at(catalog, network.nodes[at]) <= Int.max_value()
   }
 
-  children_are_in_budget(network, catalog, at, level, first)
+  children_are_in_budget(network, catalog, at, span, first)
   cut_has_budget(network, catalog, first)
   cut_includes(network, catalog, first, first, at)
   budget_fits(network, catalog, at)
 }
 
 // A child's branch costs no more than it adds to its parent's budget, and an Int holds that budget.
-pub proof fn child_is_in_budget(network: Network, catalog: [Booster], at: Int, level: Int) {
+pub proof fn child_is_in_budget(network: Network, catalog: [Booster], at: Int, span: Span) {
   require costs_fit(network, catalog), 0 < at < network.nodes.size
 
   spec parent = network.nodes[at].parent
-  spec cost = branch_cost(network, catalog, at, level) else 0
+  spec cost = branch_cost(network, catalog, at, span) else 0
   claim cost >= 0
   claim budget_below(network, catalog, parent, at + 1) + cost
     <= budget_below(network, catalog, parent, at)
@@ -82,7 +82,7 @@ pub proof fn child_is_in_budget(network: Network, catalog: [Booster], at: Int, l
     network,
     catalog,
     at,
-    level,
+    span,
     if network.nodes[at].is_site { catalog.size } else { 0 },
   )
   cut_has_budget(network, catalog, at)
@@ -94,43 +94,43 @@ proof fn children_are_in_budget(
   network: Network,
   catalog: [Booster],
   at: Int,
-  level: Int,
+  span: Span,
   first: Int,
 ) {
   require 0 <= first <= network.nodes.size
   decreases (network.nodes.size - first, 1, 0)
-  claim if children_cost(network, catalog, at, level, first) is some(cost) {
+  claim if children_cost(network, catalog, at, span, first) is some(cost) {
     0 <= cost <= budget_below(network, catalog, at, first)
   }
 
   if network.nodes.get(first) is some(node) {
-    children_are_in_budget(network, catalog, at, level, first + 1)
+    children_are_in_budget(network, catalog, at, span, first + 1)
     site_is_in_budget(
       network,
       catalog,
       first,
-      level - node.loss,
+      after_link(node, span),
       if node.is_site { catalog.size } else { 0 },
     )
   }
 }
 
-proof fn site_is_in_budget(network: Network, catalog: [Booster], at: Int, level: Int, count: Int) {
+proof fn site_is_in_budget(network: Network, catalog: [Booster], at: Int, span: Span, count: Int) {
   require 0 <= at < network.nodes.size, 0 <= count <= catalog.size
   require count == 0 or network.nodes[at].is_site
   decreases (network.nodes.size - at, 0, count)
-  claim if site_cost(network, catalog, at, level, count) is some(cost) {
+  claim if site_cost(network, catalog, at, span, count) is some(cost) {
     0 <= cost <= budget_at(catalog, network.nodes[at]) + budget_below(network, catalog, at, at + 1)
   }
 
   if count == 0 {
-    children_are_in_budget(network, catalog, at, level, at + 1)
+    children_are_in_budget(network, catalog, at, span, at + 1)
   } else {
-    site_is_in_budget(network, catalog, at, level, count - 1)
+    site_is_in_budget(network, catalog, at, span, count - 1)
 
     // The last of these models costs no more than the site's budget, and leaves the children
     // theirs.
-    children_are_in_budget(network, catalog, at, boosted(catalog[count - 1], level), at + 1)
+    children_are_in_budget(network, catalog, at, after_booster(catalog[count - 1], span), at + 1)
   }
 }
 

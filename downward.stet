@@ -10,8 +10,8 @@ import ./optimum {
 }
 import ./plan { Plan, Reading, is_exact, placement_of }
 import ./reach { Reach, is_reach_at }
-import ./rules { cost_of, is_allowed, is_valid, is_within, level_at, passed_on }
-import ./upward { has_choices, is_solved }
+import ./rules { cost_of, is_allowed, is_valid, is_within, passed_on, single, span_at }
+import ./upward { is_solved }
 
 pub fn trace_down(
   network: Network,
@@ -37,7 +37,13 @@ pub fn trace_down(
     arriving = if at == 0 {
       network.source_level
     } else {
-      proof child_has_a_cost(network, catalog, at, readings[node.parent].leaving, node.parent + 1)
+      proof child_has_a_cost(
+        network,
+        catalog,
+        at,
+        single(readings[node.parent].leaving),
+        node.parent + 1,
+      )
       readings[node.parent].leaving - node.loss
     }
 
@@ -51,12 +57,12 @@ pub fn trace_down(
         network,
         catalog,
         at,
-        arriving,
+        single(arriving),
         if node.is_site { catalog.size } else { 0 },
       )
     }
 
-    prove is_within(passed_on(catalog, booster, arriving), reaches[at].leaving)
+    prove is_within(passed_on(catalog, booster, single(arriving)).low, reaches[at].leaving)
 
     var leaving = arriving
     if booster is some(chosen) {
@@ -69,7 +75,7 @@ pub fn trace_down(
   }
 
   prove every at in 0..readings.size {
-    readings[at].arriving == level_at(network, catalog, placement_of(readings), at)
+    readings[at].arriving == span_at(network, catalog, placement_of(readings), at).low
   } by {
     traced_level(network, catalog, readings, at)
   }
@@ -84,7 +90,7 @@ spec fn is_traced(network: Network, catalog: [Booster], readings: [Reading], at:
   arriving = if at == 0 { network.source_level } else { readings[node.parent].leaving - node.loss }
   reading.name == node.name
     and reading.arriving == arriving
-    and reading.leaving == passed_on(catalog, reading.booster, reading.arriving)
+    and reading.leaving == passed_on(catalog, reading.booster, single(reading.arriving)).low
     and is_best_choice(network, catalog, at, reading.arriving, reading.booster)
 }
 
@@ -96,17 +102,18 @@ spec fn is_best_choice(
   choice: Size?,
 ) -> Bool {
   node = network.nodes.get(at) else return false
-  is_allowed(node, catalog, choice, level)
-    and branch_cost(network, catalog, at, level) is not none
-    and choice_cost(network, catalog, at, level, choice) == branch_cost(network, catalog, at, level)
-    and is_first_choice(network, catalog, at, level, choice)
+  is_allowed(node, catalog, choice, single(level))
+    and branch_cost(network, catalog, at, single(level)) is not none
+    and choice_cost(network, catalog, at, single(level), choice)
+      == branch_cost(network, catalog, at, single(level))
+    and is_first_choice(network, catalog, at, single(level), choice)
 }
 
 proof fn traced_level(network: Network, catalog: [Booster], readings: [Reading], at: Int) {
   require every done in 0..readings.size { is_traced(network, catalog, readings, done) }
   require 0 <= at < readings.size
   decreases at
-  claim readings[at].arriving == level_at(network, catalog, placement_of(readings), at)
+  claim readings[at].arriving == span_at(network, catalog, placement_of(readings), at).low
 
   if at > 0 {
     traced_level(network, catalog, readings, network.nodes[at].parent)

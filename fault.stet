@@ -7,17 +7,21 @@ import ./arrivals {
 import ./levels { Levels }
 import ./network { Booster, Network }
 import ./plan { Unserved, bears_out, is_servable, names_the_last }
-import ./reach { Reach, are_bounds, is_reach, is_reach_at, level_is_in_reach }
-import ./rules { is_legal, is_within, level_at }
+import ./reach { Reach, are_bounds, is_reach, level_is_in_reach }
+import ./rules { is_legal, is_within, single, span_at }
 import ./serving { is_serving, serving_of }
 import ./supply { Supply }
 
 spec fn is_arriving(network: Network, catalog: [Booster], at: Int, supply: Supply) -> Bool {
-  every level: Int { supply.has(level) == can_arrive(network, catalog, at, level) }
+  every level: Int {
+    supply.has(level) == can_arrive(network, catalog, at, single(level))
+  }
 }
 
 spec fn is_leaving(network: Network, catalog: [Booster], at: Int, supply: Supply) -> Bool {
-  every level: Int { supply.has(level) == can_leave(network, catalog, at, level) }
+  every level: Int {
+    supply.has(level) == can_leave(network, catalog, at, single(level))
+  }
 }
 
 // Names the last node added whose branch no placement serves.
@@ -31,7 +35,7 @@ pub fn find_fault(network: Network, catalog: [Booster], reaches: [Reach]) -> Uns
   fault = last_unservable(network, catalog, reaches)
   prove every placement: List<Size?> {
     if is_legal(network, catalog, placement) {
-      is_within(level_at(network, catalog, placement, fault), reaches[fault].arriving)
+      is_within(span_at(network, catalog, placement, fault).low, reaches[fault].arriving)
     }
   } by {
     level_is_in_reach(network, catalog, reaches, placement, fault)
@@ -131,7 +135,7 @@ proof fn meeting_serves(
   prove every level: Int {
     if supply.has(level) and levels.has(level) { is_servable(network, catalog, at) }
   } by {
-    arrival_serves(network, catalog, at, level)
+    arrival_serves(network, catalog, at, single(level))
   }
 }
 
@@ -152,14 +156,14 @@ fn arriving_at(
   prove every level: Int {
     if sent.has(level) { is_within(level - loss, reaches[at].arriving) }
   } by {
-    arrival_is_in_reach(network, catalog, reaches, at, level - loss)
+    arrival_is_in_reach(network, catalog, reaches, at, single(level - loss))
   }
 
   // Nothing that can arrive is too large for a supply to hold.
   prove every level: Int {
-    if can_arrive(network, catalog, at, level) { is_within(level, reaches[at].arriving) }
+    if can_arrive(network, catalog, at, single(level)) { is_within(level, reaches[at].arriving) }
   } by {
-    arrival_is_in_reach(network, catalog, reaches, at, level)
+    arrival_is_in_reach(network, catalog, reaches, at, single(level))
   }
 
   sent.after_link(loss)
@@ -181,7 +185,7 @@ fn leaving_from(
   prove every level: Int {
     if supply.has(level) { is_within(level, reaches[at].arriving) }
   } by {
-    arrival_is_in_reach(network, catalog, reaches, at, level)
+    arrival_is_in_reach(network, catalog, reaches, at, single(level))
   }
 
   if network.nodes[at].is_site { supply.boost(catalog, reaches[at]) }

@@ -8,7 +8,7 @@
 import ./frontier { Frontier, fits, total_of }
 import ./network { Range }
 import ./reach { Spread, max_level }
-import ./rules { is_span_within }
+import ./rules { Span, lies_in }
 
 data Layer { spread: Spread, frontier: Frontier }
 
@@ -28,7 +28,7 @@ pub spec fn is_modest(bare: Range?) -> Bool {
 }
 
 pub spec fn bare_cost(bare: Range?, level: Int, spread: Int) -> Int? {
-  if bare is some(levels) and is_span_within(level, spread, levels) { 0 } else { none }
+  if bare is some(levels) and lies_in(Span { low: level, spread }, levels) { 0 } else { none }
 }
 
 spec fn cost_in(layers: [Layer], bare: Range?, level: Int, spread: Int) -> Int? {

@@ -1,20 +1,20 @@
-// The recurrence that upward.stet works out, for one level at a time, and the proof that it gives
+// The recurrence that upward.stet works out, for one span at a time, and the proof that it gives
 // the lowest cost of any placement. A cost is none where nothing works. None of this is ever run.
 
 import ./frontier { is_cheaper, least_of, total_of }
 import ./network { Booster, Network }
 import ./rules {
-  boosted, choice_at, cost_of, is_allowed, is_in_branch, is_legal, is_satisfied, is_valid,
-  is_within, level_at, passed_on, price_of, rank_of, serves_branch,
+  Span, after_booster, after_link, choice_at, cost_of, is_allowed, is_in_branch, is_satisfied,
+  is_valid, lies_in, passed_on, price_of, rank_of, serves_branch, source_span, span_at,
 }
 
-// The cost of a node and everything below it, when this level arrives there.
-pub spec fn branch_cost(network: Network, catalog: [Booster], at: Int, level: Int) -> Int? {
+// The cost of a node and everything below it, when this span arrives there.
+pub spec fn branch_cost(network: Network, catalog: [Booster], at: Int, span: Span) -> Int? {
   decreases (max(network.nodes.size - at, 0), 2, 0)
 
   node = network.nodes.get(at) else return none
-  if not is_satisfied(node, level) { return none }
-  site_cost(network, catalog, at, level, if node.is_site { catalog.size } else { 0 })
+  if not is_satisfied(node, span) { return none }
+  site_cost(network, catalog, at, span, if node.is_site { catalog.size } else { 0 })
 }
 
 // The same, whatever the node needs, if it can have any of the catalog's first `count` boosters.
@@ -22,16 +22,16 @@ pub spec fn site_cost(
   network: Network,
   catalog: [Booster],
   at: Int,
-  level: Int,
+  span: Span,
   count: Int,
 ) -> Int? {
   decreases (max(network.nodes.size - at, 0), 1, max(count, 0))
 
   if not 0 <= at < network.nodes.size { return none }
-  if not 0 < count <= catalog.size { return children_cost(network, catalog, at, level, at + 1) }
+  if not 0 < count <= catalog.size { return children_cost(network, catalog, at, span, at + 1) }
   least_of(
-    site_cost(network, catalog, at, level, count - 1),
-    booster_cost(network, catalog, at, level, catalog[count - 1]),
+    site_cost(network, catalog, at, span, count - 1),
+    booster_cost(network, catalog, at, span, catalog[count - 1]),
   )
 }
 
@@ -40,29 +40,29 @@ pub spec fn booster_cost(
   network: Network,
   catalog: [Booster],
   at: Int,
-  level: Int,
+  span: Span,
   booster: Booster,
 ) -> Int? {
   decreases (max(network.nodes.size - at, 0), 0, 0)
 
-  if not (0 <= at < network.nodes.size and is_within(level, booster.input)) { return none }
-  total_of(children_cost(network, catalog, at, boosted(booster, level), at + 1), booster.cost)
+  if not (0 <= at < network.nodes.size and lies_in(span, booster.input)) { return none }
+  total_of(children_cost(network, catalog, at, after_booster(booster, span), at + 1), booster.cost)
 }
 
-// The cost of the node's children from position `first` on, when this level leaves it.
+// The cost of the node's children from position `first` on, when this span leaves it.
 pub spec fn children_cost(
   network: Network,
   catalog: [Booster],
   at: Int,
-  level: Int,
+  span: Span,
   first: Int,
 ) -> Int? {
   decreases (max(network.nodes.size - first, 0), 3, 0)
 
   node = network.nodes.get(first) else return 0
-  later = children_cost(network, catalog, at, level, first + 1)
+  later = children_cost(network, catalog, at, span, first + 1)
   if node.parent != at { return later }
-  total_of(later, branch_cost(network, catalog, first, level - node.loss))
+  total_of(later, branch_cost(network, catalog, first, after_link(node, span)))
 }
 
 // The cost of a node and everything below it, once this choice is made there.
@@ -70,11 +70,11 @@ pub spec fn choice_cost(
   network: Network,
   catalog: [Booster],
   at: Int,
-  level: Int,
+  span: Span,
   choice: Size?,
 ) -> Int? {
   total_of(
-    children_cost(network, catalog, at, passed_on(catalog, choice, level), at + 1),
+    children_cost(network, catalog, at, passed_on(catalog, choice, span), at + 1),
     price_of(catalog, choice),
   )
 }
@@ -84,17 +84,17 @@ pub spec fn site_choice(
   network: Network,
   catalog: [Booster],
   at: Int,
-  level: Int,
+  span: Span,
   count: Int,
 ) -> Size? {
   decreases max(count, 0)
 
   if not 0 < count <= catalog.size { return none }
-  cost = booster_cost(network, catalog, at, level, catalog[count - 1])
-  if is_cheaper(cost, site_cost(network, catalog, at, level, count - 1)) {
+  cost = booster_cost(network, catalog, at, span, catalog[count - 1])
+  if is_cheaper(cost, site_cost(network, catalog, at, span, count - 1)) {
     Size.of(count - 1)
   } else {
-    site_choice(network, catalog, at, level, count - 1)
+    site_choice(network, catalog, at, span, count - 1)
   }
 }
 
@@ -106,9 +106,9 @@ pub spec fn follows_optimum(
   first: Int,
 ) -> Bool {
   every at in first..network.nodes.size {
-    level = level_at(network, catalog, placement, at)
-    choice_cost(network, catalog, at, level, choice_at(placement, at))
-      == branch_cost(network, catalog, at, level)
+    span = span_at(network, catalog, placement, at)
+    choice_cost(network, catalog, at, span, choice_at(placement, at))
+      == branch_cost(network, catalog, at, span)
   }
 }
 
@@ -117,22 +117,22 @@ pub spec fn is_first_choice(
   network: Network,
   catalog: [Booster],
   at: Int,
-  level: Int,
+  span: Span,
   choice: Size?,
 ) -> Bool {
   node = network.nodes.get(at) else return false
   every other: Size? {
-    if is_allowed(node, catalog, other, level) and rank_of(other) < rank_of(choice) {
-      choice_cost(network, catalog, at, level, other)
-        != choice_cost(network, catalog, at, level, choice)
+    if is_allowed(node, catalog, other, span) and rank_of(other) < rank_of(choice) {
+      choice_cost(network, catalog, at, span, other)
+        != choice_cost(network, catalog, at, span, choice)
     }
   }
 }
 
 pub spec fn makes_first_choices(network: Network, catalog: [Booster], placement: [Size?]) -> Bool {
   every at in 0..network.nodes.size {
-    level = level_at(network, catalog, placement, at)
-    is_first_choice(network, catalog, at, level, choice_at(placement, at))
+    span = span_at(network, catalog, placement, at)
+    is_first_choice(network, catalog, at, span, choice_at(placement, at))
   }
 }
 
@@ -141,29 +141,29 @@ pub proof fn site_choice_is_first(
   network: Network,
   catalog: [Booster],
   at: Int,
-  level: Int,
+  span: Span,
   count: Size,
 ) {
   require 0 <= at < network.nodes.size, count <= catalog.size
   require count == 0 or network.nodes[at].is_site
   decreases count
 
-  spec choice = site_choice(network, catalog, at, level, count)
-  claim is_allowed(network.nodes[at], catalog, choice, level)
-  claim choice_cost(network, catalog, at, level, choice)
-    == site_cost(network, catalog, at, level, count)
-  claim is_first_choice(network, catalog, at, level, choice)
+  spec choice = site_choice(network, catalog, at, span, count)
+  claim is_allowed(network.nodes[at], catalog, choice, span)
+  claim choice_cost(network, catalog, at, span, choice)
+    == site_cost(network, catalog, at, span, count)
+  claim is_first_choice(network, catalog, at, span, choice)
 
   if count > 0 {
-    site_choice_is_first(network, catalog, at, level, count - 1)
+    site_choice_is_first(network, catalog, at, span, count - 1)
     prove every other: Size? {
       if rank_of(other) < count
-          and is_allowed(network.nodes[at], catalog, other, level)
-          and choice_cost(network, catalog, at, level, other) is some(cost) {
-        site_cost(network, catalog, at, level, count - 1) is some(lowest) and lowest <= cost
+          and is_allowed(network.nodes[at], catalog, other, span)
+          and choice_cost(network, catalog, at, span, other) is some(cost) {
+        site_cost(network, catalog, at, span, count - 1) is some(lowest) and lowest <= cost
       }
     } by {
-      site_cost_is_lowest(network, catalog, at, level, other, count - 1)
+      site_cost_is_lowest(network, catalog, at, span, other, count - 1)
     }
   }
 }
@@ -171,12 +171,12 @@ pub proof fn site_choice_is_first(
 // No valid placement costs less than the recurrence says, and just those that follow it cost that.
 pub proof fn optimum_is_lowest(network: Network, catalog: [Booster], placement: [Size?]) {
   require is_valid(network, catalog, placement)
-  claim branch_cost(network, catalog, 0, network.source_level) is some(lowest)
+  claim branch_cost(network, catalog, 0, source_span(network)) is some(lowest)
     and lowest <= cost_of(catalog, placement)
     and follows_optimum(network, catalog, placement, 0) == (lowest == cost_of(catalog, placement))
 
   cut_is_lowest(network, catalog, placement, 1)
-  no_choice_is_cheaper(network, catalog, 0, network.source_level, placement[0])
+  no_choice_is_cheaper(network, catalog, 0, source_span(network), placement[0])
 }
 
 // The cost of the branches that start at position `first` or later, and hang from one of the first
@@ -192,7 +192,7 @@ spec fn cut_cost(
 
   if count <= 0 { return 0 }
   at = count - 1
-  leaving = passed_on(catalog, choice_at(placement, at), level_at(network, catalog, placement, at))
+  leaving = passed_on(catalog, choice_at(placement, at), span_at(network, catalog, placement, at))
   total_of(
     cut_cost(network, catalog, placement, at, first),
     children_cost(network, catalog, at, leaving, first),
@@ -218,7 +218,7 @@ proof fn cut_is_lowest(network: Network, catalog: [Booster], placement: [Size?],
       network,
       catalog,
       at,
-      level_at(network, catalog, placement, at),
+      span_at(network, catalog, placement, at),
       placement[at],
     )
   }
@@ -239,7 +239,7 @@ proof fn cut_gains_a_branch(
   decreases count
 
   spec later = cut_cost(network, catalog, placement, count, first + 1)
-  spec branch = branch_cost(network, catalog, first, level_at(network, catalog, placement, first))
+  spec branch = branch_cost(network, catalog, first, span_at(network, catalog, placement, first))
   claim cut_cost(network, catalog, placement, count, first)
     == if network.nodes[first].parent < count { total_of(later, branch) } else { later }
 
@@ -252,21 +252,21 @@ proof fn no_choice_is_cheaper(
   network: Network,
   catalog: [Booster],
   at: Int,
-  level: Int,
+  span: Span,
   choice: Size?,
 ) {
   require 0 <= at < network.nodes.size
-  require is_satisfied(network.nodes[at], level),
-    is_allowed(network.nodes[at], catalog, choice, level)
-  claim if choice_cost(network, catalog, at, level, choice) is some(cost) {
-    branch_cost(network, catalog, at, level) is some(lowest) and lowest <= cost
+  require is_satisfied(network.nodes[at], span),
+    is_allowed(network.nodes[at], catalog, choice, span)
+  claim if choice_cost(network, catalog, at, span, choice) is some(cost) {
+    branch_cost(network, catalog, at, span) is some(lowest) and lowest <= cost
   }
 
   site_cost_is_lowest(
     network,
     catalog,
     at,
-    level,
+    span,
     choice,
     if network.nodes[at].is_site { catalog.size } else { 0 },
   )
@@ -276,19 +276,19 @@ proof fn site_cost_is_lowest(
   network: Network,
   catalog: [Booster],
   at: Int,
-  level: Int,
+  span: Span,
   choice: Size?,
   count: Int,
 ) {
   require 0 <= at < network.nodes.size, 0 <= count <= catalog.size
-  require if choice is some(chosen) { chosen < count and is_within(level, catalog[chosen].input) }
+  require if choice is some(chosen) { chosen < count and lies_in(span, catalog[chosen].input) }
   decreases count
-  claim if choice_cost(network, catalog, at, level, choice) is some(cost) {
-    site_cost(network, catalog, at, level, count) is some(lowest) and lowest <= cost
+  claim if choice_cost(network, catalog, at, span, choice) is some(cost) {
+    site_cost(network, catalog, at, span, count) is some(lowest) and lowest <= cost
   }
 
   if count > 0 and not (choice is some(chosen) and chosen == count - 1) {
-    site_cost_is_lowest(network, catalog, at, level, choice, count - 1)
+    site_cost_is_lowest(network, catalog, at, span, choice, count - 1)
   }
 }
 
@@ -304,11 +304,11 @@ pub proof fn served_branch_has_a_cost(
   require serves_branch(network, catalog, placement, top), is_in_branch(network, at, top)
   decreases (network.nodes.size - at, 0)
 
-  spec level = level_at(network, catalog, placement, at)
-  claim branch_cost(network, catalog, at, level) is not none
+  spec span = span_at(network, catalog, placement, at)
+  claim branch_cost(network, catalog, at, span) is not none
 
   served_children_have_a_cost(network, catalog, placement, top, at, at + 1)
-  no_choice_is_cheaper(network, catalog, at, level, placement[at])
+  no_choice_is_cheaper(network, catalog, at, span, placement[at])
 }
 
 proof fn served_children_have_a_cost(
@@ -324,7 +324,7 @@ proof fn served_children_have_a_cost(
   decreases (network.nodes.size - first, 1)
 
   spec leaving =
-    passed_on(catalog, choice_at(placement, at), level_at(network, catalog, placement, at))
+    passed_on(catalog, choice_at(placement, at), span_at(network, catalog, placement, at))
   claim children_cost(network, catalog, at, leaving, first) is not none
 
   if first < network.nodes.size {
@@ -340,13 +340,13 @@ pub proof fn child_has_a_cost(
   network: Network,
   catalog: [Booster],
   child: Int,
-  level: Int,
+  span: Span,
   first: Int,
 ) {
   require 0 <= first <= child < network.nodes.size
-  require children_cost(network, catalog, network.nodes[child].parent, level, first) is not none
+  require children_cost(network, catalog, network.nodes[child].parent, span, first) is not none
   decreases child - first
-  claim branch_cost(network, catalog, child, level - network.nodes[child].loss) is not none
+  claim branch_cost(network, catalog, child, after_link(network.nodes[child], span)) is not none
 
-  if first < child { child_has_a_cost(network, catalog, child, level, first + 1) }
+  if first < child { child_has_a_cost(network, catalog, child, span, first + 1) }
 }

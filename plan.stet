@@ -2,7 +2,7 @@
 
 import ./bounds { bounds_at, is_same }
 import ./network { Booster, Network, Range }
-import ./rules { is_legal, is_within, level_at, passed_on, serves_branch }
+import ./rules { is_legal, lies_in, passed_on, serves_branch, single, span_at }
 
 // What happens at one node. `booster` is a position in the catalog, and `leaving` is the level
 // after it, which is the same as `arriving` if there's none.
@@ -36,8 +36,8 @@ pub spec fn placement_of(readings: [Reading]) -> [Size?] {
 pub spec fn is_exact(network: Network, catalog: [Booster], readings: [Reading]) -> Bool {
   readings.size == network.nodes.size and every at, reading in readings {
     reading.name == network.nodes[at].name
-      and reading.arriving == level_at(network, catalog, placement_of(readings), at)
-      and reading.leaving == passed_on(catalog, reading.booster, reading.arriving)
+      and single(reading.arriving) == span_at(network, catalog, placement_of(readings), at)
+      and single(reading.leaving) == passed_on(catalog, reading.booster, single(reading.arriving))
   }
 }
 
@@ -51,7 +51,7 @@ pub spec fn bears_out(
   top = network.find(unserved.branch) else return false
   not serves_branch(network, catalog, placement, top)
     and (not is_legal(network, catalog, placement)
-      or is_within(level_at(network, catalog, placement, top), unserved.reach))
+      or lies_in(span_at(network, catalog, placement, top), unserved.reach))
 }
 
 // Some placement serves the node's branch.

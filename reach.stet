@@ -8,7 +8,7 @@ import ./bounds {
 }
 import ./network { Booster, Network, Range }
 import ./rules {
-  boosted, has_modest_amounts, has_modest_levels, is_legal, is_within, level_at, passed_on,
+  boosted, has_modest_amounts, has_modest_levels, is_legal, is_within, lies_in, passed_on, span_at,
   tolerance_of,
 }
 
@@ -162,9 +162,9 @@ pub proof fn level_is_in_reach(
   require 0 <= at < network.nodes.size
   decreases at
 
-  spec level = level_at(network, catalog, placement, at)
-  claim is_within(level, reaches[at].arriving)
-  claim is_within(passed_on(catalog, placement[at], level), reaches[at].leaving)
+  spec span = span_at(network, catalog, placement, at)
+  claim lies_in(span, reaches[at].arriving)
+  claim lies_in(passed_on(catalog, placement[at], span), reaches[at].leaving)
 
   if at > 0 {
     level_is_in_reach(network, catalog, reaches, placement, network.nodes[at].parent)

@@ -5,12 +5,16 @@
 
 import ./network { Booster, Network, Node, Range }
 
+// All the levels that can be at one point under one placement: from `low` up to `low + spread`.
+pub spec data Span { low: Int, spread: Int }
+
 pub spec fn is_within(level: Int, range: Range) -> Bool { range.low <= level <= range.high }
 
-// Every level from `level` up to `level + spread` is in the range.
-pub spec fn is_span_within(level: Int, spread: Int, range: Range) -> Bool {
-  range.low <= level and level + spread <= range.high
+pub spec fn lies_in(span: Span, range: Range) -> Bool {
+  range.low <= span.low and span.low + span.spread <= range.high
 }
+
+pub spec fn single(level: Int) -> Span { Span { low: level, spread: 0 } }
 
 // How much more than its effect's number a model may add or set.
 pub spec fn tolerance_of(booster: Booster) -> Int {
@@ -28,24 +32,39 @@ pub spec fn boosted(booster: Booster, level: Int) -> Int {
   }
 }
 
-// The level that leaves a node, given the one that arrives.
-pub spec fn passed_on(catalog: [Booster], choice: Size?, level: Int) -> Int {
-  if choice is some(at) and at < catalog.size { boosted(catalog[at], level) } else { level }
+// A model that sets a level forgets the spread that it receives.
+pub spec fn after_booster(booster: Booster, span: Span) -> Span {
+  kept = if booster.effect is :adds(_) { span.spread } else { 0 }
+  Span { low: boosted(booster, span.low), spread: kept + tolerance_of(booster) }
+}
+
+pub spec fn after_link(node: Node, span: Span) -> Span {
+  Span { low: span.low - node.highest_loss, spread: span.spread + node.highest_loss - node.loss }
+}
+
+pub spec fn source_span(network: Network) -> Span {
+  Span { low: network.source_level, spread: network.highest_source_level - network.source_level }
+}
+
+// The levels that leave a node, given those that arrive.
+pub spec fn passed_on(catalog: [Booster], choice: Size?, span: Span) -> Span {
+  if choice is some(at) and at < catalog.size { after_booster(catalog[at], span) } else { span }
 }
 
 pub spec fn price_of(catalog: [Booster], choice: Size?) -> Int {
   if choice is some(at) and at < catalog.size { catalog[at].cost } else { 0 }
 }
 
-// A booster is from the catalog, stands at a permitted site and receives a level that it works at.
-pub spec fn is_allowed(node: Node, catalog: [Booster], choice: Size?, level: Int) -> Bool {
+// A booster is from the catalog, stands at a permitted site and only receives levels that it works
+// at.
+pub spec fn is_allowed(node: Node, catalog: [Booster], choice: Size?, span: Span) -> Bool {
   at = choice else return true
-  node.is_site and at < catalog.size and is_within(level, catalog[at].input)
+  node.is_site and at < catalog.size and lies_in(span, catalog[at].input)
 }
 
-pub spec fn is_satisfied(node: Node, level: Int) -> Bool {
+pub spec fn is_satisfied(node: Node, span: Span) -> Bool {
   needs = node.needs else return true
-  is_within(level, needs)
+  lies_in(span, needs)
 }
 
 // Far larger than any real network, and still small enough that no level is too large.
@@ -71,14 +90,20 @@ pub spec fn choice_at(placement: [Size?], at: Int) -> Size? {
   if 0 <= at < placement.size { placement[at] } else { none }
 }
 
-// The level that arrives at a node, worked out from the source.
-pub spec fn level_at(network: Network, catalog: [Booster], placement: [Size?], at: Int) -> Int {
+// The levels that arrive at a node, worked out from the source.
+pub spec fn span_at(network: Network, catalog: [Booster], placement: [Size?], at: Int) -> Span {
   decreases max(at, 0)
+  claim result.spread >= 0
 
-  if not 0 < at < network.nodes.size { return network.source_level }
+  if not 0 < at < network.nodes.size { return source_span(network) }
   node = network.nodes[at]
-  upstream = level_at(network, catalog, placement, node.parent)
-  passed_on(catalog, choice_at(placement, node.parent), upstream) - node.loss
+  upstream = span_at(network, catalog, placement, node.parent)
+  after_link(node, passed_on(catalog, choice_at(placement, node.parent), upstream))
+}
+
+// The levels that leave it.
+pub spec fn span_after(network: Network, catalog: [Booster], placement: [Size?], at: Int) -> Span {
+  passed_on(catalog, choice_at(placement, at), span_at(network, catalog, placement, at))
 }
 
 pub spec fn cost_of(catalog: [Booster], placement: [Size?]) -> Int {
@@ -88,14 +113,14 @@ pub spec fn cost_of(catalog: [Booster], placement: [Size?]) -> Int {
 // Every booster is allowed where it stands, whatever the endpoints get.
 pub spec fn is_legal(network: Network, catalog: [Booster], placement: [Size?]) -> Bool {
   placement.size == network.nodes.size and every at, node in network.nodes {
-    is_allowed(node, catalog, placement[at], level_at(network, catalog, placement, at))
+    is_allowed(node, catalog, placement[at], span_at(network, catalog, placement, at))
   }
 }
 
 // Every booster is allowed where it stands, and every endpoint gets what it needs.
 pub spec fn is_valid(network: Network, catalog: [Booster], placement: [Size?]) -> Bool {
   is_legal(network, catalog, placement) and every at, node in network.nodes {
-    is_satisfied(node, level_at(network, catalog, placement, at))
+    is_satisfied(node, span_at(network, catalog, placement, at))
   }
 }
 
@@ -104,7 +129,7 @@ pub spec fn rank_of(choice: Size?) -> Int {
   if choice is some(at) { at + 1 } else { 0 }
 }
 
-// Wherever the two placements bring a node the same level, the rival's choice doesn't come first.
+// Wherever the two placements bring a node the same span, the rival's choice doesn't come first.
 pub spec fn wins_ties(
   network: Network,
   catalog: [Booster],
@@ -112,7 +137,7 @@ pub spec fn wins_ties(
   rival: [Size?],
 ) -> Bool {
   every at in 0..network.nodes.size {
-    if level_at(network, catalog, placement, at) == level_at(network, catalog, rival, at) {
+    if span_at(network, catalog, placement, at) == span_at(network, catalog, rival, at) {
       rank_of(choice_at(placement, at)) <= rank_of(choice_at(rival, at))
     }
   }
@@ -135,29 +160,29 @@ pub spec fn serves_branch(
 ) -> Bool {
   is_legal(network, catalog, placement) and every at, node in network.nodes {
     if is_in_branch(network, at, top) {
-      is_satisfied(node, level_at(network, catalog, placement, at))
+      is_satisfied(node, span_at(network, catalog, placement, at))
     }
   }
 }
 
-// Cut off from the rest and fed this level, the branch has a placement that serves its endpoints.
-pub spec fn can_serve(network: Network, catalog: [Booster], top: Int, level: Int) -> Bool {
+// Cut off from the rest and fed this span, the branch has a placement that serves its endpoints.
+pub spec fn can_serve(network: Network, catalog: [Booster], top: Int, span: Span) -> Bool {
   decreases (max(network.nodes.size - top, 0), 1)
 
   node = network.nodes.get(top) else return false
   can_boost = node.is_site and any booster in catalog {
-    is_within(level, booster.input) and can_feed(network, catalog, top, boosted(booster, level))
+    lies_in(span, booster.input) and can_feed(network, catalog, top, after_booster(booster, span))
   }
 
-  is_satisfied(node, level) and (can_feed(network, catalog, top, level) or can_boost)
+  is_satisfied(node, span) and (can_feed(network, catalog, top, span) or can_boost)
 }
 
-// If this level leaves the node, each of its children's branches can be served.
-pub spec fn can_feed(network: Network, catalog: [Booster], at: Int, level: Int) -> Bool {
+// If this span leaves the node, each of its children's branches can be served.
+pub spec fn can_feed(network: Network, catalog: [Booster], at: Int, span: Span) -> Bool {
   decreases (max(network.nodes.size - at, 0), 0)
 
   every child in max(at + 1, 0)..network.nodes.size {
     node = network.nodes[child]
-    node.parent != at or can_serve(network, catalog, child, level - node.loss)
+    node.parent != at or can_serve(network, catalog, child, after_link(node, span))
   }
 }

@@ -3,8 +3,8 @@
 
 import ./levels { Levels }
 import ./network { Booster, Network, Range }
-import ./reach { Reach, covers, is_reach, is_reach_at }
-import ./rules { boosted, can_feed, can_serve, is_satisfied, is_within }
+import ./reach { Reach, covers, is_reach }
+import ./rules { boosted, can_feed, can_serve, is_within, single }
 
 // `hopeless` is the last node whose branch no level within its bounds could serve, or else the
 // source. From there on, each node has all the levels within its bounds that serve its branch. No
@@ -24,7 +24,7 @@ pub spec fn is_serving(
   is_whole: Bool,
 ) -> Bool {
   every level: Int {
-    serves = is_within(level, reach.arriving) and can_serve(network, catalog, at, level)
+    serves = is_within(level, reach.arriving) and can_serve(network, catalog, at, single(level))
     if levels.has(level) { serves } else { not (is_whole and serves) }
   }
 }
@@ -54,7 +54,7 @@ spec fn can_feed_from(
 ) -> Bool {
   every child in max(first, 0)..network.nodes.size {
     node = network.nodes[child]
-    node.parent != at or can_serve(network, catalog, child, level - node.loss)
+    node.parent != at or can_serve(network, catalog, child, single(level - node.loss))
   }
 }
 
@@ -113,7 +113,8 @@ fn serve_node(
   node = network.nodes[at]
   accepted = reach.arriving.overlap(node.needs else reach.arriving) else return Levels.empty()
   prove every level: Int {
-    can_feed_from(network, catalog, at, at + 1, level) == can_feed(network, catalog, at, level)
+    can_feed_from(network, catalog, at, at + 1, level)
+      == can_feed(network, catalog, at, single(level))
   }
 
   var levels = feeding.through(accepted, 0)

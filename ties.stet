@@ -3,7 +3,7 @@
 
 import ./network { Booster, Network }
 import ./optimum { follows_optimum, makes_first_choices, optimum_is_lowest }
-import ./rules { cost_of, is_valid, level_at, wins_ties }
+import ./rules { cost_of, is_valid, wins_ties }
 
 // A rival that's as cheap makes a best choice at each node too, and none comes before the first.
 pub proof fn first_choices_win(

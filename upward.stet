@@ -11,7 +11,7 @@ import ./optimum {
 }
 import ./plan { is_servable }
 import ./reach { Reach, covers, is_reach, is_reach_at, level_is_in_reach }
-import ./rules { is_satisfied, is_within, serves_branch }
+import ./rules { is_satisfied, is_within, serves_branch, single }
 import ./tally { Tally, weight_of }
 
 // At these levels, the tally has the cost of the node's children from position `first` on.
@@ -26,7 +26,7 @@ spec fn has_children(
   every level: Int {
     tally.weight(level) <= budget_below(network, catalog, at, first)
       and (not is_within(level, levels)
-        or tally.cost(level) == children_cost(network, catalog, at, level, first))
+        or tally.cost(level) == children_cost(network, catalog, at, single(level), first))
   }
 }
 
@@ -40,9 +40,14 @@ pub spec fn has_choices(
 ) -> Bool {
   node = network.nodes.get(at) else return false
   every level: Int {
-    if is_within(level, levels) and is_satisfied(node, level) {
-      choices.choice(level)
-        == site_choice(network, catalog, at, level, if node.is_site { catalog.size } else { 0 })
+    if is_within(level, levels) and is_satisfied(node, single(level)) {
+      choices.choice(level) == site_choice(
+        network,
+        catalog,
+        at,
+        single(level),
+        if node.is_site { catalog.size } else { 0 },
+      )
     }
   }
 }
@@ -56,7 +61,7 @@ pub spec fn is_solved(
 ) -> Bool {
   is_reach(network, catalog, reaches)
     and choices.size == reaches.size
-    and branch_cost(network, catalog, 0, network.source_level) is not none
+    and branch_cost(network, catalog, 0, single(network.source_level)) is not none
     and every at in 0..choices.size {
       has_choices(network, catalog, at, reaches[at].arriving, choices[at])
     }
@@ -89,7 +94,7 @@ pub fn carry_up(network: Network, catalog: [Booster], reaches: [Reach]) -> List<
       has_choices(network, catalog, later, reaches[later].arriving, choices[later])
     }
 
-    invariant at > 0 or branch_cost(network, catalog, 0, network.source_level) is not none
+    invariant at > 0 or branch_cost(network, catalog, 0, single(network.source_level)) is not none
 
     children = below.pop() else panic("there's a tally for each node still to come")
     (branch, chosen) =
@@ -117,7 +122,7 @@ pub fn carry_up(network: Network, catalog: [Booster], reaches: [Reach]) -> List<
           <= budget_below(network, catalog, node.parent, at)
           <= Int.max_value()
       } by {
-        child_is_in_budget(network, catalog, at, level - node.loss)
+        child_is_in_budget(network, catalog, at, single(level - node.loss))
       }
 
       below[node.parent].add(linked)
@@ -139,7 +144,7 @@ fn solve_node(
   proved require at < network.nodes.size and covers(reach, network.nodes[at].is_site, catalog)
   proved require every level: Int {
     if is_within(level, reach.leaving) {
-      below.cost(level) == children_cost(network, catalog, at, level, at + 1)
+      below.cost(level) == children_cost(network, catalog, at, single(level), at + 1)
     }
   }
 
@@ -148,7 +153,7 @@ fn solve_node(
   claim every level: Int {
     result.0.cost(level)
       == if is_within(level, reach.arriving) {
-        branch_cost(network, catalog, at, level)
+        branch_cost(network, catalog, at, single(level))
       } else {
         none
       }
@@ -167,7 +172,7 @@ fn solve_node(
     invariant every level: Int {
       best.cost(level)
         == if is_within(level, accepted) {
-          site_cost(network, catalog, at, level, count)
+          site_cost(network, catalog, at, single(level), count)
         } else {
           none
         }
@@ -176,7 +181,7 @@ fn solve_node(
     // The choices keep in step with the costs.
     invariant every level: Int {
       if is_within(level, accepted) {
-        choices.choice(level) == site_choice(network, catalog, at, level, count)
+        choices.choice(level) == site_choice(network, catalog, at, single(level), count)
       }
     }
 
@@ -184,7 +189,7 @@ fn solve_node(
     prove every level: Int {
       if is_within(level, reach.leaving) { fits(total_of(below.cost(level), booster.cost)) }
     } by {
-      children_cost_fits(network, catalog, at, level, at + 1)
+      children_cost_fits(network, catalog, at, single(level), at + 1)
     }
 
     boosted = match booster.effect {
@@ -195,7 +200,7 @@ fn solve_node(
     prove every level: Int {
       boosted.cost(level)
         == if is_within(level, accepted) {
-          booster_cost(network, catalog, at, level, booster)
+          booster_cost(network, catalog, at, single(level), booster)
         } else {
           none
         }
