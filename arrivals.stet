@@ -1,19 +1,15 @@
 // The recurrence that fault.stet works out, and the proof that some placement serves a branch just
 // when a span that serves it can arrive there. None of this is ever run.
 
-import ./network { Booster, Network, Node }
+import ./network { Booster, Network }
 import ./optimum { served_branch_has_a_cost }
 import ./plan { is_servable }
 import ./reach { Reach, is_reach, level_is_in_reach }
 import ./rules {
-  Span, after_booster, can_feed, can_serve, is_allowed, is_in_branch, is_legal, is_satisfied,
-  lies_in, passed_on, serves_branch, source_span, span_after, span_at,
+  Span, after_booster, before_link, can_feed, can_serve, is_allowed, is_in_branch, is_legal,
+  is_satisfied, lies_in, passed_on, serves_branch, source_span, span_after, span_at,
 }
 import ./servable { servable_has_a_cost }
-
-pub spec fn before_link(node: Node, span: Span) -> Span {
-  Span { low: span.low + node.highest_loss, spread: span.spread - (node.highest_loss - node.loss) }
-}
 
 // Some choice of boosters above the node brings it this span, whatever the endpoints need.
 pub spec fn can_arrive(network: Network, catalog: [Booster], at: Int, span: Span) -> Bool {

@@ -78,6 +78,12 @@ pub fn Booster.output(self, level: Int) -> Int {
   }
 }
 
+// How far the highest level that can come out is above the lowest, given the same for the input.
+internal fn Booster.output_spread(self, spread: Int) -> Int {
+  amounts = @amounts()
+  (amounts.high - amounts.low) + if @effect is :adds(_) { spread } else { 0 }
+}
+
 // `parent` is a position in the network's nodes. The link from there loses at least `loss`, and at
 // most `highest_loss`. The source has no link, and all three are 0 for it.
 pub data Node {
@@ -199,4 +205,11 @@ pub fn Network.find(self, name: Str) -> Size? {
   }
 
   @positions.get(name)
+}
+
+// The source's level, a loss or a model's amount has more than one value.
+pub fn varies(network: Network, catalog: [Booster]) -> Bool {
+  network.source_level < network.highest_source_level
+    or network.nodes.any(node => node.loss < node.highest_loss)
+    or catalog.any(booster => booster.amounts().low < booster.amounts().high)
 }

@@ -42,6 +42,10 @@ pub spec fn after_link(node: Node, span: Span) -> Span {
   Span { low: span.low - node.highest_loss, spread: span.spread + node.highest_loss - node.loss }
 }
 
+pub spec fn before_link(node: Node, span: Span) -> Span {
+  Span { low: span.low + node.highest_loss, spread: span.spread - (node.highest_loss - node.loss) }
+}
+
 pub spec fn source_span(network: Network) -> Span {
   Span { low: network.source_level, spread: network.highest_source_level - network.source_level }
 }
@@ -65,6 +69,13 @@ pub spec fn is_allowed(node: Node, catalog: [Booster], choice: Size?, span: Span
 pub spec fn is_satisfied(node: Node, span: Span) -> Bool {
   needs = node.needs else return true
   lies_in(span, needs)
+}
+
+// Neither the source's level, nor any loss, nor any model's amount has more than one value.
+pub spec fn is_steady(network: Network, catalog: [Booster]) -> Bool {
+  network.source_level == network.highest_source_level
+    and (every node in network.nodes { node.loss == node.highest_loss })
+    and (every booster in catalog { tolerance_of(booster) == 0 })
 }
 
 // Far larger than any real network, and still small enough that no level is too large.
