@@ -11,6 +11,7 @@ import ./optimum { optimum_is_lowest }
 import ./plan { bears_out, is_exact, names_the_last, placement_of }
 import ./reach { reaches_of }
 import ./rules { cost_of, has_modest_costs, has_modest_levels, is_valid, wins_ties }
+import ./spreads { spreads_of }
 import ./ties { booster_is_needed, first_choices_win }
 import ./upward { carry_up }
 
@@ -21,6 +22,7 @@ pub type Range = network.Range
 pub type Booster = network.Booster
 pub type Effect = network.Effect
 pub type Cost = network.Cost
+pub type Spread = reach.Spread
 pub type Plan = plan.Plan
 pub type Reading = plan.Reading
 pub type Unserved = plan.Unserved
@@ -104,8 +106,10 @@ pub fn place(network: Network, catalog: [Booster]) -> Plan
   if catalog.any(booster => booster.cost.checked_mul(sites) is none) { fail CostTooLarge {} }
 
   reaches = reaches_of(network, catalog)
-  choices = carry_up(network, catalog, reaches) else fail find_fault(network, catalog, reaches)
-  plan = trace_down(network, catalog, proof_only(reaches), choices)
+  spreads = spreads_of(network, catalog, reaches)
+  choices =
+    carry_up(network, catalog, reaches, spreads) else fail find_fault(network, catalog, reaches)
+  plan = trace_down(network, catalog, proof_only(reaches), proof_only(spreads), choices)
 
   // The plan costs just what the recurrence says.
   proof optimum_is_lowest(network, catalog, placement_of(plan.readings))

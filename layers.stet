@@ -15,7 +15,7 @@ data Layer { spread: Spread, frontier: Frontier }
 // A span whose spread has no layer is free if it's within `bare`, and otherwise can't be served.
 pub type Layers { layers: List<Layer>, pub readonly bare: Range? }
   claim is_rising(@layers)
-  claim is_modest(@bare)
+  claim is_bounded(@bare)
 
 spec fn is_rising(layers: [Layer]) -> Bool {
   every j in 0..layers.size {
@@ -23,7 +23,7 @@ spec fn is_rising(layers: [Layer]) -> Bool {
   }
 }
 
-pub spec fn is_modest(bare: Range?) -> Bool {
+pub spec fn is_bounded(bare: Range?) -> Bool {
   if bare is some(levels) { -max_level <= levels.low and levels.high <= max_level } else { true }
 }
 
@@ -62,7 +62,7 @@ pub spec fn Layers.is_below(self, spread: Int) -> Bool {
 
 // Serves the spans within these levels for nothing, and no others. It has room for `count` layers.
 pub fn Layers.free(bare: Range?, count: Size = 0) -> Layers {
-  proved require is_modest(bare)
+  proved require is_bounded(bare)
   claim result.bare == bare and result.is_below(0)
   claim every level: Int, spread: Spread {
     result.cost(level, spread) == bare_cost(bare, level, spread)
@@ -86,11 +86,7 @@ pub fn Layers.add(edit self, added: Spread, take frontier: Frontier) {
 }
 
 // How many steps it has in all.
-pub fn Layers.size(self) -> Size {
-  var size: Size = 0
-  for layer in @layers { size += layer.frontier.size() }
-  size
-}
+pub fn Layers.size(self) -> i128 { @layers.sum(layer => i128(layer.frontier.size())) }
 
 pub fn Layers.serves_nothing(self) -> Bool {
   claim if result {
@@ -189,7 +185,7 @@ fn Layers.position(self, spread: Spread) -> Size? {
 }
 
 fn bare_frontier(bare: Range?, spread: Spread) -> Frontier {
-  proved require is_modest(bare)
+  proved require is_bounded(bare)
   claim never panics
   claim every level: Int { result.cost(level) == bare_cost(bare, level, spread) }
 

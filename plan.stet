@@ -2,11 +2,42 @@
 
 import ./bounds { bounds_at, is_same }
 import ./network { Booster, Network, Range }
-import ./rules { is_legal, lies_in, passed_on, serves_branch, single, span_at }
+import ./reach { Spread }
+import ./rules { Span, is_legal, lies_in, passed_on, serves_branch, span_at }
 
 // What happens at one node. `booster` is a position in the catalog, and `leaving` is the level
-// after it, which is the same as `arriving` if there's none.
-pub data Reading { name: Text, arriving: Int, booster: Size?, leaving: Int }
+// after it, which is the same as `arriving` if there's none. If levels vary, those two are the
+// lowest, and each spread is how far the highest is above that.
+pub data Reading {
+  name: Text,
+  arriving: Int,
+  booster: Size?,
+  leaving: Int,
+  arriving_spread: Spread = 0,
+  leaving_spread: Spread = 0,
+}
+
+// From the lowest to the highest level that can arrive.
+pub fn Reading.arriving_range(self) -> Range {
+  claim result.low == @arriving and result.high == @arriving + @arriving_spread
+
+  Range.between(@arriving, @arriving + @arriving_spread)
+}
+
+// From the lowest to the highest level that can leave.
+pub fn Reading.leaving_range(self) -> Range {
+  claim result.low == @leaving and result.high == @leaving + @leaving_spread
+
+  Range.between(@leaving, @leaving + @leaving_spread)
+}
+
+pub spec fn span_in(reading: Reading) -> Span {
+  Span { low: reading.arriving, spread: reading.arriving_spread }
+}
+
+pub spec fn span_out(reading: Reading) -> Span {
+  Span { low: reading.leaving, spread: reading.leaving_spread }
+}
 
 // Has a reading for each of the network's nodes, in the same order.
 pub data Plan { cost: Int, readings: List<Reading> }
@@ -36,8 +67,8 @@ pub spec fn placement_of(readings: [Reading]) -> [Size?] {
 pub spec fn is_exact(network: Network, catalog: [Booster], readings: [Reading]) -> Bool {
   readings.size == network.nodes.size and every at, reading in readings {
     reading.name == network.nodes[at].name
-      and single(reading.arriving) == span_at(network, catalog, placement_of(readings), at)
-      and single(reading.leaving) == passed_on(catalog, reading.booster, single(reading.arriving))
+      and span_in(reading) == span_at(network, catalog, placement_of(readings), at)
+      and span_out(reading) == passed_on(catalog, reading.booster, span_in(reading))
   }
 }
 

@@ -283,8 +283,9 @@ test "so does one whose levels and costs are scaled up to the limits" (seed: u32
 test "extreme numbers give an answer or a refusal, and never a panic" (
   level: Int,
   links: [(Int, Range?); 3],
-  catalog: [Booster; 2],
+  models: [Booster; 2],
 ) {
+  catalog = models.map(booster => Booster { ..booster, up_to: none })
   var network = Network("0", level: level, is_site: true)
   for at, (loss, needs) in links {
     network.add("{at + 1}", from: "{at / 2}", loss: loss, needs: needs, is_site: true)

@@ -1,0 +1,87 @@
+// Networks whose levels, losses and amounts vary. The first tests are the owner's own cases.
+
+import boosters { Booster, Cost, Network, Plan, Range }
+
+fn from(low: Int, high: Int) -> Range { Range.between(low, high) }
+
+fn pump(cost: Cost, gain: Range, input: Range = Range.between(0, 100)) -> Booster {
+  Booster { name: "pump", cost, input, effect: :adds(gain.low), up_to: gain.high }
+}
+
+const plus_20 = Booster { name: "pump", cost: 10, input: Range.between(0, 100), effect: :adds(20) }
+
+fn placed(plan: Plan) -> List<(Text, Size)> {
+  plan.readings.filter_map(reading => (reading.name, try reading.booster))
+}
+
+fn tap_behind(loss: Range, needs: Range) -> Network {
+  var network = Network("head", level: 70, is_site: true)
+  network.add_varying("tap", from: "head", loss: loss, needs: needs)
+  network
+}
+
+test "a dearer model is used if the cheaper one would be too much at times" {
+  plan = boosters.place(tap_behind(from(10, 20), from(55, 75)), [plus_20, pump(15, from(10, 10))])
+  expect plan.cost == 15 and placed(plan) == [("head", 1)]
+  expect plan.readings[1].arriving_range() == from(60, 70) and plan.readings[1].arriving == 60
+}
+
+test "a model that sets a level passes on only its own spread" {
+  var network = Network.varying("head", level: from(60, 90))
+  network.add_varying("valve", from: "head", loss: from(-5, 10), is_site: true)
+  network.add_varying("tap", from: "valve", loss: from(2, 4), needs: from(55, 65))
+  valve = Booster { name: "valve", cost: 7, input: from(40, 100), effect: :sets(62), up_to: 64 }
+
+  plan = boosters.place(network, [valve])
+  expect plan.cost == 7 and placed(plan) == [("valve", 0)]
+  expect plan.readings[1].arriving_range() == from(50, 95)
+  expect plan.readings[1].leaving_range() == from(62, 64)
+  expect plan.readings[2].arriving_range() == from(58, 62)
+}
+
+test "a model only stands where it works at every level that can arrive" {
+  var network = Network("head", level: 70)
+  network.add_varying("loft", from: "head", loss: from(10, 25), is_site: true)
+  network.add("tap", from: "loft", loss: 10, needs: from(50, 80))
+  catalog = [pump(10, from(20, 20), from(50, 75)), pump(30, from(18, 22), from(40, 75))]
+
+  plan = boosters.place(network, catalog)
+  expect plan.cost == 30 and placed(plan) == [("loft", 1)]
+  expect plan.readings[1].arriving_range() == from(45, 60)
+  expect plan.readings[1].leaving_range() == from(63, 82)
+  expect plan.readings[2].arriving_range() == from(53, 72)
+}
+
+test "spreads add up along a line, and a tie leaves the earlier sites empty" {
+  var network = Network.varying("head", level: from(70, 72), is_site: true)
+  network.add_varying("a", from: "head", loss: from(8, 12), is_site: true)
+  network.add_varying("b", from: "a", loss: from(8, 12), is_site: true)
+  network.add_varying("tap", from: "b", loss: from(8, 12), needs: from(50, 70))
+
+  plan = boosters.place(network, [pump(10, from(19, 21))])
+  expect plan.cost == 10 and placed(plan) == [("b", 0)]
+  expect plan.readings.map(reading => reading.arriving_range())
+    == [from(70, 72), from(58, 64), from(46, 56), from(53, 69)]
+  expect plan.readings[2].leaving_range() == from(65, 77) and plan.readings[2].leaving == 65
+}
+
+test "a span that's too wide for every model can still serve an endpoint" {
+  plan = boosters.place(tap_behind(from(0, 500), from(-410, 90)), [plus_20])
+  expect plan.cost == 10 and plan.readings[1].arriving_range() == from(-410, 90)
+}
+
+test "levels may vary from one limit to the other" {
+  limit = 1_000_000_000_000_000_000
+  var network = Network.varying("head", level: from(-limit, limit), is_site: true)
+  network.add("tap", from: "head", loss: 0, needs: from(0, limit))
+  valve = Booster {
+    name: "valve",
+    cost: 7,
+    input: Range.at_most(limit),
+    effect: :sets(0),
+    up_to: limit,
+  }
+
+  expect boosters.place(network, [valve]).readings.map(reading => reading.arriving_range())
+    == [from(-limit, limit), from(0, limit)]
+}
