@@ -1,27 +1,42 @@
 // Finds the branch that a refusal names. This only runs once it's known that there's no plan.
 
 import ./arrivals {
-  arrival_is_in_reach, arrival_serves, can_arrive, can_leave, child_is_servable, is_listable,
-  served_level_arrives,
+  arrival_serves, can_arrive, can_leave, child_is_servable, is_listable, served_level_arrives,
 }
 import ./levels { Levels }
-import ./network { Booster, Network }
+import ./network { Booster, Network, Range }
 import ./plan { Unserved, bears_out, is_servable, names_the_last }
 import ./reach { Reach, are_bounds, is_reach, level_is_in_reach }
-import ./rules { is_legal, is_within, single, span_at }
+import ./rules { Span, is_legal, is_within, single, span_at }
 import ./serving { is_serving, serving_of }
 import ./supply { Supply }
 
+// The supply has only spans that can arrive, and for each that can, one that's no wider.
 spec fn is_arriving(network: Network, catalog: [Booster], at: Int, supply: Supply) -> Bool {
-  every level: Int {
-    supply.has(level) == can_arrive(network, catalog, at, single(level))
-  }
+  (every level: Int {
+    if supply.spread(level) is some(spread) {
+      can_arrive(network, catalog, at, Span { low: level, spread })
+    }
+  })
+    and every span: Span {
+      if can_arrive(network, catalog, at, span) {
+        supply.spread(span.low) is some(spread) and spread <= span.spread
+      }
+    }
 }
 
+// The same for the spans that leave the node.
 spec fn is_leaving(network: Network, catalog: [Booster], at: Int, supply: Supply) -> Bool {
-  every level: Int {
-    supply.has(level) == can_leave(network, catalog, at, single(level))
-  }
+  (every level: Int {
+    if supply.spread(level) is some(spread) {
+      can_leave(network, catalog, at, Span { low: level, spread })
+    }
+  })
+    and every span: Span {
+      if can_leave(network, catalog, at, span) {
+        supply.spread(span.low) is some(spread) and spread <= span.spread
+      }
+    }
 }
 
 // Names the last node added whose branch no placement serves.
@@ -80,7 +95,7 @@ fn last_unservable(network: Network, catalog: [Booster], reaches: [Reach]) -> Si
     }
 
     var supply = if at == 0 {
-      Supply.of(network.source_level)
+      Supply.of(reaches[0].arriving)
     } else {
       // If none were kept, then this branch doesn't matter, or is inside one that can be served.
       proof if is_servable(network, catalog, node.parent) {
@@ -101,7 +116,7 @@ fn last_unservable(network: Network, catalog: [Booster], reaches: [Reach]) -> Si
       serving.levels[at],
       at >= serving.hopeless,
     )
-    if supply.meets(serving.levels[at]) { continue }
+    if serving.levels[at].ranges.any(window => supply.has_any_in(window)) { continue }
     fault = max(fault, at)
     if last_child[at] is not none {
       leaving[at] = leaving_from(network, catalog, reaches, at, supply)
@@ -125,7 +140,7 @@ proof fn meeting_serves(
   require is_reach(network, catalog, reaches), 0 <= at < reaches.size
   require is_arriving(network, catalog, at, supply),
     is_serving(network, catalog, at, reaches[at], levels, is_whole)
-  claim if any level: Int { supply.has(level) and levels.has(level) } {
+  claim if any level: Int { supply.spread(level) is not none and levels.has(level) } {
     is_servable(network, catalog, at)
   } else {
     not (is_whole and is_servable(network, catalog, at))
@@ -133,7 +148,7 @@ proof fn meeting_serves(
 
   if is_servable(network, catalog, at) { served_level_arrives(network, catalog, reaches, at) }
   prove every level: Int {
-    if supply.has(level) and levels.has(level) { is_servable(network, catalog, at) }
+    if supply.spread(level) is not none and levels.has(level) { is_servable(network, catalog, at) }
   } by {
     arrival_serves(network, catalog, at, single(level))
   }
@@ -152,21 +167,8 @@ fn arriving_at(
   claim never panics
   claim is_arriving(network, catalog, at, result)
 
-  loss = network.nodes[at].loss
-  prove every level: Int {
-    if sent.has(level) { is_within(level - loss, reaches[at].arriving) }
-  } by {
-    arrival_is_in_reach(network, catalog, reaches, at, single(level - loss))
-  }
-
-  // Nothing that can arrive is too large for a supply to hold.
-  prove every level: Int {
-    if can_arrive(network, catalog, at, single(level)) { is_within(level, reaches[at].arriving) }
-  } by {
-    arrival_is_in_reach(network, catalog, reaches, at, single(level))
-  }
-
-  sent.after_link(loss)
+  node = network.nodes[at]
+  sent.after_link(Range.between(node.loss, node.highest_loss))
 }
 
 // Takes the levels that arrive at a node through any booster that it could have.
@@ -181,12 +183,6 @@ fn leaving_from(
   proved require is_arriving(network, catalog, at, supply)
   claim never panics
   claim is_leaving(network, catalog, at, result)
-
-  prove every level: Int {
-    if supply.has(level) { is_within(level, reaches[at].arriving) }
-  } by {
-    arrival_is_in_reach(network, catalog, reaches, at, single(level))
-  }
 
   if network.nodes[at].is_site { supply.boost(catalog, reaches[at]) }
   supply

@@ -7,7 +7,7 @@
 
 import ./frontier { Frontier, fits, total_of }
 import ./network { Range }
-import ./reach { Spread, max_level }
+import ./reach { Spread, is_bounded }
 import ./rules { Span, lies_in }
 
 data Layer { spread: Spread, frontier: Frontier }
@@ -21,10 +21,6 @@ spec fn is_rising(layers: [Layer]) -> Bool {
   every j in 0..layers.size {
     every i in 0..j { layers[i].spread < layers[j].spread }
   }
-}
-
-pub spec fn is_bounded(bare: Range?) -> Bool {
-  if bare is some(levels) { -max_level <= levels.low and levels.high <= max_level } else { true }
 }
 
 pub spec fn bare_cost(bare: Range?, level: Int, spread: Int) -> Int? {

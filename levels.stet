@@ -4,7 +4,7 @@
 import ./frontier { fits, is_in_any }
 import ./network { Range }
 
-pub type Levels { ranges: List<Range> }
+pub type Levels { pub readonly ranges: List<Range> }
   claim is_spaced(@ranges)
 
 // The ranges are in order, and there's a gap between any two.

@@ -18,6 +18,10 @@ pub const max_level = 1_000_000_000_000_000_000
 // How far the highest level that can be at some point is above the lowest, under one placement.
 pub type Spread = Int where 0 <= it <= 2 * max_level
 
+pub spec fn is_bounded(range: Range?) -> Bool {
+  if range is some(levels) { -max_level <= levels.low and levels.high <= max_level } else { true }
+}
+
 // The levels before and after a node's booster. Not every level inside them need be possible.
 pub data Reach { arriving: Range, leaving: Range }
 

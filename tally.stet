@@ -4,9 +4,9 @@
 // hub. So a tally keeps a few subtotals, and only adds together those of about the same size.
 
 import ./frontier { total_of }
-import ./layers { Layers, bare_cost, is_bounded }
+import ./layers { Layers, bare_cost }
 import ./network { Range }
-import ./reach { Spread }
+import ./reach { Spread, is_bounded }
 
 pub type Tally { parts: List<Layers> }
   // Each part is over twice the size of the next, so there are few. This is only for speed.
