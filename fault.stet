@@ -3,13 +3,13 @@
 import ./arrivals {
   arrival_serves, can_arrive, can_leave, child_is_servable, is_listable, served_level_arrives,
 }
-import ./levels { Levels }
 import ./network { Booster, Network, Range }
 import ./plan { Unserved, bears_out, is_servable, names_the_last }
 import ./reach { Reach, are_bounds, is_reach, level_is_in_reach }
 import ./rules { Span, is_legal, is_within, single, span_at }
 import ./serving { is_serving, serving_of }
 import ./supply { Supply }
+import ./windows { Windows }
 
 // The supply has only spans that can arrive, and for each that can, one that's no wider.
 spec fn is_arriving(network: Network, catalog: [Booster], at: Int, supply: Supply) -> Bool {
@@ -113,10 +113,10 @@ fn last_unservable(network: Network, catalog: [Booster], reaches: [Reach]) -> Si
       reaches,
       at,
       supply,
-      serving.levels[at],
+      serving.windows[at],
       at >= serving.hopeless,
     )
-    if serving.levels[at].ranges.any(window => supply.has_any_in(window)) { continue }
+    if serving.windows[at].ranges.any(window => supply.has_any_in(window)) { continue }
     fault = max(fault, at)
     if last_child[at] is not none {
       leaving[at] = leaving_from(network, catalog, reaches, at, supply)
@@ -133,14 +133,16 @@ proof fn meeting_serves(
   reaches: [Reach],
   at: Int,
   supply: Supply,
-  levels: Levels,
+  windows: Windows,
   is_whole: Bool,
 ) {
   require is_listable(catalog)
   require is_reach(network, catalog, reaches), 0 <= at < reaches.size
   require is_arriving(network, catalog, at, supply),
-    is_serving(network, catalog, at, reaches[at], levels, is_whole)
-  claim if any level: Int { supply.spread(level) is not none and levels.has(level) } {
+    is_serving(network, catalog, at, reaches[at], windows, is_whole)
+  claim if any level: Int {
+    supply.spread(level) is not none and windows.has(single(level))
+  } {
     is_servable(network, catalog, at)
   } else {
     not (is_whole and is_servable(network, catalog, at))
@@ -148,7 +150,9 @@ proof fn meeting_serves(
 
   if is_servable(network, catalog, at) { served_level_arrives(network, catalog, reaches, at) }
   prove every level: Int {
-    if supply.spread(level) is not none and levels.has(level) { is_servable(network, catalog, at) }
+    if supply.spread(level) is not none and windows.has(single(level)) {
+      is_servable(network, catalog, at)
+    }
   } by {
     arrival_serves(network, catalog, at, single(level))
   }

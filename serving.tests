@@ -1,9 +1,12 @@
 import ./reach { reaches_of }
 
-fn levels_of(ranges: [(Int, Int)]) -> Levels {
-  var levels = Levels.empty()
-  for (low, high) in ranges { levels = levels.union(Levels.of(Range.between(low, high))) }
-  levels
+fn windows_of(ranges: [(Int, Int)]) -> Windows {
+  var windows = Windows.empty()
+  for (low, high) in ranges {
+    windows = windows.union(Windows.of(Range.between(low, high)), can_vary: true)
+  }
+
+  windows
 }
 
 test "a branch is served at the levels that suit it as they are, or after a booster" {
@@ -20,6 +23,22 @@ test "a branch is served at the levels that suit it as they are, or after a boos
   // A branch that nothing serves doesn't stop the others from being worked out.
   serving = serving_of(network, catalog, reaches_of(network, catalog))
   expect serving.hopeless == 3
-  expect serving.levels
-    == [Levels.empty(), levels_of([(70, 73), (75, 90)]), levels_of([(60, 77)]), Levels.empty()]
+  expect serving.windows
+    == [Windows.empty(), windows_of([(70, 73), (75, 90)]), windows_of([(60, 77)]), Windows.empty()]
+}
+
+test "if anything varies, each way to serve a branch keeps its own window" {
+  pump = Booster {
+    name: "pump",
+    cost: 1,
+    input: Range.between(0, 100),
+    effect: :adds(9),
+    up_to: 11,
+  }
+
+  var network = Network.varying("head", level: Range.between(0, 100), is_site: true)
+  network.add_varying("tap", from: "head", loss: Range.between(5, 10), needs: Range.between(50, 70))
+
+  serving = serving_of(network, [pump], reaches_of(network, [pump]))
+  expect serving.windows == [windows_of([(51, 64), (60, 75)]), windows_of([(50, 70)])]
 }
