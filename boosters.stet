@@ -10,7 +10,7 @@ import ./network
 import ./optimum { optimum_is_lowest }
 import ./plan { bears_out, is_exact, names_the_last, placement_of }
 import ./reach { reaches_of }
-import ./rules { cost_of, has_modest_costs, has_modest_levels, is_valid, wins_ties }
+import ./rules { cost_of, has_modest_costs, has_modest_levels, is_steady, is_valid, wins_ties }
 import ./spreads { spreads_of }
 import ./ties { booster_is_needed, first_choices_win }
 import ./upward { carry_up }
@@ -81,6 +81,9 @@ pub fn place(network: Network, catalog: [Booster]) -> Plan
 
   // Some placement serves the branch at each later node, and `reach` is the named node's bounds.
   claim if fails Unserved(unserved) { names_the_last(network, catalog, unserved) }
+
+  // Its message speaks of all times just when something has more than one value.
+  claim if fails Unserved(unserved) { unserved.is_varying == not is_steady(network, catalog) }
 
   // Numbers are refused as too large just when they're past the limits, and costs come first.
   spec fits = costs_fit(network, catalog) and levels_fit(network, catalog, network.nodes.size)

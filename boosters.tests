@@ -75,6 +75,7 @@ test "an endpoint's own booster only helps what's below it" {
   expect place(network, [pump(1, 10)]) fails Unserved {
     branch: "mill",
     reach: Range { low: 5, high: 5 },
+    is_varying: false,
   }
 }
 
@@ -168,6 +169,7 @@ test "of two endpoints that are out of reach, the one that was added last is nam
   expect place(fork(Range.at_least(26), Range.at_most(4)), [pump(1, 10)]) fails Unserved {
     branch: "west end",
     reach: Range { low: 5, high: 25 },
+    is_varying: false,
   }
 }
 

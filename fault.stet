@@ -3,10 +3,10 @@
 import ./arrivals {
   arrival_serves, can_arrive, can_leave, child_is_servable, is_listable, served_level_arrives,
 }
-import ./network { Booster, Network, Range }
+import ./network { Booster, Network, Range, varies }
 import ./plan { Unserved, bears_out, is_servable, names_the_last }
 import ./reach { Reach, are_bounds, is_reach, level_is_in_reach }
-import ./rules { Span, is_legal, is_within, single, span_at }
+import ./rules { Span, is_legal, is_steady, is_within, single, span_at }
 import ./serving { is_serving, serving_of }
 import ./supply { Supply }
 import ./windows { Windows }
@@ -45,6 +45,7 @@ pub fn find_fault(network: Network, catalog: [Booster], reaches: [Reach]) -> Uns
   proved require not is_servable(network, catalog, 0)
   claim never panics
   claim names_the_last(network, catalog, result)
+  claim result.is_varying == not is_steady(network, catalog)
   claim every placement: List<Size?> { bears_out(network, catalog, placement, result) }
 
   fault = last_unservable(network, catalog, reaches)
@@ -56,7 +57,11 @@ pub fn find_fault(network: Network, catalog: [Booster], reaches: [Reach]) -> Uns
     level_is_in_reach(network, catalog, reaches, placement, fault)
   }
 
-  Unserved { branch: network.nodes[fault].name, reach: reaches[fault].arriving }
+  Unserved {
+    branch: network.nodes[fault].name,
+    reach: reaches[fault].arriving,
+    is_varying: varies(network, catalog),
+  }
 }
 
 // Goes down from the source, and asks whether a level that serves each branch can really arrive.

@@ -42,13 +42,19 @@ pub spec fn span_out(reading: Reading) -> Span {
 // Has a reading for each of the network's nodes, in the same order.
 pub data Plan { cost: Int, readings: List<Reading> }
 
-// No placement serves every endpoint at or below the node called `branch`. Whatever is placed above
-// that node, the level that arrives there is within `reach`. Not every level in `reach` need be
-// possible. Each smaller branch inside this one can be served, taken alone.
-pub data Unserved { branch: Text, reach: Range }
+// No placement serves every endpoint at or below the node called `branch` at all times. Whatever is
+// placed above that node, the level that arrives there is within `reach`. Not every level in
+// `reach` need be possible. Each smaller branch inside this one can be served, taken alone.
+// `is_varying` says that the source's level, a loss or a model's amount has more than one value.
+pub data Unserved { branch: Text, reach: Range, is_varying: Bool = false }
 
 Unserved is Shown {
   fn text(self) -> Text {
+    if @is_varying {
+      within = "its level is within {@reach.low} to {@reach.high}"
+      return "the branch at {@branch} can't be served at all times by any one placement ({within})"
+    }
+
     levels = if @reach.low == @reach.high {
       "the level that can reach it ({@reach.low})"
     } else {

@@ -1,6 +1,6 @@
 // Networks whose levels, losses and amounts vary. The first tests are the owner's own cases.
 
-import boosters { Booster, Cost, Network, Plan, Range }
+import boosters { Booster, Cost, LevelTooLarge, Network, Plan, Range, Unserved }
 
 fn from(low: Int, high: Int) -> Range { Range.between(low, high) }
 
@@ -63,6 +63,53 @@ test "spreads add up along a line, and a tie leaves the earlier sites empty" {
   expect plan.readings.map(reading => reading.arriving_range())
     == [from(70, 72), from(58, 64), from(46, 56), from(53, 69)]
   expect plan.readings[2].leaving_range() == from(65, 77) and plan.readings[2].leaving == 65
+}
+
+fn refusal_of(network: Network, catalog: [Booster]) -> Unserved {
+  _ = boosters.place(network, catalog) catch Unserved(problem) { return problem }
+  panic("it's served")
+}
+
+test "a branch is refused if each loss has a plan, but no one placement does for them all" {
+  for loss in [5, 25] {
+    _ = boosters.place(tap_behind(from(loss, loss), from(60, 70)), [plus_20])
+  }
+
+  problem = refusal_of(tap_behind(from(5, 25), from(60, 70)), [plus_20])
+  expect problem.branch == "tap" and problem.reach == from(45, 85)
+  expect "{problem}"
+    == "the branch at tap can't be served at all times by any one placement (its level is within 45 to 85)"
+}
+
+test "a fork is named if each side can be served at all times, but not both" {
+  var network = Network("head", level: 70, is_site: true)
+  network.add_varying("fork", from: "head", loss: from(4, 6))
+  network.add("east", from: "fork", loss: 10, needs: from(50, 75))
+  network.add("west", from: "fork", loss: 10, needs: from(55, 80))
+  expect refusal_of(network, [plus_20])
+    == Unserved { branch: "fork", reach: from(64, 86), is_varying: true }
+}
+
+test "ranges of one get the message that single numbers do" {
+  var network = Network.varying("head", level: from(70, 70), is_site: true)
+  network.add_varying("tap", from: "head", loss: from(15, 15), needs: from(60, 65))
+  expect "{refusal_of(network, [pump(10, from(20, 20))])}"
+    == "the branch at tap can't be served with any level that can reach it (55 to 75, perhaps with gaps)"
+}
+
+test "a loss with no upper end is too large" {
+  expect boosters.place(tap_behind(Range.at_least(5), from(60, 70)), [
+    plus_20,
+  ]) fails LevelTooLarge { node: "tap" }
+}
+
+test "anything that varies changes the message, even if it has no bearing on the branch" {
+  is_loss = each(true, false)
+  var network = Network("head", level: 70)
+  network.add_varying("other", from: "head", loss: from(0, if is_loss { 1 } else { 0 }))
+  network.add("tap", from: "head", loss: 15, needs: from(60, 65))
+  expect "{refusal_of(network, [pump(10, from(20, if is_loss { 20 } else { 21 }))])}"
+    == "the branch at tap can't be served at all times by any one placement (its level is within 55 to 55)"
 }
 
 test "a span that's too wide for every model can still serve an endpoint" {
