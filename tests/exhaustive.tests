@@ -1,46 +1,69 @@
 // Compares the package with trying every placement, on networks that are small enough for that.
-// The search is written from SPEC.md, and calls none of the package's code.
+// The search is written from SPEC.md and README.md, and calls none of the package's code.
 
 import boosters { Booster, Network, Plan, Range, Unserved }
 import random
 
-// What a placement does, worked out from the source.
+// What a placement does at all times, worked out from the source.
 data Outcome {
   placement: List<Size?>,
   cost: Int,
-  arriving: List<Int>,
-  leaving: List<Int>,
+  arriving: List<Range>,
+  leaving: List<Range>,
   starved: List<Size>,
 }
 
 fn is_within(level: Int, range: Range) -> Bool { range.low <= level and level <= range.high }
 
-fn output_of(booster: Booster, level: Int) -> Int {
+fn is_inside(levels: Range, range: Range) -> Bool {
+  is_within(levels.low, range) and is_within(levels.high, range)
+}
+
+// What the model puts out when it adds or sets this amount.
+fn output_of(booster: Booster, level: Int, amount: Int) -> Int {
   match booster.effect {
-    :adds(gain) => level + gain
-    :sets(output) => output
+    :adds(_) => level + amount
+    :sets(_) => amount
   }
 }
 
-// Returns none if a booster receives a level that it doesn't work at.
+fn amounts_of(booster: Booster) -> Range {
+  match booster.effect {
+    :adds(least) | :sets(least) => Range.between(least, booster.up_to else least)
+  }
+}
+
+// Tries each end of one range with each end of the other, since they vary independently.
+fn extremes_of(a: Range, b: Range, f: fn(Int, Int) -> Int) -> Range {
+  (w, x, y, z) = (f(a.low, b.low), f(a.low, b.high), f(a.high, b.low), f(a.high, b.high))
+  Range.between(min(min(w, x), min(y, z)), max(max(w, x), max(y, z)))
+}
+
+// Returns none if a booster can receive a level that it doesn't work at.
 fn outcome_of(network: Network, catalog: [Booster], placement: [Size?]) -> Outcome? {
   var outcome = Outcome { placement, cost: 0, arriving: [], leaving: [], starved: [] }
   for at, node in network.nodes {
-    var level = if at == 0 {
-      network.source_level
+    var levels = if at == 0 {
+      Range.between(network.source_level, network.highest_source_level)
     } else {
-      outcome.leaving[node.parent] - node.loss
+      losses = Range.between(node.loss, node.highest_loss)
+      extremes_of(outcome.leaving[node.parent], losses, (level, loss) => level - loss)
     }
 
-    outcome.arriving.push(level)
-    if node.needs is some(needs) and not is_within(level, needs) { outcome.starved.push(at) }
+    outcome.arriving.push(levels)
+    if node.needs is some(needs) and not is_inside(levels, needs) { outcome.starved.push(at) }
     if placement[at] is some(choice) {
-      if not node.is_site or not is_within(level, catalog[choice].input) { return none }
-      outcome.cost += catalog[choice].cost
-      level = output_of(catalog[choice], level)
+      booster = catalog[choice]
+      if not node.is_site or not is_inside(levels, booster.input) { return none }
+      outcome.cost += booster.cost
+      levels = extremes_of(
+        levels,
+        amounts_of(booster),
+        (level, amount) => output_of(booster, level, amount),
+      )
     }
 
-    outcome.leaving.push(level)
+    outcome.leaving.push(levels)
   }
 
   outcome
@@ -73,7 +96,7 @@ fn compare(network: Network, catalog: [Booster]) -> Verdict {
     top = network.nodes.find_where(node => node.name == problem.branch) else panic("no such branch")
     for outcome in outcomes {
       expect outcome.starved.any(node => is_in_branch(network, node, top))
-      expect is_within(outcome.arriving[top], problem.reach)
+      expect is_inside(outcome.arriving[top], problem.reach)
     }
 
     for later in top + 1..network.nodes.size {
@@ -109,9 +132,14 @@ fn check_plan(network: Network, catalog: [Booster], plan: Plan) {
   expect outcome_of(network, catalog, placement) == Outcome {
     placement,
     cost: plan.cost,
-    arriving: plan.readings.map(reading => reading.arriving),
-    leaving: plan.readings.map(reading => reading.leaving),
+    arriving: plan.readings.map(reading => reading.arriving_range()),
+    leaving: plan.readings.map(reading => reading.leaving_range()),
     starved: [],
+  }
+
+  for reading in plan.readings {
+    expect reading.arriving == reading.arriving_range().low
+    expect reading.leaving == reading.leaving_range().low
   }
 
   // No booster could just be taken away, even a free one.
@@ -128,31 +156,44 @@ fn check_plan(network: Network, catalog: [Booster], plan: Plan) {
 // The levels that might arrive at each node: whatever could leave its parent, with the gaps filled
 // in. This tries them one at a time, so it's only for small numbers.
 fn bounds_of(network: Network, catalog: [Booster]) -> List<Range> {
-  var bounds: List<Range> = [Range.between(network.source_level, network.source_level)]
+  var bounds: List<Range> = [Range.between(network.source_level, network.highest_source_level)]
   for node in network.nodes[1..] {
     var levels = List<Int>()
     for level in bounds[node.parent].low..=bounds[node.parent].high {
-      levels.push(level - node.loss)
+      levels.push(level)
       for booster in catalog {
         if network.nodes[node.parent].is_site and is_within(level, booster.input) {
-          levels.push(output_of(booster, level) - node.loss)
+          amounts = amounts_of(booster)
+          for amount in amounts.low..=amounts.high {
+            levels.push(output_of(booster, level, amount))
+          }
         }
       }
     }
 
     levels.sort()
-    bounds.push(Range.between(levels[0], levels[levels.size - 1]))
+    bounds.push(Range.between(levels[0] - node.highest_loss, levels[levels.size - 1] - node.loss))
   }
 
   bounds
 }
 
-// The last node whose branch has a starved endpoint under every placement.
+fn has_a_range(network: Network, catalog: [Booster]) -> Bool {
+  network.source_level != network.highest_source_level
+    or network.nodes.any(node => node.loss != node.highest_loss)
+    or catalog.any(booster => amounts_of(booster).low != amounts_of(booster).high)
+}
+
+// The last node whose branch has an endpoint that's starved at times under every placement.
 fn expected_refusal(network: Network, catalog: [Booster]) -> Unserved? {
   outcomes = all_outcomes(network, catalog)
   for top, reach in reverse bounds_of(network, catalog) {
     if outcomes.all(outcome => outcome.starved.any(node => is_in_branch(network, node, top))) {
-      return Unserved { branch: network.nodes[top].name, reach }
+      return Unserved {
+        branch: network.nodes[top].name,
+        reach,
+        is_varying: has_a_range(network, catalog),
+      }
     }
   }
 
@@ -205,11 +246,34 @@ fn random_catalog(edit rng: random.Rng) -> List<Booster> {
   catalog
 }
 
+// About half of the numbers stay single, and the others go up to 3 higher.
+fn random_highest(edit rng: random.Rng, lowest: Int) -> Int { lowest + max(rng.below(6) - 2, 0) }
+
+fn random_case(edit rng: random.Rng, can_vary: Bool) -> (Network, List<Booster>) {
+  steady = random_network(edit rng)
+  var catalog = random_catalog(edit rng)
+  if not can_vary { return (steady, catalog) }
+
+  level = Range.between(steady.source_level, random_highest(edit rng, steady.source_level))
+  var network = Network.varying("0", level, steady.nodes[0].is_site)
+  for node in steady.nodes[1..] {
+    loss = Range.between(node.loss, random_highest(edit rng, node.loss))
+    network.add_varying(node.name, "{node.parent}", loss, node.needs, node.is_site)
+  }
+
+  for edit booster in catalog {
+    booster.up_to = random_highest(edit rng, amounts_of(booster).low)
+  }
+
+  (network, catalog)
+}
+
 test "random networks get the answer that trying every placement does" {
+  can_vary = each(false, true)
   var rng = random.new(1), counts = Map<Verdict, Int>()
   for _ in 0..20_000 {
-    network = random_network(edit rng)
-    counts.increment(compare(network, random_catalog(edit rng)))
+    (network, catalog) = random_case(edit rng, can_vary)
+    counts.increment(compare(network, catalog))
   }
 
   // The comparison would show little if nearly all of the networks had the same kind of answer.
@@ -218,17 +282,16 @@ test "random networks get the answer that trying every placement does" {
 
 test "so does a network from any seed" (seed: u32) {
   var rng = random.new(seed)
-  network = random_network(edit rng)
-  catalog = random_catalog(edit rng)
+  (network, catalog) = random_case(edit rng, can_vary: each(false, true))
   _ = compare(network, catalog)
   expect refusal_of(network, catalog) == expected_refusal(network, catalog)
 }
 
 test "a refusal names the last branch that no placement serves" {
+  can_vary = each(false, true)
   var rng = random.new(2), inner = 0, in_gap = 0
   for _ in 0..30_000 {
-    network = random_network(edit rng)
-    catalog = random_catalog(edit rng)
+    (network, catalog) = random_case(edit rng, can_vary)
     expected = expected_refusal(network, catalog)
     expect refusal_of(network, catalog) == expected
 
@@ -244,6 +307,68 @@ test "a refusal names the last branch that no placement serves" {
   expect inner >= 100 and in_gap >= 100
 }
 
+// The levels that arrive at each node and leave it, under every way that the values could fall.
+fn all_times(network: Network, catalog: [Booster], plan: Plan) -> List<List<(Int, Int)>> {
+  var times: List<List<(Int, Int)>> = [[]]
+  for at, node in network.nodes {
+    var longer = List<List<(Int, Int)>>()
+    for earlier in times {
+      levels = if at == 0 {
+        values_from(network.source_level, network.highest_source_level)
+      } else {
+        values_from(node.loss, node.highest_loss).map(loss => earlier[node.parent].1 - loss)
+      }
+
+      for level in levels {
+        outputs: List<Int> = if plan.readings[at].booster is some(choice) {
+          amounts = amounts_of(catalog[choice])
+          values_from(amounts.low, amounts.high)
+            .map(amount => output_of(catalog[choice], level, amount))
+        } else {
+          [level]
+        }
+
+        for output in outputs { longer.push(earlier + [(level, output)]) }
+      }
+    }
+
+    times = longer
+  }
+
+  times
+}
+
+fn values_from(low: Int, high: Int) -> List<Int> { List.filled_by(high - low + 1, at => low + at) }
+
+fn has_ends(range: Range, levels: [Int]) -> Bool {
+  levels.min() == range.low and levels.max() == range.high
+}
+
+test "a plan holds for every combination of values, and some reach each end of each reading" {
+  var rng = random.new(3), boosted = 0
+  for _ in 0..6_000 {
+    (network, catalog) = random_case(edit rng, can_vary: true)
+    plan = boosters.place(network, catalog) catch Unserved(_) { continue }
+    if plan.cost > 0 { boosted += 1 }
+
+    times = all_times(network, catalog, plan)
+    for at, reading in plan.readings {
+      arriving = times.map(levels => levels[at].0)
+      expect has_ends(reading.arriving_range(), arriving)
+      expect has_ends(reading.leaving_range(), times.map(levels => levels[at].1))
+      if network.nodes[at].needs is some(needs) {
+        expect arriving.all(level => is_within(level, needs))
+      }
+
+      if reading.booster is some(choice) {
+        expect arriving.all(level => is_within(level, catalog[choice].input))
+      }
+    }
+  }
+
+  expect boosted >= 200
+}
+
 // Multiplies a range's ends, and leaves an open end open.
 fn scaled(range: Range, factor: Int) -> Range {
   Range.between(
@@ -256,14 +381,15 @@ fn scaled(range: Range, factor: Int) -> Range {
 test "so does one whose levels and costs are scaled up to the limits" (seed: u32) {
   factor = 10_000_000_000_000_000
   var rng = random.new(seed)
-  small = random_network(edit rng)
-  var network = Network("0", level: small.source_level * factor, is_site: small.nodes[0].is_site)
+  (small, small_catalog) = random_case(edit rng, can_vary: each(false, true))
+  level = scaled(Range.between(small.source_level, small.highest_source_level), factor)
+  var network = Network.varying("0", level, small.nodes[0].is_site)
   for node in small.nodes[1..] {
     needs = node.needs.map(range => scaled(range, factor))
-    network.add(node.name, "{node.parent}", node.loss * factor, needs, node.is_site)
+    loss = scaled(Range.between(node.loss, node.highest_loss), factor)
+    network.add_varying(node.name, "{node.parent}", loss, needs, node.is_site)
   }
 
-  small_catalog = random_catalog(edit rng)
   catalog = small_catalog.map(booster => Booster {
     name: booster.name,
     cost: booster.cost * (Int.max_value() / 35),
@@ -272,6 +398,7 @@ test "so does one whose levels and costs are scaled up to the limits" (seed: u32
       :adds(n) => :adds(n * factor)
       :sets(n) => :sets(n * factor)
     },
+    up_to: booster.up_to.map(n => n * factor),
   })
 
   _ = compare(network, catalog)
@@ -279,16 +406,23 @@ test "so does one whose levels and costs are scaled up to the limits" (seed: u32
     .map(problem => { Unserved { ..problem, reach: scaled(problem.reach, factor) } })
 }
 
+fn ranged(ends: (Int, Int), can_vary: Bool) -> Range {
+  other = if can_vary { ends.1 } else { ends.0 }
+  Range.between(min(ends.0, other), max(ends.0, other))
+}
+
 // The generator favors the ends of an Int's range, which the seeded networks never get near.
 test "extreme numbers give an answer or a refusal, and never a panic" (
-  level: Int,
-  links: [(Int, Range?); 3],
+  level: (Int, Int),
+  links: [((Int, Int), Range?); 3],
   models: [Booster; 2],
 ) {
-  catalog = models.map(booster => Booster { ..booster, up_to: none })
-  var network = Network("0", level: level, is_site: true)
+  can_vary = each(false, true)
+  catalog =
+    models.map(booster => if can_vary { booster } else { Booster { ..booster, up_to: none } })
+  var network = Network.varying("0", ranged(level, can_vary), is_site: true)
   for at, (loss, needs) in links {
-    network.add("{at + 1}", from: "{at / 2}", loss: loss, needs: needs, is_site: true)
+    network.add_varying("{at + 1}", "{at / 2}", ranged(loss, can_vary), needs, is_site: true)
   }
 
   _ = boosters.place(network, catalog) catch problem {
