@@ -84,6 +84,14 @@ pub fn Layers.add(edit self, added: Spread, take frontier: Frontier) {
 // How many steps it has in all.
 pub fn Layers.size(self) -> i128 { @layers.sum(layer => i128(layer.frontier.size())) }
 
+pub fn Layers.is_bare(self) -> Bool {
+  claim if result {
+    every level: Int, spread: Spread { @cost(level, spread) == bare_cost(@bare, level, spread) }
+  }
+
+  @layers.is_empty()
+}
+
 pub fn Layers.serves_nothing(self) -> Bool {
   claim if result {
     every level: Int, spread: Spread { @cost(level, spread) is none }
@@ -154,10 +162,10 @@ pub fn Layers.with_branch(self, other: Layers) -> Layers {
     }
 
     if j == b.size or (i < a.size and a[i].spread < b[j].spread) {
-      both.add(a[i].spread, a[i].frontier.with_branch(bare_frontier(other.bare, a[i].spread)))
+      both.add(a[i].spread, a[i].with_bare(other.bare))
       i += 1
     } else if i == a.size or b[j].spread < a[i].spread {
-      both.add(b[j].spread, bare_frontier(@bare, b[j].spread).with_branch(b[j].frontier))
+      both.add(b[j].spread, b[j].with_bare(@bare))
       j += 1
     } else {
       both.add(a[i].spread, a[i].frontier.with_branch(b[j].frontier))
@@ -178,6 +186,17 @@ fn Layers.position(self, spread: Spread) -> Size? {
 
   at = @layers.partition_point(layer => layer.spread < spread)
   if at < @layers.size and @layers[at].spread == spread { at } else { none }
+}
+
+// Serves a branch that has no layer for this spread as well.
+fn Layer.with_bare(self, bare: Range?) -> Frontier {
+  proved require is_bounded(bare)
+  claim never panics
+  claim every level: Int {
+    result.cost(level) == total_of(@frontier.cost(level), bare_cost(bare, level, @spread))
+  }
+
+  @frontier.through(bare?.lows_for(@spread) else return Frontier.empty(), 0, 0)
 }
 
 fn bare_frontier(bare: Range?, spread: Spread) -> Frontier {

@@ -81,10 +81,14 @@ pub fn Spans.through(self, window: Range, change: Int, growth: Int) -> Spans {
     result.spread(level) == fitting(total_of(@spread(level + change), growth), level, window)
   }
 
-  var runs = List<Run>(), at = @count_below(window.low + change)
-  while at < @runs.size and @runs[at].low <= window.high + change {
+  first = @count_below(window.low + change)
+  var end = first
+  while end < @runs.size and @runs[end].low <= window.high + change { end += 1 }
+
+  var runs = List<Run>()
+  runs.reserve_exact(end - first)
+  for at in first..end {
     if @runs[at].through(window, change, growth) is some(run) { runs.push(run) }
-    at += 1
   }
 
   Spans { runs }
@@ -108,12 +112,14 @@ pub fn Spans.has_any_in(self, window: Range, change: Int, growth: Int) -> Bool {
   false
 }
 
-pub fn Spans.union(self, other: Spans) -> Spans {
+pub fn Spans.union(take self, take other: Spans) -> Spans {
   claim never panics
   claim every level: Int {
-    result.spread(level) == least_of(@spread(level), other.spread(level))
+    result.spread(level) == least_of((old self).spread(level), (old other).spread(level))
   }
 
+  if @runs.is_empty() { return other }
+  if other.runs.is_empty() { return self }
   a = @runs
   b = other.runs
 

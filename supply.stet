@@ -78,8 +78,7 @@ fn Supply.outputs_of(self, booster: Booster, reach: Reach) -> Spans {
 fn Supply.through(self, window: Range, change: Int, growth: Spread) -> Spans {
   var spans = Spans.empty()
   for part in @parts {
-    found = part.through(window, change - @plain.low, growth + @plain_spread())
-    if found.size() > 0 { spans = spans.union(found) }
+    spans = spans.union(part.through(window, change - @plain.low, growth + @plain_spread()))
   }
 
   spans
@@ -90,8 +89,8 @@ fn Supply.add(edit self, spans: Spans) {
   while @parts.last() is some(last) and last.size() <= 2 * part.size() {
     decreases @parts.size
 
-    part = last.union(part)
-    _ = @parts.pop()
+    popped = @parts.pop() else panic("there's a last part")
+    part = popped.into_owned().union(part)
   }
 
   @parts.push(Frozen.of(part))

@@ -120,7 +120,12 @@ fn solve_link(
 ) -> Layers {
   node = network.nodes[at]
   levels = reaches[node.parent].leaving
-  var linked = Layers.free(bare_before(node, reaches[at], below.bare), listed.size)
+  bare = bare_before(node, reaches[at], below.bare)
+
+  // A branch with no sites needs no layers.
+  if below.is_bare() and not node.is_site { return Layers.free(bare) }
+
+  var linked = Layers.free(bare, listed.size)
   for sent in listed {
     spread = Spread.of(sent + (node.highest_loss - node.loss)) else break
     branch = solve_node(network, catalog, at, reaches[at], spread, below, edit choices)
