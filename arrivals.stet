@@ -4,12 +4,13 @@
 import ./network { Booster, Network }
 import ./optimum { served_branch_has_a_cost }
 import ./plan { is_servable }
-import ./reach { Reach, is_reach, level_is_in_reach }
+import ./reach { Reach, Spread, is_reach, is_reach_at, span_is_in_reach }
 import ./rules {
   Span, after_booster, before_link, can_feed, can_serve, is_allowed, is_in_branch, is_legal,
-  is_satisfied, lies_in, passed_on, serves_branch, source_span, span_after, span_at,
+  is_satisfied, is_steady, lies_in, passed_on, serves_branch, source_span, span_after, span_at,
 }
 import ./servable { servable_has_a_cost }
+import ./windows { is_possible }
 
 // Some choice of boosters above the node brings it this span, whatever the endpoints need.
 pub spec fn can_arrive(network: Network, catalog: [Booster], at: Int, span: Span) -> Bool {
@@ -26,7 +27,8 @@ pub spec fn can_leave(network: Network, catalog: [Booster], at: Int, output: Spa
   node = network.nodes.get(at) else return false
   can_arrive(network, catalog, at, output)
     or (node.is_site and any booster in catalog {
-      any span: Span {
+      any level: Int, spread: Spread {
+        span = Span { low: level, spread }
         can_arrive(network, catalog, at, span)
           and lies_in(span, booster.input)
           and after_booster(booster, span) == output
@@ -44,7 +46,7 @@ spec fn stops_before(network: Network, catalog: [Booster], placement: [Size?], a
 }
 
 // Whatever a placement brings to a node can arrive there.
-proof fn level_can_arrive(
+proof fn span_can_arrive(
   network: Network,
   catalog: [Booster],
   reaches: [Reach],
@@ -59,8 +61,11 @@ proof fn level_can_arrive(
   claim can_leave(network, catalog, at, span_after(network, catalog, placement, at))
 
   if at > 0 {
-    level_can_arrive(network, catalog, reaches, placement, network.nodes[at].parent)
+    span_can_arrive(network, catalog, reaches, placement, network.nodes[at].parent)
   }
+
+  span_is_in_reach(network, catalog, reaches, placement, at)
+  prove is_reach_at(network, catalog, reaches, at)
 }
 
 // Whatever can arrive is brought by some placement.
@@ -267,12 +272,7 @@ pub proof fn arrival_serves(network: Network, catalog: [Booster], top: Int, span
 }
 
 // A placement that serves the branch brings it a span that serves it.
-pub proof fn served_level_arrives(
-  network: Network,
-  catalog: [Booster],
-  reaches: [Reach],
-  top: Int,
-) {
+pub proof fn served_span_arrives(network: Network, catalog: [Booster], reaches: [Reach], top: Int) {
   require is_reach(network, catalog, reaches),
     0 <= top < network.nodes.size,
     is_servable(network, catalog, top)
@@ -290,8 +290,8 @@ pub proof fn served_level_arrives(
         and can_serve(network, catalog, top, span)
     }
   } by {
-    level_is_in_reach(network, catalog, reaches, placement, top)
-    level_can_arrive(network, catalog, reaches, placement, top)
+    span_is_in_reach(network, catalog, reaches, placement, top)
+    span_can_arrive(network, catalog, reaches, placement, top)
     served_branch_has_a_cost(network, catalog, placement, top, top)
     servable_has_a_cost(network, catalog, top, span_at(network, catalog, placement, top))
   }
@@ -319,7 +319,7 @@ pub proof fn arrival_is_in_reach(
   require is_reach(network, catalog, reaches),
     0 <= at < network.nodes.size,
     can_arrive(network, catalog, at, span)
-  claim lies_in(span, reaches[at].arriving)
+  claim span.spread >= 0 and lies_in(span, reaches[at].arriving)
 
   arrival_has_a_placement(network, catalog, at, span)
   prove every placement: List<Size?> {
@@ -327,6 +327,30 @@ pub proof fn arrival_is_in_reach(
       lies_in(span_at(network, catalog, placement, at), reaches[at].arriving)
     }
   } by {
-    level_is_in_reach(network, catalog, reaches, placement, at)
+    span_is_in_reach(network, catalog, reaches, placement, at)
+  }
+}
+
+// If nothing varies, only single levels can arrive.
+pub proof fn arrival_is_possible(network: Network, catalog: [Booster], at: Int, span: Span) {
+  require is_listable(catalog)
+  require 0 <= at < network.nodes.size, can_arrive(network, catalog, at, span)
+  claim is_possible(span, not is_steady(network, catalog))
+
+  arrival_has_a_placement(network, catalog, at, span)
+  prove every placement: List<Size?> {
+    if is_steady(network, catalog) { span_at(network, catalog, placement, at).spread == 0 }
+  } by {
+    steady_span_is_single(network, catalog, placement, at)
+  }
+}
+
+proof fn steady_span_is_single(network: Network, catalog: [Booster], placement: [Size?], at: Int) {
+  require is_steady(network, catalog), 0 <= at < network.nodes.size
+  decreases at
+  claim span_at(network, catalog, placement, at).spread == 0
+
+  if at > 0 {
+    steady_span_is_single(network, catalog, placement, network.nodes[at].parent)
   }
 }

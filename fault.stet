@@ -1,15 +1,16 @@
 // Finds the branch that a refusal names. This only runs once it's known that there's no plan.
 
 import ./arrivals {
-  arrival_serves, can_arrive, can_leave, child_is_servable, is_listable, served_level_arrives,
+  arrival_is_in_reach, arrival_is_possible, arrival_serves, can_arrive, can_leave,
+  child_is_servable, is_listable, served_span_arrives,
 }
 import ./network { Booster, Network, Range, varies }
 import ./plan { Unserved, bears_out, is_servable, names_the_last }
-import ./reach { Reach, are_bounds, is_reach, level_is_in_reach }
-import ./rules { Span, is_legal, is_steady, is_within, single, span_at }
+import ./reach { Reach, are_bounds, is_bounded, is_reach, is_reach_at, span_is_in_reach }
+import ./rules { Span, after_booster, is_legal, is_steady, lies_in, single, span_at }
 import ./serving { is_serving, serving_of }
 import ./supply { Supply }
-import ./windows { Windows }
+import ./windows { Windows, is_possible }
 
 // The supply has only spans that can arrive, and for each that can, one that's no wider.
 spec fn is_arriving(network: Network, catalog: [Booster], at: Int, supply: Supply) -> Bool {
@@ -39,6 +40,10 @@ spec fn is_leaving(network: Network, catalog: [Booster], at: Int, supply: Supply
     }
 }
 
+spec fn is_inside(levels: Range, bounds: Range) -> Bool {
+  bounds.low <= levels.low and levels.high <= bounds.high
+}
+
 // Names the last node added whose branch no placement serves.
 pub fn find_fault(network: Network, catalog: [Booster], reaches: [Reach]) -> Unserved {
   proved require is_reach(network, catalog, reaches) and are_bounds(network, catalog, reaches)
@@ -51,10 +56,10 @@ pub fn find_fault(network: Network, catalog: [Booster], reaches: [Reach]) -> Uns
   fault = last_unservable(network, catalog, reaches)
   prove every placement: List<Size?> {
     if is_legal(network, catalog, placement) {
-      is_within(span_at(network, catalog, placement, fault).low, reaches[fault].arriving)
+      lies_in(span_at(network, catalog, placement, fault), reaches[fault].arriving)
     }
   } by {
-    level_is_in_reach(network, catalog, reaches, placement, fault)
+    span_is_in_reach(network, catalog, reaches, placement, fault)
   }
 
   Unserved {
@@ -64,7 +69,7 @@ pub fn find_fault(network: Network, catalog: [Booster], reaches: [Reach]) -> Uns
   }
 }
 
-// Goes down from the source, and asks whether a level that serves each branch can really arrive.
+// Goes down from the source, and asks whether a span that serves each branch can really arrive.
 fn last_unservable(network: Network, catalog: [Booster], reaches: [Reach]) -> Size {
   proved require is_reach(network, catalog, reaches) and not is_servable(network, catalog, 0)
   claim never panics
@@ -76,11 +81,11 @@ fn last_unservable(network: Network, catalog: [Booster], reaches: [Reach]) -> Si
   var fault = serving.hopeless
   prove not is_servable(network, catalog, fault) by {
     if is_servable(network, catalog, fault) {
-      served_level_arrives(network, catalog, reaches, fault)
+      served_span_arrives(network, catalog, reaches, fault)
     }
   }
 
-  // The levels that can leave each node that isn't known to be servable, until its last child has
+  // The spans that can leave each node that isn't known to be servable, until its last child has
   // had them.
   var leaving: List<Supply?> = reaches.map(_ => none)
   for at, node in network.nodes {
@@ -90,7 +95,10 @@ fn last_unservable(network: Network, catalog: [Booster], reaches: [Reach]) -> Si
     invariant not is_servable(network, catalog, fault)
     invariant every later in fault + 1..at { is_servable(network, catalog, later) }
     invariant every other, kept in leaving {
-      if kept is some(supply) { is_leaving(network, catalog, other, supply) }
+      if kept is some(supply) {
+        is_leaving(network, catalog, other, supply)
+          and is_inside(supply.plain, reaches[other].leaving)
+      }
     }
 
     invariant every done in 0..at {
@@ -111,6 +119,7 @@ fn last_unservable(network: Network, catalog: [Booster], reaches: [Reach]) -> Si
       arriving_at(network, catalog, proof_only(reaches), at, sent)
     }
 
+    prove is_reach_at(network, catalog, reaches, at)
     if at > 0 and last_child[node.parent] == at { leaving[node.parent] = none }
     proof meeting_serves(
       network,
@@ -121,7 +130,7 @@ fn last_unservable(network: Network, catalog: [Booster], reaches: [Reach]) -> Si
       serving.windows[at],
       at >= serving.hopeless,
     )
-    if serving.windows[at].ranges.any(window => supply.has_any_in(window)) { continue }
+    if meets(supply, serving.windows[at]) { continue }
     fault = max(fault, at)
     if last_child[at] is not none {
       leaving[at] = leaving_from(network, catalog, reaches, at, supply)
@@ -131,7 +140,15 @@ fn last_unservable(network: Network, catalog: [Booster], reaches: [Reach]) -> Si
   fault
 }
 
-// A branch can be served if the supply meets its levels, and if those are whole, only then.
+fn meets(supply: Supply, windows: Windows) -> Bool {
+  proved require every window in windows.ranges { is_bounded(window) }
+  claim never panics
+  claim result == any window in windows.ranges { supply.can_fit(window) }
+
+  windows.ranges.any(window => supply.has_any_in(window))
+}
+
+// A branch can be served if the supply meets its windows, and if those are whole, only then.
 proof fn meeting_serves(
   network: Network,
   catalog: [Booster],
@@ -145,25 +162,35 @@ proof fn meeting_serves(
   require is_reach(network, catalog, reaches), 0 <= at < reaches.size
   require is_arriving(network, catalog, at, supply),
     is_serving(network, catalog, at, reaches[at], windows, is_whole)
-  claim if any level: Int {
-    supply.spread(level) is not none and windows.has(single(level))
-  } {
+  claim every window in windows.ranges { is_bounded(window) }
+  claim if any window in windows.ranges { supply.can_fit(window) } {
     is_servable(network, catalog, at)
   } else {
     not (is_whole and is_servable(network, catalog, at))
   }
 
-  if is_servable(network, catalog, at) { served_level_arrives(network, catalog, reaches, at) }
+  prove is_reach_at(network, catalog, reaches, at)
+  prove every window in windows.ranges { is_inside(window, reaches[at].arriving) } by {
+    prove windows.has(single(window.low)) and windows.has(single(window.high))
+  }
+
+  prove every span: Span {
+    if can_arrive(network, catalog, at, span) { is_possible(span, not is_steady(network, catalog)) }
+  } by {
+    arrival_is_possible(network, catalog, at, span)
+  }
+
+  if is_servable(network, catalog, at) { served_span_arrives(network, catalog, reaches, at) }
   prove every level: Int {
-    if supply.spread(level) is not none and windows.has(single(level)) {
+    if supply.spread(level) is some(spread) and windows.has(Span { low: level, spread }) {
       is_servable(network, catalog, at)
     }
   } by {
-    arrival_serves(network, catalog, at, single(level))
+    arrival_serves(network, catalog, at, Span { low: level, spread: supply.spread(level) else 0 })
   }
 }
 
-// Takes the levels that leave a node's parent along the link.
+// Takes the spans that leave a node's parent along the link.
 fn arriving_at(
   network: Network,
   catalog: [Booster],
@@ -173,14 +200,16 @@ fn arriving_at(
 ) -> Supply {
   proved require is_reach(network, catalog, reaches) and 0 < at < reaches.size
   proved require is_leaving(network, catalog, network.nodes[at].parent, sent)
+  proved require is_inside(sent.plain, reaches[network.nodes[at].parent].leaving)
   claim never panics
-  claim is_arriving(network, catalog, at, result)
+  claim is_arriving(network, catalog, at, result) and is_inside(result.plain, reaches[at].arriving)
 
   node = network.nodes[at]
+  prove is_reach_at(network, catalog, reaches, at)
   sent.after_link(Range.between(node.loss, node.highest_loss))
 }
 
-// Takes the levels that arrive at a node through any booster that it could have.
+// Takes the spans that arrive at a node through any booster that it could have.
 fn leaving_from(
   network: Network,
   catalog: [Booster],
@@ -191,14 +220,45 @@ fn leaving_from(
   proved require is_reach(network, catalog, reaches) and at < reaches.size
   proved require is_arriving(network, catalog, at, supply)
   claim never panics
-  claim is_leaving(network, catalog, at, result)
+  claim is_leaving(network, catalog, at, result) and result.plain == (old supply).plain
+
+  prove is_reach_at(network, catalog, reaches, at)
+  prove every span: Span {
+    if can_arrive(network, catalog, at, span) {
+      span.spread >= 0 and lies_in(span, reaches[at].arriving)
+    }
+  } by {
+    arrival_is_in_reach(network, catalog, reaches, at, span)
+  }
+
+  // A booster's output can leave, and none that can leave is narrower.
+  prove every booster in catalog {
+    every level: Int {
+      if network.nodes[at].is_site and supply.output_spread(booster, level) is some(spread) {
+        can_leave(network, catalog, at, Span { low: level, spread })
+      }
+    }
+  }
+
+  prove every booster in catalog {
+    every span: Span {
+      output = after_booster(booster, span)
+      if network.nodes[at].is_site
+          and can_arrive(network, catalog, at, span)
+          and lies_in(span, booster.input) {
+        lies_in(output, reaches[at].leaving)
+          and supply.output_spread(booster, output.low) is some(spread)
+          and spread <= output.spread
+      }
+    }
+  }
 
   if network.nodes[at].is_site { supply.boost(catalog, reaches[at]) }
   supply
 }
 
 // For each node, the last of its children whose branch has a node that comes after `hopeless`. The
-// other branches can't change the answer, so they don't need their levels.
+// other branches can't change the answer, so they don't need their spans.
 fn last_children(network: Network, hopeless: Size) -> List<Size?> {
   claim result.size == network.nodes.size
   claim every at in 1..network.nodes.size {

@@ -47,6 +47,8 @@ spec fn has_layer(layers: [Layer], spread: Int) -> Bool {
 }
 
 pub spec fn Layers.cost(self, level: Int, spread: Int) -> Int? {
+  claim @has_layer(spread) or result == bare_cost(@bare, level, spread)
+
   cost_in(@layers, @bare, level, spread)
 }
 
@@ -73,6 +75,10 @@ pub fn Layers.free(bare: Range?, count: Size = 0) -> Layers {
 pub fn Layers.add(edit self, added: Spread, take frontier: Frontier) {
   proved require @is_below(added)
   claim @is_below(added + 1) and @bare == old @bare
+  claim every spread: Spread {
+    @has_layer(spread) == (spread == added or (old self).has_layer(spread))
+  }
+
   claim every level: Int, spread: Spread {
     @cost(level, spread)
       == if spread == added { (old frontier).cost(level) } else { (old self).cost(level, spread) }
@@ -137,9 +143,8 @@ pub fn Layers.with_branch(self, other: Layers) -> Layers {
     result.cost(level, spread) == total_of(@cost(level, spread), other.cost(level, spread))
   }
 
-  claim every level: Int, spread: Spread {
-    bare_cost(result.bare, level, spread)
-      == total_of(bare_cost(@bare, level, spread), bare_cost(other.bare, level, spread))
+  claim every spread: Spread {
+    if result.has_layer(spread) { @has_layer(spread) or other.has_layer(spread) }
   }
 
   a = @layers
@@ -148,6 +153,10 @@ pub fn Layers.with_branch(self, other: Layers) -> Layers {
   var both = Layers.free(bare, max(a.size, b.size)), i: Size = 0, j: Size = 0
   while i < a.size or j < b.size {
     invariant both.bare == bare
+    invariant every spread: Spread {
+      if both.has_layer(spread) { @has_layer(spread) or other.has_layer(spread) }
+    }
+
     invariant i == a.size
       or (both.is_below(a[i].spread) and every done in 0..j { b[done].spread < a[i].spread })
     invariant j == b.size

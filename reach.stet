@@ -155,7 +155,7 @@ fn bounded(low: i128, high: i128) -> Range? {
   Range { low: Int(low), high: Int(high) }
 }
 
-pub proof fn level_is_in_reach(
+pub proof fn span_is_in_reach(
   network: Network,
   catalog: [Booster],
   reaches: [Reach],
@@ -171,6 +171,6 @@ pub proof fn level_is_in_reach(
   claim lies_in(passed_on(catalog, placement[at], span), reaches[at].leaving)
 
   if at > 0 {
-    level_is_in_reach(network, catalog, reaches, placement, network.nodes[at].parent)
+    span_is_in_reach(network, catalog, reaches, placement, network.nodes[at].parent)
   }
 }

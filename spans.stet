@@ -39,7 +39,11 @@ spec fn spread_in(runs: [Run], level: Int) -> Int? {
 }
 
 // The spread of the span that starts at this level, if there is one.
-pub spec fn Spans.spread(self, level: Int) -> Int? { spread_in(@runs, level) }
+pub spec fn Spans.spread(self, level: Int) -> Int? {
+  claim result is none or -2 * max_level <= level <= 2 * max_level
+
+  spread_in(@runs, level)
+}
 
 // The same, but none unless that span starts in the window and ends by its top.
 pub spec fn fitting(spread: Int?, level: Int, window: Range) -> Int? {
@@ -88,6 +92,13 @@ pub fn Spans.through(self, window: Range, change: Int, growth: Int) -> Spans {
   var runs = List<Run>()
   runs.reserve_exact(end - first)
   for at in first..end {
+    invariant is_ordered(runs) and (at == @runs.size or ends_before(runs, @runs[at].low - change))
+    invariant every level: Int {
+      spread_in(runs, level)
+        == fitting(total_of(spread_in(@runs[..at], level + change), growth), level, window)
+    }
+
+    prove @spread(@runs[at].low) == @runs[at].spread
     if @runs[at].through(window, change, growth) is some(run) { runs.push(run) }
   }
 
@@ -105,7 +116,16 @@ pub fn Spans.has_any_in(self, window: Range, change: Int, growth: Int) -> Bool {
 
   var at = @count_below(window.low + change)
   while at < @runs.size and @runs[at].low <= window.high + change {
-    if @runs[at].through(window, change, growth) is not none { return true }
+    invariant every level: Int {
+      fitting(total_of(spread_in(@runs[..at], level + change), growth), level, window) is none
+    }
+
+    prove @spread(@runs[at].low) == @runs[at].spread
+    if @runs[at].through(window, change, growth) is some(run) {
+      prove fitting(total_of(@spread(run.low + change), growth), run.low, window) is not none
+      return true
+    }
+
     at += 1
   }
 
@@ -127,6 +147,15 @@ pub fn Spans.union(take self, take other: Spans) -> Spans {
   var runs = List<Run>(), i: Size = 0, j: Size = 0, from = -2 * max_level
   runs.reserve(max(a.size, b.size))
   while i < a.size or j < b.size {
+    decreases 2 * max_level + 1 - from
+    invariant is_ordered(runs) and ends_before(runs, from)
+    invariant i <= a.size and ends_before(a[..i], from) and (i == a.size or from <= a[i].high)
+    invariant j <= b.size and ends_before(b[..j], from) and (j == b.size or from <= b[j].high)
+    invariant every level: Int {
+      spread_in(runs, level)
+        == if level < from { least_of(spread_in(a, level), spread_in(b, level)) } else { none }
+    }
+
     run = if j == b.size or (i < a.size and a[i].precedes(b[j], from)) {
       a[i].lead(b.get(j), from)
     } else {

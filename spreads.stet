@@ -3,9 +3,13 @@
 // Those are the spreads that could leave it, apart from any that are too wide for every model.
 // Listing them, and not counting up from 0, keeps a small network quick in any units.
 
+import ./arrivals { source_feeds_all }
 import ./network { Booster, Network, Node, varies }
-import ./reach { Reach, Spread, covers, is_reach }
-import ./rules { Span, after_booster, before_link, is_satisfied, lies_in, source_span }
+import ./reach { Reach, Spread, covers, is_reach, is_reach_at, span_is_in_reach }
+import ./rules {
+  Span, after_booster, before_link, is_satisfied, lies_in, serves_branch, source_span, span_after,
+  span_at,
+}
 
 // Some model's working range is wide enough for this spread.
 pub spec fn is_boostable(catalog: [Booster], spread: Int) -> Bool {
@@ -14,7 +18,11 @@ pub spec fn is_boostable(catalog: [Booster], spread: Int) -> Bool {
 
 // The spread is listed, or doesn't need to be.
 pub spec fn is_covered(catalog: [Booster], listed: [Spread], spread: Int) -> Bool {
-  spread >= 0 and ((any each in listed { each == spread }) or not is_boostable(catalog, spread))
+  spread >= 0 and (has_spread(listed, spread) or not is_boostable(catalog, spread))
+}
+
+pub spec fn has_spread(listed: [Spread], spread: Int) -> Bool {
+  any each in listed { each == spread }
 }
 
 // The span is within the node's bounds, and comes from one that's covered at its parent.
@@ -43,9 +51,10 @@ pub spec fn covers_choices(node: Node, catalog: [Booster], listed: [Spread], spa
     })
 }
 
-pub spec fn is_rising(listed: [Spread]) -> Bool {
+// The spreads are in order, and none is too wide for every model.
+pub spec fn is_listing(catalog: [Booster], listed: [Spread]) -> Bool {
   every j in 0..listed.size {
-    every i in 0..j { listed[i] < listed[j] }
+    is_boostable(catalog, listed[j]) and every i in 0..j { listed[i] < listed[j] }
   }
 }
 
@@ -57,11 +66,22 @@ pub spec fn are_spreads(
   reaches: [Reach],
   spreads: [Spreads],
 ) -> Bool {
-  spreads.size == network.nodes.size and every at, listed in spreads {
-    is_rising(listed) and every span: Span {
-      if is_expected(network, catalog, reaches, spreads, at, span) {
-        covers_choices(network.nodes[at], catalog, listed, span)
-      }
+  spreads.size == network.nodes.size
+    and every at in 0..spreads.size { has_spreads(network, catalog, reaches, spreads, at) }
+}
+
+spec fn has_spreads(
+  network: Network,
+  catalog: [Booster],
+  reaches: [Reach],
+  spreads: [Spreads],
+  at: Int,
+) -> Bool {
+  node = network.nodes.get(at) else return false
+  listed = spreads.get(at) else return false
+  is_listing(catalog, listed) and every span: Span {
+    if is_expected(network, catalog, reaches, spreads, at, span) {
+      covers_choices(node, catalog, listed, span)
     }
   }
 }
@@ -71,24 +91,34 @@ pub fn spreads_of(network: Network, catalog: [Booster], reaches: [Reach]) -> Lis
   claim never panics
   claim are_spreads(network, catalog, reaches, result)
 
-  if not varies(network, catalog) { return List.filled(reaches.size, Spreads.of([0])) }
+  if not varies(network, catalog) { return List.filled(reaches.size, listing_of(catalog, [0])) }
 
   var spreads = List<Spreads>()
   for at, node in network.nodes {
+    invariant spreads.size == at
+    invariant every done in 0..at { has_spreads(network, catalog, reaches, spreads, done) }
+
+    prove is_reach_at(network, catalog, reaches, at)
     var listed = List<Spread>()
     if at == 0 {
       spread = network.highest_source_level - network.source_level
       list_leaving(edit listed, node, catalog, reaches[at], spread)
     } else {
-      for sent in spreads[node.parent] {
+      prove is_reach_at(network, catalog, reaches, node.parent)
+      for count, sent in spreads[node.parent] {
+        invariant every span: Span {
+          if lies_in(span, reaches[at].arriving)
+              and has_spread(spreads[node.parent][..count], before_link(node, span).spread) {
+            covers_choices(node, catalog, listed, span)
+          }
+        }
+
         spread = Spread.of(sent + (node.highest_loss - node.loss)) else continue
         list_leaving(edit listed, node, catalog, reaches[at], spread)
       }
     }
 
-    listed.sort()
-    listed.dedup()
-    spreads.push(Frozen.of(listed.filter(spread => can_boost(catalog, spread))))
+    spreads.push(listing_of(catalog, listed))
   }
 
   spreads
@@ -104,20 +134,81 @@ fn list_leaving(
 ) {
   proved require covers(reach, node.is_site, catalog)
   claim never panics
+  claim every other: Spread {
+    if has_spread(old listed, other) { has_spread(listed, other) }
+  }
+
+  claim every span: Span {
+    if span.spread == spread and lies_in(span, reach.arriving) {
+      covers_choices(node, catalog, listed, span)
+    }
+  }
 
   accepted = reach.arriving.overlap(node.needs else reach.arriving) else return
   if accepted.lows_for(spread) is none { return }
   listed.push(spread)
   if not node.is_site { return }
-  for booster in catalog {
+  for count, booster in catalog {
+    invariant has_spread(listed, spread)
+    invariant every other: Spread {
+      if has_spread(old listed, other) { has_spread(listed, other) }
+    }
+
+    invariant every span: Span {
+      every model in catalog[..count] {
+        if span.spread == spread and lies_in(span, accepted) and lies_in(span, model.input) {
+          has_spread(listed, after_booster(model, span).spread)
+        }
+      }
+    }
+
     if accepted.overlap(booster.input)?.lows_for(spread) is not none {
       listed.push(booster.output_spread(spread))
     }
   }
 }
 
-fn can_boost(catalog: [Booster], spread: Spread) -> Bool {
-  claim result == is_boostable(catalog, spread)
+// Puts the spreads in order, and drops repeats and those that are too wide for every model.
+fn listing_of(catalog: [Booster], take spreads: List<Spread>) -> Spreads {
+  claim never panics
+  claim is_listing(catalog, result)
+  claim every spread: Spread {
+    has_spread(result, spread)
+      == (has_spread(old spreads, spread) and is_boostable(catalog, spread))
+  }
 
-  catalog.any(booster => booster.input.lows_for(spread) is not none)
+  spreads.retain(spread => catalog.any(booster => booster.input.lows_for(spread) is not none))
+  spreads.sort()
+  spreads.dedup()
+  Frozen.of(spreads)
+}
+
+// A placement that serves the whole network only brings about spreads that are covered.
+pub proof fn spread_is_covered(
+  network: Network,
+  catalog: [Booster],
+  reaches: [Reach],
+  spreads: [Spreads],
+  placement: [Size?],
+  at: Int,
+) {
+  require is_reach(network, catalog, reaches), are_spreads(network, catalog, reaches, spreads)
+  require serves_branch(network, catalog, placement, 0), 0 <= at < network.nodes.size
+  decreases at
+  claim is_covered(catalog, spreads[at], span_after(network, catalog, placement, at).spread)
+
+  if at > 0 {
+    spread_is_covered(network, catalog, reaches, spreads, placement, network.nodes[at].parent)
+  }
+
+  source_feeds_all(network, at)
+  span_is_in_reach(network, catalog, reaches, placement, at)
+  prove is_expected(
+    network,
+    catalog,
+    reaches,
+    spreads,
+    at,
+    span_at(network, catalog, placement, at),
+  )
 }

@@ -5,10 +5,11 @@
 // just as it does them. A site adds a small part, and as in a tally, only parts of about the same
 // size are merged. Branches share the parts that they have in common.
 
-import ./frontier { least_of, total_of }
+import ./frontier { is_cheaper, least_of, total_of }
 import ./network { Booster, Range }
-import ./reach { Reach, Spread, is_bounded, max_level }
-import ./spans { Spans }
+import ./reach { Reach, Spread, covers, covers_booster, is_bounded, max_level }
+import ./rules { Span, tolerance_of }
+import ./spans { Spans, fitting }
 
 // `plain` is the levels with no boosters, and the parts hold what the boosters above can add to its
 // lowest level and its spread.
@@ -25,17 +26,55 @@ spec fn has_offsets(part: Spans) -> Bool {
 }
 
 spec fn narrowest_in(parts: [Frozen<Spans>], gain: Int) -> Int? {
+  claim result is none or any part in parts { result == part.spread(gain) }
+  claim every part in parts { not is_cheaper(part.spread(gain), result) }
+
   last = parts.last() else return none
   least_of(narrowest_in(parts[..parts.size - 1], gain), last.spread(gain))
 }
 
 // The spread of the narrowest span that starts at this level, if any does.
 pub spec fn Supply.spread(self, level: Int) -> Int? {
+  claim result is none or -3 * max_level <= level <= 3 * max_level
+
   total_of(narrowest_in(@parts, level - @plain.low), @plain.high - @plain.low)
+}
+
+// The same for the spans that a booster can put out, if it's given one that it works at.
+pub spec fn Supply.output_spread(self, booster: Booster, output: Int) -> Int? {
+  kept = match booster.effect {
+    :adds(gain) => fitting(@spread(output - gain), output - gain, booster.input)
+    :sets(level) => if output == level and @can_fit(booster.input) { some(0) } else { none }
+  }
+
+  total_of(kept, tolerance_of(booster))
+}
+
+pub spec fn Supply.can_fit(self, window: Range) -> Bool {
+  any level: Int { fitting(@spread(level), level, window) is not none }
+}
+
+// The same for all of these models together.
+pub spec fn Supply.boosted_spread(self, catalog: [Booster], output: Int) -> Int? {
+  claim result is none or any booster in catalog { result == @output_spread(booster, output) }
+  claim every booster in catalog { not is_cheaper(@output_spread(booster, output), result) }
+
+  last = catalog.last() else return none
+  least_of(@boosted_spread(catalog[..catalog.size - 1], output), @output_spread(last, output))
+}
+
+pub spec fn Supply.is_within(self, bounds: Range) -> Bool {
+  every level: Int {
+    if @spread(level) is some(spread) { bounds.low <= level <= level + spread <= bounds.high }
+  }
 }
 
 pub fn Supply.of(source: Range) -> Supply {
   proved require is_bounded(source)
+  claim result.plain == source
+  claim every span: Span {
+    result.spread(span.low) == if span.low == source.low { source.high - source.low } else { none }
+  }
 
   Supply { plain: source, parts: [Frozen.of(Spans.of(0, 0))] }
 }
@@ -43,12 +82,21 @@ pub fn Supply.of(source: Range) -> Supply {
 // Some span lies in the window.
 pub fn Supply.has_any_in(self, window: Range) -> Bool {
   proved require is_bounded(window)
+  claim never panics
+  claim result == @can_fit(window)
 
   @parts.any(part => part.has_any_in(window, -@plain.low, @plain_spread()))
 }
 
 // The spans at the other end of a link.
 pub fn Supply.after_link(self, loss: Range) -> Supply {
+  proved require -max_level <= @plain.low - loss.high and @plain.high - loss.low <= max_level
+  claim never panics
+  claim result.plain.low == @plain.low - loss.high and result.plain.high == @plain.high - loss.low
+  claim every span: Span {
+    result.spread(span.low) == total_of(@spread(span.low + loss.high), loss.high - loss.low)
+  }
+
   Supply {
     plain: Range { low: @plain.low - loss.high, high: @plain.high - loss.low },
     parts: @parts,
@@ -57,13 +105,40 @@ pub fn Supply.after_link(self, loss: Range) -> Supply {
 
 // Adds all that the boosters could make of these spans, at a site that has this reach.
 pub fn Supply.boost(edit self, catalog: [Booster], reach: Reach) {
+  proved require covers(reach, true, catalog) and @is_within(reach.arriving)
+  claim never panics
+  claim @plain == old @plain
+  claim every level: Int {
+    @spread(level) == least_of((old self).spread(level), (old self).boosted_spread(catalog, level))
+  }
+
   var outputs = Spans.empty()
-  for booster in catalog { outputs = outputs.union(@outputs_of(booster, reach)) }
+  for count, booster in catalog {
+    invariant every level: Int {
+      outputs.spread(level) == @boosted_spread(catalog[..count], level)
+    }
+
+    invariant are_bounded(outputs)
+
+    outputs = outputs.union(@outputs_of(booster, reach))
+  }
 
   @add(outputs)
 }
 
+spec fn are_bounded(spans: Spans) -> Bool {
+  every level: Int {
+    if spans.spread(level) is some(spread) { -max_level <= level <= level + spread <= max_level }
+  }
+}
+
 fn Supply.outputs_of(self, booster: Booster, reach: Reach) -> Spans {
+  proved require covers(reach, false, []) and covers_booster(reach, booster)
+  proved require @is_within(reach.arriving)
+  claim never panics
+  claim every level: Int { result.spread(level) == @output_spread(booster, level) }
+  claim are_bounded(result)
+
   input = reach.arriving.overlap(booster.input) else return Spans.empty()
   tolerance = booster.output_spread(0)
   output = Range { low: booster.output(input.low), high: booster.output(input.high) + tolerance }
@@ -76,8 +151,20 @@ fn Supply.outputs_of(self, booster: Booster, reach: Reach) -> Spans {
 // The spans that lie in `window`, once each is lowered by `change` and its spread grows by
 // `growth`.
 fn Supply.through(self, window: Range, change: Int, growth: Spread) -> Spans {
+  proved require is_bounded(window) and -2 * max_level <= change <= 2 * max_level
+  claim never panics
+  claim every level: Int {
+    result.spread(level) == fitting(total_of(@spread(level + change), growth), level, window)
+  }
+
   var spans = Spans.empty()
-  for part in @parts {
+  for count, part in @parts {
+    invariant every level: Int {
+      extra = narrowest_in(@parts[..count], level + change - @plain.low)
+      spans.spread(level)
+        == fitting(total_of(extra, growth + @plain.high - @plain.low), level, window)
+    }
+
     spans = spans.union(part.through(window, change - @plain.low, growth + @plain_spread()))
   }
 
@@ -85,9 +172,22 @@ fn Supply.through(self, window: Range, change: Int, growth: Spread) -> Spans {
 }
 
 fn Supply.add(edit self, spans: Spans) {
+  proved require are_bounded(spans)
+  claim never panics
+  claim @plain == old @plain
+  claim every level: Int {
+    @spread(level) == least_of((old self).spread(level), spans.spread(level))
+  }
+
   var part = spans.through(any_gain, @plain.low, -@plain_spread())
+  spec added = part
   while @parts.last() is some(last) and last.size() <= 2 * part.size() {
     decreases @parts.size
+    invariant has_offsets(part) and every kept in @parts { has_offsets(kept) }
+    invariant every gain: Int {
+      least_of(narrowest_in(@parts, gain), part.spread(gain))
+        == least_of(narrowest_in(old @parts, gain), added.spread(gain))
+    }
 
     popped = @parts.pop() else panic("there's a last part")
     part = popped.into_owned().union(part)

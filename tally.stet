@@ -32,7 +32,14 @@ pub spec fn Tally.cost(self, level: Int, spread: Int) -> Int? { total_in(@parts,
 // No subtotal is further from 0 than this, even at a level where another branch can't be served.
 pub spec fn Tally.weight(self, level: Int, spread: Int) -> Int { weight_in(@parts, level, spread) }
 
+pub spec fn Tally.has_layer(self, spread: Int) -> Bool { has_layer(@parts, spread) }
+
+spec fn has_layer(parts: [Layers], spread: Int) -> Bool {
+  any part in parts { part.has_layer(spread) }
+}
+
 pub fn Tally.empty() -> Tally {
+  claim every spread: Spread { not result.has_layer(spread) }
   claim every level: Int, spread: Spread {
     result.cost(level, spread) == 0 and result.weight(level, spread) == 0
   }
@@ -52,9 +59,21 @@ pub fn Tally.add(edit self, take branch: Layers) {
         <= (old self).weight(level, spread) + weight_of(branch.cost(level, spread))
   }
 
+  claim every spread: Spread {
+    if @has_layer(spread) {
+      (old self).has_layer(spread) or (old branch).has_layer(spread)
+    }
+  }
+
   var part = branch
   while @parts.last() is some(last) and last.size() <= 2 * part.size() {
     decreases @parts.size
+    invariant every spread: Spread {
+      if has_layer(@parts, spread) or part.has_layer(spread) {
+        (old self).has_layer(spread) or (old branch).has_layer(spread)
+      }
+    }
+
     invariant every level: Int, spread: Spread {
       total_of(total_in(@parts, level, spread), part.cost(level, spread))
           == total_of((old self).cost(level, spread), (old branch).cost(level, spread))
@@ -77,8 +96,16 @@ pub fn Tally.total(self, levels: Range) -> Layers {
     result.cost(level, spread) == total_of(@cost(level, spread), bare_cost(levels, level, spread))
   }
 
+  claim every spread: Spread {
+    if result.has_layer(spread) { @has_layer(spread) }
+  }
+
   var total = Layers.free(levels)
   for at, part in reverse @parts {
+    invariant every spread: Spread {
+      if total.has_layer(spread) { @has_layer(spread) }
+    }
+
     invariant every level: Int, spread: Spread {
       total_of(total_in(@parts[..at], level, spread), total.cost(level, spread))
           == total_of(@cost(level, spread), bare_cost(levels, level, spread))

@@ -1,20 +1,33 @@
 // Carries the frontiers up from the leaves to the source.
 
+import ./arrivals { source_feeds_all }
 import ./bounds { costs_fit }
-import ./budget { budget_below }
+import ./budget { budget_below, child_is_in_budget, children_cost_fits }
 import ./choices { Choices }
-import ./frontier { Frontier, total }
-import ./layers { Layers }
+import ./frontier { Frontier, fits, total, total_of }
+import ./layers { Layers, bare_cost }
 import ./network { Booster, Network, Node, Range }
-import ./optimum { branch_cost, children_cost, site_choice }
+import ./optimum {
+  booster_cost, branch_cost, children_cost, served_branch_has_a_cost, site_choice,
+  site_choice_is_first, site_cost,
+}
 import ./plan { is_servable }
-import ./reach { Reach, Spread, is_reach }
-import ./rules { Span, is_satisfied, lies_in, source_span }
-import ./spreads { Spreads, are_spreads, is_covered, is_expected }
-import ./tally { Tally }
+import ./reach {
+  Reach, Spread, covers, covers_booster, is_bounded, is_reach, is_reach_at, max_level,
+  span_is_in_reach,
+}
+import ./rules {
+  Span, after_booster, after_link, before_link, is_satisfied, is_within, lies_in, serves_branch,
+  source_span, span_after,
+}
+import ./spreads {
+  Spreads, are_spreads, covers_choices, has_spread, is_boostable, is_covered, is_expected,
+  is_listing, spread_is_covered,
+}
+import ./tally { Tally, weight_of }
 
-// The layers have the cost of the node's children from position `first` on, for each span that
-// could leave it.
+// For each span that could leave the node, the tally has the cost of its children from position
+// `first` on. It has no layer that's too wide for every model.
 spec fn has_children(
   network: Network,
   catalog: [Booster],
@@ -24,12 +37,34 @@ spec fn has_children(
   listed: [Spread],
   tally: Tally,
 ) -> Bool {
-  every level: Int, spread: Spread {
-    span = Span { low: level, spread }
-    tally.weight(level, spread) <= budget_below(network, catalog, at, first)
-      and (not (lies_in(span, levels) and is_covered(catalog, listed, spread))
-        or tally.cost(level, spread) == children_cost(network, catalog, at, span, first))
-  }
+  (every spread: Spread {
+    if tally.has_layer(spread) { is_boostable(catalog, spread) }
+  })
+    and every level: Int, spread: Spread {
+      span = Span { low: level, spread }
+      tally.weight(level, spread) <= budget_below(network, catalog, at, first)
+        and (not (lies_in(span, levels) and is_covered(catalog, listed, spread))
+          or tally.cost(level, spread) == children_cost(network, catalog, at, span, first))
+    }
+}
+
+// The same for the total of all its children.
+spec fn is_below(
+  network: Network,
+  catalog: [Booster],
+  at: Int,
+  levels: Range,
+  listed: [Spread],
+  below: Layers,
+) -> Bool {
+  (every spread: Spread {
+    if below.has_layer(spread) { is_boostable(catalog, spread) }
+  })
+    and every span: Span {
+      if lies_in(span, levels) and is_covered(catalog, listed, span.spread) {
+        below.cost(span.low, span.spread) == children_cost(network, catalog, at, span, at + 1)
+      }
+    }
 }
 
 // For this span, the choice is the one that the node's cost comes from.
@@ -46,6 +81,22 @@ pub spec fn has_choice(
       == site_choice(network, catalog, at, span, if node.is_site { catalog.size } else { 0 })
 }
 
+// That's so for every span that could arrive.
+spec fn has_choices(
+  network: Network,
+  catalog: [Booster],
+  reaches: [Reach],
+  spreads: [Spreads],
+  at: Int,
+  choices: Choices,
+) -> Bool {
+  every span: Span {
+    if is_expected(network, catalog, reaches, spreads, at, span) {
+      has_choice(network, catalog, at, span, choices)
+    }
+  }
+}
+
 // Every node has its choices, and the whole network can be served.
 pub spec fn is_solved(
   network: Network,
@@ -59,11 +110,7 @@ pub spec fn is_solved(
     and choices.size == reaches.size
     and branch_cost(network, catalog, 0, source_span(network)) is not none
     and every at in 0..choices.size {
-      every span: Span {
-        if is_expected(network, catalog, reaches, spreads, at, span) {
-          has_choice(network, catalog, at, span, choices[at])
-        }
-      }
+      has_choices(network, catalog, reaches, spreads, at, choices[at])
     }
 }
 
@@ -91,21 +138,104 @@ pub fn carry_up(
 
   // A node comes after its parent, so this meets all of its children before it.
   for at, node in reverse network.nodes {
+    invariant below.size == at and choices.size == reaches.size
+    invariant every other in 0..at {
+      has_children(
+        network,
+        catalog,
+        other,
+        at,
+        reaches[other].leaving,
+        spreads[other],
+        below[other],
+      )
+    }
+
+    invariant every later in at..reaches.size {
+      has_choices(network, catalog, reaches, spreads, later, choices[later])
+    }
+
+    invariant at > 0 or branch_cost(network, catalog, 0, source_span(network)) is not none
+
+    prove is_reach_at(network, catalog, reaches, at)
     tally = below.pop() else panic("there's a tally for each node still to come")
     children = tally.total(reaches[at].leaving)
+    prove is_below(network, catalog, at, reaches[at].leaving, spreads[at], children)
+
+    var chosen = Choices.empty()
     if at == 0 {
       spread = Spread(network.highest_source_level - network.source_level)
-      branch = solve_node(network, catalog, at, reaches[at], spread, children, edit choices[at])
-      if branch.serves_nothing() { return none }
+      prove is_expected(network, catalog, reaches, spreads, at, source_span(network))
+      branch = solve_node(
+        network,
+        catalog,
+        at,
+        reaches[at],
+        proof_only(spreads[at]),
+        spread,
+        children,
+        edit chosen,
+      )
+      if branch.serves_nothing() {
+        prove every placement: List<Size?> {
+          not serves_branch(network, catalog, placement, 0)
+        } by {
+          if serves_branch(network, catalog, placement, 0) {
+            served_branch_has_a_cost(network, catalog, placement, 0, 0)
+          }
+        }
+
+        return none
+      }
     } else {
-      linked =
-        solve_link(network, catalog, reaches, spreads[node.parent], at, children, edit choices[at])
-      if linked.serves_nothing() { return none }
+      linked = solve_link(network, catalog, reaches, spreads, at, children, edit chosen)
+      if linked.serves_nothing() {
+        prove every placement: List<Size?> {
+          not serves_branch(network, catalog, placement, 0)
+        } by {
+          if serves_branch(network, catalog, placement, 0) {
+            source_feeds_all(network, at)
+            span_is_in_reach(network, catalog, reaches, placement, node.parent)
+            spread_is_covered(network, catalog, reaches, spreads, placement, node.parent)
+            served_branch_has_a_cost(network, catalog, placement, 0, at)
+            spec sent = span_after(network, catalog, placement, node.parent)
+            prove linked.cost(sent.low, sent.spread) is not none
+          }
+        }
+
+        return none
+      }
+
+      prove every level: Int, spread: Spread {
+        below[node.parent].weight(level, spread) + weight_of(linked.cost(level, spread))
+          <= budget_below(network, catalog, node.parent, at)
+          <= Int.max_value()
+      } by {
+        child_is_in_budget(network, catalog, at, after_link(node, Span { low: level, spread }))
+      }
+
       below[node.parent].add(linked)
     }
+
+    choices[at] = chosen
   }
 
   choices
+}
+
+// For a span that leaves the node's parent, this is the cost of its branch. If that span can't
+// occur, it may be 0 or none instead.
+spec fn is_linked(
+  network: Network,
+  catalog: [Booster],
+  at: Int,
+  span: Span,
+  can_occur: Bool,
+  cost: Int?,
+) -> Bool {
+  node = network.nodes.get(at) else return false
+  cost == branch_cost(network, catalog, at, after_link(node, span))
+    or (not can_occur and weight_of(cost) == 0)
 }
 
 // Returns the cost of a node and everything below it, by the span that leaves its parent.
@@ -113,22 +243,101 @@ fn solve_link(
   network: Network,
   catalog: [Booster],
   reaches: [Reach],
-  listed: [Spread],
+  spreads: [Spreads],
   at: Size,
   below: Layers,
   edit choices: Choices,
 ) -> Layers {
+  proved require is_reach(network, catalog, reaches)
+    and are_spreads(network, catalog, reaches, spreads)
+  proved require 0 < at < reaches.size and costs_fit(network, catalog)
+  proved require is_below(network, catalog, at, reaches[at].leaving, spreads[at], below)
+  proved require every level: Int, spread: Spread { choices.choice(level, spread) is none }
+  claim never panics
+  claim has_choices(network, catalog, reaches, spreads, at, choices)
+  claim every spread: Spread {
+    if result.has_layer(spread) { is_boostable(catalog, spread) }
+  }
+
+  spec parent = network.nodes[at].parent
+  claim every level: Int, spread: Spread {
+    span = Span { low: level, spread }
+    can_occur =
+      lies_in(span, reaches[parent].leaving) and is_covered(catalog, spreads[parent], spread)
+    is_linked(network, catalog, at, span, can_occur, result.cost(level, spread))
+  }
+
   node = network.nodes[at]
   levels = reaches[node.parent].leaving
+  listed = spreads[node.parent].value
+  prove is_reach_at(network, catalog, reaches, at)
+    and is_reach_at(network, catalog, reaches, parent)
+  prove is_listing(catalog, listed)
+  prove every span: Span {
+    if lies_in(span, reaches[at].arriving)
+        and is_covered(catalog, listed, before_link(node, span).spread) {
+      covers_choices(node, catalog, spreads[at], span)
+    }
+  } by {
+    prove is_expected(network, catalog, reaches, spreads, at, span)
+  }
+
   bare = bare_before(node, reaches[at], below.bare)
+
+  // No model works with a span that's too wide, so the node does just what an empty one would.
+  spec count = if node.is_site { catalog.size } else { 0 }
+  prove every span: Span {
+    if not is_boostable(catalog, span.spread) {
+      site_choice(network, catalog, at, span, count) is none
+        and site_cost(network, catalog, at, span, count)
+          == children_cost(network, catalog, at, span, at + 1)
+    }
+  } by {
+    site_choice_is_first(network, catalog, at, span, count)
+  }
 
   // A branch with no sites needs no layers.
   if below.is_bare() and not node.is_site { return Layers.free(bare) }
 
+  prove every level: Int, spread: Spread {
+    span = Span { low: level, spread }
+    can_occur = lies_in(span, levels) and not is_boostable(catalog, spread)
+    is_linked(network, catalog, at, span, can_occur, bare_cost(bare, level, spread))
+  }
+
   var linked = Layers.free(bare, listed.size)
-  for sent in listed {
-    spread = Spread.of(sent + (node.highest_loss - node.loss)) else break
-    branch = solve_node(network, catalog, at, reaches[at], spread, below, edit choices)
+  for done, sent in listed {
+    invariant linked.bare == bare and (done == listed.size or linked.is_below(listed[done]))
+    invariant every spread: Spread {
+      if linked.has_layer(spread) { is_boostable(catalog, spread) }
+    }
+
+    invariant every level: Int, spread: Spread {
+      span = Span { low: level, spread }
+      can_occur = lies_in(span, levels) and is_covered(catalog, listed[..done], spread)
+      is_linked(network, catalog, at, span, can_occur, linked.cost(level, spread))
+    }
+
+    invariant every level: Int, spread: Spread {
+      span = Span { low: level, spread }
+      if has_spread(listed[..done], before_link(node, span).spread) {
+        not lies_in(span, reaches[at].arriving) or has_choice(network, catalog, at, span, choices)
+      } else {
+        choices.choice(level, spread) is none
+      }
+    }
+
+    spread = Spread.of(sent + (node.highest_loss - node.loss)) else continue
+    branch = solve_node(
+      network,
+      catalog,
+      at,
+      reaches[at],
+      proof_only(spreads[at]),
+      spread,
+      below,
+      edit choices,
+    )
     linked.add(sent, branch.through(levels, -node.highest_loss, 0))
   }
 
@@ -138,6 +347,20 @@ fn solve_link(
 // The levels that may leave a node's parent if its branch has no boosters, given those that may
 // leave the node itself.
 fn bare_before(node: Node, reach: Reach, leaving: Range?) -> Range? {
+  proved require is_bounded(reach.arriving)
+  proved require -max_level
+    <= reach.arriving.low + node.highest_loss
+    <= reach.arriving.high + node.loss
+    <= max_level
+  claim never panics
+  claim is_bounded(result)
+  claim every level: Int, spread: Spread {
+    span = after_link(node, Span { low: level, spread })
+    is_accepted = lies_in(span, reach.arriving) and is_satisfied(node, span)
+    bare_cost(result, level, spread)
+      == if is_accepted { bare_cost(leaving, span.low, span.spread) } else { none }
+  }
+
   accepted = try reach.arriving.overlap(node.needs else reach.arriving)
   arriving = try accepted.overlap(try leaving)
   lows = try arriving.lows_for(node.highest_loss - node.loss)
@@ -151,22 +374,105 @@ fn solve_node(
   catalog: [Booster],
   at: Size,
   reach: Reach,
+  listed: ProofOnly<Spreads>,
   spread: Spread,
   below: Layers,
   edit choices: Choices,
 ) -> Frontier {
+  proved require at < network.nodes.size and covers(reach, network.nodes[at].is_site, catalog)
+  proved require is_below(network, catalog, at, reach.leaving, listed, below)
+  proved require every level: Int {
+    span = Span { low: level, spread }
+    if lies_in(span, reach.arriving) { covers_choices(network.nodes[at], catalog, listed, span) }
+  }
+
+  proved require every level: Int { choices.choice(level, spread) is none }
+  proved require costs_fit(network, catalog)
+  claim never panics
+  claim every level: Int {
+    span = Span { low: level, spread }
+    if lies_in(span, reach.arriving) {
+      result.cost(level) == branch_cost(network, catalog, at, span)
+        and has_choice(network, catalog, at, span, choices)
+    } else {
+      result.cost(level) is none
+    }
+  }
+
+  claim every level: Int, other: Spread {
+    other == spread or choices.choice(level, other) == (old choices).choice(level, other)
+  }
+
   node = network.nodes[at]
   accepted = reach.arriving.overlap(node.needs else reach.arriving) else return Frontier.empty()
   lows = accepted.lows_for(spread) else return Frontier.empty()
+  prove every level in lows.low..=lows.high {
+    below.cost(level, spread)
+      == children_cost(network, catalog, at, Span { low: level, spread }, at + 1)
+  }
 
   var best = below.through(spread, lows, 0, 0)
   if not node.is_site { return best }
   for count, booster in catalog {
+    invariant every level: Int {
+      best.cost(level)
+        == if is_within(level, lows) {
+          site_cost(network, catalog, at, Span { low: level, spread }, count)
+        } else {
+          none
+        }
+    }
+
+    // The choices keep in step with the costs.
+    invariant every level: Int {
+      if is_within(level, lows) {
+        choices.choice(level, spread)
+          == site_choice(network, catalog, at, Span { low: level, spread }, count)
+      }
+    }
+
+    invariant every level: Int, other: Spread {
+      other == spread or choices.choice(level, other) == (old choices).choice(level, other)
+    }
+
     input = accepted.overlap(booster.input)?.lows_for(spread) else continue
+    prove covers_booster(reach, booster)
+    prove lies_in(after_booster(booster, Span { low: input.low, spread }), reach.leaving)
     leaving = Spread(booster.output_spread(spread))
+    prove every level in input.low..=input.high {
+      output = after_booster(booster, Span { low: level, spread })
+      below.cost(output.low, leaving) == children_cost(network, catalog, at, output, at + 1)
+        and fits(total_of(below.cost(output.low, leaving), booster.cost))
+    } by {
+      prove covers_choices(node, catalog, listed, Span { low: level, spread })
+      children_cost_fits(
+        network,
+        catalog,
+        at,
+        after_booster(booster, Span { low: level, spread }),
+        at + 1,
+      )
+    }
+
+    // That includes the level that it sets, if it sets one.
+    prove fits(
+      total_of(
+        below.cost(after_booster(booster, Span { low: input.low, spread }).low, leaving),
+        booster.cost,
+      )
+    )
     boosted = match booster.effect {
       :adds(gain) => below.through(leaving, input, gain, booster.cost)
       :sets(level) => Frontier.flat(input, total(below.cost_at(level, leaving), booster.cost))
+    }
+
+    prove every level: Int {
+      boosted.cost(level)
+        == if is_within(level, lows) {
+          booster_cost(network, catalog, at, Span { low: level, spread }, booster)
+        } else {
+          none
+        }
     }
 
     // Only a cheaper booster replaces the choice, so a tie stays with the earlier one.

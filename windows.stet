@@ -74,7 +74,11 @@ pub fn Windows.through(self, limits: Range, change: Range) -> Windows {
   moved = Range { low: limits.low + change.low, high: limits.high + change.high }
   first = @count_below(moved.low)
   var end = first
-  while end < @ranges.size and @ranges[end].low <= moved.high { end += 1 }
+  while end < @ranges.size and @ranges[end].low <= moved.high {
+    invariant first <= end <= @ranges.size and starts_by(@ranges[first..end], moved.high)
+
+    end += 1
+  }
 
   var ranges = List<Range>()
   ranges.reserve_exact(end - first)
