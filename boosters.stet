@@ -1,5 +1,5 @@
 // Chooses where to place repeaters, pumps or regulators in a branching network, so that every
-// endpoint gets an acceptable level at the lowest cost.
+// endpoint always gets an acceptable level, at the lowest cost.
 
 pub module
 
@@ -13,6 +13,9 @@ import ./reach { reaches_of }
 import ./rules { cost_of, has_modest_costs, has_modest_levels, is_steady, is_valid, wins_ties }
 import ./spreads { spreads_of }
 import ./ties { booster_is_needed, first_choices_win }
+import ./times {
+  always_holds, ends_are_exact, has_exact_ends, is_last_at_fault, valid_always_holds,
+}
 import ./upward { carry_up }
 
 pub type Network = network.Network
@@ -37,11 +40,19 @@ CostTooLarge is Shown {
   }
 }
 
-// Returns a cheapest placement that gives every endpoint a level within its range.
+// Returns a cheapest placement that gives every endpoint a level within its range at all times.
 pub fn place(network: Network, catalog: [Booster]) -> Plan
     fails Unserved | LevelTooLarge | CostTooLarge {
   // Every endpoint and every booster gets a level within its range, and boosters are only at sites.
   claim if succeeds { is_valid(network, catalog, placement_of(result.readings)) }
+
+  // That's so whatever values things take within their ranges.
+  claim if succeeds {
+    always_holds(network, catalog, placement_of(result.readings))
+  }
+
+  // No values take a level outside what's reported, and some values reach each end.
+  claim if succeeds { has_exact_ends(network, catalog, result.readings) }
 
   // Working down from the source gives exactly the reported levels, and the cost adds up.
   claim if succeeds { is_exact(network, catalog, result.readings) }
@@ -53,6 +64,13 @@ pub fn place(network: Network, catalog: [Booster]) -> Plan
   claim if succeeds {
     every rival: List<Size?> {
       if is_valid(network, catalog, rival) { result.cost <= cost_of(catalog, rival) }
+    }
+  }
+
+  // Within the limits, any placement that holds at all times means a plan that's no dearer.
+  claim every rival: List<Size?> {
+    if always_holds(network, catalog, rival) and (succeeds or fails Unserved(_)) {
+      succeeds and result.cost <= cost_of(catalog, rival)
     }
   }
 
@@ -82,6 +100,9 @@ pub fn place(network: Network, catalog: [Booster]) -> Plan
   // Some placement serves the branch at each later node, and `reach` is the named node's bounds.
   claim if fails Unserved(unserved) { names_the_last(network, catalog, unserved) }
 
+  // So it's the last branch that no placement serves at all times.
+  claim if fails Unserved(unserved) { is_last_at_fault(network, catalog, unserved.branch) }
+
   // Its message speaks of all times just when something has more than one value.
   claim if fails Unserved(unserved) { unserved.is_varying == not is_steady(network, catalog) }
 
@@ -108,11 +129,20 @@ pub fn place(network: Network, catalog: [Booster]) -> Plan
   sites = network.nodes.count(node => node.is_site)
   if catalog.any(booster => booster.cost.checked_mul(sites) is none) { fail CostTooLarge {} }
 
+  // The search works with spans, which decide what holds at all times.
+  prove every rival: List<Size?> {
+    is_valid(network, catalog, rival) == always_holds(network, catalog, rival)
+  } by {
+    valid_always_holds(network, catalog, rival)
+  }
+
   reaches = reaches_of(network, catalog)
   spreads = spreads_of(network, catalog, reaches)
   choices =
     carry_up(network, catalog, reaches, spreads) else fail find_fault(network, catalog, reaches)
   plan = trace_down(network, catalog, proof_only(reaches), proof_only(spreads), choices)
+
+  proof ends_are_exact(network, catalog, plan.readings)
 
   // The plan costs just what the recurrence says.
   proof optimum_is_lowest(network, catalog, placement_of(plan.readings))

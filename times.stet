@@ -1,0 +1,307 @@
+// What "at all times" means, one set of values at a time, and the proof that the spans in
+// rules.stet come to the same thing. None of this is ever run.
+
+import ./arrivals { source_feeds_all }
+import ./network { Booster, Network }
+import ./plan { Reading, Unserved, is_exact, names_the_last, placement_of, span_in, span_out }
+import ./rules {
+  Span, choice_at, is_allowed, is_in_branch, is_satisfied, is_valid, serves_branch, single,
+  source_span, span_after, span_at,
+}
+
+// What the source supplies at one time. For each node, it also has what the link to it loses, and
+// what the booster there adds or sets.
+pub spec data Values { source: Int, losses: List<Int>, amounts: List<Int> }
+
+spec fn loss_at(values: Values, at: Int) -> Int { values.losses.get(at) else 0 }
+
+spec fn amount_at(values: Values, at: Int) -> Int { values.amounts.get(at) else 0 }
+
+spec fn least_amount(booster: Booster) -> Int {
+  match booster.effect {
+    :adds(amount) | :sets(amount) => amount
+  }
+}
+
+spec fn most_amount(booster: Booster) -> Int { booster.up_to else least_amount(booster) }
+
+// Each value is within its own range, whatever the others are.
+pub spec fn are_in_range(
+  network: Network,
+  catalog: [Booster],
+  placement: [Size?],
+  values: Values,
+) -> Bool {
+  network.source_level <= values.source <= network.highest_source_level
+    and (every at, node in network.nodes { node.loss <= loss_at(values, at) <= node.highest_loss })
+    and every at, choice in placement {
+      if choice is some(model) and model < catalog.size {
+        least_amount(catalog[model]) <= amount_at(values, at) <= most_amount(catalog[model])
+      }
+    }
+}
+
+// The level that arrives at a node, worked out from the source.
+pub spec fn level_at(
+  network: Network,
+  catalog: [Booster],
+  placement: [Size?],
+  values: Values,
+  at: Int,
+) -> Int {
+  decreases (max(at, 0), 0)
+
+  if not 0 < at < network.nodes.size { return values.source }
+  level_after(network, catalog, placement, values, network.nodes[at].parent) - loss_at(values, at)
+}
+
+// The level that leaves it.
+pub spec fn level_after(
+  network: Network,
+  catalog: [Booster],
+  placement: [Size?],
+  values: Values,
+  at: Int,
+) -> Int {
+  decreases (max(at, 0), 1)
+
+  level = level_at(network, catalog, placement, values, at)
+  model = choice_at(placement, at) else return level
+  booster = catalog.get(model) else return level
+  match booster.effect {
+    :adds(_) => level + amount_at(values, at)
+    :sets(_) => amount_at(values, at)
+  }
+}
+
+// With these values, every booster is allowed where it stands, and every endpoint in the branch
+// gets what it needs.
+spec fn serves_with(
+  network: Network,
+  catalog: [Booster],
+  placement: [Size?],
+  values: Values,
+  top: Int,
+) -> Bool {
+  every at, node in network.nodes {
+    level = single(level_at(network, catalog, placement, values, at))
+    is_allowed(node, catalog, choice_at(placement, at), level)
+      and (is_satisfied(node, level) or not is_in_branch(network, at, top))
+  }
+}
+
+pub spec fn always_serves(
+  network: Network,
+  catalog: [Booster],
+  placement: [Size?],
+  top: Int,
+) -> Bool {
+  placement.size == network.nodes.size and every values: Values {
+    if are_in_range(network, catalog, placement, values) {
+      serves_with(network, catalog, placement, values, top)
+    }
+  }
+}
+
+// The source's branch is the whole network.
+pub spec fn always_holds(network: Network, catalog: [Booster], placement: [Size?]) -> Bool {
+  always_serves(network, catalog, placement, 0)
+}
+
+// No values take a level outside a reading's ends. Some values bring every level to its lowest, and
+// some bring every level to its highest.
+pub spec fn has_exact_ends(network: Network, catalog: [Booster], readings: [Reading]) -> Bool {
+  placement = placement_of(readings)
+  stays_inside = every values: Values {
+    if are_in_range(network, catalog, placement, values) {
+      every at, reading in readings {
+        0
+            <= level_at(network, catalog, placement, values, at) - reading.arriving
+            <= reading.arriving_spread
+          and 0
+            <= level_after(network, catalog, placement, values, at) - reading.leaving
+            <= reading.leaving_spread
+      }
+    }
+  }
+
+  stays_inside
+    and reaches_end(network, catalog, readings, :lowest)
+    and reaches_end(network, catalog, readings, :highest)
+}
+
+type End = lowest | highest
+
+spec fn end_of(span: Span, end: End) -> Int {
+  if end == :lowest { span.low } else { span.low + span.spread }
+}
+
+spec fn reaches_end(network: Network, catalog: [Booster], readings: [Reading], end: End) -> Bool {
+  placement = placement_of(readings)
+  any values: Values {
+    are_in_range(network, catalog, placement, values) and every at, reading in readings {
+      level_at(network, catalog, placement, values, at) == end_of(span_in(reading), end)
+        and level_after(network, catalog, placement, values, at) == end_of(span_out(reading), end)
+    }
+  }
+}
+
+// No placement serves the named branch at all times, and one does for each node added after it.
+pub spec fn is_last_at_fault(network: Network, catalog: [Booster], branch: Str) -> Bool {
+  top = network.find(branch) else return false
+  every at in top..network.nodes.size {
+    (at > top) == any placement: List<Size?> { always_serves(network, catalog, placement, at) }
+  }
+}
+
+// Serving a branch's spans is serving it at all times.
+pub proof fn spans_decide(network: Network, catalog: [Booster], placement: [Size?], top: Int) {
+  claim serves_branch(network, catalog, placement, top)
+    == always_serves(network, catalog, placement, top)
+
+  if placement.size != network.nodes.size { return }
+  levels_are_in_spans(network, catalog, placement)
+  ends_are_reached(network, catalog, placement, :lowest)
+  ends_are_reached(network, catalog, placement, :highest)
+  if always_serves(network, catalog, placement, top) {
+    prove serves_with(
+      network,
+      catalog,
+      placement,
+      extreme(network, catalog, placement, :lowest),
+      top,
+    )
+    prove serves_with(
+      network,
+      catalog,
+      placement,
+      extreme(network, catalog, placement, :highest),
+      top,
+    )
+  }
+}
+
+pub proof fn valid_always_holds(network: Network, catalog: [Booster], placement: [Size?]) {
+  claim is_valid(network, catalog, placement) == always_holds(network, catalog, placement)
+
+  spans_decide(network, catalog, placement, 0)
+  prove every at in 0..network.nodes.size { is_in_branch(network, at, 0) } by {
+    source_feeds_all(network, at)
+  }
+}
+
+pub proof fn ends_are_exact(network: Network, catalog: [Booster], readings: [Reading]) {
+  require is_exact(network, catalog, readings)
+  claim has_exact_ends(network, catalog, readings)
+
+  levels_are_in_spans(network, catalog, placement_of(readings))
+  ends_are_reached(network, catalog, placement_of(readings), :lowest)
+  ends_are_reached(network, catalog, placement_of(readings), :highest)
+}
+
+pub proof fn last_is_at_fault(network: Network, catalog: [Booster], unserved: Unserved) {
+  require names_the_last(network, catalog, unserved)
+  claim is_last_at_fault(network, catalog, unserved.branch)
+
+  prove every top in 0..network.nodes.size {
+    every placement: List<Size?> {
+      serves_branch(network, catalog, placement, top)
+        == always_serves(network, catalog, placement, top)
+    }
+  } by {
+    spans_decide(network, catalog, placement, top)
+  }
+}
+
+spec fn is_in_spans(
+  network: Network,
+  catalog: [Booster],
+  placement: [Size?],
+  values: Values,
+  at: Int,
+) -> Bool {
+  arriving = span_at(network, catalog, placement, at)
+  leaving = span_after(network, catalog, placement, at)
+  0 <= level_at(network, catalog, placement, values, at) - arriving.low <= arriving.spread
+    and 0 <= level_after(network, catalog, placement, values, at) - leaving.low <= leaving.spread
+}
+
+proof fn levels_are_in_spans(network: Network, catalog: [Booster], placement: [Size?]) {
+  claim every values: Values {
+    every at in 0..network.nodes.size {
+      if are_in_range(network, catalog, placement, values) {
+        is_in_spans(network, catalog, placement, values, at)
+      }
+    }
+  } by {
+    level_is_in_span(network, catalog, placement, values, at)
+  }
+}
+
+proof fn level_is_in_span(
+  network: Network,
+  catalog: [Booster],
+  placement: [Size?],
+  values: Values,
+  at: Int,
+) {
+  require 0 <= at < network.nodes.size, are_in_range(network, catalog, placement, values)
+  decreases at
+  claim is_in_spans(network, catalog, placement, values, at)
+
+  if at > 0 {
+    level_is_in_span(network, catalog, placement, values, network.nodes[at].parent)
+  }
+}
+
+// The values that take every level to one end of its span.
+spec fn extreme(network: Network, catalog: [Booster], placement: [Size?], end: End) -> Values {
+  Values {
+    source: end_of(source_span(network), end),
+    losses: network.nodes.map(node => if end == :lowest { node.highest_loss } else { node.loss }),
+    amounts: placement.map(choice => extreme_amount(catalog, choice, end)),
+  }
+}
+
+spec fn extreme_amount(catalog: [Booster], choice: Size?, end: End) -> Int {
+  model = choice else return 0
+  booster = catalog.get(model) else return 0
+  if end == :lowest { least_amount(booster) } else { most_amount(booster) }
+}
+
+spec fn is_at_end(
+  network: Network,
+  catalog: [Booster],
+  placement: [Size?],
+  end: End,
+  at: Int,
+) -> Bool {
+  values = extreme(network, catalog, placement, end)
+  level_at(network, catalog, placement, values, at)
+      == end_of(span_at(network, catalog, placement, at), end)
+    and level_after(network, catalog, placement, values, at)
+      == end_of(span_after(network, catalog, placement, at), end)
+}
+
+proof fn ends_are_reached(network: Network, catalog: [Booster], placement: [Size?], end: End) {
+  claim are_in_range(network, catalog, placement, extreme(network, catalog, placement, end))
+  claim every at in 0..network.nodes.size { is_at_end(network, catalog, placement, end, at) } by {
+    end_is_reached(network, catalog, placement, end, at)
+  }
+}
+
+proof fn end_is_reached(
+  network: Network,
+  catalog: [Booster],
+  placement: [Size?],
+  end: End,
+  at: Int,
+) {
+  require 0 <= at < network.nodes.size
+  decreases at
+  claim is_at_end(network, catalog, placement, end, at)
+
+  if at > 0 {
+    end_is_reached(network, catalog, placement, end, network.nodes[at].parent)
+  }
+}
