@@ -189,3 +189,29 @@ test "an endpoint that's added last and is out of reach is refused at once, even
 
   expect branch_within(tasks.Limits { cpu: :total(10ms) }, network, catalog) == "end"
 }
+
+// The spread with no boosters grows at every link, and the endpoints may put no limit on it.
+test "a line whose losses vary is planned and refused in time and memory that are in proportion" {
+  slope = each(1, -1)
+  needs = each(Range.between(10, 70), Range.at_least(10))
+  var rng = random.new(1), network = Network.varying("0", Range.between(49, 51), is_site: true)
+  for at in 1..2_000 {
+    least = slope * rng.below(6)
+    network.add_varying("{at}", "{at - 1}", Range.between(least, least + 2), needs, is_site: true)
+  }
+
+  catalog: List<Booster> = [
+    Booster { name: "pump", cost: 1, input: Range.between(10, 60), effect: :adds(14), up_to: 15 },
+    Booster { name: "valve", cost: 3, input: Range.between(10, 60), effect: :sets(40), up_to: 42 },
+  ]
+
+  limits = tasks.Limits {
+    cpu: :total(300us * network.nodes.size),
+    memory: 10_000 * network.nodes.size,
+  }
+
+  _ = cost_within(limits, network, catalog)
+
+  network.add("end", from: "1999", loss: 0, needs: Range.between(40, 41))
+  expect branch_within(limits, network, catalog) == "end"
+}
