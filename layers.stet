@@ -110,8 +110,8 @@ pub fn Layers.cost_at(self, level: Int, spread: Spread) -> Int? {
   claim never panics
   claim result == @cost(level, spread)
 
-  at = @position(spread) else return bare_frontier(@bare, spread).cost_at(level)
-  @layers[at].frontier.cost_at(level)
+  if @position(spread) is some(at) { return @layers[at].frontier.cost_at(level) }
+  if @bare?.lows_for(spread) is some(lows) and lows.has(level) { 0 } else { none }
 }
 
 // The frontier for one spread, as seen from the other side of a link or a booster, which accepts
@@ -128,8 +128,10 @@ pub fn Layers.through(self, spread: Spread, levels: Range, change: Int, price: I
       == if levels.has(level) { total_of(@cost(level + change, spread), price) } else { none }
   }
 
-  at = @position(spread) else return bare_frontier(@bare, spread).through(levels, change, price)
-  @layers[at].frontier.through(levels, change, price)
+  if @position(spread) is some(at) { return @layers[at].frontier.through(levels, change, price) }
+  moved = Range { low: levels.low + change, high: levels.high + change }
+  served = @bare?.lows_for(spread)?.overlap(moved) else return Frontier.empty()
+  Frontier.flat(Range { low: served.low - change, high: served.high - change }, price)
 }
 
 // Serves both branches from one span.
@@ -206,12 +208,4 @@ fn Layer.with_bare(self, bare: Range?) -> Frontier {
   }
 
   @frontier.through(bare?.lows_for(@spread) else return Frontier.empty(), 0, 0)
-}
-
-fn bare_frontier(bare: Range?, spread: Spread) -> Frontier {
-  proved require is_bounded(bare)
-  claim never panics
-  claim every level: Int { result.cost(level) == bare_cost(bare, level, spread) }
-
-  Frontier.flat(bare?.lows_for(spread) else return Frontier.empty(), 0)
 }
