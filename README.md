@@ -1,5 +1,5 @@
 # boosters
-A Stet package that chooses where to put repeaters, pumps or regulators in a branching network, so that every endpoint gets an acceptable level at the lowest cost.
+A Stet package that chooses where to put repeaters, pumps or regulators in a branching network, so that every endpoint gets an acceptable level at the lowest cost. Levels, losses and gains may vary, and one plan then holds at all times.
 
 Add it to your program with `stet add PATH/TO/THIS/FOLDER local/boosters`.
 
@@ -34,7 +34,7 @@ kitchen gets 76
 garage gets 67
 cost: 30
 ```
-demo/main.stet is a longer example, with pumps, a regulator and a branch that can't be served. Build it with `stet build demo/main.stet -o tmp/demo`, and run tmp/demo.
+demo/main.stet is a longer example, which plans a village's pumps and a regulator for peak and night together, and has a branch that can't be served. Build it with `stet build demo/main.stet -o tmp/demo`, and run tmp/demo.
 
 ## Describing a network
 Levels, losses and costs are whole numbers, in any units that you like.
@@ -51,18 +51,60 @@ Levels, losses and costs are whole numbers, in any units that you like.
 
 A negative cost, or a range whose ends are the wrong way round, is the caller's mistake and panics where it's made.
 
+## Values that vary
+| Write | For |
+|-|-|
+| `Network.varying(name, level, is_site)` | A source whose `level` is a `Range`. |
+| `network.add_varying(name, from, loss, needs, is_site)` | A link whose `loss` is a `Range`. |
+| `effect: :adds(18), up_to: 22` | A model that adds anything from 18 to 22. It goes with `:sets` too, and panics if it's below the effect's number. |
+
+A single number is a range of one, and the two forms mix freely. Each value may be anything in its range, whatever the others are, and so may each fitted copy of a model. So spreads add up along a path, until a model that sets a level passes on just its own.
+
+There's one placement, and boosters are never switched off. A booster *works* only if every level that can arrive is in its `input`, and an endpoint gets its need only if every level that can arrive meets it.
+
+```stet
+import local/boosters { Booster, Network, Range }
+
+fn main() {
+  var network = Network.varying("head", level: Range.between(69, 71))
+  network.add_varying("loft", from: "head", loss: Range.between(10, 25), is_site: true)
+  network.add("tap", from: "loft", loss: 10, needs: Range.between(50, 80))
+
+  catalog = [
+    Booster { name: "plain", cost: 10, input: Range.between(50, 75), effect: :adds(20) },
+    Booster { name: "wide", cost: 30, input: Range.between(40, 75), effect: :adds(18), up_to: 22 },
+  ]
+
+  plan = boosters.place(network, catalog)
+  for reading in plan.readings {
+    levels = reading.arriving_range()
+    Console.print("{reading.name} gets {levels.low} to {levels.high}")
+    if reading.booster is some(choice) { Console.print("  fit the {catalog[choice].name} one here") }
+  }
+}
+```
+```text
+head gets 69 to 71
+loft gets 44 to 61
+  fit the wide one here
+tap gets 52 to 73
+```
+The plain model is cheaper, and would do for a loss of 10, but the loft sometimes gets too little for it.
+
+A node's `loss` and a network's `source_level` are the low ends, and `highest_loss` and `highest_source_level` are the high ones. `booster.amounts()` is a model's range. Ranges added fields to `Booster`, `Node`, `Reading` and `Unserved`, so an older pattern that lists all of one's fields, such as `Unserved { branch, reach }`, has to end in `..`.
+
 ## The answer
-`boosters.place(network, catalog)` returns a `Plan`, which has the total `cost` and a reading for each node. A reading has the node's `name`, the `arriving` level, the `booster` as a position in the catalog or none, and the `leaving` level. Readings are in the order of `network.nodes`, and `network.find(name)` gives a node's position.
+`boosters.place(network, catalog)` returns a `Plan`, which has the total `cost` and a reading for each node. A reading has the node's `name`, the `arriving` level, the `booster` as a position in the catalog or none, and the `leaving` level. If values vary, those two are the lowest levels, and `arriving_range()` and `leaving_range()` run from the lowest to the highest. Readings are in the order of `network.nodes`, and `network.find(name)` gives a node's position.
 
 | It fails with | When |
 |-|-|
-| `Unserved { branch, reach }` | No placement serves every endpoint at or below the node called `branch`. It's the last node added for which that's so, and `reach` is its bounds. |
+| `Unserved { branch, reach, is_varying }` | No placement serves every endpoint at or below the node called `branch` at all times. It's the last node added for which that's so, and `reach` is its bounds. `is_varying` says that the source's level, a loss or a model's amount has more than one value. |
 | `LevelTooLarge { node }` | A node's bounds go beyond ±10^18, or a booster there could take a level within them beyond that. `node` is the first such node that was added. |
 | `CostTooLarge {}` | The dearest booster at every site would cost more than an Int holds. |
 
 Costs are checked first, then levels, and then the branches. The two limits apply even if the cheapest plan would stay well inside them.
 
-A node's *bounds* are worked out from the source down. They run from the lowest to the highest level that could arrive, if the parent might receive any level within its own bounds and have any booster that works at that level, or none. They take no notice of what endpoints need, and not every level within them need be possible.
+A node's *bounds* are worked out from the source down. They run from the lowest to the highest level that could arrive, if the parent might receive any level within its own bounds and have any booster that works at that level, or none. They take in the whole of every range, so a loss with no upper end is too large, but a model counts at each single level that it works at. They take no notice of what endpoints need, and not every level within them need be possible.
 
 A placement *serves* a branch if all of its boosters work where they stand, and every endpoint at or below that node gets its need. Endpoints outside the branch don't count. So each smaller branch inside the named one can be served, taken alone. If two of them want different things from a site above, the node where they meet is named, and that may be the source.
 
@@ -70,63 +112,82 @@ This goes by the levels that can really arrive, so `reach` can include levels th
 
 > the branch at tap can't be served with any level that can reach it (55 to 75, perhaps with gaps)
 
+If anything has more than one value, the message is different. With a loss of 5 to 25 and a need of 60 to 70, it's:
+
+> the branch at tap can't be served at all times by any one placement (its level is within 45 to 85)
+
 ## How it works, and how fast
 It bounds the levels that can reach each node (reach.stet). Then it carries each branch's undominated combinations of cost and input up from the leaves (frontier.stet, tally.stet, upward.stet). It keeps just each site's best choice for each level (choices.stet), and follows those back down (downward.stet).
 
-Time grows with the nodes, the models and the combinations that a node has. Memory grows with the nodes and the models, since a site keeps the ranges of levels at which each model beats those before it. A node has at most one combination for each level within its bounds. With eight models that work over 50 dB, and levels in whole decibels, a million nodes took up to 6 seconds and under 400 MB.
+Time grows with the nodes, the models and the combinations that a node has. Memory grows with the nodes and the models, since a site keeps the ranges of levels at which each model beats those before it. A node has at most one combination for each level within its bounds. With eight models that work over 50 dB, and levels in whole decibels, a million nodes took up to 6 seconds and under 450 MB.
 
 Two things put more levels within the bounds, and can make it far slower:
 - **Working ranges with no upper end.** If amplifiers accept any high level, each site along a line adds to the bounds, and time grows with the square of the line's length. A line of 16,000 sites took 38 seconds with `Range.at_least`, and under 0.1 with `Range.between`. Give each model the highest input that it really takes.
 - **Very fine units.** The general problem includes subset sum, so a few dozen sites can be slow if their ranges hold many millions of levels. A long main with a tap at each node can take quadratic time too. Use the coarsest unit that will do.
 
-### Refusals
-Only when there's no plan, a second search finds the branch to name (fault.stet). It works out the levels that would serve each branch (serving.stet), and then follows the levels that can really arrive (supply.stet) down through the branches that can't be served.
+### When values vary
+A node then receives a *span* of levels, and has combinations for each spread that the span could have (spreads.stet, layers.stet). A spread that's wider than every model's working range needs none, so their number doesn't grow along a line.
 
-These are for a million nodes, with eight models that work over 50 dB, in whole decibels. Every loss and gain is even, which makes as many gaps as there can be, and the last node needs a level in one of them. None took more than 850 MB.
+These are for ten thousand nodes that are all sites and endpoints, with eight models that work over 50 dB, in whole decibels. Every loss and amount varies by up to 2. For a refusal, one more node needs a narrower range than can be had. None took more than 120 MB.
+
+| Shape | Planned in | Refused in |
+|-|-|-|
+| A line | 1.2 seconds | 0.2 seconds |
+| A line that runs downhill and then up again | 0.9 seconds | 0.2 seconds |
+| A line that runs downhill, with needs that have no upper end | 0.3 seconds | 0.2 seconds |
+| A hub | 0.04 seconds | 0.04 seconds |
+| A bushy tree | 0.3 seconds | 0.04 seconds |
+
+A line of 300,000 nodes took 37 seconds and 3.4 GB. The two things above cost more here. In tenths of a decibel, a line took ten times as long for each node. With no upper end to the working ranges or the needs, a line of just 500 sites took 10 seconds.
+
+### Refusals
+Only when there's no plan, a second search finds the branch to name (fault.stet). It works out the windows of levels that would serve each branch (serving.stet), and then follows the spans that can really arrive (supply.stet) down through the branches that can't be served.
+
+These are for a million nodes and single numbers, with eight models that work over 50 dB, in whole decibels. Every loss and gain is even, which makes as many gaps as there can be, and the last node needs a level in one of them. None took more than 900 MB.
 
 | Shape | Refused in |
 |-|-|
-| A line | 9 seconds |
-| A line that runs downhill and then up again | 10 seconds |
-| A hub | 0.5 seconds |
+| A line | 12 seconds |
+| A line that runs downhill and then up again | 13 seconds |
+| A hub | 0.6 seconds |
 | A bushy tree | 2 seconds |
 
 A refusal can be far slower in these cases:
 - **Very fine units,** since the levels that can arrive may multiply at every site.
-- **Working ranges with no upper end,** on a long line whose levels have gaps. One of 8,000 sites took 17 seconds and 20 MB. With just one endpoint, at its end, it took 21 seconds and 570 MB.
+- **Working ranges with no upper end,** on a long line whose levels have gaps. One of 8,000 sites took about 20 seconds and 20 MB. With just one endpoint, at its end, it took about 25 seconds and 570 MB.
 - **A long line that runs both downhill and up, with no endpoints along it** to narrow the levels. One of 10,000 sites took 3 seconds and 490 MB. A plan for such a line is slow too.
 
 In the last two, time grows with the square of the line's length, and so can memory.
 
 ## What's proved
-These hold for every network and catalog. They're the claims on `place` in boosters.stet, and rules.stet, bounds.stet and plan.stet define their terms.
-- In a plan, every endpoint and every booster receives a level within its range, and boosters are only at permitted sites.
-- Working down from the source gives exactly the reported levels, and the cost is the total of the boosters placed.
-- No cheaper placement from the catalog meets the same needs.
+These hold for every network and catalog. They're the claims on `place` in boosters.stet, and rules.stet, times.stet, bounds.stet and plan.stet define their terms.
+- In a plan, every endpoint and every booster receives a level within its range, whatever values things take within theirs, and boosters are only at permitted sites.
+- The reported lowest and highest levels are exact: working down from the source, no values take a level outside them, and some values reach each. The cost is the total of the boosters placed.
+- No cheaper placement from the catalog holds at all times.
 - Ties are settled by the rule in NOTES.md, and a plan has no booster that could simply be left out, even a free one.
-- If a branch is reported, no placement serves it, even one that ignores every endpoint outside it. No placement whose boosters all work brings it a level outside `reach`.
-- For each node added after the named one, some placement serves that node's branch. `reach` is exactly the named node's bounds.
+- If a branch is reported, no placement serves it at all times, even one that ignores every endpoint outside it. No placement whose boosters all work brings it a level outside `reach`.
+- For each node added after the named one, some placement serves that node's branch at all times. `reach` is exactly the named node's bounds, and `is_varying` is set just when something has more than one value.
 - `CostTooLarge` and `LevelTooLarge` come exactly when the table above says, in that order, and the node that's named is the first past the limit.
-- Within those limits, you get a plan whenever there's a placement that works. Up to 100 million nodes, costs up to 10 billion, and a source level, losses and effects within ±1 billion are always within them.
+- Within those limits, you get a plan whenever there's a placement that holds at all times. Up to 100 million nodes, costs up to 10 billion, and a source level, losses and amounts whose ends are within ±1 billion are always within them.
 - `place` always ends and never panics, so no sum overflows and no index is out of range.
 
 It's also proved that:
-- A network is always a tree with distinct names. `add` adds just the node that you gave, or else changes nothing, and it only refuses a name that's taken or a parent that's unknown. The `BadNode` carries that name.
+- A network is always a tree with distinct names. `add` and `add_varying` add just the node that you gave, or else change nothing, and they only refuse a name that's taken or a parent that's unknown. The `BadNode` carries that name.
 - `Range.between`, `Range.at_least` and `Range.at_most` hold just the levels that they say.
 - A frontier keeps no step that leaves its cost the same.
 
 ### Where the proofs stop
 - They suppose that memory doesn't run out, and say nothing of how long `place` takes.
 - `LevelTooLarge` goes by the bounds, which can be wider than the levels that are really possible. So it may come although no placement could bring about such a level.
-- Only `place` is proved not to panic. If you call `Booster.output` yourself, it panics when the result wouldn't fit in an Int.
+- Only `place` is proved not to panic. If you call `Booster.output` yourself, it panics when the result wouldn't fit in an Int. So do the ranges of a `Reading` that you made up.
 
 ## What's checked at run time
-A negative cost, or a range whose ends are the wrong way round, panics where it's made, so `place` never sees one.
+A negative cost, a range whose ends are the wrong way round, or an `up_to` below its effect's number, panics where it's made, so `place` never sees one.
 
 ## What's only tested
 - The wording of the messages.
-- That the example above proves, builds and prints what it shows in a program of its own, by test/importer.sh.
-- That networks of a million nodes get solved or refused, by test/large.stet and test/refusals.stet. They print their times and set no limit on them, and their memory was measured by hand.
-- That long lines and mains take under a kilobyte for each node, and that hubs take a few microseconds for each, by tests/growth.tests. It draws networks of those shapes, and neither limit holds for every network. It limits the work and memory for refusing some long lines too.
+- That the examples above prove, build and print what they show in a program of their own, by test/importer.sh.
+- That networks of a million nodes get solved or refused, by test/large.stet and test/refusals.stet, and varying ones of ten thousand, by test/varying.stet. They print their times and set no limit on them, and their memory was measured by hand.
+- That long lines and mains take under a kilobyte for each node, and that hubs take a few microseconds for each, by tests/growth.tests. It draws networks of those shapes, and neither limit holds for every network. It limits the work and memory for refusing some long lines too, and for some lines whose losses vary.
 
-The tests also check the proved rules a second way, in case a definition is wrong. tests/exhaustive.tests compares the plans, the ties and the branch that's named with trying every placement, on over 10,000 small networks. tests/limits.tests tries both sides of each limit.
+The tests also check the proved rules a second way, in case a definition is wrong. tests/exhaustive.tests compares the plans, the ties and the branch that's named with trying every placement, on over 10,000 small networks with single numbers, and as many with ranges. It also tries plans on every combination of values. tests/limits.tests tries both sides of each limit.
