@@ -87,7 +87,12 @@ pub fn Spans.through(self, window: Range, change: Int, growth: Int) -> Spans {
 
   first = @count_below(window.low + change)
   var end = first
-  while end < @runs.size and @runs[end].low <= window.high + change { end += 1 }
+  while end < @runs.size and @runs[end].low <= window.high + change {
+    invariant first <= end <= @runs.size
+    invariant every at in first..end { @runs[at].low <= window.high + change }
+
+    end += 1
+  }
 
   var runs = List<Run>()
   runs.reserve_exact(end - first)
@@ -156,6 +161,20 @@ pub fn Spans.union(take self, take other: Spans) -> Spans {
         == if level < from { least_of(spread_in(a, level), spread_in(b, level)) } else { none }
     }
 
+    // Most runs are in both sets, and it's far quicker to take those whole.
+    if i < a.size and j < b.size and a[i].low == b[j].low and a[i].high == b[j].high {
+      include(edit runs, Run {
+        low: max(a[i].low, from),
+        high: a[i].high,
+        spread: min(a[i].spread, b[j].spread),
+      })
+
+      from = a[i].high + 1
+      i += 1
+      j += 1
+      continue
+    }
+
     run = if j == b.size or (i < a.size and a[i].precedes(b[j], from)) {
       a[i].lead(b.get(j), from)
     } else {
@@ -182,11 +201,13 @@ fn Spans.count_below(self, level: Int) -> Size {
   @runs.partition_point(run => run.high < level)
 }
 
+// It must have a level that would be in the window.
 fn Run.through(self, window: Range, change: Int, growth: Int) -> Run? {
   spread = @spread + growth
-  low = max(i128(@low) - change, window.low)
-  high = min(i128(@high) - change, i128(window.high) - max(spread, 0))
-  if low <= high { Run { low: Offset(low), high: Offset(high), spread } } else { none }
+  low = max(@low, window.low + change) - change
+  high = min(@high, window.high + change) - change
+  if spread > window.high - low { return none }
+  Run { low, high: min(high, window.high - max(spread, 0)), spread }
 }
 
 // Leaving out the levels below `from`, it starts before the rival, or with it and is no wider.
