@@ -154,7 +154,7 @@ These are for a million nodes and single numbers, with eight models that work ov
 
 A refusal can be far slower in these cases:
 - **Very fine units,** since the levels that can arrive may multiply at every site.
-- **Working ranges with no upper end,** on a long line whose levels have gaps. One of 8,000 sites took about 20 seconds and 20 MB. With just one endpoint, at its end, it took about 25 seconds and 570 MB.
+- **Working ranges with no upper end,** on a long line whose levels have gaps. One of 8,000 sites and eight models took 25 seconds and 30 MB. With just one endpoint, at its end, it took a minute and 2.9 GB.
 - **A long line that runs both downhill and up, with no endpoints along it** to narrow the levels. One of 10,000 sites took 3 seconds and 490 MB. A plan for such a line is slow too.
 
 In the last two, time grows with the square of the line's length, and so can memory.
