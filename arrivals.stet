@@ -65,7 +65,6 @@ proof fn span_can_arrive(
   }
 
   span_is_in_reach(network, catalog, reaches, placement, at)
-  prove is_reach_at(network, catalog, reaches, at)
 }
 
 // Whatever can arrive is brought by some placement.

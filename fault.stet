@@ -174,7 +174,6 @@ proof fn meeting_serves(
     not (is_whole and is_servable(network, catalog, at))
   }
 
-  prove is_reach_at(network, catalog, reaches, at)
   prove every window in windows.ranges { is_inside(window, reaches[at].arriving) } by {
     prove windows.has(single(window.low)) and windows.has(single(window.high))
   }
@@ -210,7 +209,6 @@ fn arriving_at(
   claim is_arriving(network, catalog, at, result) and is_inside(result.plain, reaches[at].arriving)
 
   node = network.nodes[at]
-  prove is_reach_at(network, catalog, reaches, at)
   sent.after_link(Range.between(node.loss, node.highest_loss))
 }
 

@@ -154,7 +154,6 @@ pub fn Layers.with_branch(self, other: Layers) -> Layers {
   bare = if @bare is some(x) and other.bare is some(y) { x.overlap(y) } else { none }
   var both = Layers.free(bare, max(a.size, b.size)), i: Size = 0, j: Size = 0
   while i < a.size or j < b.size {
-    invariant both.bare == bare
     invariant every spread: Spread {
       if both.has_layer(spread) { @has_layer(spread) or other.has_layer(spread) }
     }

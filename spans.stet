@@ -88,7 +88,6 @@ pub fn Spans.through(self, window: Range, change: Int, growth: Int) -> Spans {
   first = @count_below(window.low + change)
   var end = first
   while end < @runs.size and @runs[end].low <= window.high + change {
-    invariant first <= end <= @runs.size
     invariant every at in first..end { @runs[at].low <= window.high + change }
 
     end += 1

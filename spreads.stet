@@ -149,11 +149,6 @@ fn list_leaving(
   listed.push(spread)
   if not node.is_site { return }
   for count, booster in catalog {
-    invariant has_spread(listed, spread)
-    invariant every other: Spread {
-      if has_spread(old listed, other) { has_spread(listed, other) }
-    }
-
     invariant every span: Span {
       every model in catalog[..count] {
         if span.spread == spread and lies_in(span, accepted) and lies_in(span, model.input) {
@@ -203,12 +198,4 @@ pub proof fn spread_is_covered(
 
   source_feeds_all(network, at)
   span_is_in_reach(network, catalog, reaches, placement, at)
-  prove is_expected(
-    network,
-    catalog,
-    reaches,
-    spreads,
-    at,
-    span_at(network, catalog, placement, at),
-  )
 }

@@ -118,8 +118,6 @@ pub fn Supply.boost(edit self, catalog: [Booster], reach: Reach) {
       outputs.spread(level) == @boosted_spread(catalog[..count], level)
     }
 
-    invariant are_bounded(outputs)
-
     outputs = outputs.union(@outputs_of(booster, reach))
   }
 
@@ -183,7 +181,6 @@ fn Supply.add(edit self, spans: Spans) {
   spec added = part
   while @parts.last() is some(last) and last.size() <= 2 * part.size() {
     decreases @parts.size
-    invariant has_offsets(part) and every kept in @parts { has_offsets(kept) }
     invariant every gain: Int {
       least_of(narrowest_in(@parts, gain), part.spread(gain))
         == least_of(narrowest_in(old @parts, gain), added.spread(gain))

@@ -68,11 +68,6 @@ pub fn Tally.add(edit self, take branch: Layers) {
   var part = branch
   while @parts.last() is some(last) and last.size() <= 2 * part.size() {
     decreases @parts.size
-    invariant every spread: Spread {
-      if has_layer(@parts, spread) or part.has_layer(spread) {
-        (old self).has_layer(spread) or (old branch).has_layer(spread)
-      }
-    }
 
     invariant every level: Int, spread: Spread {
       total_of(total_in(@parts, level, spread), part.cost(level, spread))
@@ -102,10 +97,6 @@ pub fn Tally.total(self, levels: Range) -> Layers {
 
   var total = Layers.free(levels)
   for at, part in reverse @parts {
-    invariant every spread: Spread {
-      if total.has_layer(spread) { @has_layer(spread) }
-    }
-
     invariant every level: Int, spread: Spread {
       total_of(total_in(@parts[..at], level, spread), total.cost(level, spread))
           == total_of(@cost(level, spread), bare_cost(levels, level, spread))

@@ -278,8 +278,6 @@ fn solve_link(
         and is_covered(catalog, listed, before_link(node, span).spread) {
       covers_choices(node, catalog, spreads[at], span)
     }
-  } by {
-    prove is_expected(network, catalog, reaches, spreads, at, span)
   }
 
   bare = bare_before(node, reaches[at], below.bare)

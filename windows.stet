@@ -131,7 +131,6 @@ pub fn Windows.intersection(self, other: Windows) -> Windows {
   b = other.ranges
   var ranges = List<Range>(), i: Size = 0, j: Size = 0
   while i < a.size and j < b.size {
-    invariant is_rising(ranges)
     invariant i == a.size or j == b.size or starts_by(ranges, max(a[i].low, b[j].low))
     invariant every span: Span {
       if span.spread >= 0 {
