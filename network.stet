@@ -54,8 +54,9 @@ pub type Cost = Int where it >= 0
 // of its own.
 pub type Effect = adds(Int) | sets(Int)
 
-// One model in the catalog. It works only if the level that it receives is in `input`. If it has
-// `up_to`, what it adds or sets may be anything from the effect's number up to that one.
+// One model, in the catalog or already fitted. It works only if the level that it receives is in
+// `input`. If it has `up_to`, what it adds or sets may be anything from the effect's number up to
+// that one.
 pub data Booster { name: Text, cost: Cost, input: Range, effect: Effect, up_to: Int? = none }
   where (up_to else Int.max_value()) >= effect.amount()
 
@@ -85,7 +86,8 @@ internal fn Booster.output_spread(self, spread: Int) -> Int {
 }
 
 // `parent` is a position in the network's nodes. The link from there loses at least `loss`, and at
-// most `highest_loss`. The source has no link, and all three are 0 for it.
+// most `highest_loss`. The source has no link, and all three are 0 for it. `is_site` says that a
+// new booster may go here, so it's false if one is already `fitted`.
 pub data Node {
   name: Text,
   parent: Size,
@@ -93,7 +95,33 @@ pub data Node {
   highest_loss: Int,
   needs: Range?,
   is_site: Bool,
-} where loss <= highest_loss
+  fitted: Frozen<Booster>? = none,  // It's held apart, so that the other nodes stay small.
+} where loss <= highest_loss and not (is_site and fitted is not none)
+
+fn node_of(
+  name: Str,
+  parent: Size,
+  loss: Range,
+  needs: Range?,
+  is_site: Bool,
+  fitted: Booster?,
+) -> Node {
+  claim result.name == name and result.parent == parent and result.needs == needs
+  claim result.loss == loss.low and result.highest_loss == loss.high
+  claim result.fitted?.value == fitted and result.is_site == (is_site and fitted is none)
+
+  Node {
+    name,
+    parent,
+    loss: loss.low,
+    highest_loss: loss.high,
+    needs,
+    is_site: is_site and fitted is none,
+    fitted: fitted.map(booster => Frozen.of(booster)),
+  }
+}
+
+const no_loss = Range.between(0, 0)
 
 // The source comes first in `nodes`, and the others follow in the order that they were added. It
 // supplies at least `source_level`, and at most `highest_source_level`.
@@ -123,28 +151,36 @@ BadNode is Shown {
 }
 
 // Starts a network that has only its source.
-pub fn Network.new(source: Str, level: Int, is_site: Bool = false) -> Network {
+pub fn Network.new(
+  source: Str,
+  level: Int,
+  is_site: Bool = false,
+  fitted: Booster? = none,
+) -> Network {
   claim result.source_level == level and result.highest_source_level == level
-  claim result.nodes
-    == [Node { name: source, parent: 0, loss: 0, highest_loss: 0, needs: none, is_site }]
+  claim result.nodes == [node_of(source, 0, no_loss, none, is_site, fitted)]
 
-  Network.varying(source, Range.between(level, level), is_site)
+  Network.varying(source, Range.between(level, level), is_site, fitted)
 }
 
 // The same, for a source that may supply any level in a range.
-pub fn Network.varying(source: Str, level: Range, is_site: Bool = false) -> Network {
+pub fn Network.varying(
+  source: Str,
+  level: Range,
+  is_site: Bool = false,
+  fitted: Booster? = none,
+) -> Network {
   claim result.source_level == level.low and result.highest_source_level == level.high
-  claim result.nodes
-    == [Node { name: source, parent: 0, loss: 0, highest_loss: 0, needs: none, is_site }]
+  claim result.nodes == [node_of(source, 0, no_loss, none, is_site, fitted)]
 
   var positions = Map<Text, Size>()
   positions[source] = 0
-  node = Node { name: source, parent: 0, loss: 0, highest_loss: 0, needs: none, is_site }
+  node = node_of(source, 0, no_loss, none, is_site, fitted)
   Network { source_level: level.low, highest_source_level: level.high, nodes: [node], positions }
 }
 
 // Adds a node, and the link that feeds it from an earlier one. It's an endpoint if it has `needs`,
-// and a booster may go there if it `is_site`.
+// and a new booster may go there if it `is_site`, unless one is already `fitted`.
 pub fn Network.add(
   edit self,
   name: Str,
@@ -152,11 +188,13 @@ pub fn Network.add(
   loss: Int,
   needs: Range? = none,
   is_site: Bool = false,
+  fitted: Booster? = none,
 ) fails BadNode {
   claim succeeds == ((old self).find(name) is none and (old self).find(from) is not none)
   claim if succeeds {
     (old self).find(from) is some(parent)
-      and @nodes == old @nodes + [Node { name, parent, loss, highest_loss: loss, needs, is_site }]
+      and @nodes
+        == old @nodes + [node_of(name, parent, Range.between(loss, loss), needs, is_site, fitted)]
   }
 
   claim (fails :duplicate_name(_)) == ((old self).find(name) is not none)
@@ -165,7 +203,7 @@ pub fn Network.add(
   claim if fails { identical(self, old self) }
   claim @source_level == old @source_level and @highest_source_level == old @highest_source_level
 
-  @add_varying(name, from, Range.between(loss, loss), needs, is_site)
+  @add_varying(name, from, Range.between(loss, loss), needs, is_site, fitted)
 }
 
 // The same, for a link that may lose any amount in a range.
@@ -176,13 +214,12 @@ pub fn Network.add_varying(
   loss: Range,
   needs: Range? = none,
   is_site: Bool = false,
+  fitted: Booster? = none,
 ) fails BadNode {
   claim succeeds == ((old self).find(name) is none and (old self).find(from) is not none)
   claim if succeeds {
     (old self).find(from) is some(parent)
-      and @nodes
-        == old @nodes
-          + [Node { name, parent, loss: loss.low, highest_loss: loss.high, needs, is_site }]
+      and @nodes == old @nodes + [node_of(name, parent, loss, needs, is_site, fitted)]
   }
 
   claim (fails :duplicate_name(_)) == ((old self).find(name) is not none)
@@ -194,7 +231,7 @@ pub fn Network.add_varying(
   if @positions.has(name) { fail :duplicate_name(name) }
   parent = @find(from) else fail :unknown_parent(from)
   @positions[name] = @nodes.size
-  @nodes.push(Node { name, parent, loss: loss.low, highest_loss: loss.high, needs, is_site })
+  @nodes.push(node_of(name, parent, loss, needs, is_site, fitted))
 }
 
 // Returns the position of the node that has this name.

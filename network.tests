@@ -74,3 +74,26 @@ test "a single number is a range of one" {
   expect pump.amounts() == Range.between(7, 7)
   expect Booster { ..pump, up_to: 9 }.amounts() == Range.between(7, 9)
 }
+
+test "any node may have a fitted booster, which takes its site" {
+  is_site = each(false, true)
+  pump = Booster { name: "old pump", cost: 99, input: Range.at_least(0), effect: :adds(7) }
+  var network = if each(false, true) {
+    Network("well", level: 50, is_site: is_site, fitted: pump)
+  } else {
+    Network.varying("well", level: Range.between(50, 52), is_site: is_site, fitted: pump)
+  }
+
+  network.add("hill", from: "well", loss: 20, is_site: is_site, fitted: pump)
+  network.add_varying(
+    "mill",
+    from: "hill",
+    loss: Range.between(1, 2),
+    is_site: is_site,
+    fitted: pump,
+  )
+  network.add("farm", from: "hill", loss: 5, is_site: is_site)
+
+  expect network.nodes.map(node => node.fitted?.value) == [pump, pump, pump, none]
+  expect network.nodes.map(node => node.is_site) == [false, false, false, is_site]
+}
