@@ -6,7 +6,7 @@
 import ./bounds {
   Bounds, bounds_after, bounds_at, is_first_too_large, is_in_limits, is_same, levels_fit, widened,
 }
-import ./network { Booster, Network, Range }
+import ./network { Booster, Network, Node, Range }
 import ./rules {
   boosted, has_modest_amounts, has_modest_levels, is_legal, is_within, lies_in, passed_on, span_at,
   tolerance_of,
@@ -103,7 +103,7 @@ pub fn reaches_of(network: Network, catalog: [Booster]) -> List<Reach> fails Lev
       bounded(i128(sent.low) - node.highest_loss, i128(sent.high) - node.loss)
     }
 
-    reach = reach_from(arriving else fail LevelTooLarge { node: node.name }, node.is_site, catalog)
+    reach = reach_from(arriving else fail LevelTooLarge { node: node.name }, node, catalog)
     reaches.push(reach else fail LevelTooLarge { node: node.name })
   }
 
@@ -111,26 +111,32 @@ pub fn reaches_of(network: Network, catalog: [Booster]) -> List<Reach> fails Lev
 }
 
 // Returns none if a booster could put out a level that's too large.
-fn reach_from(arriving: Range, is_site: Bool, catalog: [Booster]) -> Reach? {
+fn reach_from(arriving: Range, node: Node, catalog: [Booster]) -> Reach? {
   proved require -max_level <= arriving.low and arriving.high <= max_level
-  claim if result is some(reach) {
-    reach.arriving == arriving and covers(reach, is_site, catalog)
-  }
+
+  // A taken site counts as one with just its own model to choose from.
+  if node.fitted is some(fitted) { return reach_with(arriving, [fitted.value]) }
+  if node.is_site { reach_with(arriving, catalog) } else { Reach { arriving, leaving: arriving } }
+}
+
+// The same, for a site that may have any of these models, or none.
+fn reach_with(arriving: Range, models: [Booster]) -> Reach? {
+  proved require -max_level <= arriving.low and arriving.high <= max_level
+  claim if result is some(reach) { reach.arriving == arriving and covers(reach, true, models) }
 
   spec before = Bounds { low: arriving.low, high: arriving.high }
-  spec after = if is_site { widened(before, catalog) } else { before }
+  spec after = widened(before, models)
   claim if result is some(reach) { is_same(reach.leaving, after) } else { not is_in_limits(after) }
 
   spec can_grow = extent(arriving) <= max_level / 2
-    and every booster in catalog { has_modest_amounts(booster) }
+    and every booster in models { has_modest_amounts(booster) }
   claim if can_grow {
     result is some(reach) and extent(reach.leaving) <= extent(arriving) + 1_000_000_000
   }
 
   var reach = Reach { arriving, leaving: arriving }
-  if not is_site { return reach }
-  for count, booster in catalog {
-    invariant is_same(reach.leaving, widened(before, catalog[..count]))
+  for count, booster in models {
+    invariant is_same(reach.leaving, widened(before, models[..count]))
 
     input = arriving.overlap(booster.input) else continue
     amounts = booster.amounts()

@@ -61,3 +61,20 @@ test "a range with an open end is past the limit" {
   network.add_varying("tap", from: "well", loss: open)
   expect reaches_of(network, catalog) fails LevelTooLarge { node: "tap" }
 }
+
+test "a taken site counts as one with just its own model, or none" {
+  var network = Network("well", level: 50, is_site: true, fitted: Booster {
+    ..catalog[0],
+    effect: :adds(25),
+    up_to: 26,
+  })
+
+  network.add("hill", from: "well", loss: 5, is_site: true, fitted: catalog[1])
+  network.add("farm", from: "well", loss: 10, is_site: true, fitted: catalog[1])
+
+  expect reaches_of(network, catalog) == [
+    Reach { arriving: Range.between(50, 50), leaving: Range.between(50, 76) },
+    Reach { arriving: Range.between(45, 71), leaving: Range.between(20, 71) },
+    Reach { arriving: Range.between(40, 66), leaving: Range.between(40, 66) },
+  ]
+}

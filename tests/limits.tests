@@ -73,3 +73,26 @@ test "costs are refused before levels, and levels before a branch that can't be 
   expect boosters.place(network, [pump(1, cost: Int.max_value())]) fails CostTooLarge {}
   expect boosters.place(network, [pump(1)]) fails LevelTooLarge { node: "1" }
 }
+
+test "a taken site and its booster's price don't count toward the limit on costs" {
+  var network = line(2, 0)
+  network.add("taken", from: "0", loss: 0, is_site: true, fitted: pump(1, cost: Int.max_value()))
+  most = Int.max_value() / 2
+  expect boosters.place(network, [pump(1, cost: most)]).cost == 0
+  expect boosters.place(network, [pump(1, cost: most + 1)]) fails CostTooLarge {}
+}
+
+test "a fitted booster may take a level to either limit, and no further" {
+  sign = each(1, -1)
+  expect boosters.place(Network("well", level: 0, fitted: pump(sign * limit)), []).cost == 0
+  huge = pump(each(sign * (limit + 1), Int.min_value(), Int.max_value()))
+  expect boosters.place(Network("well", level: 0, fitted: huge), []) fails LevelTooLarge {
+    node: "well",
+  }
+}
+
+test "bounds may be too large without a fitted booster, although it always stays" {
+  var network = Network("well", level: 0, fitted: pump(10))
+  network.add("deep", from: "well", loss: limit + 1)
+  expect boosters.place(network, []) fails LevelTooLarge { node: "deep" }
+}
