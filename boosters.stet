@@ -31,7 +31,7 @@ pub type Reading = plan.Reading
 pub type Unserved = plan.Unserved
 pub type LevelTooLarge = reach.LevelTooLarge
 
-// Putting the dearest booster at every site would cost more than an Int can hold.
+// Putting the dearest booster at every site that isn't taken would cost more than an Int can hold.
 pub data CostTooLarge {}
 
 CostTooLarge is Shown {
@@ -40,7 +40,8 @@ CostTooLarge is Shown {
   }
 }
 
-// Returns a cheapest placement that gives every endpoint a level within its range at all times.
+// Returns a cheapest placement of new boosters that, along with the fitted ones, gives every
+// endpoint a level within its range at all times.
 pub fn place(network: Network, catalog: [Booster]) -> Plan
     fails Unserved | LevelTooLarge | CostTooLarge {
   // Every endpoint and every booster gets a level within its range, and boosters are only at sites.

@@ -71,6 +71,9 @@ pub fn trace_down(
       leaving_spread = catalog[chosen].output_spread(spread)
       proof budget_fits(network, catalog, at + 1)
       cost += catalog[chosen].cost
+    } else if node.fitted is some(fitted) {
+      leaving = fitted.output(arriving)
+      leaving_spread = fitted.output_spread(spread)
     }
 
     readings.push(Reading {

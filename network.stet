@@ -123,6 +123,17 @@ fn node_of(
 
 const no_loss = Range.between(0, 0)
 
+// Those of these levels that meet the node's need, and that any booster fitted there works at.
+internal fn Node.accepted(self, levels: Range) -> Range? {
+  needed = try levels.overlap(@needs else levels)
+  if @fitted is some(booster) { needed.overlap(booster.input) } else { needed }
+}
+
+// A fitted booster sets the level, so what leaves the node doesn't depend on what arrives.
+internal fn Node.sets_level(self) -> Bool {
+  @fitted is some(booster) and booster.effect is :sets(_)
+}
+
 // The source comes first in `nodes`, and the others follow in the order that they were added. It
 // supplies at least `source_level`, and at most `highest_source_level`.
 pub type Network {
@@ -244,9 +255,16 @@ pub fn Network.find(self, name: Str) -> Size? {
   @positions.get(name)
 }
 
-// The source's level, a loss or a model's amount has more than one value.
+// The source's level, a loss or a model's amount has more than one value. A fitted booster counts
+// as a model.
 pub fn varies(network: Network, catalog: [Booster]) -> Bool {
   network.source_level < network.highest_source_level
-    or network.nodes.any(node => node.loss < node.highest_loss)
-    or catalog.any(booster => booster.amounts().low < booster.amounts().high)
+    or network.nodes.any(node => node.varies())
+    or catalog.any(booster => booster.varies())
 }
+
+fn Node.varies(self) -> Bool {
+  @loss < @highest_loss or (@fitted is some(booster) and booster.varies())
+}
+
+fn Booster.varies(self) -> Bool { @amounts().low < @amounts().high }

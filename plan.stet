@@ -5,9 +5,9 @@ import ./network { Booster, Network, Range }
 import ./reach { Spread }
 import ./rules { Span, is_legal, lies_in, passed_on, serves_branch, span_at }
 
-// What happens at one node. `booster` is a position in the catalog, and `leaving` is the level
-// after it, which is the same as `arriving` if there's none. If levels vary, those two are the
-// lowest, and each spread is how far the highest is above that.
+// What happens at one node. `booster` is the one to buy, as a position in the catalog. `leaving` is
+// the level after it or after a fitted one, and is the same as `arriving` if there's neither. If
+// levels vary, those two are the lowest, and each spread is how far the highest is above that.
 pub data Reading {
   name: Text,
   arriving: Int,

@@ -1,7 +1,7 @@
 // Works down from the source, to list the spreads that each node needs a layer for (layers.stet).
 //
-// Those are the spreads that could leave it, apart from any that are too wide for every model.
-// Listing them, and not counting up from 0, keeps a small network quick in any units.
+// Those are the spreads that could leave it, apart from any that are too wide for every model in
+// the catalog. Listing them, and not counting up from 0, keeps a small network quick in any units.
 
 import ./arrivals { source_feeds_all }
 import ./network { Booster, Network, Node, varies }
@@ -103,6 +103,9 @@ pub fn spreads_of(network: Network, catalog: [Booster], reaches: [Reach]) -> Lis
     if at == 0 {
       spread = network.highest_source_level - network.source_level
       list_leaving(edit listed, node, catalog, reaches[at], spread)
+    } else if node.sets_level() {
+      // The same spread leaves whichever arrives, even one that's too wide to be listed above.
+      list_leaving(edit listed, node, catalog, reaches[at], 0)
     } else {
       prove is_reach_at(network, catalog, reaches, node.parent)
       for count, sent in spreads[node.parent] {
@@ -144,9 +147,9 @@ fn list_leaving(
     }
   }
 
-  accepted = reach.arriving.overlap(node.needs else reach.arriving) else return
+  accepted = node.accepted(reach.arriving) else return
   if accepted.lows_for(spread) is none { return }
-  listed.push(spread)
+  listed.push(if node.fitted is some(fitted) { fitted.output_spread(spread) } else { spread })
   if not node.is_site { return }
   for count, booster in catalog {
     invariant every span: Span {

@@ -1,4 +1,7 @@
 // Carries the frontiers up from the leaves to the source.
+//
+// What lies behind a fitted booster that sets the level costs the same whatever is placed above it.
+// It can't sway those choices, so its cost is carried no further, and it counts as free from there.
 
 import ./arrivals { source_feeds_all }
 import ./bounds { costs_fit }
@@ -280,7 +283,7 @@ fn solve_link(
     }
   }
 
-  bare = bare_before(node, reaches[at], below.bare)
+  bare = bare_before(node, bare_at(node, reaches[at], below))
 
   // No model works with a span that's too wide, so the node does just what an empty one would.
   spec count = if node.is_site { catalog.size } else { 0 }
@@ -294,8 +297,8 @@ fn solve_link(
     site_choice_is_first(network, catalog, at, span, count)
   }
 
-  // A branch with no sites needs no layers.
-  if below.is_bare() and not node.is_site { return Layers.free(bare) }
+  // A branch needs no layers if it has no sites, or they're all behind a level that's set.
+  if node.sets_level() or (below.is_bare() and not node.is_site) { return Layers.free(bare) }
 
   prove every level: Int, spread: Spread {
     span = Span { low: level, spread }
@@ -342,26 +345,39 @@ fn solve_link(
   linked
 }
 
-// The levels that may leave a node's parent if its branch has no boosters, given those that may
-// leave the node itself.
-fn bare_before(node: Node, reach: Reach, leaving: Range?) -> Range? {
-  proved require is_bounded(reach.arriving)
-  proved require -max_level
-    <= reach.arriving.low + node.highest_loss
-    <= reach.arriving.high + node.loss
-    <= max_level
+// The levels that may arrive at a node if nothing is bought for its branch.
+fn bare_at(node: Node, reach: Reach, below: Layers) -> Range? {
+  claim never panics
+
+  accepted = try node.accepted(reach.arriving)
+  fitted = node.fitted else return accepted.overlap(try below.bare)
+  tolerance = Spread(fitted.output_spread(0))
+  match fitted.effect {
+    :adds(gain) => {
+      outputs = Range { low: accepted.low + gain, high: accepted.high + gain + tolerance }
+      lows = try outputs.overlap(try below.bare)?.lows_for(tolerance)
+      Range { low: lows.low - gain, high: lows.high - gain }
+    }
+    :sets(level) => if below.cost_at(level, tolerance) is none { none } else { accepted }
+  }
+}
+
+// The levels that may leave a node's parent, given those that may arrive at the node itself.
+fn bare_before(node: Node, arriving: Range?) -> Range? {
+  proved require if arriving is some(levels) {
+    is_bounded(levels)
+      and -max_level <= levels.low + node.highest_loss
+      and levels.high + node.loss <= max_level
+  }
+
   claim never panics
   claim is_bounded(result)
   claim every level: Int, spread: Spread {
     span = after_link(node, Span { low: level, spread })
-    is_accepted = lies_in(span, reach.arriving) and is_satisfied(node, span)
-    bare_cost(result, level, spread)
-      == if is_accepted { bare_cost(leaving, span.low, span.spread) } else { none }
+    bare_cost(result, level, spread) == bare_cost(arriving, span.low, span.spread)
   }
 
-  accepted = try reach.arriving.overlap(node.needs else reach.arriving)
-  arriving = try accepted.overlap(try leaving)
-  lows = try arriving.lows_for(node.highest_loss - node.loss)
+  lows = try arriving?.lows_for(node.highest_loss - node.loss)
   Range { low: lows.low + node.highest_loss, high: lows.high + node.highest_loss }
 }
 
@@ -402,8 +418,17 @@ fn solve_node(
   }
 
   node = network.nodes[at]
-  accepted = reach.arriving.overlap(node.needs else reach.arriving) else return Frontier.empty()
+  accepted = node.accepted(reach.arriving) else return Frontier.empty()
   lows = accepted.lows_for(spread) else return Frontier.empty()
+  if node.fitted is some(fitted) {
+    leaving = Spread(fitted.output_spread(spread))
+    return match fitted.effect {
+      :adds(gain) => below.through(leaving, lows, gain, 0)
+      :sets(level) =>
+        Frontier.flat(lows, if below.cost_at(level, leaving) is none { none } else { 0 })
+    }
+  }
+
   prove every level in lows.low..=lows.high {
     below.cost(level, spread)
       == children_cost(network, catalog, at, Span { low: level, spread }, at + 1)
