@@ -257,6 +257,7 @@ fn leaving_from(
   }
 
   if network.nodes[at].is_site { supply.boost(catalog, reaches[at]) }
+  if network.nodes[at].fitted is some(fitted) { supply.pass_through(fitted.value, reaches[at]) }
   supply
 }
 

@@ -130,9 +130,20 @@ fn serve_node(
   claim is_serving(network, catalog, at, reach, result, is_whole)
 
   node = network.nodes[at]
-  accepted = reach.arriving.overlap(node.needs else reach.arriving) else return Windows.empty()
+  accepted = node.accepted(reach.arriving) else return Windows.empty()
   prove every span: Span {
     can_feed_from(network, catalog, at, at + 1, span) == can_feed(network, catalog, at, span)
+  }
+
+  if node.fitted is some(fitted) {
+    return match fitted.effect {
+      :adds(_) => feeding.through(accepted, fitted.amounts())
+      :sets(_) => if feeding.holds(fitted.amounts()) {
+        Windows.of(accepted)
+      } else {
+        Windows.empty()
+      }
+    }
   }
 
   var windows = feeding.through(accepted, Range.between(0, 0))

@@ -11,8 +11,8 @@ import ./reach { Reach, Spread, covers, covers_booster, is_bounded, max_level }
 import ./rules { Span, tolerance_of }
 import ./spans { Spans, fitting }
 
-// `plain` is the levels with no boosters, and the parts hold what the boosters above can add to its
-// lowest level and its spread.
+// `plain` is the levels with no boosters, not even fitted ones, and the parts hold what the
+// boosters above can add to its lowest level and its spread.
 pub type Supply { pub readonly plain: Range, parts: List<Frozen<Spans>> }
   claim is_bounded(@plain)
   claim every part in @parts { has_offsets(part) }
@@ -121,6 +121,19 @@ pub fn Supply.boost(edit self, catalog: [Booster], reach: Reach) {
     outputs = outputs.union(@outputs_of(booster, reach))
   }
 
+  @add(outputs)
+}
+
+// Leaves just what a fitted booster makes of these spans, at a node that has this reach.
+pub fn Supply.pass_through(edit self, fitted: Booster, reach: Reach) {
+  proved require covers(reach, false, []) and covers_booster(reach, fitted)
+  proved require @is_within(reach.arriving)
+  claim never panics
+  claim @plain == old @plain
+  claim every level: Int { @spread(level) == (old self).output_spread(fitted, level) }
+
+  outputs = @outputs_of(fitted, reach)
+  @parts.clear()
   @add(outputs)
 }
 
