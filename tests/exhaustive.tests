@@ -4,13 +4,15 @@
 import boosters { Booster, Network, Plan, Range, Unserved }
 import random
 
-// What a placement does at all times, worked out from the source.
+// What a placement does at all times, worked out from the source. `stalled` has the nodes whose
+// fitted booster can receive a level that it doesn't work at.
 data Outcome {
   placement: List<Size?>,
   cost: Int,
   arriving: List<Range>,
   leaving: List<Range>,
   starved: List<Size>,
+  stalled: List<Size>,
 }
 
 fn is_within(level: Int, range: Range) -> Bool { range.low <= level and level <= range.high }
@@ -39,9 +41,13 @@ fn extremes_of(a: Range, b: Range, f: fn(Int, Int) -> Int) -> Range {
   Range.between(min(min(w, x), min(y, z)), max(max(w, x), max(y, z)))
 }
 
-// Returns none if a booster can receive a level that it doesn't work at.
+fn outputs_of(booster: Booster, levels: Range) -> Range {
+  extremes_of(levels, amounts_of(booster), (level, amount) => output_of(booster, level, amount))
+}
+
+// Returns none if a new booster can receive a level that it doesn't work at.
 fn outcome_of(network: Network, catalog: [Booster], placement: [Size?]) -> Outcome? {
-  var outcome = Outcome { placement, cost: 0, arriving: [], leaving: [], starved: [] }
+  var outcome = Outcome { placement, cost: 0, arriving: [], leaving: [], starved: [], stalled: [] }
   for at, node in network.nodes {
     var levels = if at == 0 {
       Range.between(network.source_level, network.highest_source_level)
@@ -54,13 +60,19 @@ fn outcome_of(network: Network, catalog: [Booster], placement: [Size?]) -> Outco
     if node.needs is some(needs) and not is_inside(levels, needs) { outcome.starved.push(at) }
     if placement[at] is some(choice) {
       booster = catalog[choice]
-      if not node.is_site or not is_inside(levels, booster.input) { return none }
+      if not node.is_site or node.fitted is not none { return none }
+      if not is_inside(levels, booster.input) { return none }
       outcome.cost += booster.cost
-      levels = extremes_of(
-        levels,
-        amounts_of(booster),
-        (level, amount) => output_of(booster, level, amount),
-      )
+      levels = outputs_of(booster, levels)
+    }
+
+    // Nothing behind a stalled booster is served, so it doesn't matter what that passes on.
+    if node.fitted is some(fitted) {
+      if is_inside(levels, fitted.input) {
+        levels = outputs_of(fitted.value, levels)
+      } else {
+        outcome.stalled.push(at)
+      }
     }
 
     outcome.leaving.push(levels)
@@ -87,6 +99,14 @@ fn is_in_branch(network: Network, node: Size, top: Size) -> Bool {
   node == top or (node > 0 and is_in_branch(network, network.nodes[node].parent, top))
 }
 
+// Every endpoint in the branch gets its need, and no booster in it or on the way to it has stalled.
+fn serves(network: Network, outcome: Outcome, top: Size) -> Bool {
+  not outcome.starved.any(node => is_in_branch(network, node, top))
+    and not outcome.stalled.any(
+      node => is_in_branch(network, node, top) or is_in_branch(network, top, node)
+    )
+}
+
 // A plan with boosters is `tied` if another placement costs the same.
 type Verdict = unserved | free | boosted | tied
 
@@ -95,20 +115,18 @@ fn compare(network: Network, catalog: [Booster]) -> Verdict {
   plan = boosters.place(network, catalog) catch Unserved(problem) {
     top = network.nodes.find_where(node => node.name == problem.branch) else panic("no such branch")
     for outcome in outcomes {
-      expect outcome.starved.any(node => is_in_branch(network, node, top))
+      expect not serves(network, outcome, top)
       expect is_inside(outcome.arriving[top], problem.reach)
     }
 
     for later in top + 1..network.nodes.size {
-      expect outcomes.any(
-        outcome => not outcome.starved.any(node => is_in_branch(network, node, later))
-      )
+      expect outcomes.any(outcome => serves(network, outcome, later))
     }
 
     return :unserved
   }
 
-  valid = outcomes.filter(outcome => outcome.starved.is_empty())
+  valid = outcomes.filter(outcome => serves(network, outcome, 0))
   expect valid.map(outcome => outcome.cost).min() == plan.cost
   check_plan(network, catalog, plan)
 
@@ -135,6 +153,7 @@ fn check_plan(network: Network, catalog: [Booster], plan: Plan) {
     arriving: plan.readings.map(reading => reading.arriving_range()),
     leaving: plan.readings.map(reading => reading.leaving_range()),
     starved: [],
+    stalled: [],
   }
 
   for reading in plan.readings {
@@ -148,7 +167,7 @@ fn check_plan(network: Network, catalog: [Booster], plan: Plan) {
     var fewer = copy placement
     fewer[at] = none
     if outcome_of(network, catalog, fewer) is some(outcome) {
-      expect not outcome.starved.is_empty()
+      expect not serves(network, outcome, 0)
     }
   }
 }
@@ -158,11 +177,18 @@ fn check_plan(network: Network, catalog: [Booster], plan: Plan) {
 fn bounds_of(network: Network, catalog: [Booster]) -> List<Range> {
   var bounds: List<Range> = [Range.between(network.source_level, network.highest_source_level)]
   for node in network.nodes[1..] {
-    var levels = List<Int>()
+    parent = network.nodes[node.parent]
+    var levels = List<Int>(), models = List<Booster>()
+    if parent.fitted is some(fitted) {
+      models.push(fitted.value)
+    } else if parent.is_site {
+      models.extend(catalog)
+    }
+
     for level in bounds[node.parent].low..=bounds[node.parent].high {
       levels.push(level)
-      for booster in catalog {
-        if network.nodes[node.parent].is_site and is_within(level, booster.input) {
+      for booster in models {
+        if is_within(level, booster.input) {
           amounts = amounts_of(booster)
           for amount in amounts.low..=amounts.high {
             levels.push(output_of(booster, level, amount))
@@ -179,16 +205,17 @@ fn bounds_of(network: Network, catalog: [Booster]) -> List<Range> {
 }
 
 fn has_a_range(network: Network, catalog: [Booster]) -> Bool {
+  models = network.nodes.filter_map(node => node.fitted?.value) + catalog
   network.source_level != network.highest_source_level
     or network.nodes.any(node => node.loss != node.highest_loss)
-    or catalog.any(booster => amounts_of(booster).low != amounts_of(booster).high)
+    or models.any(booster => amounts_of(booster).low != amounts_of(booster).high)
 }
 
-// The last node whose branch has an endpoint that's starved at times under every placement.
+// The last node whose branch no placement serves.
 fn expected_refusal(network: Network, catalog: [Booster]) -> Unserved? {
   outcomes = all_outcomes(network, catalog)
   for top, reach in reverse bounds_of(network, catalog) {
-    if outcomes.all(outcome => outcome.starved.any(node => is_in_branch(network, node, top))) {
+    if not outcomes.any(outcome => serves(network, outcome, top)) {
       return Unserved {
         branch: network.nodes[top].name,
         reach,
@@ -231,25 +258,26 @@ fn random_network(edit rng: random.Rng) -> Network {
   network
 }
 
+fn random_model(edit rng: random.Rng, name: Str) -> Booster {
+  amount = rng.below(16) - 4
+  Booster {
+    name,
+    cost: rng.below(6),
+    input: random_range(edit rng),
+    effect: if rng.below(3) == 0 { :sets(amount) } else { :adds(amount) },
+  }
+}
+
 fn random_catalog(edit rng: random.Rng) -> List<Booster> {
   var catalog = List<Booster>()
-  for at in 0..rng.below(4) {
-    amount = rng.below(16) - 4
-    catalog.push(Booster {
-      name: "{at}",
-      cost: rng.below(6),
-      input: random_range(edit rng),
-      effect: if rng.below(3) == 0 { :sets(amount) } else { :adds(amount) },
-    })
-  }
-
+  for at in 0..rng.below(4) { catalog.push(random_model(edit rng, "{at}")) }
   catalog
 }
 
 // About half of the numbers stay single, and the others go up to 3 higher.
 fn random_highest(edit rng: random.Rng, lowest: Int) -> Int { lowest + max(rng.below(6) - 2, 0) }
 
-fn random_case(edit rng: random.Rng, can_vary: Bool) -> (Network, List<Booster>) {
+fn random_new_case(edit rng: random.Rng, can_vary: Bool) -> (Network, List<Booster>) {
   steady = random_network(edit rng)
   var catalog = random_catalog(edit rng)
   if not can_vary { return (steady, catalog) }
@@ -268,11 +296,42 @@ fn random_case(edit rng: random.Rng, can_vary: Bool) -> (Network, List<Booster>)
   (network, catalog)
 }
 
+// About a quarter of the nodes get one. Half of those work at any level, or few would have a plan.
+fn random_fitted(edit rng: random.Rng, can_vary: Bool) -> Booster? {
+  if rng.below(4) > 0 { return none }
+  var booster = random_model(edit rng, "old")
+  if can_vary {
+    booster.up_to = random_highest(edit rng, amounts_of(booster).low)
+  }
+
+  if rng.below(2) == 0 { booster.input = Range.at_least(Int.min_value()) }
+  booster
+}
+
+fn random_case(edit rng: random.Rng, can_vary: Bool, has_fitted: Bool) -> (Network, List<Booster>) {
+  (bare, catalog) = random_new_case(edit rng, can_vary)
+  if not has_fitted { return (bare, catalog) }
+
+  level = Range.between(bare.source_level, bare.highest_source_level)
+  var network =
+    Network.varying("0", level, bare.nodes[0].is_site, random_fitted(edit rng, can_vary))
+  for node in bare.nodes[1..] {
+    loss = Range.between(node.loss, node.highest_loss)
+    fitted = random_fitted(edit rng, can_vary)
+    network.add_varying(node.name, "{node.parent}", loss, node.needs, node.is_site, fitted)
+  }
+
+  (network, catalog)
+}
+
 test "random networks get the answer that trying every placement does" {
   can_vary = each(false, true)
+  has_fitted = each(false, true)
   var rng = random.new(1), counts = Map<Verdict, Int>()
-  for _ in 0..20_000 {
-    (network, catalog) = random_case(edit rng, can_vary)
+
+  // With fitted boosters, fewer networks have a plan.
+  for _ in 0..if has_fitted { 50_000 } else { 20_000 } {
+    (network, catalog) = random_case(edit rng, can_vary, has_fitted)
     counts.increment(compare(network, catalog))
   }
 
@@ -282,16 +341,18 @@ test "random networks get the answer that trying every placement does" {
 
 test "so does a network from any seed" (seed: u32) {
   var rng = random.new(seed)
-  (network, catalog) = random_case(edit rng, can_vary: each(false, true))
+  (network, catalog) =
+    random_case(edit rng, can_vary: each(false, true), has_fitted: each(false, true))
   _ = compare(network, catalog)
   expect refusal_of(network, catalog) == expected_refusal(network, catalog)
 }
 
 test "a refusal names the last branch that no placement serves" {
   can_vary = each(false, true)
+  has_fitted = each(false, true)
   var rng = random.new(2), inner = 0, in_gap = 0
   for _ in 0..30_000 {
-    (network, catalog) = random_case(edit rng, can_vary)
+    (network, catalog) = random_case(edit rng, can_vary, has_fitted)
     expected = expected_refusal(network, catalog)
     expect refusal_of(network, catalog) == expected
 
@@ -307,6 +368,10 @@ test "a refusal names the last branch that no placement serves" {
   expect inner >= 100 and in_gap >= 100
 }
 
+fn booster_at(network: Network, catalog: [Booster], plan: Plan, at: Size) -> Booster? {
+  network.nodes[at].fitted?.value else plan.readings[at].booster.map(choice => catalog[choice])
+}
+
 // The levels that arrive at each node and leave it, under every way that the values could fall.
 fn all_times(network: Network, catalog: [Booster], plan: Plan) -> List<List<(Int, Int)>> {
   var times: List<List<(Int, Int)>> = [[]]
@@ -320,10 +385,9 @@ fn all_times(network: Network, catalog: [Booster], plan: Plan) -> List<List<(Int
       }
 
       for level in levels {
-        outputs: List<Int> = if plan.readings[at].booster is some(choice) {
-          amounts = amounts_of(catalog[choice])
-          values_from(amounts.low, amounts.high)
-            .map(amount => output_of(catalog[choice], level, amount))
+        outputs: List<Int> = if booster_at(network, catalog, plan, at) is some(booster) {
+          amounts = amounts_of(booster)
+          values_from(amounts.low, amounts.high).map(amount => output_of(booster, level, amount))
         } else {
           [level]
         }
@@ -345,9 +409,10 @@ fn has_ends(range: Range, levels: [Int]) -> Bool {
 }
 
 test "a plan holds for every combination of values, and some reach each end of each reading" {
+  has_fitted = each(false, true)
   var rng = random.new(3), boosted = 0
-  for _ in 0..6_000 {
-    (network, catalog) = random_case(edit rng, can_vary: true)
+  for _ in 0..if has_fitted { 12_000 } else { 6_000 } {
+    (network, catalog) = random_case(edit rng, can_vary: true, has_fitted: has_fitted)
     plan = boosters.place(network, catalog) catch Unserved(_) { continue }
     if plan.cost > 0 { boosted += 1 }
 
@@ -360,8 +425,8 @@ test "a plan holds for every combination of values, and some reach each end of e
         expect arriving.all(level => is_within(level, needs))
       }
 
-      if reading.booster is some(choice) {
-        expect arriving.all(level => is_within(level, catalog[choice].input))
+      if booster_at(network, catalog, plan, at) is some(booster) {
+        expect arriving.all(level => is_within(level, booster.input))
       }
     }
   }
@@ -377,20 +442,8 @@ fn scaled(range: Range, factor: Int) -> Range {
   )
 }
 
-// A seeded network has at most 7 sites, with costs up to 5 and levels within 100 of 0.
-test "so does one whose levels and costs are scaled up to the limits" (seed: u32) {
-  factor = 10_000_000_000_000_000
-  var rng = random.new(seed)
-  (small, small_catalog) = random_case(edit rng, can_vary: each(false, true))
-  level = scaled(Range.between(small.source_level, small.highest_source_level), factor)
-  var network = Network.varying("0", level, small.nodes[0].is_site)
-  for node in small.nodes[1..] {
-    needs = node.needs.map(range => scaled(range, factor))
-    loss = scaled(Range.between(node.loss, node.highest_loss), factor)
-    network.add_varying(node.name, "{node.parent}", loss, needs, node.is_site)
-  }
-
-  catalog = small_catalog.map(booster => Booster {
+fn scaled_model(booster: Booster, factor: Int) -> Booster {
+  Booster {
     name: booster.name,
     cost: booster.cost * (Int.max_value() / 35),
     input: scaled(booster.input, factor),
@@ -399,8 +452,31 @@ test "so does one whose levels and costs are scaled up to the limits" (seed: u32
       :sets(n) => :sets(n * factor)
     },
     up_to: booster.up_to.map(n => n * factor),
-  })
+  }
+}
 
+// A seeded network has at most 7 sites, with costs up to 5 and levels within 100 of 0.
+test "so does one whose levels and costs are scaled up to the limits" (seed: u32) {
+  factor = 10_000_000_000_000_000
+  var rng = random.new(seed)
+  (small, small_catalog) =
+    random_case(edit rng, can_vary: each(false, true), has_fitted: each(false, true))
+  level = scaled(Range.between(small.source_level, small.highest_source_level), factor)
+  source = small.nodes[0]
+  var network = Network.varying(
+    "0",
+    level,
+    source.is_site,
+    source.fitted.map(booster => scaled_model(booster.value, factor)),
+  )
+  for node in small.nodes[1..] {
+    needs = node.needs.map(range => scaled(range, factor))
+    loss = scaled(Range.between(node.loss, node.highest_loss), factor)
+    fitted = node.fitted.map(booster => scaled_model(booster.value, factor))
+    network.add_varying(node.name, "{node.parent}", loss, needs, node.is_site, fitted)
+  }
+
+  catalog = small_catalog.map(booster => scaled_model(booster, factor))
   _ = compare(network, catalog)
   expect refusal_of(network, catalog) == expected_refusal(small, small_catalog)
     .map(problem => { Unserved { ..problem, reach: scaled(problem.reach, factor) } })
@@ -416,13 +492,23 @@ test "extreme numbers give an answer or a refusal, and never a panic" (
   level: (Int, Int),
   links: [((Int, Int), Range?); 3],
   models: [Booster; 2],
+  old_models: [Booster?; 4],
 ) {
   can_vary = each(false, true)
   catalog =
     models.map(booster => if can_vary { booster } else { Booster { ..booster, up_to: none } })
-  var network = Network.varying("0", ranged(level, can_vary), is_site: true)
+  has_fitted = each(false, true)
+  fitted = old_models.map(booster => if has_fitted { booster } else { none })
+  var network = Network.varying("0", ranged(level, can_vary), is_site: true, fitted: fitted[0])
   for at, (loss, needs) in links {
-    network.add_varying("{at + 1}", "{at / 2}", ranged(loss, can_vary), needs, is_site: true)
+    network.add_varying(
+      "{at + 1}",
+      "{at / 2}",
+      ranged(loss, can_vary),
+      needs,
+      is_site: true,
+      fitted: fitted[at + 1],
+    )
   }
 
   _ = boosters.place(network, catalog) catch problem {
