@@ -215,3 +215,31 @@ test "a line whose losses vary is planned and refused in time and memory that ar
   network.add("end", from: "1999", loss: 0, needs: Range.between(40, 41))
   expect branch_within(limits, network, catalog) == "end"
 }
+
+// Every spread down the line could pass through these, and there's a new one at each link.
+test "fitted boosters that work at any level don't slow down a line whose losses vary" {
+  any_level = Range.at_least(Int.min_value())
+  pump = Booster { name: "old pump", cost: 1, input: any_level, effect: :adds(1), up_to: 2 }
+  var rng = random.new(1), network = Network("0", level: 50, is_site: true)
+  for at in 1..2_000 {
+    least = -rng.below(6)
+    fitted: Booster? = if at % 10 == 0 { pump } else { none }
+    loss = Range.between(least, least + 2)
+    network.add_varying("{at}", "{at - 1}", loss, Range.at_least(10), is_site: true, fitted: fitted)
+  }
+
+  network.add("valve", from: "1999", loss: 0, fitted: Booster {
+    ..pump,
+    effect: :sets(40),
+    up_to: 42,
+  })
+
+  network.add("shed", from: "valve", loss: 10, is_site: true)
+  network.add("tap", from: "shed", loss: 0, needs: Range.between(50, 52))
+  limits = tasks.Limits {
+    cpu: :total(300us * network.nodes.size),
+    memory: 10_000 * network.nodes.size,
+  }
+
+  expect cost_within(limits, network, even_pumps) == 2
+}
