@@ -6,13 +6,15 @@ import ./optimum { served_branch_has_a_cost }
 import ./plan { is_servable }
 import ./reach { Reach, Spread, is_reach, is_reach_at, span_is_in_reach }
 import ./rules {
-  Span, after_booster, before_link, can_feed, can_serve, is_allowed, is_in_branch, is_legal,
-  is_satisfied, is_steady, lies_in, passed_on, serves_branch, source_span, span_after, span_at,
+  Span, after_booster, after_fitted, before_link, can_feed, can_serve, fitted_works, is_allowed,
+  is_fed, is_in_branch, is_legal, is_satisfied, is_steady, lies_in, passed_on, serves_branch,
+  source_span, span_after, span_at,
 }
 import ./servable { servable_has_a_cost }
 import ./windows { is_possible }
 
-// Some choice of boosters above the node brings it this span, whatever the endpoints need.
+// Some choice of boosters above the node, along with the fitted ones, brings it this span, whatever
+// the endpoints need.
 pub spec fn can_arrive(network: Network, catalog: [Booster], at: Int, span: Span) -> Bool {
   decreases (max(at, 0), 0)
 
@@ -20,11 +22,20 @@ pub spec fn can_arrive(network: Network, catalog: [Booster], at: Int, span: Span
   can_leave(network, catalog, network.nodes[at].parent, before_link(network.nodes[at], span))
 }
 
-// The same for the span that leaves it, with or without a booster there.
+// The same for the span that leaves it, with or without a new booster there.
 pub spec fn can_leave(network: Network, catalog: [Booster], at: Int, output: Span) -> Bool {
   decreases (max(at, 0), 1)
 
   node = network.nodes.get(at) else return false
+  if node.fitted is some(fitted) {
+    return any level: Int, spread: Spread {
+      span = Span { low: level, spread }
+      can_arrive(network, catalog, at, span)
+        and lies_in(span, fitted.input)
+        and after_booster(fitted.value, span) == output
+    }
+  }
+
   can_arrive(network, catalog, at, output)
     or (node.is_site and any booster in catalog {
       any level: Int, spread: Spread {
@@ -39,7 +50,7 @@ pub spec fn can_leave(network: Network, catalog: [Booster], at: Int, output: Spa
 // A proof's lists have no limit, but a real catalog's positions all fit in a placement.
 pub spec fn is_listable(catalog: [Booster]) -> Bool { catalog.size <= Size.max_items() }
 
-// The placement's boosters all work, and it has none at position `at` or later.
+// The placement's new boosters all work, and it has none at position `at` or later.
 spec fn stops_before(network: Network, catalog: [Booster], placement: [Size?], at: Int) -> Bool {
   is_legal(network, catalog, placement)
     and every later in max(at, 0)..placement.size { placement[later] is none }
@@ -56,9 +67,14 @@ proof fn span_can_arrive(
   require is_reach(network, catalog, reaches),
     is_legal(network, catalog, placement),
     0 <= at < network.nodes.size
+  require is_fed(network, catalog, placement, at)
   decreases at
-  claim can_arrive(network, catalog, at, span_at(network, catalog, placement, at))
-  claim can_leave(network, catalog, at, span_after(network, catalog, placement, at))
+
+  spec span = span_at(network, catalog, placement, at)
+  claim can_arrive(network, catalog, at, span)
+  claim if fitted_works(network.nodes[at], span) {
+    can_leave(network, catalog, at, span_after(network, catalog, placement, at))
+  }
 
   if at > 0 {
     span_can_arrive(network, catalog, reaches, placement, network.nodes[at].parent)
@@ -67,37 +83,57 @@ proof fn span_can_arrive(
   span_is_in_reach(network, catalog, reaches, placement, at)
 }
 
+// The placement brings the node this span, and has no booster there or later.
+spec fn brings(
+  network: Network,
+  catalog: [Booster],
+  placement: [Size?],
+  at: Int,
+  span: Span,
+) -> Bool {
+  stops_before(network, catalog, placement, at)
+    and is_fed(network, catalog, placement, at)
+    and span_at(network, catalog, placement, at) == span
+}
+
+// The same for a span that leaves it, where it may have one.
+spec fn sends(
+  network: Network,
+  catalog: [Booster],
+  placement: [Size?],
+  at: Int,
+  output: Span,
+) -> Bool {
+  node = network.nodes.get(at) else return false
+  stops_before(network, catalog, placement, at + 1)
+    and is_fed(network, catalog, placement, at)
+    and fitted_works(node, span_at(network, catalog, placement, at))
+    and span_after(network, catalog, placement, at) == output
+}
+
 // Whatever can arrive is brought by some placement.
 proof fn arrival_has_a_placement(network: Network, catalog: [Booster], at: Int, span: Span) {
   require is_listable(catalog)
   require 0 <= at < network.nodes.size, can_arrive(network, catalog, at, span)
   decreases (at, 0)
-  claim any placement: List<Size?> {
-    stops_before(network, catalog, placement, at)
-      and span_at(network, catalog, placement, at) == span
-  }
+  claim any placement: List<Size?> { brings(network, catalog, placement, at, span) }
 
   if at == 0 {
     spec empty: [Size?] = network.nodes.map(_ => none)
-    prove stops_before(network, catalog, empty, 0) and span_at(network, catalog, empty, 0) == span
+    prove brings(network, catalog, empty, 0, span)
   } else {
     spec node = network.nodes[at]
     output_has_a_placement(network, catalog, node.parent, before_link(node, span))
     prove every placement: List<Size?> {
-      if stops_before(network, catalog, placement, node.parent + 1)
-          and span_after(network, catalog, placement, node.parent) == before_link(node, span) {
-        stops_before(network, catalog, placement, at)
-          and span_at(network, catalog, placement, at) == span
+      if sends(network, catalog, placement, node.parent, before_link(node, span)) {
+        brings(network, catalog, placement, at, span)
       }
     }
   }
 }
 
 spec fn is_put_out(network: Network, catalog: [Booster], at: Int, output: Span) -> Bool {
-  any placement: List<Size?> {
-    stops_before(network, catalog, placement, at + 1)
-      and span_after(network, catalog, placement, at) == output
-  }
+  any placement: List<Size?> { sends(network, catalog, placement, at, output) }
 }
 
 proof fn output_has_a_placement(network: Network, catalog: [Booster], at: Int, output: Span) {
@@ -106,7 +142,15 @@ proof fn output_has_a_placement(network: Network, catalog: [Booster], at: Int, o
   decreases (at, 2)
   claim is_put_out(network, catalog, at, output)
 
-  if can_arrive(network, catalog, at, output) {
+  if network.nodes[at].fitted is some(fitted) {
+    prove every span: Span {
+      if can_arrive(network, catalog, at, span) and lies_in(span, fitted.input) {
+        is_put_out(network, catalog, at, after_booster(fitted.value, span))
+      }
+    } by {
+      choice_has_a_placement(network, catalog, at, span, none)
+    }
+  } else if can_arrive(network, catalog, at, output) {
     choice_has_a_placement(network, catalog, at, output, none)
   } else {
     prove every model, booster in catalog {
@@ -130,15 +174,15 @@ proof fn choice_has_a_placement(
 ) {
   require is_listable(catalog)
   require 0 <= at < network.nodes.size, can_arrive(network, catalog, at, span)
-  require is_allowed(network.nodes[at], catalog, choice, span)
+  require is_allowed(network.nodes[at], catalog, choice, span),
+    fitted_works(network.nodes[at], span)
   decreases (at, 1)
-  claim is_put_out(network, catalog, at, passed_on(catalog, choice, span))
+  claim is_put_out(network, catalog, at, passed_on(network.nodes[at], catalog, choice, span))
 
   arrival_has_a_placement(network, catalog, at, span)
   prove every placement: List<Size?> {
-    if stops_before(network, catalog, placement, at)
-        and span_at(network, catalog, placement, at) == span {
-      is_put_out(network, catalog, at, passed_on(catalog, choice, span))
+    if brings(network, catalog, placement, at, span) {
+      is_put_out(network, catalog, at, passed_on(network.nodes[at], catalog, choice, span))
     }
   } by {
     choice_is_added(network, catalog, placement, at, choice)
@@ -161,6 +205,10 @@ proof fn choice_is_added(
   claim every other in 0..=at {
     span_at(network, catalog, next, other) == span_at(network, catalog, placement, other)
   }
+
+  claim every other in 0..=at {
+    is_fed(network, catalog, next, other) == is_fed(network, catalog, placement, other)
+  }
 }
 
 // Before `at`, the branch's nodes get what they need, and pass on a span that serves their
@@ -173,6 +221,7 @@ spec fn is_on_course(
   at: Int,
 ) -> Bool {
   stops_before(network, catalog, placement, at)
+    and is_fed(network, catalog, placement, top)
     and can_serve(network, catalog, top, span_at(network, catalog, placement, top))
     and every done in 0..min(at, network.nodes.size) {
       if is_in_branch(network, done, top) {
@@ -201,7 +250,7 @@ proof fn course_is_finished(
     course_is_finished(network, catalog, placement, top, at + 1)
   } else {
     prove can_serve(network, catalog, at, span)
-    if can_feed(network, catalog, at, span) {
+    if can_feed(network, catalog, at, after_fitted(network.nodes[at], span)) {
       course_is_finished(network, catalog, placement, top, at + 1)
     } else {
       prove every model, booster in catalog {
@@ -231,7 +280,7 @@ proof fn booster_stays_on_course(
 
   require is_satisfied(network.nodes[at], span),
     is_allowed(network.nodes[at], catalog, choice, span)
-  require can_feed(network, catalog, at, passed_on(catalog, choice, span))
+  require can_feed(network, catalog, at, passed_on(network.nodes[at], catalog, choice, span))
   decreases (network.nodes.size - at, 0)
 
   claim is_servable(network, catalog, top)
@@ -249,6 +298,16 @@ pub proof fn source_feeds_all(network: Network, at: Int) {
   if at > 0 { source_feeds_all(network, network.nodes[at].parent) }
 }
 
+// If the whole network is served, every fitted booster works.
+pub proof fn served_is_fed(network: Network, catalog: [Booster], placement: [Size?], at: Int) {
+  require serves_branch(network, catalog, placement, 0), 0 <= at < network.nodes.size
+  claim is_in_branch(network, at, 0) and is_fed(network, catalog, placement, at)
+
+  prove every other in 0..=at { is_in_branch(network, other, 0) } by {
+    source_feeds_all(network, other)
+  }
+}
+
 // If a span that serves the branch can arrive, then some placement serves it.
 pub proof fn arrival_serves(network: Network, catalog: [Booster], top: Int, span: Span) {
   require is_listable(catalog)
@@ -261,10 +320,7 @@ pub proof fn arrival_serves(network: Network, catalog: [Booster], top: Int, span
   prove every at in 0..top { not is_in_branch(network, at, top) }
 
   prove every placement: List<Size?> {
-    if stops_before(network, catalog, placement, top)
-        and span_at(network, catalog, placement, top) == span {
-      is_servable(network, catalog, top)
-    }
+    if brings(network, catalog, placement, top, span) { is_servable(network, catalog, top) }
   } by {
     course_is_finished(network, catalog, placement, top, top)
   }
@@ -322,7 +378,7 @@ pub proof fn arrival_is_in_reach(
 
   arrival_has_a_placement(network, catalog, at, span)
   prove every placement: List<Size?> {
-    if is_legal(network, catalog, placement) {
+    if is_legal(network, catalog, placement) and is_fed(network, catalog, placement, at) {
       lies_in(span_at(network, catalog, placement, at), reaches[at].arriving)
     }
   } by {

@@ -8,7 +8,7 @@ import ./downward { trace_down }
 import ./fault { find_fault }
 import ./network
 import ./optimum { optimum_is_lowest }
-import ./plan { bears_out, is_exact, names_the_last, placement_of }
+import ./plan { bears_out, is_exact, keeps_fitted, names_the_last, placement_of }
 import ./reach { reaches_of }
 import ./rules { cost_of, has_modest_costs, has_modest_levels, is_steady, is_valid, wins_ties }
 import ./spreads { spreads_of }
@@ -60,6 +60,9 @@ pub fn place(network: Network, catalog: [Booster]) -> Plan
   claim if succeeds {
     result.cost == cost_of(catalog, placement_of(result.readings))
   }
+
+  // Every fitted booster stays where it is, and only what's bought at other nodes is charged for.
+  claim if succeeds { keeps_fitted(network, result.readings) }
 
   // No cheaper placement meets the same needs.
   claim if succeeds {

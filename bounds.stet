@@ -1,7 +1,7 @@
 // A node's bounds, and the limits on numbers, as README.md defines them. The claims about refusals
 // are stated in these terms. None of this is ever run, and it shares nothing with reach.stet.
 
-import ./network { Booster, Network, Range }
+import ./network { Booster, Network, Node, Range }
 import ./rules { boosted, is_within, tolerance_of }
 
 // Like a Range, but its ends may be too large for an Int.
@@ -29,11 +29,14 @@ pub spec fn bounds_after(network: Network, catalog: [Booster], at: Int) -> Bound
   decreases (max(at, 0), 1)
 
   arriving = bounds_at(network, catalog, at)
-  if network.nodes.get(at) is some(node) and node.is_site {
-    widened(arriving, catalog)
-  } else {
-    arriving
-  }
+  node = network.nodes.get(at) else return arriving
+  widened_at(node, catalog, arriving)
+}
+
+// A taken site counts as one with just its fitted model to choose from, or none.
+pub spec fn widened_at(node: Node, catalog: [Booster], levels: Bounds) -> Bounds {
+  if node.fitted is some(fitted) { return widened(levels, [fitted.value]) }
+  if node.is_site { widened(levels, catalog) } else { levels }
 }
 
 // Takes in all that the boosters could make of these levels, and goes no further. A model counts
@@ -86,7 +89,7 @@ pub spec fn is_first_too_large(network: Network, catalog: [Booster], name: Str) 
   levels_fit(network, catalog, at) and not is_in_limits(bounds_after(network, catalog, at))
 }
 
-// An Int holds the cost of putting any one model at every site.
+// An Int holds the cost of putting any one model at every site that isn't taken.
 pub spec fn costs_fit(network: Network, catalog: [Booster]) -> Bool {
   every booster in catalog {
     booster.cost * network.nodes.count(node => node.is_site) <= Int.max_value()

@@ -5,7 +5,7 @@
 import ./bounds { costs_fit }
 import ./network { Booster, Network, Node }
 import ./optimum { branch_cost, children_cost, site_cost }
-import ./rules { Span, after_booster, after_link }
+import ./rules { Span, after_booster, after_fitted, after_link }
 
 pub spec fn dearest(catalog: [Booster]) -> Int {
   claim every booster in catalog { booster.cost <= result }
@@ -124,7 +124,7 @@ proof fn site_is_in_budget(network: Network, catalog: [Booster], at: Int, span: 
   }
 
   if count == 0 {
-    children_are_in_budget(network, catalog, at, span, at + 1)
+    children_are_in_budget(network, catalog, at, after_fitted(network.nodes[at], span), at + 1)
   } else {
     site_is_in_budget(network, catalog, at, span, count - 1)
 

@@ -63,7 +63,7 @@ pub fn trace_down(
       site_choice_is_first(network, catalog, at, span, if node.is_site { catalog.size } else { 0 })
     }
 
-    prove lies_in(passed_on(catalog, booster, span), reaches[at].leaving)
+    prove lies_in(passed_on(node, catalog, booster, span), reaches[at].leaving)
 
     var leaving = arriving, leaving_spread = spread
     if booster is some(chosen) {
@@ -107,7 +107,7 @@ spec fn is_traced(network: Network, catalog: [Booster], readings: [Reading], at:
 
   reading.name == node.name
     and span_in(reading) == arriving
-    and span_out(reading) == passed_on(catalog, reading.booster, arriving)
+    and span_out(reading) == passed_on(node, catalog, reading.booster, arriving)
     and is_best_choice(network, catalog, at, arriving, reading.booster)
 }
 

@@ -7,7 +7,7 @@ import ./arrivals {
 import ./network { Booster, Network, Range, varies }
 import ./plan { Unserved, bears_out, is_servable, names_the_last }
 import ./reach { Reach, are_bounds, is_bounded, is_reach, is_reach_at, span_is_in_reach }
-import ./rules { Span, after_booster, is_legal, is_steady, lies_in, single, span_at }
+import ./rules { Span, after_booster, is_fed, is_legal, is_steady, lies_in, single, span_at }
 import ./serving { is_serving, serving_of }
 import ./supply { Supply }
 import ./times { is_last_at_fault, last_is_at_fault }
@@ -60,7 +60,7 @@ pub fn find_fault(network: Network, catalog: [Booster], reaches: [Reach]) -> Uns
 
   fault = last_unservable(network, catalog, reaches)
   prove every placement: List<Size?> {
-    if is_legal(network, catalog, placement) {
+    if is_legal(network, catalog, placement) and is_fed(network, catalog, placement, fault) {
       lies_in(span_at(network, catalog, placement, fault), reaches[fault].arriving)
     }
   } by {

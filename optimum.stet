@@ -2,10 +2,26 @@
 // the lowest cost of any placement. A cost is none where nothing works. None of this is ever run.
 
 import ./frontier { is_cheaper, least_of, total_of }
-import ./network { Booster, Network }
+import ./network { Booster, Network, Node }
 import ./rules {
-  Span, after_booster, after_link, choice_at, cost_of, is_allowed, is_in_branch, is_satisfied,
-  is_valid, lies_in, passed_on, price_of, rank_of, serves_branch, source_span, span_at,
+  Span, after_booster, after_fitted, after_link, choice_at, cost_of, is_allowed, is_in_branch,
+  is_satisfied, is_setting, is_valid, lies_in, passed_on, price_of, rank_of, serves_branch, single,
+  source_span, span_after, span_at,
+}
+
+// What lies behind a fitted booster that sets the level costs the same under any choices above it.
+// So from there up, it counts as free if it can be served.
+pub spec fn carried(node: Node, cost: Int?) -> Int? {
+  if is_setting(node) and cost is not none { 0 } else { cost }
+}
+
+// The total of what's left out in that way, at the nodes from position `first` on.
+pub spec fn set_aside(network: Network, catalog: [Booster], first: Int) -> Int {
+  decreases max(network.nodes.size - first, 0)
+
+  node = network.nodes.get(first) else return 0
+  behind = children_cost(network, catalog, first, after_fitted(node, single(0)), first + 1) else 0
+  set_aside(network, catalog, first + 1) + if is_setting(node) { behind } else { 0 }
 }
 
 // The cost of a node and everything below it, when this span arrives there.
@@ -27,8 +43,11 @@ pub spec fn site_cost(
 ) -> Int? {
   decreases (max(network.nodes.size - at, 0), 1, max(count, 0))
 
-  if not 0 <= at < network.nodes.size { return none }
-  if not 0 < count <= catalog.size { return children_cost(network, catalog, at, span, at + 1) }
+  node = network.nodes.get(at) else return none
+  if not 0 < count <= catalog.size {
+    return carried(node, children_cost(network, catalog, at, after_fitted(node, span), at + 1))
+  }
+
   least_of(
     site_cost(network, catalog, at, span, count - 1),
     booster_cost(network, catalog, at, span, catalog[count - 1]),
@@ -73,10 +92,9 @@ pub spec fn choice_cost(
   span: Span,
   choice: Size?,
 ) -> Int? {
-  total_of(
-    children_cost(network, catalog, at, passed_on(catalog, choice, span), at + 1),
-    price_of(catalog, choice),
-  )
+  node = network.nodes.get(at) else return none
+  below = children_cost(network, catalog, at, passed_on(node, catalog, choice, span), at + 1)
+  total_of(carried(node, below), price_of(catalog, choice))
 }
 
 // The choice that site_cost comes from. Only a cheaper booster replaces an earlier choice.
@@ -171,9 +189,11 @@ pub proof fn site_choice_is_first(
 // No valid placement costs less than the recurrence says, and just those that follow it cost that.
 pub proof fn optimum_is_lowest(network: Network, catalog: [Booster], placement: [Size?]) {
   require is_valid(network, catalog, placement)
+
+  spec spent = cost_of(catalog, placement) - set_aside(network, catalog, 0)
   claim branch_cost(network, catalog, 0, source_span(network)) is some(lowest)
-    and lowest <= cost_of(catalog, placement)
-    and follows_optimum(network, catalog, placement, 0) == (lowest == cost_of(catalog, placement))
+    and lowest <= spent
+    and follows_optimum(network, catalog, placement, 0) == (lowest == spent)
 
   cut_is_lowest(network, catalog, placement, 1)
   no_choice_is_cheaper(network, catalog, 0, source_span(network), placement[0])
@@ -192,7 +212,7 @@ spec fn cut_cost(
 
   if count <= 0 { return 0 }
   at = count - 1
-  leaving = passed_on(catalog, choice_at(placement, at), span_at(network, catalog, placement, at))
+  leaving = span_after(network, catalog, placement, at)
   total_of(
     cut_cost(network, catalog, placement, at, first),
     children_cost(network, catalog, at, leaving, first),
@@ -204,10 +224,11 @@ spec fn cut_cost(
 proof fn cut_is_lowest(network: Network, catalog: [Booster], placement: [Size?], at: Int) {
   require is_valid(network, catalog, placement), 0 < at <= network.nodes.size
   decreases network.nodes.size - at
+
+  spec spent = cost_of(catalog, placement[at..]) - set_aside(network, catalog, at)
   claim cut_cost(network, catalog, placement, at, at) is some(lowest)
-    and lowest <= cost_of(catalog, placement[at..])
-    and follows_optimum(network, catalog, placement, at)
-      == (lowest == cost_of(catalog, placement[at..]))
+    and lowest <= spent
+    and follows_optimum(network, catalog, placement, at) == (lowest == spent)
 
   if at == network.nodes.size {
     last_cut_is_free(network, catalog, placement, at)
@@ -281,6 +302,7 @@ proof fn site_cost_is_lowest(
   count: Int,
 ) {
   require 0 <= at < network.nodes.size, 0 <= count <= catalog.size
+  require count == 0 or network.nodes[at].is_site
   require if choice is some(chosen) { chosen < count and lies_in(span, catalog[chosen].input) }
   decreases count
   claim if choice_cost(network, catalog, at, span, choice) is some(cost) {
@@ -323,8 +345,7 @@ proof fn served_children_have_a_cost(
   require serves_branch(network, catalog, placement, top), is_in_branch(network, at, top)
   decreases (network.nodes.size - first, 1)
 
-  spec leaving =
-    passed_on(catalog, choice_at(placement, at), span_at(network, catalog, placement, at))
+  spec leaving = span_after(network, catalog, placement, at)
   claim children_cost(network, catalog, at, leaving, first) is not none
 
   if first < network.nodes.size {

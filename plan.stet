@@ -3,7 +3,7 @@
 import ./bounds { bounds_at, is_same }
 import ./network { Booster, Network, Range }
 import ./reach { Spread }
-import ./rules { Span, is_legal, lies_in, passed_on, serves_branch, span_at }
+import ./rules { Span, after_booster, is_fed, is_legal, lies_in, passed_on, serves_branch, span_at }
 
 // What happens at one node. `booster` is the one to buy, as a position in the catalog. `leaving` is
 // the level after it or after a fitted one, and is the same as `arriving` if there's neither. If
@@ -74,7 +74,19 @@ pub spec fn is_exact(network: Network, catalog: [Booster], readings: [Reading]) 
   readings.size == network.nodes.size and every at, reading in readings {
     reading.name == network.nodes[at].name
       and span_in(reading) == span_at(network, catalog, placement_of(readings), at)
-      and span_out(reading) == passed_on(catalog, reading.booster, span_in(reading))
+      and span_out(reading)
+        == passed_on(network.nodes[at], catalog, reading.booster, span_in(reading))
+  }
+}
+
+// At each node that has a fitted booster, nothing is bought, and that booster works and acts.
+pub spec fn keeps_fitted(network: Network, readings: [Reading]) -> Bool {
+  readings.size == network.nodes.size and every at, reading in readings {
+    if network.nodes[at].fitted is some(fitted) {
+      reading.booster is none
+        and lies_in(span_in(reading), fitted.input)
+        and span_out(reading) == after_booster(fitted.value, span_in(reading))
+    }
   }
 }
 
@@ -87,7 +99,7 @@ pub spec fn bears_out(
 ) -> Bool {
   top = network.find(unserved.branch) else return false
   not serves_branch(network, catalog, placement, top)
-    and (not is_legal(network, catalog, placement)
+    and (not (is_legal(network, catalog, placement) and is_fed(network, catalog, placement, top))
       or lies_in(span_at(network, catalog, placement, top), unserved.reach))
 }
 

@@ -5,11 +5,12 @@
 
 import ./bounds {
   Bounds, bounds_after, bounds_at, is_first_too_large, is_in_limits, is_same, levels_fit, widened,
+  widened_at,
 }
 import ./network { Booster, Network, Node, Range }
 import ./rules {
-  boosted, has_modest_amounts, has_modest_levels, is_legal, is_within, lies_in, passed_on, span_at,
-  tolerance_of,
+  boosted, fitted_works, has_modest_amounts, has_modest_levels, is_fed, is_legal, is_within,
+  lies_in, span_after, span_at, tolerance_of,
 }
 
 // Levels stay this close to 0, so that the sums and differences of a few of them fit in an Int.
@@ -43,7 +44,7 @@ pub spec fn is_reach(network: Network, catalog: [Booster], reaches: [Reach]) -> 
 pub spec fn is_reach_at(network: Network, catalog: [Booster], reaches: [Reach], at: Int) -> Bool {
   reach = reaches.get(at) else return false
   node = network.nodes.get(at) else return false
-  is_fed = if at == 0 {
+  is_linked = if at == 0 {
     reach.arriving.low == network.source_level
       and reach.arriving.high == network.highest_source_level
   } else {
@@ -52,7 +53,12 @@ pub spec fn is_reach_at(network: Network, catalog: [Booster], reaches: [Reach], 
       and reach.arriving.high == reaches[node.parent].leaving.high - node.loss
   }
 
-  is_fed and covers(reach, node.is_site, catalog)
+  is_linked and covers_node(reach, node, catalog)
+}
+
+pub spec fn covers_node(reach: Reach, node: Node, catalog: [Booster]) -> Bool {
+  covers(reach, node.is_site, catalog)
+    and if node.fitted is some(fitted) { covers_booster(reach, fitted.value) } else { true }
 }
 
 pub spec fn covers(reach: Reach, is_site: Bool, catalog: [Booster]) -> Bool {
@@ -113,6 +119,12 @@ pub fn reaches_of(network: Network, catalog: [Booster]) -> List<Reach> fails Lev
 // Returns none if a booster could put out a level that's too large.
 fn reach_from(arriving: Range, node: Node, catalog: [Booster]) -> Reach? {
   proved require -max_level <= arriving.low and arriving.high <= max_level
+  claim if result is some(reach) {
+    reach.arriving == arriving and covers_node(reach, node, catalog)
+  }
+
+  spec after = widened_at(node, catalog, Bounds { low: arriving.low, high: arriving.high })
+  claim if result is some(reach) { is_same(reach.leaving, after) } else { not is_in_limits(after) }
 
   // A taken site counts as one with just its own model to choose from.
   if node.fitted is some(fitted) { return reach_with(arriving, [fitted.value]) }
@@ -169,12 +181,14 @@ pub proof fn span_is_in_reach(
   at: Int,
 ) {
   require is_reach(network, catalog, reaches), is_legal(network, catalog, placement)
-  require 0 <= at < network.nodes.size
+  require 0 <= at < network.nodes.size, is_fed(network, catalog, placement, at)
   decreases at
 
   spec span = span_at(network, catalog, placement, at)
   claim lies_in(span, reaches[at].arriving)
-  claim lies_in(passed_on(catalog, placement[at], span), reaches[at].leaving)
+  claim if fitted_works(network.nodes[at], span) {
+    lies_in(span_after(network, catalog, placement, at), reaches[at].leaving)
+  }
 
   if at > 0 {
     span_is_in_reach(network, catalog, reaches, placement, network.nodes[at].parent)

@@ -1,7 +1,8 @@
 // What a placement means, in the words of SPEC.md. The claims are stated in these terms, and none
 // of this is ever run.
 //
-// A placement has an item for each node: a position in the catalog, or none for no booster.
+// A placement has an item for each node: a position in the catalog, or none for no new booster.
+// The fitted boosters belong to the network, so every placement keeps them.
 
 import ./network { Booster, Network, Node, Range }
 
@@ -50,31 +51,54 @@ pub spec fn source_span(network: Network) -> Span {
   Span { low: network.source_level, spread: network.highest_source_level - network.source_level }
 }
 
-// The levels that leave a node, given those that arrive.
-pub spec fn passed_on(catalog: [Booster], choice: Size?, span: Span) -> Span {
-  if choice is some(at) and at < catalog.size { after_booster(catalog[at], span) } else { span }
+// The levels that leave a node that has no new booster, given those that arrive.
+pub spec fn after_fitted(node: Node, span: Span) -> Span {
+  if node.fitted is some(fitted) { after_booster(fitted.value, span) } else { span }
+}
+
+// The same for any choice.
+pub spec fn passed_on(node: Node, catalog: [Booster], choice: Size?, span: Span) -> Span {
+  if choice is some(at) and at < catalog.size {
+    after_booster(catalog[at], span)
+  } else {
+    after_fitted(node, span)
+  }
+}
+
+// The node's fitted booster sets the level.
+pub spec fn is_setting(node: Node) -> Bool {
+  node.fitted is some(fitted) and fitted.effect is :sets(_)
 }
 
 pub spec fn price_of(catalog: [Booster], choice: Size?) -> Int {
   if choice is some(at) and at < catalog.size { catalog[at].cost } else { 0 }
 }
 
-// A booster is from the catalog, stands at a permitted site and only receives levels that it works
-// at.
+// A new booster is from the catalog, stands at a permitted site and only receives levels that it
+// works at. A node that has a fitted one is never such a site.
 pub spec fn is_allowed(node: Node, catalog: [Booster], choice: Size?, span: Span) -> Bool {
   at = choice else return true
   node.is_site and at < catalog.size and lies_in(span, catalog[at].input)
 }
 
+// Any booster that's fitted at the node only receives levels that it works at.
+pub spec fn fitted_works(node: Node, span: Span) -> Bool {
+  fitted = node.fitted else return true
+  lies_in(span, fitted.input)
+}
+
+// So it does, and the node gets what it needs.
 pub spec fn is_satisfied(node: Node, span: Span) -> Bool {
-  needs = node.needs else return true
-  lies_in(span, needs)
+  fitted_works(node, span) and if node.needs is some(needs) { lies_in(span, needs) } else { true }
 }
 
 // Neither the source's level, nor any loss, nor any model's amount has more than one value.
 pub spec fn is_steady(network: Network, catalog: [Booster]) -> Bool {
   network.source_level == network.highest_source_level
     and (every node in network.nodes { node.loss == node.highest_loss })
+    and (every node in network.nodes {
+      if node.fitted is some(fitted) { tolerance_of(fitted.value) == 0 }
+    })
     and (every booster in catalog { tolerance_of(booster) == 0 })
 }
 
@@ -84,6 +108,9 @@ pub spec fn has_modest_levels(network: Network, catalog: [Booster]) -> Bool {
     and is_modest(network.source_level)
     and is_modest(network.highest_source_level)
     and (every node in network.nodes { is_modest(node.loss) and is_modest(node.highest_loss) })
+    and (every node in network.nodes {
+      if node.fitted is some(fitted) { has_modest_amounts(fitted.value) }
+    })
     and (every booster in catalog { has_modest_amounts(booster) })
 }
 
@@ -109,26 +136,29 @@ pub spec fn span_at(network: Network, catalog: [Booster], placement: [Size?], at
   if not 0 < at < network.nodes.size { return source_span(network) }
   node = network.nodes[at]
   upstream = span_at(network, catalog, placement, node.parent)
-  after_link(node, passed_on(catalog, choice_at(placement, node.parent), upstream))
+  parent = network.nodes[node.parent]
+  after_link(node, passed_on(parent, catalog, choice_at(placement, node.parent), upstream))
 }
 
 // The levels that leave it.
 pub spec fn span_after(network: Network, catalog: [Booster], placement: [Size?], at: Int) -> Span {
-  passed_on(catalog, choice_at(placement, at), span_at(network, catalog, placement, at))
+  span = span_at(network, catalog, placement, at)
+  node = network.nodes.get(at) else return span
+  passed_on(node, catalog, choice_at(placement, at), span)
 }
 
 pub spec fn cost_of(catalog: [Booster], placement: [Size?]) -> Int {
   placement.sum(choice => price_of(catalog, choice))
 }
 
-// Every booster is allowed where it stands, whatever the endpoints get.
+// Every new booster is allowed where it stands, whatever the endpoints get.
 pub spec fn is_legal(network: Network, catalog: [Booster], placement: [Size?]) -> Bool {
   placement.size == network.nodes.size and every at, node in network.nodes {
     is_allowed(node, catalog, placement[at], span_at(network, catalog, placement, at))
   }
 }
 
-// Every booster is allowed where it stands, and every endpoint gets what it needs.
+// So they are, and every endpoint and every fitted booster gets what it needs.
 pub spec fn is_valid(network: Network, catalog: [Booster], placement: [Size?]) -> Bool {
   is_legal(network, catalog, placement) and every at, node in network.nodes {
     is_satisfied(node, span_at(network, catalog, placement, at))
@@ -157,23 +187,36 @@ pub spec fn wins_ties(
 // The node is `top`, or is fed through it.
 pub spec fn is_in_branch(network: Network, at: Int, top: Int) -> Bool {
   decreases max(at, 0)
+  claim if result { top <= at }
 
   at == top
     or (0 < at < network.nodes.size and is_in_branch(network, network.nodes[at].parent, top))
 }
 
-// Like is_valid, but only the endpoints in one branch count.
+// Every fitted booster on the way from the source to this node works.
+pub spec fn is_fed(network: Network, catalog: [Booster], placement: [Size?], at: Int) -> Bool {
+  every above in 0..min(at, network.nodes.size) {
+    if is_in_branch(network, at, above) {
+      fitted_works(network.nodes[above], span_at(network, catalog, placement, above))
+    }
+  }
+}
+
+// Like is_valid, but only the endpoints in one branch count, and only the fitted boosters in it or
+// on the way to it.
 pub spec fn serves_branch(
   network: Network,
   catalog: [Booster],
   placement: [Size?],
   top: Int,
 ) -> Bool {
-  is_legal(network, catalog, placement) and every at, node in network.nodes {
-    if is_in_branch(network, at, top) {
-      is_satisfied(node, span_at(network, catalog, placement, at))
+  is_legal(network, catalog, placement)
+    and is_fed(network, catalog, placement, top)
+    and every at, node in network.nodes {
+      if is_in_branch(network, at, top) {
+        is_satisfied(node, span_at(network, catalog, placement, at))
+      }
     }
-  }
 }
 
 // Cut off from the rest and fed this span, the branch has a placement that serves its endpoints.
@@ -185,7 +228,8 @@ pub spec fn can_serve(network: Network, catalog: [Booster], top: Int, span: Span
     lies_in(span, booster.input) and can_feed(network, catalog, top, after_booster(booster, span))
   }
 
-  is_satisfied(node, span) and (can_feed(network, catalog, top, span) or can_boost)
+  is_satisfied(node, span)
+    and (can_feed(network, catalog, top, after_fitted(node, span)) or can_boost)
 }
 
 // If this span leaves the node, each of its children's branches can be served.

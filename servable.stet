@@ -3,7 +3,7 @@
 
 import ./network { Booster, Network }
 import ./optimum { booster_cost, branch_cost, children_cost, site_cost }
-import ./rules { Span, after_booster, after_link, can_feed, can_serve }
+import ./rules { Span, after_booster, after_fitted, after_link, can_feed, can_serve }
 
 pub proof fn servable_has_a_cost(network: Network, catalog: [Booster], at: Int, span: Span) {
   require 0 <= at < network.nodes.size
@@ -18,7 +18,7 @@ pub proof fn servable_has_a_cost(network: Network, catalog: [Booster], at: Int, 
     span,
     if network.nodes[at].is_site { catalog.size } else { 0 },
   )
-  feedable_has_a_cost(network, catalog, at, span)
+  feedable_has_a_cost(network, catalog, at, after_fitted(network.nodes[at], span))
 
   // The same goes for the span that each booster would put out.
   prove every booster in catalog {
@@ -48,8 +48,10 @@ proof fn feedable_has_a_cost(network: Network, catalog: [Booster], at: Int, span
 proof fn site_has_a_cost(network: Network, catalog: [Booster], at: Int, span: Span, count: Int) {
   require 0 <= at < network.nodes.size, 0 <= count <= catalog.size
   decreases count
+
+  spec leaving = after_fitted(network.nodes[at], span)
   claim (site_cost(network, catalog, at, span, count) is not none)
-    == (children_cost(network, catalog, at, span, at + 1) is not none or any model in 0..count {
+    == (children_cost(network, catalog, at, leaving, at + 1) is not none or any model in 0..count {
       booster_cost(network, catalog, at, span, catalog[model]) is not none
     })
 

@@ -2,7 +2,7 @@
 // upward.stet without the costs, but it keeps each branch's answer.
 
 import ./network { Booster, Network, Range, varies }
-import ./reach { Reach, covers, is_reach }
+import ./reach { Reach, covers_node, is_reach }
 import ./rules { Span, after_booster, after_link, can_feed, can_serve, is_steady, lies_in }
 import ./windows { Windows, is_possible }
 
@@ -123,7 +123,7 @@ fn serve_node(
   can_vary: Bool,
   is_whole: ProofOnly<Bool>,
 ) -> Windows {
-  proved require at < network.nodes.size and covers(reach, network.nodes[at].is_site, catalog)
+  proved require at < network.nodes.size and covers_node(reach, network.nodes[at], catalog)
   proved require can_vary == not is_steady(network, catalog)
   proved require is_feeding(network, catalog, at, at + 1, reach, feeding, is_whole)
   claim never panics

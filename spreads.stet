@@ -3,12 +3,12 @@
 // Those are the spreads that could leave it, apart from any that are too wide for every model in
 // the catalog. Listing them, and not counting up from 0, keeps a small network quick in any units.
 
-import ./arrivals { source_feeds_all }
+import ./arrivals { served_is_fed }
 import ./network { Booster, Network, Node, varies }
-import ./reach { Reach, Spread, covers, is_reach, is_reach_at, span_is_in_reach }
+import ./reach { Reach, Spread, covers_node, is_reach, is_reach_at, span_is_in_reach }
 import ./rules {
-  Span, after_booster, before_link, is_satisfied, lies_in, serves_branch, source_span, span_after,
-  span_at,
+  Span, after_booster, after_fitted, before_link, is_satisfied, is_setting, lies_in, serves_branch,
+  source_span, span_after, span_at,
 }
 
 // Some model's working range is wide enough for this spread.
@@ -44,7 +44,7 @@ pub spec fn is_expected(
 // Whatever the node may do with this span, what leaves it is covered.
 pub spec fn covers_choices(node: Node, catalog: [Booster], listed: [Spread], span: Span) -> Bool {
   not is_satisfied(node, span)
-    or (is_covered(catalog, listed, span.spread) and every booster in catalog {
+    or (is_covered(catalog, listed, after_fitted(node, span).spread) and every booster in catalog {
       if node.is_site and lies_in(span, booster.input) {
         is_covered(catalog, listed, after_booster(booster, span).spread)
       }
@@ -135,14 +135,15 @@ fn list_leaving(
   reach: Reach,
   spread: Spread,
 ) {
-  proved require covers(reach, node.is_site, catalog)
+  proved require covers_node(reach, node, catalog)
   claim never panics
   claim every other: Spread {
     if has_spread(old listed, other) { has_spread(listed, other) }
   }
 
   claim every span: Span {
-    if span.spread == spread and lies_in(span, reach.arriving) {
+    if (span.spread == spread or (is_setting(node) and span.spread > spread))
+        and lies_in(span, reach.arriving) {
       covers_choices(node, catalog, listed, span)
     }
   }
@@ -199,6 +200,6 @@ pub proof fn spread_is_covered(
     spread_is_covered(network, catalog, reaches, spreads, placement, network.nodes[at].parent)
   }
 
-  source_feeds_all(network, at)
+  served_is_fed(network, catalog, placement, at)
   span_is_in_reach(network, catalog, reaches, placement, at)
 }

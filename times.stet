@@ -5,8 +5,8 @@ import ./arrivals { source_feeds_all }
 import ./network { Booster, Network }
 import ./plan { Reading, Unserved, is_exact, names_the_last, placement_of, span_in, span_out }
 import ./rules {
-  Span, choice_at, is_allowed, is_in_branch, is_satisfied, is_valid, serves_branch, single,
-  source_span, span_after, span_at,
+  Span, choice_at, fitted_works, is_allowed, is_in_branch, is_satisfied, is_valid, serves_branch,
+  single, source_span, span_after, span_at,
 }
 
 // What the source supplies at one time. For each node, it also has what the link to it loses, and
@@ -25,6 +25,13 @@ spec fn least_amount(booster: Booster) -> Int {
 
 spec fn most_amount(booster: Booster) -> Int { booster.up_to else least_amount(booster) }
 
+// The booster at a node, whether it's new or fitted.
+spec fn booster_at(network: Network, catalog: [Booster], placement: [Size?], at: Int) -> Booster? {
+  if choice_at(placement, at) is some(model) and model < catalog.size { return catalog[model] }
+  node = network.nodes.get(at) else return none
+  node.fitted?.value
+}
+
 // Each value is within its own range, whatever the others are.
 pub spec fn are_in_range(
   network: Network,
@@ -34,9 +41,9 @@ pub spec fn are_in_range(
 ) -> Bool {
   network.source_level <= values.source <= network.highest_source_level
     and (every at, node in network.nodes { node.loss <= loss_at(values, at) <= node.highest_loss })
-    and every at, choice in placement {
-      if choice is some(model) and model < catalog.size {
-        least_amount(catalog[model]) <= amount_at(values, at) <= most_amount(catalog[model])
+    and every at in 0..network.nodes.size {
+      if booster_at(network, catalog, placement, at) is some(booster) {
+        least_amount(booster) <= amount_at(values, at) <= most_amount(booster)
       }
     }
 }
@@ -66,16 +73,15 @@ pub spec fn level_after(
   decreases (max(at, 0), 1)
 
   level = level_at(network, catalog, placement, values, at)
-  model = choice_at(placement, at) else return level
-  booster = catalog.get(model) else return level
+  booster = booster_at(network, catalog, placement, at) else return level
   match booster.effect {
     :adds(_) => level + amount_at(values, at)
     :sets(_) => amount_at(values, at)
   }
 }
 
-// With these values, every booster is allowed where it stands, and every endpoint in the branch
-// gets what it needs.
+// With these values, every new booster is allowed where it stands, every endpoint in the branch
+// gets what it needs, and every fitted booster in it or on the way to it works.
 spec fn serves_with(
   network: Network,
   catalog: [Booster],
@@ -87,6 +93,7 @@ spec fn serves_with(
     level = single(level_at(network, catalog, placement, values, at))
     is_allowed(node, catalog, choice_at(placement, at), level)
       and (is_satisfied(node, level) or not is_in_branch(network, at, top))
+      and (fitted_works(node, level) or not is_in_branch(network, top, at))
   }
 }
 
@@ -243,13 +250,13 @@ spec fn extreme(network: Network, catalog: [Booster], placement: [Size?], end: E
   Values {
     source: end_of(source_span(network), end),
     losses: network.nodes.map(node => if end == :lowest { node.highest_loss } else { node.loss }),
-    amounts: placement.map(choice => extreme_amount(catalog, choice, end)),
+    amounts: range_list(0, network.nodes.size)
+      .map(at => extreme_amount(booster_at(network, catalog, placement, at), end)),
   }
 }
 
-spec fn extreme_amount(catalog: [Booster], choice: Size?, end: End) -> Int {
-  model = choice else return 0
-  booster = catalog.get(model) else return 0
+spec fn extreme_amount(model: Booster?, end: End) -> Int {
+  booster = model else return 0
   if end == :lowest { least_amount(booster) } else { most_amount(booster) }
 }
 

@@ -3,7 +3,7 @@
 // What lies behind a fitted booster that sets the level costs the same whatever is placed above it.
 // It can't sway those choices, so its cost is carried no further, and it counts as free from there.
 
-import ./arrivals { source_feeds_all }
+import ./arrivals { served_is_fed }
 import ./bounds { costs_fit }
 import ./budget { budget_below, child_is_in_budget, children_cost_fits }
 import ./choices { Choices }
@@ -11,17 +11,17 @@ import ./frontier { Frontier, fits, total, total_of }
 import ./layers { Layers, bare_cost }
 import ./network { Booster, Network, Node, Range }
 import ./optimum {
-  booster_cost, branch_cost, children_cost, served_branch_has_a_cost, site_choice,
+  booster_cost, branch_cost, carried, children_cost, served_branch_has_a_cost, site_choice,
   site_choice_is_first, site_cost,
 }
 import ./plan { is_servable }
 import ./reach {
-  Reach, Spread, covers, covers_booster, is_bounded, is_reach, is_reach_at, max_level,
+  Reach, Spread, covers, covers_booster, covers_node, is_bounded, is_reach, is_reach_at, max_level,
   span_is_in_reach,
 }
 import ./rules {
-  Span, after_booster, after_link, before_link, is_satisfied, is_within, lies_in, serves_branch,
-  source_span, span_after,
+  Span, after_booster, after_fitted, after_link, before_link, is_satisfied, is_setting, is_within,
+  lies_in, serves_branch, source_span, span_after,
 }
 import ./spreads {
   Spreads, are_spreads, covers_choices, has_spread, is_boostable, is_covered, is_expected,
@@ -197,7 +197,8 @@ pub fn carry_up(
           not serves_branch(network, catalog, placement, 0)
         } by {
           if serves_branch(network, catalog, placement, 0) {
-            source_feeds_all(network, at)
+            served_is_fed(network, catalog, placement, at)
+            served_is_fed(network, catalog, placement, node.parent)
             span_is_in_reach(network, catalog, reaches, placement, node.parent)
             spread_is_covered(network, catalog, reaches, spreads, placement, node.parent)
             served_branch_has_a_cost(network, catalog, placement, 0, at)
@@ -290,8 +291,7 @@ fn solve_link(
   prove every span: Span {
     if not is_boostable(catalog, span.spread) {
       site_choice(network, catalog, at, span, count) is none
-        and site_cost(network, catalog, at, span, count)
-          == children_cost(network, catalog, at, span, at + 1)
+        and site_cost(network, catalog, at, span, count) == site_cost(network, catalog, at, span, 0)
     }
   } by {
     site_choice_is_first(network, catalog, at, span, count)
@@ -347,7 +347,26 @@ fn solve_link(
 
 // The levels that may arrive at a node if nothing is bought for its branch.
 fn bare_at(node: Node, reach: Reach, below: Layers) -> Range? {
+  proved require covers(reach, false, [])
+  proved require if node.fitted is some(fitted) { covers_booster(reach, fitted.value) }
   claim never panics
+  claim if result is some(levels) {
+    reach.arriving.low <= levels.low and levels.high <= reach.arriving.high
+  }
+
+  claim every span: Span {
+    leaving = after_fitted(node, span)
+    cost = if is_setting(node) {
+      carried(node, below.cost(leaving.low, leaving.spread))
+    } else {
+      bare_cost(below.bare, leaving.low, leaving.spread)
+    }
+
+    if span.spread >= 0 {
+      bare_cost(result, span.low, span.spread)
+        == if lies_in(span, reach.arriving) and is_satisfied(node, span) { cost } else { none }
+    }
+  }
 
   accepted = try node.accepted(reach.arriving)
   fitted = node.fitted else return accepted.overlap(try below.bare)
@@ -364,6 +383,7 @@ fn bare_at(node: Node, reach: Reach, below: Layers) -> Range? {
 
 // The levels that may leave a node's parent, given those that may arrive at the node itself.
 fn bare_before(node: Node, arriving: Range?) -> Range? {
+  proved require fits(node.highest_loss - node.loss)
   proved require if arriving is some(levels) {
     is_bounded(levels)
       and -max_level <= levels.low + node.highest_loss
@@ -393,7 +413,7 @@ fn solve_node(
   below: Layers,
   edit choices: Choices,
 ) -> Frontier {
-  proved require at < network.nodes.size and covers(reach, network.nodes[at].is_site, catalog)
+  proved require at < network.nodes.size and covers_node(reach, network.nodes[at], catalog)
   proved require is_below(network, catalog, at, reach.leaving, listed, below)
   proved require every level: Int {
     span = Span { low: level, spread }
