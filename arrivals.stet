@@ -302,10 +302,6 @@ pub proof fn source_feeds_all(network: Network, at: Int) {
 pub proof fn served_is_fed(network: Network, catalog: [Booster], placement: [Size?], at: Int) {
   require serves_branch(network, catalog, placement, 0), 0 <= at < network.nodes.size
   claim is_in_branch(network, at, 0) and is_fed(network, catalog, placement, at)
-
-  prove every other in 0..=at { is_in_branch(network, other, 0) } by {
-    source_feeds_all(network, other)
-  }
 }
 
 // If a span that serves the branch can arrive, then some placement serves it.
@@ -317,7 +313,6 @@ pub proof fn arrival_serves(network: Network, catalog: [Booster], top: Int, span
   claim is_servable(network, catalog, top)
 
   arrival_has_a_placement(network, catalog, top, span)
-  prove every at in 0..top { not is_in_branch(network, at, top) }
 
   prove every placement: List<Size?> {
     if brings(network, catalog, placement, top, span) { is_servable(network, catalog, top) }

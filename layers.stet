@@ -1,9 +1,10 @@
 // What a branch costs when the level that it receives varies. That level is then a span, which runs
 // from its lowest level up by its spread. There's a frontier, by lowest level, for each spread.
 //
-// Down a long line there could be a new spread at every link. But no booster can take a span that's
-// wider than its working range, so the wide ones need no frontiers: they just have to fit within
-// the levels that serve the branch as it is. That keeps the layers few.
+// Down a long line there could be a new spread at every link. But no new booster can take a span
+// that's wider than its working range, so the wide ones need no frontiers: they just have to fit
+// within the levels that serve the branch as it is, with its fitted boosters. That keeps the layers
+// few.
 
 import ./frontier { Frontier, fits, total_of }
 import ./network { Range }

@@ -87,7 +87,7 @@ pub spec fn fitted_works(node: Node, span: Span) -> Bool {
   lies_in(span, fitted.input)
 }
 
-// So it does, and the node gets what it needs.
+// The node gets what it needs, and so does any booster that's fitted there.
 pub spec fn is_satisfied(node: Node, span: Span) -> Bool {
   fitted_works(node, span) and if node.needs is some(needs) { lies_in(span, needs) } else { true }
 }
@@ -158,7 +158,7 @@ pub spec fn is_legal(network: Network, catalog: [Booster], placement: [Size?]) -
   }
 }
 
-// So they are, and every endpoint and every fitted booster gets what it needs.
+// The placement is legal, and every endpoint and every fitted booster gets what it needs.
 pub spec fn is_valid(network: Network, catalog: [Booster], placement: [Size?]) -> Bool {
   is_legal(network, catalog, placement) and every at, node in network.nodes {
     is_satisfied(node, span_at(network, catalog, placement, at))

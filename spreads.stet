@@ -11,7 +11,7 @@ import ./rules {
   source_span, span_after, span_at,
 }
 
-// Some model's working range is wide enough for this spread.
+// Some model in the catalog has a working range that's wide enough for this spread.
 pub spec fn is_boostable(catalog: [Booster], spread: Int) -> Bool {
   any booster in catalog { booster.input.low + spread <= booster.input.high }
 }

@@ -286,7 +286,7 @@ fn solve_link(
 
   bare = bare_before(node, bare_at(node, reaches[at], below))
 
-  // No model works with a span that's too wide, so the node does just what an empty one would.
+  // No model in the catalog works with a span that's too wide, so nothing is bought for it here.
   spec count = if node.is_site { catalog.size } else { 0 }
   prove every span: Span {
     if not is_boostable(catalog, span.spread) {
@@ -345,7 +345,8 @@ fn solve_link(
   linked
 }
 
-// The levels that may arrive at a node if nothing is bought for its branch.
+// The levels that may arrive at a node if nothing is bought for its branch, except behind a level
+// that a fitted booster sets.
 fn bare_at(node: Node, reach: Reach, below: Layers) -> Range? {
   proved require covers(reach, false, [])
   proved require if node.fitted is some(fitted) { covers_booster(reach, fitted.value) }
