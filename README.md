@@ -1,5 +1,5 @@
 # boosters
-A Stet package that chooses where to put repeaters, pumps or regulators in a branching network, so that every endpoint gets an acceptable level at the lowest cost. Levels, losses and gains may vary, and one plan then holds at all times.
+A Stet package that chooses where to put repeaters, pumps or regulators in a branching network, so that every endpoint gets an acceptable level at the lowest cost. Levels, losses and gains may vary, and one plan then holds at all times. Boosters that are already fitted stay where they are.
 
 Add it to your program with `stet add PATH/TO/THIS/FOLDER local/boosters`.
 
@@ -45,6 +45,7 @@ Levels, losses and costs are whole numbers, in any units that you like.
 | `network.add(name, from, loss, needs, is_site)` | A node, and the link to it from an earlier one. It fails with `BadNode` if the name is taken or `from` is unknown. A negative loss is a gain, as in a pipe that runs downhill. |
 | `needs: Range.between(a, b)`, `Range.at_least(a)` or `Range.at_most(b)` | An endpoint. A range includes its ends. An endpoint may feed other nodes too. |
 | `is_site: true` | A node where one booster may go. It acts after the node's own need is met, and feeds every link that leaves the node. To boost just one link, add a site there with a loss of 0. |
+| `fitted: booster` | A node, or the source, that already has a booster. See [below](#boosters-that-are-already-fitted). |
 | `Booster { name, cost, input, effect }` | A model, which can be used any number of times. It only works if it receives a level in `input`. |
 | `effect: :adds(gain)` | An amplifier or a pump, or with a negative gain, an attenuator. |
 | `effect: :sets(level)` | A repeater or a regulator. If it can't raise a level, start its `input` at or above its output. If it's adjustable, list each setting as a model. |
@@ -58,7 +59,7 @@ A negative cost, or a range whose ends are the wrong way round, is the caller's 
 | `network.add_varying(name, from, loss, needs, is_site)` | A link whose `loss` is a `Range`. |
 | `effect: :adds(18), up_to: 22` | A model that adds anything from 18 to 22. It goes with `:sets` too, and panics if it's below the effect's number. |
 
-A single number is a range of one, and the two forms mix freely. Each value may be anything in its range, whatever the others are, and so may each fitted copy of a model. So spreads add up along a path, until a model that sets a level passes on just its own.
+A single number is a range of one, and the two forms mix freely. Each value may be anything in its range, whatever the others are, and so may each copy of a model. So spreads add up along a path, until a model that sets a level passes on just its own.
 
 There's one placement, and boosters are never switched off. A booster *works* only if every level that can arrive is in its `input`, and an endpoint gets its need only if every level that can arrive meets it.
 
@@ -91,22 +92,59 @@ tap gets 52 to 73
 ```
 The plain model is cheaper, and would do for a loss of 10, but the loft sometimes gets too little for it.
 
-A node's `loss` and a network's `source_level` are the low ends, and `highest_loss` and `highest_source_level` are the high ones. `booster.amounts()` is a model's range. Ranges added fields to `Booster`, `Node`, `Reading` and `Unserved`, so an older pattern that lists all of one's fields, such as `Unserved { branch, reach }`, has to end in `..`.
+A node's `loss` and a network's `source_level` are the low ends, and `highest_loss` and `highest_source_level` are the high ones. `booster.amounts()` is a model's range. Records gain fields as the package grows, so end a pattern in `..`, as in `Unserved { branch, reach, .. }`.
+
+## Boosters that are already fitted
+`Network`, `Network.varying`, `add` and `add_varying` all take `fitted`, which is a `Booster` that needn't be in the catalog. That makes the node a site that's taken, so nothing new goes there, even if you pass `is_site: true`.
+
+The fitted booster always stays, even if nothing needs it, and its `cost` is ignored. Like any other, it acts after the node's own need is met, and has to receive a level in its `input` at all times. The plan is the cheapest set of new boosters that works along with the fitted ones.
+
+```stet
+import local/boosters { Booster, Network, Range }
+
+fn main() {
+  old_pump = Booster { name: "old pump", cost: 99, input: Range.between(0, 100), effect: :adds(10) }
+
+  var network = Network("head", level: 70, is_site: true)
+  network.add("loft", from: "head", loss: 20, fitted: old_pump)
+  network.add("tap", from: "loft", loss: 15, needs: Range.between(60, 80))
+
+  catalog = [Booster { name: "pump", cost: 10, input: Range.between(0, 100), effect: :adds(20) }]
+
+  plan = boosters.place(network, catalog)
+  for at, reading in plan.readings {
+    Console.print("{reading.name} gets {reading.arriving} and passes on {reading.leaving}")
+    if reading.booster is some(choice) { Console.print("  buy a {catalog[choice].name}") }
+    if network.nodes[at].fitted is some(kept) { Console.print("  keep the {kept.name}") }
+  }
+
+  Console.print("cost: {plan.cost}")
+}
+```
+```text
+head gets 70 and passes on 90
+  buy a pump
+loft gets 70 and passes on 80
+  keep the old pump
+tap gets 65 and passes on 65
+cost: 10
+```
+The loft's reading has no booster to buy, and its leaving level is after the old pump. A node's `fitted` says whether it has one, and `kept.value` is the whole `Booster`. A node's `is_site` says that a new booster may go there, so it's false where one is fitted.
 
 ## The answer
-`boosters.place(network, catalog)` returns a `Plan`, which has the total `cost` and a reading for each node. A reading has the node's `name`, the `arriving` level, the `booster` as a position in the catalog or none, and the `leaving` level. If values vary, those two are the lowest levels, and `arriving_range()` and `leaving_range()` run from the lowest to the highest. Readings are in the order of `network.nodes`, and `network.find(name)` gives a node's position.
+`boosters.place(network, catalog)` returns a `Plan`, which has the total `cost` and a reading for each node. A reading has the node's `name`, the `arriving` level, the `booster` to buy as a position in the catalog or none, and the `leaving` level. If values vary, those two are the lowest levels, and `arriving_range()` and `leaving_range()` run from the lowest to the highest. Readings are in the order of `network.nodes`, and `network.find(name)` gives a node's position.
 
 | It fails with | When |
 |-|-|
-| `Unserved { branch, reach, is_varying }` | No placement serves every endpoint at or below the node called `branch` at all times. It's the last node added for which that's so, and `reach` is its bounds. `is_varying` says that the source's level, a loss or a model's amount has more than one value. |
+| `Unserved { branch, reach, is_varying }` | No placement serves every endpoint at or below the node called `branch` at all times. It's the last node added for which that's so, and `reach` is its bounds. `is_varying` says that the source's level, a loss or a model's amount has more than one value, and a fitted booster counts as a model. |
 | `LevelTooLarge { node }` | A node's bounds go beyond ±10^18, or a booster there could take a level within them beyond that. `node` is the first such node that was added. |
-| `CostTooLarge {}` | The dearest booster at every site would cost more than an Int holds. |
+| `CostTooLarge {}` | The dearest booster at every site that isn't taken would cost more than an Int holds. |
 
 Costs are checked first, then levels, and then the branches. The two limits apply even if the cheapest plan would stay well inside them.
 
-A node's *bounds* are worked out from the source down. They run from the lowest to the highest level that could arrive, if the parent might receive any level within its own bounds and have any booster that works at that level, or none. They take in the whole of every range, so a loss with no upper end is too large, but a model counts at each single level that it works at. They take no notice of what endpoints need, and not every level within them need be possible.
+A node's *bounds* are worked out from the source down. They run from the lowest to the highest level that could arrive, if the parent might receive any level within its own bounds and have any booster that works at that level, or none. A taken site counts as one with just its fitted model to choose from, or none, although that booster always stays. Bounds take in the whole of every range, so a loss with no upper end is too large, but a model counts at each single level that it works at. They take no notice of what endpoints need, and not every level within them need be possible.
 
-A placement *serves* a branch if all of its boosters work where they stand, and every endpoint at or below that node gets its need. Endpoints outside the branch don't count. So each smaller branch inside the named one can be served, taken alone. If two of them want different things from a site above, the node where they meet is named, and that may be the source.
+A placement *serves* a branch if all of its new boosters work where they stand, every endpoint at or below that node gets its need, and every fitted booster in the branch or on the way to it works. Endpoints outside the branch don't count, and nor do fitted boosters off to the side. So each smaller branch inside the named one can be served, taken alone. If two of them want different things from a site above, the node where they meet is named, and that may be the source. If a fitted booster can't be given a level that it works at, nothing at or behind its node can be served, whatever `reach` says.
 
 This goes by the levels that can really arrive, so `reach` can include levels that would have done. Say that a source at 70 is a site, the only model adds 20, and "tap" is behind a loss of 15 and needs 60 to 65. It gets 55 or 75, and the message is:
 
@@ -126,7 +164,7 @@ Two things put more levels within the bounds, and can make it far slower:
 - **Very fine units.** The general problem includes subset sum, so a few dozen sites can be slow if their ranges hold many millions of levels. A long main with a tap at each node can take quadratic time too. Use the coarsest unit that will do.
 
 ### When values vary
-A node then receives a *span* of levels, and has combinations for each spread that the span could have (spreads.stet, layers.stet). A spread that's wider than every model's working range needs none, so their number doesn't grow along a line.
+A node then receives a *span* of levels, and has combinations for each spread that the span could have (spreads.stet, layers.stet). A spread that's wider than every working range in the catalog needs none, so their number doesn't grow along a line.
 
 These are for ten thousand nodes that are all sites and endpoints, with eight models that work over 50 dB, in whole decibels. Every loss and amount varies by up to 2. For a refusal, one more node needs a narrower range than can be had. None took more than 120 MB.
 
@@ -139,6 +177,11 @@ These are for ten thousand nodes that are all sites and endpoints, with eight mo
 | A bushy tree | 0.3 seconds | 0.04 seconds |
 
 A line of 300,000 nodes took 37 seconds and 3.4 GB. The two things above cost more here. In tenths of a decibel, a line took ten times as long for each node. With no upper end to the working ranges or the needs, a line of just 500 sites took 10 seconds.
+
+### With fitted boosters
+With a booster fitted at one node in ten, a line, a hub or a bushy tree of a million nodes was planned in up to 2 seconds, and refused in up to 3. Ten thousand nodes whose values vary took under a second. None took more than 400 MB.
+
+Give a fitted booster the working range that it really has. If those on a long line work at any level, a refusal's time grows with the square of the line's length, and one of 50,000 nodes took 3 seconds.
 
 ### Refusals
 Only when there's no plan, a second search finds the branch to name (fault.stet). It works out the windows of levels that would serve each branch (serving.stet), and then follows the spans that can really arrive (supply.stet) down through the branches that can't be served.
@@ -161,18 +204,19 @@ In the last two, time grows with the square of the line's length, and so can mem
 
 ## What's proved
 These hold for every network and catalog. They're the claims on `place` in boosters.stet, and rules.stet, times.stet, bounds.stet and plan.stet define their terms.
-- In a plan, every endpoint and every booster receives a level within its range, whatever values things take within theirs, and boosters are only at permitted sites.
-- The reported lowest and highest levels are exact: working down from the source, no values take a level outside them, and some values reach each. The cost is the total of the boosters placed.
+- In a plan, every endpoint and every booster, new or fitted, receives a level within its range, whatever values things take within theirs, and new boosters are only at permitted sites.
+- Every fitted booster stays and acts at its node, and nothing is bought there.
+- The reported lowest and highest levels are exact: working down from the source, no values take a level outside them, and some values reach each. The cost is the total of the new boosters alone.
 - No cheaper placement from the catalog holds at all times.
-- Ties are settled by the rule in NOTES.md, and a plan has no booster that could simply be left out, even a free one.
-- If a branch is reported, no placement serves it at all times, even one that ignores every endpoint outside it. No placement whose boosters all work brings it a level outside `reach`.
+- Ties are settled by the rule in NOTES.md, and a plan has no new booster that could simply be left out, even a free one.
+- If a branch is reported, no placement serves it at all times, even one that ignores every endpoint outside it. No placement whose boosters all work, along with the fitted ones on the way, brings it a level outside `reach`.
 - For each node added after the named one, some placement serves that node's branch at all times. `reach` is exactly the named node's bounds, and `is_varying` is set just when something has more than one value.
 - `CostTooLarge` and `LevelTooLarge` come exactly when the table above says, in that order, and the node that's named is the first past the limit.
 - Within those limits, you get a plan whenever there's a placement that holds at all times. Up to 100 million nodes, costs up to 10 billion, and a source level, losses and amounts whose ends are within ±1 billion are always within them.
 - `place` always ends and never panics, so no sum overflows and no index is out of range.
 
 It's also proved that:
-- A network is always a tree with distinct names. `add` and `add_varying` add just the node that you gave, or else change nothing, and they only refuse a name that's taken or a parent that's unknown. The `BadNode` carries that name.
+- A network is always a tree with distinct names. `add` and `add_varying` add just the node that you gave, which is no longer a site if it has a fitted booster, or else change nothing, and they only refuse a name that's taken or a parent that's unknown. The `BadNode` carries that name.
 - `Range.between`, `Range.at_least` and `Range.at_most` hold just the levels that they say.
 - A frontier keeps no step that leaves its cost the same.
 
@@ -186,8 +230,9 @@ A negative cost, a range whose ends are the wrong way round, or an `up_to` below
 
 ## What's only tested
 - The wording of the messages.
+- That a network with nothing fitted takes about the time and memory that it used to. That was measured by hand, and the total for each of the older scripts was within 3%.
 - That the examples above prove, build and print what they show in a program of their own, by test/importer.sh.
-- That networks of a million nodes get solved or refused, by test/large.stet and test/refusals.stet, and varying ones of ten thousand, by test/varying.stet. They print their times and set no limit on them, and their memory was measured by hand.
+- That networks of a million nodes get solved or refused, by test/large.stet and test/refusals.stet, and varying ones of ten thousand, by test/varying.stet. test/fitted.stet does both with fitted boosters. They print their times and set no limit on them, and their memory was measured by hand.
 - That long lines and mains take under a kilobyte for each node, and that hubs take a few microseconds for each, by tests/growth.tests. It draws networks of those shapes, and neither limit holds for every network. It limits the work and memory for refusing some long lines too, and for some lines whose losses vary.
 
-The tests also check the proved rules a second way, in case a definition is wrong. tests/exhaustive.tests compares the plans, the ties and the branch that's named with trying every placement, on over 10,000 small networks with single numbers, and as many with ranges. It also tries plans on every combination of values. tests/limits.tests tries both sides of each limit.
+The tests also check the proved rules a second way, in case a definition is wrong. tests/exhaustive.tests compares the plans, the ties and the branch that's named with trying every placement, on over 10,000 small networks with single numbers, and as many with ranges, both with and without fitted boosters. It also tries plans on every combination of values. tests/limits.tests tries both sides of each limit.

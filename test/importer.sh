@@ -20,7 +20,7 @@ block() {
 cd "$work"
 stet new . tool empty
 stet add "$package" local/boosters
-for example in 1 2; do
+for example in 1 2 3; do
   block stet $example > src/main.stet
   stet prove
   stet build
