@@ -204,24 +204,34 @@ In the last two, time grows with the square of the line's length, and so can mem
 
 ## What's proved
 These hold for every network and catalog. They're the claims on `place` in boosters.stet, and rules.stet, times.stet, bounds.stet and plan.stet define their terms.
-- In a plan, every endpoint and every booster, new or fitted, receives a level within its range, whatever values things take within theirs, and new boosters are only at permitted sites.
+
+In a plan:
+- Every endpoint and every booster, new or fitted, receives a level within its range at all times. New boosters are only at permitted sites.
 - Every fitted booster stays and acts at its node, and nothing is bought there.
-- The reported lowest and highest levels are exact: working down from the source, no values take a level outside them, and some values reach each. The cost is the total of the new boosters alone.
-- No cheaper placement from the catalog holds at all times.
-- Ties are settled by the rule in NOTES.md, and a plan has no new booster that could simply be left out, even a free one.
-- If a branch is reported, no placement serves it at all times, even one that ignores every endpoint outside it. No placement whose boosters all work, along with the fitted ones on the way, brings it a level outside `reach`.
-- For each node added after the named one, some placement serves that node's branch at all times. `reach` is exactly the named node's bounds, and `is_varying` is set just when something has more than one value.
-- `CostTooLarge` and `LevelTooLarge` come exactly when the table above says, in that order, and the node that's named is the first past the limit.
-- Within those limits, you get a plan whenever there's a placement that holds at all times. Up to 100 million nodes, costs up to 10 billion, and a source level, losses and amounts whose ends are within ±1 billion are always within them.
+- The reported lowest and highest levels are exact: no level can go outside them, and each can really happen.
+- The cost is the total of the new boosters alone, and no cheaper placement from the catalog holds at all times.
+- If placements cost the same, then from the source down, an empty site wins, and after that the model that's first in the catalog. No new booster could simply be left out, even a free one.
+
+In a refusal:
+- No placement serves the named branch at all times, even one that ignores every endpoint outside it.
+- The branch at each node that was added later can be served at all times, taken alone.
+- `reach` is exactly the named node's bounds. No level outside it can arrive there, as long as the boosters work.
+- `is_varying` is set just when the source's level, a loss or a model's amount has more than one value.
+
+On the limits:
+- `CostTooLarge` and `LevelTooLarge` come exactly when the table in [The answer](#the-answer) says, and costs are checked first. `LevelTooLarge` names the first node that's past the limit.
+- Within those limits, you get a plan whenever there's a placement that holds at all times.
+- You're always within them if you have up to 100 million nodes, no model costs over 10 billion, and the source's level, every loss and every amount are within ±1 billion.
 - `place` always ends and never panics, so no sum overflows and no index is out of range.
 
-It's also proved that:
-- A network is always a tree with distinct names. `add` and `add_varying` add just the node that you gave, which is no longer a site if it has a fitted booster, or else change nothing, and they only refuse a name that's taken or a parent that's unknown. The `BadNode` carries that name.
+It's also proved, in network.stet, that:
+- A network is always a tree with distinct names.
+- `add` and `add_varying` add just the node that you gave, except that one with a fitted booster is never a site for a new one. They only refuse a name that's taken or a parent that's unknown. Then nothing changes, and the `BadNode` carries that name.
 - `Range.between`, `Range.at_least` and `Range.at_most` hold just the levels that they say.
-- A frontier keeps no step that leaves its cost the same.
 
 ### Where the proofs stop
-- They suppose that memory doesn't run out, and say nothing of how long `place` takes.
+- The named branch isn't always where the trouble is. If a fitted booster can't be given a level that it works at, a node behind it may be named, even one whose need is within `reach`. So check the fitted boosters on the way to it too.
+- The proofs suppose that memory doesn't run out, and say nothing of how long `place` takes.
 - `LevelTooLarge` goes by the bounds, which can be wider than the levels that are really possible. So it may come although no placement could bring about such a level.
 - Only `place` is proved not to panic. If you call `Booster.output` yourself, it panics when the result wouldn't fit in an Int. So do the ranges of a `Reading` that you made up.
 
