@@ -14,7 +14,7 @@ import ./rules { cost_of, has_modest_costs, has_modest_levels, is_steady, is_val
 import ./spreads { spreads_of }
 import ./ties { booster_is_needed, first_choices_win }
 import ./times {
-  always_holds, ends_are_exact, has_exact_ends, is_last_at_fault, valid_always_holds,
+  always_holds, blames_fairly, ends_are_exact, has_exact_ends, is_last_at_fault, valid_always_holds,
 }
 import ./upward { carry_up }
 
@@ -101,11 +101,15 @@ pub fn place(network: Network, catalog: [Booster]) -> Plan
     every placement: List<Size?> { bears_out(network, catalog, placement, unserved) }
   }
 
-  // Some placement serves the branch at each later node, and `reach` is the named node's bounds.
+  // Each later node can be served or is behind a stranded booster, and `reach` is the named node's
+  // bounds.
   claim if fails Unserved(unserved) { names_the_last(network, catalog, unserved) }
 
-  // So it's the last branch that no placement serves at all times.
+  // That's so whatever values things take within their ranges.
   claim if fails Unserved(unserved) { is_last_at_fault(network, catalog, unserved.branch) }
+
+  // Nobody is sent behind a stranded booster, and one is called the cause just if it's stranded.
+  claim if fails Unserved(unserved) { blames_fairly(network, catalog, unserved) }
 
   // Its message speaks of all times just when something has more than one value.
   claim if fails Unserved(unserved) { unserved.is_varying == not is_steady(network, catalog) }

@@ -76,6 +76,7 @@ test "an endpoint's own booster only helps what's below it" {
     branch: "mill",
     reach: Range { low: 5, high: 5 },
     is_varying: false,
+    is_stranded: false,
   }
 }
 
@@ -170,6 +171,7 @@ test "of two endpoints that are out of reach, the one that was added last is nam
     branch: "west end",
     reach: Range { low: 5, high: 25 },
     is_varying: false,
+    is_stranded: false,
   }
 }
 

@@ -10,7 +10,7 @@ import ./reach { Reach, are_bounds, is_bounded, is_reach, is_reach_at, span_is_i
 import ./rules { Span, after_booster, is_fed, is_legal, is_steady, lies_in, single, span_at }
 import ./serving { is_serving, serving_of }
 import ./supply { Supply }
-import ./times { is_last_at_fault, last_is_at_fault }
+import ./times { blames_fairly, is_last_at_fault, last_is_at_fault }
 import ./windows { Windows, is_possible }
 
 // The supply has only spans that can arrive, and for each that can, one that's no wider.
@@ -51,7 +51,8 @@ pub fn find_fault(network: Network, catalog: [Booster], reaches: [Reach]) -> Uns
   proved require not is_servable(network, catalog, 0)
   claim never panics
   claim names_the_last(network, catalog, result)
-  claim is_last_at_fault(network, catalog, result.branch) by {
+  claim is_last_at_fault(network, catalog, result.branch)
+      and blames_fairly(network, catalog, result) by {
     last_is_at_fault(network, catalog, result)
   }
 

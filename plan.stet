@@ -3,7 +3,10 @@
 import ./bounds { bounds_at, is_same }
 import ./network { Booster, Network, Range }
 import ./reach { Spread }
-import ./rules { Span, after_booster, is_fed, is_legal, lies_in, passed_on, serves_branch, span_at }
+import ./rules {
+  Span, after_booster, is_fed, is_in_branch, is_legal, keeps_working, lies_in, passed_on,
+  serves_branch, span_at,
+}
 
 // What happens at one node. `booster` is the one to buy, as a position in the catalog. `leaving` is
 // the level after it or after a fitted one, and is the same as `arriving` if there's neither. If
@@ -44,9 +47,17 @@ pub data Plan { cost: Int, readings: List<Reading> }
 
 // No placement serves every endpoint at or below the node called `branch` at all times. Whatever is
 // placed above that node, the level that arrives there is within `reach`. Not every level in
-// `reach` need be possible. Each smaller branch inside this one can be served, taken alone.
-// `is_varying` says that the source's level, a loss or a model's amount has more than one value.
-pub data Unserved { branch: Text, reach: Range, is_varying: Bool = false }
+// `reach` need be possible. `is_varying` says that the source's level, a loss or a model's amount
+// has more than one value.
+//
+// `is_stranded` says that no placement keeps the booster that's fitted at that node within its
+// working range. Otherwise each smaller branch inside this one can be served, taken alone.
+pub data Unserved {
+  branch: Text,
+  reach: Range,
+  is_varying: Bool = false,
+  is_stranded: Bool = false,
+}
 
 Unserved is Shown {
   fn text(self) -> Text {
@@ -108,10 +119,31 @@ pub spec fn is_servable(network: Network, catalog: [Booster], top: Int) -> Bool 
   any placement: List<Size?> { serves_branch(network, catalog, placement, top) }
 }
 
-// The Unserved names the last node that isn't servable, and gives exactly that node's bounds.
+// The node has a fitted booster, and no placement keeps that and every booster on the way working.
+pub spec fn is_stranded(network: Network, catalog: [Booster], at: Int) -> Bool {
+  node = network.nodes.get(at) else return false
+  node.fitted is not none
+    and not any placement: List<Size?> { keeps_working(network, catalog, placement, at) }
+}
+
+// The node is fed through another whose booster is stranded.
+pub spec fn is_cut_off(network: Network, catalog: [Booster], at: Int) -> Bool {
+  any above in 0..at {
+    is_in_branch(network, at, above) and is_stranded(network, catalog, above)
+  }
+}
+
+// A refusal could name this node.
+pub spec fn is_at_fault(network: Network, catalog: [Booster], at: Int) -> Bool {
+  not is_servable(network, catalog, at) and not is_cut_off(network, catalog, at)
+}
+
+// The Unserved names the last node that's at fault, gives exactly that node's bounds, and says
+// whether its booster is stranded.
 pub spec fn names_the_last(network: Network, catalog: [Booster], unserved: Unserved) -> Bool {
   top = network.find(unserved.branch) else return false
   is_same(unserved.reach, bounds_at(network, catalog, top))
-    and not is_servable(network, catalog, top)
-    and every later in top + 1..network.nodes.size { is_servable(network, catalog, later) }
+    and unserved.is_stranded == is_stranded(network, catalog, top)
+    and is_at_fault(network, catalog, top)
+    and every later in top + 1..network.nodes.size { not is_at_fault(network, catalog, later) }
 }

@@ -202,6 +202,19 @@ pub spec fn is_fed(network: Network, catalog: [Booster], placement: [Size?], at:
   }
 }
 
+// Those work, and so does any that's fitted at the node, and every new one. Needs don't count.
+pub spec fn keeps_working(
+  network: Network,
+  catalog: [Booster],
+  placement: [Size?],
+  at: Int,
+) -> Bool {
+  node = network.nodes.get(at) else return false
+  is_legal(network, catalog, placement)
+    and is_fed(network, catalog, placement, at)
+    and fitted_works(node, span_at(network, catalog, placement, at))
+}
+
 // Like is_valid, but only the endpoints in one branch count, and only the fitted boosters in it or
 // on the way to it.
 pub spec fn serves_branch(

@@ -3,10 +3,12 @@
 
 import ./arrivals { source_feeds_all }
 import ./network { Booster, Network }
-import ./plan { Reading, Unserved, is_exact, names_the_last, placement_of, span_in, span_out }
+import ./plan {
+  Reading, Unserved, is_exact, is_stranded, names_the_last, placement_of, span_in, span_out,
+}
 import ./rules {
-  Span, choice_at, fitted_works, is_allowed, is_in_branch, is_satisfied, is_valid, serves_branch,
-  single, source_span, span_after, span_at,
+  Span, choice_at, fitted_works, is_allowed, is_in_branch, is_satisfied, is_valid, keeps_working,
+  serves_branch, single, source_span, span_after, span_at,
 }
 
 // What the source supplies at one time. For each node, it also has what the link to it loses, and
@@ -153,12 +155,62 @@ spec fn reaches_end(network: Network, catalog: [Booster], readings: [Reading], e
   }
 }
 
-// No placement serves the named branch at all times, and one does for each node added after it.
+// With these values, every new booster is allowed where it stands, and every fitted booster at the
+// node or on the way to it works.
+spec fn works_with(
+  network: Network,
+  catalog: [Booster],
+  placement: [Size?],
+  values: Values,
+  last: Int,
+) -> Bool {
+  every at, node in network.nodes {
+    level = single(level_at(network, catalog, placement, values, at))
+    is_allowed(node, catalog, choice_at(placement, at), level)
+      and (fitted_works(node, level) or not is_in_branch(network, last, at))
+  }
+}
+
+spec fn always_works(network: Network, catalog: [Booster], placement: [Size?], at: Int) -> Bool {
+  placement.size == network.nodes.size and every values: Values {
+    if are_in_range(network, catalog, placement, values) {
+      works_with(network, catalog, placement, values, at)
+    }
+  }
+}
+
+// The node has a fitted booster, and no placement keeps it and those on the way working at all
+// times.
+spec fn has_stranded(network: Network, catalog: [Booster], at: Int) -> Bool {
+  node = network.nodes.get(at) else return false
+  node.fitted is not none
+    and not any placement: List<Size?> { always_works(network, catalog, placement, at) }
+}
+
+spec fn is_behind_stranded(network: Network, catalog: [Booster], at: Int) -> Bool {
+  any above in 0..at {
+    is_in_branch(network, at, above) and has_stranded(network, catalog, above)
+  }
+}
+
+spec fn can_always_serve(network: Network, catalog: [Booster], top: Int) -> Bool {
+  any placement: List<Size?> { always_serves(network, catalog, placement, top) }
+}
+
+// No placement serves the named branch at all times. One does for each node added after it, unless
+// that's behind a stranded booster.
 pub spec fn is_last_at_fault(network: Network, catalog: [Booster], branch: Str) -> Bool {
   top = network.find(branch) else return false
-  every at in top..network.nodes.size {
-    (at > top) == any placement: List<Size?> { always_serves(network, catalog, placement, at) }
+  not can_always_serve(network, catalog, top) and every later in top + 1..network.nodes.size {
+    can_always_serve(network, catalog, later) or is_behind_stranded(network, catalog, later)
   }
+}
+
+// The named node isn't behind a stranded booster, and its own is blamed just if that's stranded.
+pub spec fn blames_fairly(network: Network, catalog: [Booster], unserved: Unserved) -> Bool {
+  top = network.find(unserved.branch) else return false
+  not is_behind_stranded(network, catalog, top)
+    and unserved.is_stranded == has_stranded(network, catalog, top)
 }
 
 // Serving a branch's spans is serving it at all times.
@@ -169,6 +221,18 @@ pub proof fn spans_decide(network: Network, catalog: [Booster], placement: [Size
   if placement.size != network.nodes.size { return }
 
   // No level is outside its span, and some values reach each end, so it's the ends that matter.
+  levels_are_in_spans(network, catalog, placement)
+  ends_are_reached(network, catalog, placement, :lowest)
+  ends_are_reached(network, catalog, placement, :highest)
+}
+
+// The same goes for keeping a booster working.
+proof fn spans_keep_working(network: Network, catalog: [Booster], placement: [Size?], at: Int) {
+  require 0 <= at < network.nodes.size
+  claim keeps_working(network, catalog, placement, at)
+    == always_works(network, catalog, placement, at)
+
+  if placement.size != network.nodes.size { return }
   levels_are_in_spans(network, catalog, placement)
   ends_are_reached(network, catalog, placement, :lowest)
   ends_are_reached(network, catalog, placement, :highest)
@@ -193,6 +257,20 @@ pub proof fn ends_are_exact(network: Network, catalog: [Booster], readings: [Rea
 pub proof fn last_is_at_fault(network: Network, catalog: [Booster], unserved: Unserved) {
   require names_the_last(network, catalog, unserved)
   claim is_last_at_fault(network, catalog, unserved.branch)
+  claim blames_fairly(network, catalog, unserved)
+
+  prove every at in 0..network.nodes.size {
+    every placement: List<Size?> {
+      keeps_working(network, catalog, placement, at)
+        == always_works(network, catalog, placement, at)
+    }
+  } by {
+    spans_keep_working(network, catalog, placement, at)
+  }
+
+  prove every at in 0..network.nodes.size {
+    is_stranded(network, catalog, at) == has_stranded(network, catalog, at)
+  }
 
   prove every top in 0..network.nodes.size {
     every placement: List<Size?> {

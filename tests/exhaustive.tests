@@ -107,6 +107,18 @@ fn serves(network: Network, outcome: Outcome, top: Size) -> Bool {
     )
 }
 
+// The node has a fitted booster, and under every placement that or one on the way has stalled.
+fn is_stranded(network: Network, outcomes: [Outcome], at: Size) -> Bool {
+  network.nodes[at].fitted is not none
+    and outcomes.all(outcome => outcome.stalled.any(node => is_in_branch(network, at, node)))
+}
+
+fn is_behind_stranded(network: Network, outcomes: [Outcome], at: Size) -> Bool {
+  parent = network.nodes[at].parent
+  at > 0
+    and (is_stranded(network, outcomes, parent) or is_behind_stranded(network, outcomes, parent))
+}
+
 // A plan with boosters is `tied` if another placement costs the same.
 type Verdict = unserved | free | boosted | tied
 
@@ -119,8 +131,11 @@ fn compare(network: Network, catalog: [Booster]) -> Verdict {
       expect is_inside(outcome.arriving[top], problem.reach)
     }
 
+    expect not is_behind_stranded(network, outcomes, top)
+    expect problem.is_stranded == is_stranded(network, outcomes, top)
     for later in top + 1..network.nodes.size {
       expect outcomes.any(outcome => serves(network, outcome, later))
+        or is_behind_stranded(network, outcomes, later)
     }
 
     return :unserved
@@ -211,15 +226,17 @@ fn has_a_range(network: Network, catalog: [Booster]) -> Bool {
     or models.any(booster => amounts_of(booster).low != amounts_of(booster).high)
 }
 
-// The last node whose branch no placement serves.
+// The last node whose branch no placement serves, of those that aren't behind a stranded booster.
 fn expected_refusal(network: Network, catalog: [Booster]) -> Unserved? {
   outcomes = all_outcomes(network, catalog)
   for top, reach in reverse bounds_of(network, catalog) {
+    if is_behind_stranded(network, outcomes, top) { continue }
     if not outcomes.any(outcome => serves(network, outcome, top)) {
       return Unserved {
         branch: network.nodes[top].name,
         reach,
         is_varying: has_a_range(network, catalog),
+        is_stranded: is_stranded(network, outcomes, top),
       }
     }
   }
@@ -350,7 +367,7 @@ test "so does a network from any seed" (seed: u32) {
 test "a refusal names the last branch that no placement serves" {
   can_vary = each(false, true)
   has_fitted = each(false, true)
-  var rng = random.new(2), inner = 0, in_gap = 0
+  var rng = random.new(2), inner = 0, in_gap = 0, stranded_in_gap = 0
   for _ in 0..30_000 {
     (network, catalog) = random_case(edit rng, can_vary, has_fitted)
     expected = expected_refusal(network, catalog)
@@ -361,11 +378,16 @@ test "a refusal names the last branch that no placement serves" {
     if network.nodes[top].needs is none { inner += 1 }
     is_leaf = network.nodes[1..].all(node => node.parent != top)
     if is_leaf and network.nodes[top].needs?.overlap(problem.reach) is not none { in_gap += 1 }
+    is_in_bounds = network.nodes[top].fitted?.input.overlap(problem.reach) is not none
+    if problem.is_stranded and is_in_bounds and not is_leaf { stranded_in_gap += 1 }
   }
 
   // The hard cases are those that name a node with no needs of its own, or a leaf whose bounds
   // include a level that would do.
   expect inner >= 100 and in_gap >= 100
+
+  // So are those that name a stranded booster that its bounds don't rule out, with nodes behind it.
+  expect not has_fitted or stranded_in_gap >= 100
 }
 
 fn booster_at(network: Network, catalog: [Booster], plan: Plan, at: Size) -> Booster? {

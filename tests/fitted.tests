@@ -127,8 +127,7 @@ test "a fitted booster that can't work is refused, and a sound branch elsewhere 
   }
 
   network.add("office", from: "head", loss: 5, needs: from(60, 90))
-  expect refusal_of(network)
-    == Unserved { branch: if has_tap { "tap" } else { "loft" }, reach: from(60, 60) }
+  expect refusal_of(network) == Unserved { branch: "loft", reach: from(60, 60), is_stranded: true }
 }
 
 test "a fork is named if one side needs a booster that would overload one fitted on the other" {
