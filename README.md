@@ -136,7 +136,7 @@ The loft's reading has no booster to buy, and its leaving level is after the old
 
 | It fails with | When |
 |-|-|
-| `Unserved { branch, reach, is_varying }` | No placement serves every endpoint at or below the node called `branch` at all times. It's the last node added for which that's so, and `reach` is its bounds. `is_varying` says that the source's level, a loss or a model's amount has more than one value, and a fitted booster counts as a model. |
+| `Unserved { branch, reach, is_varying, is_stranded }` | No placement serves the branch at the node called `branch` at all times. It's the last node added for which that's so, of those that aren't behind a stranded booster, and `reach` is its bounds. `is_stranded` says that the cause is the booster fitted at that node. `is_varying` says that the source's level, a loss or a model's amount has more than one value, and a fitted booster counts as a model. |
 | `LevelTooLarge { node }` | A node's bounds go beyond ±10^18, or a booster there could take a level within them beyond that. `node` is the first such node that was added. |
 | `CostTooLarge {}` | The dearest booster at every site that isn't taken would cost more than an Int holds. |
 
@@ -144,7 +144,7 @@ Costs are checked first, then levels, and then the branches. The two limits appl
 
 A node's *bounds* are worked out from the source down. They run from the lowest to the highest level that could arrive, if the parent might receive any level within its own bounds and have any booster that works at that level, or none. A taken site counts as one with just its fitted model to choose from, or none, although that booster always stays. Bounds take in the whole of every range, so a loss with no upper end is too large, but a model counts at each single level that it works at. They take no notice of what endpoints need, and not every level within them need be possible.
 
-A placement *serves* a branch if all of its new boosters work where they stand, every endpoint at or below that node gets its need, and every fitted booster in the branch or on the way to it works. Endpoints outside the branch don't count, and nor do fitted boosters off to the side. So each smaller branch inside the named one can be served, taken alone. If two of them want different things from a site above, the node where they meet is named, and that may be the source. If a fitted booster can't be given a level that it works at, nothing at or behind its node can be served, whatever `reach` says.
+A placement *serves* a branch if all of its new boosters work where they stand, every endpoint at or below that node gets its need, and every fitted booster in the branch or on the way to it works. Endpoints outside the branch don't count, and nor do fitted boosters off to the side. So unless the named node's booster is stranded, each smaller branch inside it can be served, taken alone. If two of them want different things from a site above, the node where they meet is named, and that may be the source.
 
 This goes by the levels that can really arrive, so `reach` can include levels that would have done. Say that a source at 70 is a site, the only model adds 20, and "tap" is behind a loss of 15 and needs 60 to 65. It gets 55 or 75, and the message is:
 
@@ -153,6 +153,10 @@ This goes by the levels that can really arrive, so `reach` can include levels th
 If anything has more than one value, the message is different. With a loss of 5 to 25 and a need of 60 to 70, it's:
 
 > the branch at tap can't be served at all times by any one placement (its level is within 45 to 85)
+
+A fitted booster is *stranded* if no placement keeps it, and every booster on the way to it, within its working range at all times. Endpoints' needs don't count for that. A node behind a stranded booster is never named. If the named node's own booster is stranded, `is_stranded` is set, even if the node's own need fails too. Whether or not values vary, the message is then:
+
+> no placement keeps the booster fitted at loft in its working range (its level is within 60 to 60)
 
 ## How it works, and how fast
 It bounds the levels that can reach each node (reach.stet). Then it carries each branch's undominated combinations of cost and input up from the leaves (frontier.stet, tally.stet, upward.stet). It keeps just each site's best choice for each level (choices.stet), and follows those back down (downward.stet).
@@ -214,7 +218,8 @@ In a plan:
 
 In a refusal:
 - No placement serves the named branch at all times, even one that ignores every endpoint outside it.
-- The branch at each node that was added later can be served at all times, taken alone.
+- The branch at each node that was added later can be served at all times, taken alone, unless that node is behind a stranded booster.
+- The named node isn't behind a stranded booster, and `is_stranded` is set just when its own booster is stranded.
 - `reach` is exactly the named node's bounds. No level outside it can arrive there, as long as the boosters work.
 - `is_varying` is set just when the source's level, a loss or a model's amount has more than one value.
 
@@ -230,7 +235,6 @@ It's also proved, in network.stet, that:
 - `Range.between`, `Range.at_least` and `Range.at_most` hold just the levels that they say.
 
 ### Where the proofs stop
-- The named branch isn't always where the trouble is. If a fitted booster can't be given a level that it works at, a node behind it may be named, even one whose need is within `reach`. So check the fitted boosters on the way to it too.
 - The proofs suppose that memory doesn't run out, and say nothing of how long `place` takes.
 - `LevelTooLarge` goes by the bounds, which can be wider than the levels that are really possible. So it may come although no placement could bring about such a level.
 - Only `place` is proved not to panic. If you call `Booster.output` yourself, it panics when the result wouldn't fit in an Int. So do the ranges of a `Reading` that you made up.

@@ -3,12 +3,12 @@
 
 import ./network { Booster, Network }
 import ./optimum { served_branch_has_a_cost }
-import ./plan { is_servable }
+import ./plan { is_cut_off, is_servable, is_stranded }
 import ./reach { Reach, Spread, is_reach, is_reach_at, span_is_in_reach }
 import ./rules {
   Span, after_booster, after_fitted, before_link, can_feed, can_serve, fitted_works, is_allowed,
-  is_fed, is_in_branch, is_legal, is_satisfied, is_steady, lies_in, passed_on, serves_branch,
-  source_span, span_after, span_at,
+  is_fed, is_in_branch, is_legal, is_satisfied, is_steady, keeps_working, lies_in, passed_on,
+  serves_branch, source_span, span_after, span_at,
 }
 import ./servable { servable_has_a_cost }
 import ./windows { is_possible }
@@ -355,6 +355,73 @@ pub proof fn child_is_servable(network: Network, catalog: [Booster], child: Int)
   spec parent = network.nodes[child].parent
   prove every at in 0..network.nodes.size {
     if is_in_branch(network, at, child) { is_in_branch(network, at, parent) }
+  }
+}
+
+// No booster at the node or on the way to it is stranded.
+pub spec fn is_clear(network: Network, catalog: [Booster], at: Int) -> Bool {
+  not is_cut_off(network, catalog, at) and not is_stranded(network, catalog, at)
+}
+
+pub proof fn child_is_cut_off(network: Network, catalog: [Booster], child: Int) {
+  require 0 < child < network.nodes.size
+  claim is_cut_off(network, catalog, child)
+    == not is_clear(network, catalog, network.nodes[child].parent)
+
+  prove is_in_branch(network, child, network.nodes[child].parent)
+}
+
+// A placement that keeps the boosters on the way to a node working shows that none is stranded.
+proof fn fed_is_not_cut_off(network: Network, catalog: [Booster], placement: [Size?], at: Int) {
+  require 0 <= at < network.nodes.size
+  require is_legal(network, catalog, placement), is_fed(network, catalog, placement, at)
+  decreases at
+  claim not is_cut_off(network, catalog, at)
+
+  if at > 0 {
+    spec parent = network.nodes[at].parent
+    prove keeps_working(network, catalog, placement, parent)
+    fed_is_not_cut_off(network, catalog, placement, parent)
+    child_is_cut_off(network, catalog, at)
+  }
+}
+
+// So does a span that can arrive.
+pub proof fn arrival_is_clear(network: Network, catalog: [Booster], at: Int, span: Span) {
+  require is_listable(catalog)
+  require 0 <= at < network.nodes.size, can_arrive(network, catalog, at, span)
+  claim not is_cut_off(network, catalog, at)
+  claim if fitted_works(network.nodes[at], span) { not is_stranded(network, catalog, at) }
+
+  arrival_has_a_placement(network, catalog, at, span)
+  prove every placement: List<Size?> {
+    if brings(network, catalog, placement, at, span) {
+      not is_cut_off(network, catalog, at)
+        and keeps_working(network, catalog, placement, at) == fitted_works(network.nodes[at], span)
+    }
+  } by {
+    fed_is_not_cut_off(network, catalog, placement, at)
+  }
+}
+
+// A fitted booster is stranded unless a span that it works at can arrive.
+pub proof fn working_span_arrives(network: Network, catalog: [Booster], reaches: [Reach], at: Int) {
+  require is_reach(network, catalog, reaches), 0 <= at < network.nodes.size
+  claim network.nodes[at].fitted is none or is_stranded(network, catalog, at) or any span: Span {
+    span.spread >= 0
+      and lies_in(span, reaches[at].arriving)
+      and can_arrive(network, catalog, at, span)
+      and fitted_works(network.nodes[at], span)
+  }
+
+  prove every placement: List<Size?> {
+    if keeps_working(network, catalog, placement, at) {
+      span = span_at(network, catalog, placement, at)
+      lies_in(span, reaches[at].arriving) and can_arrive(network, catalog, at, span)
+    }
+  } by {
+    span_is_in_reach(network, catalog, reaches, placement, at)
+    span_can_arrive(network, catalog, reaches, placement, at)
   }
 }
 

@@ -1,14 +1,20 @@
 // Finds the branch that a refusal names. This only runs once it's known that there's no plan.
 
 import ./arrivals {
-  arrival_is_in_reach, arrival_is_possible, arrival_serves, can_arrive, can_leave,
-  child_is_servable, is_listable, served_span_arrives,
+  arrival_is_clear, arrival_is_in_reach, arrival_is_possible, arrival_serves, can_arrive, can_leave,
+  child_is_cut_off, child_is_servable, is_clear, is_listable, served_span_arrives,
+  working_span_arrives,
 }
 import ./network { Booster, Network, Range, varies }
-import ./plan { Unserved, bears_out, is_servable, names_the_last }
+import ./plan {
+  Unserved, bears_out, is_at_fault, is_cut_off, is_servable, is_stranded, names_the_last,
+}
 import ./reach { Reach, are_bounds, is_bounded, is_reach, is_reach_at, span_is_in_reach }
-import ./rules { Span, after_booster, is_fed, is_legal, is_steady, lies_in, single, span_at }
+import ./rules {
+  Span, after_booster, fitted_works, is_fed, is_legal, is_steady, lies_in, single, span_at,
+}
 import ./serving { is_serving, serving_of }
+import ./stranded { cut_off_by_bounds, is_out_of_reach }
 import ./supply { Supply }
 import ./times { blames_fairly, is_last_at_fault, last_is_at_fault }
 import ./windows { Windows, is_possible }
@@ -45,7 +51,11 @@ spec fn is_inside(levels: Range, bounds: Range) -> Bool {
   bounds.low <= levels.low and levels.high <= bounds.high
 }
 
-// Names the last node added whose branch no placement serves.
+// The node that's at fault, and whether that's because its booster is stranded.
+data Fault { at: Size, is_stranded: Bool }
+
+// Names the last node added whose branch no placement serves, of those that aren't behind a
+// stranded booster.
 pub fn find_fault(network: Network, catalog: [Booster], reaches: [Reach]) -> Unserved {
   proved require is_reach(network, catalog, reaches) and are_bounds(network, catalog, reaches)
   proved require not is_servable(network, catalog, 0)
@@ -59,64 +69,79 @@ pub fn find_fault(network: Network, catalog: [Booster], reaches: [Reach]) -> Uns
   claim result.is_varying == not is_steady(network, catalog)
   claim every placement: List<Size?> { bears_out(network, catalog, placement, result) }
 
-  fault = last_unservable(network, catalog, reaches)
+  fault = last_fault(network, catalog, reaches)
   prove every placement: List<Size?> {
-    if is_legal(network, catalog, placement) and is_fed(network, catalog, placement, fault) {
-      lies_in(span_at(network, catalog, placement, fault), reaches[fault].arriving)
+    if is_legal(network, catalog, placement) and is_fed(network, catalog, placement, fault.at) {
+      lies_in(span_at(network, catalog, placement, fault.at), reaches[fault.at].arriving)
     }
   } by {
-    span_is_in_reach(network, catalog, reaches, placement, fault)
+    span_is_in_reach(network, catalog, reaches, placement, fault.at)
   }
 
   Unserved {
-    branch: network.nodes[fault].name,
-    reach: reaches[fault].arriving,
+    branch: network.nodes[fault.at].name,
+    reach: reaches[fault.at].arriving,
     is_varying: varies(network, catalog),
+    is_stranded: fault.is_stranded,
   }
 }
 
 // Goes down from the source, and asks whether a span that serves each branch can really arrive.
-fn last_unservable(network: Network, catalog: [Booster], reaches: [Reach]) -> Size {
+fn last_fault(network: Network, catalog: [Booster], reaches: [Reach]) -> Fault {
   proved require is_reach(network, catalog, reaches) and not is_servable(network, catalog, 0)
   claim never panics
-  claim result < network.nodes.size and not is_servable(network, catalog, result)
-  claim every later in result + 1..network.nodes.size { is_servable(network, catalog, later) }
+  claim result.at < network.nodes.size and is_at_fault(network, catalog, result.at)
+  claim result.is_stranded == is_stranded(network, catalog, result.at)
+  claim every later in result.at + 1..network.nodes.size {
+    not is_at_fault(network, catalog, later)
+  }
 
-  serving = serving_of(network, catalog, reaches)
-  last_child = last_children(network, serving.hopeless)
-  var fault = serving.hopeless
-  prove not is_servable(network, catalog, fault) by {
-    if is_servable(network, catalog, fault) {
-      served_span_arrives(network, catalog, reaches, fault)
+  cut_off = cut_off_by_bounds(network, proof_only(catalog), reaches)
+  serving = serving_of(network, catalog, reaches, cut_off)
+  hopeless = serving.hopeless
+  last_child = last_children(network, hopeless, cut_off)
+  var fault = Fault {
+    at: hopeless,
+    is_stranded: is_out_of_reach(network.nodes[hopeless], reaches[hopeless]),
+  }
+
+  prove not is_servable(network, catalog, hopeless) by {
+    if is_servable(network, catalog, hopeless) {
+      served_span_arrives(network, catalog, reaches, hopeless)
     }
   }
 
-  // The spans that can leave each node that isn't known to be servable, until its last child has
-  // had them.
+  // The spans that can leave each node whose children could be at fault, until the last of those
+  // has had them.
   var leaving: List<Supply?> = reaches.map(_ => none)
   for at, node in network.nodes {
-    invariant leaving.size == reaches.size and serving.hopeless <= fault < reaches.size
+    invariant leaving.size == reaches.size and hopeless <= fault.at < reaches.size
 
-    // So far, `fault` is the last node whose branch no placement serves.
-    invariant not is_servable(network, catalog, fault)
-    invariant every later in fault + 1..at { is_servable(network, catalog, later) }
+    // So far, `fault` is the last node that's at fault.
+    invariant is_at_fault(network, catalog, fault.at)
+    invariant fault.is_stranded == is_stranded(network, catalog, fault.at)
+      or (at == 0 and fault.at == 0)
+    invariant every later in fault.at + 1..at { not is_at_fault(network, catalog, later) }
     invariant every other, kept in leaving {
       if kept is some(supply) {
-        is_leaving(network, catalog, other, supply)
+        is_clear(network, catalog, other)
+          and is_leaving(network, catalog, other, supply)
           and is_inside(supply.plain, reaches[other].leaving)
       }
     }
 
     invariant every done in 0..at {
       if last_child[done] is some(last) and last >= at and leaving[done] is none {
-        is_servable(network, catalog, done)
+        is_servable(network, catalog, done) or not is_clear(network, catalog, done)
       }
     }
 
     var supply = if at == 0 {
       Supply.of(reaches[0].arriving)
     } else {
-      // If none were kept, then this branch doesn't matter, or is inside one that can be served.
+      // If none were kept, then this branch doesn't matter, is inside one that can be served, or is
+      // behind a stranded booster.
+      proof child_is_cut_off(network, catalog, at)
       proof if is_servable(network, catalog, node.parent) {
         child_is_servable(network, catalog, at)
       }
@@ -127,23 +152,44 @@ fn last_unservable(network: Network, catalog: [Booster], reaches: [Reach]) -> Si
 
     prove is_reach_at(network, catalog, reaches, at)
     if at > 0 and last_child[node.parent] == at { leaving[node.parent] = none }
-    proof meeting_serves(
-      network,
-      catalog,
-      reaches,
-      at,
-      supply,
-      serving.windows[at],
-      at >= serving.hopeless,
-    )
+    proof meeting_serves(network, catalog, reaches, at, supply, serving.windows[at], at >= hopeless)
     if meets(supply, serving.windows[at]) { continue }
-    fault = max(fault, at)
-    if last_child[at] is not none {
+    has_stranded = strands(network, proof_only(catalog), reaches, at, supply)
+    if at >= fault.at { fault = Fault { at, is_stranded: has_stranded } }
+    if last_child[at] is not none and not has_stranded {
       leaving[at] = leaving_from(network, catalog, reaches, at, supply)
     }
   }
 
   fault
+}
+
+// The node has a fitted booster, and no span that can arrive is one that it works at.
+fn strands(
+  network: Network,
+  catalog: ProofOnly<List<Booster>>,
+  reaches: [Reach],
+  at: Size,
+  supply: Supply,
+) -> Bool {
+  proved require is_listable(catalog) and is_reach(network, catalog, reaches) and at < reaches.size
+  proved require is_arriving(network, catalog, at, supply)
+  claim never panics
+  claim result == is_stranded(network, catalog, at)
+
+  node = network.nodes[at]
+  if node.fitted is none { return false }
+  prove is_reach_at(network, catalog, reaches, at)
+  proof working_span_arrives(network, catalog, reaches, at)
+  prove every span: Span {
+    if can_arrive(network, catalog, at, span) and fitted_works(node, span) {
+      not is_stranded(network, catalog, at)
+    }
+  } by {
+    arrival_is_clear(network, catalog, at, span)
+  }
+
+  not supply.has_any_in(node.workable(reaches[at].arriving) else return true)
 }
 
 fn meets(supply: Supply, windows: Windows) -> Bool {
@@ -262,12 +308,13 @@ fn leaving_from(
   supply
 }
 
-// For each node, the last of its children whose branch has a node that comes after `hopeless`. The
-// other branches can't change the answer, so they don't need their spans.
-fn last_children(network: Network, hopeless: Size) -> List<Size?> {
+// For each node, the last of its children whose branch has a node that comes after `hopeless` and
+// isn't cut off. The other branches can't change the answer, so they don't need their spans.
+fn last_children(network: Network, hopeless: Size, cut_off: [Bool]) -> List<Size?> {
+  proved require cut_off.size == network.nodes.size
   claim result.size == network.nodes.size
   claim every at in 1..network.nodes.size {
-    if at > hopeless or result[at] is not none {
+    if (at > hopeless and not cut_off[at]) or result[at] is not none {
       result[network.nodes[at].parent] is some(last) and at <= last
     }
   }
@@ -279,12 +326,12 @@ fn last_children(network: Network, hopeless: Size) -> List<Size?> {
     }
 
     invariant every done in max(at, 1)..network.nodes.size {
-      if done > hopeless or last_child[done] is not none {
+      if (done > hopeless and not cut_off[done]) or last_child[done] is not none {
         last_child[network.nodes[done].parent] is some(last) and done <= last
       }
     }
 
-    matters = at > hopeless or last_child[at] is not none
+    matters = (at > hopeless and not cut_off[at]) or last_child[at] is not none
     if at > 0 and matters and last_child[node.parent] is none { last_child[node.parent] = at }
   }
 

@@ -123,10 +123,14 @@ fn node_of(
 
 const no_loss = Range.between(0, 0)
 
-// Those of these levels that meet the node's need, and that any booster fitted there works at.
+// Those of these levels that any booster fitted at the node works at.
+internal fn Node.workable(self, levels: Range) -> Range? {
+  if @fitted is some(booster) { levels.overlap(booster.input) } else { levels }
+}
+
+// Those of them that meet the node's need too.
 internal fn Node.accepted(self, levels: Range) -> Range? {
-  needed = try levels.overlap(@needs else levels)
-  if @fitted is some(booster) { needed.overlap(booster.input) } else { needed }
+  @workable(try levels.overlap(@needs else levels))
 }
 
 // A fitted booster sets the level, so what leaves the node doesn't depend on what arrives.

@@ -61,8 +61,12 @@ pub data Unserved {
 
 Unserved is Shown {
   fn text(self) -> Text {
+    within = "its level is within {@reach.low} to {@reach.high}"
+    if @is_stranded {
+      return "no placement keeps the booster fitted at {@branch} in its working range ({within})"
+    }
+
     if @is_varying {
-      within = "its level is within {@reach.low} to {@reach.high}"
       return "the branch at {@branch} can't be served at all times by any one placement ({within})"
     }
 

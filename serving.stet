@@ -3,17 +3,15 @@
 
 import ./network { Booster, Network, Range, varies }
 import ./reach { Reach, covers_node, is_reach }
-import ./rules { Span, after_booster, after_link, can_feed, can_serve, is_steady, lies_in }
-import ./windows { Windows, is_possible }
+import ./rules { Span, after_link, can_feed, can_serve, is_steady, lies_in }
+import ./stranded { is_plain_case, is_surely_plain }
+import ./windows { Windows, is_possible, max_optional_size }
 
-// `hopeless` is the last node whose branch no span within its bounds could serve, or else the
-// source. From there on, each node has all the windows within its bounds that serve its branch. No
-// earlier node can be the last at fault, so those may have only some of theirs.
+// `hopeless` is a node that's at fault: the last whose branch no span within its bounds could
+// serve, or the source if there's none, or a stranded booster leaves that in doubt. From there on,
+// each node has all the windows within its bounds that serve its branch. No earlier node can be the
+// last at fault, so those may have only some of theirs, which just save work on the way down.
 pub data Serving { windows: List<Windows>, hopeless: Size }
-
-// An earlier node's windows only save work on the way down, which isn't worth more ranges than
-// this.
-const max_optional_size = 100
 
 // The spans in these windows are within the node's bounds and serve its branch. If `is_whole`, no
 // others do.
@@ -64,11 +62,18 @@ spec fn can_feed_from(
   }
 }
 
-pub fn serving_of(network: Network, catalog: [Booster], reaches: [Reach]) -> Serving {
-  proved require is_reach(network, catalog, reaches)
+// `cut_off` marks the nodes that are known to be behind a stranded booster.
+pub fn serving_of(
+  network: Network,
+  catalog: [Booster],
+  reaches: [Reach],
+  cut_off: [Bool],
+) -> Serving {
+  proved require is_reach(network, catalog, reaches) and cut_off.size == reaches.size
   claim never panics
   claim result.windows.size == reaches.size and result.hopeless < reaches.size
   claim result.hopeless == 0 or result.windows[result.hopeless].size() == 0
+  claim result.hopeless == 0 or is_plain_case(network, catalog, reaches, result.hopeless)
   claim every at, windows in result.windows {
     is_serving(network, catalog, at, reaches[at], windows, at >= result.hopeless)
   }
@@ -78,9 +83,11 @@ pub fn serving_of(network: Network, catalog: [Booster], reaches: [Reach]) -> Ser
   // Until a node's turn comes, it has the windows for what leaves it that serve its children so
   // far.
   var windows = reaches.map(reach => Windows.of(reach.leaving))
-  var hopeless: Size = 0
+  var hopeless: Size = 0, is_looking = true
   for at, node in reverse network.nodes {
     invariant hopeless == 0 or (at <= hopeless < windows.size and windows[hopeless].size() == 0)
+    invariant hopeless == 0
+      or (not is_looking and is_plain_case(network, catalog, reaches, hopeless))
     invariant every other in 0..at {
       is_feeding(network, catalog, other, at, reaches[other], windows[other], hopeless == 0)
     }
@@ -98,7 +105,13 @@ pub fn serving_of(network: Network, catalog: [Booster], reaches: [Reach]) -> Ser
       can_vary,
       proof_only(hopeless == 0),
     )
-    if hopeless == 0 and served.size() == 0 { hopeless = at }
+
+    // Each look may go all the way to the source, so there's only one.
+    if is_looking and at > 0 and served.size() == 0 and not cut_off[at] {
+      is_looking = false
+      if is_surely_plain(network, catalog, reaches, at) { hopeless = at }
+    }
+
     if at < hopeless and served.size() > max_optional_size { served = Windows.empty() }
     prove is_serving(network, catalog, at, reaches[at], served, at >= hopeless)
     if at > 0 {
@@ -135,37 +148,5 @@ fn serve_node(
     can_feed_from(network, catalog, at, at + 1, span) == can_feed(network, catalog, at, span)
   }
 
-  if node.fitted is some(fitted) {
-    return match fitted.effect {
-      :adds(_) => feeding.through(accepted, fitted.amounts())
-      :sets(_) => if feeding.holds(fitted.amounts()) {
-        Windows.of(accepted)
-      } else {
-        Windows.empty()
-      }
-    }
-  }
-
-  var windows = feeding.through(accepted, Range.between(0, 0))
-  if not node.is_site { return windows }
-  for count, booster in catalog {
-    invariant every span: Span {
-      if is_possible(span, can_vary) {
-        windows.has(span)
-          == (lies_in(span, accepted)
-            and (feeding.has(span) or any model in catalog[..count] {
-              lies_in(span, model.input) and feeding.has(after_booster(model, span))
-            }))
-      }
-    }
-
-    input = accepted.overlap(booster.input) else continue
-    amounts = booster.amounts()
-    match booster.effect {
-      :adds(_) => windows = windows.union(feeding.through(input, amounts), can_vary)
-      :sets(_) => if feeding.holds(amounts) { windows = windows.union(Windows.of(input), can_vary) }
-    }
-  }
-
-  windows
+  feeding.before(node, catalog, proof_only(reach), accepted, can_vary)
 }

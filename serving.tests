@@ -21,7 +21,7 @@ test "a branch is served at the levels that suit it as they are, or after a boos
   network.add("far", from: "head", loss: 15, needs: Range.at_least(90))
 
   // A branch that nothing serves doesn't stop the others from being worked out.
-  serving = serving_of(network, catalog, reaches_of(network, catalog))
+  serving = serving_of(network, catalog, reaches_of(network, catalog), List.filled(4, false))
   expect serving.hopeless == 3
   expect serving.windows
     == [Windows.empty(), windows_of([(70, 73), (75, 90)]), windows_of([(60, 77)]), Windows.empty()]
@@ -39,6 +39,6 @@ test "if anything varies, each way to serve a branch keeps its own window" {
   var network = Network.varying("head", level: Range.between(0, 100), is_site: true)
   network.add_varying("tap", from: "head", loss: Range.between(5, 10), needs: Range.between(50, 70))
 
-  serving = serving_of(network, [pump], reaches_of(network, [pump]))
+  serving = serving_of(network, [pump], reaches_of(network, [pump]), [false, false])
   expect serving.windows == [windows_of([(51, 64), (60, 75)]), windows_of([(50, 70)])]
 }

@@ -51,3 +51,10 @@ test "a set is moved, narrowed and trimmed" (gates: List<Gate>, change: Gate) {
     }
   }
 }
+
+test "thinning keeps both ends, and about as many windows as are worth having" {
+  windows = Windows { ranges: List.filled_by(1_000, at => Range.between(2 * at, 2 * at)) }
+  kept = windows.thinned().ranges
+  expect kept.first() == windows.ranges.first() and kept.last() == windows.ranges.last()
+  expect max_optional_size / 2 <= kept.size <= max_optional_size + 1
+}

@@ -190,6 +190,23 @@ test "an endpoint that's added last and is out of reach is refused at once, even
   expect branch_within(tasks.Limits { cpu: :total(10ms) }, network, catalog) == "end"
 }
 
+test "a fitted booster on the way doesn't slow that down, whether it can work or not" {
+  (input, named) = each((Range.between(1 << 42, 1 << 43), "end"), (Range.at_most(-1), "old"))
+  var rng = random.new(1)
+  var network = Network.varying("0", Range.between(0, each(0, 9)), is_site: true)
+  for at in 1..200 { network.add("{at}", "{at - 1}", 0, is_site: true) }
+  network.add("old", "199", 0, fitted: Booster { name: "old", cost: 1, input, effect: :adds(1) })
+  network.add("end", from: "old", loss: 0, needs: Range.at_most(-1))
+  catalog = List.filled_by(8, model => Booster {
+    name: "{model}",
+    cost: 1,
+    input: Range.at_least(0),
+    effect: :adds(rng.below(1 << 40)),
+  })
+
+  expect branch_within(tasks.Limits { cpu: :total(50ms) }, network, catalog) == named
+}
+
 // The spread with no boosters grows at every link, and the endpoints may put no limit on it.
 test "a line whose losses vary is planned and refused in time and memory that are in proportion" {
   slope = each(1, -1)

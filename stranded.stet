@@ -1,0 +1,139 @@
+// What can be told about stranded boosters without following every span that can arrive, which may
+// take for ever in fine units. Where these can't tell, fault.stet does follow them.
+
+import ./arrivals {
+  arrival_is_clear, can_arrive, can_leave, child_is_cut_off, is_clear, working_span_arrives,
+}
+import ./network { Booster, Network, Node, Range, varies }
+import ./plan { is_cut_off, is_stranded }
+import ./reach { Reach, is_reach, is_reach_at }
+import ./rules { Span, after_link, fitted_works, is_steady, lies_in }
+import ./windows { Windows, is_possible, max_optional_size }
+
+// The node has a fitted booster that works at no level within its bounds, and so is stranded.
+pub fn is_out_of_reach(node: Node, reach: Reach) -> Bool {
+  node.fitted is some(fitted) and reach.arriving.overlap(fitted.input) is none
+}
+
+// For each node, whether it's behind a booster that's out of reach.
+pub fn cut_off_by_bounds(
+  network: Network,
+  catalog: ProofOnly<List<Booster>>,
+  reaches: [Reach],
+) -> List<Bool> {
+  proved require is_reach(network, catalog, reaches)
+  claim never panics
+  claim are_cut_off(network, catalog, result)
+
+  var cut_off = List<Bool>()
+  for at, node in network.nodes {
+    invariant cut_off.size == at
+    invariant every done, is_off in cut_off {
+      if is_off { is_cut_off(network, catalog, done) }
+    }
+
+    parent = node.parent
+    proof if at > 0 {
+      child_is_cut_off(network, catalog, at)
+      working_span_arrives(network, catalog, reaches, parent)
+    }
+
+    cut_off.push(
+      at > 0 and (cut_off[parent] or is_out_of_reach(network.nodes[parent], reaches[parent]))
+    )
+  }
+
+  cut_off
+}
+
+// Each node that's marked is behind a stranded booster. Others may be too.
+pub spec fn are_cut_off(network: Network, catalog: [Booster], marks: [Bool]) -> Bool {
+  marks.size == network.nodes.size and every at, is_off in marks {
+    if is_off { is_cut_off(network, catalog, at) }
+  }
+}
+
+// The node isn't behind a stranded booster, and its own is only stranded if it's out of reach.
+pub spec fn is_plain_case(network: Network, catalog: [Booster], reaches: [Reach], at: Int) -> Bool {
+  node = network.nodes.get(at) else return false
+  reach = reaches.get(at) else return false
+  not is_cut_off(network, catalog, at)
+    and is_stranded(network, catalog, at) == is_out_of_reach(node, reach)
+}
+
+pub fn is_surely_plain(network: Network, catalog: [Booster], reaches: [Reach], at: Size) -> Bool {
+  proved require is_reach(network, catalog, reaches) and 0 < at < reaches.size
+  claim never panics
+  claim if result { is_plain_case(network, catalog, reaches, at) }
+
+  proof child_is_cut_off(network, catalog, at)
+  proof working_span_arrives(network, catalog, reaches, at)
+  node = network.nodes[at]
+  last = if is_out_of_reach(node, reaches[at]) { node.parent } else { at }
+  is_surely_clear(network, catalog, reaches, last)
+}
+
+// Looks for a way to keep the fitted boosters at this node and on the way to it working. It goes up
+// to the source with some of the windows that would do that.
+fn is_surely_clear(network: Network, catalog: [Booster], reaches: [Reach], last: Size) -> Bool {
+  proved require is_reach(network, catalog, reaches) and last < reaches.size
+  claim never panics
+  claim if result { is_clear(network, catalog, last) }
+
+  var at = last
+  while network.nodes[at].fitted is none {
+    decreases at
+    invariant at <= last
+    invariant if is_clear(network, catalog, at) { is_clear(network, catalog, last) }
+
+    if at == 0 { return true }
+    proof child_is_cut_off(network, catalog, at)
+    at = network.nodes[at].parent
+  }
+
+  spec lowest = at
+  prove every span: Span {
+    if can_arrive(network, catalog, lowest, span) and fitted_works(network.nodes[lowest], span) {
+      is_clear(network, catalog, last)
+    }
+  } by {
+    arrival_is_clear(network, catalog, lowest, span)
+  }
+
+  can_vary = varies(network, catalog)
+  var windows = Windows.of(network.nodes[at].workable(reaches[at].arriving) else return false)
+  while at > 0 {
+    decreases at
+    invariant at <= last
+    invariant every span: Span {
+      if is_possible(span, can_vary)
+          and windows.has(span)
+          and can_arrive(network, catalog, at, span) {
+        is_clear(network, catalog, last)
+      }
+    }
+
+    node = network.nodes[at]
+    parent = network.nodes[node.parent]
+    reach = reaches[node.parent]
+    prove is_reach_at(network, catalog, reaches, at)
+      and is_reach_at(network, catalog, reaches, node.parent)
+    linked = windows.through(reach.leaving, Range.between(-node.highest_loss, -node.loss))
+    prove every span: Span {
+      if is_possible(span, can_vary)
+          and linked.has(span)
+          and can_leave(network, catalog, node.parent, span) {
+        is_clear(network, catalog, last)
+      }
+    } by {
+      prove can_arrive(network, catalog, at, after_link(node, span))
+    }
+
+    workable = parent.workable(reach.arriving) else return false
+    windows = linked.before(parent, catalog, proof_only(reach), workable, can_vary)
+    if windows.size() > max_optional_size { windows = windows.thinned() }
+    at = node.parent
+  }
+
+  windows.holds(reaches[0].arriving)
+}
