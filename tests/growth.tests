@@ -260,3 +260,34 @@ test "fitted boosters that work at any level don't slow down a line whose losses
 
   expect cost_within(limits, network, even_pumps) == 2
 }
+
+// These make up a loss of 100, give or take 2, so each site on a main leaves dozens of levels
+// behind.
+const boosting_100: List<Booster> = List.filled_by(3, model => Booster {
+  name: "{model}",
+  cost: 1,
+  input: Range.between(0, 100),
+  effect: :adds(98 + 2 * model),
+})
+
+// Whatever a branch does with the levels that the main has left behind, every branch does again.
+test "branches at the end of a main are refused in proportion, whatever its length" {
+  var rng = random.new(1)
+  for length in 300..500 {
+    var network = Network("0", level: 50, is_site: true)
+    for at in 1..=length { network.add("{at}", "{at - 1}", 100, is_site: true) }
+
+    // Each arm leaves the hub, or an earlier arm.
+    for arm in 0..200 {
+      from = if arm > 0 and rng.below(4) == 0 { "arm {rng.below(arm)}" } else { "{length}" }
+      network.add("arm {arm}", from, 100, is_site: true)
+    }
+
+    for arm in 0..200 {
+      network.add("tap {arm}", "arm {arm}", 0, Range.between(141, 141))
+    }
+
+    limits = tasks.Limits { cpu: :total(100us * network.nodes.size) }
+    expect branch_within(limits, network, boosting_100) == "tap 199"
+  }
+}
