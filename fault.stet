@@ -100,6 +100,7 @@ fn last_fault(network: Network, catalog: [Booster], reaches: [Reach]) -> Fault {
   serving = serving_of(network, catalog, reaches, cut_off)
   hopeless = serving.hopeless
   last_child = last_children(network, hopeless, cut_off)
+  is_side = side_links(network)
   var fault = Fault {
     at: hopeless,
     is_stranded: is_out_of_reach(network.nodes[hopeless], reaches[hopeless]),
@@ -147,7 +148,7 @@ fn last_fault(network: Network, catalog: [Booster], reaches: [Reach]) -> Fault {
       }
 
       sent = leaving[node.parent] else continue
-      arriving_at(network, catalog, proof_only(reaches), at, sent)
+      arriving_at(network, catalog, proof_only(reaches), at, sent, is_side[at])
     }
 
     prove is_reach_at(network, catalog, reaches, at)
@@ -248,6 +249,7 @@ fn arriving_at(
   reaches: ProofOnly<List<Reach>>,
   at: Size,
   sent: Supply,
+  is_side: Bool,
 ) -> Supply {
   proved require is_reach(network, catalog, reaches) and 0 < at < reaches.size
   proved require is_leaving(network, catalog, network.nodes[at].parent, sent)
@@ -256,7 +258,7 @@ fn arriving_at(
   claim is_arriving(network, catalog, at, result) and is_inside(result.plain, reaches[at].arriving)
 
   node = network.nodes[at]
-  sent.after_link(Range.between(node.loss, node.highest_loss))
+  sent.after_link(Range.between(node.loss, node.highest_loss), is_side)
 }
 
 // Takes the spans that arrive at a node through any booster that it could have.
@@ -336,4 +338,27 @@ fn last_children(network: Network, hopeless: Size, cut_off: [Bool]) -> List<Size
   }
 
   last_child
+}
+
+// For each node, whether it's off to the side of its parent's largest branch. A path from the
+// source has few of those, since each leaves at least half of the nodes behind.
+fn side_links(network: Network) -> List<Bool> {
+  claim never panics
+  claim result.size == network.nodes.size
+
+  // How many nodes are in each branch, and which child has the most so far, or 0 for none.
+  var sizes = network.nodes.map(_ => 1), largest = network.nodes.map(_ => Size(0))
+  for at in reverse 1..network.nodes.size {
+    invariant sizes.size == network.nodes.size and largest.size == sizes.size
+    invariant every child in largest { child < sizes.size }
+    invariant (every size in sizes { size > 0 }) and sizes[..max(at, 1)].sum() <= sizes.size
+
+    parent = network.nodes[at].parent
+    if largest[parent] == 0 or sizes[at] > sizes[largest[parent]] { largest[parent] = at }
+    sizes[parent] += sizes[at]
+  }
+
+  var is_side = List<Bool>()
+  for at, node in network.nodes { is_side.push(at > 0 and largest[node.parent] != at) }
+  is_side
 }

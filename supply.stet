@@ -3,7 +3,8 @@
 // Down a long line there can be more of them at every site, so neither a link nor a site may go
 // through them all. They're measured from the span with no boosters, which a link moves and widens
 // just as it does them. A site adds a small part, and as in a tally, only parts of about the same
-// size are merged. Branches share the parts that they have in common.
+// size are merged. Branches share the parts that they have in common, and only one of them goes on
+// merging those, or each arm of a hub could make its own copy of the same large merge.
 
 import ./frontier { is_cheaper, least_of, total_of }
 import ./network { Booster, Range }
@@ -12,8 +13,9 @@ import ./rules { Span, tolerance_of }
 import ./spans { Spans, fitting }
 
 // `plain` is the levels with no boosters, not even fitted ones, and the parts hold what the
-// boosters above can add to its lowest level and its spread.
-pub type Supply { pub readonly plain: Range, parts: List<Frozen<Spans>> }
+// boosters above can add to its lowest level and its spread. The first `borrowed` of them are
+// another branch's to merge.
+pub type Supply { pub readonly plain: Range, parts: List<Frozen<Spans>>, borrowed: Size = 0 }
   claim is_bounded(@plain)
   claim every part in @parts { has_offsets(part) }
 
@@ -88,8 +90,8 @@ pub fn Supply.has_any_in(self, window: Range) -> Bool {
   @parts.any(part => part.has_any_in(window, -@plain.low, @plain_spread()))
 }
 
-// The spans at the other end of a link.
-pub fn Supply.after_link(self, loss: Range) -> Supply {
+// The spans at the other end of a link. Of the links that leave a node, all but one are side links.
+pub fn Supply.after_link(self, loss: Range, is_side: Bool = false) -> Supply {
   proved require -max_level <= @plain.low - loss.high and @plain.high - loss.low <= max_level
   claim never panics
   claim result.plain.low == @plain.low - loss.high and result.plain.high == @plain.high - loss.low
@@ -100,6 +102,7 @@ pub fn Supply.after_link(self, loss: Range) -> Supply {
   Supply {
     plain: Range { low: @plain.low - loss.high, high: @plain.high - loss.low },
     parts: @parts,
+    borrowed: if is_side { @parts.size } else { @borrowed },
   }
 }
 
@@ -134,6 +137,7 @@ pub fn Supply.pass_through(edit self, fitted: Booster, reach: Reach) {
 
   outputs = @outputs_of(fitted, reach)
   @parts.clear()
+  @borrowed = 0
   @add(outputs)
 }
 
@@ -192,6 +196,7 @@ fn Supply.add(edit self, spans: Spans) {
 
   var part = spans.through(any_gain, @plain.low, -@plain_spread())
   spec added = part
+  added_size = part.size()
   while @parts.last() is some(last) and last.size() <= 2 * part.size() {
     decreases @parts.size
     invariant every gain: Int {
@@ -199,7 +204,10 @@ fn Supply.add(edit self, spans: Spans) {
         == least_of(narrowest_in(old @parts, gain), added.spread(gain))
     }
 
+    // A borrowed part is only merged if that's no more work than this site has already done.
+    if @parts.size <= @borrowed and last.size() > 2 * added_size { break }
     popped = @parts.pop() else panic("there's a last part")
+    @borrowed = min(@borrowed, @parts.size)
     part = popped.into_owned().union(part)
   }
 
