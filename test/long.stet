@@ -9,17 +9,19 @@ const usual = Range.between(10, 70)
 // Every amount and loss is even, so no level is ever this.
 const in_gap = Range.between(41, 41)
 
-// Six models that add these amounts, and two that set them.
-fn catalog_of(amounts: [Int; 8]) -> List<Booster> {
+// Six models that add these amounts, or up to those in `highest`, and two that set them.
+fn catalog_of(amounts: [Int; 8], highest: [Int; 8]) -> List<Booster> {
   List.filled_by(8, model => Booster {
     name: "model {model}",
     cost: 100 + 37 * model,
     input: Range.between(10, 60),
     effect: if model < 6 { :adds(amounts[model]) } else { :sets(amounts[model]) },
+    up_to: highest[model],
   })
 }
 
-const even_models: List<Booster> = catalog_of([-16, 14, 16, 22, 24, 30, 50, 56])
+const even_amounts = [-16, 14, 16, 22, 24, 30, 50, 56]
+const even_models: List<Booster> = catalog_of(even_amounts, even_amounts)
 
 // Returns the plan's cost and what the last node gets, or the node that's named and its reach.
 fn answer_of(network: Network, catalog: [Booster]) -> Text {
@@ -65,4 +67,41 @@ fn check_hubs() {
   check("case 5, in pairs", larger, even_models, "tap 60000 is named at -601666 to 90")
 }
 
-fn main() { check_hubs() }
+fn only(level: Int) -> Range { Range.between(level, level) }
+
+// Nodes 0 to `end` - 1, which are all sites. The caller adds node `end`.
+fn line_of(source: Range, end: Size, needs: Range, loss_at: fn(Int) -> Range) -> Network {
+  var network = Network.varying("0", source, is_site: true)
+  for at in 1..end {
+    network.add_varying("{at}", "{at - 1}", loss_at(at), needs, is_site: true)
+  }
+
+  network
+}
+
+fn check_valleys() {
+  var valley = line_of(only(50), 25_000, Range.at_least(10), at => {
+    only(at % 6 * if at < 12_500 { -2 } else { 2 })
+  })
+
+  valley.add("25000", "24999", 0, in_gap)
+  check("case 6", valley, even_models, "25000 is named at -62506 to 90")
+
+  catalog = catalog_of([-16, 11, 15, 19, 23, 27, 49, 55], [-15, 13, 15, 20, 25, 27, 50, 57])
+  for (shape, slope, needs) in [
+    ("valley", 1, Range.at_least(10)),
+    ("hill", -1, Range.at_most(70)),
+  ] {
+    var network = line_of(Range.between(49, 51), 10_000, needs, at => {
+      only(at % 10 * if at < 5_000 { -slope } else { slope })
+    })
+
+    network.add("10000", "9999", 0, Range.between(30, 60))
+    check("case 7, {shape}", network, catalog, "0 buys 49 to 51")
+  }
+}
+
+fn main() {
+  check_hubs()
+  check_valleys()
+}
