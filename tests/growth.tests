@@ -291,3 +291,64 @@ test "branches at the end of a main are refused in proportion, whatever its leng
     expect branch_within(limits, network, boosting_100) == "tap 199"
   }
 }
+
+// Halfway along, the level is thousands above the working ranges, or as far below them.
+type Ground = valley | hill | rolling
+
+// The endpoints are on the main itself, or each is behind a site of its own, or there are none.
+type Houses = on_main | on_spurs | none_along
+
+// A main that ends at the level it started with, whose endpoints don't limit how far it strays. It
+// has a "bad" tap in a gap, at the node `bad` if there is one. At the end, that's the only tap.
+fn uneven_line(size: Size, ground: Ground, houses: Houses, spread: Size, bad: Size?) -> Network {
+  var network = Network.varying("0", Range.between(50, 50 + spread), is_site: true)
+  needs = if ground == :hill { Range.at_most(70) } else { Range.at_least(10) }
+  for at in 1..=size {
+    stretch = (at - 1) * (if ground == :rolling { 4 } else { 2 }) / size
+    slope = if (stretch % 2 == 0) == (ground == :hill) { 1 } else { -1 }
+    own: Range? = if houses == :on_main { needs } else { none }
+    network.add("{at}", "{at - 1}", slope * 2 * (at % 6), own, is_site: true)
+    if houses == :on_spurs {
+      network.add("spur {at}", "{at}", 2, is_site: true)
+      network.add("house {at}", "spur {at}", 4, needs)
+    }
+
+    if at == bad { network.add("bad", "{at}", 0, Range.between(41, 41)) }
+  }
+
+  if bad != size {
+    network.add("end", "{size}", 0, Range.between(50, 50 + spread))
+  }
+
+  network
+}
+
+test "a line far from the working ranges is planned and refused in proportion" {
+  size = 4_800
+  (ground, houses, spread) = (each(Ground.all), each(Houses.all), each(0, 1))
+  bad: Size? = each(none, some(1), some(size / 3), some(size))
+  network = uneven_line(size, ground, houses, spread, bad)
+  limits = tasks.Limits { cpu: :total(150us * size), memory: 5_000 * size }
+  if bad is none {
+    expect cost_within(limits, network, even_pumps) == 0
+  } else {
+    expect branch_within(limits, network, even_pumps) == "bad"
+  }
+}
+
+// Thousands of levels within its bounds would serve each branch, both before the fault and after.
+test "a fault far down a valley is found in proportion, wherever it is" {
+  fault = each(1_001, 1_002, 1_500, 1_999, 2_000, 2_001, 2_400)
+  valve = Booster { name: "valve", cost: 1, input: Range.at_least(0), effect: :sets(50) }
+  var network = Network("0", level: 50, is_site: true)
+  for at in 1..=6_000 {
+    // The valve keeps the level 4,000 lower than it would have been.
+    needs = Range.at_least(if at == fault { 4 * fault } else { 10 })
+    fitted: Booster? = if at == 1_000 { valve } else { none }
+    network.add("{at}", "{at - 1}", if at <= 3_000 { -4 } else { 4 }, needs, true, fitted)
+  }
+
+  network.add("end", "6000", 0, Range.between(50, 50))
+  limits = tasks.Limits { cpu: :total(150us * network.nodes.size) }
+  expect branch_within(limits, network, [even_pumps[0], even_pumps[2]]) == "{fault}"
+}
