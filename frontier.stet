@@ -91,11 +91,68 @@ pub fn Frontier.serves_nothing(self) -> Bool {
 pub fn Frontier.cost_at(self, level: Int) -> Int? {
   claim result == @cost(level)
 
-  for step in reverse @steps {
-    if step.from <= level { return step.cost }
+  at = @count_by(level)
+  if at > 0 { @steps[at - 1].cost } else { none }
+}
+
+// How many steps start within these levels, after the first of them.
+pub fn Frontier.size_within(self, levels: Range) -> Size {
+  claim never panics
+
+  @count_by(levels.high) - @count_by(levels.low)
+}
+
+// From the lowest level that it serves to the highest.
+pub fn Frontier.extent(self) -> Range? {
+  claim never panics
+  claim every level: Int {
+    @cost(level) is none or (result is some(levels) and levels.has(level))
   }
 
-  none
+  first = try @steps.first()
+  last = @steps[@steps.size - 1]
+  prove every level: Int { level >= first.from or @cost(level) is none } by {
+    if level < first.from { cut_at(@steps, 0, level) }
+  }
+
+  Range { low: first.from, high: if last.cost is none { last.from - 1 } else { Int.max_value() } }
+}
+
+// The widest range of levels at which the branch costs nothing, if there's one with two ends.
+pub fn Frontier.widest_free(self) -> Range? {
+  claim never panics
+  claim if result is some(free) {
+    every level in free.low..=free.high { @cost(level) == 0 }
+  }
+
+  var widest: Range? = none
+  for at in 1..@steps.size {
+    invariant if widest is some(free) {
+      every level in free.low..=free.high { @cost(level) == 0 }
+    }
+
+    if @steps[at - 1].cost != 0 { continue }
+    levels = Range { low: @steps[at - 1].from, high: @steps[at].from - 1 }
+    prove every level in levels.low..=levels.high { @cost(level) == 0 } by {
+      cut_at(@steps, at, level)
+    }
+
+    if widest is some(rival) and rival.width() >= levels.width() { continue }
+    widest = levels
+  }
+
+  widest
+}
+
+// How many steps start at or below this level.
+fn Frontier.count_by(self, level: Int) -> Size {
+  claim result <= @steps.size
+  claim every at, step in @steps { (at < result) == (step.from <= level) }
+  claim @cost(level) == last_cost(@steps[..result])
+
+  count = @steps.partition_point(step => step.from <= level)
+  proof cut_at(@steps, count, level)
+  count
 }
 
 // The frontier as seen from the other side of a link or a booster, which accepts `levels`, adds
@@ -114,15 +171,7 @@ pub fn Frontier.through(self, levels: Range, change: Int, price: Int) -> Frontie
 
   low = levels.low + change
   high = levels.high + change
-  var at: Size = 0
-  while at < @steps.size and @steps[at].from <= low {
-    invariant at <= @steps.size and all_below(@steps[..at], low + 1)
-
-    at += 1
-  }
-
-  proof cut_at(@steps, at, low)
-
+  var at = @count_by(low)
   var steps = List<Step>()
   step_to(edit steps, levels.low, if at > 0 { total(@steps[at - 1].cost, price) } else { none })
   while at < @steps.size and @steps[at].from <= high {
@@ -289,6 +338,6 @@ proof fn cut_at(steps: [Step], at: Int, level: Int) {
 
 pub fn total(a: Int?, b: Int?) -> Int? { (try a) + (try b) }
 
-fn least(a: Int?, b: Int?) -> Int? {
+pub fn least(a: Int?, b: Int?) -> Int? {
   if a is some(x) and b is some(y) { min(x, y) } else { a else b }
 }

@@ -7,11 +7,13 @@
 // few.
 
 import ./frontier { Frontier, fits, total_of }
+import ./frontier_stack { FrontierStack }
 import ./network { Range }
 import ./reach { Spread, is_bounded }
 import ./rules { Span, lies_in }
+import ./spans { Offset }
 
-data Layer { spread: Spread, frontier: Frontier }
+data Layer { spread: Spread, frontier: FrontierStack }
 
 // A span whose spread has no layer is free if it's within `bare`, and otherwise can't be served.
 pub type Layers { layers: List<Layer>, pub readonly bare: Range? }
@@ -73,7 +75,7 @@ pub fn Layers.free(bare: Range?, count: Size = 0) -> Layers {
 }
 
 // Sets the costs for a spread that's wider than any that has a layer.
-pub fn Layers.add(edit self, added: Spread, take frontier: Frontier) {
+pub fn Layers.add(edit self, added: Spread, take frontier: FrontierStack) {
   proved require @is_below(added)
   claim @is_below(added + 1) and @bare == old @bare
   claim every spread: Spread {
@@ -88,7 +90,7 @@ pub fn Layers.add(edit self, added: Spread, take frontier: Frontier) {
   @layers.push(Layer { spread: added, frontier })
 }
 
-// How many steps it has in all.
+// About how many steps it has in all.
 pub fn Layers.size(self) -> i128 { @layers.sum(layer => i128(layer.frontier.size())) }
 
 pub fn Layers.is_bare(self) -> Bool {
@@ -115,10 +117,22 @@ pub fn Layers.cost_at(self, level: Int, spread: Spread) -> Int? {
   if @bare?.lows_for(spread) is some(lows) and lows.has(level) { 0 } else { none }
 }
 
-// The frontier for one spread, as seen from the other side of a link or a booster, which accepts
-// `levels`, adds `change` to them and costs `price`.
-pub fn Layers.through(self, spread: Spread, levels: Range, change: Int, price: Int) -> Frontier {
-  proved require fits(levels.low + change) and fits(levels.high + change) and fits(levels.high + 1)
+// The frontier for one spread, as seen from the other side of a node that accepts `levels` and adds
+// `change` to them.
+pub fn Layers.moved(self, spread: Spread, levels: Range, change: Offset) -> FrontierStack {
+  proved require is_bounded(levels)
+  claim never panics
+  claim every level: Int {
+    result.cost(level) == if levels.has(level) { @cost(level + change, spread) } else { none }
+  }
+
+  if @position(spread) is some(at) { return @layers[at].frontier.moved(levels, change) }
+  FrontierStack.of(@through(spread, levels, change, 0))
+}
+
+// The same as one plain frontier, for a booster that costs `price`.
+pub fn Layers.through(self, spread: Spread, levels: Range, change: Offset, price: Int) -> Frontier {
+  proved require is_bounded(levels)
   proved require every level in levels.low..=levels.high {
     fits(total_of(@cost(level + change, spread), price))
   }
@@ -200,12 +214,12 @@ fn Layers.position(self, spread: Spread) -> Size? {
 }
 
 // Serves a branch that has no layer for this spread as well.
-fn Layer.with_bare(self, bare: Range?) -> Frontier {
+fn Layer.with_bare(self, bare: Range?) -> FrontierStack {
   proved require is_bounded(bare)
   claim never panics
   claim every level: Int {
     result.cost(level) == total_of(@frontier.cost(level), bare_cost(bare, level, @spread))
   }
 
-  @frontier.through(bare?.lows_for(@spread) else return Frontier.empty(), 0, 0)
+  @frontier.moved(bare?.lows_for(@spread) else return FrontierStack.empty(), 0)
 }

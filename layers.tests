@@ -10,7 +10,7 @@ fn Sketch.layers(self) -> Layers {
   var layers = Layers.free(@bare.map(((low, width)) => range_of(low, width)))
   for spread, offer in @offers {
     (low, width, price) = offer else continue
-    layers.add(spread, Frontier.flat(range_of(low, width), price))
+    layers.add(spread, FrontierStack.of(Frontier.flat(range_of(low, width), price)))
   }
 
   layers

@@ -35,6 +35,15 @@ pub fn Range.overlap(self, other: Range) -> Range? {
   if low <= high { Range { low, high } } else { none }
 }
 
+// How far its ends are apart.
+internal fn Range.width(self) -> i128 { i128(@high) - @low }
+
+// Returns the narrowest range that has both.
+internal fn Range.joined(self, other: Range?) -> Range {
+  both = other else self
+  Range { low: min(@low, both.low), high: max(@high, both.high) }
+}
+
 // The lowest levels of the spans that have this spread and lie within the range, if any do.
 internal fn Range.lows_for(self, spread: Int) -> Range? {
   require spread >= 0
@@ -83,6 +92,17 @@ pub fn Booster.output(self, level: Int) -> Int {
 internal fn Booster.output_spread(self, spread: Int) -> Int {
   amounts = @amounts()
   (amounts.high - amounts.low) + if @effect is :adds(_) { spread } else { 0 }
+}
+
+// From the lowest level that any of the models works at to the highest.
+internal fn working_levels(catalog: [Booster]) -> Range? {
+  claim every booster in catalog {
+    result is some(levels) and levels.low <= booster.input.low and booster.input.high <= levels.high
+  }
+
+  var levels: Range? = none
+  for booster in catalog { levels = booster.input.joined(levels) }
+  levels
 }
 
 // `parent` is a position in the network's nodes. The link from there loses at least `loss`, and at

@@ -1,10 +1,11 @@
 import ./frontier { Frontier }
+import ./frontier_stack { FrontierStack }
 
 type Small = Int where -8 <= it <= 8
 
 fn single(take frontier: Frontier) -> Layers {
   var layers = Layers.free(none)
-  layers.add(0, frontier)
+  layers.add(0, FrontierStack.of(frontier))
   layers
 }
 

@@ -8,6 +8,7 @@ import ./bounds { costs_fit }
 import ./budget { budget_below, child_is_in_budget, children_cost_fits }
 import ./choices { Choices }
 import ./frontier { Frontier, fits, total, total_of }
+import ./frontier_stack { FrontierStack }
 import ./layers { Layers, bare_cost }
 import ./network { Booster, Network, Node, Range }
 import ./optimum {
@@ -179,7 +180,7 @@ pub fn carry_up(
         children,
         edit chosen,
       )
-      if branch.serves_nothing() {
+      if branch.cost_at(network.source_level) is none {
         prove every placement: List<Size?> {
           not serves_branch(network, catalog, placement, 0)
         } by {
@@ -339,7 +340,7 @@ fn solve_link(
       below,
       edit choices,
     )
-    linked.add(sent, branch.through(levels, -node.highest_loss, 0))
+    linked.add(sent, branch.moved(levels, -node.highest_loss))
   }
 
   linked
@@ -413,7 +414,7 @@ fn solve_node(
   spread: Spread,
   below: Layers,
   edit choices: Choices,
-) -> Frontier {
+) -> FrontierStack {
   proved require at < network.nodes.size and covers_node(reach, network.nodes[at], catalog)
   proved require is_below(network, catalog, at, reach.leaving, listed, below)
   proved require every level: Int {
@@ -439,14 +440,15 @@ fn solve_node(
   }
 
   node = network.nodes[at]
-  accepted = node.accepted(reach.arriving) else return Frontier.empty()
-  lows = accepted.lows_for(spread) else return Frontier.empty()
+  accepted = node.accepted(reach.arriving) else return FrontierStack.empty()
+  lows = accepted.lows_for(spread) else return FrontierStack.empty()
   if node.fitted is some(fitted) {
     leaving = Spread(fitted.output_spread(spread))
     return match fitted.effect {
-      :adds(gain) => below.through(leaving, lows, gain, 0)
-      :sets(level) =>
+      :adds(gain) => below.moved(leaving, lows, gain)
+      :sets(level) => FrontierStack.of(
         Frontier.flat(lows, if below.cost_at(level, leaving) is none { none } else { 0 })
+      )
     }
   }
 
@@ -455,7 +457,8 @@ fn solve_node(
       == children_cost(network, catalog, at, Span { low: level, spread }, at + 1)
   }
 
-  var best = below.through(spread, lows, 0, 0)
+  var best = below.moved(spread, lows, 0)
+  best.focus(catalog)
   if not node.is_site { return best }
   for count, booster in catalog {
     invariant every level: Int {
@@ -465,6 +468,10 @@ fn solve_node(
         } else {
           none
         }
+    }
+
+    invariant every model in catalog {
+      every level in model.input.low..=model.input.high { best.is_on_top(level) }
     }
 
     // The choices keep in step with the costs.
@@ -520,10 +527,7 @@ fn solve_node(
     }
 
     // Only a cheaper booster replaces the choice, so a tie stays with the earlier one.
-    wins = boosted.undercuts(best)
-    if wins.is_empty() { continue }
-    choices.prefer(count, wins, spread)
-    best = best.or_cheaper(boosted)
+    choices.prefer(count, best.take_cheaper(boosted), spread)
   }
 
   best
