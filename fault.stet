@@ -13,11 +13,12 @@ import ./reach { Reach, are_bounds, is_bounded, is_reach, is_reach_at, span_is_i
 import ./rules {
   Span, after_booster, fitted_works, is_fed, is_legal, is_steady, lies_in, single, span_at,
 }
-import ./serving { is_serving, serving_of }
+import ./serving { Serving, is_serving, serving_of }
 import ./stranded { cut_off_by_bounds, is_out_of_reach }
 import ./supply { Supply }
 import ./times { blames_fairly, is_last_at_fault, last_is_at_fault }
-import ./windows { Windows, is_possible }
+import ./window_stack { WindowStack, no_change }
+import ./windows { is_possible }
 
 // The supply has only spans that can arrive, and for each that can, one that's no wider.
 spec fn is_arriving(network: Network, catalog: [Booster], at: Int, supply: Supply) -> Bool {
@@ -109,6 +110,13 @@ fn last_fault(network: Network, catalog: [Booster], reaches: [Reach]) -> Fault {
   prove not is_servable(network, catalog, hopeless) by {
     if is_servable(network, catalog, hopeless) {
       served_span_arrives(network, catalog, reaches, hopeless)
+      prove every span: Span {
+        if can_arrive(network, catalog, hopeless, span) {
+          is_possible(span, not is_steady(network, catalog))
+        }
+      } by {
+        arrival_is_possible(network, catalog, hopeless, span)
+      }
     }
   }
 
@@ -153,8 +161,7 @@ fn last_fault(network: Network, catalog: [Booster], reaches: [Reach]) -> Fault {
 
     prove is_reach_at(network, catalog, reaches, at)
     if at > 0 and last_child[node.parent] == at { leaving[node.parent] = none }
-    proof meeting_serves(network, catalog, reaches, at, supply, serving.windows[at], at >= hopeless)
-    if meets(supply, serving.windows[at]) { continue }
+    if meets(network, proof_only(catalog), reaches, at, supply, serving) { continue }
     has_stranded = strands(network, proof_only(catalog), reaches, at, supply)
     if at >= fault.at { fault = Fault { at, is_stranded: has_stranded } }
     if last_child[at] is not none and not has_stranded {
@@ -193,35 +200,35 @@ fn strands(
   not supply.has_any_in(node.workable(reaches[at].arriving) else return true)
 }
 
-fn meets(supply: Supply, windows: Windows) -> Bool {
-  proved require every window in windows.ranges { is_bounded(window) }
-  claim never panics
-  claim result == any window in windows.ranges { supply.can_fit(window) }
-
-  windows.ranges.any(window => supply.has_any_in(window))
-}
-
-// A branch can be served if the supply meets its windows, and if those are whole, only then.
-proof fn meeting_serves(
+// The supply meets the node's windows. Its branch can be served if so, and if those are whole, only
+// then.
+fn meets(
   network: Network,
-  catalog: [Booster],
+  catalog: ProofOnly<List<Booster>>,
   reaches: [Reach],
-  at: Int,
+  at: Size,
   supply: Supply,
-  windows: Windows,
-  is_whole: Bool,
-) {
-  require is_listable(catalog)
-  require is_reach(network, catalog, reaches), 0 <= at < reaches.size
-  require is_arriving(network, catalog, at, supply),
-    is_serving(network, catalog, at, reaches[at], windows, is_whole)
-  claim every window in windows.ranges { is_bounded(window) }
-  claim if any window in windows.ranges { supply.can_fit(window) } {
+  serving: Serving,
+) -> Bool {
+  proved require is_listable(catalog) and is_reach(network, catalog, reaches) and at < reaches.size
+  proved require is_arriving(network, catalog, at, supply) and at < serving.windows.size
+  proved require is_serving(
+    network,
+    catalog,
+    at,
+    reaches[at],
+    serving.windows[at],
+    at >= serving.hopeless,
+  )
+  claim never panics
+  claim if result {
     is_servable(network, catalog, at)
   } else {
-    not (is_whole and is_servable(network, catalog, at))
+    at < serving.hopeless or not is_servable(network, catalog, at)
   }
 
+  prove is_reach_at(network, catalog, reaches, at)
+  windows = serving.windows[at].through(reaches[at].arriving, no_change)
   prove every window in windows.ranges { is_inside(window, reaches[at].arriving) } by {
     prove windows.has(single(window.low)) and windows.has(single(window.high))
   }
@@ -232,7 +239,7 @@ proof fn meeting_serves(
     arrival_is_possible(network, catalog, at, span)
   }
 
-  if is_servable(network, catalog, at) { served_span_arrives(network, catalog, reaches, at) }
+  proof if is_servable(network, catalog, at) { served_span_arrives(network, catalog, reaches, at) }
   prove every level: Int {
     if supply.spread(level) is some(spread) and windows.has(Span { low: level, spread }) {
       is_servable(network, catalog, at)
@@ -240,6 +247,8 @@ proof fn meeting_serves(
   } by {
     arrival_serves(network, catalog, at, Span { low: level, spread: supply.spread(level) else 0 })
   }
+
+  windows.ranges.any(window => supply.has_any_in(window))
 }
 
 // Takes the spans that leave a node's parent along the link.

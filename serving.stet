@@ -5,13 +5,14 @@ import ./network { Booster, Network, Range, varies }
 import ./reach { Reach, covers_node, is_reach }
 import ./rules { Span, after_link, can_feed, can_serve, is_steady, lies_in }
 import ./stranded { is_plain_case, is_surely_plain }
+import ./window_stack { WindowStack }
 import ./windows { Windows, is_possible, max_optional_size }
 
 // `hopeless` is a node that's at fault: the last whose branch no span within its bounds could
 // serve, or the source if there's none, or a stranded booster leaves that in doubt. From there on,
 // each node has all the windows within its bounds that serve its branch. No earlier node can be the
 // last at fault, so those may have only some of theirs, which just save work on the way down.
-pub data Serving { windows: List<Windows>, hopeless: Size }
+pub data Serving { windows: List<WindowStack>, hopeless: Size }
 
 // The spans in these windows are within the node's bounds and serve its branch. If `is_whole`, no
 // others do.
@@ -20,7 +21,7 @@ pub spec fn is_serving(
   catalog: [Booster],
   at: Int,
   reach: Reach,
-  windows: Windows,
+  windows: WindowStack,
   is_whole: Bool,
 ) -> Bool {
   every span: Span {
@@ -38,7 +39,7 @@ spec fn is_feeding(
   at: Int,
   first: Int,
   reach: Reach,
-  windows: Windows,
+  windows: WindowStack,
   is_whole: Bool,
 ) -> Bool {
   every span: Span {
@@ -72,7 +73,7 @@ pub fn serving_of(
   proved require is_reach(network, catalog, reaches) and cut_off.size == reaches.size
   claim never panics
   claim result.windows.size == reaches.size and result.hopeless < reaches.size
-  claim result.hopeless == 0 or result.windows[result.hopeless].size() == 0
+  claim result.hopeless == 0 or result.windows[result.hopeless].is_empty()
   claim result.hopeless == 0 or is_plain_case(network, catalog, reaches, result.hopeless)
   claim every at, windows in result.windows {
     is_serving(network, catalog, at, reaches[at], windows, at >= result.hopeless)
@@ -82,10 +83,10 @@ pub fn serving_of(
 
   // Until a node's turn comes, it has the windows for what leaves it that serve its children so
   // far.
-  var windows = reaches.map(reach => Windows.of(reach.leaving))
+  var windows = reaches.map(reach => WindowStack.of(Windows.of(reach.leaving)))
   var hopeless: Size = 0, is_looking = true
   for at, node in reverse network.nodes {
-    invariant hopeless == 0 or (at <= hopeless < windows.size and windows[hopeless].size() == 0)
+    invariant hopeless == 0 or (at <= hopeless < windows.size and windows[hopeless].is_empty())
     invariant hopeless == 0
       or (not is_looking and is_plain_case(network, catalog, reaches, hopeless))
     invariant every other in 0..at {
@@ -107,17 +108,17 @@ pub fn serving_of(
     )
 
     // Each look may go all the way to the source, so there's only one.
-    if is_looking and at > 0 and served.size() == 0 and not cut_off[at] {
+    if is_looking and at > 0 and served.is_empty() and not cut_off[at] {
       is_looking = false
       if is_surely_plain(network, catalog, reaches, at) { hopeless = at }
     }
 
-    if at < hopeless and served.size() > max_optional_size { served = Windows.empty() }
+    if at < hopeless and served.size() > max_optional_size { served = WindowStack.empty() }
     prove is_serving(network, catalog, at, reaches[at], served, at >= hopeless)
     if at > 0 {
       linked =
-        served.through(reaches[node.parent].leaving, Range.between(-node.highest_loss, -node.loss))
-      windows[node.parent] = windows[node.parent].intersection(linked)
+        served.moved(reaches[node.parent].leaving, Range.between(-node.highest_loss, -node.loss))
+      windows[node.parent] = windows[node.parent].intersection(linked, reaches[node.parent].leaving)
     }
 
     windows[at] = served
@@ -132,10 +133,10 @@ fn serve_node(
   catalog: [Booster],
   at: Size,
   reach: Reach,
-  feeding: Windows,
+  feeding: WindowStack,
   can_vary: Bool,
   is_whole: ProofOnly<Bool>,
-) -> Windows {
+) -> WindowStack {
   proved require at < network.nodes.size and covers_node(reach, network.nodes[at], catalog)
   proved require can_vary == not is_steady(network, catalog)
   proved require is_feeding(network, catalog, at, at + 1, reach, feeding, is_whole)
@@ -143,10 +144,12 @@ fn serve_node(
   claim is_serving(network, catalog, at, reach, result, is_whole)
 
   node = network.nodes[at]
-  accepted = node.accepted(reach.arriving) else return Windows.empty()
+  accepted = node.accepted(reach.arriving) else return WindowStack.empty()
   prove every span: Span {
     can_feed_from(network, catalog, at, at + 1, span) == can_feed(network, catalog, at, span)
   }
 
-  feeding.before(node, catalog, proof_only(reach), accepted, can_vary)
+  var windows = feeding.before(node, catalog, proof_only(reach), accepted, can_vary)
+  windows.tidy(catalog, accepted)
+  windows
 }

@@ -1,12 +1,12 @@
 import ./reach { reaches_of }
 
-fn windows_of(ranges: [(Int, Int)]) -> Windows {
+fn windows_of(ranges: [(Int, Int)]) -> WindowStack {
   var windows = Windows.empty()
   for (low, high) in ranges {
     windows = windows.union(Windows.of(Range.between(low, high)), can_vary: true)
   }
 
-  windows
+  WindowStack.of(windows)
 }
 
 test "a branch is served at the levels that suit it as they are, or after a booster" {
@@ -24,7 +24,7 @@ test "a branch is served at the levels that suit it as they are, or after a boos
   serving = serving_of(network, catalog, reaches_of(network, catalog), List.filled(4, false))
   expect serving.hopeless == 3
   expect serving.windows
-    == [Windows.empty(), windows_of([(70, 73), (75, 90)]), windows_of([(60, 77)]), Windows.empty()]
+    == [windows_of([]), windows_of([(70, 73), (75, 90)]), windows_of([(60, 77)]), windows_of([])]
 }
 
 test "if anything varies, each way to serve a branch keeps its own window" {

@@ -8,6 +8,7 @@ import ./network { Booster, Network, Node, Range, varies }
 import ./plan { is_cut_off, is_stranded }
 import ./reach { Reach, is_reach, is_reach_at }
 import ./rules { Span, after_link, fitted_works, is_steady, lies_in }
+import ./window_stack { WindowStack }
 import ./windows { Windows, is_possible, max_optional_size }
 
 // The node has a fitted booster that works at no level within its bounds, and so is stranded.
@@ -101,7 +102,8 @@ fn is_surely_clear(network: Network, catalog: [Booster], reaches: [Reach], last:
   }
 
   can_vary = varies(network, catalog)
-  var windows = Windows.of(network.nodes[at].workable(reaches[at].arriving) else return false)
+  input = network.nodes[at].workable(reaches[at].arriving) else return false
+  var windows = WindowStack.of(Windows.of(input))
   while at > 0 {
     decreases at
     invariant at <= last
@@ -118,7 +120,7 @@ fn is_surely_clear(network: Network, catalog: [Booster], reaches: [Reach], last:
     reach = reaches[node.parent]
     prove is_reach_at(network, catalog, reaches, at)
       and is_reach_at(network, catalog, reaches, node.parent)
-    linked = windows.through(reach.leaving, Range.between(-node.highest_loss, -node.loss))
+    linked = windows.moved(reach.leaving, Range.between(-node.highest_loss, -node.loss))
     prove every span: Span {
       if is_possible(span, can_vary)
           and linked.has(span)
@@ -131,7 +133,7 @@ fn is_surely_clear(network: Network, catalog: [Booster], reaches: [Reach], last:
 
     workable = parent.workable(reach.arriving) else return false
     windows = linked.before(parent, catalog, proof_only(reach), workable, can_vary)
-    if windows.size() > max_optional_size { windows = windows.thinned() }
+    if windows.size() > max_optional_size { windows = WindowStack.of(windows.top.thinned()) }
     at = node.parent
   }
 

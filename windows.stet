@@ -1,9 +1,9 @@
 // The windows in which a branch can be served. Each is a range of levels that one placement can
 // take, so a span has to lie within a single window, and two that touch don't make a larger one.
 
-import ./network { Booster, Node, Range }
-import ./reach { Reach, covers_node, is_bounded, max_level }
-import ./rules { Span, after_booster, after_fitted, fitted_works, lies_in }
+import ./network { Range }
+import ./reach { is_bounded, max_level }
+import ./rules { Span, lies_in }
 
 pub type Windows { pub readonly ranges: List<Range> }
   claim is_rising(@ranges)
@@ -54,6 +54,20 @@ pub fn Windows.of(range: Range) -> Windows {
 
 // How many ranges it has.
 pub fn Windows.size(self) -> Size { @ranges.size }
+
+// How many of them end within these levels, before the last of them.
+pub fn Windows.size_within(self, levels: Range) -> Size {
+  claim never panics
+
+  @count_below(levels.high) - @count_below(levels.low)
+}
+
+// Gives back the room that's left over from building them.
+pub fn Windows.shrink(edit self) {
+  claim @ranges == old @ranges
+
+  @ranges.shrink_to_fit()
+}
 
 // All of these levels are in one window.
 pub fn Windows.holds(self, levels: Range) -> Bool {
@@ -148,64 +162,6 @@ pub fn Windows.intersection(self, other: Windows) -> Windows {
   }
 
   Windows { ranges }
-}
-
-// Given the windows for what leaves a node, returns those for the spans within `levels` that could
-// arrive there and be passed on in one.
-pub fn Windows.before(
-  self,
-  node: Node,
-  catalog: [Booster],
-  reach: ProofOnly<Reach>,
-  levels: Range,
-  can_vary: Bool,
-) -> Windows {
-  proved require covers_node(reach, node, catalog)
-  proved require reach.arriving.low <= levels.low and levels.high <= reach.arriving.high
-  proved require if node.fitted is some(fitted) {
-    fitted.input.has(levels.low) and fitted.input.has(levels.high)
-  }
-
-  claim never panics
-  claim every span: Span {
-    can_boost = node.is_site and any booster in catalog {
-      lies_in(span, booster.input) and @has(after_booster(booster, span))
-    }
-
-    if is_possible(span, can_vary) {
-      result.has(span) == (lies_in(span, levels) and (@has(after_fitted(node, span)) or can_boost))
-    }
-  }
-
-  if node.fitted is some(fitted) {
-    return match fitted.effect {
-      :adds(_) => @through(levels, fitted.amounts())
-      :sets(_) => if @holds(fitted.amounts()) { Windows.of(levels) } else { Windows.empty() }
-    }
-  }
-
-  var windows = @through(levels, Range.between(0, 0))
-  if not node.is_site { return windows }
-  for count, booster in catalog {
-    invariant every span: Span {
-      if is_possible(span, can_vary) {
-        windows.has(span)
-          == (lies_in(span, levels)
-            and (@has(span) or any model in catalog[..count] {
-              lies_in(span, model.input) and @has(after_booster(model, span))
-            }))
-      }
-    }
-
-    input = levels.overlap(booster.input) else continue
-    amounts = booster.amounts()
-    match booster.effect {
-      :adds(_) => windows = windows.union(@through(input, amounts), can_vary)
-      :sets(_) => if @holds(amounts) { windows = windows.union(Windows.of(input), can_vary) }
-    }
-  }
-
-  windows
 }
 
 // Some of the windows, evenly spread, and not many more than are worth having if they're optional.
