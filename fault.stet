@@ -13,8 +13,8 @@ import ./reach { Reach, are_bounds, is_bounded, is_reach, is_reach_at, span_is_i
 import ./rules {
   Span, after_booster, fitted_works, is_fed, is_legal, is_steady, lies_in, single, span_at,
 }
-import ./serving { Serving, is_serving, serving_of }
-import ./stranded { cut_off_by_bounds, is_out_of_reach }
+import ./serving { Serving, are_serving, is_serving, serving_of }
+import ./stranded { are_cut_off, cut_off_by_bounds, is_out_of_reach }
 import ./supply { Supply }
 import ./times { blames_fairly, is_last_at_fault, last_is_at_fault }
 import ./window_stack { WindowStack, no_change }
@@ -87,26 +87,27 @@ pub fn find_fault(network: Network, catalog: [Booster], reaches: [Reach]) -> Uns
   }
 }
 
-// Goes down from the source, and asks whether a span that serves each branch can really arrive.
+// The fault's node is at fault, and no node from position `end` on is.
+spec fn is_bracketed(network: Network, catalog: [Booster], fault: Fault, end: Int) -> Bool {
+  fault.at < network.nodes.size
+    and is_at_fault(network, catalog, fault.at)
+    and fault.is_stranded == is_stranded(network, catalog, fault.at)
+    and every later in max(end, fault.at + 1)..network.nodes.size {
+      not is_at_fault(network, catalog, later)
+    }
+}
+
+// Each pass down the network cuts the nodes that are still in doubt into about this many blocks.
+const blocks_per_pass = 32
+
 fn last_fault(network: Network, catalog: [Booster], reaches: [Reach]) -> Fault {
   proved require is_reach(network, catalog, reaches) and not is_servable(network, catalog, 0)
   claim never panics
-  claim result.at < network.nodes.size and is_at_fault(network, catalog, result.at)
-  claim result.is_stranded == is_stranded(network, catalog, result.at)
-  claim every later in result.at + 1..network.nodes.size {
-    not is_at_fault(network, catalog, later)
-  }
+  claim is_bracketed(network, catalog, result, 0)
 
   cut_off = cut_off_by_bounds(network, proof_only(catalog), reaches)
   serving = serving_of(network, catalog, reaches, cut_off)
   hopeless = serving.hopeless
-  last_child = last_children(network, hopeless, cut_off)
-  is_side = side_links(network)
-  var fault = Fault {
-    at: hopeless,
-    is_stranded: is_out_of_reach(network.nodes[hopeless], reaches[hopeless]),
-  }
-
   prove not is_servable(network, catalog, hopeless) by {
     if is_servable(network, catalog, hopeless) {
       served_span_arrives(network, catalog, reaches, hopeless)
@@ -120,17 +121,67 @@ fn last_fault(network: Network, catalog: [Booster], reaches: [Reach]) -> Fault {
     }
   }
 
+  prove is_reach_at(network, catalog, reaches, 0)
+  has_stranded = if hopeless == 0 {
+    strands(network, proof_only(catalog), reaches, 0, Supply.of(reaches[0].arriving))
+  } else {
+    is_out_of_reach(network.nodes[hopeless], reaches[hopeless])
+  }
+
+  var fault = Fault { at: hopeless, is_stranded: has_stranded }
+  var end = reaches.size, block = end - hopeless
+  while end > fault.at + 1 {
+    decreases block
+    invariant is_bracketed(network, catalog, fault, end)
+      and hopeless <= fault.at
+      and end <= reaches.size
+    invariant block > 1 or end <= fault.at + 1
+
+    block = block.ceil_div(blocks_per_pass)
+    end = pass_down(network, catalog, reaches, serving, cut_off, edit fault, end, block)
+  }
+
+  fault
+}
+
+// Goes down from the source, and asks whether a span that serves each branch can really arrive. It
+// moves `fault` on to any later one that it finds, and returns where the nodes still in doubt end.
+//
+// Asking takes long where the windows are so many that they're shelved, so it's only done on
+// entering a block of that many positions. A branch that can be served settles those inside it, so
+// any doubt that's left is in the same block as the fault.
+fn pass_down(
+  network: Network,
+  catalog: [Booster],
+  reaches: [Reach],
+  serving: Serving,
+  cut_off: [Bool],
+  edit fault: Fault,
+  end: Size,
+  block: Int,
+) -> Size {
+  proved require is_reach(network, catalog, reaches) and are_cut_off(network, catalog, cut_off)
+  proved require are_serving(network, catalog, reaches, serving) and serving.hopeless <= fault.at
+  proved require is_bracketed(network, catalog, fault, end) and end <= reaches.size and block > 0
+  claim never panics
+  claim is_bracketed(network, catalog, fault, result) and old fault.at <= fault.at
+  claim result <= end and (block > 1 or result <= fault.at + 1)
+
+  last_child = last_children(network, fault.at, end, cut_off)
+  is_side = side_links(network)
+  var doubts_end: Size = 0
+
   // The spans that can leave each node whose children could be at fault, until the last of those
   // has had them.
   var leaving: List<Supply?> = reaches.map(_ => none)
-  for at, node in network.nodes {
-    invariant leaving.size == reaches.size and hopeless <= fault.at < reaches.size
+  for at in 0..end {
+    invariant leaving.size == reaches.size and old fault.at <= fault.at
+    invariant doubts_end <= at and (block > 1 or doubts_end <= fault.at + 1)
+    invariant is_bracketed(network, catalog, fault, end)
+    invariant every later in max(doubts_end, fault.at + 1)..at {
+      not is_at_fault(network, catalog, later)
+    }
 
-    // So far, `fault` is the last node that's at fault.
-    invariant is_at_fault(network, catalog, fault.at)
-    invariant fault.is_stranded == is_stranded(network, catalog, fault.at)
-      or (at == 0 and fault.at == 0)
-    invariant every later in fault.at + 1..at { not is_at_fault(network, catalog, later) }
     invariant every other, kept in leaving {
       if kept is some(supply) {
         is_clear(network, catalog, other)
@@ -145,6 +196,7 @@ fn last_fault(network: Network, catalog: [Booster], reaches: [Reach]) -> Fault {
       }
     }
 
+    node = network.nodes[at]
     var supply = if at == 0 {
       Supply.of(reaches[0].arriving)
     } else {
@@ -161,15 +213,18 @@ fn last_fault(network: Network, catalog: [Booster], reaches: [Reach]) -> Fault {
 
     prove is_reach_at(network, catalog, reaches, at)
     if at > 0 and last_child[node.parent] == at { leaving[node.parent] = none }
-    if meets(network, proof_only(catalog), reaches, at, supply, serving) { continue }
+    is_entry = at > fault.at and at / block != node.parent / block
+    is_asked = is_entry or not serving.windows[at].has_shelves()
+    if is_asked and meets(network, proof_only(catalog), reaches, at, supply, serving) { continue }
+    if not is_asked { doubts_end = at + 1 }
     has_stranded = strands(network, proof_only(catalog), reaches, at, supply)
-    if at >= fault.at { fault = Fault { at, is_stranded: has_stranded } }
+    if is_asked and at > fault.at { fault = Fault { at, is_stranded: has_stranded } }
     if last_child[at] is not none and not has_stranded {
       leaving[at] = leaving_from(network, catalog, reaches, at, supply)
     }
   }
 
-  fault
+  doubts_end
 }
 
 // The node has a fitted booster, and no span that can arrive is one that it works at.
@@ -211,15 +266,8 @@ fn meets(
   serving: Serving,
 ) -> Bool {
   proved require is_listable(catalog) and is_reach(network, catalog, reaches) and at < reaches.size
-  proved require is_arriving(network, catalog, at, supply) and at < serving.windows.size
-  proved require is_serving(
-    network,
-    catalog,
-    at,
-    reaches[at],
-    serving.windows[at],
-    at >= serving.hopeless,
-  )
+  proved require is_arriving(network, catalog, at, supply)
+  proved require are_serving(network, catalog, reaches, serving)
   claim never panics
   claim if result {
     is_servable(network, catalog, at)
@@ -319,13 +367,13 @@ fn leaving_from(
   supply
 }
 
-// For each node, the last of its children whose branch has a node that comes after `hopeless` and
-// isn't cut off. The other branches can't change the answer, so they don't need their spans.
-fn last_children(network: Network, hopeless: Size, cut_off: [Bool]) -> List<Size?> {
+// For each node, the last of its children whose branch has a node that's in doubt: one after
+// `fault` and before `end` that isn't cut off. The other branches don't need their spans.
+fn last_children(network: Network, fault: Size, end: Size, cut_off: [Bool]) -> List<Size?> {
   proved require cut_off.size == network.nodes.size
   claim result.size == network.nodes.size
   claim every at in 1..network.nodes.size {
-    if (at > hopeless and not cut_off[at]) or result[at] is not none {
+    if (fault < at < end and not cut_off[at]) or result[at] is not none {
       result[network.nodes[at].parent] is some(last) and at <= last
     }
   }
@@ -337,12 +385,12 @@ fn last_children(network: Network, hopeless: Size, cut_off: [Bool]) -> List<Size
     }
 
     invariant every done in max(at, 1)..network.nodes.size {
-      if (done > hopeless and not cut_off[done]) or last_child[done] is not none {
+      if (fault < done < end and not cut_off[done]) or last_child[done] is not none {
         last_child[network.nodes[done].parent] is some(last) and done <= last
       }
     }
 
-    matters = (at > hopeless and not cut_off[at]) or last_child[at] is not none
+    matters = (fault < at < end and not cut_off[at]) or last_child[at] is not none
     if at > 0 and matters and last_child[node.parent] is none { last_child[node.parent] = at }
   }
 

@@ -32,7 +32,18 @@ pub spec fn is_serving(
   }
 }
 
-// The same for the spans that leave the node, and its children from position `first` on.
+pub spec fn are_serving(
+  network: Network,
+  catalog: [Booster],
+  reaches: [Reach],
+  serving: Serving,
+) -> Bool {
+  serving.windows.size == reaches.size and every at, windows in serving.windows {
+    is_serving(network, catalog, at, reaches[at], windows, at >= serving.hopeless)
+  }
+}
+
+// Like is_serving, for the spans that leave the node, and its children from position `first` on.
 spec fn is_feeding(
   network: Network,
   catalog: [Booster],
@@ -72,12 +83,9 @@ pub fn serving_of(
 ) -> Serving {
   proved require is_reach(network, catalog, reaches) and cut_off.size == reaches.size
   claim never panics
-  claim result.windows.size == reaches.size and result.hopeless < reaches.size
+  claim are_serving(network, catalog, reaches, result) and result.hopeless < reaches.size
   claim result.hopeless == 0 or result.windows[result.hopeless].is_empty()
   claim result.hopeless == 0 or is_plain_case(network, catalog, reaches, result.hopeless)
-  claim every at, windows in result.windows {
-    is_serving(network, catalog, at, reaches[at], windows, at >= result.hopeless)
-  }
 
   can_vary = varies(network, catalog)
 
