@@ -101,7 +101,28 @@ fn check_valleys() {
   }
 }
 
+// Model 0 works at any level up to 60.
+fn with_attenuator(take catalog: List<Booster>) -> List<Booster> {
+  catalog[0].input = Range.at_most(60)
+  catalog
+}
+
+fn check_attenuators() {
+  var line = line_of(only(50), 32_000, usual, at => only(2 * (at % 6)))
+  line.add("32000", "31999", 0, in_gap)
+  check("case 8", line, with_attenuator(even_models), "32000 is named at -671942 to 90")
+
+  var varying = line_of(Range.between(49, 51), 10_000, usual, at => {
+    Range.between(at % 10, at % 10 + at % 3)
+  })
+
+  varying.add_varying("10000", "9999", Range.between(0, 2), Range.between(40, 42))
+  catalog = with_attenuator(catalog_of(even_amounts, [-15, 16, 16, 23, 26, 30, 51, 58]))
+  check("case 8, varying", varying, catalog, "10000 is named at -214952 to 90")
+}
+
 fn main() {
   check_hubs()
   check_valleys()
+  check_attenuators()
 }
