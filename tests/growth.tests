@@ -352,3 +352,32 @@ test "a fault far down a valley is found in proportion, wherever it is" {
   limits = tasks.Limits { cpu: :total(150us * network.nodes.size) }
   expect branch_within(limits, network, [even_pumps[0], even_pumps[2]]) == "{fault}"
 }
+
+// Down a long line, such a model takes levels ever further from the others' working ranges.
+test "a model whose working range has only one end doesn't slow a refusal" {
+  (model, input) = each((2, Range.at_most(60)), (0, Range.at_least(10)))
+  slopes = (each(1, -1), each(1, -1))
+  (loss_spread, tolerance) = each((0, 0), (0, 1), (2, 0), (2, 1))
+
+  // Any level at all would do for a spare outlet.
+  has_outlets = each(false, true)
+  var rng = random.new(1), network = Network("0", level: 50, is_site: true)
+  for at in 1..3_000 {
+    least = 2 * rng.below(6) * if at < 1_500 { slopes.0 } else { slopes.1 }
+    loss = Range.between(least, least + loss_spread * rng.below(2))
+    network.add_varying("{at}", "{at - 1}", loss, Range.between(10, 70), is_site: true)
+    if has_outlets and at % 100 == 99 { network.add("outlet {at}", "{at}", 0) }
+  }
+
+  network.add("end", from: "2999", loss: 0, needs: Range.between(41, 41))
+  var catalog = even_pumps + [Booster { ..even_pumps[0], effect: :sets(40) }]
+  catalog[model].input = input
+  for edit booster in catalog { booster.up_to = booster.amounts().low + tolerance }
+
+  limits = tasks.Limits {
+    cpu: :total(200us * network.nodes.size),
+    memory: 2_000 * network.nodes.size,
+  }
+
+  expect branch_within(limits, network, catalog) == "end"
+}
