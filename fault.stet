@@ -5,6 +5,7 @@ import ./arrivals {
   child_is_cut_off, child_is_servable, is_clear, is_listable, served_span_arrives,
   working_span_arrives,
 }
+import ./cap { Cap, cap_for, is_safe, no_cap }
 import ./network { Booster, Network, Range, varies }
 import ./plan {
   Unserved, bears_out, is_at_fault, is_cut_off, is_servable, is_stranded, names_the_last,
@@ -20,32 +21,53 @@ import ./times { blames_fairly, is_last_at_fault, last_is_at_fault }
 import ./window_stack { WindowStack, no_change }
 import ./windows { is_possible }
 
-// The supply has only spans that can arrive, and for each that can, one that's no wider.
-spec fn is_arriving(network: Network, catalog: [Booster], at: Int, supply: Supply) -> Bool {
-  (every level: Int {
-    if supply.spread(level) is some(spread) {
-      can_arrive(network, catalog, at, Span { low: level, spread })
-    }
-  })
+// The supply has only spans that can arrive, and for each that can and is no wider than
+// `widest`, one that's no wider than it.
+spec fn is_arriving(
+  network: Network,
+  catalog: [Booster],
+  at: Int,
+  supply: Supply,
+  widest: Int,
+) -> Bool {
+  supply.is_boosted(catalog, widest)
+    and (every level: Int {
+      if supply.spread(level) is some(spread) {
+        can_arrive(network, catalog, at, Span { low: level, spread })
+      }
+    })
     and every span: Span {
-      if can_arrive(network, catalog, at, span) {
+      if can_arrive(network, catalog, at, span) and span.spread <= widest {
         supply.spread(span.low) is some(spread) and spread <= span.spread
       }
     }
 }
 
 // The same for the spans that leave the node.
-spec fn is_leaving(network: Network, catalog: [Booster], at: Int, supply: Supply) -> Bool {
-  (every level: Int {
-    if supply.spread(level) is some(spread) {
-      can_leave(network, catalog, at, Span { low: level, spread })
-    }
-  })
+spec fn is_leaving(
+  network: Network,
+  catalog: [Booster],
+  at: Int,
+  supply: Supply,
+  widest: Int,
+) -> Bool {
+  supply.is_boosted(catalog, widest)
+    and (every level: Int {
+      if supply.spread(level) is some(spread) {
+        can_leave(network, catalog, at, Span { low: level, spread })
+      }
+    })
     and every span: Span {
-      if can_leave(network, catalog, at, span) {
+      if can_leave(network, catalog, at, span) and span.spread <= widest {
         supply.spread(span.low) is some(spread) and spread <= span.spread
       }
     }
+}
+
+// Any booster that's fitted at the node works at one of the supply's spans.
+spec fn can_work(network: Network, at: Int, supply: Supply) -> Bool {
+  fitted = network.nodes.get(at)?.fitted else return true
+  supply.can_fit(fitted.input)
 }
 
 spec fn is_inside(levels: Range, bounds: Range) -> Bool {
@@ -123,25 +145,32 @@ fn last_fault(network: Network, catalog: [Booster], reaches: [Reach]) -> Fault {
 
   prove is_reach_at(network, catalog, reaches, 0)
   has_stranded = if hopeless == 0 {
-    strands(network, proof_only(catalog), reaches, 0, Supply.of(reaches[0].arriving))
+    strands(network, proof_only(catalog), reaches, 0, Supply.of(reaches[0].arriving), no_cap)
+      == true
   } else {
     is_out_of_reach(network.nodes[hopeless], reaches[hopeless])
   }
 
   var fault = Fault { at: hopeless, is_stranded: has_stranded }
-  var end = reaches.size, block = end - hopeless
-  while end > fault.at + 1 {
-    decreases block
+  var end = reaches.size, block = (end - hopeless).ceil_div(blocks_per_pass)
+  var cap = cap_for(network, catalog)
+  loop {
+    decreases 2 * block + if cap.is_exact { 0 } else { 1 }
     invariant is_bracketed(network, catalog, fault, end)
       and hopeless <= fault.at
       and end <= reaches.size
-    invariant block > 1 or end <= fault.at + 1
+    invariant block > 0 and is_safe(network, catalog, cap)
 
-    block = block.ceil_div(blocks_per_pass)
-    end = pass_down(network, catalog, reaches, serving, cut_off, edit fault, end, block)
+    end = pass_down(network, catalog, reaches, serving, cut_off, edit fault, end, block, cap)
+    if end <= fault.at + 1 { return fault }
+
+    // Any doubt beyond the fault's block is because of the cap.
+    if end - fault.at > block and not cap.is_exact {
+      cap = no_cap
+    } else {
+      block = block.ceil_div(blocks_per_pass)
+    }
   }
-
-  fault
 }
 
 // Goes down from the source, and asks whether a span that serves each branch can really arrive. It
@@ -149,7 +178,7 @@ fn last_fault(network: Network, catalog: [Booster], reaches: [Reach]) -> Fault {
 //
 // Asking takes long where the windows are so many that they're shelved, so it's only done on
 // entering a block of that many positions. A branch that can be served settles those inside it, so
-// any doubt that's left is in the same block as the fault.
+// that only leaves doubt in the same block as the fault.
 fn pass_down(
   network: Network,
   catalog: [Booster],
@@ -159,13 +188,15 @@ fn pass_down(
   edit fault: Fault,
   end: Size,
   block: Int,
+  cap: Cap,
 ) -> Size {
   proved require is_reach(network, catalog, reaches) and are_cut_off(network, catalog, cut_off)
   proved require are_serving(network, catalog, reaches, serving) and serving.hopeless <= fault.at
   proved require is_bracketed(network, catalog, fault, end) and end <= reaches.size and block > 0
+  proved require is_safe(network, catalog, cap)
   claim never panics
   claim is_bracketed(network, catalog, fault, result) and old fault.at <= fault.at
-  claim result <= end and (block > 1 or result <= fault.at + 1)
+  claim result <= end and (block > 1 or not cap.is_exact or result <= fault.at + 1)
 
   last_child = last_children(network, fault.at, end, cut_off)
   is_side = side_links(network)
@@ -176,7 +207,7 @@ fn pass_down(
   var leaving: List<Supply?> = reaches.map(_ => none)
   for at in 0..end {
     invariant leaving.size == reaches.size and old fault.at <= fault.at
-    invariant doubts_end <= at and (block > 1 or doubts_end <= fault.at + 1)
+    invariant doubts_end <= at and (block > 1 or not cap.is_exact or doubts_end <= fault.at + 1)
     invariant is_bracketed(network, catalog, fault, end)
     invariant every later in max(doubts_end, fault.at + 1)..at {
       not is_at_fault(network, catalog, later)
@@ -185,7 +216,7 @@ fn pass_down(
     invariant every other, kept in leaving {
       if kept is some(supply) {
         is_clear(network, catalog, other)
-          and is_leaving(network, catalog, other, supply)
+          and is_leaving(network, catalog, other, supply, cap.widest)
           and is_inside(supply.plain, reaches[other].leaving)
       }
     }
@@ -208,37 +239,49 @@ fn pass_down(
       }
 
       sent = leaving[node.parent] else continue
-      arriving_at(network, catalog, proof_only(reaches), at, sent, is_side[at])
+      arriving_at(network, catalog, proof_only(reaches), at, sent, is_side[at], proof_only(cap))
     }
 
     prove is_reach_at(network, catalog, reaches, at)
     if at > 0 and last_child[node.parent] == at { leaving[node.parent] = none }
     is_entry = at > fault.at and at / block != node.parent / block
-    is_asked = is_entry or not serving.windows[at].has_shelves()
-    if is_asked and meets(network, proof_only(catalog), reaches, at, supply, serving) { continue }
-    if not is_asked { doubts_end = at + 1 }
-    has_stranded = strands(network, proof_only(catalog), reaches, at, supply)
-    if is_asked and at > fault.at { fault = Fault { at, is_stranded: has_stranded } }
+    var is_served: Bool? = none
+    if is_entry or not serving.windows[at].has_shelves() {
+      is_served = meets(network, proof_only(catalog), reaches, at, supply, serving, cap)
+    }
+
+    if is_served == true { continue }
+    has_stranded = strands(network, proof_only(catalog), reaches, at, supply, cap) else return end
+    if is_served is none {
+      doubts_end = at + 1
+    } else if at > fault.at {
+      fault = Fault { at, is_stranded: has_stranded }
+    }
+
     if last_child[at] is not none and not has_stranded {
-      leaving[at] = leaving_from(network, catalog, reaches, at, supply)
+      leaving[at] = leaving_from(network, catalog, reaches, at, supply, cap)
     }
   }
 
   doubts_end
 }
 
-// The node has a fitted booster, and no span that can arrive is one that it works at.
+// The node has a fitted booster, and no span that can arrive is one that it works at. Returns
+// none if the cap leaves that in doubt.
 fn strands(
   network: Network,
   catalog: ProofOnly<List<Booster>>,
   reaches: [Reach],
   at: Size,
   supply: Supply,
-) -> Bool {
+  cap: Cap,
+) -> Bool? {
+  proved require is_safe(network, catalog, cap)
   proved require is_listable(catalog) and is_reach(network, catalog, reaches) and at < reaches.size
-  proved require is_arriving(network, catalog, at, supply)
+  proved require is_arriving(network, catalog, at, supply, cap.widest)
   claim never panics
-  claim result == is_stranded(network, catalog, at)
+  claim result == is_stranded(network, catalog, at) or (result is none and not cap.is_exact)
+  claim if result == false { can_work(network, at, supply) }
 
   node = network.nodes[at]
   if node.fitted is none { return false }
@@ -252,11 +295,14 @@ fn strands(
     arrival_is_clear(network, catalog, at, span)
   }
 
-  not supply.has_any_in(node.workable(reaches[at].arriving) else return true)
+  proof cap_is_exact(network, catalog, reaches, at, cap)
+  input = node.workable(reaches[at].arriving) else return true
+  if supply.has_any_in(input) { return false }
+  if cap.spares(input) { true } else { none }
 }
 
 // The supply meets the node's windows. Its branch can be served if so, and if those are whole, only
-// then.
+// then. Returns none if the cap leaves that in doubt.
 fn meets(
   network: Network,
   catalog: ProofOnly<List<Booster>>,
@@ -264,16 +310,19 @@ fn meets(
   at: Size,
   supply: Supply,
   serving: Serving,
-) -> Bool {
+  cap: Cap,
+) -> Bool? {
+  proved require is_safe(network, catalog, cap)
   proved require is_listable(catalog) and is_reach(network, catalog, reaches) and at < reaches.size
-  proved require is_arriving(network, catalog, at, supply)
+  proved require is_arriving(network, catalog, at, supply, cap.widest)
   proved require are_serving(network, catalog, reaches, serving)
   claim never panics
-  claim if result {
-    is_servable(network, catalog, at)
-  } else {
+  claim if result == true { is_servable(network, catalog, at) }
+  claim if result == false {
     at < serving.hopeless or not is_servable(network, catalog, at)
   }
+
+  claim if result is none { not cap.is_exact }
 
   prove is_reach_at(network, catalog, reaches, at)
   windows = serving.windows[at].through(reaches[at].arriving, no_change)
@@ -296,7 +345,21 @@ fn meets(
     arrival_serves(network, catalog, at, Span { low: level, spread: supply.spread(level) else 0 })
   }
 
-  windows.ranges.any(window => supply.has_any_in(window))
+  proof cap_is_exact(network, catalog, reaches, at, cap)
+  if windows.ranges.any(window => supply.has_any_in(window)) { return true }
+  if windows.ranges.all(window => cap.spares(window)) { false } else { none }
+}
+
+proof fn cap_is_exact(network: Network, catalog: [Booster], reaches: [Reach], at: Int, cap: Cap) {
+  require is_listable(catalog), is_safe(network, catalog, cap)
+  require is_reach(network, catalog, reaches), 0 <= at < reaches.size
+  claim every span: Span {
+    if cap.is_exact and can_arrive(network, catalog, at, span) { span.spread <= cap.widest }
+  } by {
+    arrival_is_possible(network, catalog, at, span)
+    arrival_is_in_reach(network, catalog, reaches, at, span)
+    prove is_reach_at(network, catalog, reaches, at)
+  }
 }
 
 // Takes the spans that leave a node's parent along the link.
@@ -307,12 +370,14 @@ fn arriving_at(
   at: Size,
   sent: Supply,
   is_side: Bool,
+  cap: ProofOnly<Cap>,
 ) -> Supply {
   proved require is_reach(network, catalog, reaches) and 0 < at < reaches.size
-  proved require is_leaving(network, catalog, network.nodes[at].parent, sent)
+  proved require is_leaving(network, catalog, network.nodes[at].parent, sent, cap.widest)
   proved require is_inside(sent.plain, reaches[network.nodes[at].parent].leaving)
   claim never panics
-  claim is_arriving(network, catalog, at, result) and is_inside(result.plain, reaches[at].arriving)
+  claim is_arriving(network, catalog, at, result, cap.widest)
+    and is_inside(result.plain, reaches[at].arriving)
 
   node = network.nodes[at]
   sent.after_link(Range.between(node.loss, node.highest_loss), is_side)
@@ -325,11 +390,14 @@ fn leaving_from(
   reaches: [Reach],
   at: Size,
   take supply: Supply,
+  cap: Cap,
 ) -> Supply {
+  proved require is_safe(network, catalog, cap)
+  proved require can_work(network, at, supply)
   proved require is_reach(network, catalog, reaches) and at < reaches.size
-  proved require is_arriving(network, catalog, at, supply)
+  proved require is_arriving(network, catalog, at, supply, cap.widest)
   claim never panics
-  claim is_leaving(network, catalog, at, result) and result.plain == (old supply).plain
+  claim is_leaving(network, catalog, at, result, cap.widest) and result.plain == (old supply).plain
 
   prove is_reach_at(network, catalog, reaches, at)
   prove every span: Span {
@@ -339,6 +407,8 @@ fn leaving_from(
   } by {
     arrival_is_in_reach(network, catalog, reaches, at, span)
   }
+
+  proof cap_is_exact(network, catalog, reaches, at, cap)
 
   // A booster's output can leave, and none that can leave is narrower.
   prove every booster in catalog {
@@ -354,7 +424,8 @@ fn leaving_from(
       output = after_booster(booster, span)
       if network.nodes[at].is_site
           and can_arrive(network, catalog, at, span)
-          and lies_in(span, booster.input) {
+          and lies_in(span, booster.input)
+          and output.spread <= cap.widest {
         lies_in(output, reaches[at].leaving)
           and supply.output_spread(booster, output.low) is some(spread)
           and spread <= output.spread
@@ -362,7 +433,7 @@ fn leaving_from(
     }
   }
 
-  if network.nodes[at].is_site { supply.boost(catalog, reaches[at]) }
+  if network.nodes[at].is_site { supply.boost(catalog, reaches[at], cap.widest) }
   if network.nodes[at].fitted is some(fitted) { supply.pass_through(fitted.value, reaches[at]) }
   supply
 }

@@ -189,6 +189,56 @@ pub fn Spans.union(take self, take other: Spans) -> Spans {
   Spans { runs }
 }
 
+// Leaves out the spans that are wider than `widest`, and most of those that one of the others has
+// already, or has a narrower one for.
+pub fn Spans.new_to(self, others: [Frozen<Spans>], widest: Int) -> Spans {
+  claim never panics
+  claim every level: Int {
+    is_sifted(result.spread(level), @spread(level), others, level, widest)
+  }
+
+  var runs = List<Run>()
+  for at, run in @runs {
+    invariant is_ordered(runs) and (at == @runs.size or ends_before(runs, @runs[at].low))
+    invariant every level: Int {
+      is_sifted(spread_in(runs, level), spread_in(@runs[..at], level), others, level, widest)
+    }
+
+    if run.spread <= widest and not others.any(other => other.covers(run)) { runs.push(run) }
+  }
+
+  Spans { runs }
+}
+
+// What `new_to` may keep of the spread that it was given for one level.
+pub spec fn is_sifted(
+  kept: Int?,
+  given: Int?,
+  others: [Frozen<Spans>],
+  level: Int,
+  widest: Int,
+) -> Bool {
+  spread = given else return kept is none
+  if spread > widest { return kept is none }
+  kept == spread
+    or (kept is none and any other in others { is_at_most(other.spread(level), spread) })
+}
+
+pub spec fn is_at_most(spread: Int?, limit: Int) -> Bool {
+  spread is some(width) and width <= limit
+}
+
+// One of its runs has all of these levels, and is no wider.
+fn Spans.covers(self, run: Run) -> Bool {
+  claim never panics
+  claim if result {
+    every level in run.low..=run.high { is_at_most(@spread(level), run.spread) }
+  }
+
+  own = @runs.get(@count_below(run.high)) else return false
+  own.low <= run.low and own.spread <= run.spread
+}
+
 // How many of the runs are wholly below this level.
 fn Spans.count_below(self, level: Int) -> Size {
   claim result <= @runs.size

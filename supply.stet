@@ -5,19 +5,33 @@
 // just as it does them. A site adds a small part, and as in a tally, only parts of about the same
 // size are merged. Branches share the parts that they have in common, and only one of them goes on
 // merging those, or each arm of a hub could make its own copy of the same large merge.
+//
+// A model with no lowest input works on nearly all of them. But what it made of a span at the last
+// site is still there, so it's only tried on those that are new, or have come into its working
+// range.
 
 import ./frontier { is_cheaper, least_of, total_of }
 import ./network { Booster, Range }
 import ./reach { Reach, Spread, covers, covers_booster, is_bounded, max_level }
-import ./rules { Span, tolerance_of }
-import ./spans { Spans, fitting }
+import ./rules { Span, lies_in, tolerance_of }
+import ./spans { Spans, fitting, is_at_most }
 
 // `plain` is the levels with no boosters, not even fitted ones, and the parts hold what the
 // boosters above can add to its lowest level and its spread. The first `borrowed` of them are
 // another branch's to merge.
-pub type Supply { pub readonly plain: Range, parts: List<Frozen<Spans>>, borrowed: Size = 0 }
+pub type Supply {
+  pub readonly plain: Range,
+  parts: List<Frozen<Spans>>,
+  borrowed: Size = 0,
+  last_site: Frozen<Site>? = none,
+}
   claim is_bounded(@plain)
   claim every part in @parts { has_offsets(part) }
+  claim if @last_site is some(site) { site.plain.high - site.plain.low <= @plain.high - @plain.low }
+
+// What `plain` was at a site above, and the part that it added.
+type Site { plain: Range, fresh: Spans }
+  claim is_bounded(@plain) and has_offsets(@fresh)
 
 const any_gain = Range.between(-2 * max_level, 2 * max_level)
 
@@ -71,9 +85,55 @@ pub spec fn Supply.is_within(self, bounds: Range) -> Bool {
   }
 }
 
+// Of what the models could add to the spans that reached the last site, it has all that's no wider
+// than `widest`.
+pub spec fn Supply.is_boosted(self, catalog: [Booster], widest: Int) -> Bool {
+  site = @last_site else return true
+  has_fresh(@parts, site.value)
+    and every booster in catalog { has_outputs(@parts, site.value, booster, widest) }
+}
+
+spec fn has_fresh(parts: [Frozen<Spans>], site: Site) -> Bool {
+  every gain: Int {
+    not is_cheaper(site.fresh.spread(gain), narrowest_in(parts, gain))
+  }
+}
+
+spec fn has_outputs(parts: [Frozen<Spans>], site: Site, booster: Booster, widest: Int) -> Bool {
+  every gain: Int { has_output(parts, site, booster, widest, gain) }
+}
+
+spec fn has_output(
+  parts: [Frozen<Spans>],
+  site: Site,
+  booster: Booster,
+  widest: Int,
+  gain: Int,
+) -> Bool {
+  :adds(amount) = booster.effect else return true
+  extra = narrowest_in(parts, gain) else return true
+  span = Span { low: site.plain.low + gain, spread: site.plain.high - site.plain.low + extra }
+  site.fresh.spread(gain) == extra
+    or not lies_in(span, booster.input)
+    or span.spread + tolerance_of(booster) > widest
+    or is_at_most(narrowest_in(parts, gain + amount), extra + tolerance_of(booster))
+}
+
+// It has passed no site since the source or a fitted booster, so it `is_boosted` for any catalog.
+pub spec fn Supply.is_new(self) -> Bool { @last_site is none }
+
+// Only the plain span has changed, which leaves `is_boosted` as it was.
+pub spec fn Supply.is_moved(self, before: Supply) -> Bool {
+  identical(@parts, before.parts) and identical(@last_site, before.last_site)
+}
+
+pub spec fn up_to(spread: Int?, widest: Int) -> Int? {
+  if is_at_most(spread, widest) { spread } else { none }
+}
+
 pub fn Supply.of(source: Range) -> Supply {
   proved require is_bounded(source)
-  claim result.plain == source
+  claim result.plain == source and result.is_new()
   claim every span: Span {
     result.spread(span.low) == if span.low == source.low { source.high - source.low } else { none }
   }
@@ -94,6 +154,7 @@ pub fn Supply.has_any_in(self, window: Range) -> Bool {
 pub fn Supply.after_link(self, loss: Range, is_side: Bool = false) -> Supply {
   proved require -max_level <= @plain.low - loss.high and @plain.high - loss.low <= max_level
   claim never panics
+  claim result.is_moved(self)
   claim result.plain.low == @plain.low - loss.high and result.plain.high == @plain.high - loss.low
   claim every span: Span {
     result.spread(span.low) == total_of(@spread(span.low + loss.high), loss.high - loss.low)
@@ -103,28 +164,65 @@ pub fn Supply.after_link(self, loss: Range, is_side: Bool = false) -> Supply {
     plain: Range { low: @plain.low - loss.high, high: @plain.high - loss.low },
     parts: @parts,
     borrowed: if is_side { @parts.size } else { @borrowed },
+    last_site: @last_site,
   }
 }
 
-// Adds all that the boosters could make of these spans, at a site that has this reach.
-pub fn Supply.boost(edit self, catalog: [Booster], reach: Reach) {
+// Adds all that the boosters could make of these spans, at a site that has this reach, apart from
+// what's wider than `widest`.
+pub fn Supply.boost(edit self, catalog: [Booster], reach: Reach, widest: Spread) {
   proved require covers(reach, true, catalog) and @is_within(reach.arriving)
+  proved require @is_boosted(catalog, widest)
   claim never panics
-  claim @plain == old @plain
+  claim @plain == old @plain and @is_boosted(catalog, widest)
   claim every level: Int {
-    @spread(level) == least_of((old self).spread(level), (old self).boosted_spread(catalog, level))
+    @spread(level) == least_of(
+      (old self).spread(level),
+      up_to((old self).boosted_spread(catalog, level), widest),
+    )
   }
 
   var outputs = Spans.empty()
   for count, booster in catalog {
+    invariant are_bounded(outputs)
     invariant every level: Int {
-      outputs.spread(level) == @boosted_spread(catalog[..count], level)
+      is_enough(
+        outputs.spread(level),
+        @spread(level),
+        @boosted_spread(catalog[..count], level),
+        widest,
+      )
     }
 
-    outputs = outputs.union(@outputs_of(booster, reach))
+    outputs = outputs.union(@new_outputs_of(booster, reach, widest))
   }
 
-  @add(outputs)
+  fresh = @offsets_of(outputs).new_to(@parts, widest - @plain_spread())
+  prove every level: Int {
+    least_of(@spread(level), total_of(fresh.spread(level - @plain.low), @plain.high - @plain.low))
+      == least_of(@spread(level), up_to(@boosted_spread(catalog, level), widest))
+  }
+
+  @add(fresh)
+  site = Site { plain: @plain, fresh }
+  prove every booster in catalog {
+    every gain: Int { has_output(@parts, site, booster, widest, gain) }
+  } by {
+    prove (old self).spread(@plain.low + gain)
+      == total_of(narrowest_in(old @parts, gain), @plain.high - @plain.low)
+    if booster.effect is :adds(amount) {
+      spec level = @plain.low + gain + amount
+      prove not is_cheaper(up_to((old self).output_spread(booster, level), widest), @spread(level))
+    }
+  }
+
+  @last_site = Frozen.of(site)
+}
+
+// What was found for one level is no narrower than it should be. Along with what the supply had
+// there, it's no wider either, unless that's too wide to matter.
+spec fn is_enough(found: Int?, had: Int?, output: Int?, widest: Int) -> Bool {
+  not is_cheaper(found, output) and not is_cheaper(up_to(output, widest), least_of(found, had))
 }
 
 // Leaves just what a fitted booster makes of these spans, at a node that has this reach.
@@ -132,10 +230,11 @@ pub fn Supply.pass_through(edit self, fitted: Booster, reach: Reach) {
   proved require covers(reach, false, []) and covers_booster(reach, fitted)
   proved require @is_within(reach.arriving)
   claim never panics
-  claim @plain == old @plain
+  claim @plain == old @plain and @is_new()
   claim every level: Int { @spread(level) == (old self).output_spread(fitted, level) }
 
-  outputs = @outputs_of(fitted, reach)
+  outputs = @offsets_of(@outputs_of(fitted, reach))
+  @last_site = none
   @parts.clear()
   @borrowed = 0
   @add(outputs)
@@ -163,6 +262,55 @@ fn Supply.outputs_of(self, booster: Booster, reach: Reach) -> Spans {
   }
 }
 
+// The same, but it may leave out what the supply has from the last site, or is wider than `widest`.
+fn Supply.new_outputs_of(self, booster: Booster, reach: Reach, widest: Spread) -> Spans {
+  proved require covers(reach, false, []) and covers_booster(reach, booster)
+  proved require @is_within(reach.arriving)
+  proved require if @last_site is some(site) {
+    has_fresh(@parts, site.value) and has_outputs(@parts, site.value, booster, widest)
+  }
+
+  claim never panics
+  claim every level: Int {
+    is_enough(result.spread(level), @spread(level), @output_spread(booster, level), widest)
+  }
+
+  claim are_bounded(result)
+
+  site = @last_site else return @outputs_of(booster, reach)
+  :adds(gain) = booster.effect else return @outputs_of(booster, reach)
+  input = reach.arriving.overlap(booster.input) else return Spans.empty()
+
+  // A span that's narrow enough, and didn't suit the model at the last site, ends below the first
+  // of these levels or starts above the second.
+  low_edge = i128(booster.input.low) + (@plain.low - site.plain.low) + widest
+  high_edge = i128(booster.input.high) + (@plain.high - site.plain.high) - widest
+  if low_edge >= min(high_edge, i128(input.high)) or high_edge <= input.low {
+    return @outputs_of(booster, reach)
+  }
+
+  tolerance = booster.output_spread(0)
+  output = Range { low: input.low + gain, high: input.high + gain + tolerance }
+  var spans = site.fresh.through(output, -gain - @plain.low, tolerance + @plain_spread())
+  if low_edge > input.low {
+    spans = spans.union(
+      @through(Range { ..output, high: Int(low_edge) + gain + tolerance }, -gain, tolerance)
+    )
+  }
+
+  if high_edge < input.high {
+    spans = spans.union(@through(Range { ..output, low: Int(high_edge) + gain }, -gain, tolerance))
+  }
+
+  prove every level: Int {
+    is_enough(spans.spread(level), @spread(level), @output_spread(booster, level), widest)
+  } by {
+    prove has_output(@parts, site.value, booster, widest, level - gain - @plain.low)
+  }
+
+  spans
+}
+
 // The spans that lie in `window`, once each is lowered by `change` and its spread grows by
 // `growth`.
 fn Supply.through(self, window: Range, change: Int, growth: Spread) -> Spans {
@@ -186,17 +334,27 @@ fn Supply.through(self, window: Range, change: Int, growth: Spread) -> Spans {
   spans
 }
 
-fn Supply.add(edit self, spans: Spans) {
+// Measures the spans from the plain one.
+fn Supply.offsets_of(self, spans: Spans) -> Spans {
   proved require are_bounded(spans)
   claim never panics
-  claim @plain == old @plain
-  claim every level: Int {
-    @spread(level) == least_of((old self).spread(level), spans.spread(level))
+  claim has_offsets(result)
+  claim every gain: Int {
+    result.spread(gain) == total_of(spans.spread(gain + @plain.low), @plain.low - @plain.high)
   }
 
-  var part = spans.through(any_gain, @plain.low, -@plain_spread())
-  spec added = part
-  added_size = part.size()
+  spans.through(any_gain, @plain.low, -@plain_spread())
+}
+
+fn Supply.add(edit self, added: Spans) {
+  proved require has_offsets(added)
+  claim never panics
+  claim @plain == old @plain and identical(@last_site, old @last_site)
+  claim every gain: Int {
+    narrowest_in(@parts, gain) == least_of(narrowest_in(old @parts, gain), added.spread(gain))
+  }
+
+  var part = added
   while @parts.last() is some(last) and last.size() <= 2 * part.size() {
     decreases @parts.size
     invariant every gain: Int {
@@ -205,7 +363,7 @@ fn Supply.add(edit self, spans: Spans) {
     }
 
     // A borrowed part is only merged if that's no more work than this site has already done.
-    if @parts.size <= @borrowed and last.size() > 2 * added_size { break }
+    if @parts.size <= @borrowed and last.size() > 2 * added.size() { break }
     popped = @parts.pop() else panic("there's a last part")
     @borrowed = min(@borrowed, @parts.size)
     part = popped.into_owned().union(part)

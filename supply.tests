@@ -15,9 +15,9 @@ test "a booster adds nothing if its working range is in a gap" {
   reaches = reaches_of(network, catalog)
 
   var head = Supply.of(Range.between(70, 70))
-  head.boost(catalog, reaches[0])
+  head.boost(catalog, reaches[0], 0)
   var loft = head.after_link(Range.between(15, 15))
-  loft.boost(catalog, reaches[1])
+  loft.boost(catalog, reaches[1], 0)
   expect range_of(0, 200).filter(level => head.holds(level)) == [70, 90]
   expect range_of(0, 200).filter(level => loft.holds(level)) == [55, 75, 95]
 }
@@ -47,7 +47,7 @@ test "a line over a hill has the levels that following each one gives" (seed: u3
   for at, reach in reaches_of(network, catalog) {
     loss = network.nodes[at].loss
     supply = supply.after_link(Range.between(loss, loss))
-    supply.boost(catalog, reach)
+    supply.boost(catalog, reach, 0)
 
     arriving = expected.map(level => level - loss)
     expected = Set.of(arriving)
@@ -81,6 +81,11 @@ test "so does one where everything varies, for the spans that following each one
     })
   }
 
+  // The first model may have no lowest input. A cap has to spare the last one's working range.
+  is_open = each(false, true)
+  if is_open { catalog[0].input = Range.at_most(catalog[0].input.high + 16) }
+  widest = if is_open { Spread(catalog[2].input.width()) } else { 100 }
+
   source = random_range(edit rng, 9)
   var network = Network.varying("0", level: source, is_site: true)
   for at in 1..12 {
@@ -92,7 +97,7 @@ test "so does one where everything varies, for the spans that following each one
   for at, reach in reaches_of(network, catalog) {
     node = network.nodes[at]
     supply = supply.after_link(Range.between(node.loss, node.highest_loss))
-    supply.boost(catalog, reach)
+    supply.boost(catalog, reach, widest)
 
     arriving = expected.map(((low, high)) => (low - node.highest_loss, high - node.loss))
     expected = Set.of(arriving)
@@ -108,7 +113,7 @@ test "so does one where everything varies, for the spans that following each one
     }
 
     for level in reach.leaving.low - 1..=reach.leaving.high {
-      window = Range.between(level, level + rng.below(20))
+      window = Range.between(level, level + min(rng.below(20), widest))
       expect supply.has_any_in(window)
         == expected.any(((low, high)) => window.has(low) and window.has(high))
     }
