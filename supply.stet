@@ -197,7 +197,10 @@ pub fn Supply.boost(edit self, catalog: [Booster], reach: Reach, widest: Spread)
     outputs = outputs.union(@new_outputs_of(booster, reach, widest))
   }
 
-  fresh = @offsets_of(outputs).new_to(@parts, widest - @plain_spread())
+  // Knowing what's new only helps a model that works at more levels than one span can cover.
+  helps = catalog.any(booster => (reach.arriving.overlap(booster.input)?.width() else 0) > widest)
+  known = if helps { @parts[..] } else { @parts[..0] }
+  fresh = @offsets_of(outputs).new_to(known, widest - @plain_spread())
   prove every level: Int {
     least_of(@spread(level), total_of(fresh.spread(level - @plain.low), @plain.high - @plain.low))
       == least_of(@spread(level), up_to(@boosted_spread(catalog, level), widest))
