@@ -4,7 +4,7 @@
 // They seldom matter, so a search starts with a cap, and only lifts it if that leaves it in doubt.
 
 import ./network { Booster, Network, Range, varies }
-import ./reach { Spread, max_level }
+import ./reach { Reach, Spread, is_bounded, is_reach, is_reach_at, max_level }
 import ./rules { is_steady }
 
 // Spans wider than `widest` may be left out. If it `is_exact`, none of those can arrive anyway.
@@ -13,35 +13,58 @@ pub data Cap { widest: Spread, is_exact: Bool }
 pub const no_cap = Cap { widest: 2 * max_level, is_exact: true }
 
 // A span that's left out can't be narrowed again by a model that sets the level.
-pub spec fn is_safe(network: Network, catalog: [Booster], cap: Cap) -> Bool {
+pub spec fn is_safe(network: Network, catalog: [Booster], reaches: [Reach], cap: Cap) -> Bool {
   if cap.is_exact {
     return cap.widest == 2 * max_level or is_steady(network, catalog)
   }
 
   every booster in catalog {
-    booster.effect is :adds(_) or booster.input.high - booster.input.low <= cap.widest
+    booster.effect is :adds(_)
+      or every reach in reaches { shared_width(booster.input, reach.arriving) <= cap.widest }
   }
 }
+
+spec fn shared_width(a: Range, b: Range) -> Int { min(a.high, b.high) - max(a.low, b.low) }
 
 // No span that could arrive and lie in this range is left out.
 pub fn Cap.spares(self, levels: Range) -> Bool { @is_exact or levels.width() <= @widest }
 
 // It spares every need and working range that has two ends.
-pub fn cap_for(network: Network, catalog: [Booster]) -> Cap {
+pub fn cap_for(network: Network, catalog: [Booster], reaches: [Reach]) -> Cap {
+  proved require is_reach(network, catalog, reaches)
   claim never panics
-  claim is_safe(network, catalog, result)
+  claim is_safe(network, catalog, reaches, result)
 
   if not varies(network, catalog) { return Cap { widest: 0, is_exact: true } }
+  prove every at, reach in reaches {
+    is_reach_at(network, catalog, reaches, at) and is_bounded(reach.arriving)
+  }
+
+  var bounds = reaches[0].arriving
+  for count, reach in reaches {
+    invariant is_bounded(bounds)
+    invariant every done in reaches[..count] {
+      bounds.low <= done.arriving.low and done.arriving.high <= bounds.high
+    }
+
+    bounds = reach.arriving.joined(bounds)
+  }
+
   var widest: Spread = 0
   for count, booster in catalog {
-    invariant is_safe(network, catalog[..count], Cap { widest, is_exact: false })
+    invariant is_safe(network, catalog[..count], reaches, Cap { widest, is_exact: false })
 
-    if booster.effect is :sets(_) and width_of(booster.input) is none { return no_cap }
-    widest = max(widest, width_of(booster.input) else continue)
+    input = if booster.effect is :sets(_) {
+      booster.input.overlap(bounds) else continue
+    } else {
+      booster.input
+    }
+
+    widest = max(widest, width_of(input) else continue)
   }
 
   for node in network.nodes {
-    invariant is_safe(network, catalog, Cap { widest, is_exact: false })
+    invariant is_safe(network, catalog, reaches, Cap { widest, is_exact: false })
 
     needs = node.needs else continue
     widest = max(widest, width_of(needs) else continue)

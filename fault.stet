@@ -153,13 +153,13 @@ fn last_fault(network: Network, catalog: [Booster], reaches: [Reach]) -> Fault {
 
   var fault = Fault { at: hopeless, is_stranded: has_stranded }
   var end = reaches.size, block = (end - hopeless).ceil_div(blocks_per_pass)
-  var cap = cap_for(network, catalog)
+  var cap = cap_for(network, catalog, reaches)
   loop {
     decreases 2 * block + if cap.is_exact { 0 } else { 1 }
     invariant is_bracketed(network, catalog, fault, end)
       and hopeless <= fault.at
       and end <= reaches.size
-    invariant block > 0 and is_safe(network, catalog, cap)
+    invariant block > 0 and is_safe(network, catalog, reaches, cap)
 
     end = pass_down(network, catalog, reaches, serving, cut_off, edit fault, end, block, cap)
     if end <= fault.at + 1 { return fault }
@@ -193,7 +193,7 @@ fn pass_down(
   proved require is_reach(network, catalog, reaches) and are_cut_off(network, catalog, cut_off)
   proved require are_serving(network, catalog, reaches, serving) and serving.hopeless <= fault.at
   proved require is_bracketed(network, catalog, fault, end) and end <= reaches.size and block > 0
-  proved require is_safe(network, catalog, cap)
+  proved require is_safe(network, catalog, reaches, cap)
   claim never panics
   claim is_bracketed(network, catalog, fault, result) and old fault.at <= fault.at
   claim result <= end and (block > 1 or not cap.is_exact or result <= fault.at + 1)
@@ -276,7 +276,7 @@ fn strands(
   supply: Supply,
   cap: Cap,
 ) -> Bool? {
-  proved require is_safe(network, catalog, cap)
+  proved require is_safe(network, catalog, reaches, cap)
   proved require is_listable(catalog) and is_reach(network, catalog, reaches) and at < reaches.size
   proved require is_arriving(network, catalog, at, supply, cap.widest)
   claim never panics
@@ -312,7 +312,7 @@ fn meets(
   serving: Serving,
   cap: Cap,
 ) -> Bool? {
-  proved require is_safe(network, catalog, cap)
+  proved require is_safe(network, catalog, reaches, cap)
   proved require is_listable(catalog) and is_reach(network, catalog, reaches) and at < reaches.size
   proved require is_arriving(network, catalog, at, supply, cap.widest)
   proved require are_serving(network, catalog, reaches, serving)
@@ -351,7 +351,7 @@ fn meets(
 }
 
 proof fn cap_is_exact(network: Network, catalog: [Booster], reaches: [Reach], at: Int, cap: Cap) {
-  require is_listable(catalog), is_safe(network, catalog, cap)
+  require is_listable(catalog), is_safe(network, catalog, reaches, cap)
   require is_reach(network, catalog, reaches), 0 <= at < reaches.size
   claim every span: Span {
     if cap.is_exact and can_arrive(network, catalog, at, span) { span.spread <= cap.widest }
@@ -392,7 +392,7 @@ fn leaving_from(
   take supply: Supply,
   cap: Cap,
 ) -> Supply {
-  proved require is_safe(network, catalog, cap)
+  proved require is_safe(network, catalog, reaches, cap)
   proved require can_work(network, at, supply)
   proved require is_reach(network, catalog, reaches) and at < reaches.size
   proved require is_arriving(network, catalog, at, supply, cap.widest)

@@ -381,3 +381,22 @@ test "a model whose working range has only one end doesn't slow a refusal" {
 
   expect branch_within(limits, network, catalog) == "end"
 }
+
+test "nor do an attenuator and a regulator like that together, on a line whose losses vary" {
+  var rng = random.new(1), network = Network("0", level: 50, is_site: true)
+  for at in 1..3_000 {
+    least = rng.below(10)
+    loss = Range.between(least, least + rng.below(3))
+    network.add_varying("{at}", "{at - 1}", loss, Range.between(10, 70), is_site: true)
+  }
+
+  network.add("end", from: "2999", loss: 0, needs: Range.between(41, 41))
+  catalog: List<Booster> = [
+    even_pumps[1],
+    Booster { ..even_pumps[2], input: Range.at_most(60) },
+    Booster { name: "regulator", cost: 1, input: Range.at_least(45), effect: :sets(39), up_to: 41 },
+  ]
+
+  limits = tasks.Limits { cpu: :total(200us * network.nodes.size) }
+  expect branch_within(limits, network, catalog) == "end"
+}
