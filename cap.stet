@@ -66,8 +66,10 @@ pub fn cap_for(network: Network, catalog: [Booster], reaches: [Reach]) -> Cap {
   for node in network.nodes {
     invariant is_safe(network, catalog, reaches, Cap { widest, is_exact: false })
 
-    needs = node.needs else continue
-    widest = max(widest, width_of(needs) else continue)
+    if node.needs is some(needs) and width_of(needs) is some(width) { widest = max(widest, width) }
+    if node.fitted is some(fitted) and width_of(fitted.input) is some(width) {
+      widest = max(widest, width)
+    }
   }
 
   Cap { widest, is_exact: false }
