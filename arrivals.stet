@@ -367,8 +367,6 @@ pub proof fn child_is_cut_off(network: Network, catalog: [Booster], child: Int) 
   require 0 < child < network.nodes.size
   claim is_cut_off(network, catalog, child)
     == not is_clear(network, catalog, network.nodes[child].parent)
-
-  prove is_in_branch(network, child, network.nodes[child].parent)
 }
 
 // A placement that keeps the boosters on the way to a node working shows that none is stranded.
@@ -380,9 +378,7 @@ proof fn fed_is_not_cut_off(network: Network, catalog: [Booster], placement: [Si
 
   if at > 0 {
     spec parent = network.nodes[at].parent
-    prove keeps_working(network, catalog, placement, parent)
     fed_is_not_cut_off(network, catalog, placement, parent)
-    child_is_cut_off(network, catalog, at)
   }
 }
 

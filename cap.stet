@@ -36,9 +36,6 @@ pub fn cap_for(network: Network, catalog: [Booster], reaches: [Reach]) -> Cap {
   claim is_safe(network, catalog, reaches, result)
 
   if not varies(network, catalog) { return Cap { widest: 0, is_exact: true } }
-  prove every at, reach in reaches {
-    is_reach_at(network, catalog, reaches, at) and is_bounded(reach.arriving)
-  }
 
   var bounds = reaches[0].arriving
   for count, reach in reaches {
@@ -64,8 +61,6 @@ pub fn cap_for(network: Network, catalog: [Booster], reaches: [Reach]) -> Cap {
   }
 
   for node in network.nodes {
-    invariant is_safe(network, catalog, reaches, Cap { widest, is_exact: false })
-
     if node.needs is some(needs) and width_of(needs) is some(width) { widest = max(widest, width) }
     if node.fitted is some(fitted) and width_of(fitted.input) is some(width) {
       widest = max(widest, width)

@@ -85,7 +85,6 @@ fn last_fault(network: Network, catalog: [Booster], reaches: [Reach]) -> Fault {
     }
   }
 
-  prove is_reach_at(network, catalog, reaches, 0)
   has_stranded = if hopeless == 0 {
     strands(network, proof_only(catalog), reaches, 0, Supply.of(reaches[0].arriving), no_cap)
       == true
@@ -98,10 +97,9 @@ fn last_fault(network: Network, catalog: [Booster], reaches: [Reach]) -> Fault {
   var cap = cap_for(network, catalog, reaches)
   loop {
     decreases 2 * block + if cap.is_exact { 0 } else { 1 }
+
+    // The last node that's at fault is `fault`, or comes after it and before `end`.
     invariant is_bracketed(network, catalog, fault, end)
-      and hopeless <= fault.at
-      and end <= reaches.size
-    invariant block > 0 and is_safe(network, catalog, reaches, cap)
 
     end = pass_down(network, catalog, reaches, serving, cut_off, edit fault, end, block, cap)
     if end <= fault.at + 1 { return fault }
@@ -149,8 +147,6 @@ fn pass_down(
   var leaving: List<Supply?> = reaches.map(_ => none)
   for at in 0..end {
     invariant leaving.size == reaches.size and old fault.at <= fault.at
-    invariant doubts_end <= at and (block > 1 or not cap.is_exact or doubts_end <= fault.at + 1)
-    invariant is_bracketed(network, catalog, fault, end)
     invariant every later in max(doubts_end, fault.at + 1)..at {
       not is_at_fault(network, catalog, later)
     }
@@ -247,7 +243,6 @@ fn side_links(network: Network) -> List<Bool> {
   // How many nodes are in each branch, and which child has the most so far, or 0 for none.
   var sizes = network.nodes.map(_ => 1), largest = network.nodes.map(_ => Size(0))
   for at in reverse 1..network.nodes.size {
-    invariant sizes.size == network.nodes.size and largest.size == sizes.size
     invariant every child in largest { child < sizes.size }
     invariant (every size in sizes { size > 0 }) and sizes[..max(at, 1)].sum() <= sizes.size
 

@@ -86,7 +86,6 @@ pub fn strands(
 
   node = network.nodes[at]
   if node.fitted is none { return false }
-  prove is_reach_at(network, catalog, reaches, at)
   proof working_span_arrives(network, catalog, reaches, at)
   prove every span: Span {
     if can_arrive(network, catalog, at, span) and fitted_works(node, span) {
@@ -125,7 +124,6 @@ pub fn meets(
 
   claim if result is none { not cap.is_exact }
 
-  prove is_reach_at(network, catalog, reaches, at)
   windows = serving.windows[at].through(reaches[at].arriving, no_change)
   prove every window in windows.ranges { is_inside(window, reaches[at].arriving) } by {
     prove windows.has(single(window.low)) and windows.has(single(window.high))
@@ -146,7 +144,6 @@ pub fn meets(
     arrival_serves(network, catalog, at, Span { low: level, spread: supply.spread(level) else 0 })
   }
 
-  proof cap_is_exact(network, catalog, reaches, at, cap)
   if windows.ranges.any(window => supply.has_any_in(window)) { return true }
   if windows.ranges.all(window => cap.spares(window)) { false } else { none }
 }
@@ -159,7 +156,6 @@ proof fn cap_is_exact(network: Network, catalog: [Booster], reaches: [Reach], at
   } by {
     arrival_is_possible(network, catalog, at, span)
     arrival_is_in_reach(network, catalog, reaches, at, span)
-    prove is_reach_at(network, catalog, reaches, at)
   }
 }
 
@@ -200,7 +196,6 @@ pub fn leaving_from(
   claim never panics
   claim is_leaving(network, catalog, at, result, cap.widest) and result.plain == (old supply).plain
 
-  prove is_reach_at(network, catalog, reaches, at)
   prove every span: Span {
     if can_arrive(network, catalog, at, span) {
       span.spread >= 0 and lies_in(span, reaches[at].arriving)

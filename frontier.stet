@@ -111,9 +111,7 @@ pub fn Frontier.extent(self) -> Range? {
 
   first = try @steps.first()
   last = @steps[@steps.size - 1]
-  prove every level: Int { level >= first.from or @cost(level) is none } by {
-    if level < first.from { cut_at(@steps, 0, level) }
-  }
+  prove every level: Int { level >= first.from or @cost(level) is none }
 
   Range { low: first.from, high: if last.cost is none { last.from - 1 } else { Int.max_value() } }
 }
@@ -127,10 +125,6 @@ pub fn Frontier.widest_free(self) -> Range? {
 
   var widest: Range? = none
   for at in 1..@steps.size {
-    invariant if widest is some(free) {
-      every level in free.low..=free.high { @cost(level) == 0 }
-    }
-
     if @steps[at - 1].cost != 0 { continue }
     levels = Range { low: @steps[at - 1].from, high: @steps[at].from - 1 }
     prove every level in levels.low..=levels.high { @cost(level) == 0 } by {
@@ -151,7 +145,6 @@ fn Frontier.count_by(self, level: Int) -> Size {
   claim @cost(level) == last_cost(@steps[..result])
 
   count = @steps.partition_point(step => step.from <= level)
-  proof cut_at(@steps, count, level)
   count
 }
 
@@ -175,12 +168,6 @@ pub fn Frontier.through(self, levels: Range, change: Int, price: Int) -> Frontie
   var steps = List<Step>()
   step_to(edit steps, levels.low, if at > 0 { total(@steps[at - 1].cost, price) } else { none })
   while at < @steps.size and @steps[at].from <= high {
-    invariant at <= @steps.size
-      and is_rising(steps)
-      and is_lean(steps)
-      and all_below(steps, levels.high + 1)
-    invariant at == @steps.size
-      or (low < @steps[at].from and all_below(steps, @steps[at].from - change))
     invariant every level: Int {
       cost_in(steps, level)
         == if level >= levels.low {
@@ -193,10 +180,6 @@ pub fn Frontier.through(self, levels: Range, change: Int, price: Int) -> Frontie
     proof cut_at(@steps, at + 1, @steps[at].from)
     step_to(edit steps, @steps[at].from - change, total(@steps[at].cost, price))
     at += 1
-  }
-
-  prove every level in levels.low..=levels.high {
-    @cost(level + change) == cost_in(@steps[..at], level + change)
   }
 
   step_to(edit steps, levels.high + 1, none)

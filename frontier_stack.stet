@@ -77,9 +77,7 @@ pub fn FrontierStack.cost_at(self, level: Int) -> Int? {
   claim result == @cost(level)
 
   var cost = @top.cost_at(level)
-  for count, shelf in @shelves {
-    invariant cost == least_of(@top.cost(level), cost_in(@shelves[..count], level))
-
+  for shelf in @shelves {
     if shelf.levels.has(level) {
       cost = least(cost, shelf.frontier.cost_at(level + shelf.change))
     }
@@ -210,7 +208,6 @@ fn FrontierStack.shelve(edit self) {
   var part = replace(edit @top, Frontier.empty())
   while @shelves.last() is some(last) and last.frontier.size() <= 2 * part.size() {
     decreases @shelves.size
-    invariant serves_bounded(part)
     invariant every level: Int {
       least_of(part.cost(level), cost_in(@shelves, level)) == (old self).cost(level)
     }

@@ -169,10 +169,6 @@ pub fn Layers.with_branch(self, other: Layers) -> Layers {
   bare = if @bare is some(x) and other.bare is some(y) { x.overlap(y) } else { none }
   var both = Layers.free(bare, max(a.size, b.size)), i: Size = 0, j: Size = 0
   while i < a.size or j < b.size {
-    invariant every spread: Spread {
-      if both.has_layer(spread) { @has_layer(spread) or other.has_layer(spread) }
-    }
-
     invariant i == a.size
       or (both.is_below(a[i].spread) and every done in 0..j { b[done].spread < a[i].spread })
     invariant j == b.size

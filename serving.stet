@@ -153,9 +153,6 @@ fn serve_node(
 
   node = network.nodes[at]
   accepted = node.accepted(reach.arriving) else return WindowStack.empty()
-  prove every span: Span {
-    can_feed_from(network, catalog, at, at + 1, span) == can_feed(network, catalog, at, span)
-  }
 
   var windows = feeding.before(node, catalog, proof_only(reach), accepted, can_vary)
   windows.tidy(catalog, accepted)

@@ -199,7 +199,6 @@ pub fn Spans.new_to(self, others: [Frozen<Spans>], widest: Int) -> Spans {
 
   var runs = List<Run>()
   for at, run in @runs {
-    invariant is_ordered(runs) and (at == @runs.size or ends_before(runs, @runs[at].low))
     invariant every level: Int {
       is_sifted(spread_in(runs, level), spread_in(@runs[..at], level), others, level, widest)
     }

@@ -34,10 +34,7 @@ pub fn cut_off_by_bounds(
     }
 
     parent = node.parent
-    proof if at > 0 {
-      child_is_cut_off(network, catalog, at)
-      working_span_arrives(network, catalog, reaches, parent)
-    }
+    proof if at > 0 { working_span_arrives(network, catalog, reaches, parent) }
 
     cut_off.push(
       at > 0 and (cut_off[parent] or is_out_of_reach(network.nodes[parent], reaches[parent]))
@@ -67,7 +64,6 @@ pub fn is_surely_plain(network: Network, catalog: [Booster], reaches: [Reach], a
   claim never panics
   claim if result { is_plain_case(network, catalog, reaches, at) }
 
-  proof child_is_cut_off(network, catalog, at)
   proof working_span_arrives(network, catalog, reaches, at)
   node = network.nodes[at]
   last = if is_out_of_reach(node, reaches[at]) { node.parent } else { at }

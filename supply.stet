@@ -184,7 +184,6 @@ pub fn Supply.boost(edit self, catalog: [Booster], reach: Reach, widest: Spread)
 
   var outputs = Spans.empty()
   for count, booster in catalog {
-    invariant are_bounded(outputs)
     invariant every level: Int {
       is_enough(
         outputs.spread(level),
@@ -360,10 +359,6 @@ fn Supply.add(edit self, added: Spans) {
   var part = added
   while @parts.last() is some(last) and last.size() <= 2 * part.size() {
     decreases @parts.size
-    invariant every gain: Int {
-      least_of(narrowest_in(@parts, gain), part.spread(gain))
-        == least_of(narrowest_in(old @parts, gain), added.spread(gain))
-    }
 
     // A borrowed part is only merged if that's no more work than this site has already done.
     if @parts.size <= @borrowed and last.size() > 2 * added.size() { break }

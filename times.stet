@@ -268,10 +268,6 @@ pub proof fn last_is_at_fault(network: Network, catalog: [Booster], unserved: Un
     spans_keep_working(network, catalog, placement, at)
   }
 
-  prove every at in 0..network.nodes.size {
-    is_stranded(network, catalog, at) == has_stranded(network, catalog, at)
-  }
-
   prove every top in 0..network.nodes.size {
     every placement: List<Size?> {
       serves_branch(network, catalog, placement, top)

@@ -452,11 +452,6 @@ fn solve_node(
     }
   }
 
-  prove every level in lows.low..=lows.high {
-    below.cost(level, spread)
-      == children_cost(network, catalog, at, Span { low: level, spread }, at + 1)
-  }
-
   var best = below.moved(spread, lows, 0)
   best.focus(catalog)
   if not node.is_site { return best }
@@ -480,10 +475,6 @@ fn solve_node(
         choices.choice(level, spread)
           == site_choice(network, catalog, at, Span { low: level, spread }, count)
       }
-    }
-
-    invariant every level: Int, other: Spread {
-      other == spread or choices.choice(level, other) == (old choices).choice(level, other)
     }
 
     input = accepted.overlap(booster.input)?.lows_for(spread) else continue

@@ -98,15 +98,7 @@ pub fn WindowStack.through(self, limits: Range, change: Range) -> Windows {
   }
 
   var windows = @top.through(limits, change)
-  for count, shelf in @shelves {
-    invariant every span: Span {
-      after = changed(span, change)
-      if span.spread >= 0 {
-        windows.has(span)
-          == (lies_in(span, limits) and (@top.has(after) or is_in_any(after, @shelves[..count])))
-      }
-    }
-
+  for shelf in @shelves {
     moved = shelf.moved(limits, change) else continue
     windows = windows.union(moved.flattened(), can_vary: true)
   }

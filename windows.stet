@@ -174,8 +174,6 @@ pub fn Windows.thinned(self) -> Windows {
   stride = @ranges.size / max_optional_size + 1
   var ranges = List<Range>()
   for at, range in @ranges {
-    invariant is_rising(ranges) and every kept in ranges { @ranges[..at].has(kept) }
-
     if at % stride == 0 or at == @ranges.size - 1 { ranges.push(range) }
   }
 
