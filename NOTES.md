@@ -23,8 +23,9 @@ None.
 - A fitted booster has to work even if it feeds nothing, so a plan may buy a booster just for it.
 - If the named node's booster isn't stranded, and the source's level, any loss or any model's amount has more than one value, a refusal's message says "at all times", and gives both ends of `reach` even if they're equal. That goes for a model that can't be used, and for a loss or a fitted booster in another branch. Otherwise, if `reach` holds more than one level, the message warns that there may be gaps.
 - A program that gives single numbers gets the same answers, in about the same time and memory, as if there were no ranges.
-- Finding the node to name adds no time or memory to a plan. With eight models over 50 dB, in whole decibels, a line, a hub or a bushy tree of a million nodes is refused in seconds. If every loss and amount varies by up to 2, and there are endpoints all along, one of ten thousand nodes is planned or refused in seconds.
-- A long line that runs downhill and up, without endpoints along it, may be slow. So may very fine units.
+- Finding the node to name adds no time or memory to a plan. With eight models that work over 50 dB, in whole decibels, a line, a hub or a bushy tree of a million nodes is refused in seconds. If every loss and amount varies by up to 2, one of ten thousand nodes is planned or refused in seconds.
+- That goes for valleys and hills, and for needs with only one end. It also goes for a catalog whose attenuator has no lowest input, if there are endpoints all along whose needs have both ends. Twice the size takes about twice the time and memory, and no length of a main stands out from its neighbors.
+- Those promises leave out the cases that README.md lists as still slow: other working ranges that have only one end or lie far apart, fitted boosters that work at any level, very fine units and hundreds of models.
 - A fitted booster's price is ignored everywhere, and a taken site doesn't count toward the limit on costs.
 - A record may gain a field, and a pattern that lists every one of its fields then has to change.
 - A model that isn't for sale is left out of the catalog. A huge price doesn't stand for that, and can get `CostTooLarge`.

@@ -48,7 +48,7 @@ Levels, losses and costs are whole numbers, in any units that you like.
 | `fitted: booster` | A node, or the source, that already has a booster. See [below](#boosters-that-are-already-fitted). |
 | `Booster { name, cost, input, effect }` | A model, which can be used any number of times. It only works if it receives a level in `input`. |
 | `effect: :adds(gain)` | An amplifier or a pump, or with a negative gain, an attenuator. |
-| `effect: :sets(level)` | A repeater or a regulator. If it can't raise a level, start its `input` at or above its output. If it's adjustable, list each setting as a model. |
+| `effect: :sets(level)` | A repeater or a regulator. If it can't raise a level, start its `input` at or above its output, and end it at the most that it can take. If it's adjustable, list a few of its settings as models, since hundreds are [slow](#whats-still-slow). |
 
 A negative cost, or a range whose ends are the wrong way round, is the caller's mistake and panics where it's made.
 
@@ -163,9 +163,9 @@ It bounds the levels that can reach each node (reach.stet). Then it carries each
 
 Time grows with the nodes, the models and the combinations that a node has. Memory grows with the nodes and the models, since a site keeps the ranges of levels at which each model beats those before it. A node has at most one combination for each level within its bounds. With eight models that work over 50 dB, and levels in whole decibels, a million nodes took up to 6 seconds and under 450 MB.
 
-Two things put more levels within the bounds, and can make it far slower:
-- **Working ranges with no upper end.** If amplifiers accept any high level, each site along a line adds to the bounds, and time grows with the square of the line's length. A line of 16,000 sites took 38 seconds with `Range.at_least`, and under 0.1 with `Range.between`. Give each model the highest input that it really takes.
-- **Very fine units.** The general problem includes subset sum, so a few dozen sites can be slow if their ranges hold many millions of levels. A long main with a tap at each node can take quadratic time too. Use the coarsest unit that will do.
+In a valley or over a hill, most of those levels may be far from every working range. They're carried along without being read (frontier_stack.stet), so it doesn't matter if needs have only one end, or if there are no endpoints along the way.
+
+None of the times here hold for the cases in [What's still slow](#whats-still-slow).
 
 ### When values vary
 A node then receives a *span* of levels, and has combinations for each spread that the span could have (spreads.stet, layers.stet). A spread that's wider than every working range in the catalog needs none, so their number doesn't grow along a line.
@@ -180,31 +180,48 @@ These are for ten thousand nodes that are all sites and endpoints, with eight mo
 | A hub | 0.04 seconds | 0.04 seconds |
 | A bushy tree | 0.3 seconds | 0.04 seconds |
 
-A line of 300,000 nodes took 37 seconds and 3.4 GB. The two things above cost more here. In tenths of a decibel, a line took ten times as long for each node. With no upper end to the working ranges or the needs, a line of just 500 sites took 10 seconds.
+A line of 300,000 nodes took 37 seconds and 3.4 GB. In tenths of a decibel, a line took ten times as long for each node. A valley of ten thousand whose endpoints only have a minimum, and whose amounts vary, was planned in 2.5 seconds and 80 MB.
 
 ### With fitted boosters
 With a booster fitted at one node in ten, a line, a hub or a bushy tree of a million nodes was planned in up to 2 seconds, and refused in up to 3. Ten thousand nodes whose values vary took under a second. None took more than 400 MB.
 
-Give a fitted booster the working range that it really has. If those on a long line work at any level, a refusal's time grows with the square of the line's length, and one of 50,000 nodes took 3 seconds.
-
 ### Refusals
-Only when there's no plan, a second search finds the branch to name (fault.stet). It works out the windows of levels that would serve each branch (serving.stet), and then follows the spans that can really arrive (supply.stet) down through the branches that can't be served.
+Only when there's no plan, a second search finds the branch to name (fault.stet). It works out the windows of levels that would serve each branch (serving.stet), and then follows the spans that can really arrive (supply.stet) down through the branches that can't be served, as far as any stranded booster.
 
-These are for a million nodes and single numbers, with eight models that work over 50 dB, in whole decibels. Every loss and gain is even, which makes as many gaps as there can be, and the last node needs a level in one of them. None took more than 900 MB.
+These are for a million nodes and single numbers, with eight models that work over 50 dB, in whole decibels. Every loss and gain is even, which makes as many gaps as there can be, and the last node needs a level in one of them.
 
-| Shape | Refused in |
-|-|-|
-| A line | 12 seconds |
-| A line that runs downhill and then up again | 13 seconds |
-| A hub | 0.6 seconds |
-| A bushy tree | 2 seconds |
+| Shape | Refused in | Memory |
+|-|-|-|
+| A line, or one that runs downhill and then up again | 13 seconds | 950 MB |
+| A line that runs downhill and up, whose endpoints only have a minimum | 19 seconds | 1.8 GB |
+| A line whose needs have both ends, if an attenuator has no lowest input | 15 seconds | 1.3 GB |
+| A hub | 1 second | Under 950 MB |
+| A bushy tree | 3 seconds | Under 950 MB |
 
-A refusal can be far slower in these cases:
-- **Very fine units,** since the levels that can arrive may multiply at every site.
-- **Working ranges with no upper end,** on a long line whose levels have gaps. One of 8,000 sites and eight models took 25 seconds and 30 MB. With just one endpoint, at its end, it took a minute and 2.9 GB.
-- **A long line that runs both downhill and up, with no endpoints along it** to narrow the levels. One of 10,000 sites took 3 seconds and 490 MB. A plan for such a line is slow too.
+A hub of 100,000 arms at the end of a main as long takes 2 seconds and 190 MB.
 
-In the last two, time grows with the square of the line's length, and so can memory.
+### What's still slow
+On a long line, these take time that grows with the square of its length, and in most of them memory does too. So twice the length may take four times as much. A working range with a made-up end that's very far away is as slow as one without.
+
+| What | It took | What you can do |
+|-|-|-|
+| **Amplifiers with no lowest input,** on a long line without endpoints | 17 seconds and 3.9 GB for 16,000 nodes | Give each the lowest input that it really takes. With 0 to 60, that line took 0.04 seconds and 15 MB. |
+| **Amplifiers with no highest input,** on a long line whose needs have no upper end, or that has no endpoints along it | 5 seconds and 15 MB to plan 16,000 nodes, and 10 seconds and 1 GB to refuse 8,000. If values vary, 5 seconds and 90 MB to plan 500 | Give each the highest input that it really takes. |
+| **A regulator with no highest input,** on a long slope that varies, whose needs have no upper end | 10 seconds and 1.2 GB for 10,000 nodes | Give it the highest input that it really takes. With 55 to 100, that slope took 0.2 seconds and 50 MB. |
+| **An attenuator with no lowest input,** on a long line whose losses vary, and whose needs have only one end | 19 seconds and 2.4 GB for 10,000 nodes that only have a maximum, and 7 seconds and 520 MB for a valley of those that only have a minimum | Give it a lowest input that no real level is under, or give the needs both ends. |
+| **Either of those with single numbers,** if the level can stray far to the model's open side and still come back. For the regulator, that's a valley whose endpoints have no maximum. For the attenuator, it's a long way downhill with no minimum along it | Up to 3 seconds and 15 MB to plan 10,000 nodes, and 14 seconds and 1.4 GB to refuse them | Give the model or the needs their other end. |
+| **A model whose working range is thousands away from the others',** in such a valley | 9 seconds and 1 GB to refuse 10,000 nodes | Leave out a model that doesn't suit the network. |
+| **An attenuator with no lowest input and a regulator with no highest,** together in a valley that varies, whatever the needs | 6 seconds and 20 MB to refuse 4,000 nodes | Give either of them its other end. |
+| **Fitted boosters that work at any level,** or have only one end to their range, all along a line | 26 seconds and 130 MB to refuse 100,000 nodes, with one at every tenth. If the catalog has an attenuator with no lowest input too, 72 seconds and 75 MB for 32,000 | Give each the working range that it really has. |
+
+These can be slow on a far smaller network:
+
+| What | It took | What you can do |
+|-|-|-|
+| **Very fine units,** and most of all with ranges | In millionths of a decibel, with ranges, 22 seconds and 1.7 GB for 20 sites, and over 4 GB for 40 | Use the coarsest unit that will do. In hundredths, those 40 took 0.4 seconds and 30 MB. |
+| **Hundreds of models,** such as a regulator listed at 301 settings, if values vary | 11 seconds and 700 MB for 5,000 nodes | List fewer. Every tenth setting took 2 seconds and 160 MB, and the plan cost 1.4% more. |
+
+Fine units are slow because the general problem includes subset sum, and the levels that can arrive may multiply at every site. With single numbers they're often quick to plan, but a long main with a tap at each node can take quadratic time. A refusal may have to follow every level, and that includes deciding whether a fitted booster is stranded, if its working range is narrow and within its bounds.
 
 ## What's proved
 These hold for every network and catalog. They're the claims on `place` in boosters.stet, and rules.stet, times.stet, bounds.stet and plan.stet define their terms.
@@ -244,9 +261,10 @@ A negative cost, a range whose ends are the wrong way round, or an `up_to` below
 
 ## What's only tested
 - The wording of the messages.
-- That a network with nothing fitted takes about the time and memory that it used to. That was measured by hand, and the total for each of the older scripts was within 3%.
+- That a network with nothing fitted takes no extra time or memory to speak of. That was measured by hand, as were the cases that are still slow.
 - That the examples above prove, build and print what they show in a program of their own, by test/importer.sh.
 - That networks of a million nodes get solved or refused, by test/large.stet and test/refusals.stet, and varying ones of ten thousand, by test/varying.stet. test/fitted.stet does both with fitted boosters. They print their times and set no limit on them, and their memory was measured by hand.
-- That long lines and mains take under a kilobyte for each node, and that hubs take a few microseconds for each, by tests/growth.tests. It draws networks of those shapes, and neither limit holds for every network. It limits the work and memory for refusing some long lines too, and for some lines whose losses vary.
+- That a hub at the end of a long main, valleys and hills whose needs have one end, and long lines with an attenuator that has no lowest input each take under 10 seconds and 500 MB, by test/long.stet.
+- That long lines and mains take under a kilobyte for each node, and that hubs take a few microseconds for each, by tests/growth.tests. It draws networks of those shapes, and neither limit holds for every network. It also limits the work and memory for refusing some long lines, for some lines whose losses vary, and for many networks like those in test/long.stet.
 
-The tests also check the proved rules a second way, in case a definition is wrong. tests/exhaustive.tests compares the plans, the ties and the branch that's named with trying every placement, on over 10,000 small networks with single numbers, and as many with ranges, both with and without fitted boosters. It also tries plans on every combination of values. tests/limits.tests tries both sides of each limit.
+The tests also check the proved rules a second way, in case a definition is wrong. tests/exhaustive.tests compares the plans, the ties, the branch that's named and whether its booster is stranded with trying every placement, on over 10,000 small networks with single numbers, and as many with ranges, both with and without fitted boosters. It also tries plans on every combination of values. tests/limits.tests tries both sides of each limit.
