@@ -1,13 +1,11 @@
+import ./tests/helpers { placed, plus_20, refusal_of }
+
 fn pump(cost: Cost, gain: Int, input: Range = Range.at_least(0)) -> Booster {
   Booster { name: "pump", cost, input, effect: :adds(gain) }
 }
 
 fn regulator(cost: Cost, level: Int, input: Range = Range.at_least(0)) -> Booster {
   Booster { name: "regulator", cost, input, effect: :sets(level) }
-}
-
-fn placed(plan: Plan) -> List<(Text, Size)> {
-  plan.readings.filter_map(reading => (reading.name, try reading.booster))
 }
 
 // A site that receives 10 and feeds two more, each with an endpoint 5 below it.
@@ -105,15 +103,8 @@ fn hub(endpoints: [(Text, Range)]) -> Network {
   network
 }
 
-const plus_20 = pump(10, 20, Range.between(0, 100))
-
 fn unserved(branch: Str, low: Int, high: Int) -> Unserved {
   Unserved { branch, reach: Range.between(low, high) }
-}
-
-fn refusal_of(network: Network, catalog: [Booster]) -> Unserved? {
-  _ = place(network, catalog) catch Unserved(problem) { return problem }
-  none
 }
 
 test "an endpoint whose range falls between the possible levels is named" {

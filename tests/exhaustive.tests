@@ -3,6 +3,7 @@
 
 import boosters { Booster, Network, Plan, Range, Unserved }
 import random
+import ./helpers { refusal_of }
 
 // What a placement does at all times, worked out from the source. `stalled` has the nodes whose
 // fitted booster can receive a level that it doesn't work at.
@@ -241,11 +242,6 @@ fn expected_refusal(network: Network, catalog: [Booster]) -> Unserved? {
     }
   }
 
-  none
-}
-
-fn refusal_of(network: Network, catalog: [Booster]) -> Unserved? {
-  _ = boosters.place(network, catalog) catch Unserved(problem) { return problem }
   none
 }
 

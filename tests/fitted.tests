@@ -1,10 +1,7 @@
 // Networks that already have boosters. The numbered tests are the owner's own cases.
 
 import boosters { Booster, Effect, Network, Plan, Range, Unserved }
-
-fn from(low: Int, high: Int) -> Range { Range.between(low, high) }
-
-const plus_20 = Booster { name: "pump", cost: 10, input: Range.between(0, 100), effect: :adds(20) }
+import ./helpers { from, message_of, plus_20, refusal_of }
 
 fn old_model(effect: Effect, up_to: Int? = none, input: Range = Range.between(0, 100)) -> Booster {
   Booster { name: "old model", cost: 99, input, effect, up_to }
@@ -65,16 +62,11 @@ test "case 4: a fitted booster sets a range, after its node's need is met" {
   ]
 }
 
-fn refusal_of(network: Network) -> Unserved {
-  _ = boosters.place(network, [plus_20]) catch Unserved(problem) { return problem }
-  panic("it's served")
-}
-
 test "case 5: a branch is refused if only a model at a taken site would serve it" {
   var network = Network("head", level: 70)
   network.add("loft", from: "head", loss: 10, is_site: true, fitted: old_model(:adds(5)))
   network.add("tap", from: "loft", loss: 15, needs: from(60, 70))
-  expect "{refusal_of(network)}"
+  expect message_of(network, [plus_20])
     == "the branch at tap can't be served with any level that can reach it (45 to 50, perhaps with gaps)"
 }
 
@@ -82,7 +74,7 @@ test "case 6: a branch is refused if it could only be served without a fitted bo
   var network = Network("head", level: 70)
   network.add("loft", from: "head", loss: 10, fitted: old_model(:adds(19), up_to: 21))
   network.add("tap", from: "loft", loss: 5, needs: from(50, 60))
-  expect "{refusal_of(network)}"
+  expect message_of(network, [plus_20])
     == "the branch at tap can't be served at all times by any one placement (its level is within 55 to 76)"
 }
 
@@ -127,7 +119,8 @@ test "a fitted booster that can't work is refused, and a sound branch elsewhere 
   }
 
   network.add("office", from: "head", loss: 5, needs: from(60, 90))
-  expect refusal_of(network) == Unserved { branch: "loft", reach: from(60, 60), is_stranded: true }
+  expect refusal_of(network, [plus_20])
+    == Unserved { branch: "loft", reach: from(60, 60), is_stranded: true }
 }
 
 test "a fork is named if one side needs a booster that would overload one fitted on the other" {
@@ -135,7 +128,7 @@ test "a fork is named if one side needs a booster that would overload one fitted
   network.add("fork", from: "head", loss: 0)
   network.add("loft", from: "fork", loss: 0, fitted: old_model(:adds(5), input: from(0, 89)))
   network.add("tap", from: "fork", loss: 10, needs: from(70, 90))
-  expect refusal_of(network) == Unserved { branch: "fork", reach: from(70, 90) }
+  expect refusal_of(network, [plus_20]) == Unserved { branch: "fork", reach: from(70, 90) }
 }
 
 test "a fitted booster whose amount varies changes the message, even in another branch" {
@@ -143,6 +136,6 @@ test "a fitted booster whose amount varies changes the message, even in another 
   var network = Network("head", level: 70)
   network.add("loft", from: "head", loss: 0, fitted: old_model(:adds(5), up_to: up_to))
   network.add("tap", from: "head", loss: 15, needs: from(60, 65))
-  expect refusal_of(network)
+  expect refusal_of(network, [plus_20])
     == Unserved { branch: "tap", reach: from(55, 55), is_varying: up_to > 5 }
 }

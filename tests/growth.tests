@@ -1,8 +1,9 @@
 // Checks that the memory and the work that `place` needs stay in proportion to the network.
 
-import boosters { Booster, Network, Range, Unserved }
+import boosters { Booster, Network, Range }
 import random
 import tasks
+import ./helpers { refusal_of }
 
 // Returns the plan's cost, or fails with a StopReport if `place` goes over the limits.
 fn cost_within(limits: tasks.Limits, network: Network, catalog: [Booster]) -> Int {
@@ -124,8 +125,8 @@ test "a wide network takes a few microseconds for each node" (seed: u32) {
 // Returns the branch that's named, or fails with a StopReport if `place` goes over the limits.
 fn branch_within(limits: tasks.Limits, network: Network, catalog: [Booster]) -> Text {
   tasks.isolated(limits: limits, () => {
-    _ = boosters.place(network, catalog) catch Unserved(problem) { return problem.branch }
-    panic("the network is served")
+    problem = refusal_of(network, catalog) else panic("the network is served")
+    problem.branch
   })
 }
 

@@ -1,18 +1,10 @@
 // Networks with a fitted booster that can't work. The numbered tests are the owner's own cases.
 
-import boosters { Booster, Network, Range, Unserved }
-
-fn from(low: Int, high: Int) -> Range { Range.between(low, high) }
-
-const plus_20 = Booster { name: "pump", cost: 10, input: Range.between(0, 100), effect: :adds(20) }
+import boosters { Booster, Network, Range }
+import ./helpers { from, message_of, plus_20 }
 
 fn old_pump(input: Range = Range.between(65, 100)) -> Booster {
   Booster { name: "old pump", cost: 99, input, effect: :adds(10) }
-}
-
-fn refusal_of(network: Network) -> Unserved {
-  _ = boosters.place(network, [plus_20]) catch Unserved(problem) { return problem }
-  panic("it's served")
 }
 
 fn loft_message(levels: Str) -> Text {
@@ -23,24 +15,24 @@ test "case 1: a fitted booster that can't work is named, and nothing behind it" 
   var network = Network("head", level: 70)
   network.add("loft", from: "head", loss: 10, fitted: old_pump())
   network.add("tap", from: "loft", loss: 5, needs: from(50, 80))
-  expect "{refusal_of(network)}" == loft_message("60 to 60")
+  expect message_of(network, [plus_20]) == loft_message("60 to 60")
 
   network.add("attic", from: "loft", loss: 0, fitted: old_pump())
-  expect "{refusal_of(network)}" == loft_message("60 to 60")
+  expect message_of(network, [plus_20]) == loft_message("60 to 60")
 }
 
 test "case 1: the message is the same if values vary" {
   var network = Network("head", level: 70)
   network.add_varying("loft", from: "head", loss: from(0, 10), fitted: old_pump())
   network.add("tap", from: "loft", loss: 5, needs: from(50, 80))
-  expect "{refusal_of(network)}" == loft_message("60 to 70")
+  expect message_of(network, [plus_20]) == loft_message("60 to 70")
 }
 
 test "case 2: a fitted booster is named if its working range is in a gap" {
   var network = Network("head", level: 70, is_site: true)
   network.add("loft", from: "head", loss: 10, fitted: old_pump(from(65, 75)))
   network.add("tap", from: "loft", loss: 5, needs: from(50, 80))
-  expect "{refusal_of(network)}" == loft_message("60 to 80")
+  expect message_of(network, [plus_20]) == loft_message("60 to 80")
 }
 
 test "case 3: of a stranded booster and a branch beside it, the one added last is named" {
@@ -57,7 +49,7 @@ test "case 3: of a stranded booster and a branch beside it, the one added last i
 
   network.add("tap", from: "loft", loss: 5, needs: from(50, 80))
 
-  expect "{refusal_of(network)}"
+  expect message_of(network, [plus_20])
     == if is_shed_first {
       loft_message("60 to 60")
     } else {
@@ -72,12 +64,12 @@ test "case 4: a fitted booster isn't blamed if a new one could make it work" {
   expect plan.cost == 10 and plan.readings[0].booster == 0
 
   network.add("tap", from: "loft", loss: 5, needs: from(50, 80))
-  expect "{refusal_of(network)}"
+  expect message_of(network, [plus_20])
     == "the branch at tap can't be served with any level that can reach it (55 to 85, perhaps with gaps)"
 }
 
 test "a stranded booster is the cause even if its node's own need fails too" {
   var network = Network("head", level: 70)
   network.add("loft", from: "head", loss: 10, needs: from(90, 95), fitted: old_pump())
-  expect "{refusal_of(network)}" == loft_message("60 to 60")
+  expect message_of(network, [plus_20]) == loft_message("60 to 60")
 }

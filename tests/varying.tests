@@ -1,17 +1,10 @@
 // Networks whose levels, losses and amounts vary. The first tests are the owner's own cases.
 
-import boosters { Booster, Cost, LevelTooLarge, Network, Plan, Range, Unserved }
-
-fn from(low: Int, high: Int) -> Range { Range.between(low, high) }
+import boosters { Booster, Cost, LevelTooLarge, Network, Range, Unserved }
+import ./helpers { from, message_of, placed, plus_20, refusal_of }
 
 fn pump(cost: Cost, gain: Range, input: Range = Range.between(0, 100)) -> Booster {
   Booster { name: "pump", cost, input, effect: :adds(gain.low), up_to: gain.high }
-}
-
-const plus_20 = Booster { name: "pump", cost: 10, input: Range.between(0, 100), effect: :adds(20) }
-
-fn placed(plan: Plan) -> List<(Text, Size)> {
-  plan.readings.filter_map(reading => (reading.name, try reading.booster))
 }
 
 fn tap_behind(loss: Range, needs: Range) -> Network {
@@ -65,17 +58,12 @@ test "spreads add up along a line, and a tie leaves the earlier sites empty" {
   expect plan.readings[2].leaving_range() == from(65, 77) and plan.readings[2].leaving == 65
 }
 
-fn refusal_of(network: Network, catalog: [Booster]) -> Unserved {
-  _ = boosters.place(network, catalog) catch Unserved(problem) { return problem }
-  panic("it's served")
-}
-
 test "a branch is refused if each loss has a plan, but no one placement does for them all" {
   for loss in [5, 25] {
     _ = boosters.place(tap_behind(from(loss, loss), from(60, 70)), [plus_20])
   }
 
-  problem = refusal_of(tap_behind(from(5, 25), from(60, 70)), [plus_20])
+  problem = refusal_of(tap_behind(from(5, 25), from(60, 70)), [plus_20]) else panic("it's served")
   expect problem.branch == "tap" and problem.reach == from(45, 85)
   expect "{problem}"
     == "the branch at tap can't be served at all times by any one placement (its level is within 45 to 85)"
@@ -93,7 +81,7 @@ test "a fork is named if each side can be served at all times, but not both" {
 test "ranges of one get the message that single numbers do" {
   var network = Network.varying("head", level: from(70, 70), is_site: true)
   network.add_varying("tap", from: "head", loss: from(15, 15), needs: from(60, 65))
-  expect "{refusal_of(network, [pump(10, from(20, 20))])}"
+  expect message_of(network, [pump(10, from(20, 20))])
     == "the branch at tap can't be served with any level that can reach it (55 to 75, perhaps with gaps)"
 }
 
@@ -108,7 +96,7 @@ test "anything that varies changes the message, even if it has no bearing on the
   var network = Network("head", level: 70)
   network.add_varying("other", from: "head", loss: from(0, if is_loss { 1 } else { 0 }))
   network.add("tap", from: "head", loss: 15, needs: from(60, 65))
-  expect "{refusal_of(network, [pump(10, from(20, if is_loss { 20 } else { 21 }))])}"
+  expect message_of(network, [pump(10, from(20, if is_loss { 20 } else { 21 }))])
     == "the branch at tap can't be served at all times by any one placement (its level is within 55 to 55)"
 }
 
