@@ -1,23 +1,16 @@
 // Solves large networks of several shapes, checks each plan from the source, and prints the times.
 
-import boosters { Booster, Network, Plan, Range }
+import boosters { Booster, Network, Range }
 import random
+import ./support/checks { check_plan }
+import ./support/models { eight_models }
 
 // Six amplifiers and two repeaters, for levels that are counted in `unit`s to the decibel. The
 // gains share no large factor, so a finer unit really does make more levels possible.
 fn catalog_of(unit: Int) -> List<Booster> {
-  var rng = random.new(2), catalog = List<Booster>()
-  for model in 0..8 {
-    gain = (8 + model * 4) * unit + rng.below(unit)
-    catalog.push(Booster {
-      name: "model {model}",
-      cost: 100 + model * 37,
-      input: Range.between(10 * unit, 60 * unit),
-      effect: if model < 6 { :adds(gain) } else { :sets(model * 7 * unit) },
-    })
-  }
-
-  catalog
+  var rng = random.new(2), amounts = [0, 0, 0, 0, 0, 0, 42 * unit, 49 * unit]
+  for model in 0..6 { amounts[model] = (8 + model * 4) * unit + rng.below(unit) }
+  eight_models(amounts, unit: unit)
 }
 
 // Every node is a site, and hangs from one of the `spread` nodes before it. One in every
@@ -45,39 +38,15 @@ fn star(arms: Size, unit: Int) -> Network {
   network
 }
 
-fn is_sound(network: Network, catalog: [Booster], plan: Plan) -> Bool {
-  var leaving = List<Int>(), cost = 0
-  for at, node in network.nodes {
-    var level = if at == 0 { network.source_level } else { leaving[node.parent] - node.loss }
-    if plan.readings[at].arriving != level { return false }
-    if node.needs is some(needs) and not needs.has(level) { return false }
-    if plan.readings[at].booster is some(choice) {
-      if not (node.is_site and catalog[choice].input.has(level)) { return false }
-      level = catalog[choice].output(level)
-      cost += catalog[choice].cost
-    }
-
-    leaving.push(level)
-  }
-
-  cost == plan.cost
-}
-
-fn solve(shape: Str, network: Network, unit: Int) {
-  catalog = catalog_of(unit)
-  start = Clock.monotonic()
-  plan = boosters.place(network, catalog)
-  Console.print("{shape}, {network.nodes.size} nodes: {Clock.monotonic() - start}")
-  if not is_sound(network, catalog, plan) { panic("the plan is wrong") }
-}
-
 fn main() {
-  solve("bushy tree", tree(1_000_000, 1_000_000, 1, 1), 1)
-  solve("line", tree(1_000_000, 1, 1, 1), 1)
-  solve("star", star(500_000, 1), 1)
-  solve("line with one endpoint", tree(100_000, 1, 100_000, 1), 1)
+  whole = catalog_of(1)
+  check_plan("bushy tree", tree(1_000_000, 1_000_000, 1, 1), whole)
+  check_plan("line", tree(1_000_000, 1, 1, 1), whole)
+  check_plan("star", star(500_000, 1), whole)
+  check_plan("line with one endpoint", tree(100_000, 1, 100_000, 1), whole)
 
-  solve("fine, deep tree", tree(100_000, 20, 3, 10_000), 10_000)
-  solve("fine line with one endpoint", tree(10_000, 1, 10_000, 10_000), 10_000)
-  solve("fine star", star(500_000, 10_000), 10_000)
+  fine = catalog_of(10_000)
+  check_plan("fine, deep tree", tree(100_000, 20, 3, 10_000), fine)
+  check_plan("fine line with one endpoint", tree(10_000, 1, 10_000, 10_000), fine)
+  check_plan("fine star", star(500_000, 10_000), fine)
 }

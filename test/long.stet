@@ -3,25 +3,10 @@
 
 import boosters { Booster, Network, Range, Unserved }
 import tasks
+import ./support/models { eight_models, even_amounts, mixed_tolerances, varying_models }
+import ./support/shapes { in_gap, usual }
 
-const usual = Range.between(10, 70)
-
-// Every amount and loss is even, so no level is ever this.
-const in_gap = Range.between(41, 41)
-
-// Six models that add these amounts, or up to those in `highest`, and two that set them.
-fn catalog_of(amounts: [Int; 8], highest: [Int; 8]) -> List<Booster> {
-  List.filled_by(8, model => Booster {
-    name: "model {model}",
-    cost: 100 + 37 * model,
-    input: Range.between(10, 60),
-    effect: if model < 6 { :adds(amounts[model]) } else { :sets(amounts[model]) },
-    up_to: highest[model],
-  })
-}
-
-const even_amounts = [-16, 14, 16, 22, 24, 30, 50, 56]
-const even_models: List<Booster> = catalog_of(even_amounts, even_amounts)
+const even_models: List<Booster> = eight_models(even_amounts, [0; 8])
 
 // Returns the plan's cost and what the last node gets, or the node that's named and its reach.
 fn answer_of(network: Network, catalog: [Booster]) -> Text {
@@ -87,7 +72,6 @@ fn check_valleys() {
   valley.add("25000", "24999", 0, in_gap)
   check("case 6", valley, even_models, "25000 is named at -62506 to 90")
 
-  catalog = catalog_of([-16, 11, 15, 19, 23, 27, 49, 55], [-15, 13, 15, 20, 25, 27, 50, 57])
   for (shape, slope, needs) in [
     ("valley", 1, Range.at_least(10)),
     ("hill", -1, Range.at_most(70)),
@@ -97,7 +81,7 @@ fn check_valleys() {
     })
 
     network.add("10000", "9999", 0, Range.between(30, 60))
-    check("case 7, {shape}", network, catalog, "0 buys 49 to 51")
+    check("case 7, {shape}", network, varying_models, "0 buys 49 to 51")
   }
 }
 
@@ -117,7 +101,7 @@ fn check_attenuators() {
   })
 
   varying.add_varying("10000", "9999", Range.between(0, 2), Range.between(40, 42))
-  catalog = with_attenuator(catalog_of(even_amounts, [-15, 16, 16, 23, 26, 30, 51, 58]))
+  catalog = with_attenuator(eight_models(even_amounts, mixed_tolerances))
   check("case 8, varying", varying, catalog, "10000 is named at -214952 to 90")
 }
 
