@@ -26,7 +26,7 @@ test "a level past the limit is refused at the node where it could occur" {
   expect reaches_of(network, catalog) fails LevelTooLarge { node: "far" }
 }
 
-test "a booster's output is held to the limit too" {
+test "a booster whose output could be past the limit is refused at its site" {
   effect = each(Effect.adds(Int.max_value()), Effect.sets(Int.min_value()))
   huge = Booster { name: "huge", cost: 1, input: Range.at_least(0), effect }
   expect reaches_of(Network("well", level: 1, is_site: true), [huge]) fails LevelTooLarge {

@@ -65,9 +65,7 @@ test "a line over a hill has the levels that following each one gives" (seed: u3
 
 fn random_range(edit rng: random.Rng, low: Int) -> Range { Range.between(low, low + rng.below(3)) }
 
-test "so does one where everything varies, for the spans that following each one gives" (
-  seed: u32,
-) {
+test "a line where everything varies has the spans that following each one gives" (seed: u32) {
   var rng = random.new(seed), catalog = List<Booster>()
   for model in 0..3 {
     low = rng.below(10)

@@ -19,7 +19,7 @@ test "if nothing varies, ranges that touch are joined, and a gap of one level is
   expect windows_of(gates, can_vary: false).ranges == [Range.between(0, 3), Range.between(5, 6)]
 }
 
-test "otherwise a window is only dropped if it's within another" {
+test "if values vary, a window is only dropped if it's within another" {
   gates = [Gate { low: 2, width: 3 }, Gate { low: 0, width: 3 }, Gate { low: 2, width: 2 }]
   expect windows_of(gates, can_vary: true).ranges == [Range.between(0, 3), Range.between(2, 5)]
 }

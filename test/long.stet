@@ -1,5 +1,5 @@
-// The owner's cases of long networks. Each has to take under 10 seconds and 500 MB, and get the
-// right answer. It prints the times.
+// Plans or refuses hubs at the end of a main, valleys, hills and lines with an attenuator. Each has
+// to take under 10 seconds and 500 MB, and get the right answer. It prints the times.
 
 import boosters { Booster, Network, Range, Unserved }
 import tasks
@@ -46,10 +46,10 @@ fn hub_of(length: Size, arms: Size, order: Order) -> Network {
 
 fn check_hubs() {
   hub = hub_of(5_427, 10_000, :arms_first)
-  check("case 5, arms first", hub, even_models, "tap 10000 is named at -54266 to 90")
+  check("hub on a main, arms first", hub, even_models, "tap 10000 is named at -54266 to 90")
 
   larger = hub_of(60_167, 60_000, :in_pairs)
-  check("case 5, in pairs", larger, even_models, "tap 60000 is named at -601666 to 90")
+  check("hub on a main, in pairs", larger, even_models, "tap 60000 is named at -601666 to 90")
 }
 
 fn only(level: Int) -> Range { Range.between(level, level) }
@@ -70,7 +70,7 @@ fn check_valleys() {
   })
 
   valley.add("25000", "24999", 0, in_gap)
-  check("case 6", valley, even_models, "25000 is named at -62506 to 90")
+  check("valley that ends in a gap", valley, even_models, "25000 is named at -62506 to 90")
 
   for (shape, slope, needs) in [
     ("valley", 1, Range.at_least(10)),
@@ -81,7 +81,7 @@ fn check_valleys() {
     })
 
     network.add("10000", "9999", 0, Range.between(30, 60))
-    check("case 7, {shape}", network, varying_models, "0 buys 49 to 51")
+    check("varying {shape}", network, varying_models, "0 buys 49 to 51")
   }
 }
 
@@ -94,7 +94,12 @@ fn with_attenuator(take catalog: List<Booster>) -> List<Booster> {
 fn check_attenuators() {
   var line = line_of(only(50), 32_000, usual, at => only(2 * (at % 6)))
   line.add("32000", "31999", 0, in_gap)
-  check("case 8", line, with_attenuator(even_models), "32000 is named at -671942 to 90")
+  check(
+    "line with an attenuator",
+    line,
+    with_attenuator(even_models),
+    "32000 is named at -671942 to 90",
+  )
 
   var varying = line_of(Range.between(49, 51), 10_000, usual, at => {
     Range.between(at % 10, at % 10 + at % 3)
@@ -102,7 +107,7 @@ fn check_attenuators() {
 
   varying.add_varying("10000", "9999", Range.between(0, 2), Range.between(40, 42))
   catalog = with_attenuator(eight_models(even_amounts, mixed_tolerances))
-  check("case 8, varying", varying, catalog, "10000 is named at -214952 to 90")
+  check("varying line with an attenuator", varying, catalog, "10000 is named at -214952 to 90")
 }
 
 fn main() {

@@ -352,7 +352,7 @@ test "random networks get the answer that trying every placement does" {
   for verdict in Verdict.all { expect counts[verdict] >= 400 }
 }
 
-test "so does a network from any seed" (seed: u32) {
+test "a network from any seed gets the answer that trying every placement does" (seed: u32) {
   var rng = random.new(seed)
   (network, catalog) =
     random_case(edit rng, can_vary: each(false, true), has_fitted: each(false, true))
@@ -474,7 +474,9 @@ fn scaled_model(booster: Booster, factor: Int) -> Booster {
 }
 
 // A seeded network has at most 7 sites, with costs up to 5 and levels within 100 of 0.
-test "so does one whose levels and costs are scaled up to the limits" (seed: u32) {
+test "a network that's scaled up to the limits gets the answer that trying every placement does" (
+  seed: u32,
+) {
   factor = 10_000_000_000_000_000
   var rng = random.new(seed)
   (small, small_catalog) =

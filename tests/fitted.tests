@@ -1,4 +1,4 @@
-// Networks that already have boosters. The numbered tests are the owner's own cases.
+// Networks that already have boosters.
 
 import boosters { Booster, Effect, Network, Plan, Range, Unserved }
 import ./helpers { from, message_of, plus_20, refusal_of }
@@ -16,7 +16,7 @@ fn levels_of(plan: Plan) -> List<(Int, Int)> {
   plan.readings.map(reading => (reading.arriving, reading.leaving))
 }
 
-test "case 1: a fitted booster serves an endpoint for nothing" {
+test "a fitted booster serves an endpoint for nothing" {
   var network = Network("head", level: 70, is_site: true)
   network.add("loft", from: "head", loss: 10, fitted: old_model(:adds(15)))
   network.add("tap", from: "loft", loss: 15, needs: from(55, 80))
@@ -26,7 +26,7 @@ test "case 1: a fitted booster serves an endpoint for nothing" {
   expect levels_of(plan) == [(70, 70), (60, 75), (60, 60)]
 }
 
-test "case 2: a fitted booster stays even if nothing needs it" {
+test "a fitted booster stays even if nothing needs it" {
   var network = Network("head", level: 70, fitted: old_model(:adds(5)))
   network.add("tap", from: "head", loss: 5, needs: from(60, 80))
 
@@ -35,7 +35,7 @@ test "case 2: a fitted booster stays even if nothing needs it" {
   expect levels_of(plan) == [(70, 75), (70, 70)]
 }
 
-test "case 3: nothing new goes at a site that's taken" {
+test "nothing new goes at a site that's taken" {
   var network = Network("head", level: 70, is_site: true)
   network.add("loft", from: "head", loss: 20, is_site: true, fitted: old_model(:adds(10)))
   network.add("tap", from: "loft", loss: 15, needs: from(60, 80))
@@ -45,7 +45,7 @@ test "case 3: nothing new goes at a site that's taken" {
   expect levels_of(plan) == [(70, 90), (70, 80), (65, 65)]
 }
 
-test "case 4: a fitted booster sets a range, after its node's need is met" {
+test "a fitted booster sets a range, after its node's need is met" {
   var network = Network("head", level: 70, is_site: true)
   valve = old_model(:sets(78), up_to: 80)
   network.add_varying("valve", from: "head", loss: from(5, 25), needs: from(40, 70), fitted: valve)
@@ -62,7 +62,7 @@ test "case 4: a fitted booster sets a range, after its node's need is met" {
   ]
 }
 
-test "case 5: a branch is refused if only a model at a taken site would serve it" {
+test "a branch is refused if only a model at a taken site would serve it" {
   var network = Network("head", level: 70)
   network.add("loft", from: "head", loss: 10, is_site: true, fitted: old_model(:adds(5)))
   network.add("tap", from: "loft", loss: 15, needs: from(60, 70))
@@ -70,7 +70,7 @@ test "case 5: a branch is refused if only a model at a taken site would serve it
     == "the branch at tap can't be served with any level that can reach it (45 to 50, perhaps with gaps)"
 }
 
-test "case 6: a branch is refused if it could only be served without a fitted booster" {
+test "a branch is refused if it could only be served without a fitted booster" {
   var network = Network("head", level: 70)
   network.add("loft", from: "head", loss: 10, fitted: old_model(:adds(19), up_to: 21))
   network.add("tap", from: "loft", loss: 5, needs: from(50, 60))

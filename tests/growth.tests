@@ -191,7 +191,7 @@ test "an endpoint that's added last and is out of reach is refused at once, even
   expect branch_within(tasks.Limits { cpu: :total(10ms) }, network, catalog) == "end"
 }
 
-test "a fitted booster on the way doesn't slow that down, whether it can work or not" {
+test "a fitted booster on the way to an endpoint that's out of reach doesn't slow a refusal in very fine units" {
   (input, named) = each((Range.between(1 << 42, 1 << 43), "end"), (Range.at_most(-1), "old"))
   var rng = random.new(1)
   var network = Network.varying("0", Range.between(0, each(0, 9)), is_site: true)
@@ -383,7 +383,7 @@ test "a model whose working range has only one end doesn't slow a refusal" {
   expect branch_within(limits, network, catalog) == "end"
 }
 
-test "nor do an attenuator and a regulator like that together, on a line whose losses vary" {
+test "an attenuator and a regulator with one-ended working ranges don't slow a varying line's refusal" {
   var rng = random.new(1), network = Network("0", level: 50, is_site: true)
   for at in 1..3_000 {
     least = rng.below(10)

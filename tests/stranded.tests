@@ -1,4 +1,4 @@
-// Networks with a fitted booster that can't work. The numbered tests are the owner's own cases.
+// Networks with a fitted booster that can't work.
 
 import boosters { Booster, Network, Range }
 import ./helpers { from, message_of, plus_20 }
@@ -11,7 +11,7 @@ fn loft_message(levels: Str) -> Text {
   "no placement keeps the booster fitted at loft in its working range (its level is within {levels})"
 }
 
-test "case 1: a fitted booster that can't work is named, and nothing behind it" {
+test "a fitted booster that can't work is named, and nothing behind it" {
   var network = Network("head", level: 70)
   network.add("loft", from: "head", loss: 10, fitted: old_pump())
   network.add("tap", from: "loft", loss: 5, needs: from(50, 80))
@@ -21,21 +21,21 @@ test "case 1: a fitted booster that can't work is named, and nothing behind it" 
   expect message_of(network, [plus_20]) == loft_message("60 to 60")
 }
 
-test "case 1: the message is the same if values vary" {
+test "a stranded booster gets its own message even if values vary" {
   var network = Network("head", level: 70)
   network.add_varying("loft", from: "head", loss: from(0, 10), fitted: old_pump())
   network.add("tap", from: "loft", loss: 5, needs: from(50, 80))
   expect message_of(network, [plus_20]) == loft_message("60 to 70")
 }
 
-test "case 2: a fitted booster is named if its working range is in a gap" {
+test "a fitted booster is named if its working range is in a gap" {
   var network = Network("head", level: 70, is_site: true)
   network.add("loft", from: "head", loss: 10, fitted: old_pump(from(65, 75)))
   network.add("tap", from: "loft", loss: 5, needs: from(50, 80))
   expect message_of(network, [plus_20]) == loft_message("60 to 80")
 }
 
-test "case 3: of a stranded booster and a branch beside it, the one added last is named" {
+test "of a stranded booster and a branch beside it, the one added last is named" {
   is_shed_first = each(false, true)
   var network = Network("head", level: 70)
   if is_shed_first {
@@ -57,7 +57,7 @@ test "case 3: of a stranded booster and a branch beside it, the one added last i
     }
 }
 
-test "case 4: a fitted booster isn't blamed if a new one could make it work" {
+test "a fitted booster isn't blamed if a new one could make it work" {
   var network = Network("head", level: 70, is_site: true)
   network.add("loft", from: "head", loss: 10, fitted: old_pump())
   plan = boosters.place(network, [plus_20])

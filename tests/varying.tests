@@ -1,4 +1,4 @@
-// Networks whose levels, losses and amounts vary. The first tests are the owner's own cases.
+// Networks whose levels, losses and amounts vary.
 
 import boosters { Booster, Cost, LevelTooLarge, Network, Range, Unserved }
 import ./helpers { from, message_of, placed, plus_20, refusal_of }
