@@ -63,6 +63,16 @@ test "a tie leaves the site nearer the source empty, and then takes the first in
   expect placed(plan) == [("east", 0)]
 }
 
+test "a free attenuator goes at the last sites, and no more often than it's needed" {
+  var network = Network("head", level: 70, is_site: true)
+  network.add("a", from: "head", loss: 0, is_site: true)
+  network.add("b", from: "a", loss: 0, is_site: true)
+  network.add("tap", from: "b", loss: 0, needs: Range.between(50, 55))
+
+  plan = place(network, [pump(0, -10, Range.at_most(70))])
+  expect plan.cost == 0 and placed(plan) == [("a", 0), ("b", 0)] and plan.readings[3].arriving == 50
+}
+
 test "an endpoint's own booster only helps what's below it" {
   var network = Network("source", level: 10)
   network.add("farm", from: "source", loss: 5, needs: Range.between(5, 5), is_site: true)

@@ -139,3 +139,22 @@ test "a fitted booster whose amount varies changes the message, even in another 
   expect refusal_of(network, [plus_20])
     == Unserved { branch: "tap", reach: from(55, 55), is_varying: up_to > 5 }
 }
+
+fn tap_behind_valve(needs: Range) -> Network {
+  var network = Network.varying("head", level: from(68, 72))
+  valve = old_model(:sets(60), up_to: 62)
+  network.add_varying("valve", from: "head", loss: from(5, 10), fitted: valve)
+  network.add_varying("tap", from: "valve", loss: from(0, 3), needs: needs)
+  network
+}
+
+test "with an empty catalog, a fitted booster serves a need that takes in all that it sends" {
+  plan = boosters.place(tap_behind_valve(from(57, 62)), [])
+  expect plan.cost == 0
+  expect plan.readings[1].arriving_range() == from(58, 67)
+  expect plan.readings[1].leaving_range() == from(60, 62)
+  expect plan.readings[2].arriving_range() == from(57, 62)
+
+  expect message_of(tap_behind_valve(from(58, 62)), [])
+    == "the branch at tap can't be served at all times by any one placement (its level is within 55 to 67)"
+}

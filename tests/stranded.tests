@@ -73,3 +73,37 @@ test "a stranded booster is the cause even if its node's own need fails too" {
   network.add("loft", from: "head", loss: 10, needs: from(90, 95), fitted: old_pump())
   expect message_of(network, [plus_20]) == loft_message("60 to 60")
 }
+
+test "a booster that's fitted at the source can be stranded" {
+  var network = Network("head", level: 70, fitted: old_pump(from(0, 60)))
+  network.add("tap", from: "head", loss: 5, needs: from(50, 80))
+  expect message_of(network, [plus_20])
+    == "no placement keeps the booster fitted at head in its working range (its level is within 70 to 70)"
+}
+
+// The loft's pump only works with a booster at head, and the attic's only without one.
+fn loft_and_attic(attic_from: Str) -> Network {
+  var network = Network("head", level: 70, is_site: true)
+  network.add("loft", from: "head", loss: 10, fitted: old_pump())
+  network.add("attic", from: attic_from, loss: 0, fitted: old_pump(from(0, 75)))
+  network
+}
+
+test "a booster is stranded if it can't work along with one on the way to it" {
+  expect message_of(loft_and_attic(attic_from: "loft"), [plus_20])
+    == "no placement keeps the booster fitted at attic in its working range (its level is within 60 to 90)"
+}
+
+test "boosters side by side aren't stranded if each can work, but not both" {
+  expect message_of(loft_and_attic(attic_from: "head"), [plus_20])
+    == "the branch at head can't be served with the level that can reach it (70)"
+}
+
+test "of two stranded boosters side by side, the one added last is named" {
+  var network = Network("head", level: 70)
+  network.add("loft", from: "head", loss: 10, fitted: old_pump())
+  network.add("shed", from: "head", loss: 20, fitted: old_pump())
+  network.add("tap", from: "loft", loss: 5, needs: from(50, 80))
+  expect message_of(network, [plus_20])
+    == "no placement keeps the booster fitted at shed in its working range (its level is within 50 to 50)"
+}
