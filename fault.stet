@@ -1,23 +1,16 @@
 // Finds the branch that a refusal names. This only runs once it's known that there's no plan.
 
-import ./arrivals {
-  arrival_is_possible, can_arrive, child_is_cut_off, child_is_servable, is_clear,
-  served_span_arrives,
-}
+import ./arrivals { child_is_cut_off, child_is_servable, is_clear }
 import ./cap { Cap, cap_for, is_safe, no_cap }
 import ./following { arriving_at, is_inside, is_leaving, leaving_from, meets, strands }
 import ./network { Booster, Network, varies }
 import ./plan { Unserved, bears_out, is_at_fault, is_servable, is_stranded, names_the_last }
 import ./reach { Reach, are_bounds, is_reach, is_reach_at, span_is_in_reach }
-import ./rules { Span, is_fed, is_legal, is_steady, lies_in, span_at }
+import ./rules { is_fed, is_legal, is_steady, lies_in, span_at }
 import ./serving { Serving, are_serving, serving_of }
-import ./stranded { are_cut_off, cut_off_by_bounds, is_out_of_reach }
+import ./stranded { Fault, are_cut_off, cut_off_by_bounds }
 import ./supply { Supply }
 import ./times { blames_fairly, is_last_at_fault, last_is_at_fault }
-import ./windows { is_possible }
-
-// The node that's at fault, and whether that's because its booster is stranded.
-data Fault { at: Size, is_stranded: Bool }
 
 // Names the last node added whose branch no placement serves, of those that aren't behind a
 // stranded booster.
@@ -71,29 +64,8 @@ fn last_fault(network: Network, catalog: [Booster], reaches: [Reach]) -> Fault {
 
   cut_off = cut_off_by_bounds(network, proof_only(catalog), reaches)
   serving = serving_of(network, catalog, reaches, cut_off)
-  hopeless = serving.hopeless
-  prove not is_servable(network, catalog, hopeless) by {
-    if is_servable(network, catalog, hopeless) {
-      served_span_arrives(network, catalog, reaches, hopeless)
-      prove every span: Span {
-        if can_arrive(network, catalog, hopeless, span) {
-          is_possible(span, not is_steady(network, catalog))
-        }
-      } by {
-        arrival_is_possible(network, catalog, hopeless, span)
-      }
-    }
-  }
-
-  has_stranded = if hopeless == 0 {
-    strands(network, proof_only(catalog), reaches, 0, Supply.of(reaches[0].arriving), no_cap)
-      == true
-  } else {
-    is_out_of_reach(network.nodes[hopeless], reaches[hopeless])
-  }
-
-  var fault = Fault { at: hopeless, is_stranded: has_stranded }
-  var end = reaches.size, block = (end - hopeless).ceil_div(blocks_per_pass)
+  var fault = serving.known_fault
+  var end = reaches.size, block = (end - fault.at).ceil_div(blocks_per_pass)
   var cap = cap_for(network, catalog, reaches)
   loop {
     decreases 2 * block + if cap.is_exact { 0 } else { 1 }
@@ -131,7 +103,8 @@ fn pass_down(
   cap: Cap,
 ) -> Size {
   proved require is_reach(network, catalog, reaches) and are_cut_off(network, catalog, cut_off)
-  proved require are_serving(network, catalog, reaches, serving) and serving.hopeless <= fault.at
+  proved require are_serving(network, catalog, reaches, serving)
+    and serving.known_fault.at <= fault.at
   proved require is_bracketed(network, catalog, fault, end) and end <= reaches.size and block > 0
   proved require is_safe(network, catalog, reaches, cap)
   claim never panics

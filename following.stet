@@ -7,7 +7,7 @@ import ./arrivals {
 import ./cap { Cap, is_safe }
 import ./network { Booster, Network, Range }
 import ./plan { is_servable, is_stranded }
-import ./reach { Reach, is_reach, is_reach_at }
+import ./reach { Reach, is_reach }
 import ./rules { Span, after_booster, fitted_works, is_steady, lies_in, single }
 import ./serving { Serving, are_serving }
 import ./supply { Supply }
@@ -119,7 +119,7 @@ pub fn meets(
   claim never panics
   claim if result == true { is_servable(network, catalog, at) }
   claim if result == false {
-    at < serving.hopeless or not is_servable(network, catalog, at)
+    at < serving.known_fault.at or not is_servable(network, catalog, at)
   }
 
   claim if result is none { not cap.is_exact }

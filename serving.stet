@@ -1,18 +1,19 @@
 // Works up from the leaves, to find the windows in which each branch could be served. It's like
 // upward.stet without the costs, but it keeps each branch's answer.
 
+import ./arrivals { arrival_is_possible, can_arrive, is_listable, served_span_arrives }
 import ./network { Booster, Network, Range, varies }
+import ./plan { is_servable }
 import ./reach { Reach, covers_node, is_reach }
-import ./rules { Span, after_link, can_feed, can_serve, is_steady, lies_in }
-import ./stranded { is_plain_case, is_surely_plain }
+import ./rules { Span, after_link, can_serve, is_steady, lies_in }
+import ./stranded { Fault, can_be_named, evident_fault, fault_at_source }
 import ./window_stack { WindowStack }
 import ./windows { Windows, is_possible, max_optional_size }
 
-// `hopeless` is a node that's at fault: the last whose branch no span within its bounds could
-// serve, or the source if there's none, or a stranded booster leaves that in doubt. From there on,
-// each node has all the windows within its bounds that serve its branch. No earlier node can be the
-// last at fault, so those may have only some of theirs, which just save work on the way down.
-pub data Serving { windows: List<WindowStack>, hopeless: Size }
+// `known_fault` is the last fault that the windows alone give away. From there on, each node has
+// all the windows within its bounds that serve its branch. No earlier node can be the last at
+// fault, so those may have only some of theirs, which just save work on the way down.
+pub data Serving { windows: List<WindowStack>, known_fault: Fault }
 
 // The spans in these windows are within the node's bounds and serve its branch. If `is_whole`, no
 // others do.
@@ -39,7 +40,7 @@ pub spec fn are_serving(
   serving: Serving,
 ) -> Bool {
   serving.windows.size == reaches.size and every at, windows in serving.windows {
-    is_serving(network, catalog, at, reaches[at], windows, at >= serving.hopeless)
+    is_serving(network, catalog, at, reaches[at], windows, at >= serving.known_fault.at)
   }
 }
 
@@ -74,6 +75,7 @@ spec fn can_feed_from(
   }
 }
 
+// This is for a network that has no plan, so the source is at fault until a later node is found.
 // `cut_off` marks the nodes that are known to be behind a stranded booster.
 pub fn serving_of(
   network: Network,
@@ -83,26 +85,31 @@ pub fn serving_of(
 ) -> Serving {
   proved require is_reach(network, catalog, reaches) and cut_off.size == reaches.size
   claim never panics
-  claim are_serving(network, catalog, reaches, result) and result.hopeless < reaches.size
-  claim result.hopeless == 0 or result.windows[result.hopeless].is_empty()
-  claim result.hopeless == 0 or is_plain_case(network, catalog, reaches, result.hopeless)
+  claim are_serving(network, catalog, reaches, result)
+  claim can_be_named(network, catalog, result.known_fault)
+  claim if not is_servable(network, catalog, 0) {
+    not is_servable(network, catalog, result.known_fault.at)
+  }
 
   can_vary = varies(network, catalog)
 
   // Until a node's turn comes, it has the windows for what leaves it that serve its children so
   // far.
   var windows = reaches.map(reach => WindowStack.of(Windows.of(reach.leaving)))
-  var hopeless: Size = 0, is_looking = true
+  var fault = fault_at_source(network, proof_only(catalog), reaches), is_looking = true
   for at, node in reverse network.nodes {
-    invariant hopeless == 0 or (at <= hopeless < windows.size and windows[hopeless].is_empty())
-    invariant hopeless == 0
-      or (not is_looking and is_plain_case(network, catalog, reaches, hopeless))
+    invariant can_be_named(network, catalog, fault)
+    invariant if not is_servable(network, catalog, 0) {
+      not is_servable(network, catalog, fault.at)
+    }
+
+    invariant if is_looking { fault.at == 0 }
     invariant every other in 0..at {
-      is_feeding(network, catalog, other, at, reaches[other], windows[other], hopeless == 0)
+      is_feeding(network, catalog, other, at, reaches[other], windows[other], other >= fault.at)
     }
 
     invariant every later in at..windows.size {
-      is_serving(network, catalog, later, reaches[later], windows[later], later >= hopeless)
+      is_serving(network, catalog, later, reaches[later], windows[later], later >= fault.at)
     }
 
     var served = serve_node(
@@ -112,17 +119,18 @@ pub fn serving_of(
       reaches[at],
       windows[at],
       can_vary,
-      proof_only(hopeless == 0),
+      proof_only(at >= fault.at),
     )
 
     // Each look may go all the way to the source, so there's only one.
-    if is_looking and at > 0 and served.is_empty() and not cut_off[at] {
+    if is_looking and served.is_empty() and not cut_off[at] {
       is_looking = false
-      if is_surely_plain(network, catalog, reaches, at) { hopeless = at }
+      proof no_windows_no_service(network, catalog, reaches, at, served)
+      fault = (evident_fault(network, catalog, reaches, at) else fault)
     }
 
-    if at < hopeless and served.size() > max_optional_size { served = WindowStack.empty() }
-    prove is_serving(network, catalog, at, reaches[at], served, at >= hopeless)
+    if at < fault.at and served.size() > max_optional_size { served = WindowStack.empty() }
+    prove is_serving(network, catalog, at, reaches[at], served, at >= fault.at)
     if at > 0 {
       linked =
         served.moved(reaches[node.parent].leaving, Range.between(-node.highest_loss, -node.loss))
@@ -132,7 +140,7 @@ pub fn serving_of(
     windows[at] = served
   }
 
-  Serving { windows, hopeless }
+  Serving { windows, known_fault: fault }
 }
 
 // Given the windows for what leaves a node, returns those for what arrives there.
@@ -157,4 +165,24 @@ fn serve_node(
   var windows = feeding.before(node, catalog, proof_only(reach), accepted, can_vary)
   windows.tidy(catalog, accepted)
   windows
+}
+
+// A placement that served the branch would bring it a span that's in one of its windows.
+proof fn no_windows_no_service(
+  network: Network,
+  catalog: [Booster],
+  reaches: [Reach],
+  at: Int,
+  windows: WindowStack,
+) {
+  require is_listable(catalog), is_reach(network, catalog, reaches), 0 <= at < reaches.size
+  require is_serving(network, catalog, at, reaches[at], windows, true), windows.is_empty()
+  claim not is_servable(network, catalog, at)
+
+  if is_servable(network, catalog, at) { served_span_arrives(network, catalog, reaches, at) }
+  prove every span: Span {
+    if can_arrive(network, catalog, at, span) { is_possible(span, not is_steady(network, catalog)) }
+  } by {
+    arrival_is_possible(network, catalog, at, span)
+  }
 }

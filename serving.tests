@@ -22,7 +22,7 @@ test "a branch is served at the levels that suit it as they are, or after a boos
 
   // A branch that nothing serves doesn't stop the others from being worked out.
   serving = serving_of(network, catalog, reaches_of(network, catalog), List.filled(4, false))
-  expect serving.hopeless == 3
+  expect serving.known_fault == Fault { at: 3, is_stranded: false }
   expect serving.windows
     == [windows_of([]), windows_of([(70, 73), (75, 90)]), windows_of([(60, 77)]), windows_of([])]
 }

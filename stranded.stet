@@ -2,17 +2,28 @@
 // take for ever in fine units. Where these can't tell, fault.stet does follow them.
 
 import ./arrivals {
-  arrival_is_clear, can_arrive, can_leave, child_is_cut_off, is_clear, working_span_arrives,
+  arrival_is_clear, can_arrive, can_leave, child_is_cut_off, is_clear, is_listable,
+  working_span_arrives,
 }
 import ./network { Booster, Network, Node, Range, varies }
 import ./plan { is_cut_off, is_stranded }
 import ./reach { Reach, is_reach, is_reach_at }
-import ./rules { Span, after_link, fitted_works, is_steady, lies_in }
+import ./rules { Span, after_link, fitted_works, source_span }
 import ./window_stack { WindowStack }
 import ./windows { Windows, is_possible, max_optional_size }
 
+// A node that's at fault, and whether that's because its booster is stranded.
+pub data Fault { at: Size, is_stranded: Bool }
+
+// The node isn't behind a stranded booster, and the fault is right about its own.
+pub spec fn can_be_named(network: Network, catalog: [Booster], fault: Fault) -> Bool {
+  fault.at < network.nodes.size
+    and not is_cut_off(network, catalog, fault.at)
+    and fault.is_stranded == is_stranded(network, catalog, fault.at)
+}
+
 // The node has a fitted booster that works at no level within its bounds, and so is stranded.
-pub fn is_out_of_reach(node: Node, reach: Reach) -> Bool {
+fn is_out_of_reach(node: Node, reach: Reach) -> Bool {
   node.fitted is some(fitted) and reach.arriving.overlap(fitted.input) is none
 }
 
@@ -51,23 +62,42 @@ pub spec fn are_cut_off(network: Network, catalog: [Booster], marks: [Bool]) -> 
   }
 }
 
-// The node isn't behind a stranded booster, and its own is only stranded if it's out of reach.
-pub spec fn is_plain_case(network: Network, catalog: [Booster], reaches: [Reach], at: Int) -> Bool {
-  node = network.nodes.get(at) else return false
-  reach = reaches.get(at) else return false
-  not is_cut_off(network, catalog, at)
-    and is_stranded(network, catalog, at) == is_out_of_reach(node, reach)
+// The source is at fault whenever there's no plan. Only its own span can arrive there.
+pub fn fault_at_source(
+  network: Network,
+  catalog: ProofOnly<List<Booster>>,
+  reaches: [Reach],
+) -> Fault {
+  proved require is_reach(network, catalog, reaches) and is_listable(catalog)
+  claim never panics
+  claim result.at == 0 and can_be_named(network, catalog, result)
+
+  proof working_span_arrives(network, catalog, reaches, 0)
+  proof arrival_is_clear(network, catalog, 0, source_span(network))
+  supplied = reaches[0].arriving
+  Fault { at: 0, is_stranded: network.nodes[0].workable(supplied) != supplied }
 }
 
-pub fn is_surely_plain(network: Network, catalog: [Booster], reaches: [Reach], at: Size) -> Bool {
-  proved require is_reach(network, catalog, reaches) and 0 < at < reaches.size
+// The fault at a node whose branch can't be served. Returns none unless it can tell that the node
+// isn't behind a stranded booster, and whether its own is stranded.
+pub fn evident_fault(network: Network, catalog: [Booster], reaches: [Reach], at: Size) -> Fault? {
+  proved require is_reach(network, catalog, reaches) and at < reaches.size
   claim never panics
-  claim if result { is_plain_case(network, catalog, reaches, at) }
+  claim if result is some(fault) { fault.at == at and can_be_named(network, catalog, fault) }
 
   proof working_span_arrives(network, catalog, reaches, at)
+  proof if at > 0 { child_is_cut_off(network, catalog, at) }
   node = network.nodes[at]
-  last = if is_out_of_reach(node, reaches[at]) { node.parent } else { at }
-  is_surely_clear(network, catalog, reaches, last)
+  if is_out_of_reach(node, reaches[at]) {
+    is_way_clear = at == 0 or is_surely_clear(network, catalog, reaches, node.parent)
+    return if is_way_clear { Fault { at, is_stranded: true } } else { none }
+  }
+
+  if is_surely_clear(network, catalog, reaches, at) {
+    Fault { at, is_stranded: false }
+  } else {
+    none
+  }
 }
 
 // Looks for a way to keep the fitted boosters at this node and on the way to it working. It goes up
