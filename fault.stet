@@ -1,14 +1,14 @@
 // Finds the branch that a refusal names. This only runs once it's known that there's no plan.
 
-import ./arrivals { child_is_cut_off, child_is_servable, is_clear }
 import ./cap { Cap, cap_for, is_safe, no_cap }
-import ./following { arriving_at, is_inside, is_leaving, leaving_from, meets, strands }
+import ./following { can_be_served, can_work, is_arriving, strands }
 import ./network { Booster, Network, varies }
 import ./plan { Unserved, bears_out, is_at_fault, is_servable, is_stranded, names_the_last }
-import ./reach { Reach, are_bounds, is_reach, is_reach_at, span_is_in_reach }
+import ./reach { Reach, are_bounds, is_reach, span_is_in_reach }
+import ./relay { Relay }
 import ./rules { is_fed, is_legal, is_steady, lies_in, span_at }
 import ./serving { Serving, are_serving, serving_of }
-import ./stranded { Fault, are_cut_off, cut_off_by_bounds }
+import ./stranded { Fault, are_cut_off, can_be_named, cut_off_by_bounds }
 import ./supply { Supply }
 import ./times { blames_fairly, is_last_at_fault, last_is_at_fault }
 
@@ -44,40 +44,59 @@ pub fn find_fault(network: Network, catalog: [Booster], reaches: [Reach]) -> Uns
   }
 }
 
-// The fault's node is at fault, and no node from position `end` on is.
-spec fn is_bracketed(network: Network, catalog: [Booster], fault: Fault, end: Int) -> Bool {
-  fault.at < network.nodes.size
-    and is_at_fault(network, catalog, fault.at)
-    and fault.is_stranded == is_stranded(network, catalog, fault.at)
-    and every later in max(end, fault.at + 1)..network.nodes.size {
+// The last node that's at fault is `fault`, or comes after it and before `end`.
+data Bracket { fault: Fault, end: Size }
+
+// That's so of the first `count` nodes.
+spec fn is_bracket(network: Network, catalog: [Booster], bracket: Bracket, count: Int) -> Bool {
+  can_be_named(network, catalog, bracket.fault)
+    and is_at_fault(network, catalog, bracket.fault.at)
+    and bracket.end <= network.nodes.size
+    and every later in max(bracket.end, bracket.fault.at + 1)..count {
       not is_at_fault(network, catalog, later)
     }
 }
 
+// How many nodes could still be the last at fault.
+fn Bracket.size(self) -> Int { max(@end - @fault.at, 1) }
+
+// What every pass down the network works from.
+type Search {
+  network: read Network,
+  catalog: [Booster],
+  reaches: [Reach],
+  cut_off: [Bool],
+  serving: Serving,
+}
+  claim is_reach(@network, @catalog, @reaches) and are_cut_off(@network, @catalog, @cut_off)
+  claim are_serving(@network, @catalog, @reaches, @serving)
+
 // Each pass down the network cuts the nodes that are still in doubt into about this many blocks.
 const blocks_per_pass = 32
 
+// Narrows a bracket, one pass at a time, until it holds just one node.
 fn last_fault(network: Network, catalog: [Booster], reaches: [Reach]) -> Fault {
   proved require is_reach(network, catalog, reaches) and not is_servable(network, catalog, 0)
   claim never panics
-  claim is_bracketed(network, catalog, result, 0)
+  claim is_bracket(network, catalog, Bracket { fault: result, end: 0 }, network.nodes.size)
 
   cut_off = cut_off_by_bounds(network, proof_only(catalog), reaches)
   serving = serving_of(network, catalog, reaches, cut_off)
-  var fault = serving.known_fault
-  var end = reaches.size, block = (end - fault.at).ceil_div(blocks_per_pass)
+  search = Search { network, catalog, reaches, cut_off, serving }
+
+  var bracket = Bracket { fault: search.serving.known_fault, end: reaches.size }
+  var block = bracket.size().ceil_div(blocks_per_pass)
   var cap = cap_for(network, catalog, reaches)
   loop {
     decreases 2 * block + if cap.is_exact { 0 } else { 1 }
+    invariant is_bracket(network, catalog, bracket, network.nodes.size)
+    invariant search.serving.known_fault.at <= bracket.fault.at
 
-    // The last node that's at fault is `fault`, or comes after it and before `end`.
-    invariant is_bracketed(network, catalog, fault, end)
-
-    end = pass_down(network, catalog, reaches, serving, cut_off, edit fault, end, block, cap)
-    if end <= fault.at + 1 { return fault }
+    bracket = search.pass_down(bracket, block, cap)
+    if bracket.size() == 1 { return bracket.fault }
 
     // Any doubt beyond the fault's block is because of the cap.
-    if end - fault.at > block and not cap.is_exact {
+    if bracket.size() > block and not cap.is_exact {
       cap = no_cap
     } else {
       block = block.ceil_div(blocks_per_pass)
@@ -85,146 +104,91 @@ fn last_fault(network: Network, catalog: [Booster], reaches: [Reach]) -> Fault {
   }
 }
 
-// Goes down from the source, and asks whether a span that serves each branch can really arrive. It
-// moves `fault` on to any later one that it finds, and returns where the nodes still in doubt end.
-//
-// Asking takes long where the windows are so many that they're shelved, so it's only done on
-// entering a block of that many positions. A branch that can be served settles those inside it, so
-// that only leaves doubt in the same block as the fault.
-fn pass_down(
-  network: Network,
-  catalog: [Booster],
-  reaches: [Reach],
-  serving: Serving,
-  cut_off: [Bool],
-  edit fault: Fault,
-  end: Size,
-  block: Int,
-  cap: Cap,
-) -> Size {
-  proved require is_reach(network, catalog, reaches) and are_cut_off(network, catalog, cut_off)
-  proved require are_serving(network, catalog, reaches, serving)
-    and serving.known_fault.at <= fault.at
-  proved require is_bracketed(network, catalog, fault, end) and end <= reaches.size and block > 0
-  proved require is_safe(network, catalog, reaches, cap)
+// Goes down from the source, and returns a bracket that runs from the last fault that it finds to
+// the last node that it leaves in doubt.
+fn Search.pass_down(self, known: Bracket, block: Int, cap: Cap) -> Bracket {
+  proved require is_bracket(@network, @catalog, known, @network.nodes.size)
+  proved require @serving.known_fault.at <= known.fault.at and block > 0
+  proved require is_safe(@network, @catalog, @reaches, cap)
   claim never panics
-  claim is_bracketed(network, catalog, fault, result) and old fault.at <= fault.at
-  claim result <= end and (block > 1 or not cap.is_exact or result <= fault.at + 1)
+  claim is_bracket(@network, @catalog, result, @network.nodes.size)
+  claim known.fault.at <= result.fault.at and result.end <= known.end
+  claim if block == 1 and cap.is_exact { result.size() == 1 }
 
-  last_child = last_children(network, fault.at, end, cut_off)
-  is_side = side_links(network)
-  var doubts_end: Size = 0
+  var relay = Relay.new(@network, proof_only(@catalog), @cut_off, known.fault.at, known.end, cap)
+  var found = Bracket { fault: known.fault, end: 0 }
+  for at in 0..known.end {
+    invariant relay.start == known.fault.at and relay.end == known.end and relay.cap == cap
+    invariant relay.is_ready(@network, @catalog, @reaches, at, at)
+    invariant is_bracket(@network, @catalog, found, at)
+    invariant known.fault.at <= found.fault.at and found.end <= at
+    invariant if block == 1 and cap.is_exact { found.end <= found.fault.at + 1 }
 
-  // The spans that can leave each node whose children could be at fault, until the last of those
-  // has had them.
-  var leaving: List<Supply?> = reaches.map(_ => none)
-  for at in 0..end {
-    invariant leaving.size == reaches.size and old fault.at <= fault.at
-    invariant every later in max(doubts_end, fault.at + 1)..at {
-      not is_at_fault(network, catalog, later)
-    }
-
-    invariant every other, kept in leaving {
-      if kept is some(supply) {
-        is_clear(network, catalog, other)
-          and is_leaving(network, catalog, other, supply, cap.widest)
-          and is_inside(supply.plain, reaches[other].leaving)
+    supply = relay.receive(@network, @catalog, @reaches, at) else continue
+    finding = @examine(at, supply, @is_worth_asking(at, found.fault, block), cap)
+    match finding {
+      :served => {}
+      :unserved | :stranded => if at > found.fault.at {
+        found.fault = Fault { at, is_stranded: finding == :stranded }
       }
+      :not_asked | :branch_in_doubt => found.end = at + 1
+      :booster_in_doubt => return Bracket { fault: found.fault, end: known.end }
     }
 
-    invariant every done in 0..at {
-      if last_child[done] is some(last) and last >= at and leaving[done] is none {
-        is_servable(network, catalog, done) or not is_clear(network, catalog, done)
-      }
-    }
-
-    node = network.nodes[at]
-    var supply = if at == 0 {
-      Supply.of(reaches[0].arriving)
-    } else {
-      // If none were kept, then this branch doesn't matter, is inside one that can be served, or is
-      // behind a stranded booster.
-      proof child_is_cut_off(network, catalog, at)
-      proof if is_servable(network, catalog, node.parent) {
-        child_is_servable(network, catalog, at)
-      }
-
-      sent = leaving[node.parent] else continue
-      arriving_at(network, catalog, proof_only(reaches), at, sent, is_side[at], proof_only(cap))
-    }
-
-    prove is_reach_at(network, catalog, reaches, at)
-    if at > 0 and last_child[node.parent] == at { leaving[node.parent] = none }
-    is_entry = at > fault.at and at / block != node.parent / block
-    var is_served: Bool? = none
-    if is_entry or not serving.windows[at].has_shelves() {
-      is_served = meets(network, proof_only(catalog), reaches, at, supply, serving, cap)
-    }
-
-    if is_served == true { continue }
-    has_stranded = strands(network, proof_only(catalog), reaches, at, supply, cap) else return end
-    if is_served is none {
-      doubts_end = at + 1
-    } else if at > fault.at {
-      fault = Fault { at, is_stranded: has_stranded }
-    }
-
-    if last_child[at] is not none and not has_stranded {
-      leaving[at] = leaving_from(network, catalog, reaches, at, supply, cap)
-    }
+    if finding.leads_on { relay.pass_on(@network, @catalog, @reaches, at, supply) }
   }
 
-  doubts_end
+  found
 }
 
-// For each node, the last of its children whose branch has a node that's in doubt: one after
-// `fault` and before `end` that isn't cut off. The other branches don't need their spans.
-fn last_children(network: Network, fault: Size, end: Size, cut_off: [Bool]) -> List<Size?> {
-  proved require cut_off.size == network.nodes.size
-  claim result.size == network.nodes.size
-  claim every at in 1..network.nodes.size {
-    if (fault < at < end and not cut_off[at]) or result[at] is not none {
-      result[network.nodes[at].parent] is some(last) and at <= last
-    }
-  }
-
-  var last_child: List<Size?> = network.nodes.map(_ => none)
-  for at, node in reverse network.nodes {
-    invariant every child in last_child {
-      if child is some(last) { last >= at }
-    }
-
-    invariant every done in max(at, 1)..network.nodes.size {
-      if (fault < done < end and not cut_off[done]) or last_child[done] is not none {
-        last_child[network.nodes[done].parent] is some(last) and done <= last
-      }
-    }
-
-    matters = (fault < at < end and not cut_off[at]) or last_child[at] is not none
-    if at > 0 and matters and last_child[node.parent] is none { last_child[node.parent] = at }
-  }
-
-  last_child
+// Asking whether a branch can be served takes long where its windows are so many that they're
+// shelved, so then it's only done on entering a block of positions. A branch that can be served
+// settles those inside it, so that only leaves doubt in the same block as the fault.
+fn Search.is_worth_asking(self, at: Size, fault: Fault, block: Int) -> Bool {
+  is_entry = at > fault.at and at / block != @network.nodes[at].parent / block
+  is_entry or not @serving.windows[at].has_shelves()
 }
 
-// For each node, whether it's off to the side of its parent's largest branch. A path from the
-// source has few of those, since each leaves at least half of the nodes behind.
-fn side_links(network: Network) -> List<Bool> {
+// What a pass learns about a node, and whether it goes on to that node's children.
+table Finding      | leads_on: Bool {
+  served           | false  // So are all the branches inside this one.
+  stranded         | false  // No node behind its booster is ever named.
+  unserved         | true
+  not_asked        | true
+  branch_in_doubt  | true
+  booster_in_doubt | false  // It can't tell if the nodes behind it count, so the pass ends.
+}
+
+fn Search.examine(self, at: Size, supply: Supply, should_ask: Bool, cap: Cap) -> Finding {
+  proved require at < @reaches.size and is_safe(@network, @catalog, @reaches, cap)
+  proved require is_arriving(@network, @catalog, at, supply, cap.widest)
   claim never panics
-  claim result.size == network.nodes.size
-
-  // How many nodes are in each branch, and which child has the most so far, or 0 for none.
-  var sizes = network.nodes.map(_ => 1), largest = network.nodes.map(_ => Size(0))
-  for at in reverse 1..network.nodes.size {
-    invariant every child in largest { child < sizes.size }
-    invariant (every size in sizes { size > 0 }) and sizes[..max(at, 1)].sum() <= sizes.size
-
-    parent = network.nodes[at].parent
-    if largest[parent] == 0 or sizes[at] > sizes[largest[parent]] { largest[parent] = at }
-    sizes[parent] += sizes[at]
+  claim if result.leads_on {
+    not is_stranded(@network, @catalog, at) and can_work(@network, at, supply)
   }
 
-  var is_side = List<Bool>()
-  for at, node in network.nodes { is_side.push(at > 0 and largest[node.parent] != at) }
-  is_side
+  claim match result {
+    :served => is_servable(@network, @catalog, at)
+    :stranded => is_stranded(@network, @catalog, at) and not is_servable(@network, @catalog, at)
+    :unserved => not is_servable(@network, @catalog, at)
+    :not_asked => not should_ask
+    :branch_in_doubt => not cap.is_exact or at < @serving.known_fault.at
+    :booster_in_doubt => not cap.is_exact
+  }
+
+  branch: Finding = if should_ask {
+    match can_be_served(@network, proof_only(@catalog), @reaches, at, supply, @serving, cap) {
+      :yes => return :served
+      :no => :unserved
+      :in_doubt => :branch_in_doubt
+    }
+  } else {
+    :not_asked
+  }
+
+  match strands(@network, proof_only(@catalog), @reaches, at, supply, cap) {
+    :yes => :stranded
+    :no => branch
+    :in_doubt => :booster_in_doubt
+  }
 }

@@ -1,4 +1,5 @@
-// Takes a supply through one link or node for fault.stet, and says what it shows about that node.
+// Takes a supply through one link or node for fault.stet and relay.stet, and says what it shows
+// about that node.
 
 import ./arrivals {
   arrival_is_clear, arrival_is_in_reach, arrival_is_possible, arrival_serves, can_arrive, can_leave,
@@ -67,8 +68,10 @@ pub spec fn is_inside(levels: Range, bounds: Range) -> Bool {
   bounds.low <= levels.low and levels.high <= bounds.high
 }
 
-// The node has a fitted booster, and no span that can arrive is one that it works at. Returns
-// none if the cap leaves that in doubt.
+// A supply may not settle a question, since it has none of the spans that are wider than the cap.
+pub type Answer = yes | no | in_doubt
+
+// Whether the node has a fitted booster, and no span that can arrive is one that it works at.
 pub fn strands(
   network: Network,
   catalog: ProofOnly<List<Booster>>,
@@ -76,16 +79,19 @@ pub fn strands(
   at: Size,
   supply: Supply,
   cap: Cap,
-) -> Bool? {
+) -> Answer {
   proved require is_safe(network, catalog, reaches, cap)
   proved require is_listable(catalog) and is_reach(network, catalog, reaches) and at < reaches.size
   proved require is_arriving(network, catalog, at, supply, cap.widest)
   claim never panics
-  claim result == is_stranded(network, catalog, at) or (result is none and not cap.is_exact)
-  claim if result == false { can_work(network, at, supply) }
+  claim match result {
+    :yes => is_stranded(network, catalog, at)
+    :no => not is_stranded(network, catalog, at) and can_work(network, at, supply)
+    :in_doubt => not cap.is_exact
+  }
 
   node = network.nodes[at]
-  if node.fitted is none { return false }
+  if node.fitted is none { return :no }
   proof working_span_arrives(network, catalog, reaches, at)
   prove every span: Span {
     if can_arrive(network, catalog, at, span) and fitted_works(node, span) {
@@ -96,14 +102,14 @@ pub fn strands(
   }
 
   proof cap_is_exact(network, catalog, reaches, at, cap)
-  input = node.workable(reaches[at].arriving) else return true
-  if supply.has_any_in(input) { return false }
-  if cap.spares(input) { true } else { none }
+  input = node.workable(reaches[at].arriving) else return :yes
+  if supply.has_any_in(input) { return :no }
+  if cap.spares(input) { :yes } else { :in_doubt }
 }
 
-// The supply meets the node's windows. Its branch can be served if so, and if those are whole, only
-// then. Returns none if the cap leaves that in doubt.
-pub fn meets(
+// Whether a span that serves the node's branch can arrive. Before the known fault, a node may lack
+// some of its windows, so missing them all proves nothing.
+pub fn can_be_served(
   network: Network,
   catalog: ProofOnly<List<Booster>>,
   reaches: [Reach],
@@ -111,18 +117,17 @@ pub fn meets(
   supply: Supply,
   serving: Serving,
   cap: Cap,
-) -> Bool? {
+) -> Answer {
   proved require is_safe(network, catalog, reaches, cap)
   proved require is_listable(catalog) and is_reach(network, catalog, reaches) and at < reaches.size
   proved require is_arriving(network, catalog, at, supply, cap.widest)
   proved require are_serving(network, catalog, reaches, serving)
   claim never panics
-  claim if result == true { is_servable(network, catalog, at) }
-  claim if result == false {
-    at < serving.known_fault.at or not is_servable(network, catalog, at)
+  claim match result {
+    :yes => is_servable(network, catalog, at)
+    :no => not is_servable(network, catalog, at)
+    :in_doubt => not cap.is_exact or at < serving.known_fault.at
   }
-
-  claim if result is none { not cap.is_exact }
 
   windows = serving.windows[at].through(reaches[at].arriving, no_change)
   prove every window in windows.ranges { is_inside(window, reaches[at].arriving) } by {
@@ -144,8 +149,9 @@ pub fn meets(
     arrival_serves(network, catalog, at, Span { low: level, spread: supply.spread(level) else 0 })
   }
 
-  if windows.ranges.any(window => supply.has_any_in(window)) { return true }
-  if windows.ranges.all(window => cap.spares(window)) { false } else { none }
+  if windows.ranges.any(window => supply.has_any_in(window)) { return :yes }
+  if at < serving.known_fault.at { return :in_doubt }
+  if windows.ranges.all(window => cap.spares(window)) { :no } else { :in_doubt }
 }
 
 proof fn cap_is_exact(network: Network, catalog: [Booster], reaches: [Reach], at: Int, cap: Cap) {
