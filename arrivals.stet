@@ -4,7 +4,7 @@
 import ./network { Booster, Network }
 import ./optimum { served_branch_has_a_cost }
 import ./plan { is_cut_off, is_servable, is_stranded }
-import ./reach { Reach, Spread, is_reach, is_reach_at, span_is_in_reach }
+import ./reach { Reach, Spread, is_reach, span_is_in_reach }
 import ./rules {
   Span, after_booster, after_fitted, before_link, can_feed, can_serve, fitted_works, is_allowed,
   is_fed, is_in_branch, is_legal, is_satisfied, is_steady, keeps_working, lies_in, passed_on,

@@ -4,7 +4,7 @@
 // They seldom matter, so a search starts with a cap, and only lifts it if that leaves it in doubt.
 
 import ./network { Booster, Network, Range, varies }
-import ./reach { Reach, Spread, is_bounded, is_reach, is_reach_at, max_level }
+import ./reach { Reach, Spread, is_bounded, is_reach, max_level }
 import ./rules { is_steady }
 
 // Spans wider than `widest` may be left out. If it `is_exact`, none of those can arrive anyway.

@@ -88,10 +88,15 @@ pub fn Booster.output(self, level: Int) -> Int {
   }
 }
 
+// How much more than its effect's number the model may add or set.
+internal fn Booster.tolerance(self) -> Int {
+  amounts = @amounts()
+  amounts.high - amounts.low
+}
+
 // How far the highest level that can come out is above the lowest, given the same for the input.
 internal fn Booster.output_spread(self, spread: Int) -> Int {
-  amounts = @amounts()
-  (amounts.high - amounts.low) + if @effect is :adds(_) { spread } else { 0 }
+  @tolerance() + if @effect is :adds(_) { spread } else { 0 }
 }
 
 // From the lowest level that any of the models works at to the highest.

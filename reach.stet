@@ -56,15 +56,21 @@ pub spec fn is_reach_at(network: Network, catalog: [Booster], reaches: [Reach], 
   is_linked and covers_node(reach, node, catalog)
 }
 
+// The levels that leave take in those that arrive, and all of them are within the limits.
+pub spec fn is_within_limits(reach: Reach) -> Bool {
+  -max_level <= reach.leaving.low <= reach.arriving.low
+    and reach.arriving.high <= reach.leaving.high <= max_level
+}
+
+// It's within the limits, and takes in what any booster that the node could have puts out.
 pub spec fn covers_node(reach: Reach, node: Node, catalog: [Booster]) -> Bool {
-  covers(reach, node.is_site, catalog)
+  is_within_limits(reach)
+    and (not node.is_site or covers_catalog(reach, catalog))
     and if node.fitted is some(fitted) { covers_booster(reach, fitted.value) } else { true }
 }
 
-pub spec fn covers(reach: Reach, is_site: Bool, catalog: [Booster]) -> Bool {
-  -max_level <= reach.leaving.low <= reach.arriving.low
-    and reach.arriving.high <= reach.leaving.high <= max_level
-    and (not is_site or every booster in catalog { covers_booster(reach, booster) })
+pub spec fn covers_catalog(reach: Reach, catalog: [Booster]) -> Bool {
+  every booster in catalog { covers_booster(reach, booster) }
 }
 
 pub spec fn covers_booster(reach: Reach, booster: Booster) -> Bool {
@@ -134,7 +140,9 @@ fn reach_from(arriving: Range, node: Node, catalog: [Booster]) -> Reach? {
 // The same, for a site that may have any of these models, or none.
 fn reach_with(arriving: Range, models: [Booster]) -> Reach? {
   proved require -max_level <= arriving.low and arriving.high <= max_level
-  claim if result is some(reach) { reach.arriving == arriving and covers(reach, true, models) }
+  claim if result is some(reach) {
+    reach.arriving == arriving and is_within_limits(reach) and covers_catalog(reach, models)
+  }
 
   spec before = Bounds { low: arriving.low, high: arriving.high }
   spec after = widened(before, models)

@@ -8,7 +8,7 @@ import ./network { Booster, Network, Node, varies }
 import ./reach { Reach, Spread, covers_node, is_reach, is_reach_at, span_is_in_reach }
 import ./rules {
   Span, after_booster, after_fitted, before_link, is_satisfied, is_setting, lies_in, serves_branch,
-  source_span, span_after, span_at,
+  source_span, span_after,
 }
 
 // Some model in the catalog has a working range that's wide enough for this spread.

@@ -12,7 +12,9 @@
 
 import ./frontier { is_cheaper, least_of, total_of }
 import ./network { Booster, Range }
-import ./reach { Reach, Spread, covers, covers_booster, is_bounded, max_level }
+import ./reach {
+  Reach, Spread, covers_booster, covers_catalog, is_bounded, is_within_limits, max_level,
+}
 import ./rules { Span, lies_in, tolerance_of }
 import ./spans { Spans, fitting, is_at_most }
 
@@ -171,8 +173,8 @@ pub fn Supply.after_link(self, loss: Range, is_side: Bool = false) -> Supply {
 // Adds all that the boosters could make of these spans, at a site that has this reach, apart from
 // what's wider than `widest`.
 pub fn Supply.boost(edit self, catalog: [Booster], reach: Reach, widest: Spread) {
-  proved require covers(reach, true, catalog) and @is_within(reach.arriving)
-  proved require @is_boosted(catalog, widest)
+  proved require is_within_limits(reach) and covers_catalog(reach, catalog)
+  proved require @is_within(reach.arriving) and @is_boosted(catalog, widest)
   claim never panics
   claim @plain == old @plain and @is_boosted(catalog, widest)
   claim every level: Int {
@@ -229,7 +231,7 @@ spec fn is_enough(found: Int?, had: Int?, output: Int?, widest: Int) -> Bool {
 
 // Leaves just what a fitted booster makes of these spans, at a node that has this reach.
 pub fn Supply.pass_through(edit self, fitted: Booster, reach: Reach) {
-  proved require covers(reach, false, []) and covers_booster(reach, fitted)
+  proved require is_within_limits(reach) and covers_booster(reach, fitted)
   proved require @is_within(reach.arriving)
   claim never panics
   claim @plain == old @plain and @is_new()
@@ -249,14 +251,14 @@ spec fn are_bounded(spans: Spans) -> Bool {
 }
 
 fn Supply.outputs_of(self, booster: Booster, reach: Reach) -> Spans {
-  proved require covers(reach, false, []) and covers_booster(reach, booster)
+  proved require is_within_limits(reach) and covers_booster(reach, booster)
   proved require @is_within(reach.arriving)
   claim never panics
   claim every level: Int { result.spread(level) == @output_spread(booster, level) }
   claim are_bounded(result)
 
   input = reach.arriving.overlap(booster.input) else return Spans.empty()
-  tolerance = booster.output_spread(0)
+  tolerance = booster.tolerance()
   output = Range { low: booster.output(input.low), high: booster.output(input.high) + tolerance }
   match booster.effect {
     :adds(gain) => @through(output, -gain, tolerance)
@@ -266,7 +268,7 @@ fn Supply.outputs_of(self, booster: Booster, reach: Reach) -> Spans {
 
 // The same, but it may leave out what the supply has from the last site, or is wider than `widest`.
 fn Supply.new_outputs_of(self, booster: Booster, reach: Reach, widest: Spread) -> Spans {
-  proved require covers(reach, false, []) and covers_booster(reach, booster)
+  proved require is_within_limits(reach) and covers_booster(reach, booster)
   proved require @is_within(reach.arriving)
   proved require if @last_site is some(site) {
     has_fresh(@parts, site.value) and has_outputs(@parts, site.value, booster, widest)
@@ -291,7 +293,7 @@ fn Supply.new_outputs_of(self, booster: Booster, reach: Reach, widest: Spread) -
     return @outputs_of(booster, reach)
   }
 
-  tolerance = booster.output_spread(0)
+  tolerance = booster.tolerance()
   output = Range { low: input.low + gain, high: input.high + gain + tolerance }
   var spans = site.fresh.through(output, -gain - @plain.low, tolerance + @plain_spread())
   if low_edge > input.low {

@@ -3,9 +3,7 @@
 
 import ./arrivals { source_feeds_all }
 import ./network { Booster, Network }
-import ./plan {
-  Reading, Unserved, is_exact, is_stranded, names_the_last, placement_of, span_in, span_out,
-}
+import ./plan { Reading, Unserved, is_exact, names_the_last, placement_of, span_in, span_out }
 import ./rules {
   Span, choice_at, fitted_works, is_allowed, is_in_branch, is_satisfied, is_valid, keeps_working,
   serves_branch, single, source_span, span_after, span_at,

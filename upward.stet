@@ -17,8 +17,8 @@ import ./optimum {
 }
 import ./plan { is_servable }
 import ./reach {
-  Reach, Spread, covers, covers_booster, covers_node, is_bounded, is_reach, is_reach_at, max_level,
-  span_is_in_reach,
+  Reach, Spread, covers_booster, covers_node, is_bounded, is_reach, is_reach_at, is_within_limits,
+  max_level, span_is_in_reach,
 }
 import ./rules {
   Span, after_booster, after_fitted, after_link, before_link, is_satisfied, is_setting, is_within,
@@ -349,7 +349,7 @@ fn solve_link(
 // The levels that may arrive at a node if nothing is bought for its branch, except behind a level
 // that a fitted booster sets.
 fn bare_at(node: Node, reach: Reach, below: Layers) -> Range? {
-  proved require covers(reach, false, [])
+  proved require is_within_limits(reach)
   proved require if node.fitted is some(fitted) { covers_booster(reach, fitted.value) }
   claim never panics
   claim if result is some(levels) {
@@ -372,7 +372,7 @@ fn bare_at(node: Node, reach: Reach, below: Layers) -> Range? {
 
   accepted = try node.accepted(reach.arriving)
   fitted = node.fitted else return accepted.overlap(try below.bare)
-  tolerance = Spread(fitted.output_spread(0))
+  tolerance = Spread(fitted.tolerance())
   match fitted.effect {
     :adds(gain) => {
       outputs = Range { low: accepted.low + gain, high: accepted.high + gain + tolerance }
