@@ -3,7 +3,7 @@ import ./reach { reaches_of }
 fn windows_of(ranges: [(Int, Int)]) -> WindowStack {
   var windows = Windows.empty()
   for (low, high) in ranges {
-    windows = windows.union(Windows.of(Range.between(low, high)), can_vary: true)
+    windows = windows.union(Windows.of(Range.between(low, high)))
   }
 
   WindowStack.of(windows)

@@ -5,7 +5,7 @@ import ./network { Booster, Node, Range, working_levels }
 import ./reach { Reach, covers_node, is_bounded, max_level }
 import ./rules { Span, after_booster, after_fitted, lies_in }
 import ./shelving { is_worth_shelving, min_shelf_size }
-import ./windows { Windows, changed, is_possible }
+import ./windows { Touching, Windows, changed, is_possible }
 
 // It has the spans within `limits` that are in a window once anything in `change` is added to them.
 type Shelf { windows: Frozen<Windows>, limits: Range, change: Range }
@@ -100,7 +100,7 @@ pub fn WindowStack.through(self, limits: Range, change: Range) -> Windows {
   var windows = @top.through(limits, change)
   for shelf in @shelves {
     moved = shelf.moved(limits, change) else continue
-    windows = windows.union(moved.flattened(), can_vary: true)
+    windows = windows.union(moved.flattened())
   }
 
   windows
@@ -153,11 +153,11 @@ fn WindowStack.with_spur(self, spur: Windows, limits: Range) -> WindowStack {
 
   if widest + 1 < ranges.size {
     above = Range { low: ranges[widest + 1].low, high: ranges[ranges.size - 1].high }
-    rest = rest.union(@through(above, no_change), can_vary: true)
+    rest = rest.union(@through(above, no_change))
   }
 
   var both = @moved(ranges[widest], no_change)
-  both.top = both.top.union(rest.intersection(spur), can_vary: true)
+  both.top = both.top.union(rest.intersection(spur))
   both
 }
 
@@ -201,6 +201,7 @@ pub fn WindowStack.before(
 
   var windows = @moved(levels, no_change)
   if not node.is_site { return windows }
+  touching: Touching = if can_vary { :keep_apart } else { :join }
   for count, booster in catalog {
     invariant every span: Span {
       if is_possible(span, can_vary) {
@@ -215,9 +216,9 @@ pub fn WindowStack.before(
     input = levels.overlap(booster.input) else continue
     amounts = booster.amounts()
     match booster.effect {
-      :adds(_) => windows.top = windows.top.union(@through(input, amounts), can_vary)
+      :adds(_) => windows.top = windows.top.union(@through(input, amounts), touching)
       :sets(_) => if @holds(amounts) {
-        windows.top = windows.top.union(Windows.of(input), can_vary)
+        windows.top = windows.top.union(Windows.of(input), touching)
       }
     }
   }
@@ -264,7 +265,7 @@ fn WindowStack.shelve(edit self, limits: Range) {
       }
     }
 
-    part = part.union(last.flattened(), can_vary: true)
+    part = part.union(last.flattened())
     _ = @shelves.pop()
   }
 

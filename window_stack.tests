@@ -10,8 +10,7 @@ const limits = Range.between(-20, 20)
 fn windows_of(gates: [Gate]) -> Windows {
   var windows = Windows.empty()
   for gate in gates {
-    windows =
-      windows.union(Windows.of(Range.between(gate.low, gate.low + gate.width)), can_vary: true)
+    windows = windows.union(Windows.of(Range.between(gate.low, gate.low + gate.width)))
   }
 
   windows
@@ -28,8 +27,8 @@ test "a stack has the spans that plain windows do, whenever it's shelved" (moves
         stack = stack.moved(levels, change)
       }
       :offer(gates) => {
-        plain = plain.union(windows_of(gates), can_vary: true)
-        stack.top = stack.top.union(windows_of(gates), can_vary: true)
+        plain = plain.union(windows_of(gates))
+        stack.top = stack.top.union(windows_of(gates))
       }
       :spur(gates) => {
         plain = plain.intersection(windows_of(gates))

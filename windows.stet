@@ -35,6 +35,15 @@ pub spec fn is_possible(span: Span, can_vary: Bool) -> Bool {
   span.spread == 0 or (span.spread > 0 and can_vary)
 }
 
+// What becomes of two windows that touch or overlap. Joining them leaves fewer, but would let in a
+// span that straddles the two, so it's only right if nothing varies.
+pub type Touching = keep_apart | join
+
+// Windows that are combined in this way still give the right answer for the span.
+pub spec fn suits(touching: Touching, span: Span) -> Bool {
+  span.spread == 0 or (span.spread > 0 and touching == :keep_apart)
+}
+
 // The span once anything in `change` may be added to it.
 pub spec fn changed(span: Span, change: Range) -> Span {
   Span { low: span.low + change.low, spread: span.spread + change.high - change.low }
@@ -102,17 +111,16 @@ pub fn Windows.through(self, limits: Range, change: Range) -> Windows {
   for range in @ranges[first..end] {
     low = max(range.low, moved.low) - change.low
     high = min(range.high, moved.high) - change.high
-    if low <= high { include(edit ranges, Range { low, high }, can_vary: true) }
+    if low <= high { include(edit ranges, Range { low, high }, :keep_apart) }
   }
 
   Windows { ranges }
 }
 
-// If nothing varies, no span can straddle two windows, so those that touch are joined.
-pub fn Windows.union(self, other: Windows, can_vary: Bool) -> Windows {
+pub fn Windows.union(self, other: Windows, touching: Touching = :keep_apart) -> Windows {
   claim never panics
   claim every span: Span {
-    if is_possible(span, can_vary) { result.has(span) == (@has(span) or other.has(span)) }
+    if suits(touching, span) { result.has(span) == (@has(span) or other.has(span)) }
   }
 
   a = @ranges
@@ -121,16 +129,16 @@ pub fn Windows.union(self, other: Windows, can_vary: Bool) -> Windows {
   ranges.reserve(max(a.size, b.size))
   while i < a.size or j < b.size {
     invariant every span: Span {
-      if is_possible(span, can_vary) {
+      if suits(touching, span) {
         lies_in_any(span, ranges) == (lies_in_any(span, a[..i]) or lies_in_any(span, b[..j]))
       }
     }
 
     if j == b.size or (i < a.size and a[i].low < b[j].low) {
-      include(edit ranges, a[i], can_vary)
+      include(edit ranges, a[i], touching)
       i += 1
     } else {
-      include(edit ranges, b[j], can_vary)
+      include(edit ranges, b[j], touching)
       j += 1
     }
   }
@@ -157,7 +165,7 @@ pub fn Windows.intersection(self, other: Windows) -> Windows {
       }
     }
 
-    if a[i].overlap(b[j]) is some(both) { include(edit ranges, both, can_vary: true) }
+    if a[i].overlap(b[j]) is some(both) { include(edit ranges, both, :keep_apart) }
     if a[i].high < b[j].high { i += 1 } else { j += 1 }
   }
 
@@ -189,26 +197,25 @@ fn Windows.count_below(self, level: Int) -> Size {
 }
 
 // Adds a window at the top, or has the last one take it in if that loses nothing.
-fn include(edit ranges: List<Range>, range: Range, can_vary: Bool) {
+fn include(edit ranges: List<Range>, range: Range, touching: Touching) {
   proved require is_rising(ranges) and starts_by(ranges, range.low)
   claim is_rising(ranges) and starts_by(ranges, range.low)
   claim every span: Span {
-    if is_possible(span, can_vary) {
+    if suits(touching, span) {
       lies_in_any(span, ranges) == (lies_in_any(span, old ranges) or lies_in(span, range))
     }
   }
 
-  if ranges.last() is some(last) and is_one_window(last, range, can_vary) {
+  if ranges.last() is some(last) and is_one_window(last, range, touching) {
     ranges[ranges.size - 1] = Range { low: last.low, high: max(last.high, range.high) }
   } else {
     ranges.push(range)
   }
 }
 
-fn is_one_window(earlier: Range, later: Range, can_vary: Bool) -> Bool {
-  if can_vary {
-    later.low == earlier.low or later.high <= earlier.high
-  } else {
-    later.low <= i128(earlier.high) + 1
+fn is_one_window(earlier: Range, later: Range, touching: Touching) -> Bool {
+  match touching {
+    :keep_apart => later.low == earlier.low or later.high <= earlier.high
+    :join => later.low <= i128(earlier.high) + 1
   }
 }
