@@ -5,6 +5,7 @@
 // branch only beats a dearer one at the levels where both work, and a frontier may have gaps.
 
 import ./network { Range }
+import ./reach { fits }
 
 // From this level up to the next step, the branch costs this much, or can't be served if it's none.
 data Step { from: Int, cost: Int? }
@@ -53,9 +54,6 @@ pub spec fn is_cheaper(a: Int?, b: Int?) -> Bool { least_of(a, b) != b }
 pub spec fn is_in_any(level: Int, ranges: [Range]) -> Bool {
   any range in ranges { range.low <= level <= range.high }
 }
-
-// An Int can hold this. A spec function's numbers have no limit.
-pub spec fn fits(number: Int?) -> Bool { Int.min_value() <= (number else 0) <= Int.max_value() }
 
 pub fn Frontier.empty() -> Frontier {
   claim every level: Int { result.cost(level) is none }

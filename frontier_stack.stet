@@ -5,9 +5,9 @@
 // shelves, which record the move and leave the steps alone. As in a tally, only shelves of about
 // the same size are merged. Most networks never need one.
 
-import ./frontier { Frontier, fits, is_cheaper, is_in_any, least, least_of, total_of }
+import ./frontier { Frontier, is_cheaper, is_in_any, least, least_of, total_of }
 import ./network { Booster, Range, working_levels }
-import ./reach { is_bounded, max_level }
+import ./reach { fits, is_bounded, max_level }
 import ./shelving { is_worth_shelving, min_shelf_size }
 import ./spans { Offset }
 

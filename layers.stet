@@ -6,10 +6,10 @@
 // within the levels that serve the branch as it is, with its fitted boosters. That keeps the layers
 // few.
 
-import ./frontier { Frontier, fits, total_of }
+import ./frontier { Frontier, total_of }
 import ./frontier_stack { FrontierStack }
 import ./network { Range }
-import ./reach { Spread, is_bounded }
+import ./reach { Spread, fits, is_bounded }
 import ./rules { Span, lies_in }
 import ./spans { Offset }
 

@@ -23,6 +23,9 @@ pub spec fn is_bounded(range: Range?) -> Bool {
   if range is some(levels) { -max_level <= levels.low and levels.high <= max_level } else { true }
 }
 
+// An Int can hold this. A spec function's numbers have no limit.
+pub spec fn fits(number: Int?) -> Bool { Int.min_value() <= (number else 0) <= Int.max_value() }
+
 // The levels before and after a node's booster. Not every level inside them need be possible.
 pub data Reach { arriving: Range, leaving: Range }
 

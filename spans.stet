@@ -4,9 +4,8 @@
 // others do. A supply measures levels and spreads from a span of its own, so either may be
 // negative.
 
-import ./frontier { fits, least_of, total_of }
 import ./network { Range }
-import ./reach { max_level }
+import ./reach { fits, max_level }
 
 // No two levels are further apart than this.
 pub type Offset = Int where -2 * max_level <= it <= 2 * max_level
@@ -54,6 +53,27 @@ pub spec fn fitting(spread: Int?, level: Int, window: Range) -> Int? {
   }
 }
 
+// In these, a spread is none where there's no span.
+pub spec fn widened_by(spread: Int?, growth: Int) -> Int? {
+  if spread is some(width) { width + growth } else { none }
+}
+
+pub spec fn narrower_of(a: Int?, b: Int?) -> Int? {
+  if a is some(x) and b is some(y) { min(x, y) } else { a else b }
+}
+
+// The first is a span's, and the second is wider or none.
+pub spec fn is_narrower(a: Int?, b: Int?) -> Bool { narrower_of(a, b) != b }
+
+pub spec fn is_at_most(spread: Int?, limit: Int) -> Bool {
+  spread is some(width) and width <= limit
+}
+
+// The spread, or none if it's wider than `widest`.
+pub spec fn capped(spread: Int?, widest: Int) -> Int? {
+  if is_at_most(spread, widest) { spread } else { none }
+}
+
 pub spec fn is_near(window: Range) -> Bool {
   -2 * max_level <= window.low and window.high <= 2 * max_level
 }
@@ -79,10 +99,10 @@ pub fn Spans.size(self) -> Size { @runs.size }
 // `growth`.
 pub fn Spans.through(self, window: Range, change: Int, growth: Int) -> Spans {
   proved require is_near(window) and fits(window.low + change) and fits(window.high + change)
-  proved require every level: Int { fits(total_of(@spread(level), growth)) }
+  proved require every level: Int { fits(widened_by(@spread(level), growth)) }
   claim never panics
   claim every level: Int {
-    result.spread(level) == fitting(total_of(@spread(level + change), growth), level, window)
+    result.spread(level) == fitting(widened_by(@spread(level + change), growth), level, window)
   }
 
   first = @count_below(window.low + change)
@@ -99,7 +119,7 @@ pub fn Spans.through(self, window: Range, change: Int, growth: Int) -> Spans {
     invariant is_ordered(runs) and (at == @runs.size or ends_before(runs, @runs[at].low - change))
     invariant every level: Int {
       spread_in(runs, level)
-        == fitting(total_of(spread_in(@runs[..at], level + change), growth), level, window)
+        == fitting(widened_by(spread_in(@runs[..at], level + change), growth), level, window)
     }
 
     prove @spread(@runs[at].low) == @runs[at].spread
@@ -112,21 +132,21 @@ pub fn Spans.through(self, window: Range, change: Int, growth: Int) -> Spans {
 // Whether `through` would find any.
 pub fn Spans.has_any_in(self, window: Range, change: Int, growth: Int) -> Bool {
   proved require is_near(window) and fits(window.low + change) and fits(window.high + change)
-  proved require every level: Int { fits(total_of(@spread(level), growth)) }
+  proved require every level: Int { fits(widened_by(@spread(level), growth)) }
   claim never panics
   claim result == any level: Int {
-    fitting(total_of(@spread(level + change), growth), level, window) is not none
+    fitting(widened_by(@spread(level + change), growth), level, window) is not none
   }
 
   var at = @count_below(window.low + change)
   while at < @runs.size and @runs[at].low <= window.high + change {
     invariant every level: Int {
-      fitting(total_of(spread_in(@runs[..at], level + change), growth), level, window) is none
+      fitting(widened_by(spread_in(@runs[..at], level + change), growth), level, window) is none
     }
 
     prove @spread(@runs[at].low) == @runs[at].spread
     if @runs[at].through(window, change, growth) is some(run) {
-      prove fitting(total_of(@spread(run.low + change), growth), run.low, window) is not none
+      prove fitting(widened_by(@spread(run.low + change), growth), run.low, window) is not none
       return true
     }
 
@@ -139,7 +159,7 @@ pub fn Spans.has_any_in(self, window: Range, change: Int, growth: Int) -> Bool {
 pub fn Spans.union(take self, take other: Spans) -> Spans {
   claim never panics
   claim every level: Int {
-    result.spread(level) == least_of((old self).spread(level), (old other).spread(level))
+    result.spread(level) == narrower_of((old self).spread(level), (old other).spread(level))
   }
 
   if @runs.is_empty() { return other }
@@ -157,7 +177,7 @@ pub fn Spans.union(take self, take other: Spans) -> Spans {
     invariant j <= b.size and ends_before(b[..j], from) and (j == b.size or from <= b[j].high)
     invariant every level: Int {
       spread_in(runs, level)
-        == if level < from { least_of(spread_in(a, level), spread_in(b, level)) } else { none }
+        == if level < from { narrower_of(spread_in(a, level), spread_in(b, level)) } else { none }
     }
 
     // Most runs are in both sets, and it's far quicker to take those whole.
@@ -221,10 +241,6 @@ pub spec fn is_sifted(
   if spread > widest { return kept is none }
   kept == spread
     or (kept is none and any other in others { is_at_most(other.spread(level), spread) })
-}
-
-pub spec fn is_at_most(spread: Int?, limit: Int) -> Bool {
-  spread is some(width) and width <= limit
 }
 
 // One of its runs has all of these levels, and is no wider.

@@ -10,13 +10,12 @@
 // site is still there, so it's only tried on those that are new, or have come into its working
 // range.
 
-import ./frontier { is_cheaper, least_of, total_of }
 import ./network { Booster, Range }
 import ./reach {
   Reach, Spread, covers_booster, covers_catalog, is_bounded, is_within_limits, max_level,
 }
 import ./rules { Span, lies_in, tolerance_of }
-import ./spans { Spans, fitting, is_at_most }
+import ./spans { Spans, capped, fitting, is_at_most, is_narrower, narrower_of, widened_by }
 
 // `plain` is the levels with no boosters, not even fitted ones, and the parts hold what the
 // boosters above can add to its lowest level and its spread. The first `borrowed` of them are
@@ -45,17 +44,17 @@ spec fn has_offsets(part: Spans) -> Bool {
 
 spec fn narrowest_in(parts: [Frozen<Spans>], gain: Int) -> Int? {
   claim result is none or any part in parts { result == part.spread(gain) }
-  claim every part in parts { not is_cheaper(part.spread(gain), result) }
+  claim every part in parts { not is_narrower(part.spread(gain), result) }
 
   last = parts.last() else return none
-  least_of(narrowest_in(parts[..parts.size - 1], gain), last.spread(gain))
+  narrower_of(narrowest_in(parts[..parts.size - 1], gain), last.spread(gain))
 }
 
 // The spread of the narrowest span that starts at this level, if any does.
 pub spec fn Supply.spread(self, level: Int) -> Int? {
   claim result is none or -3 * max_level <= level <= 3 * max_level
 
-  total_of(narrowest_in(@parts, level - @plain.low), @plain.high - @plain.low)
+  widened_by(narrowest_in(@parts, level - @plain.low), @plain.high - @plain.low)
 }
 
 // The same for the spans that a booster can put out, if it's given one that it works at.
@@ -65,7 +64,7 @@ pub spec fn Supply.output_spread(self, booster: Booster, output: Int) -> Int? {
     :sets(level) => if output == level and @can_fit(booster.input) { some(0) } else { none }
   }
 
-  total_of(kept, tolerance_of(booster))
+  widened_by(kept, tolerance_of(booster))
 }
 
 pub spec fn Supply.can_fit(self, window: Range) -> Bool {
@@ -75,10 +74,10 @@ pub spec fn Supply.can_fit(self, window: Range) -> Bool {
 // The same for all of these models together.
 pub spec fn Supply.boosted_spread(self, catalog: [Booster], output: Int) -> Int? {
   claim result is none or any booster in catalog { result == @output_spread(booster, output) }
-  claim every booster in catalog { not is_cheaper(@output_spread(booster, output), result) }
+  claim every booster in catalog { not is_narrower(@output_spread(booster, output), result) }
 
   last = catalog.last() else return none
-  least_of(@boosted_spread(catalog[..catalog.size - 1], output), @output_spread(last, output))
+  narrower_of(@boosted_spread(catalog[..catalog.size - 1], output), @output_spread(last, output))
 }
 
 pub spec fn Supply.is_within(self, bounds: Range) -> Bool {
@@ -97,7 +96,7 @@ pub spec fn Supply.is_boosted(self, catalog: [Booster], widest: Int) -> Bool {
 
 spec fn has_fresh(parts: [Frozen<Spans>], site: Site) -> Bool {
   every gain: Int {
-    not is_cheaper(site.fresh.spread(gain), narrowest_in(parts, gain))
+    not is_narrower(site.fresh.spread(gain), narrowest_in(parts, gain))
   }
 }
 
@@ -129,10 +128,6 @@ pub spec fn Supply.is_moved(self, before: Supply) -> Bool {
   identical(@parts, before.parts) and identical(@last_site, before.last_site)
 }
 
-pub spec fn up_to(spread: Int?, widest: Int) -> Int? {
-  if is_at_most(spread, widest) { spread } else { none }
-}
-
 pub fn Supply.of(source: Range) -> Supply {
   proved require is_bounded(source)
   claim result.plain == source and result.is_new()
@@ -159,7 +154,7 @@ pub fn Supply.after_link(self, loss: Range, is_side: Bool = false) -> Supply {
   claim result.is_moved(self)
   claim result.plain.low == @plain.low - loss.high and result.plain.high == @plain.high - loss.low
   claim every span: Span {
-    result.spread(span.low) == total_of(@spread(span.low + loss.high), loss.high - loss.low)
+    result.spread(span.low) == widened_by(@spread(span.low + loss.high), loss.high - loss.low)
   }
 
   Supply {
@@ -178,9 +173,9 @@ pub fn Supply.boost(edit self, catalog: [Booster], reach: Reach, widest: Spread)
   claim never panics
   claim @plain == old @plain and @is_boosted(catalog, widest)
   claim every level: Int {
-    @spread(level) == least_of(
+    @spread(level) == narrower_of(
       (old self).spread(level),
-      up_to((old self).boosted_spread(catalog, level), widest),
+      capped((old self).boosted_spread(catalog, level), widest),
     )
   }
 
@@ -203,8 +198,10 @@ pub fn Supply.boost(edit self, catalog: [Booster], reach: Reach, widest: Spread)
   known = if helps { @parts[..] } else { @parts[..0] }
   fresh = @offsets_of(outputs).new_to(known, widest - @plain_spread())
   prove every level: Int {
-    least_of(@spread(level), total_of(fresh.spread(level - @plain.low), @plain.high - @plain.low))
-      == least_of(@spread(level), up_to(@boosted_spread(catalog, level), widest))
+    narrower_of(
+      @spread(level),
+      widened_by(fresh.spread(level - @plain.low), @plain.high - @plain.low),
+    ) == narrower_of(@spread(level), capped(@boosted_spread(catalog, level), widest))
   }
 
   @add(fresh)
@@ -213,10 +210,13 @@ pub fn Supply.boost(edit self, catalog: [Booster], reach: Reach, widest: Spread)
     every gain: Int { has_output(@parts, site, booster, widest, gain) }
   } by {
     prove (old self).spread(@plain.low + gain)
-      == total_of(narrowest_in(old @parts, gain), @plain.high - @plain.low)
+      == widened_by(narrowest_in(old @parts, gain), @plain.high - @plain.low)
     if booster.effect is :adds(amount) {
       spec level = @plain.low + gain + amount
-      prove not is_cheaper(up_to((old self).output_spread(booster, level), widest), @spread(level))
+      prove not is_narrower(
+        capped((old self).output_spread(booster, level), widest),
+        @spread(level),
+      )
     }
   }
 
@@ -226,7 +226,8 @@ pub fn Supply.boost(edit self, catalog: [Booster], reach: Reach, widest: Spread)
 // What was found for one level is no narrower than it should be. Along with what the supply had
 // there, it's no wider either, unless that's too wide to matter.
 spec fn is_enough(found: Int?, had: Int?, output: Int?, widest: Int) -> Bool {
-  not is_cheaper(found, output) and not is_cheaper(up_to(output, widest), least_of(found, had))
+  not is_narrower(found, output)
+    and not is_narrower(capped(output, widest), narrower_of(found, had))
 }
 
 // Leaves just what a fitted booster makes of these spans, at a node that has this reach.
@@ -321,7 +322,7 @@ fn Supply.through(self, window: Range, change: Int, growth: Spread) -> Spans {
   proved require is_bounded(window) and -2 * max_level <= change <= 2 * max_level
   claim never panics
   claim every level: Int {
-    result.spread(level) == fitting(total_of(@spread(level + change), growth), level, window)
+    result.spread(level) == fitting(widened_by(@spread(level + change), growth), level, window)
   }
 
   var spans = Spans.empty()
@@ -329,7 +330,7 @@ fn Supply.through(self, window: Range, change: Int, growth: Spread) -> Spans {
     invariant every level: Int {
       extra = narrowest_in(@parts[..count], level + change - @plain.low)
       spans.spread(level)
-        == fitting(total_of(extra, growth + @plain.high - @plain.low), level, window)
+        == fitting(widened_by(extra, growth + @plain.high - @plain.low), level, window)
     }
 
     spans = spans.union(part.through(window, change - @plain.low, growth + @plain_spread()))
@@ -344,7 +345,7 @@ fn Supply.offsets_of(self, spans: Spans) -> Spans {
   claim never panics
   claim has_offsets(result)
   claim every gain: Int {
-    result.spread(gain) == total_of(spans.spread(gain + @plain.low), @plain.low - @plain.high)
+    result.spread(gain) == widened_by(spans.spread(gain + @plain.low), @plain.low - @plain.high)
   }
 
   spans.through(any_gain, @plain.low, -@plain_spread())
@@ -355,7 +356,7 @@ fn Supply.add(edit self, added: Spans) {
   claim never panics
   claim @plain == old @plain and identical(@last_site, old @last_site)
   claim every gain: Int {
-    narrowest_in(@parts, gain) == least_of(narrowest_in(old @parts, gain), added.spread(gain))
+    narrowest_in(@parts, gain) == narrower_of(narrowest_in(old @parts, gain), added.spread(gain))
   }
 
   var part = added

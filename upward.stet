@@ -7,7 +7,7 @@ import ./arrivals { served_is_fed }
 import ./bounds { costs_fit }
 import ./budget { budget_below, child_is_in_budget, children_cost_fits }
 import ./choices { Choices }
-import ./frontier { Frontier, fits, total, total_of }
+import ./frontier { Frontier, total, total_of }
 import ./frontier_stack { FrontierStack }
 import ./layers { Layers, bare_cost }
 import ./network { Booster, Network, Node, Range }
@@ -17,8 +17,8 @@ import ./optimum {
 }
 import ./plan { is_servable }
 import ./reach {
-  Reach, Spread, covers_booster, covers_node, is_bounded, is_reach, is_reach_at, is_within_limits,
-  max_level, span_is_in_reach,
+  Reach, Spread, covers_booster, covers_node, fits, is_bounded, is_reach, is_reach_at,
+  is_within_limits, max_level, span_is_in_reach,
 }
 import ./rules {
   Span, after_booster, after_fitted, after_link, before_link, is_satisfied, is_setting, is_within,
