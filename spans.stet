@@ -209,38 +209,26 @@ pub fn Spans.union(take self, take other: Spans) -> Spans {
   Spans { runs }
 }
 
-// Leaves out the spans that are wider than `widest`, and most of those that one of the others has
-// already, or has a narrower one for.
-pub fn Spans.new_to(self, others: [Frozen<Spans>], widest: Int) -> Spans {
+pub fn Spans.drop_wider_than(edit self, widest: Int) {
   claim never panics
-  claim every level: Int {
-    is_sifted(result.spread(level), @spread(level), others, level, widest)
-  }
+  claim every level: Int { @spread(level) == capped((old self).spread(level), widest) }
 
-  var runs = List<Run>()
-  for at, run in @runs {
-    invariant every level: Int {
-      is_sifted(spread_in(runs, level), spread_in(@runs[..at], level), others, level, widest)
-    }
-
-    if run.spread <= widest and not others.any(other => other.covers(run)) { runs.push(run) }
-  }
-
-  Spans { runs }
+  @runs.retain(run => run.spread <= widest)
 }
 
-// What `new_to` may keep of the spread that it was given for one level.
-pub spec fn is_sifted(
-  kept: Int?,
-  given: Int?,
-  others: [Frozen<Spans>],
-  level: Int,
-  widest: Int,
-) -> Bool {
-  spread = given else return kept is none
-  if spread > widest { return kept is none }
-  kept == spread
-    or (kept is none and any other in others { is_at_most(other.spread(level), spread) })
+// Drops most of the spans that one of the others has already, or has a narrower one for.
+pub fn Spans.drop_known(edit self, others: [Frozen<Spans>]) {
+  claim never panics
+  claim every level: Int {
+    @spread(level) == (old self).spread(level)
+      or (@spread(level) is none and is_known((old self).spread(level), others, level))
+  }
+
+  @runs.retain(run => not others.any(other => other.covers(run)))
+}
+
+pub spec fn is_known(spread: Int?, others: [Frozen<Spans>], level: Int) -> Bool {
+  spread is some(width) and any other in others { is_at_most(other.spread(level), width) }
 }
 
 // One of its runs has all of these levels, and is no wider.

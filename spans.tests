@@ -53,3 +53,17 @@ test "spans are moved, widened and kept if they fit" (
     expect moved.spread_at(level) == if fits_in { spread } else { none }
   }
 }
+
+test "just the spans that are wider than a cap are dropped" (rows: List<Row>, widest: Width) {
+  var spans = spans_of(rows)
+  spans.drop_wider_than(widest)
+  for level in -14..=14 {
+    expect spans.spread_at(level) == narrowest(rows.filter(row => row.spread <= widest), level)
+  }
+}
+
+test "a span is dropped as known if another set has one that's no wider" {
+  var spans = spans_of([Row { low: 0, count: 2, spread: 2 }, Row { low: 3, count: 1, spread: 1 }])
+  spans.drop_known([Frozen.of(spans_of([Row { low: 0, count: 4, spread: 2 }]))])
+  expect spans == Spans.of(3, 1)
+}

@@ -20,6 +20,10 @@ import ./spans { Spans, capped, fitting, is_at_most, is_narrower, narrower_of, w
 // `plain` is the levels with no boosters, not even fitted ones, and the parts hold what the
 // boosters above can add to its lowest level and its spread. The first `borrowed` of them are
 // another branch's to merge.
+//
+// `last_site` says what was new at the nearest site above, so that the next one can try its models
+// on just those spans. It's none until there has been a site, and again after a fitted booster,
+// which replaces every span. The next site then tries them all.
 pub type Supply {
   pub readonly plain: Range,
   parts: List<Frozen<Spans>>,
@@ -30,7 +34,7 @@ pub type Supply {
   claim every part in @parts { has_offsets(part) }
   claim if @last_site is some(site) { site.plain.high - site.plain.low <= @plain.high - @plain.low }
 
-// What `plain` was at a site above, and the part that it added.
+// What `plain` was at a site above, and the part that the site added, which no model was tried on.
 type Site { plain: Range, fresh: Spans }
   claim is_bounded(@plain) and has_offsets(@fresh)
 
@@ -179,6 +183,53 @@ pub fn Supply.boost(edit self, catalog: [Booster], reach: Reach, widest: Spread)
     )
   }
 
+  spec before = self
+  site = Site { plain: @plain, fresh: @part_to_add(catalog, reach, widest) }
+  @add(site.fresh)
+  proof outputs_are_kept(before, self, site, catalog, reach, widest)
+  @last_site = Frozen.of(site)
+}
+
+// What a site adds to the parts. It saves work in three ways, and none changes the spans that the
+// supply ends up with, apart from those that are wider than `widest`.
+fn Supply.part_to_add(self, catalog: [Booster], reach: Reach, widest: Spread) -> Spans {
+  proved require is_within_limits(reach) and covers_catalog(reach, catalog)
+  proved require @is_within(reach.arriving) and @is_boosted(catalog, widest)
+  claim never panics
+  claim has_offsets(result)
+  claim every level: Int {
+    added = widened_by(result.spread(level - @plain.low), @plain.high - @plain.low)
+    narrower_of(@spread(level), added)
+      == narrower_of(@spread(level), capped(@boosted_spread(catalog, level), widest))
+  }
+
+  // A model isn't tried again on the spans that it had at the last site.
+  var part = @offsets_of(@new_outputs(catalog, reach, widest))
+
+  // Spans that are wider than the cap aren't followed (cap.stet).
+  part.drop_wider_than(widest - @plain_spread())
+
+  // Nor do those that the supply already has count as new at the next site.
+  if has_wide_model(catalog, reach, widest) { part.drop_known(@parts) }
+  part
+}
+
+// Some model works at more levels here than one span can cover. Only such a model gains by knowing
+// which spans are new, so without one it isn't worth finding out.
+fn has_wide_model(catalog: [Booster], reach: Reach, widest: Spread) -> Bool {
+  catalog.any(booster => (reach.arriving.overlap(booster.input)?.width() else 0) > widest)
+}
+
+// What `new_outputs_of` gives for all of these models together.
+fn Supply.new_outputs(self, catalog: [Booster], reach: Reach, widest: Spread) -> Spans {
+  proved require is_within_limits(reach) and covers_catalog(reach, catalog)
+  proved require @is_within(reach.arriving) and @is_boosted(catalog, widest)
+  claim never panics
+  claim are_bounded(result)
+  claim every level: Int {
+    is_enough(result.spread(level), @spread(level), @boosted_spread(catalog, level), widest)
+  }
+
   var outputs = Spans.empty()
   for count, booster in catalog {
     invariant every level: Int {
@@ -193,34 +244,42 @@ pub fn Supply.boost(edit self, catalog: [Booster], reach: Reach, widest: Spread)
     outputs = outputs.union(@new_outputs_of(booster, reach, widest))
   }
 
-  // Knowing what's new only helps a model that works at more levels than one span can cover.
-  helps = catalog.any(booster => (reach.arriving.overlap(booster.input)?.width() else 0) > widest)
-  known = if helps { @parts[..] } else { @parts[..0] }
-  fresh = @offsets_of(outputs).new_to(known, widest - @plain_spread())
-  prove every level: Int {
-    narrower_of(
-      @spread(level),
-      widened_by(fresh.spread(level - @plain.low), @plain.high - @plain.low),
-    ) == narrower_of(@spread(level), capped(@boosted_spread(catalog, level), widest))
+  outputs
+}
+
+// Once a site's part is added, the supply has what each model makes of every span but the new ones.
+proof fn outputs_are_kept(
+  before: Supply,
+  after: Supply,
+  site: Site,
+  catalog: [Booster],
+  reach: Reach,
+  widest: Int,
+) {
+  require is_within_limits(reach), covers_catalog(reach, catalog), before.is_within(reach.arriving)
+  require after.plain == before.plain, site.plain == before.plain
+  require every gain: Int {
+    narrowest_in(after.parts, gain)
+      == narrower_of(narrowest_in(before.parts, gain), site.fresh.spread(gain))
   }
 
-  @add(fresh)
-  site = Site { plain: @plain, fresh }
-  prove every booster in catalog {
-    every gain: Int { has_output(@parts, site, booster, widest, gain) }
+  require every level: Int {
+    not is_narrower(capped(before.boosted_spread(catalog, level), widest), after.spread(level))
+  }
+
+  claim every booster in catalog {
+    every gain: Int { has_output(after.parts, site, booster, widest, gain) }
   } by {
-    prove (old self).spread(@plain.low + gain)
-      == widened_by(narrowest_in(old @parts, gain), @plain.high - @plain.low)
+    prove before.spread(site.plain.low + gain)
+      == widened_by(narrowest_in(before.parts, gain), site.plain.high - site.plain.low)
     if booster.effect is :adds(amount) {
-      spec level = @plain.low + gain + amount
+      spec level = site.plain.low + gain + amount
       prove not is_narrower(
-        capped((old self).output_spread(booster, level), widest),
-        @spread(level),
+        capped(before.output_spread(booster, level), widest),
+        after.spread(level),
       )
     }
   }
-
-  @last_site = Frozen.of(site)
 }
 
 // What was found for one level is no narrower than it should be. Along with what the supply had
