@@ -133,7 +133,17 @@ pub fn FrontierStack.through(self, levels: Range, change: Offset, price: Int) ->
   with_shelves(@top.through(wanted, 0, 0), @shelves, wanted).through(levels, change, price)
 }
 
-// Shelves the top if that's worth it, and then has all that the catalog's models work at on top.
+// Shelves the top if that's worth it.
+pub fn FrontierStack.tidy(edit self, catalog: [Booster]) {
+  claim never panics
+  claim every level: Int { @cost(level) == (old self).cost(level) }
+
+  if @top.size() < min_shelf_size { return }
+  working = working_levels(catalog) else return
+  if is_worth_shelving(@top.size(), @top.size_within(working)) { @shelve() }
+}
+
+// Brings all that the catalog's models work at to the top.
 pub fn FrontierStack.focus(edit self, catalog: [Booster]) {
   claim never panics
   claim every level: Int { @cost(level) == (old self).cost(level) }
@@ -141,9 +151,8 @@ pub fn FrontierStack.focus(edit self, catalog: [Booster]) {
     every level in booster.input.low..=booster.input.high { @is_on_top(level) }
   }
 
-  if @shelves.is_empty() and @top.size() < min_shelf_size { return }
+  if @shelves.is_empty() { return }
   working = working_levels(catalog) else return
-  if is_worth_shelving(@top.size(), @top.size_within(working)) { @shelve() }
   @top = with_shelves(replace(edit @top, Frontier.empty()), @shelves, working)
 }
 

@@ -21,6 +21,7 @@ test "a stack costs what a plain frontier does, whenever it's shelved" (moves: L
       }
       :offer(offer) => {
         other = offer.frontier(offer.cost)
+        stack.tidy([everywhere])
         stack.focus([everywhere])
         expect stack.take_cheaper(other) == other.undercuts(plain)
         plain = plain.or_cheaper(other)
@@ -47,6 +48,6 @@ test "steps are only shelved if most of them are outside the working ranges" {
 
   (input, shelves) = each((Range.between(0, 10), 1), (Range.between(0, 100), 0))
   var stack = FrontierStack.of(frontier)
-  stack.focus([Booster { ..everywhere, input }])
+  stack.tidy([Booster { ..everywhere, input }])
   expect stack.shelves.size == shelves
 }

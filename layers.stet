@@ -130,8 +130,15 @@ pub fn Layers.moved(self, spread: Spread, levels: Range, change: Offset) -> Fron
   FrontierStack.of(@through(spread, levels, change, 0))
 }
 
-// The same as one plain frontier, for a booster that costs `price`.
-pub fn Layers.through(self, spread: Spread, levels: Range, change: Offset, price: Int) -> Frontier {
+// The same as one plain frontier, for a booster that costs `price`. It's inline because every site
+// calls it for every model.
+pub inline fn Layers.through(
+  self,
+  spread: Spread,
+  levels: Range,
+  change: Offset,
+  price: Int,
+) -> Frontier {
   proved require is_bounded(levels)
   proved require every level in levels.low..=levels.high {
     fits(total_of(@cost(level + change, spread), price))

@@ -1,7 +1,7 @@
-// Carries the frontiers up from the leaves to the source.
-//
-// What lies behind a fitted booster that sets the level costs the same whatever is placed above it.
-// It can't sway those choices, so its cost is carried no further, and it counts as free from there.
+// Carries the frontiers up from the leaves to the source. The terms that its claims use, and the
+// lemmas, are in upward_proofs.stet.
+
+part upward_proofs
 
 import ./arrivals { served_is_fed }
 import ./bounds { costs_fit }
@@ -12,17 +12,18 @@ import ./frontier_stack { FrontierStack }
 import ./layers { Layers, bare_cost }
 import ./network { Booster, Network, Node, Range }
 import ./optimum {
-  booster_cost, branch_cost, carried, children_cost, served_branch_has_a_cost, site_choice,
+  booster_cost, branch_cost, children_cost, served_branch_has_a_cost, site_choice,
   site_choice_is_first, site_cost,
 }
+import ./passage { Passage }
 import ./plan { is_servable }
 import ./reach {
-  Reach, Spread, covers_booster, covers_node, fits, is_bounded, is_reach, is_reach_at,
-  is_within_limits, max_level, span_is_in_reach,
+  Reach, Spread, covers_booster, fits, is_bounded, is_reach, is_reach_at, max_level,
+  span_is_in_reach,
 }
 import ./rules {
-  Span, after_booster, after_fitted, after_link, before_link, is_satisfied, is_setting, is_within,
-  lies_in, serves_branch, source_span, span_after,
+  Span, after_booster, after_link, before_link, is_satisfied, lies_in, serves_branch, source_span,
+  span_after,
 }
 import ./spreads {
   Spreads, are_spreads, covers_choices, has_spread, is_boostable, is_covered, is_expected,
@@ -30,93 +31,14 @@ import ./spreads {
 }
 import ./tally { Tally, weight_of }
 
-// For each span that could leave the node, the tally has the cost of its children from position
-// `first` on. It has no layer that's too wide for every model.
-spec fn has_children(
-  network: Network,
-  catalog: [Booster],
-  at: Int,
-  first: Int,
-  levels: Range,
-  listed: [Spread],
-  tally: Tally,
-) -> Bool {
-  (every spread: Spread {
-    if tally.has_layer(spread) { is_boostable(catalog, spread) }
-  })
-    and every level: Int, spread: Spread {
-      span = Span { low: level, spread }
-      tally.weight(level, spread) <= budget_below(network, catalog, at, first)
-        and (not (lies_in(span, levels) and is_covered(catalog, listed, spread))
-          or tally.cost(level, spread) == children_cost(network, catalog, at, span, first))
-    }
-}
+// What every step of the way up works from.
+type Problem { network: read Network, catalog: [Booster], reaches: [Reach], spreads: [Spreads] }
+  claim is_reach(@network, @catalog, @reaches) and costs_fit(@network, @catalog)
+  claim are_spreads(@network, @catalog, @reaches, @spreads)
 
-// The same for the total of all its children.
-spec fn is_below(
-  network: Network,
-  catalog: [Booster],
-  at: Int,
-  levels: Range,
-  listed: [Spread],
-  below: Layers,
-) -> Bool {
-  (every spread: Spread {
-    if below.has_layer(spread) { is_boostable(catalog, spread) }
-  })
-    and every span: Span {
-      if lies_in(span, levels) and is_covered(catalog, listed, span.spread) {
-        below.cost(span.low, span.spread) == children_cost(network, catalog, at, span, at + 1)
-      }
-    }
-}
-
-// For this span, the choice is the one that the node's cost comes from.
-pub spec fn has_choice(
-  network: Network,
-  catalog: [Booster],
-  at: Int,
-  span: Span,
-  choices: Choices,
-) -> Bool {
-  node = network.nodes.get(at) else return false
-  not is_satisfied(node, span)
-    or choices.choice(span.low, span.spread)
-      == site_choice(network, catalog, at, span, if node.is_site { catalog.size } else { 0 })
-}
-
-// That's so for every span that could arrive.
-spec fn has_choices(
-  network: Network,
-  catalog: [Booster],
-  reaches: [Reach],
-  spreads: [Spreads],
-  at: Int,
-  choices: Choices,
-) -> Bool {
-  every span: Span {
-    if is_expected(network, catalog, reaches, spreads, at, span) {
-      has_choice(network, catalog, at, span, choices)
-    }
-  }
-}
-
-// Every node has its choices, and the whole network can be served.
-pub spec fn is_solved(
-  network: Network,
-  catalog: [Booster],
-  reaches: [Reach],
-  spreads: [Spreads],
-  choices: [Choices],
-) -> Bool {
-  is_reach(network, catalog, reaches)
-    and are_spreads(network, catalog, reaches, spreads)
-    and choices.size == reaches.size
-    and branch_cost(network, catalog, 0, source_span(network)) is not none
-    and every at in 0..choices.size {
-      has_choices(network, catalog, reaches, spreads, at, choices[at])
-    }
-}
+// The cost of a node and everything below it, by the span that leaves its parent, and the choices
+// at that node which give those costs.
+data Branch { costs: Layers, choices: Choices }
 
 // Returns each node's best choice of booster, by the span that arrives there, or none if no
 // placement serves the whole network.
@@ -126,9 +48,8 @@ pub fn carry_up(
   reaches: [Reach],
   spreads: [Spreads],
 ) -> List<Choices>? {
-  proved require is_reach(network, catalog, reaches)
-    and are_spreads(network, catalog, reaches, spreads)
-  proved require costs_fit(network, catalog)
+  proved require is_reach(network, catalog, reaches) and costs_fit(network, catalog)
+  proved require are_spreads(network, catalog, reaches, spreads)
   claim never panics
   claim if result is some(choices) {
     is_solved(network, catalog, reaches, spreads, choices)
@@ -136,251 +57,95 @@ pub fn carry_up(
     not is_servable(network, catalog, 0)
   }
 
+  problem = Problem { network, catalog, reaches, spreads }
+
   // For each node still to come, the cost of its children so far, by the span that leaves it.
   var below = reaches.map(_ => Tally.empty())
   var choices = reaches.map(_ => Choices.empty())
 
   // A node comes after its parent, so this meets all of its children before it.
-  for at, node in reverse network.nodes {
-    invariant below.size == at and choices.size == reaches.size
-    invariant every other in 0..at {
-      has_children(
-        network,
-        catalog,
-        other,
-        at,
-        reaches[other].leaving,
-        spreads[other],
-        below[other],
-      )
-    }
+  for at in reverse 1..reaches.size {
+    invariant below.size == at
+      and every other in 0..at { problem.is_tally(other, at, below[other]) }
+    invariant choices.size == reaches.size and problem.have_choices(at, choices)
 
-    invariant every later in at..reaches.size {
-      has_choices(network, catalog, reaches, spreads, later, choices[later])
-    }
-
-    invariant at > 0 or branch_cost(network, catalog, 0, source_span(network)) is not none
-
-    prove is_reach_at(network, catalog, reaches, at)
     tally = below.pop() else panic("there's a tally for each node still to come")
-    children = tally.total(reaches[at].leaving)
-    prove is_below(network, catalog, at, reaches[at].leaving, spreads[at], children)
+    Branch { costs, choices: chosen } = take problem.solve_link(at, problem.passage_at(at, tally))
+    proof served_has_a_cost(problem, at, costs)
+    if costs.serves_nothing() { return none }
 
-    var chosen = Choices.empty()
-    if at == 0 {
-      spread = Spread(network.highest_source_level - network.source_level)
-      prove is_expected(network, catalog, reaches, spreads, at, source_span(network))
-      branch = solve_node(
-        network,
-        catalog,
-        at,
-        reaches[at],
-        proof_only(spreads[at]),
-        spread,
-        children,
-        edit chosen,
-      )
-      if branch.cost_at(network.source_level) is none {
-        prove every placement: List<Size?> {
-          not serves_branch(network, catalog, placement, 0)
-        } by {
-          if serves_branch(network, catalog, placement, 0) {
-            served_branch_has_a_cost(network, catalog, placement, 0, 0)
-          }
-        }
-
-        return none
-      }
-    } else {
-      linked = solve_link(network, catalog, reaches, spreads, at, children, edit chosen)
-      if linked.serves_nothing() {
-        prove every placement: List<Size?> {
-          not serves_branch(network, catalog, placement, 0)
-        } by {
-          if serves_branch(network, catalog, placement, 0) {
-            served_is_fed(network, catalog, placement, at)
-            served_is_fed(network, catalog, placement, node.parent)
-            span_is_in_reach(network, catalog, reaches, placement, node.parent)
-            spread_is_covered(network, catalog, reaches, spreads, placement, node.parent)
-            served_branch_has_a_cost(network, catalog, placement, 0, at)
-            spec sent = span_after(network, catalog, placement, node.parent)
-            prove linked.cost(sent.low, sent.spread) is not none
-          }
-        }
-
-        return none
-      }
-
-      prove every level: Int, spread: Spread {
-        below[node.parent].weight(level, spread) + weight_of(linked.cost(level, spread))
-          <= budget_below(network, catalog, node.parent, at)
-          <= Int.max_value()
-      } by {
-        child_is_in_budget(network, catalog, at, after_link(node, Span { low: level, spread }))
-      }
-
-      below[node.parent].add(linked)
-    }
-
+    parent = network.nodes[at].parent
+    proof branch_fits_in_tally(problem, at, costs, below[parent])
+    below[parent].add(costs)
     choices[at] = chosen
   }
 
+  choices[0] = try problem.solve_source(problem.passage_at(0, below[0]))
   choices
 }
 
-// For a span that leaves the node's parent, this is the cost of its branch. If that span can't
-// occur, it may be 0 or none instead.
-spec fn is_linked(
-  network: Network,
-  catalog: [Booster],
-  at: Int,
-  span: Span,
-  can_occur: Bool,
-  cost: Int?,
-) -> Bool {
-  node = network.nodes.get(at) else return false
-  cost == branch_cost(network, catalog, at, after_link(node, span))
-    or (not can_occur and weight_of(cost) == 0)
+// Adds up the node's children, and takes their cost back through any booster that's fitted there.
+fn Problem.passage_at(self, at: Size, tally: Tally) -> Passage {
+  proved require at < @reaches.size and @is_tally(at, at + 1, tally)
+  claim never panics
+  claim @is_passage(at, result)
+
+  prove is_reach_at(@network, @catalog, @reaches, at)
+  below = tally.total(@reaches[at].leaving)
+  prove @is_below(at, below)
+  Passage.of(@network.nodes[at], @reaches[at], below)
 }
 
-// Returns the cost of a node and everything below it, by the span that leaves its parent.
-fn solve_link(
-  network: Network,
-  catalog: [Booster],
-  reaches: [Reach],
-  spreads: [Spreads],
-  at: Size,
-  below: Layers,
-  edit choices: Choices,
-) -> Layers {
-  proved require is_reach(network, catalog, reaches)
-    and are_spreads(network, catalog, reaches, spreads)
-  proved require 0 < at < reaches.size and costs_fit(network, catalog)
-  proved require is_below(network, catalog, at, reaches[at].leaving, spreads[at], below)
-  proved require every level: Int, spread: Spread { choices.choice(level, spread) is none }
+// Returns the source's choices, or none if the network can't be served with what it supplies.
+fn Problem.solve_source(self, passage: Passage) -> Choices? {
+  proved require @is_passage(0, passage)
   claim never panics
-  claim has_choices(network, catalog, reaches, spreads, at, choices)
-  claim every spread: Spread {
-    if result.has_layer(spread) { is_boostable(catalog, spread) }
+  claim if result is some(choices) {
+    has_choices(@network, @catalog, @reaches, @spreads, 0, choices)
+      and branch_cost(@network, @catalog, 0, source_span(@network)) is not none
+  } else {
+    not is_servable(@network, @catalog, 0)
   }
 
-  spec parent = network.nodes[at].parent
-  claim every level: Int, spread: Spread {
-    span = Span { low: level, spread }
-    can_occur =
-      lies_in(span, reaches[parent].leaving) and is_covered(catalog, spreads[parent], spread)
-    is_linked(network, catalog, at, span, can_occur, result.cost(level, spread))
-  }
+  prove is_reach_at(@network, @catalog, @reaches, 0)
+  proof served_source_has_a_cost(@network, @catalog)
+  var choices = Choices.empty()
+  costs = @solve_node(0, Spread(@reaches[0].arriving.width()), passage, edit choices)
+  if costs.cost_at(@network.source_level) is none { none } else { choices }
+}
 
-  node = network.nodes[at]
-  levels = reaches[node.parent].leaving
-  listed = spreads[node.parent].value
-  prove is_reach_at(network, catalog, reaches, at)
-    and is_reach_at(network, catalog, reaches, parent)
-  prove is_listing(catalog, listed)
-  prove every span: Span {
-    if lies_in(span, reaches[at].arriving)
-        and is_covered(catalog, listed, before_link(node, span).spread) {
-      covers_choices(node, catalog, spreads[at], span)
-    }
-  }
+// Solves a node for each spread that its parent could send, and takes the costs back along the
+// link.
+fn Problem.solve_link(self, at: Size, passage: Passage) -> Branch {
+  proved require 0 < at < @reaches.size and @is_passage(at, passage)
+  claim never panics
+  claim @is_linked(at, @spreads[@network.nodes[at].parent], result.costs)
+  claim has_choices(@network, @catalog, @reaches, @spreads, at, result.choices)
 
-  bare = bare_before(node, bare_at(node, reaches[at], below))
-
-  // No model in the catalog works with a span that's too wide, so nothing is bought for it here.
-  spec count = if node.is_site { catalog.size } else { 0 }
-  prove every span: Span {
-    if not is_boostable(catalog, span.spread) {
-      site_choice(network, catalog, at, span, count) is none
-        and site_cost(network, catalog, at, span, count) == site_cost(network, catalog, at, span, 0)
-    }
-  } by {
-    site_choice_is_first(network, catalog, at, span, count)
-  }
+  node = @network.nodes[at]
+  listed = @spreads[node.parent].value
+  proof link_is_in_reach(self, at)
+  bare = bare_before(node, passage.bare())
+  var choices = Choices.empty()
 
   // A branch needs no layers if it has no sites, or they're all behind a level that's set.
-  if node.sets_level() or (below.is_bare() and not node.is_site) { return Layers.free(bare) }
-
-  prove every level: Int, spread: Spread {
-    span = Span { low: level, spread }
-    can_occur = lies_in(span, levels) and not is_boostable(catalog, spread)
-    is_linked(network, catalog, at, span, can_occur, bare_cost(bare, level, spread))
+  if passage.below.is_bare() and not node.is_site {
+    return Branch { costs: Layers.free(bare), choices }
   }
 
-  var linked = Layers.free(bare, listed.size)
+  // No model in the catalog works with a spread that isn't listed, so those are left to `bare`.
+  var costs = Layers.free(bare, listed.size)
+  proof wide_spans_buy_nothing(self, at)
   for done, sent in listed {
-    invariant linked.bare == bare and (done == listed.size or linked.is_below(listed[done]))
-    invariant every spread: Spread {
-      if linked.has_layer(spread) { is_boostable(catalog, spread) }
-    }
-
-    invariant every level: Int, spread: Spread {
-      span = Span { low: level, spread }
-      can_occur = lies_in(span, levels) and is_covered(catalog, listed[..done], spread)
-      is_linked(network, catalog, at, span, can_occur, linked.cost(level, spread))
-    }
-
-    invariant every level: Int, spread: Spread {
-      span = Span { low: level, spread }
-      if has_spread(listed[..done], before_link(node, span).spread) {
-        not lies_in(span, reaches[at].arriving) or has_choice(network, catalog, at, span, choices)
-      } else {
-        choices.choice(level, spread) is none
-      }
-    }
+    invariant done == listed.size or costs.is_below(listed[done])
+    invariant @is_linked(at, listed[..done], costs) and @has_chosen(at, listed[..done], choices)
 
     spread = Spread.of(sent + (node.highest_loss - node.loss)) else continue
-    branch = solve_node(
-      network,
-      catalog,
-      at,
-      reaches[at],
-      proof_only(spreads[at]),
-      spread,
-      below,
-      edit choices,
-    )
-    linked.add(sent, branch.moved(levels, -node.highest_loss))
+    arriving = @solve_node(at, spread, passage, edit choices)
+    costs.add(sent, arriving.moved(@reaches[node.parent].leaving, -node.highest_loss))
   }
 
-  linked
-}
-
-// The levels that may arrive at a node if nothing is bought for its branch, except behind a level
-// that a fitted booster sets.
-fn bare_at(node: Node, reach: Reach, below: Layers) -> Range? {
-  proved require is_within_limits(reach)
-  proved require if node.fitted is some(fitted) { covers_booster(reach, fitted.value) }
-  claim never panics
-  claim if result is some(levels) {
-    reach.arriving.low <= levels.low and levels.high <= reach.arriving.high
-  }
-
-  claim every span: Span {
-    leaving = after_fitted(node, span)
-    cost = if is_setting(node) {
-      carried(node, below.cost(leaving.low, leaving.spread))
-    } else {
-      bare_cost(below.bare, leaving.low, leaving.spread)
-    }
-
-    if span.spread >= 0 {
-      bare_cost(result, span.low, span.spread)
-        == if lies_in(span, reach.arriving) and is_satisfied(node, span) { cost } else { none }
-    }
-  }
-
-  accepted = try node.accepted(reach.arriving)
-  fitted = node.fitted else return accepted.overlap(try below.bare)
-  tolerance = Spread(fitted.tolerance())
-  match fitted.effect {
-    :adds(gain) => {
-      outputs = Range { low: accepted.low + gain, high: accepted.high + gain + tolerance }
-      lows = try outputs.overlap(try below.bare)?.lows_for(tolerance)
-      Range { low: lows.low - gain, high: lows.high - gain }
-    }
-    :sets(level) => if below.cost_at(level, tolerance) is none { none } else { accepted }
-  }
+  Branch { costs, choices }
 }
 
 // The levels that may leave a node's parent, given those that may arrive at the node itself.
@@ -405,121 +170,67 @@ fn bare_before(node: Node, arriving: Range?) -> Range? {
 
 // Returns the cost of a node and everything below it, by the lowest level that arrives there with
 // this spread, and adds the boosters that it takes to get that cost to its choices.
-fn solve_node(
-  network: Network,
-  catalog: [Booster],
+fn Problem.solve_node(
+  self,
   at: Size,
-  reach: Reach,
-  listed: ProofOnly<Spreads>,
   spread: Spread,
-  below: Layers,
+  passage: Passage,
   edit choices: Choices,
 ) -> FrontierStack {
-  proved require at < network.nodes.size and covers_node(reach, network.nodes[at], catalog)
-  proved require is_below(network, catalog, at, reach.leaving, listed, below)
-  proved require every level: Int {
-    span = Span { low: level, spread }
-    if lies_in(span, reach.arriving) { covers_choices(network.nodes[at], catalog, listed, span) }
-  }
-
+  proved require at < @reaches.size and @is_passage(at, passage) and @expects(at, spread)
   proved require every level: Int { choices.choice(level, spread) is none }
-  proved require costs_fit(network, catalog)
   claim never panics
-  claim every level: Int {
-    span = Span { low: level, spread }
-    if lies_in(span, reach.arriving) {
-      result.cost(level) == branch_cost(network, catalog, at, span)
-        and has_choice(network, catalog, at, span, choices)
-    } else {
-      result.cost(level) is none
-    }
-  }
-
+  claim @is_best_of(@models_at(at), at, spread, passage, result, choices)
   claim every level: Int, other: Spread {
     other == spread or choices.choice(level, other) == (old choices).choice(level, other)
   }
 
-  node = network.nodes[at]
-  accepted = node.accepted(reach.arriving) else return FrontierStack.empty()
-  lows = accepted.lows_for(spread) else return FrontierStack.empty()
-  if node.fitted is some(fitted) {
-    leaving = Spread(fitted.output_spread(spread))
-    return match fitted.effect {
-      :adds(gain) => below.moved(leaving, lows, gain)
-      :sets(level) => FrontierStack.of(
-        Frontier.flat(lows, if below.cost_at(level, leaving) is none { none } else { 0 })
-      )
-    }
-  }
-
-  var best = below.moved(spread, lows, 0)
-  best.focus(catalog)
-  if not node.is_site { return best }
-  for count, booster in catalog {
-    invariant every level: Int {
-      best.cost(level)
-        == if is_within(level, lows) {
-          site_cost(network, catalog, at, Span { low: level, spread }, count)
-        } else {
-          none
-        }
-    }
-
-    invariant every model in catalog {
-      every level in model.input.low..=model.input.high { best.is_on_top(level) }
-    }
-
-    // The choices keep in step with the costs.
-    invariant every level: Int {
-      if is_within(level, lows) {
-        choices.choice(level, spread)
-          == site_choice(network, catalog, at, Span { low: level, spread }, count)
-      }
-    }
-
-    input = accepted.overlap(booster.input)?.lows_for(spread) else continue
-    prove covers_booster(reach, booster)
-    prove lies_in(after_booster(booster, Span { low: input.low, spread }), reach.leaving)
-    leaving = Spread(booster.output_spread(spread))
-    prove every level in input.low..=input.high {
-      output = after_booster(booster, Span { low: level, spread })
-      below.cost(output.low, leaving) == children_cost(network, catalog, at, output, at + 1)
-        and fits(total_of(below.cost(output.low, leaving), booster.cost))
-    } by {
-      prove covers_choices(node, catalog, listed, Span { low: level, spread })
-      children_cost_fits(
-        network,
-        catalog,
-        at,
-        after_booster(booster, Span { low: level, spread }),
-        at + 1,
-      )
-    }
-
-    // That includes the level that it sets, if it sets one.
-    prove fits(
-      total_of(
-        below.cost(after_booster(booster, Span { low: input.low, spread }).low, leaving),
-        booster.cost,
-      )
-    )
-    boosted = match booster.effect {
-      :adds(gain) => below.through(leaving, input, gain, booster.cost)
-      :sets(level) => Frontier.flat(input, total(below.cost_at(level, leaving), booster.cost))
-    }
-
-    prove every level: Int {
-      boosted.cost(level)
-        == if is_within(level, lows) {
-          booster_cost(network, catalog, at, Span { low: level, spread }, booster)
-        } else {
-          none
-        }
+  var best = passage.frontier(spread)
+  best.tidy(@catalog)
+  if not @network.nodes[at].is_site or passage.lows_for(spread) is none { return best }
+  best.focus(@catalog)
+  for model, booster in @catalog {
+    invariant @is_best_of(model, at, spread, passage, best, choices)
+    invariant every other in @catalog {
+      every level in other.input.low..=other.input.high { best.is_on_top(level) }
     }
 
     // Only a cheaper booster replaces the choice, so a tie stays with the earlier one.
-    choices.prefer(count, best.take_cheaper(boosted), spread)
+    boosted = @costs_with(booster, at, spread, passage) else continue
+    choices.prefer(model, best.take_cheaper(boosted), spread)
   }
 
   best
+}
+
+// The cost of a site and everything below it if it has this booster, by the lowest level that
+// arrives there with this spread. Returns none if the booster works at none of those.
+fn Problem.costs_with(
+  self,
+  booster: Booster,
+  at: Size,
+  spread: Spread,
+  passage: Passage,
+) -> Frontier? {
+  proved require at < @reaches.size and @is_passage(at, passage) and @expects(at, spread)
+  proved require @network.nodes[at].is_site and @catalog.has(booster)
+  claim never panics
+  claim every level: Int {
+    span = Span { low: level, spread }
+    cost = if result is some(frontier) { frontier.cost(level) } else { none }
+    cost
+      == if passage.accepts(span) {
+        booster_cost(@network, @catalog, at, span, booster)
+      } else {
+        none
+      }
+  }
+
+  lows = try passage.accepted?.overlap(booster.input)?.lows_for(spread)
+  proof outputs_are_priced(self, at, booster, lows, spread, passage)
+  leaving = Spread(booster.output_spread(spread))
+  match booster.effect {
+    :adds(gain) => passage.below.through(leaving, lows, gain, booster.cost)
+    :sets(level) => Frontier.flat(lows, total(passage.below.cost_at(level, leaving), booster.cost))
+  }
 }
