@@ -214,8 +214,6 @@ fn include(edit ranges: List<Range>, range: Range, touching: Touching) {
 }
 
 fn is_one_window(earlier: Range, later: Range, touching: Touching) -> Bool {
-  match touching {
-    :keep_apart => later.low == earlier.low or later.high <= earlier.high
-    :join => later.low <= i128(earlier.high) + 1
-  }
+  if touching == :join { return later.low <= i128(earlier.high) + 1 }
+  later.low == earlier.low or later.high <= earlier.high
 }
