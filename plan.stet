@@ -118,7 +118,8 @@ pub spec fn bears_out(
       or lies_in(span_at(network, catalog, placement, top), unserved.reach))
 }
 
-// Some placement serves the node's branch.
+// Some placement serves the node's branch. This and the next two go by spans, and each has a twin
+// in times.stet whose name ends in `_by_values`.
 pub spec fn is_servable(network: Network, catalog: [Booster], top: Int) -> Bool {
   any placement: List<Size?> { serves_branch(network, catalog, placement, top) }
 }

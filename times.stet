@@ -1,9 +1,23 @@
 // What "at all times" means, one set of values at a time, and the proof that the spans in
 // rules.stet come to the same thing. None of this is ever run.
+//
+// So the terms come in pairs, with one half that goes by spans and one here that goes by values.
+// They're written apart on purpose, since a slip in either then makes that proof fail.
+//
+//   By spans        By values
+//   is_valid        always_holds
+//   serves_branch   always_serves
+//   keeps_working   always_works
+//   is_servable     is_servable_by_values
+//   is_stranded     is_stranded_by_values
+//   is_cut_off      is_cut_off_by_values
 
 import ./arrivals { source_feeds_all }
 import ./network { Booster, Network }
-import ./plan { Reading, Unserved, is_exact, names_the_last, placement_of, span_in, span_out }
+import ./plan {
+  Reading, Unserved, is_cut_off, is_exact, is_servable, is_stranded, names_the_last, placement_of,
+  span_in, span_out,
+}
 import ./rules {
   Span, choice_at, fitted_works, is_allowed, is_in_branch, is_satisfied, is_valid, keeps_working,
   serves_branch, single, source_span, span_after, span_at,
@@ -179,19 +193,21 @@ spec fn always_works(network: Network, catalog: [Booster], placement: [Size?], a
 
 // The node has a fitted booster, and no placement keeps it and those on the way working at all
 // times.
-spec fn has_stranded(network: Network, catalog: [Booster], at: Int) -> Bool {
+spec fn is_stranded_by_values(network: Network, catalog: [Booster], at: Int) -> Bool {
   node = network.nodes.get(at) else return false
   node.fitted is not none
     and not any placement: List<Size?> { always_works(network, catalog, placement, at) }
 }
 
-spec fn is_behind_stranded(network: Network, catalog: [Booster], at: Int) -> Bool {
+// The node is fed through another whose booster is stranded.
+spec fn is_cut_off_by_values(network: Network, catalog: [Booster], at: Int) -> Bool {
   any above in 0..at {
-    is_in_branch(network, at, above) and has_stranded(network, catalog, above)
+    is_in_branch(network, at, above) and is_stranded_by_values(network, catalog, above)
   }
 }
 
-spec fn can_always_serve(network: Network, catalog: [Booster], top: Int) -> Bool {
+// Some placement serves the node's branch at all times.
+spec fn is_servable_by_values(network: Network, catalog: [Booster], top: Int) -> Bool {
   any placement: List<Size?> { always_serves(network, catalog, placement, top) }
 }
 
@@ -199,16 +215,16 @@ spec fn can_always_serve(network: Network, catalog: [Booster], top: Int) -> Bool
 // that's behind a stranded booster.
 pub spec fn is_last_at_fault(network: Network, catalog: [Booster], branch: Str) -> Bool {
   top = network.find(branch) else return false
-  not can_always_serve(network, catalog, top) and every later in top + 1..network.nodes.size {
-    can_always_serve(network, catalog, later) or is_behind_stranded(network, catalog, later)
+  not is_servable_by_values(network, catalog, top) and every later in top + 1..network.nodes.size {
+    is_servable_by_values(network, catalog, later) or is_cut_off_by_values(network, catalog, later)
   }
 }
 
 // The named node isn't behind a stranded booster, and its own is blamed just if that's stranded.
 pub spec fn blames_fairly(network: Network, catalog: [Booster], unserved: Unserved) -> Bool {
   top = network.find(unserved.branch) else return false
-  not is_behind_stranded(network, catalog, top)
-    and unserved.is_stranded == has_stranded(network, catalog, top)
+  not is_cut_off_by_values(network, catalog, top)
+    and unserved.is_stranded == is_stranded_by_values(network, catalog, top)
 }
 
 // Serving a branch's spans is serving it at all times.
@@ -256,6 +272,17 @@ pub proof fn last_is_at_fault(network: Network, catalog: [Booster], unserved: Un
   require names_the_last(network, catalog, unserved)
   claim is_last_at_fault(network, catalog, unserved.branch)
   claim blames_fairly(network, catalog, unserved)
+
+  halves_agree(network, catalog)
+}
+
+// What a refusal goes by is the same for spans as for values.
+proof fn halves_agree(network: Network, catalog: [Booster]) {
+  claim every at in 0..network.nodes.size {
+    is_servable(network, catalog, at) == is_servable_by_values(network, catalog, at)
+      and is_stranded(network, catalog, at) == is_stranded_by_values(network, catalog, at)
+      and is_cut_off(network, catalog, at) == is_cut_off_by_values(network, catalog, at)
+  }
 
   prove every at in 0..network.nodes.size {
     every placement: List<Size?> {
