@@ -44,41 +44,44 @@ CostTooLarge is Shown {
 // endpoint a level within its range at all times.
 pub fn place(network: Network, catalog: [Booster]) -> Plan
     fails Unserved | LevelTooLarge | CostTooLarge {
-  // Every endpoint and every booster gets a level within its range, and boosters are only at sites.
-  claim if succeeds { is_valid(network, catalog, placement_of(result.readings)) }
+  // The claims are grouped by rule. Where one is given both by spans and by values, that's so that
+  // a slip in either's terms can't hide (times.stet).
 
-  // That's so whatever values things take within their ranges.
+  // A plan holds at all times: every endpoint and every booster gets a level within its range, and
+  // new boosters are only at sites.
+  claim if succeeds { is_valid(network, catalog, placement_of(result.readings)) }
   claim if succeeds {
     always_holds(network, catalog, placement_of(result.readings))
   }
 
-  // No values take a level outside what's reported, and some values reach each end.
+  // Every fitted booster stays where it is, and nothing is bought there.
+  claim if succeeds { keeps_fitted(network, result.readings) }
+
+  // The readings are exact: working down from the source gives them, no values take a level outside
+  // them, and some values reach each end.
+  claim if succeeds { is_exact(network, catalog, result.readings) }
   claim if succeeds { has_exact_ends(network, catalog, result.readings) }
 
-  // Working down from the source gives exactly the reported levels, and the cost adds up.
-  claim if succeeds { is_exact(network, catalog, result.readings) }
+  // The cost is what the new boosters add up to.
   claim if succeeds {
     result.cost == cost_of(catalog, placement_of(result.readings))
   }
 
-  // Every fitted booster stays where it is, and only what's bought at other nodes is charged for.
-  claim if succeeds { keeps_fitted(network, result.readings) }
-
-  // No cheaper placement meets the same needs.
+  // No cheaper placement holds. Nor is a branch refused while any placement would hold.
   claim if succeeds {
     every rival: List<Size?> {
       if is_valid(network, catalog, rival) { result.cost <= cost_of(catalog, rival) }
     }
   }
 
-  // Within the limits, any placement that holds at all times means a plan that's no dearer.
   claim every rival: List<Size?> {
     if always_holds(network, catalog, rival) and (succeeds or fails Unserved(_)) {
       succeeds and result.cost <= cost_of(catalog, rival)
     }
   }
 
-  // Of those that cost the same, it prefers an empty site, and then the earlier model.
+  // A tie goes to an empty site, and then to the earlier model. So nobody is sent out to fit a
+  // booster that could just be left out, even if it's free.
   claim if succeeds {
     every rival: List<Size?> {
       if is_valid(network, catalog, rival) and cost_of(catalog, rival) == result.cost {
@@ -87,7 +90,6 @@ pub fn place(network: Network, catalog: [Booster]) -> Plan
     }
   }
 
-  // Nobody is sent out to fit a booster that could just be left out, even if it's free.
   claim if succeeds {
     every at, reading in result.readings {
       if reading.booster is not none {
@@ -96,40 +98,31 @@ pub fn place(network: Network, catalog: [Booster]) -> Plan
     }
   }
 
-  // A branch is only reported if no placement serves it, even one that ignores all other endpoints.
+  // A refusal names the last branch that no placement serves, of those that aren't behind a
+  // stranded booster, and blames that node's own booster just if it's stranded. `reach` is the
+  // node's bounds.
+  claim if fails Unserved(unserved) { names_the_last(network, catalog, unserved) }
+  claim if fails Unserved(unserved) { is_last_at_fault(network, catalog, unserved.branch) }
+  claim if fails Unserved(unserved) { blames_fairly(network, catalog, unserved) }
+
+  // No placement shows a refusal to be wrong, by serving its branch or by bringing that node a
+  // level outside `reach`.
   claim if fails Unserved(unserved) {
     every placement: List<Size?> { bears_out(network, catalog, placement, unserved) }
   }
 
-  // Each later node can be served or is behind a stranded booster, and `reach` is the named node's
-  // bounds.
-  claim if fails Unserved(unserved) { names_the_last(network, catalog, unserved) }
-
-  // That's so whatever values things take within their ranges.
-  claim if fails Unserved(unserved) { is_last_at_fault(network, catalog, unserved.branch) }
-
-  // Nobody is sent behind a stranded booster, and one is called the cause just if it's stranded.
-  claim if fails Unserved(unserved) { blames_fairly(network, catalog, unserved) }
-
-  // Its message speaks of all times just when something has more than one value.
+  // A refusal says that values vary just when something has more than one.
   claim if fails Unserved(unserved) { unserved.is_varying == not is_steady(network, catalog) }
 
   // Numbers are refused as too large just when they're past the limits, and costs come first.
+  // Ordinary numbers are within them.
   spec fits = costs_fit(network, catalog) and levels_fit(network, catalog, network.nodes.size)
   claim (succeeds or fails Unserved(_)) == fits
   claim (fails CostTooLarge(_)) == not costs_fit(network, catalog)
   claim if fails LevelTooLarge(problem) { is_first_too_large(network, catalog, problem.node) }
-
-  // Ordinary numbers are within the limits.
   claim if has_modest_levels(network, catalog) and has_modest_costs(catalog) { fits }
 
-  // Nobody within the limits is turned away while there's a placement that would work.
-  claim if fits {
-    every placement: List<Size?> {
-      if is_valid(network, catalog, placement) { succeeds }
-    }
-  }
-
+  // There's always an answer.
   claim terminates
   claim never panics
 
