@@ -1,5 +1,7 @@
-// The recurrence that fault.stet works out, and the proof that some placement serves a branch just
-// when a span that serves it can arrive there. None of this is ever run.
+// The recurrence that fault.stet works out, for the spans that can arrive at a node, and the proofs
+// of what it shows. Some placement serves a branch just when a span that serves it can arrive
+// there. A fitted booster is stranded just when no span that it works at can arrive, and nothing
+// arrives behind one. None of this is ever run.
 
 import ./network { Booster, Network }
 import ./optimum { served_branch_has_a_cost }

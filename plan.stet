@@ -1,4 +1,5 @@
-// The two answers that a caller can get, and what each of them promises.
+// A plan, the refusal of a branch, and what each of them promises. A caller can also get
+// LevelTooLarge, from reach.stet, or CostTooLarge, from boosters.stet.
 
 import ./bounds { bounds_at, is_same }
 import ./network { Booster, Network, Range }
@@ -45,13 +46,17 @@ pub spec fn span_out(reading: Reading) -> Span {
 // Has a reading for each of the network's nodes, in the same order.
 pub data Plan { cost: Int, readings: List<Reading> }
 
-// No placement serves every endpoint at or below the node called `branch` at all times. Whatever is
-// placed above that node, the level that arrives there is within `reach`. Not every level in
-// `reach` need be possible. `is_varying` says that the source's level, a loss or a model's amount
-// has more than one value.
+// No placement serves the branch at the node called `branch` at all times. Under each, an endpoint
+// in the branch can miss its need, or a booster can receive a level that it doesn't work at. That
+// may be a fitted one, in the branch or on the way to it.
 //
-// `is_stranded` says that no placement keeps the booster that's fitted at that node within its
-// working range. Otherwise each smaller branch inside this one can be served, taken alone.
+// `is_stranded` says that the cause is the booster that's fitted at that node: no placement keeps
+// it and those on the way to it working. Otherwise each smaller branch inside this one can be
+// served, taken alone.
+//
+// As long as the boosters above the node work, the level that arrives there is within `reach`. Not
+// every level in `reach` need be possible. `is_varying` says that the source's level, a loss or a
+// model's amount has more than one value.
 pub data Unserved {
   branch: Text,
   reach: Range,

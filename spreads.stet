@@ -1,7 +1,8 @@
 // Works down from the source, to list the spreads that each node needs a layer for (layers.stet).
 //
 // Those are the spreads that could leave it, apart from any that are too wide for every model in
-// the catalog. Listing them, and not counting up from 0, keeps a small network quick in any units.
+// the catalog. They're listed, and not counted up from 0, so that fine units alone don't make more
+// of them. But each site may multiply them, so in very fine units even a small network can be slow.
 
 import ./arrivals { served_is_fed }
 import ./network { Booster, Network, Node, varies }

@@ -256,7 +256,11 @@ pub proof fn valid_always_holds(network: Network, catalog: [Booster], placement:
   claim is_valid(network, catalog, placement) == always_holds(network, catalog, placement)
 
   spans_decide(network, catalog, placement, 0)
-  prove every at in 0..network.nodes.size { is_in_branch(network, at, 0) }
+
+  // The source's branch has every node, so to serve it is to satisfy them all.
+  prove every at in 0..network.nodes.size { is_in_branch(network, at, 0) } by {
+    source_feeds_all(network, at)
+  }
 }
 
 pub proof fn ends_are_exact(network: Network, catalog: [Booster], readings: [Reading]) {
