@@ -161,6 +161,7 @@ pub fn place(network: Network, catalog: [Booster]) -> Plan
       wins_ties(network, catalog, placement_of(plan.readings), rival)
     }
   } by {
+    // A rival that's as cheap makes best choices too, and none of those comes before the first.
     first_choices_win(network, catalog, placement_of(plan.readings), rival)
   }
 

@@ -89,8 +89,9 @@ fn last_fault(network: Network, catalog: [Booster], reaches: [Reach]) -> Fault {
   var cap = cap_for(network, catalog, reaches)
   loop {
     decreases 2 * block + if cap.is_exact { 0 } else { 1 }
+
+    // A pass never loses the last fault from the bracket.
     invariant is_bracket(network, catalog, bracket, network.nodes.size)
-    invariant search.serving.known_fault.at <= bracket.fault.at
 
     bracket = search.pass_down(bracket, block, cap)
     if bracket.size() == 1 { return bracket.fault }
@@ -118,11 +119,8 @@ fn Search.pass_down(self, known: Bracket, block: Int, cap: Cap) -> Bracket {
   var relay = Relay.new(@network, proof_only(@catalog), @cut_off, known.fault.at, known.end, cap)
   var found = Bracket { fault: known.fault, end: 0 }
   for at in 0..known.end {
-    invariant relay.start == known.fault.at and relay.end == known.end and relay.cap == cap
-    invariant relay.is_ready(@network, @catalog, @reaches, at, at)
+    // Of the nodes so far, any that's at fault after the one that was found is still in doubt.
     invariant is_bracket(@network, @catalog, found, at)
-    invariant known.fault.at <= found.fault.at and found.end <= at
-    invariant if block == 1 and cap.is_exact { found.end <= found.fault.at + 1 }
 
     supply = relay.receive(@network, @catalog, @reaches, at) else continue
     finding = @examine(at, supply, @is_worth_asking(at, found.fault, block), cap)

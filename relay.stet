@@ -3,12 +3,12 @@
 // A supply can be large, so it's only kept for the branches that could have a fault, and only until
 // the last of those has had it.
 
-import ./arrivals { child_is_cut_off, child_is_servable, is_clear }
+import ./arrivals { child_is_servable, is_clear }
 import ./cap { Cap, is_safe }
 import ./following { arriving_at, can_work, is_arriving, is_inside, is_leaving, leaving_from }
 import ./network { Booster, Network }
 import ./plan { is_at_fault, is_cut_off, is_servable }
-import ./reach { Reach, is_reach, is_reach_at }
+import ./reach { Reach, is_reach }
 import ./stranded { are_cut_off }
 import ./supply { Supply }
 
@@ -105,7 +105,6 @@ pub fn Relay.receive(
 
   if at == 0 { return Supply.of(reaches[0].arriving) }
   parent = network.nodes[at].parent
-  proof child_is_cut_off(network, catalog, at)
   proof if is_servable(network, catalog, parent) { child_is_servable(network, catalog, at) }
 
   sent = try @leaving[parent]
@@ -134,7 +133,6 @@ pub fn Relay.pass_on(
   claim @start == old @start and @end == old @end and @cap == old @cap
   claim @is_ready(network, catalog, reaches, at + 1, at + 1)
 
-  prove is_reach_at(network, catalog, reaches, at)
   if @last_child[at] is not none {
     @leaving[at] = leaving_from(network, catalog, reaches, at, supply, @cap)
   }

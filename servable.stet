@@ -25,6 +25,7 @@ pub proof fn servable_has_a_cost(network: Network, catalog: [Booster], at: Int, 
     can_feed(network, catalog, at, after_booster(booster, span))
       == (children_cost(network, catalog, at, after_booster(booster, span), at + 1) is not none)
   } by {
+    // This is the step down to the children, for one booster.
     feedable_has_a_cost(network, catalog, at, after_booster(booster, span))
   }
 }

@@ -98,7 +98,6 @@ pub fn serving_of(
   var windows = reaches.map(reach => WindowStack.of(Windows.of(reach.leaving)))
   var fault = fault_at_source(network, proof_only(catalog), reaches), is_looking = true
   for at, node in reverse network.nodes {
-    invariant can_be_named(network, catalog, fault)
     invariant if not is_servable(network, catalog, 0) {
       not is_servable(network, catalog, fault.at)
     }

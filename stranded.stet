@@ -72,7 +72,6 @@ pub fn fault_at_source(
   claim never panics
   claim result.at == 0 and can_be_named(network, catalog, result)
 
-  proof working_span_arrives(network, catalog, reaches, 0)
   proof arrival_is_clear(network, catalog, 0, source_span(network))
   supplied = reaches[0].arriving
   Fault { at: 0, is_stranded: network.nodes[0].workable(supplied) != supplied }
@@ -86,7 +85,6 @@ pub fn evident_fault(network: Network, catalog: [Booster], reaches: [Reach], at:
   claim if result is some(fault) { fault.at == at and can_be_named(network, catalog, fault) }
 
   proof working_span_arrives(network, catalog, reaches, at)
-  proof if at > 0 { child_is_cut_off(network, catalog, at) }
   node = network.nodes[at]
   if is_out_of_reach(node, reaches[at]) {
     is_way_clear = at == 0 or is_surely_clear(network, catalog, reaches, node.parent)

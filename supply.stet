@@ -270,8 +270,6 @@ proof fn outputs_are_kept(
   claim every booster in catalog {
     every gain: Int { has_output(after.parts, site, booster, widest, gain) }
   } by {
-    prove before.spread(site.plain.low + gain)
-      == widened_by(narrowest_in(before.parts, gain), site.plain.high - site.plain.low)
     if booster.effect is :adds(amount) {
       spec level = site.plain.low + gain + amount
       prove not is_narrower(

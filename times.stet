@@ -259,6 +259,7 @@ pub proof fn valid_always_holds(network: Network, catalog: [Booster], placement:
 
   // The source's branch has every node, so to serve it is to satisfy them all.
   prove every at in 0..network.nodes.size { is_in_branch(network, at, 0) } by {
+    // Following the parents from any node leads to the source.
     source_feeds_all(network, at)
   }
 }

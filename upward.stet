@@ -23,7 +23,6 @@ import ./reach {
 }
 import ./rules {
   Span, after_booster, after_link, before_link, is_satisfied, lies_in, serves_branch, source_span,
-  span_after,
 }
 import ./spreads {
   Spreads, are_spreads, covers_choices, has_spread, is_boostable, is_covered, is_expected,
@@ -90,7 +89,6 @@ fn Problem.passage_at(self, at: Size, tally: Tally) -> Passage {
   claim never panics
   claim @is_passage(at, result)
 
-  prove is_reach_at(@network, @catalog, @reaches, at)
   below = tally.total(@reaches[at].leaving)
   prove @is_below(at, below)
   Passage.of(@network.nodes[at], @reaches[at], below)
@@ -107,7 +105,6 @@ fn Problem.solve_source(self, passage: Passage) -> Choices? {
     not is_servable(@network, @catalog, 0)
   }
 
-  prove is_reach_at(@network, @catalog, @reaches, 0)
   proof served_source_has_a_cost(@network, @catalog)
   var choices = Choices.empty()
   costs = @solve_node(0, Spread(@reaches[0].arriving.width()), passage, edit choices)

@@ -230,18 +230,9 @@ proof fn outputs_are_priced(
     cost = passage.below.cost(output.low, first.spread)
     cost == children_cost(problem.network, problem.catalog, at, output, at + 1)
       and fits(total_of(cost, booster.cost))
-  }
-
-  prove is_reach_at(problem.network, problem.catalog, problem.reaches, at)
-  prove covers_booster(problem.reaches[at], booster)
-  prove every level in lows.low..=lows.high {
-    output = after_booster(booster, Span { low: level, spread })
-    cost = passage.below.cost(output.low, first.spread)
-    cost == children_cost(problem.network, problem.catalog, at, output, at + 1)
-      and fits(total_of(cost, booster.cost))
   } by {
+    prove covers_booster(problem.reaches[at], booster)
     spec span = Span { low: level, spread }
-    prove passage.accepts(span)
     prove covers_choices(problem.network.nodes[at], problem.catalog, problem.spreads[at], span)
     children_cost_fits(problem.network, problem.catalog, at, after_booster(booster, span), at + 1)
   }
@@ -262,12 +253,9 @@ proof fn served_has_a_cost(problem: Problem, at: Int, costs: Layers) {
     }
   } by {
     served_is_fed(network, catalog, placement, at)
-    served_is_fed(network, catalog, placement, parent)
     span_is_in_reach(network, catalog, problem.reaches, placement, parent)
     spread_is_covered(network, catalog, problem.reaches, problem.spreads, placement, parent)
     served_branch_has_a_cost(network, catalog, placement, 0, at)
-    spec sent = span_after(network, catalog, placement, parent)
-    prove costs.cost(sent.low, sent.spread) is not none
   }
 }
 
