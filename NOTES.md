@@ -18,4 +18,4 @@ None.
 - Anything that has more than one value makes a refusal's message say "at all times", even a model that can't be used, or a loss or a fitted booster in another branch. That message and the one for a stranded booster give both ends of `reach` even if they're equal. If nothing varies, the message warns of gaps just when `reach` holds more than one level.
 - A model that isn't for sale is left out of the catalog. A huge price doesn't stand for that, and can get `CostTooLarge`.
 - Finding the node to name adds no time or memory to a plan.
-- Apart from the cases that README.md lists as slow, twice the size takes about twice the time and memory, and no length of a main stands out from its neighbors. So the sizes that README.md times take seconds as a line, a hub, a bushy tree, a valley or a hill, and with needs that have only one end. That also goes for a catalog whose attenuator has no lowest input, if there are endpoints all along whose needs have both ends.
+- Apart from the cases that README.md lists as slow, twice the size takes about twice the time and memory, and no length of a main stands out from its neighbors. With eight models that work over 50 dB, in whole decibels, a million nodes take seconds, and so do ten thousand whose losses and amounts vary by up to 2. That goes for a line, a hub, a bushy tree, a valley or a hill, and for needs with only one end. It also goes for a catalog whose attenuator has no lowest input, if there are endpoints all along whose needs have both ends.
