@@ -122,6 +122,17 @@ fn Search.pass_down(self, known: Bracket, block: Int, cap: Cap) -> Bracket {
     // Of the nodes so far, any that's at fault after the one that was found is still in doubt.
     invariant is_bracket(@network, @catalog, found, at)
 
+    // The fault only moves on, and blocks of one with no cap leave no doubt after it.
+    invariant known.fault.at <= found.fault.at
+      and found.end <= at
+      and (block > 1 or not cap.is_exact or found.end <= found.fault.at + 1)
+
+    // The relay has kept each supply that's still wanted.
+    invariant relay.start == known.fault.at
+      and relay.end == known.end
+      and relay.cap == cap
+      and relay.is_ready(@network, @catalog, @reaches, at, at)
+
     supply = relay.receive(@network, @catalog, @reaches, at) else continue
     finding = @examine(at, supply, @is_worth_asking(at, found.fault, block), cap)
     match finding {
